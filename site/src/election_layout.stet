@@ -1,0 +1,107 @@
+// The heading and the links that go above each of an election's screens.
+import calls
+import editing { Draft }
+import icons { Icon }
+import locale
+import router
+import widgets/dialog
+import ../../src/elections { ShownElection }
+import ./elections_screen { ElectionBadges }
+import ./layout { Field, FormButtons, FormDialog }
+import ./office_layout { OfficeLayout }
+
+pub view ElectionLayout(
+  election_id: Text,
+  children: view(),
+) at "/office/{election_id}" in OfficeLayout {
+  live desk = await Server.elections.desk(election_id)
+  live details = @desk.election.details
+  var is_editing = false
+
+  <title>{@details.title}</title>
+  <header class="election-heading">
+    <hgroup>
+      <h1>{@details.title}</h1>
+      <p class="row">
+        <span>"{@details.jurisdiction} · {locale.date(@details.date, :full)}"</span>
+        <ElectionBadges election={@desk.election}/>
+      </p>
+    </hgroup>
+    <div class="row">
+      if @desk.may_edit_details {
+        <button class="ghost" on.click={@is_editing = true}>
+          <Icon name={icons.pencil}/>"Edit election"
+        </button>
+      }
+      if @desk.may_delete { <DeleteButton election={@desk.election}/> }
+      if @desk.may_publish { <PublishButton election={@desk.election}/> }
+    </div>
+  </header>
+  children()
+  if @is_editing {
+    <ElectionEditor election={@desk.election} on.close={@is_editing = false}/>
+  }
+}
+
+view Overview(election_id: Text) at "/office/{election_id}" in ElectionLayout {
+  <p class="empty">"This election has no ballots yet."</p>
+}
+
+view PublishButton(election: ShownElection) {
+  fn publish() {
+    detail = "Anyone can then look up its ballots. Those that aren't printed are labeled as drafts."
+    if await dialog.confirm("Publish this election?", detail, accept: "Publish now") {
+      await Server.elections.set_published(election.id, true)
+    }
+  }
+
+  fn hide() {
+    detail = "Voters will no longer see its ballots or its notices."
+    if await dialog.confirm("Hide this election?", detail, accept: "Hide now") {
+      await Server.elections.set_published(election.id, false)
+    }
+  }
+
+  if election.is_published {
+    <button class="ghost" on.click={await hide()}><Icon name={icons.eye_off}/>"Hide"</button>
+  } else {
+    <button on.click={await publish()}><Icon name={icons.globe}/>"Publish"</button>
+  }
+}
+
+view DeleteButton(election: ShownElection) {
+  live decision = calls.deciding_on(election)
+
+  fn delete() {
+    title = "Delete {election.details.title}?"
+    detail = "Its precincts, districts, contests and history go with it. This can't be undone."
+    if await dialog.confirm(title, detail, accept: "Delete for good", is_destructive: true) {
+      await Server.elections.delete(@decision.seen)
+      router.replace("/office")
+    }
+  }
+
+  <button class="ghost" aria-label="Delete election" on.click={await delete()}>
+    <Icon name={icons.trash_2}/>"Delete"
+  </button>
+}
+
+view ElectionEditor(election: ShownElection, on.close) {
+  var draft = Draft.of(election.details)
+
+  <FormDialog title="Edit election" on.close={on.close()}>
+    <form
+      edits={edit @draft}
+      key={election.id}
+      on.submit={
+        await Server.elections.update(election.id, form)
+        on.close()
+      }
+    >
+      <Field label="Title" value={edit @draft.title} required autofocus/>
+      <Field label="County or city" value={edit @draft.jurisdiction} required/>
+      <Field label="Election day" type="date" value={edit @draft.date} required/>
+      <FormButtons on.cancel={on.close()}/>
+    </form>
+  </FormDialog>
+}

@@ -1,0 +1,85 @@
+// Adding elections, and showing them to voters.
+import calls { Edit, Seen }
+import time
+import server/backend { Now, Tx, User }
+import ./access
+import ./records { Election, ElectionDetails, has_passed }
+import ./state { State }
+
+pub data ShownElection { key id: Text, details: ElectionDetails, is_published: Bool, is_over: Bool }
+
+pub fn shown(election: Election, now: Moment) -> ShownElection {
+  Election { id, details, is_published } = election
+  ShownElection { id, details, is_published, is_over: has_passed(details.date, now) }
+}
+
+// An election, and what this user may do to it.
+pub data Desk {
+  election: ShownElection,
+  may_edit_details: Bool,
+  may_enter: Bool,
+  may_publish: Bool,
+  may_delete: Bool,
+}
+
+pub data ElectionList { elections: List<ShownElection>, may_add: Bool }
+
+// The latest election comes first.
+export query list(user: User, db: State, now: Now) -> ElectionList {
+  elections = access.elections(db, user).sorted_by(election => election.details.date).reversed()
+  ElectionList {
+    elections: elections.map(election => shown(election, now)),
+    may_add: access.may(user.role, :enter),
+  }
+}
+
+export query desk(user: User, db: State, now: Now, election_id: Text) -> Desk {
+  election = shown(access.election(db, user, election_id), now)
+  Desk {
+    election,
+    may_edit_details: access.may(user.role, :enter),
+    may_enter: access.may(user.role, :enter) and not election.is_over,
+    may_publish: access.may(user.role, :publish),
+    may_delete: access.may(user.role, :delete),
+  }
+}
+
+export mutation add(edit db: State, edit tx: Tx, details: ElectionDetails) -> Text {
+  access.permit(tx, :enter)
+  check_date(details.date, tx.now)
+  id = tx.new_id()
+  db.elections.insert(id, Election { id, details })
+  id
+}
+
+export mutation update(
+  edit db: State,
+  edit tx: Tx,
+  election_id: Text,
+  change: Edit<ElectionDetails>,
+) -> ElectionDetails {
+  saved = access.election_to_change(db, tx, election_id, :enter)
+  details = change.over(saved.details)
+  if details == saved.details { return details }
+  if details.date != saved.details.date { check_date(details.date, tx.now) }
+  db.elections.put(election_id, Election { ..saved, details })
+  details
+}
+
+export mutation set_published(edit db: State, edit tx: Tx, election_id: Text, is_published: Bool) {
+  saved = access.election_to_change(db, tx, election_id, :publish)
+  if is_published == saved.is_published { return }
+  db.elections.put(election_id, Election { ..saved, is_published })
+}
+
+export mutation delete(edit db: State, edit tx: Tx, seen: Seen<ShownElection>) {
+  id = seen.value.id
+  seen.check_unchanged(shown(access.election_to_change(db, tx, id, :delete), tx.now))
+  db.elections.remove(id)
+}
+
+fn check_date(day: time.Date, now: Moment) {
+  if has_passed(day, now) {
+    fail calls.invalid("That date has already passed.", field: "date")
+  }
+}

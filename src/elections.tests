@@ -1,0 +1,60 @@
+import test_tabs { css }
+import server/scenarios
+import ./main { play }
+import ./office { chief, clerk, day, election_on, empty_office, proofreader }
+
+with scenarios
+
+test "a clerk adds an election, and corrects its title" with test_tabs {
+  play(() => {
+    tab = clerk().open_tab("/office")
+    expect tab.is_visible("There are no elections yet.")
+    tab.click("New election")
+    tab.type("Title", "Genral Election")
+    tab.type("County or city", "Alder County")
+    tab.type("Election day", "2026-11-02")
+    tab.click("Add election")
+    expect tab.is_visible("That date has already passed.")
+    tab.type("Election day", "2027-11-02")
+    tab.click("Add election")
+    tab.click("Edit election")
+    tab.type("Title", "General Election")
+    tab.click("Save")
+    expect tab.texts(css("h1")) == ["General Election"]
+    expect tab.is_visible("Alder County · Tuesday, November 2, 2027")
+    expect not tab.is_visible("Publish") and not tab.is_visible("Delete election")
+  })
+}
+
+test "the chief publishes an election, hides it and deletes it" with test_tabs {
+  play(() => {
+    office = empty_office()
+    tab = office.chief.open_tab("/office/{office.id}")
+    tab.click("Publish")
+    tab.click("Publish now")
+    expect tab.is_visible("Published") and office.election().is_published
+    tab.click("Hide")
+    tab.click("Hide now")
+    expect tab.is_visible("Hidden from voters")
+    tab.click("Delete election")
+    tab.click("Delete for good")
+    expect tab.address() == "/office" and tab.is_visible("There are no elections yet.")
+  })
+}
+
+test "the server refuses what a role's page doesn't offer" {
+  play(() => {
+    (office, cleo) = (empty_office(), clerk())
+    expect proofreader().send(Server.elections.add(election_on("2027-05-04"))) fails e
+      and e.message == "Only a clerk can change an election."
+    expect cleo.send(Server.elections.set_published(office.id, true)) fails e
+      and e.kind is :forbidden
+    expect cleo.send(Server.elections.delete(Seen.of(office.election()))) fails e
+      and e.kind is :forbidden
+  })
+}
+
+test "election day lasts until it has ended in every time zone" {
+  noon = time.parse("2027-03-10T12:00:00Z") else panic("that's a time")
+  expect not has_passed(day("2027-03-09"), noon - 1s) and has_passed(day("2027-03-09"), noon)
+}

@@ -1,0 +1,29 @@
+// The people and the records that scenes start from. A scene begins on 2027-03-01.
+import time
+import server/scenarios { TestClient }
+import ./account { signed_in }
+import ./elections { ShownElection }
+import ./people { invited }
+import ./records { ElectionDetails }
+
+pub fn chief() -> TestClient { signed_in("admin") }
+pub fn clerk(name: Str = "cleo") -> TestClient { invited(name, :clerk).0 }
+pub fn proofreader() -> TestClient { invited("pru", :proofreader).0 }
+
+pub fn day(text: Str) -> time.Date { time.Date.parse(text) else panic("not a date") }
+
+pub fn election_on(date: Str) -> ElectionDetails {
+  ElectionDetails { title: "Spring Election", jurisdiction: "Alder County", date: day(date) }
+}
+
+// One election, as the chief clerk works on it.
+pub data Office { chief: TestClient, id: Text }
+
+pub fn empty_office() -> Office {
+  client = chief()
+  Office { id: client.send(Server.elections.add(election_on("2027-03-09"))), chief: client }
+}
+
+pub fn Office.election(self) -> ShownElection {
+  copy @chief.send(Server.elections.desk(@id)).election
+}

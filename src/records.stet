@@ -1,0 +1,13 @@
+// What clerks enter. Each record keeps the part that a form edits in `details`, so that a caller
+// can't set the rest. A form shows the message that follows each `where`.
+import time
+
+pub type Name = Text
+  where not it.is_blank() and it.char_count() <= 120, "Enter a name of up to 120 characters."
+
+pub data ElectionDetails { title: Name, jurisdiction: Name, date: time.Date }
+pub data Election { key id: Text, details: ElectionDetails, is_published: Bool = false }
+
+// The office's time zone isn't known, so a day counts as over once it has ended everywhere, which
+// is twelve hours after it ends in UTC.
+pub fn has_passed(day: time.Date, now: Moment) -> Bool { time.date(now - 12h) > day }
