@@ -24,3 +24,9 @@ fieldset[name=code] { display: contents }
 .tile { display: grid; align-content: start; gap: 0.4rem; height: 100%; overflow-wrap: anywhere }
 a.tile { color: inherit; text-decoration: none }
 a.tile:hover { border-color: var(--primary) }
+
+/* The links between an election's screens */
+.sections { display: flex; gap: 0.25rem; overflow-x: auto; box-shadow: inset 0 -1px var(--border) }
+.sections a { display: flex; align-items: center; gap: 0.45rem; padding: 0.6rem 0.85rem; border-block-end: 2px solid transparent; color: var(--muted-foreground); font-weight: 500; text-decoration: none }
+.sections a:hover { color: var(--foreground) }
+.sections a[aria-current] { border-color: var(--primary-text); color: var(--primary-text) }

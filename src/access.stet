@@ -2,9 +2,13 @@
 // test the user themselves.
 import calls
 import server/backend { Tx, User }
-import ./records { Election }
+import server/private_rows { Private }
+import ./records { Election, HistoryLine }
 import ./roles { Role }
 import ./state { State }
+
+// The owner of the rows that voters never see.
+pub const office = "office"
 
 // What someone may want to do, and the lowest role that may.
 pub table Action | least: Role | refusal: Str {
@@ -27,6 +31,10 @@ pub fn election(db: State, _user: User, id: Str) -> Election { find_election(db,
 pub fn election_to_change(db: State, tx: Tx, id: Str, action: Action) -> Election {
   permit(tx, action)
   find_election(db, id)
+}
+
+pub fn history_line(_user: User, stored: Private<HistoryLine>) -> HistoryLine {
+  stored.read(private_rows.read_as(office)) else panic("the office owns its history")
 }
 
 fn find_election(db: State, id: Str) -> Election {

@@ -3,6 +3,7 @@ import calls { Edit, Seen }
 import time
 import server/backend { Now, Tx, User }
 import ./access
+import ./history
 import ./records { Election, ElectionDetails, has_passed }
 import ./state { State }
 
@@ -49,6 +50,7 @@ export mutation add(edit db: State, edit tx: Tx, details: ElectionDetails) -> Te
   check_date(details.date, tx.now)
   id = tx.new_id()
   db.elections.insert(id, Election { id, details })
+  history.record(edit db, edit tx, id, "added the election")
   id
 }
 
@@ -63,6 +65,8 @@ export mutation update(
   if details == saved.details { return details }
   if details.date != saved.details.date { check_date(details.date, tx.now) }
   db.elections.put(election_id, Election { ..saved, details })
+  what = "changed the election to {details.title}, {details.jurisdiction}, on {details.date}"
+  history.record(edit db, edit tx, election_id, what)
   details
 }
 
@@ -70,12 +74,15 @@ export mutation set_published(edit db: State, edit tx: Tx, election_id: Text, is
   saved = access.election_to_change(db, tx, election_id, :publish)
   if is_published == saved.is_published { return }
   db.elections.put(election_id, Election { ..saved, is_published })
+  what = if is_published { "published the election" } else { "hid the election from voters" }
+  history.record(edit db, edit tx, election_id, what)
 }
 
 export mutation delete(edit db: State, edit tx: Tx, seen: Seen<ShownElection>) {
   id = seen.value.id
   seen.check_unchanged(shown(access.election_to_change(db, tx, id, :delete), tx.now))
   db.elections.remove(id)
+  for key in db.history.all().under(id).keys() { db.history.remove(key) }
 }
 
 fn check_date(day: time.Date, now: Moment) {

@@ -8,6 +8,8 @@ pub type Name = Text
 pub data ElectionDetails { title: Name, jurisdiction: Name, date: time.Date }
 pub data Election { key id: Text, details: ElectionDetails, is_published: Bool = false }
 
+pub data HistoryLine { at: Moment, user_id: Text, what: Text }
+
 // The office's time zone isn't known, so a day counts as over once it has ended everywhere, which
 // is twelve hours after it ends in UTC.
 pub fn has_passed(day: time.Date, now: Moment) -> Bool { time.date(now - 12h) > day }

@@ -1,16 +1,20 @@
 // What the server saves, and the rules that every change has to follow.
 import server/members
+import server/private_rows { Private }
 import server/saved_state
 import server/store
-import ./records { Election }
+import ./records { Election, HistoryLine }
 import ./roles { Role }
 
 pub type UserName = Text
   where not it.is_blank() and it.char_count() <= 100, "Enter a name of up to 100 characters."
 
+// A key that has two parts begins with the election's id. Only access.stet can look inside a
+// Private row.
 pub type State {
   pub names: store.Table<Text, UserName> = store.Table(),  // by user id
   pub elections: store.Table<Text, Election> = store.Table(),
+  pub history: store.Table<(Text, Text), Private<HistoryLine>> = store.Table(),
 }
 
 pub State is store.Tables
@@ -33,7 +37,7 @@ pub State is saved_state.Stored {
 
   // This runs after every change. If a rule is broken, nothing is saved.
   fn rules(before: State, after: State, edit tx: saved_state.Tx) {
-    State { names, elections } = after
+    State { names, elections, history } = after
     is_clerk = tx.role >= Role.clerk.rank()
     is_chief = tx.role >= Role.chief.rank()
 
@@ -53,5 +57,12 @@ pub State is saved_state.Stored {
       is_chief or same_elections,
     )
     proved require kept_elections
+
+    only_grows = history.all_changes(before.history, ((election_id, _), was, now) => {
+      was is none or (now is none and not elections.has(election_id))
+    })
+
+    kept_history = tx.keeps_rule("nobody rewrites an election's history", only_grows)
+    proved require kept_history
   }
 }

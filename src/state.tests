@@ -4,10 +4,15 @@ import ./office { election_on }
 
 fn spring() -> Election { Election { id: "e", details: election_on("2027-03-09") } }
 
+fn line(what: Str) -> Private<HistoryLine> {
+  Private("office", HistoryLine { at: Moment.epoch(), user_id: "ann", what })
+}
+
 // Returns the rule that this edit breaks, or "" if there's none.
 fn broken_by(role: Role, make_edit: fn(edit State)) -> Text {
   var before = State {}
   before.elections.insert("e", spring())
+  before.history.insert(("e", "1"), line("added the election"))
   var after = copy before, tx = saved_state.fake_tx("ann", Moment.epoch(), role.rank())
   make_edit(edit after)
   saved_state.run_rules(before, after, edit tx)
@@ -31,4 +36,10 @@ test "only a chief clerk can publish or delete an election" {
   expect broken_by(:chief, db => db.elections.put("e", published)) == ""
   expect broken_by(:clerk, db => db.elections.put(each("e", "f"), published)).contains("publish")
   expect broken_by(:clerk, db => db.elections.remove("e")).contains("delete")
+}
+
+test "nobody rewrites an election's history" {
+  expect broken_by(:clerk, db => db.history.put(("e", "2"), line("did more"))) == ""
+  expect broken_by(:chief, db => db.history.put(("e", "1"), line("did less"))).contains("history")
+  expect broken_by(:chief, db => db.history.remove(("e", "1"))).contains("history")
 }

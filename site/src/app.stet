@@ -2,10 +2,11 @@
 // import that file here.
 import calls { CallError }
 import site
-import ./layout { NarrowLayout }
 import ./account_screen
 import ./election_layout
 import ./elections_screen
+import ./history_screen
+import ./layout { NarrowLayout }
 import ./people_screen
 import ./reset_screens
 import ./sign_in { SignInForm }

@@ -37,10 +37,21 @@ pub view ElectionLayout(
       if @desk.may_publish { <PublishButton election={@desk.election}/> }
     </div>
   </header>
+  <nav class="sections" aria-label="Election">
+    <SectionLink election_id={election_id} section="history" icon={icons.history} label="History"/>
+  </nav>
   children()
   if @is_editing {
     <ElectionEditor election={@desk.election} on.close={@is_editing = false}/>
   }
+}
+
+view SectionLink(election_id: Str, section: Str, icon: icons.Drawing, label: Str) {
+  live is_current = (router.segments().get(2) else "ballots") == section
+
+  <a href="/office/{election_id}/{section}" aria-current={if @is_current { "page" }}>
+    <Icon name={icon}/>{label}
+  </a>
 }
 
 view Overview(election_id: Text) at "/office/{election_id}" in ElectionLayout {

@@ -1,0 +1,39 @@
+import calls { Edit }
+import test_tabs { css }
+import server/scenarios
+import ./elections
+import ./main { play }
+import ./office { clerk, election_on, empty_office }
+
+with scenarios
+
+test "the history says who did what, newest first, and only for its own election" with test_tabs {
+  play(() => {
+    (office, cleo) = (empty_office(), clerk())
+    _ = cleo.send(Server.elections.add(election_on("2027-11-02")))
+    postponing = Edit.of(election_on("2027-03-09"), election_on("2027-03-16"))
+    _ = cleo.send(Server.elections.update(office.id, postponing))
+    office.chief.send(Server.elections.set_published(office.id, true))
+    tab = cleo.open_tab("/office/{office.id}")
+    tab.click("History")
+    expect tab.texts(css(".history p")) == [
+      "Chief Clerk published the election",
+      "cleo changed the election to Spring Election, Alder County, on 2027-03-16",
+      "Chief Clerk added the election",
+    ]
+  })
+}
+
+test "the second page starts where the first one ends" with test_tabs {
+  play(() => {
+    office = empty_office()
+    for i in 0..50 {
+      office.chief.send(Server.elections.set_published(office.id, i % 2 == 0))
+    }
+
+    tab = office.chief.open_tab("/office/{office.id}/history")
+    expect tab.count(css(".history li")) == 50
+    tab.click("Older")
+    expect tab.texts(css(".history p")) == ["Chief Clerk added the election"]
+  })
+}
