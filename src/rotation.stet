@@ -1,0 +1,73 @@
+// Rotating a contest's names, so that its rivals share the top position.
+
+// The order of the candidates' ids on each ballot, by precinct id.
+pub type Orders = Map<Text, List<Int>>
+
+spec fn tops(orders: Orders, rival: Int) -> Int {
+  orders.values().count(order => order.size > 0 and order[0] == rival)
+}
+
+// Gives each precinct an order, apart from those whose ballots are already `printed`. Going through
+// the precincts in turn, it starts each one's list at whoever has had the top position least.
+pub fn rotate(rivals: [Int], precincts: [Text], printed: Orders) -> Orders {
+  // Before printing, rivals' counts of top positions differ by at most one.
+  claim if printed.size == 0 {
+    every a in rivals {
+      every b in rivals { tops(result, a) <= tops(result, b) + 1 }
+    }
+  }
+
+  // After that, nobody is given a top position that puts them more than one ahead of a rival.
+  claim every a in rivals {
+    every b in rivals {
+      tops(result, a) == tops(printed, a) or tops(result, a) <= tops(result, b) + 1
+    }
+  }
+
+  // A printed order stays as it is. Each of the others has every rival, once.
+  claim every id, order in printed { result.get(id) == order }
+  claim every id, order in result { printed.has(id) or is_permutation(order, rivals) }
+  claim every id: Text { result.has(id) == (printed.has(id) or precincts.has(id)) }
+
+  var orders = copy printed, counts = top_counts(printed)
+  for id in precincts {
+    invariant every rival: Int { (counts.get(rival) else 0) == tops(orders, rival) }
+    invariant every a in rivals {
+      every b in rivals {
+        tops(orders, a) == tops(printed, a) or tops(orders, a) <= tops(orders, b) + 1
+      }
+    }
+
+    if orders.has(id) { continue }
+    order = next_order(rivals, counts)
+    if order.first() is some(top) { counts[top] = (counts.get(top) else 0) + 1 }
+    orders[id] = order
+  }
+
+  orders
+}
+
+// Returns how many ballots each candidate is first on. One who is never first is left out.
+pub fn top_counts(orders: Orders) -> Map<Int, Int> {
+  claim every rival: Int { (result.get(rival) else 0) == tops(orders, rival) }
+
+  var counts = Map<Int, Int>()
+  for order in orders.values() {
+    if order.first() is some(top) { counts[top] = (counts.get(top) else 0) + 1 }
+  }
+
+  counts
+}
+
+// Whoever has fewest goes first, or the earliest of them in a tie. The rest follow in a circle.
+fn next_order(rivals: [Int], counts: Map<Int, Int>) -> List<Int> {
+  claim is_permutation(result, rivals)
+  claim every rival in rivals { (counts.get(result[0]) else 0) <= (counts.get(rival) else 0) }
+
+  var lead = 0
+  for at, rival in rivals {
+    if (counts.get(rival) else 0) < (counts.get(rivals[lead]) else 0) { lead = at }
+  }
+
+  rivals[lead..] + rivals[..lead]
+}
