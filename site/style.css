@@ -17,6 +17,7 @@ fieldset[name=code] { display: contents }
 
 /* Parts that several screens use */
 .account-link { color: inherit; text-decoration: none; --gap: 0.5rem }
+.under { display: block; color: var(--muted-foreground) }
 .short-form { max-width: 28rem }
 .form-dialog { width: 36rem }
 .form-dialog > h2 { margin-block-end: 1rem }

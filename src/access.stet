@@ -3,7 +3,9 @@
 import calls
 import server/backend { Tx, User }
 import server/private_rows { Private }
-import ./records { Election, HistoryLine }
+import ./plans
+import ./plans { Plan }
+import ./records { Election, HistoryLine, has_passed }
 import ./roles { Role }
 import ./state { State }
 
@@ -31,6 +33,17 @@ pub fn election(db: State, _user: User, id: Str) -> Election { find_election(db,
 pub fn election_to_change(db: State, tx: Tx, id: Str, action: Action) -> Election {
   permit(tx, action)
   find_election(db, id)
+}
+
+pub fn plan(db: State, _user: User, id: Str) -> Plan { plans.load(db, find_election(db, id)) }
+
+pub fn plan_to_change(db: State, tx: Tx, id: Str, action: Action) -> Plan {
+  found = election_to_change(db, tx, id, action)
+  if has_passed(found.details.date, tx.now) {
+    fail calls.forbidden("This election is over, so it can't be changed.")
+  }
+
+  plans.load(db, found)
 }
 
 pub fn history_line(_user: User, stored: Private<HistoryLine>) -> HistoryLine {

@@ -4,7 +4,8 @@ import server/scenarios { TestClient }
 import ./account { signed_in }
 import ./elections { ShownElection }
 import ./people { invited }
-import ./records { ElectionDetails }
+import ./precincts
+import ./records { ElectionDetails, PrecinctDetails }
 
 pub fn chief() -> TestClient { signed_in("admin") }
 pub fn clerk(name: Str = "cleo") -> TestClient { invited(name, :clerk).0 }
@@ -26,4 +27,12 @@ pub fn empty_office() -> Office {
 
 pub fn Office.election(self) -> ShownElection {
   copy @chief.send(Server.elections.desk(@id)).election
+}
+
+pub fn precinct_numbered(number: Str) -> PrecinctDetails {
+  PrecinctDetails { number, name: "Area {number}" }
+}
+
+pub fn Office.add_precinct(self, number: Str) -> Text {
+  @chief.send(Server.precincts.add(@id, precinct_numbered(number)))
 }

@@ -5,8 +5,22 @@ import time
 pub type Name = Text
   where not it.is_blank() and it.char_count() <= 120, "Enter a name of up to 120 characters."
 
+pub type PrecinctNumber = Text
+  where not it.is_blank() and it.char_count() <= 20, "Enter a number of up to 20 characters."
+
+pub type Note = Text where it.char_count() <= 2_000, "Keep this to 2,000 characters."
+
 pub data ElectionDetails { title: Name, jurisdiction: Name, date: time.Date }
-pub data Election { key id: Text, details: ElectionDetails, is_published: Bool = false }
+pub data Election { id: Text, details: ElectionDetails, is_published: Bool = false }
+
+pub data PrecinctDetails {
+  number: PrecinctNumber,
+  name: Name,
+  polling_place: Note = "",
+  streets: Note = "",
+}
+
+pub data Precinct { id: Text, details: PrecinctDetails }
 
 pub data HistoryLine { at: Moment, user_id: Text, what: Text }
 

@@ -8,6 +8,7 @@ import ./elections_screen
 import ./history_screen
 import ./layout { NarrowLayout }
 import ./people_screen
+import ./precincts_screen
 import ./reset_screens
 import ./sign_in { SignInForm }
 

@@ -38,6 +38,12 @@ pub view ElectionLayout(
     </div>
   </header>
   <nav class="sections" aria-label="Election">
+    <SectionLink
+      election_id={election_id}
+      section="precincts"
+      icon={icons.map_pin}
+      label="Precincts"
+    />
     <SectionLink election_id={election_id} section="history" icon={icons.history} label="History"/>
   </nav>
   children()

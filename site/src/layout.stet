@@ -31,6 +31,12 @@ pub view Brand(href: Href) {
 // the div.
 pub view Field(label: Str, ...input) {<div><label>{label} <input .../></label></div>}
 
+pub view IconButton(icon: icons.Drawing, label: Str, ...button) {
+  <button type="button" class="ghost icon small" aria-label={label} title={label} ...>
+    <Icon name={icon}/>
+  </button>
+}
+
 pub view FormDialog(title: Str, on.close, children: view()) {
   <dialog.AlertDialog class="form-dialog" aria-label={title} on.close={on.close()}>
     <h2>{title}</h2>
@@ -38,9 +44,9 @@ pub view FormDialog(title: Str, on.close, children: view()) {
   </dialog.AlertDialog>
 }
 
-pub view FormButtons(accept: Str = "Save", on.cancel) {
+pub view FormButtons(accept: Str = "Save", decline: Str = "Cancel", on.cancel) {
   <footer>
-    <button type="button" on.click={on.cancel()}>"Cancel"</button>
+    <button type="button" on.click={on.cancel()}>{decline}</button>
     <button class="primary">{accept}</button>
   </footer>
 }
