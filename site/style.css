@@ -31,3 +31,9 @@ a.tile:hover { border-color: var(--primary) }
 .sections a { display: flex; align-items: center; gap: 0.45rem; padding: 0.6rem 0.85rem; border-block-end: 2px solid transparent; color: var(--muted-foreground); font-weight: 500; text-decoration: none }
 .sections a:hover { color: var(--foreground) }
 .sections a[aria-current] { border-color: var(--primary-text); color: var(--primary-text) }
+
+/* Districts */
+.district { display: flex; align-items: start; gap: 0.25rem }
+.district > div { flex: 1; min-width: 0; overflow-wrap: anywhere }
+.choices { display: grid; grid-template-columns: repeat(auto-fill, minmax(13rem, 1fr)); gap: 0.5rem 1rem; width: 100%; max-height: 45dvh; padding: 0.2rem; overflow-y: auto }
+.inside { display: inline-grid; place-items: center; width: 1.6rem; height: 1.6rem; border-radius: 50%; background: var(--primary); color: var(--primary-foreground); vertical-align: middle; position: relative }

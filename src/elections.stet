@@ -83,6 +83,7 @@ export mutation delete(edit db: State, edit tx: Tx, seen: Seen<ShownElection>) {
   seen.check_unchanged(shown(access.election_to_change(db, tx, id, :delete), tx.now))
   db.elections.remove(id)
   for key in db.precincts.all().under(id).keys() { db.precincts.remove(key) }
+  for key in db.districts.all().under(id).keys() { db.districts.remove(key) }
   for key in db.history.all().under(id).keys() { db.history.remove(key) }
 }
 

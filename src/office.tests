@@ -2,6 +2,7 @@
 import time
 import server/scenarios { TestClient }
 import ./account { signed_in }
+import ./districts { DistrictDetails, ShownDistrict }
 import ./elections { ShownElection }
 import ./people { invited }
 import ./precincts
@@ -36,3 +37,9 @@ pub fn precinct_numbered(number: Str) -> PrecinctDetails {
 pub fn Office.add_precinct(self, number: Str) -> Text {
   @chief.send(Server.precincts.add(@id, precinct_numbered(number)))
 }
+
+pub fn Office.add_district(self, name: Str, precincts: List<Text>) -> Text {
+  @chief.send(Server.districts.add(@id, DistrictDetails { name, precincts }))
+}
+
+pub fn Office.districts(self) -> List<ShownDistrict> { @chief.send(Server.districts.list(@id)) }

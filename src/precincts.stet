@@ -55,6 +55,12 @@ export mutation delete(edit db: State, edit tx: Tx, election_id: Text, seen: See
   precinct = plan.precinct(seen.value.id)
   seen.check_unchanged(shown(precinct))
   db.precincts.remove((election_id, precinct.id))
+  for district in plan.districts {
+    _ = db.districts.update((election_id, district.id), saved => {
+      _ = saved.precincts.swap_remove(precinct.id)
+    })
+  }
+
   history.record(edit db, edit tx, election_id, "deleted precinct {precinct.details.number}")
 }
 

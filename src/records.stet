@@ -1,5 +1,5 @@
-// What clerks enter. Each record keeps the part that a form edits in `details`, so that a caller
-// can't set the rest. A form shows the message that follows each `where`.
+// What clerks enter. A form sends only a record's details, so that a caller can't set the rest.
+// A form shows the message that follows each `where`.
 import time
 
 pub type Name = Text
@@ -21,6 +21,9 @@ pub data PrecinctDetails {
 }
 
 pub data Precinct { id: Text, details: PrecinctDetails }
+
+// `precincts` has the ids of those that are inside it.
+pub data District { id: Text, name: Name, precincts: Set<Text> }
 
 pub data HistoryLine { at: Moment, user_id: Text, what: Text }
 

@@ -3,7 +3,7 @@ import server/members
 import server/private_rows { Private }
 import server/saved_state
 import server/store
-import ./records { Election, HistoryLine, Precinct }
+import ./records { District, Election, HistoryLine, Precinct }
 import ./roles { Role }
 
 pub type UserName = Text
@@ -15,6 +15,7 @@ pub type State {
   pub names: store.Table<Text, UserName> = store.Table(),  // by user id
   pub elections: store.Table<Text, Election> = store.Table(),
   pub precincts: store.Table<(Text, Text), Precinct> = store.Table(),
+  pub districts: store.Table<(Text, Text), District> = store.Table(),
   pub history: store.Table<(Text, Text), Private<HistoryLine>> = store.Table(),
 }
 
@@ -38,7 +39,7 @@ pub State is saved_state.Stored {
 
   // This runs after every change. If a rule is broken, nothing is saved.
   fn rules(before: State, after: State, edit tx: saved_state.Tx) {
-    State { names, elections, precincts, history } = after
+    State { names, elections, precincts, districts, history } = after
     is_clerk = tx.role >= Role.clerk.rank()
     is_chief = tx.role >= Role.chief.rank()
 
@@ -47,6 +48,7 @@ pub State is saved_state.Stored {
 
     nothing_entered = elections.all_changes(before.elections, (_, _, _) => false)
       and precincts.all_changes(before.precincts, (_, _, _) => false)
+      and districts.all_changes(before.districts, (_, _, _) => false)
     kept_entries = tx.keeps_rule("only a clerk can enter anything", is_clerk or nothing_entered)
     proved require kept_entries
 

@@ -3,6 +3,7 @@
 import calls { CallError }
 import site
 import ./account_screen
+import ./districts_screen
 import ./election_layout
 import ./elections_screen
 import ./history_screen

@@ -44,6 +44,12 @@ pub view ElectionLayout(
       icon={icons.map_pin}
       label="Precincts"
     />
+    <SectionLink
+      election_id={election_id}
+      section="districts"
+      icon={icons.layers}
+      label="Districts"
+    />
     <SectionLink election_id={election_id} section="history" icon={icons.history} label="History"/>
   </nav>
   children()
