@@ -37,3 +37,8 @@ a.tile:hover { border-color: var(--primary) }
 .district > div { flex: 1; min-width: 0; overflow-wrap: anywhere }
 .choices { display: grid; grid-template-columns: repeat(auto-fill, minmax(13rem, 1fr)); gap: 0.5rem 1rem; width: 100%; max-height: 45dvh; padding: 0.2rem; overflow-y: auto }
 .inside { display: inline-grid; place-items: center; width: 1.6rem; height: 1.6rem; border-radius: 50%; background: var(--primary); color: var(--primary-foreground); vertical-align: middle; position: relative }
+
+/* A contest or a candidate in a list */
+.entry { display: flex; flex: 1; flex-wrap: wrap; align-items: center; gap: 0.25rem 0.5rem; min-width: 0 }
+.entry > div:first-child { flex: 1 1 10rem; min-width: 0; overflow-wrap: anywhere }
+.entry a { font-weight: 600 }

@@ -35,15 +35,19 @@ pub fn election_to_change(db: State, tx: Tx, id: Str, action: Action) -> Electio
   find_election(db, id)
 }
 
-pub fn plan(db: State, _user: User, id: Str) -> Plan { plans.load(db, find_election(db, id)) }
+pub fn plan(db: State, _user: User, id: Str) -> Plan {
+  plans.load(db, find_election(db, id), private_rows.read_as(id))
+}
 
 pub fn plan_to_change(db: State, tx: Tx, id: Str, action: Action) -> Plan {
+  claim if succeeds { may(tx.role, action) }
+
   found = election_to_change(db, tx, id, action)
   if has_passed(found.details.date, tx.now) {
     fail calls.forbidden("This election is over, so it can't be changed.")
   }
 
-  plans.load(db, found)
+  plans.load(db, found, private_rows.read_as(id))
 }
 
 pub fn history_line(_user: User, stored: Private<HistoryLine>) -> HistoryLine {

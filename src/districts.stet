@@ -53,6 +53,12 @@ export mutation delete(edit db: State, edit tx: Tx, election_id: Text, seen: See
   plan = access.plan_to_change(db, tx, election_id, :enter)
   district = plan.district(seen.value.id)
   seen.check_unchanged(shown(district))
+  if plan.contests.first_where(it => it.details.district_id == district.id) is some(contest) {
+    fail calls.invalid(
+      "{district.name} votes for {contest.details.title}. Move or delete that contest first."
+    )
+  }
+
   db.districts.remove((election_id, district.id))
   history.record(edit db, edit tx, election_id, "deleted {district.name}")
 }

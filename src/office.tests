@@ -2,11 +2,12 @@
 import time
 import server/scenarios { TestClient }
 import ./account { signed_in }
+import ./contests { ShownContest }
 import ./districts { DistrictDetails, ShownDistrict }
 import ./elections { ShownElection }
 import ./people { invited }
 import ./precincts
-import ./records { ElectionDetails, PrecinctDetails }
+import ./records { ContestDetails, ElectionDetails, PrecinctDetails }
 
 pub fn chief() -> TestClient { signed_in("admin") }
 pub fn clerk(name: Str = "cleo") -> TestClient { invited(name, :clerk).0 }
@@ -43,3 +44,9 @@ pub fn Office.add_district(self, name: Str, precincts: List<Text>) -> Text {
 }
 
 pub fn Office.districts(self) -> List<ShownDistrict> { @chief.send(Server.districts.list(@id)) }
+
+pub fn Office.add_contest(self, title: Str, district_id: Text? = none) -> Text {
+  @chief.send(Server.contests.add(@id, ContestDetails { title, district_id }))
+}
+
+pub fn Office.contests(self) -> List<ShownContest> { @chief.send(Server.contests.list(@id)) }

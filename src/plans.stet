@@ -2,21 +2,30 @@
 import calls
 import unicode
 import extra/text_order
-import ./records { District, Election, Precinct }
+import server/private_rows { Private, Reader }
+import ./records { Contest, District, Election, Precinct }
 import ./state { State }
 
 pub data Plan {
   election: Election,
   precincts: List<Precinct>,  // in the order of their numbers
   districts: List<District>,  // in the order of their names
+  contests: List<Contest>,    // in the order that ballots list them
 }
 
-pub fn load(db: State, election: Election) -> Plan {
+// An election owns its private rows, and access.stet decides who gets a Reader for them.
+pub fn load(db: State, election: Election, reader: Reader) -> Plan {
   var precincts = db.precincts.all().under(election.id).values()
   text_order.sort_by(edit precincts, precinct => precinct.details.number)
   var districts = db.districts.all().under(election.id).values()
   text_order.sort_by(edit districts, district => district.name)
-  Plan { election, precincts, districts }
+  var contests = db.contests.all().under(election.id).values().map(row => opened(row, reader))
+  contests.sort_by(contest => contest.position)
+  Plan { election, precincts, districts, contests }
+}
+
+fn opened<T: Owned + Copy>(row: Private<T>, reader: Reader) -> T {
+  row.read(reader) else panic("an election owns the rows that are under its id")
 }
 
 pub fn Plan.precinct(self, id: Str) -> Precinct {
@@ -32,4 +41,27 @@ pub fn Plan.district(self, id: Str) -> District {
 pub fn Plan.district_named(self, name: Str) -> District? {
   wanted = unicode.name_key(name)
   @districts.first_where(district => unicode.name_key(district.name) == wanted)
+}
+
+pub fn Plan.contest(self, id: Str) -> Contest {
+  @contests.first_where(contest => contest.id == id)
+    else fail calls.not_found("We can't find that contest. It may have been deleted.")
+}
+
+// ## Who votes in a contest
+
+pub fn Plan.covers(self, contest: Contest, precinct_id: Str) -> Bool {
+  district_id = contest.details.district_id else return true
+  @districts.any(district => district.id == district_id and district.precincts.has(precinct_id))
+}
+
+// The ids of a contest's precincts, in the order of their numbers.
+pub fn Plan.covered_by(self, contest: Contest) -> List<Text> {
+  @precincts.map(precinct => copy precinct.id).filter(id => @covers(contest, id))
+}
+
+// The name of a contest's district, or else of the whole county or city.
+pub fn Plan.area_of(self, contest: Contest) -> Text {
+  district = @districts.first_where(it => it.id == contest.details.district_id)
+  district?.name else @election.details.jurisdiction
 }

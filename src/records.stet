@@ -8,6 +8,7 @@ pub type Name = Text
 pub type PrecinctNumber = Text
   where not it.is_blank() and it.char_count() <= 20, "Enter a number of up to 20 characters."
 
+pub type Seats = Int where 1 <= it <= 99, "Enter a number from 1 to 99."
 pub type Note = Text where it.char_count() <= 2_000, "Keep this to 2,000 characters."
 
 pub data ElectionDetails { title: Name, jurisdiction: Name, date: time.Date }
@@ -24,6 +25,12 @@ pub data Precinct { id: Text, details: PrecinctDetails }
 
 // `precincts` has the ids of those that are inside it.
 pub data District { id: Text, name: Name, precincts: Set<Text> }
+
+// A contest that has no district covers every precinct, including any that's added later.
+pub data ContestDetails { title: Name, district_id: Text? = none, seats: Seats = 1 }
+
+// Ballots list their contests by `position`.
+pub data Contest { id: Text, details: ContestDetails, position: Int }
 
 pub data HistoryLine { at: Moment, user_id: Text, what: Text }
 

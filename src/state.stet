@@ -3,7 +3,7 @@ import server/members
 import server/private_rows { Private }
 import server/saved_state
 import server/store
-import ./records { District, Election, HistoryLine, Precinct }
+import ./records { Contest, District, Election, HistoryLine, Precinct }
 import ./roles { Role }
 
 pub type UserName = Text
@@ -16,10 +16,15 @@ pub type State {
   pub elections: store.Table<Text, Election> = store.Table(),
   pub precincts: store.Table<(Text, Text), Precinct> = store.Table(),
   pub districts: store.Table<(Text, Text), District> = store.Table(),
+  pub contests: store.Table<(Text, Text), Private<Contest>> = store.Table(),
   pub history: store.Table<(Text, Text), Private<HistoryLine>> = store.Table(),
 }
 
 pub State is store.Tables
+
+pub fn State.put_contest(edit self, election_id: Str, contest: Contest) {
+  @contests.put((election_id, contest.id), Private(election_id, contest))
+}
 
 pub const database = saved_state.Database<State>.new()
 
@@ -39,7 +44,7 @@ pub State is saved_state.Stored {
 
   // This runs after every change. If a rule is broken, nothing is saved.
   fn rules(before: State, after: State, edit tx: saved_state.Tx) {
-    State { names, elections, precincts, districts, history } = after
+    State { names, elections, precincts, districts, contests, history } = after
     is_clerk = tx.role >= Role.clerk.rank()
     is_chief = tx.role >= Role.chief.rank()
 
@@ -49,6 +54,7 @@ pub State is saved_state.Stored {
     nothing_entered = elections.all_changes(before.elections, (_, _, _) => false)
       and precincts.all_changes(before.precincts, (_, _, _) => false)
       and districts.all_changes(before.districts, (_, _, _) => false)
+      and contests.all_changes(before.contests, (_, _, _) => false)
     kept_entries = tx.keeps_rule("only a clerk can enter anything", is_clerk or nothing_entered)
     proved require kept_entries
 

@@ -3,6 +3,8 @@
 import calls { CallError }
 import site
 import ./account_screen
+import ./contest_screen
+import ./contests_screen
 import ./districts_screen
 import ./election_layout
 import ./elections_screen

@@ -50,6 +50,12 @@ pub view ElectionLayout(
       icon={icons.layers}
       label="Districts"
     />
+    <SectionLink
+      election_id={election_id}
+      section="contests"
+      icon={icons.list_checks}
+      label="Contests"
+    />
     <SectionLink election_id={election_id} section="history" icon={icons.history} label="History"/>
   </nav>
   children()

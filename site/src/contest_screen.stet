@@ -1,0 +1,60 @@
+// One contest.
+import calls
+import icons { Icon }
+import router
+import widgets/dialog
+import ../../src/contests { ShownContest }
+import ../../src/districts
+import ../../src/elections
+import ./contest_forms { ContestEditor }
+import ./contests_screen { summary_of }
+import ./election_layout { ElectionLayout }
+
+view ContestScreen(
+  election_id: Text,
+  id: Text,
+) at "/office/{election_id}/contests/{id}" in ElectionLayout {
+  live desk = await Server.elections.desk(election_id)
+  live contest = await Server.contests.one(election_id, id)
+  live districts = await Server.districts.list(election_id)
+  live may_change = @desk.may_enter
+  var is_editing = false
+
+  <title>{@contest.details.title}</title>
+  <header>
+    <hgroup><h2>{@contest.details.title}</h2><p>{summary_of(@contest)}</p></hgroup>
+    if @may_change {
+      <div class="row">
+        <button class="ghost" on.click={@is_editing = true}>
+          <Icon name={icons.pencil}/>"Edit contest"
+        </button>
+        <DeleteButton election_id={election_id} contest={@contest}/>
+      </div>
+    }
+  </header>
+  if @is_editing {
+    <ContestEditor
+      election_id={election_id}
+      contest={@contest}
+      districts={@districts}
+      on.close={@is_editing = false}
+    />
+  }
+}
+
+view DeleteButton(election_id: Str, contest: ShownContest) {
+  live decision = calls.deciding_on(contest)
+
+  fn delete() {
+    title = "Delete the contest for {contest.details.title}?"
+    detail = "It comes off every ballot, along with its candidates."
+    if await dialog.confirm(title, detail, accept: "Delete", is_destructive: true) {
+      await Server.contests.delete(election_id, @decision.seen)
+      router.replace("/office/{election_id}/contests")
+    }
+  }
+
+  <button class="ghost" on.click={await delete()}>
+    <Icon name={icons.trash_2}/>"Delete contest"
+  </button>
+}
