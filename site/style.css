@@ -42,3 +42,5 @@ a.tile:hover { border-color: var(--primary) }
 .entry { display: flex; flex: 1; flex-wrap: wrap; align-items: center; gap: 0.25rem 0.5rem; min-width: 0 }
 .entry > div:first-child { flex: 1 1 10rem; min-width: 0; overflow-wrap: anywhere }
 .entry a { font-weight: 600 }
+.new-candidate { display: grid; grid-template-columns: 3fr 2fr auto; align-items: start; gap: 0.5rem }
+.new-candidate > button { margin-block-start: 1.7rem }

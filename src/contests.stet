@@ -6,10 +6,18 @@ import ../share/ordering
 import ./access
 import ./history
 import ./plans { Plan }
-import ./records { Contest, ContestDetails }
+import ./records { Candidate, CandidateDetails, Contest, ContestDetails }
 import ./state { State }
 
-pub data ShownContest { key id: Text, details: ContestDetails, area: Text, precinct_count: Int }
+pub data ShownCandidate { key id: Int, details: CandidateDetails }
+
+pub data ShownContest {
+  key id: Text,
+  details: ContestDetails,
+  area: Text,
+  precinct_count: Int,
+  candidates: List<ShownCandidate>,
+}
 
 pub fn shown(plan: Plan, contest: Contest) -> ShownContest {
   ShownContest {
@@ -17,7 +25,12 @@ pub fn shown(plan: Plan, contest: Contest) -> ShownContest {
     details: contest.details,
     area: plan.area_of(contest),
     precinct_count: plan.covered_by(contest).size,
+    candidates: contest.candidates.map(candidate => shown_candidate(candidate)),
   }
+}
+
+pub fn shown_candidate(candidate: Candidate) -> ShownCandidate {
+  ShownCandidate { id: candidate.id, details: candidate.details }
 }
 
 export query list(user: User, db: State, election_id: Text) -> List<ShownContest> {
@@ -69,7 +82,10 @@ export mutation move(edit db: State, edit tx: Tx, election_id: Text, id: Text, b
   moved = plan.contest(id)
   contests = ordering.moved(plan.contests, id, before, it => it.id)
     else fail calls.invalid("The contests have changed. Try again.")
-  for position, contest in contests { db.put_contest(election_id, Contest { ..contest, position }) }
+  for position, contest in contests {
+    db.put_contest(election_id, Contest { ..copy contest, position })
+  }
+
   history.record(edit db, edit tx, election_id, "moved the contest for {describe(plan, moved)}")
 }
 

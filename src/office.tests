@@ -2,12 +2,13 @@
 import time
 import server/scenarios { TestClient }
 import ./account { signed_in }
+import ./candidates
 import ./contests { ShownContest }
 import ./districts { DistrictDetails, ShownDistrict }
 import ./elections { ShownElection }
 import ./people { invited }
 import ./precincts
-import ./records { ContestDetails, ElectionDetails, PrecinctDetails }
+import ./records { CandidateDetails, ContestDetails, ElectionDetails, PrecinctDetails }
 
 pub fn chief() -> TestClient { signed_in("admin") }
 pub fn clerk(name: Str = "cleo") -> TestClient { invited(name, :clerk).0 }
@@ -45,8 +46,16 @@ pub fn Office.add_district(self, name: Str, precincts: List<Text>) -> Text {
 
 pub fn Office.districts(self) -> List<ShownDistrict> { @chief.send(Server.districts.list(@id)) }
 
-pub fn Office.add_contest(self, title: Str, district_id: Text? = none) -> Text {
-  @chief.send(Server.contests.add(@id, ContestDetails { title, district_id }))
+pub fn Office.add_contest(self, title: Str, district_id: Text? = none, names: [Str] = []) -> Text {
+  id = @chief.send(Server.contests.add(@id, ContestDetails { title, district_id }))
+  for name in names { @add_candidate(id, name) }
+  id
 }
+
+pub fn Office.add_candidate(self, contest_id: Str, name: Str) {
+  _ = @chief.send(Server.candidates.add(@id, contest_id, CandidateDetails { name }))
+}
+
+pub fn Office.contest(self, id: Str) -> ShownContest { @chief.send(Server.contests.one(@id, id)) }
 
 pub fn Office.contests(self) -> List<ShownContest> { @chief.send(Server.contests.list(@id)) }

@@ -1,5 +1,6 @@
 // What clerks enter. A form sends only a record's details, so that a caller can't set the rest.
 // A form shows the message that follows each `where`.
+import calls
 import time
 
 pub type Name = Text
@@ -8,6 +9,7 @@ pub type Name = Text
 pub type PrecinctNumber = Text
   where not it.is_blank() and it.char_count() <= 20, "Enter a number of up to 20 characters."
 
+pub type Party = Text where it.char_count() <= 120, "Keep this to 120 characters."
 pub type Seats = Int where 1 <= it <= 99, "Enter a number from 1 to 99."
 pub type Note = Text where it.char_count() <= 2_000, "Keep this to 2,000 characters."
 
@@ -29,8 +31,21 @@ pub data District { id: Text, name: Name, precincts: Set<Text> }
 // A contest that has no district covers every precinct, including any that's added later.
 pub data ContestDetails { title: Name, district_id: Text? = none, seats: Seats = 1 }
 
-// Ballots list their contests by `position`.
-pub data Contest { id: Text, details: ContestDetails, position: Int }
+pub data CandidateDetails { name: Name, party: Party = "" }
+pub data Candidate { id: Int, details: CandidateDetails }
+
+pub data Contest {
+  id: Text,
+  details: ContestDetails,
+  position: Int,                     // Ballots list their contests by this.
+  candidates: List<Candidate> = [],  // in their starting order
+  next_candidate_id: Int = 1,
+}
+
+pub fn Contest.candidate(self, id: Int) -> Candidate {
+  @candidates.first_where(candidate => candidate.id == id)
+    else fail calls.not_found("That candidate is no longer in this contest.")
+}
 
 pub data HistoryLine { at: Moment, user_id: Text, what: Text }
 

@@ -1,4 +1,4 @@
-// One contest.
+// One contest, with its candidates.
 import calls
 import icons { Icon }
 import router
@@ -6,6 +6,7 @@ import widgets/dialog
 import ../../src/contests { ShownContest }
 import ../../src/districts
 import ../../src/elections
+import ./candidate_list { CandidateList }
 import ./contest_forms { ContestEditor }
 import ./contests_screen { summary_of }
 import ./election_layout { ElectionLayout }
@@ -32,6 +33,12 @@ view ContestScreen(
       </div>
     }
   </header>
+  <div class="columns">
+    <section>
+      <hgroup><h3>"Candidates"</h3><p>"The rotation starts from this order."</p></hgroup>
+      <CandidateList election_id={election_id} contest={@contest} may_change={@may_change}/>
+    </section>
+  </div>
   if @is_editing {
     <ContestEditor
       election_id={election_id}

@@ -69,6 +69,11 @@ view ContestRow(election_id: Str, contest: ShownContest) {
       <a href="/office/{election_id}/contests/{contest.id}">{contest.details.title}</a>
       <small class="under">{summary_of(contest)}</small>
     </div>
+    if contest.candidates.is_empty() {
+      <span class="badge warning">"No candidates"</span>
+    } else {
+      <span class="badge">{contest.candidates.size.with_noun("candidate", "candidates")}</span>
+    }
   </div>
 }
 
