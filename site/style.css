@@ -44,3 +44,10 @@ a.tile:hover { border-color: var(--primary) }
 .entry a { font-weight: 600 }
 .new-candidate { display: grid; grid-template-columns: 3fr 2fr auto; align-items: start; gap: 0.5rem }
 .new-candidate > button { margin-block-start: 1.7rem }
+
+/* Top positions */
+.shares { display: grid; gap: 1rem; padding: 0; list-style: none }
+.shares li { display: grid; grid-template-columns: 1fr auto; gap: 0.3rem 1rem; margin: 0; overflow-wrap: anywhere }
+.shares .number { color: var(--muted-foreground) }
+.bar { grid-column: 1 / -1; height: 0.6rem; border-radius: 0.3rem; background: var(--muted); overflow: hidden }
+.bar > div { height: 100%; background: var(--primary-text); transition: width 0.3s }

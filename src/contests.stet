@@ -6,6 +6,7 @@ import ../share/ordering
 import ./access
 import ./history
 import ./plans { Plan }
+import ./rebuild
 import ./records { Candidate, CandidateDetails, Contest, ContestDetails }
 import ./state { State }
 
@@ -55,6 +56,7 @@ export mutation add(
   contest = Contest { id: tx.new_id(), details, position }
   check_details(plan, contest)
   db.put_contest(election_id, contest)
+  rebuild.ballots(edit db, tx, election_id)
   history.record(edit db, edit tx, election_id, "added the contest for {describe(plan, contest)}")
   contest.id
 }
@@ -72,6 +74,7 @@ export mutation update(
   if contest == saved { return saved.details }
   check_details(plan, contest)
   db.put_contest(election_id, contest)
+  rebuild.ballots(edit db, tx, election_id)
   history.record(edit db, edit tx, election_id, "edited the contest for {describe(plan, contest)}")
   contest.details
 }
@@ -86,6 +89,7 @@ export mutation move(edit db: State, edit tx: Tx, election_id: Text, id: Text, b
     db.put_contest(election_id, Contest { ..copy contest, position })
   }
 
+  rebuild.ballots(edit db, tx, election_id)
   history.record(edit db, edit tx, election_id, "moved the contest for {describe(plan, moved)}")
 }
 
@@ -94,6 +98,8 @@ export mutation delete(edit db: State, edit tx: Tx, election_id: Text, seen: See
   contest = plan.contest(seen.value.id)
   seen.check_unchanged(shown(plan, contest))
   db.contests.remove((election_id, contest.id))
+  db.rotations.remove((election_id, contest.id))
+  rebuild.ballots(edit db, tx, election_id)
   history.record(edit db, edit tx, election_id, "deleted the contest for {describe(plan, contest)}")
 }
 

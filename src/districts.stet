@@ -4,6 +4,7 @@ import server/backend { Tx, User }
 import ./access
 import ./history
 import ./plans { Plan }
+import ./rebuild
 import ./records { District, Name }
 import ./state { State }
 
@@ -45,6 +46,7 @@ export mutation update(
   district = checked(plan, id, change.over(shown(saved).details))
   if district == saved { return shown(saved).details }
   db.districts.put((election_id, id), district)
+  rebuild.ballots(edit db, tx, election_id)
   history.record(edit db, edit tx, election_id, "edited {describe(plan, district)}")
   shown(district).details
 }

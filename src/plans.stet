@@ -3,14 +3,16 @@ import calls
 import unicode
 import extra/text_order
 import server/private_rows { Private, Reader }
-import ./records { Contest, District, Election, Precinct }
+import ./records { Candidate, Contest, District, Election, Precinct }
+import ./rotation { Rotation }
 import ./state { State }
 
 pub data Plan {
   election: Election,
-  precincts: List<Precinct>,  // in the order of their numbers
-  districts: List<District>,  // in the order of their names
-  contests: List<Contest>,    // in the order that ballots list them
+  precincts: List<Precinct>,       // in the order of their numbers
+  districts: List<District>,       // in the order of their names
+  contests: List<Contest>,         // in the order that ballots list them
+  rotations: Map<Text, Rotation>,  // by contest id
 }
 
 // An election owns its private rows, and access.stet decides who gets a Reader for them.
@@ -21,7 +23,9 @@ pub fn load(db: State, election: Election, reader: Reader) -> Plan {
   text_order.sort_by(edit districts, district => district.name)
   var contests = db.contests.all().under(election.id).values().map(row => opened(row, reader))
   contests.sort_by(contest => contest.position)
-  Plan { election, precincts, districts, contests }
+  var rotations = Map<Text, Rotation>()
+  for row in db.rotations.all().under(election.id) { rotations[row.key().1] = row.value() }
+  Plan { election, precincts, districts, contests, rotations }
 }
 
 fn opened<T: Owned + Copy>(row: Private<T>, reader: Reader) -> T {
@@ -64,4 +68,22 @@ pub fn Plan.covered_by(self, contest: Contest) -> List<Text> {
 pub fn Plan.area_of(self, contest: Contest) -> Text {
   district = @districts.first_where(it => it.id == contest.details.district_id)
   district?.name else @election.details.jurisdiction
+}
+
+// ## Who is running, and in what order
+
+pub fn Plan.rotation_of(self, contest: Contest) -> read Rotation {
+  from self
+
+  @rotations.get(contest.id) else panic("every contest is rotated before it's saved")
+}
+
+// The candidates as they're listed in a precinct that the contest covers.
+pub fn Plan.order_in(self, contest: Contest, precinct_id: Str) -> List<Candidate> {
+  order =
+    @rotation_of(contest).orders.get(precinct_id) else panic("each of its precincts has an order")
+  order.map(
+    id => contest.candidates.first_where(it => it.id == id)
+      else panic("an order has only its candidates")
+  )
 }

@@ -5,6 +5,7 @@ import server/backend { Tx, User }
 import ./access
 import ./history
 import ./plans { Plan }
+import ./rebuild
 import ./records { Precinct, PrecinctDetails }
 import ./state { State }
 
@@ -29,6 +30,7 @@ export mutation add(
   precinct = Precinct { id: tx.new_id(), details }
   check_number(plan, precinct)
   db.precincts.insert((election_id, precinct.id), precinct)
+  rebuild.ballots(edit db, tx, election_id)
   history.record(edit db, edit tx, election_id, "added precinct {details.number}")
   precinct.id
 }
@@ -46,6 +48,7 @@ export mutation update(
   if precinct == saved { return saved.details }
   check_number(plan, precinct)
   db.precincts.put((election_id, id), precinct)
+  rebuild.ballots(edit db, tx, election_id)
   history.record(edit db, edit tx, election_id, "edited precinct {precinct.details.number}")
   precinct.details
 }
@@ -61,6 +64,7 @@ export mutation delete(edit db: State, edit tx: Tx, election_id: Text, seen: See
     })
   }
 
+  rebuild.ballots(edit db, tx, election_id)
   history.record(edit db, edit tx, election_id, "deleted precinct {precinct.details.number}")
 }
 

@@ -3,6 +3,13 @@
 // The order of the candidates' ids on each ballot, by precinct id.
 pub type Orders = Map<Text, List<Int>>
 
+// A contest's orders, and the rivals that they were worked out for.
+pub data Rotation { rivals: List<Int>, orders: Orders }
+
+pub fn Rotation.is_for(self, rivals: [Int], precincts: [Text]) -> Bool {
+  @rivals == rivals and @orders.size == precincts.size and precincts.all(id => @orders.has(id))
+}
+
 spec fn tops(orders: Orders, rival: Int) -> Int {
   orders.values().count(order => order.size > 0 and order[0] == rival)
 }

@@ -7,6 +7,7 @@ import ./candidates
 import ./contests
 import ./districts
 import ./elections
+import ./fairness
 import ./history
 import ./people
 import ./precincts
@@ -27,6 +28,7 @@ pub fn add(edit router: backend.Router) {
   contests.add_routes(edit router)
   districts.add_routes(edit router)
   elections.add_routes(edit router)
+  fairness.add_routes(edit router)
   history.add_routes(edit router)
   people.add_routes(edit router)
   precincts.add_routes(edit router)

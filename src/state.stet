@@ -5,6 +5,7 @@ import server/saved_state
 import server/store
 import ./records { Contest, District, Election, HistoryLine, Precinct }
 import ./roles { Role }
+import ./rotation { Rotation }
 
 pub type UserName = Text
   where not it.is_blank() and it.char_count() <= 100, "Enter a name of up to 100 characters."
@@ -17,6 +18,7 @@ pub type State {
   pub precincts: store.Table<(Text, Text), Precinct> = store.Table(),
   pub districts: store.Table<(Text, Text), District> = store.Table(),
   pub contests: store.Table<(Text, Text), Private<Contest>> = store.Table(),
+  pub rotations: store.Table<(Text, Text), Rotation> = store.Table(),  // by contest
   pub history: store.Table<(Text, Text), Private<HistoryLine>> = store.Table(),
 }
 
@@ -44,7 +46,7 @@ pub State is saved_state.Stored {
 
   // This runs after every change. If a rule is broken, nothing is saved.
   fn rules(before: State, after: State, edit tx: saved_state.Tx) {
-    State { names, elections, precincts, districts, contests, history } = after
+    State { names, elections, precincts, districts, contests, rotations, history } = after
     is_clerk = tx.role >= Role.clerk.rank()
     is_chief = tx.role >= Role.chief.rank()
 
@@ -55,6 +57,7 @@ pub State is saved_state.Stored {
       and precincts.all_changes(before.precincts, (_, _, _) => false)
       and districts.all_changes(before.districts, (_, _, _) => false)
       and contests.all_changes(before.contests, (_, _, _) => false)
+      and rotations.all_changes(before.rotations, (_, _, _) => false)
     kept_entries = tx.keeps_rule("only a clerk can enter anything", is_clerk or nothing_entered)
     proved require kept_entries
 

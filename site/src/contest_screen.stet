@@ -1,4 +1,4 @@
-// One contest, with its candidates.
+// One contest, with its candidates and their rotation.
 import calls
 import icons { Icon }
 import router
@@ -6,10 +6,12 @@ import widgets/dialog
 import ../../src/contests { ShownContest }
 import ../../src/districts
 import ../../src/elections
+import ../../src/fairness
 import ./candidate_list { CandidateList }
 import ./contest_forms { ContestEditor }
 import ./contests_screen { summary_of }
 import ./election_layout { ElectionLayout }
+import ./rotation_views { OrderTable, TopPositions }
 
 view ContestScreen(
   election_id: Text,
@@ -18,6 +20,7 @@ view ContestScreen(
   live desk = await Server.elections.desk(election_id)
   live contest = await Server.contests.one(election_id, id)
   live districts = await Server.districts.list(election_id)
+  live fairness = await Server.fairness.of_contest(election_id, id)
   live may_change = @desk.may_enter
   var is_editing = false
 
@@ -38,7 +41,13 @@ view ContestScreen(
       <hgroup><h3>"Candidates"</h3><p>"The rotation starts from this order."</p></hgroup>
       <CandidateList election_id={election_id} contest={@contest} may_change={@may_change}/>
     </section>
+    <section>
+      <hgroup><h3>"Top positions"</h3><p>"How many ballots list each candidate first."</p></hgroup>
+      <TopPositions fairness={@fairness}/>
+    </section>
   </div>
+  <h3>"The order in each precinct"</h3>
+  <OrderTable orders={@fairness.orders}/>
   if @is_editing {
     <ContestEditor
       election_id={election_id}

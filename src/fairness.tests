@@ -1,0 +1,53 @@
+import calls { Edit, Seen }
+import test_tabs { css }
+import server/scenarios
+import ./districts { DistrictDetails }
+import ./main { play }
+import ./office { Office, empty_office }
+import ./precincts
+
+with scenarios
+
+pub fn tops(office: Office, contest_id: Str) -> List<Int> {
+  office.chief.send(Server.fairness.of_contest(office.id, contest_id)).shares.map(it => it.tops)
+}
+
+test "a contest's screen shows each rival's share, and each precinct's order" with test_tabs {
+  play(() => {
+    office = empty_office()
+    ids = ["1", "2", "3", "4", "5", "6"].map(number => office.add_precinct(number))
+    ward = office.add_district("Ward", [ids[0], ids[2], ids[3], ids[5]])
+    council = office.add_contest("Council", ward, names: ["Ada", "Ben", "Cy"])
+    tab = office.chief.open_tab("/office/{office.id}/contests/{council}")
+    expect tab.texts(css(".shares .number"))
+      == ["first on 2 of 4", "first on 1 of 4", "first on 1 of 4"]
+    expect (tab.attribute(css(".shares li:first-child .bar div"), "style") else "").contains("50%")
+    expect tab.texts(css("tbody tr > :nth-child(1)")) == ["1", "3", "4", "6"]
+    expect tab.texts(css("tbody tr > :nth-child(2)")) == ["Ada", "Ben", "Cy", "Ada"]
+    expect tab.texts(css("tbody tr > :nth-child(3)"))
+      == ["Ben · Cy", "Cy · Ada", "Ada · Ben", "Ben · Cy"]
+  })
+}
+
+test "the names are rotated again whenever a contest's precincts or candidates change" {
+  play(() => {
+    office = empty_office()
+    ward = office.add_district("Ward", [])
+    mayor = office.add_contest("Mayor", names: ["Ada", "Ben"])
+    council = office.add_contest("Council", ward, names: ["Di", "Ed"])
+    ids = ["1", "2", "3", "4", "5"].map(number => office.add_precinct(number))
+    expect tops(office, mayor) == [3, 2] and tops(office, council) == [0, 0]
+
+    office.add_candidate(mayor, "Cy")
+    widening = Edit.of(
+      DistrictDetails { name: "Ward" },
+      DistrictDetails { name: "Ward", precincts: ids[..4] },
+    )
+    _ = office.chief.send(Server.districts.update(office.id, ward, widening))
+    expect tops(office, mayor) == [2, 2, 1] and tops(office, council) == [2, 2]
+
+    first = copy office.chief.send(Server.precincts.list(office.id))[0]
+    office.chief.send(Server.precincts.delete(office.id, Seen.of(first)))
+    expect tops(office, mayor) == [2, 1, 1] and tops(office, council) == [2, 1]
+  })
+}

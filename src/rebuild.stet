@@ -1,0 +1,29 @@
+// Bringing the ballots up to date. A mutation calls this after any edit that could change one.
+import server/backend { Tx }
+import ./access
+import ./plans { Plan }
+import ./records { Contest }
+import ./rotation
+import ./rotation { Rotation }
+import ./state { State }
+
+pub fn ballots(edit db: State, tx: Tx, election_id: Str) {
+  plan = access.plan_to_change(db, tx, election_id, :enter)
+  for contest in plan.contests {
+    if new_rotation(plan, contest) is some(rotated) {
+      db.rotations.put((election_id, contest.id), rotated)
+    }
+  }
+}
+
+// This is none if the contest's rivals and precincts are as they were, so that a ballot which
+// someone has proofread isn't shuffled by an edit that has nothing to do with it.
+fn new_rotation(plan: Plan, contest: Contest) -> Rotation? {
+  rivals = contest.candidates.map(candidate => candidate.id)
+  precincts = plan.covered_by(contest)
+  if plan.rotations.get(contest.id) is some(saved) and saved.is_for(rivals, precincts) {
+    return none
+  }
+
+  Rotation { orders: rotation.rotate(rivals, precincts, Map()), rivals }
+}
