@@ -51,3 +51,8 @@ a.tile:hover { border-color: var(--primary) }
 .shares .number { color: var(--muted-foreground) }
 .bar { grid-column: 1 / -1; height: 0.6rem; border-radius: 0.3rem; background: var(--muted); overflow: hidden }
 .bar > div { height: 100%; background: var(--primary-text); transition: width 0.3s }
+
+/* A ballot, with its facts and buttons beside it */
+.ballot-page { display: grid; align-items: start; gap: 1.5rem 2.5rem; grid-template-columns: minmax(0, 1fr) }
+@media screen and (min-width: 56rem) { .ballot-page { grid-template-columns: 18rem minmax(0, 1fr) } }
+@media print { .screen-only { display: none } }

@@ -40,6 +40,7 @@ const not_for_proofreaders = """
   /_calls/* except /_calls/account/* /_calls/reset/* /_calls/session /_calls/sign_out
   /_calls/elections/list /_calls/elections/desk /_calls/history/list /_calls/precincts/list
   /_calls/districts/list /_calls/contests/list /_calls/contests/one /_calls/fairness/*
+  /_calls/proofs/*
   """
 
 // This is called twice on each server.

@@ -2,12 +2,14 @@
 import time
 import server/scenarios { TestClient }
 import ./account { signed_in }
+import ./ballot { Ballot }
 import ./candidates
 import ./contests { ShownContest }
 import ./districts { DistrictDetails, ShownDistrict }
 import ./elections { ShownElection }
 import ./people { invited }
 import ./precincts
+import ./proofs { Proof }
 import ./records { CandidateDetails, ContestDetails, ElectionDetails, PrecinctDetails }
 
 pub fn chief() -> TestClient { signed_in("admin") }
@@ -59,3 +61,40 @@ pub fn Office.add_candidate(self, contest_id: Str, name: Str) {
 pub fn Office.contest(self, id: Str) -> ShownContest { @chief.send(Server.contests.one(@id, id)) }
 
 pub fn Office.contests(self) -> List<ShownContest> { @chief.send(Server.contests.list(@id)) }
+
+// Four precincts, numbered from 1. The ward has 1 and 2, and the water district has 2 and 3.
+pub data Town {
+  office: Office,
+  precincts: List<Text>,
+  ward: Text,
+  mayor: Text,
+  council: Text,
+  water_board: Text,
+}
+
+pub fn small_town() -> Town {
+  office = empty_office()
+  precincts: List<Text> = ["1", "2", "3", "4"].map(number => office.add_precinct(number))
+  ward = office.add_district("Ward", precincts[..2])
+  water = office.add_district("Water", precincts[1..3])
+  mayor = office.add_contest("Mayor", names: ["Ada", "Ben", "Cy"])
+  council = office.add_contest("Council", ward, names: ["Di", "Ed"])
+  water_board = office.add_contest("Water Board", water, names: ["Flo", "Gus"])
+  Town { office, precincts, ward, mayor, council, water_board }
+}
+
+pub fn Town.proof_of(self, number: Str) -> Proof {
+  listed = @office.chief.send(Server.proofs.list(@office.id))
+  found = listed.first_where(it => it.number == number) else panic("there's no such precinct")
+  @office.chief.send(Server.proofs.one(@office.id, found.precinct_id))
+}
+
+pub fn Town.ballot(self, number: Str) -> Text { in_words(@proof_of(number).ballot) }
+
+pub fn in_words(ballot: Ballot) -> Text {
+  lines = ballot.sections.map(section => {
+    "{section.title}: {section.candidates.map(it => copy it.details.name).join(" ")}"
+  })
+
+  lines.join("; ")
+}

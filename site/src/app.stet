@@ -3,6 +3,7 @@
 import calls { CallError }
 import site
 import ./account_screen
+import ./ballots_screen
 import ./contest_screen
 import ./contests_screen
 import ./districts_screen
@@ -12,6 +13,7 @@ import ./history_screen
 import ./layout { NarrowLayout }
 import ./people_screen
 import ./precincts_screen
+import ./proof_screen
 import ./reset_screens
 import ./sign_in { SignInForm }
 

@@ -19,7 +19,7 @@ pub view ElectionLayout(
   var is_editing = false
 
   <title>{@details.title}</title>
-  <header class="election-heading">
+  <header class="screen-only">
     <hgroup>
       <h1>{@details.title}</h1>
       <p class="row">
@@ -38,6 +38,7 @@ pub view ElectionLayout(
     </div>
   </header>
   <nav class="sections" aria-label="Election">
+    <SectionLink election_id={election_id} section="ballots" icon={icons.vote} label="Ballots"/>
     <SectionLink
       election_id={election_id}
       section="precincts"
@@ -66,14 +67,15 @@ pub view ElectionLayout(
 
 view SectionLink(election_id: Str, section: Str, icon: icons.Drawing, label: Str) {
   live is_current = (router.segments().get(2) else "ballots") == section
+  live href: Href = if section == "ballots" {
+    "/office/{election_id}"
+  } else {
+    "/office/{election_id}/{section}"
+  }
 
-  <a href="/office/{election_id}/{section}" aria-current={if @is_current { "page" }}>
+  <a href={@href} aria-current={if @is_current { "page" }}>
     <Icon name={icon}/>{label}
   </a>
-}
-
-view Overview(election_id: Text) at "/office/{election_id}" in ElectionLayout {
-  <p class="empty">"This election has no ballots yet."</p>
 }
 
 view PublishButton(election: ShownElection) {

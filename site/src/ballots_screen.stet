@@ -1,0 +1,107 @@
+// An election's first screen, which lists its ballots and says what still needs attention.
+import fields
+import extra/data_table { DataTable }
+import ../../src/contests { ShownContest }
+import ../../src/proofs { BallotSummary }
+import ./ballot_paper { proof_code }
+import ./election_layout { ElectionLayout }
+
+view BallotsScreen(election_id: Text) at "/office/{election_id}" in ElectionLayout {
+  live ballots = await Server.proofs.list(election_id)
+  live contests = await Server.contests.list(election_id)
+
+  if @ballots.is_empty() or @contests.is_empty() {
+    <FirstSteps election_id={election_id}/>
+  } else {
+    <Totals ballots={@ballots} contests={@contests}/>
+    <Warnings election_id={election_id} ballots={@ballots} contests={@contests}/>
+    <BallotTable election_id={election_id} ballots={@ballots}/>
+  }
+}
+
+view FirstSteps(election_id: Str) {
+  <hgroup><h2>"No ballots yet"</h2><p>"They're built for you from three lists."</p></hgroup>
+  <ol class="tiles">
+    <li>
+      <a class="card tile" href="/office/{election_id}/precincts">
+        <h3>"1. Enter the precincts"</h3>
+        <p class="muted">"Each one gets a ballot of its own."</p>
+      </a>
+    </li>
+    <li>
+      <a class="card tile" href="/office/{election_id}/districts">
+        <h3>"2. Group them into districts"</h3>
+        <p class="muted">"Council, school and water districts may all have different borders."</p>
+      </a>
+    </li>
+    <li>
+      <a class="card tile" href="/office/{election_id}/contests">
+        <h3>"3. Add the contests"</h3>
+        <p class="muted">"Say who votes in each, and who is running."</p>
+      </a>
+    </li>
+  </ol>
+}
+
+view Totals(ballots: List<BallotSummary>, contests: List<ShownContest>) {
+  <dl class="stats">
+    <div><dt>"Ballots"</dt><dd>"{ballots.size}"</dd></div>
+    <div><dt>"Contests"</dt><dd>"{contests.size}"</dd></div>
+    <div><dt>"Candidates"</dt><dd>"{contests.sum(contest => contest.candidates.size)}"</dd></div>
+  </dl>
+}
+
+view Warnings(election_id: Str, ballots: List<BallotSummary>, contests: List<ShownContest>) {
+  live blank = ballots.filter(it => it.contest_count == 0).map(it => copy it.number)
+
+  for contest in contests {
+    problem = problem_with(contest) else continue
+    <p class="alert warning">
+      <span>
+        <a href="/office/{election_id}/contests/{contest.id}">
+          "{contest.details.title} ({contest.area})"
+        </a>
+        " {problem}"
+      </span>
+    </p>
+  }
+  if not @blank.is_empty() {
+    <p class="alert warning">"These precincts have no contests: {@blank.join(", ")}."</p>
+  }
+}
+
+fn problem_with(contest: ShownContest) -> Str? {
+  if contest.precinct_count == 0 { return "covers no precincts, so it's on no ballot." }
+  if contest.candidates.is_empty() { return "has nobody running." }
+  none
+}
+
+data Row { ballot: BallotSummary, code: Text }
+Row is fields.Fields
+
+view BallotTable(election_id: Str, ballots: List<BallotSummary>) {
+  live rows = ballots.map(ballot => Row { ballot, code: proof_code(ballot.fingerprint) })
+  live columns = [
+    data_table.column("ballot.number", "Precinct"),
+    data_table.column("ballot.name", "Neighborhood", cell_class: "wrap"),
+    data_table.column("ballot.contest_count", "Contests"),
+    data_table.column("code", "Proof code", sortable: false),
+  ]
+
+  live table = data_table.table(@rows, row => row.ballot.precinct_id, @columns)
+
+  <DataTable table={@table} label="Ballots">
+    view cell(row, field) {
+      match field {
+        "ballot.number" => <a
+          class="row-link"
+          href="/office/{election_id}/ballots/{row.ballot.precinct_id}"
+        >
+          "Precinct {row.ballot.number}"
+        </a>
+        "code" => <code>{row.code}</code>
+        else => "{@table.cell_text(row, field)}"
+      }
+    }
+  </DataTable>
+}

@@ -1,0 +1,51 @@
+// Working out a precinct's ballot.
+import codec
+import json { Json }
+import sha256
+import ./plans { Plan }
+import ./records { Candidate, Contest, ElectionDetails, Precinct }
+
+pub data Section {
+  key contest_id: Text,
+  title: Text,
+  area: Text,
+  seats: Int,
+  candidates: List<Candidate>,
+}
+
+// Everything that goes on the paper. The polling place doesn't, so it can move after printing.
+pub data Ballot {
+  election: ElectionDetails,
+  precinct_number: Text,
+  precinct_name: Text,
+  sections: List<Section>,
+}
+
+pub Ballot is Json
+
+pub fn build(plan: Plan, precinct: Precinct) -> Ballot {
+  // It has every contest that covers the precinct and no other, in the election's order.
+  claim result.sections.map(it => it.contest_id)
+    == plan.contests.filter(it => plan.covers(it, precinct.id)).map(it => it.id)
+
+  contests = plan.contests.filter(contest => plan.covers(contest, precinct.id))
+  Ballot {
+    election: plan.election.details,
+    precinct_number: precinct.details.number,
+    precinct_name: precinct.details.name,
+    sections: contests.map(contest => section(plan, contest, precinct)),
+  }
+}
+
+fn section(plan: Plan, contest: Contest, precinct: Precinct) -> Section {
+  Section {
+    contest_id: contest.id,
+    title: contest.details.title,
+    area: plan.area_of(contest),
+    seats: contest.details.seats,
+    candidates: plan.order_in(contest, precinct.id),
+  }
+}
+
+// This changes if anything on the ballot does, so it tells one proof from another.
+pub fn Ballot.fingerprint(self) -> Text { codec.hex(sha256.sha256(json.encode(self))) }

@@ -1,0 +1,46 @@
+// The ballots as the office sees them.
+import server/backend { User }
+import ./access
+import ./ballot
+import ./ballot { Ballot }
+import ./records { Precinct }
+import ./state { State }
+
+pub data BallotSummary {
+  key precinct_id: Text,
+  number: Text,
+  name: Text,
+  contest_count: Int,
+  fingerprint: Text,
+}
+
+// `previous_id` and `next_id` are those of the neighboring precincts, by number.
+pub data Proof { summary: BallotSummary, ballot: Ballot, previous_id: Text?, next_id: Text? }
+
+export query list(user: User, db: State, election_id: Text) -> List<BallotSummary> {
+  plan = access.plan(db, user, election_id)
+  plan.precincts.map(precinct => summary(precinct, ballot.build(plan, precinct)))
+}
+
+export query one(user: User, db: State, election_id: Text, precinct_id: Text) -> Proof {
+  plan = access.plan(db, user, election_id)
+  precinct = plan.precinct(precinct_id)
+  place = plan.precincts.find_where(it => it.id == precinct_id) else panic("it was just found")
+  paper = ballot.build(plan, precinct)
+  Proof {
+    summary: summary(precinct, paper),
+    ballot: paper,
+    previous_id: plan.precincts.get(place - 1)?.id,
+    next_id: plan.precincts.get(place + 1)?.id,
+  }
+}
+
+fn summary(precinct: Precinct, paper: Ballot) -> BallotSummary {
+  BallotSummary {
+    precinct_id: precinct.id,
+    number: paper.precinct_number,
+    name: paper.precinct_name,
+    contest_count: paper.sections.size,
+    fingerprint: paper.fingerprint(),
+  }
+}

@@ -1,0 +1,50 @@
+import test_tabs { css }
+import server/scenarios
+import ./main { play }
+import ./office { empty_office, proofreader, small_town }
+
+with scenarios
+
+test "each ballot has just the contests of the districts that its precinct is in" {
+  play(() => {
+    town = small_town()
+    expect town.ballot("1") == "Mayor: Ada Ben Cy; Council: Di Ed"
+    expect town.ballot("2") == "Mayor: Ben Cy Ada; Council: Ed Di; Water Board: Flo Gus"
+    expect town.ballot("3") == "Mayor: Cy Ada Ben; Water Board: Gus Flo"
+    expect town.ballot("4") == "Mayor: Ada Ben Cy"
+  })
+}
+
+test "a proofreader goes through the ballots" with test_tabs {
+  play(() => {
+    tab = proofreader().open_tab("/office/{small_town().office.id}")
+    expect tab.texts(css(".stats dd")) == ["4", "3", "7"] and tab.count(css(".alert")) == 0
+    expect tab.texts(css("tbody td", text: "3")) == ["3"]
+    tab.click("Precinct 2")
+    expect tab.is_visible("Precinct 2 · Area 2")
+    expect tab.texts(css(".paper h3")) == ["Mayor", "Council", "Water Board"]
+    expect tab.texts(css(".paper .area")) == ["Alder County", "Ward", "Water"]
+    expect tab.texts(css(".paper .name")) == ["Ben", "Cy", "Ada", "Ed", "Di", "Flo", "Gus"]
+    tab.click("Next")
+    expect tab.texts(css(".paper .name")) == ["Cy", "Ada", "Ben", "Gus", "Flo"]
+    for _ in 0..2 { tab.click("Previous") }
+    expect tab.is_visible("Precinct 1 · Area 1") and not tab.is_visible("Previous")
+  })
+}
+
+test "the office is warned of empty contests and empty ballots" with test_tabs {
+  play(() => {
+    office = empty_office()
+    tab = office.chief.open_tab("/office/{office.id}")
+    expect tab.is_visible("No ballots yet")
+    (one, _) = (office.add_precinct("1"), office.add_precinct("2"))
+    _ = office.add_contest("Council", office.add_district("Ward", [one]))
+    _ = office.add_contest("Director", office.add_district("Water", []), names: ["Flo"])
+    tab.reload()
+    expect tab.texts(css(".alert")) == [
+      "Council (Ward) has nobody running.",
+      "Director (Water) covers no precincts, so it's on no ballot.",
+      "These precincts have no contests: 2.",
+    ]
+  })
+}
