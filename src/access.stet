@@ -15,6 +15,7 @@ pub const office = "office"
 // What someone may want to do, and the lowest role that may.
 pub table Action | least: Role | refusal: Str {
   enter          | :clerk      | "Only a clerk can change an election."
+  print          | :chief      | "Only a chief clerk can mark ballots as printed."
   publish        | :chief      | "Only a chief clerk can publish or hide an election."
   delete         | :chief      | "Only a chief clerk can delete an election."
 }

@@ -23,6 +23,20 @@ pub data Ballot {
 
 pub Ballot is Json
 
+pub data PrintedBallot { at: Moment, ballot: Ballot }
+
+// The ballot that everyone is shown.
+pub fn current(plan: Plan, precinct: Precinct) -> Ballot {
+  // A printed ballot is shown as it was printed, whatever the rest of the plan says.
+  claim if plan.printed.get(precinct.id) is some(printed) { result == printed.ballot }
+
+  if plan.printed.get(precinct.id) is some(printed) {
+    printed.ballot
+  } else {
+    build(plan, precinct)
+  }
+}
+
 pub fn build(plan: Plan, precinct: Precinct) -> Ballot {
   // It has every contest that covers the precinct and no other, in the election's order.
   claim result.sections.map(it => it.contest_id)

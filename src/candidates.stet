@@ -7,6 +7,7 @@ import ./access
 import ./contests
 import ./contests { ShownCandidate }
 import ./history
+import ./locks
 import ./plans { Plan }
 import ./rebuild
 import ./records { Candidate, CandidateDetails, Contest }
@@ -84,6 +85,7 @@ export mutation remove(
 
 // In the history, the contest's name follows `what`.
 fn save(edit db: State, edit tx: Tx, plan: Plan, contest: Contest, what: Str) {
+  locks.check_contest(plan, contest)
   db.put_contest(plan.election.id, contest)
   rebuild.ballots(edit db, tx, plan.election.id)
   history.record(edit db, edit tx, plan.election.id, "{what} {contests.describe(plan, contest)}")

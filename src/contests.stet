@@ -5,6 +5,7 @@ import server/backend { Tx, User }
 import ../share/ordering
 import ./access
 import ./history
+import ./locks
 import ./plans { Plan }
 import ./rebuild
 import ./records { Candidate, CandidateDetails, Contest, ContestDetails }
@@ -72,6 +73,7 @@ export mutation update(
   saved = plan.contest(id)
   contest = Contest { ..saved, details: change.over(saved.details) }
   if contest == saved { return saved.details }
+  locks.check_contest(plan, saved)
   check_details(plan, contest)
   db.put_contest(election_id, contest)
   rebuild.ballots(edit db, tx, election_id)
@@ -96,6 +98,7 @@ export mutation move(edit db: State, edit tx: Tx, election_id: Text, id: Text, b
 export mutation delete(edit db: State, edit tx: Tx, election_id: Text, seen: Seen<ShownContest>) {
   plan = access.plan_to_change(db, tx, election_id, :enter)
   contest = plan.contest(seen.value.id)
+  locks.check_contest(plan, contest)
   seen.check_unchanged(shown(plan, contest))
   db.contests.remove((election_id, contest.id))
   db.rotations.remove((election_id, contest.id))

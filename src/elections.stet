@@ -36,12 +36,13 @@ export query list(user: User, db: State, now: Now) -> ElectionList {
 
 export query desk(user: User, db: State, now: Now, election_id: Text) -> Desk {
   election = shown(access.election(db, user, election_id), now)
+  has_printed = db.has_printed(election_id)
   Desk {
     election,
-    may_edit_details: access.may(user.role, :enter),
+    may_edit_details: access.may(user.role, :enter) and not has_printed,
     may_enter: access.may(user.role, :enter) and not election.is_over,
     may_publish: access.may(user.role, :publish),
-    may_delete: access.may(user.role, :delete),
+    may_delete: access.may(user.role, :delete) and not has_printed,
   }
 }
 
@@ -63,6 +64,7 @@ export mutation update(
   saved = access.election_to_change(db, tx, election_id, :enter)
   details = change.over(saved.details)
   if details == saved.details { return details }
+  check_nothing_printed(db, election_id)
   if details.date != saved.details.date { check_date(details.date, tx.now) }
   db.elections.put(election_id, Election { ..saved, details })
   what = "changed the election to {details.title}, {details.jurisdiction}, on {details.date}"
@@ -81,12 +83,19 @@ export mutation set_published(edit db: State, edit tx: Tx, election_id: Text, is
 export mutation delete(edit db: State, edit tx: Tx, seen: Seen<ShownElection>) {
   id = seen.value.id
   seen.check_unchanged(shown(access.election_to_change(db, tx, id, :delete), tx.now))
+  check_nothing_printed(db, id)
   db.elections.remove(id)
   for key in db.precincts.all().under(id).keys() { db.precincts.remove(key) }
   for key in db.districts.all().under(id).keys() { db.districts.remove(key) }
   for key in db.contests.all().under(id).keys() { db.contests.remove(key) }
   for key in db.rotations.all().under(id).keys() { db.rotations.remove(key) }
   for key in db.history.all().under(id).keys() { db.history.remove(key) }
+}
+
+fn check_nothing_printed(db: State, id: Str) {
+  if db.has_printed(id) {
+    fail calls.invalid("Ballots are already printed, so this election can't be edited or deleted.")
+  }
 }
 
 fn check_date(day: time.Date, now: Moment) {

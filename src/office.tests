@@ -1,4 +1,5 @@
 // The people and the records that scenes start from. A scene begins on 2027-03-01.
+import calls { ExportCall, Seen }
 import time
 import server/scenarios { TestClient }
 import ./account { signed_in }
@@ -9,6 +10,7 @@ import ./districts { DistrictDetails, ShownDistrict }
 import ./elections { ShownElection }
 import ./people { invited }
 import ./precincts
+import ./printing { SeenBallot }
 import ./proofs { Proof }
 import ./records { CandidateDetails, ContestDetails, ElectionDetails, PrecinctDetails }
 
@@ -90,6 +92,18 @@ pub fn Town.proof_of(self, number: Str) -> Proof {
 }
 
 pub fn Town.ballot(self, number: Str) -> Text { in_words(@proof_of(number).ballot) }
+
+// The call that marks these precincts' ballots, as they are now.
+pub fn Town.printing(self, numbers: [Str]) -> ExportCall<()> {
+  seen = numbers.map(number => {
+    summary = copy @proof_of(number).summary
+    SeenBallot { precinct_id: summary.precinct_id, fingerprint: summary.fingerprint }
+  })
+
+  Server.printing.mark_printed(@office.id, Seen.of(seen))
+}
+
+pub fn Town.print(self, numbers: [Str]) { @office.chief.send(@printing(numbers)) }
 
 pub fn in_words(ballot: Ballot) -> Text {
   lines = ballot.sections.map(section => {

@@ -3,16 +3,18 @@ import calls
 import unicode
 import extra/text_order
 import server/private_rows { Private, Reader }
+import ./ballot { PrintedBallot }
 import ./records { Candidate, Contest, District, Election, Precinct }
 import ./rotation { Rotation }
 import ./state { State }
 
 pub data Plan {
   election: Election,
-  precincts: List<Precinct>,       // in the order of their numbers
-  districts: List<District>,       // in the order of their names
-  contests: List<Contest>,         // in the order that ballots list them
-  rotations: Map<Text, Rotation>,  // by contest id
+  precincts: List<Precinct>,          // in the order of their numbers
+  districts: List<District>,          // in the order of their names
+  contests: List<Contest>,            // in the order that ballots list them
+  rotations: Map<Text, Rotation>,     // by contest id
+  printed: Map<Text, PrintedBallot>,  // by precinct id
 }
 
 // An election owns its private rows, and access.stet decides who gets a Reader for them.
@@ -25,7 +27,12 @@ pub fn load(db: State, election: Election, reader: Reader) -> Plan {
   contests.sort_by(contest => contest.position)
   var rotations = Map<Text, Rotation>()
   for row in db.rotations.all().under(election.id) { rotations[row.key().1] = row.value() }
-  Plan { election, precincts, districts, contests, rotations }
+  var printed = Map<Text, PrintedBallot>()
+  for row in db.printed.all().under(election.id) {
+    printed[row.key().1] = row.read(it => opened(it, reader))
+  }
+
+  Plan { election, precincts, districts, contests, rotations, printed }
 }
 
 fn opened<T: Owned + Copy>(row: Private<T>, reader: Reader) -> T {
@@ -68,6 +75,11 @@ pub fn Plan.covered_by(self, contest: Contest) -> List<Text> {
 pub fn Plan.area_of(self, contest: Contest) -> Text {
   district = @districts.first_where(it => it.id == contest.details.district_id)
   district?.name else @election.details.jurisdiction
+}
+
+// Whether any of the contest's ballots has been printed.
+pub fn Plan.is_in_print(self, contest: Contest) -> Bool {
+  @printed.any((_, printed) => printed.ballot.sections.any(it => it.contest_id == contest.id))
 }
 
 // ## Who is running, and in what order

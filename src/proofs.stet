@@ -3,6 +3,7 @@ import server/backend { User }
 import ./access
 import ./ballot
 import ./ballot { Ballot }
+import ./plans { Plan }
 import ./records { Precinct }
 import ./state { State }
 
@@ -12,6 +13,7 @@ pub data BallotSummary {
   name: Text,
   contest_count: Int,
   fingerprint: Text,
+  printed_at: Moment?,
 }
 
 // `previous_id` and `next_id` are those of the neighboring precincts, by number.
@@ -19,28 +21,29 @@ pub data Proof { summary: BallotSummary, ballot: Ballot, previous_id: Text?, nex
 
 export query list(user: User, db: State, election_id: Text) -> List<BallotSummary> {
   plan = access.plan(db, user, election_id)
-  plan.precincts.map(precinct => summary(precinct, ballot.build(plan, precinct)))
+  plan.precincts.map(precinct => summary(plan, precinct, ballot.current(plan, precinct)))
 }
 
 export query one(user: User, db: State, election_id: Text, precinct_id: Text) -> Proof {
   plan = access.plan(db, user, election_id)
   precinct = plan.precinct(precinct_id)
   place = plan.precincts.find_where(it => it.id == precinct_id) else panic("it was just found")
-  paper = ballot.build(plan, precinct)
+  paper = ballot.current(plan, precinct)
   Proof {
-    summary: summary(precinct, paper),
+    summary: summary(plan, precinct, paper),
     ballot: paper,
     previous_id: plan.precincts.get(place - 1)?.id,
     next_id: plan.precincts.get(place + 1)?.id,
   }
 }
 
-fn summary(precinct: Precinct, paper: Ballot) -> BallotSummary {
+fn summary(plan: Plan, precinct: Precinct, paper: Ballot) -> BallotSummary {
   BallotSummary {
     precinct_id: precinct.id,
     number: paper.precinct_number,
     name: paper.precinct_name,
     contest_count: paper.sections.size,
     fingerprint: paper.fingerprint(),
+    printed_at: plan.printed.get(precinct.id)?.at,
   }
 }

@@ -1,14 +1,17 @@
-// Bringing the ballots up to date. A mutation calls this after any edit that could change one.
+// Bringing the ballots up to date. A mutation calls this after any edit that could change one,
+// and is refused if it would change one that's printed.
 import server/backend { Tx }
 import ./access
+import ./locks
 import ./plans { Plan }
 import ./records { Contest }
 import ./rotation
-import ./rotation { Rotation }
+import ./rotation { Orders, Rotation }
 import ./state { State }
 
 pub fn ballots(edit db: State, tx: Tx, election_id: Str) {
   plan = access.plan_to_change(db, tx, election_id, :enter)
+  locks.check_printed_ballots(plan)
   for contest in plan.contests {
     if new_rotation(plan, contest) is some(rotated) {
       db.rotations.put((election_id, contest.id), rotated)
@@ -25,5 +28,15 @@ fn new_rotation(plan: Plan, contest: Contest) -> Rotation? {
     return none
   }
 
-  Rotation { orders: rotation.rotate(rivals, precincts, Map()), rivals }
+  Rotation { orders: rotation.rotate(rivals, precincts, printed_orders(plan, contest)), rivals }
+}
+
+fn printed_orders(plan: Plan, contest: Contest) -> Orders {
+  var orders = Map<Text, List<Int>>()
+  for precinct_id, printed in plan.printed {
+    section = printed.ballot.sections.first_where(it => it.contest_id == contest.id) else continue
+    orders[precinct_id] = section.candidates.map(candidate => candidate.id)
+  }
+
+  orders
 }

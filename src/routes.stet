@@ -11,6 +11,7 @@ import ./fairness
 import ./history
 import ./people
 import ./precincts
+import ./printing
 import ./proofs
 import ./reset
 import ./state { database }
@@ -33,6 +34,7 @@ pub fn add(edit router: backend.Router) {
   history.add_routes(edit router)
   people.add_routes(edit router)
   precincts.add_routes(edit router)
+  printing.add_routes(edit router)
   proofs.add_routes(edit router)
   reset.add_routes(edit router)
   backend.add_sign_out(edit router, database)

@@ -3,6 +3,7 @@ import server/members
 import server/private_rows { Private }
 import server/saved_state
 import server/store
+import ./ballot { PrintedBallot }
 import ./records { Contest, District, Election, HistoryLine, Precinct }
 import ./roles { Role }
 import ./rotation { Rotation }
@@ -18,7 +19,8 @@ pub type State {
   pub precincts: store.Table<(Text, Text), Precinct> = store.Table(),
   pub districts: store.Table<(Text, Text), District> = store.Table(),
   pub contests: store.Table<(Text, Text), Private<Contest>> = store.Table(),
-  pub rotations: store.Table<(Text, Text), Rotation> = store.Table(),  // by contest
+  pub rotations: store.Table<(Text, Text), Rotation> = store.Table(),              // by contest
+  pub printed: store.Table<(Text, Text), Private<PrintedBallot>> = store.Table(),  // by precinct
   pub history: store.Table<(Text, Text), Private<HistoryLine>> = store.Table(),
 }
 
@@ -27,6 +29,8 @@ pub State is store.Tables
 pub fn State.put_contest(edit self, election_id: Str, contest: Contest) {
   @contests.put((election_id, contest.id), Private(election_id, contest))
 }
+
+pub fn State.has_printed(self, election_id: Str) -> Bool { @printed.count_under(election_id) > 0 }
 
 pub const database = saved_state.Database<State>.new()
 
@@ -46,7 +50,7 @@ pub State is saved_state.Stored {
 
   // This runs after every change. If a rule is broken, nothing is saved.
   fn rules(before: State, after: State, edit tx: saved_state.Tx) {
-    State { names, elections, precincts, districts, contests, rotations, history } = after
+    State { names, elections, precincts, districts, contests, rotations, printed, history } = after
     is_clerk = tx.role >= Role.clerk.rank()
     is_chief = tx.role >= Role.chief.rank()
 
@@ -70,6 +74,15 @@ pub State is saved_state.Stored {
       is_chief or same_elections,
     )
     proved require kept_elections
+
+    stays_printed = printed.all_old_rows(before.printed, _ => false)
+    kept_printed = tx.keeps_rule("a printed ballot is never changed or removed", stays_printed)
+    proved require kept_printed
+
+    nothing_printed = printed.all_changes(before.printed, (_, _, _) => false)
+    kept_printing =
+      tx.keeps_rule("only a chief clerk can mark a ballot as printed", is_chief or nothing_printed)
+    proved require kept_printing
 
     only_grows = history.all_changes(before.history, ((election_id, _), was, now) => {
       was is none or (now is none and not elections.has(election_id))

@@ -1,0 +1,42 @@
+// Refusing the edits that a printed ballot stands in the way of, in words that say which and why.
+import calls
+import ./ballot { Ballot }
+import ./plans { Plan }
+import ./records { Contest }
+
+// `plan` is as an edit would leave it.
+pub fn check_printed_ballots(plan: Plan) {
+  for precinct_id, printed in plan.printed {
+    if difference(plan, precinct_id, printed.ballot) is some(part) {
+      number = printed.ballot.precinct_number
+      fail calls.invalid(
+        "The ballot for precinct {number} is already printed, so {part} can't change."
+      )
+    }
+  }
+}
+
+fn difference(plan: Plan, precinct_id: Str, paper: Ballot) -> Str? {
+  precinct = plan.precincts.first_where(it => it.id == precinct_id) else return "its precinct"
+  if precinct.details.number != paper.precinct_number
+      or precinct.details.name != paper.precinct_name {
+    return "its precinct's number and neighborhood"
+  }
+
+  contests = plan.contests.filter(contest => plan.covers(contest, precinct_id))
+  if contests.map(it => copy it.id) != paper.sections.map(it => copy it.contest_id) {
+    return "its contests and their order"
+  }
+
+  if contests.map(it => plan.area_of(it)) != paper.sections.map(it => copy it.area) {
+    return "the names of its districts"
+  }
+
+  none
+}
+
+pub fn check_contest(plan: Plan, contest: Contest) {
+  if plan.is_in_print(contest) {
+    fail calls.invalid("{contest.details.title} is on a printed ballot, so it can't be changed.")
+  }
+}
