@@ -18,6 +18,7 @@ pub data ShownContest {
   details: ContestDetails,
   area: Text,
   precinct_count: Int,
+  is_in_print: Bool,
   candidates: List<ShownCandidate>,
 }
 
@@ -27,6 +28,7 @@ pub fn shown(plan: Plan, contest: Contest) -> ShownContest {
     details: contest.details,
     area: plan.area_of(contest),
     precinct_count: plan.covered_by(contest).size,
+    is_in_print: plan.is_in_print(contest),
     candidates: contest.candidates.map(candidate => shown_candidate(candidate)),
   }
 }

@@ -19,6 +19,7 @@ pub data Desk {
   election: ShownElection,
   may_edit_details: Bool,
   may_enter: Bool,
+  may_print: Bool,
   may_publish: Bool,
   may_delete: Bool,
 }
@@ -41,6 +42,7 @@ export query desk(user: User, db: State, now: Now, election_id: Text) -> Desk {
     election,
     may_edit_details: access.may(user.role, :enter) and not has_printed,
     may_enter: access.may(user.role, :enter) and not election.is_over,
+    may_print: access.may(user.role, :print) and not election.is_over,
     may_publish: access.may(user.role, :publish),
     may_delete: access.may(user.role, :delete) and not has_printed,
   }

@@ -7,7 +7,7 @@ import ./rotation
 import ./state { State }
 
 pub data Share { key id: Int, name: Text, tops: Int }
-pub data PrecinctOrder { key id: Text, number: Text, names: List<Text> }
+pub data PrecinctOrder { key id: Text, number: Text, names: List<Text>, is_printed: Bool }
 pub data Fairness { shares: List<Share>, orders: List<PrecinctOrder> }
 
 export query of_contest(user: User, db: State, election_id: Text, id: Text) -> Fairness {
@@ -32,5 +32,6 @@ fn orders_in(plan: Plan, contest: Contest) -> List<PrecinctOrder> {
       id: precinct.id,
       number: precinct.details.number,
       names: plan.order_in(contest, precinct.id).map(candidate => copy candidate.details.name),
+      is_printed: plan.printed.has(precinct.id),
     })
 }

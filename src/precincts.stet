@@ -9,15 +9,19 @@ import ./rebuild
 import ./records { Precinct, PrecinctDetails }
 import ./state { State }
 
-pub data ShownPrecinct { key id: Text, details: PrecinctDetails }
+pub data ShownPrecinct { key id: Text, details: PrecinctDetails, is_printed: Bool }
 
-fn shown(precinct: Precinct) -> ShownPrecinct {
-  ShownPrecinct { id: precinct.id, details: precinct.details }
+fn shown(plan: Plan, precinct: Precinct) -> ShownPrecinct {
+  ShownPrecinct {
+    id: precinct.id,
+    details: precinct.details,
+    is_printed: plan.printed.has(precinct.id),
+  }
 }
 
 export query list(user: User, db: State, election_id: Text) -> List<ShownPrecinct> {
   plan = access.plan(db, user, election_id)
-  plan.precincts.map(precinct => shown(precinct))
+  plan.precincts.map(precinct => shown(plan, precinct))
 }
 
 export mutation add(
@@ -56,7 +60,7 @@ export mutation update(
 export mutation delete(edit db: State, edit tx: Tx, election_id: Text, seen: Seen<ShownPrecinct>) {
   plan = access.plan_to_change(db, tx, election_id, :enter)
   precinct = plan.precinct(seen.value.id)
-  seen.check_unchanged(shown(precinct))
+  seen.check_unchanged(shown(plan, precinct))
   db.precincts.remove((election_id, precinct.id))
   for district in plan.districts {
     _ = db.districts.update((election_id, district.id), saved => {

@@ -1,4 +1,5 @@
 import calls { Edit }
+import test_tabs { css }
 import server/scenarios { kill, start }
 import ./candidates
 import ./contests
@@ -134,5 +135,69 @@ test "a ballot with no contests can't be printed" {
     deleting = Server.contests.delete(town.office.id, Seen.of(town.office.contest(town.mayor)))
     town.office.chief.send(deleting)
     expect town.print(["4"]) fails e and e.message.contains("has no contests")
+  })
+}
+
+// ## Through the page
+
+test "the chief ticks two ballots and marks them, which locks their contests" with test_tabs {
+  play(() => {
+    town = small_town()
+    tab = town.office.chief.open_tab("/office/{town.office.id}")
+    for row in [1, 4] { tab.click(css("tbody tr:nth-child({row}) input")) }
+    tab.click("Mark as printed")
+    expect tab.is_visible("Mark 2 ballots as printed?")
+    tab.click("Yes, mark as printed")
+    expect tab.texts(css("tbody .badge")) == ["Printed", "Draft", "Draft", "Printed"]
+    expect tab.texts(css(".stats dd"))[0] == "2 of 4" and not tab.is_visible("Edit election")
+
+    tab.visit("/office/{town.office.id}/contests/{town.council}")
+    expect tab.texts(css("tbody .badge")) == ["Printed", "Draft"]
+    expect not tab.is_visible("Edit Di") and not tab.is_visible("Edit contest")
+    tab.visit("/office/{town.office.id}/contests/{town.water_board}")
+    expect tab.is_visible("Edit Flo")
+  })
+}
+
+test "a ballot that changes under the chief's eyes isn't marked by their next press"
+    with test_tabs {
+  play(() => {
+    town = small_town()
+    is_from_list = each(false, true)
+    tab = town.office.chief.open_tab("/office/{town.office.id}")
+    tab.click(if is_from_list { css("tbody tr:first-child input") } else { "Precinct 1" })
+    town.office.add_candidate(town.council, "Late")
+    scenarios.wait(5s)
+    tab.click("Mark as printed")
+    tab.click("Yes, mark as printed")
+    expect tab.has_text(css("body"), "changed since")
+    expect town.proof_of("1").summary.printed_at is none
+  })
+}
+
+test "the chief marks a ballot from its proof, though the reply is lost" with test_tabs {
+  play(() => {
+    town = small_town()
+    tab = town.office.chief.open_tab("/office/{town.office.id}/ballots/{town.precincts[0]}")
+    tab.click("Mark as printed")
+    tab.set_network(:lost_reply(1), only: "mark_printed")
+    tab.click("Yes, mark as printed")
+    scenarios.wait(45s)
+    expect tab.texts(css("aside .badge")) == ["Printed"] and not tab.is_visible("Mark as printed")
+  })
+}
+
+test "the office is told if printing has left a contest uneven" with test_tabs {
+  play(() => {
+    town = small_town()
+    office = town.office
+    town.print(["1", "4"])
+    tab = office.chief.open_tab("/office/{office.id}/contests/{town.mayor}")
+    expect tab.count(css(".alert.warning")) == 0
+    second = copy office.chief.send(Server.precincts.list(office.id))[1]
+    office.chief.send(Server.precincts.delete(office.id, Seen.of(second)))
+    tab.reload()
+    expect tops(office, town.mayor) == [2, 1, 0]
+    expect tab.has_text(css(".alert.warning"), "These are uneven")
   })
 }

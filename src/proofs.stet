@@ -12,6 +12,7 @@ pub data BallotSummary {
   number: Text,
   name: Text,
   contest_count: Int,
+  has_empty_contest: Bool,
   fingerprint: Text,
   printed_at: Moment?,
 }
@@ -43,6 +44,7 @@ fn summary(plan: Plan, precinct: Precinct, paper: Ballot) -> BallotSummary {
     number: paper.precinct_number,
     name: paper.precinct_name,
     contest_count: paper.sections.size,
+    has_empty_contest: paper.sections.any(section => section.candidates.is_empty()),
     fingerprint: paper.fingerprint(),
     printed_at: plan.printed.get(precinct.id)?.at,
   }

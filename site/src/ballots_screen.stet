@@ -1,12 +1,12 @@
 // An election's first screen, which lists its ballots and says what still needs attention.
-import fields
-import extra/data_table { DataTable }
 import ../../src/contests { ShownContest }
+import ../../src/elections
 import ../../src/proofs { BallotSummary }
-import ./ballot_paper { proof_code }
+import ./ballot_table { BallotTable }
 import ./election_layout { ElectionLayout }
 
 view BallotsScreen(election_id: Text) at "/office/{election_id}" in ElectionLayout {
+  live desk = await Server.elections.desk(election_id)
   live ballots = await Server.proofs.list(election_id)
   live contests = await Server.contests.list(election_id)
 
@@ -15,7 +15,7 @@ view BallotsScreen(election_id: Text) at "/office/{election_id}" in ElectionLayo
   } else {
     <Totals ballots={@ballots} contests={@contests}/>
     <Warnings election_id={election_id} ballots={@ballots} contests={@contests}/>
-    <BallotTable election_id={election_id} ballots={@ballots}/>
+    <BallotTable election_id={election_id} ballots={@ballots} may_print={@desk.may_print}/>
   }
 }
 
@@ -45,7 +45,10 @@ view FirstSteps(election_id: Str) {
 
 view Totals(ballots: List<BallotSummary>, contests: List<ShownContest>) {
   <dl class="stats">
-    <div><dt>"Ballots"</dt><dd>"{ballots.size}"</dd></div>
+    <div>
+      <dt>"Ballots printed"</dt>
+      <dd>"{ballots.count(it => it.printed_at is not none)} of {ballots.size}"</dd>
+    </div>
     <div><dt>"Contests"</dt><dd>"{contests.size}"</dd></div>
     <div><dt>"Candidates"</dt><dd>"{contests.sum(contest => contest.candidates.size)}"</dd></div>
   </dl>
@@ -74,34 +77,4 @@ fn problem_with(contest: ShownContest) -> Str? {
   if contest.precinct_count == 0 { return "covers no precincts, so it's on no ballot." }
   if contest.candidates.is_empty() { return "has nobody running." }
   none
-}
-
-data Row { ballot: BallotSummary, code: Text }
-Row is fields.Fields
-
-view BallotTable(election_id: Str, ballots: List<BallotSummary>) {
-  live rows = ballots.map(ballot => Row { ballot, code: proof_code(ballot.fingerprint) })
-  live columns = [
-    data_table.column("ballot.number", "Precinct"),
-    data_table.column("ballot.name", "Neighborhood", cell_class: "wrap"),
-    data_table.column("ballot.contest_count", "Contests"),
-    data_table.column("code", "Proof code", sortable: false),
-  ]
-
-  live table = data_table.table(@rows, row => row.ballot.precinct_id, @columns)
-
-  <DataTable table={@table} label="Ballots">
-    view cell(row, field) {
-      match field {
-        "ballot.number" => <a
-          class="row-link"
-          href="/office/{election_id}/ballots/{row.ballot.precinct_id}"
-        >
-          "Precinct {row.ballot.number}"
-        </a>
-        "code" => <code>{row.code}</code>
-        else => "{@table.cell_text(row, field)}"
-      }
-    }
-  </DataTable>
 }

@@ -21,7 +21,7 @@ view ContestScreen(
   live contest = await Server.contests.one(election_id, id)
   live districts = await Server.districts.list(election_id)
   live fairness = await Server.fairness.of_contest(election_id, id)
-  live may_change = @desk.may_enter
+  live may_change = @desk.may_enter and not @contest.is_in_print
   var is_editing = false
 
   <title>{@contest.details.title}</title>
@@ -36,6 +36,11 @@ view ContestScreen(
       </div>
     }
   </header>
+  if @contest.is_in_print {
+    <p class="alert">
+      <Icon name={icons.lock}/>"This contest is on a printed ballot, so it can't be edited."
+    </p>
+  }
   <div class="columns">
     <section>
       <hgroup><h3>"Candidates"</h3><p>"The rotation starts from this order."</p></hgroup>

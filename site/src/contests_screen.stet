@@ -7,6 +7,7 @@ import ../../src/districts
 import ../../src/elections
 import ./contest_forms { NewContest }
 import ./election_layout { ElectionLayout }
+import ./print_status { PrintBadge }
 
 view ContestsScreen(election_id: Text) at "/office/{election_id}/contests" in ElectionLayout {
   live desk = await Server.elections.desk(election_id)
@@ -69,6 +70,7 @@ view ContestRow(election_id: Str, contest: ShownContest) {
       <a href="/office/{election_id}/contests/{contest.id}">{contest.details.title}</a>
       <small class="under">{summary_of(contest)}</small>
     </div>
+    if contest.is_in_print { <PrintBadge is_printed={true}/> }
     if contest.candidates.is_empty() {
       <span class="badge warning">"No candidates"</span>
     } else {

@@ -77,7 +77,9 @@ view PrecinctTable(
             label="Edit precinct {details.number}"
             on.click={on.choose(row.precinct.id)}
           />
-          <DeleteButton election_id={election_id} precinct={row.precinct}/>
+          if not row.precinct.is_printed {
+            <DeleteButton election_id={election_id} precinct={row.precinct}/>
+          }
         }
         else => "{@table.cell_text(row, field)}"
       }
@@ -136,15 +138,27 @@ view PrecinctEditor(election_id: Str, precinct: ShownPrecinct, on.close) {
         on.close()
       }
     >
-      <PrecinctFields precinct={edit @draft}/>
+      if precinct.is_printed {
+        <p class="alert">
+          "Its number and neighborhood are on a printed ballot, so they can't change."
+        </p>
+      }
+      <PrecinctFields precinct={edit @draft} is_printed={precinct.is_printed}/>
       <FormButtons on.cancel={on.close()}/>
     </form>
   </FormDialog>
 }
 
-view PrecinctFields(edit precinct: Draft<PrecinctDetails>) {
-  <Field label="Number" id="precinct-number" value={edit @precinct.number} required autofocus/>
-  <Field label="Neighborhood" value={edit @precinct.name} required/>
+view PrecinctFields(edit precinct: Draft<PrecinctDetails>, is_printed: Bool = false) {
+  <Field
+    label="Number"
+    id="precinct-number"
+    value={edit @precinct.number}
+    readonly={is_printed}
+    required
+    autofocus
+  />
+  <Field label="Neighborhood" value={edit @precinct.name} readonly={is_printed} required/>
   <Field label="Polling place" value={edit @precinct.polling_place}/>
   <Field label="Streets that voters may search by" value={edit @precinct.streets}/>
 }

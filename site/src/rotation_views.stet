@@ -2,10 +2,12 @@
 import fields
 import extra/data_table { DataTable }
 import ../../src/fairness { Fairness, PrecinctOrder }
+import ./print_status { PrintBadge }
 
 // Each bar is drawn out of all the contest's ballots.
 pub view TopPositions(fairness: Fairness) {
   live ballot_count = fairness.orders.size
+  live counts = fairness.shares.map(share => share.tops)
 
   if fairness.shares.is_empty() or @ballot_count == 0 {
     <p class="empty">"Names are rotated once there are candidates and precincts."</p>
@@ -19,15 +21,26 @@ pub view TopPositions(fairness: Fairness) {
         </li>
       }
     </ul>
+    if (@counts.max() else 0) - (@counts.min() else 0) > 1 {
+      <p class="alert warning">
+        "These are uneven, and too few ballots are left unprinted to make up for it."
+      </p>
+    }
   }
 }
 
-data Row { id: Text, number: Text, first: Text, rest: Text }
+data Row { id: Text, number: Text, first: Text, rest: Text, is_printed: Bool }
 Row is fields.Fields
 
 fn Row.new(order: PrecinctOrder) -> Row {
   rest = order.names[min(1, order.names.size)..].join(" · ")
-  Row { id: order.id, number: order.number, first: order.names.first() else "", rest }
+  Row {
+    id: order.id,
+    number: order.number,
+    first: order.names.first() else "",
+    rest,
+    is_printed: order.is_printed,
+  }
 }
 
 pub view OrderTable(orders: List<PrecinctOrder>) {
@@ -35,6 +48,7 @@ pub view OrderTable(orders: List<PrecinctOrder>) {
     data_table.column("number", "Precinct"),
     data_table.column("first", "First"),
     data_table.column("rest", "Then", sortable: false, cell_class: "wrap"),
+    data_table.column("is_printed", "Ballot"),
   ]
 
   live table = data_table.table(orders.map(order => Row(order)), row => row.id, @columns)
@@ -43,5 +57,13 @@ pub view OrderTable(orders: List<PrecinctOrder>) {
     table={@table}
     label="The order in each precinct"
     empty="This contest covers no precincts."
-  />
+  >
+    view cell(row, field) {
+      if field == "is_printed" {
+        <PrintBadge is_printed={row.is_printed}/>
+      } else {
+        "{@table.cell_text(row, field)}"
+      }
+    }
+  </DataTable>
 }
