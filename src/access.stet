@@ -16,6 +16,7 @@ pub const office = "office"
 pub table Action | least: Role | refusal: Str {
   enter          | :clerk      | "Only a clerk can change an election."
   print          | :chief      | "Only a chief clerk can mark ballots as printed."
+  withdraw       | :chief      | "Only a chief clerk can record or undo a withdrawal."
   publish        | :chief      | "Only a chief clerk can publish or hide an election."
   delete         | :chief      | "Only a chief clerk can delete an election."
 }

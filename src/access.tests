@@ -31,7 +31,7 @@ test "only clerks can tell what a member's email address is" with scenarios {
 
 // Each list says what a role may use after `except`, so that a route that's added later is refused.
 const not_for_clerks = """
-  /_calls/elections/set_published /_calls/elections/delete /_calls/printing/*
+  /_calls/elections/set_published /_calls/elections/delete /_calls/printing/* /_calls/withdrawals/*
   /_calls/people/* except /_calls/people/list /_calls/people/invite /_calls/people/withdraw
   /_calls/people/set_disabled
   """

@@ -61,5 +61,11 @@ fn section(plan: Plan, contest: Contest, precinct: Precinct) -> Section {
   }
 }
 
+pub fn Ballot.section_for(self, contest: Contest) -> read Section? {
+  from self
+
+  @sections.first_where(section => section.contest_id == contest.id)
+}
+
 // This changes if anything on the ballot does, so it tells one proof from another.
 pub fn Ballot.fingerprint(self) -> Text { codec.hex(sha256.sha256(json.encode(self))) }

@@ -41,6 +41,7 @@ export mutation update(
   plan = access.plan_to_change(db, tx, election_id, :enter)
   var contest = plan.contest(contest_id)
   saved = contest.candidate(id)
+  locks.check_running(plan, contest, saved)
   candidate = Candidate { id, details: change.over(saved.details) }
   if candidate == saved { return saved.details }
   check_name(contest, candidate)
@@ -78,7 +79,8 @@ export mutation remove(
   plan = access.plan_to_change(db, tx, election_id, :enter)
   var contest = plan.contest(contest_id)
   candidate = contest.candidate(seen.value.id)
-  seen.check_unchanged(contests.shown_candidate(candidate))
+  locks.check_running(plan, contest, candidate)
+  seen.check_unchanged(contests.shown_candidate(plan, contest, candidate))
   contest.candidates.retain(it => it.id != candidate.id)
   save(edit db, edit tx, plan, contest, "removed {candidate.details.name} from")
 }

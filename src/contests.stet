@@ -8,10 +8,12 @@ import ./history
 import ./locks
 import ./plans { Plan }
 import ./rebuild
-import ./records { Candidate, CandidateDetails, Contest, ContestDetails }
+import ./records { Candidate, CandidateDetails, Contest, ContestDetails, Note }
 import ./state { State }
 
-pub data ShownCandidate { key id: Int, details: CandidateDetails }
+// `can_return` is false once a ballot has been printed without them.
+pub data ShownWithdrawal { at: Moment, note: Note, can_return: Bool }
+pub data ShownCandidate { key id: Int, details: CandidateDetails, withdrawal: ShownWithdrawal? }
 
 pub data ShownContest {
   key id: Text,
@@ -29,12 +31,18 @@ pub fn shown(plan: Plan, contest: Contest) -> ShownContest {
     area: plan.area_of(contest),
     precinct_count: plan.covered_by(contest).size,
     is_in_print: plan.is_in_print(contest),
-    candidates: contest.candidates.map(candidate => shown_candidate(candidate)),
+    candidates: contest.candidates.map(candidate => shown_candidate(plan, contest, candidate)),
   }
 }
 
-pub fn shown_candidate(candidate: Candidate) -> ShownCandidate {
-  ShownCandidate { id: candidate.id, details: candidate.details }
+pub fn shown_candidate(plan: Plan, contest: Contest, candidate: Candidate) -> ShownCandidate {
+  withdrawal = plan.withdrawals.get((contest.id, candidate.id)).map(saved => ShownWithdrawal {
+    at: saved.at,
+    note: saved.note,
+    can_return: locks.printed_without(plan, contest, candidate) is none,
+  })
+
+  ShownCandidate { id: candidate.id, details: candidate.details, withdrawal }
 }
 
 export query list(user: User, db: State, election_id: Text) -> List<ShownContest> {
@@ -101,6 +109,7 @@ export mutation delete(edit db: State, edit tx: Tx, election_id: Text, seen: See
   plan = access.plan_to_change(db, tx, election_id, :enter)
   contest = plan.contest(seen.value.id)
   locks.check_contest(plan, contest)
+  for candidate in contest.candidates { locks.check_running(plan, contest, candidate) }
   seen.check_unchanged(shown(plan, contest))
   db.contests.remove((election_id, contest.id))
   db.rotations.remove((election_id, contest.id))

@@ -91,6 +91,7 @@ export mutation delete(edit db: State, edit tx: Tx, seen: Seen<ShownElection>) {
   for key in db.districts.all().under(id).keys() { db.districts.remove(key) }
   for key in db.contests.all().under(id).keys() { db.contests.remove(key) }
   for key in db.rotations.all().under(id).keys() { db.rotations.remove(key) }
+  for key in db.withdrawals.all().under(id).keys() { db.withdrawals.remove(key) }
   for key in db.history.all().under(id).keys() { db.history.remove(key) }
 }
 

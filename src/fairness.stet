@@ -18,11 +18,8 @@ export query of_contest(user: User, db: State, election_id: Text, id: Text) -> F
 
 fn shares_in(plan: Plan, contest: Contest) -> List<Share> {
   counts = rotation.top_counts(plan.rotation_of(contest).orders)
-  contest.candidates.map(it => Share {
-    id: it.id,
-    name: it.details.name,
-    tops: counts.get(it.id) else 0,
-  })
+  plan.running_in(contest)
+    .map(it => Share { id: it.id, name: it.details.name, tops: counts.get(it.id) else 0 })
 }
 
 fn orders_in(plan: Plan, contest: Contest) -> List<PrecinctOrder> {

@@ -1,8 +1,9 @@
-// Refusing the edits that a printed ballot stands in the way of, in words that say which and why.
+// Refusing the edits that a printed ballot or a withdrawal stands in the way of, in words that say
+// which and why.
 import calls
 import ./ballot { Ballot }
 import ./plans { Plan }
-import ./records { Contest }
+import ./records { Candidate, Contest }
 
 // `plan` is as an edit would leave it.
 pub fn check_printed_ballots(plan: Plan) {
@@ -39,4 +40,34 @@ pub fn check_contest(plan: Plan, contest: Contest) {
   if plan.is_in_print(contest) {
     fail calls.invalid("{contest.details.title} is on a printed ballot, so it can't be changed.")
   }
+}
+
+// Otherwise a clerk could erase a withdrawal, or turn it into someone else's.
+pub fn check_running(plan: Plan, contest: Contest, candidate: Candidate) {
+  if plan.has_withdrawn(contest, candidate) {
+    fail calls.invalid(
+      "{candidate.details.name} has withdrawn. A chief clerk has to undo that first."
+    )
+  }
+}
+
+pub fn check_can_return(plan: Plan, contest: Contest, candidate: Candidate) {
+  if printed_without(plan, contest, candidate) is some(number) {
+    name = candidate.details.name
+    fail calls.invalid(
+      "The ballot for precinct {number} was printed without {name}, so they can't return."
+    )
+  }
+}
+
+// Returns the number of a precinct whose printed ballot has the contest, but not the candidate.
+pub fn printed_without(plan: Plan, contest: Contest, candidate: Candidate) -> Text? {
+  for _, printed in plan.printed {
+    section = printed.ballot.section_for(contest) else continue
+    if not section.candidates.any(it => it.id == candidate.id) {
+      return printed.ballot.precinct_number
+    }
+  }
+
+  none
 }

@@ -5,7 +5,7 @@ import server/scenarios { TestClient }
 import ./account { signed_in }
 import ./ballot { Ballot }
 import ./candidates
-import ./contests { ShownContest }
+import ./contests { ShownCandidate, ShownContest }
 import ./districts { DistrictDetails, ShownDistrict }
 import ./elections { ShownElection }
 import ./people { invited }
@@ -13,6 +13,7 @@ import ./precincts
 import ./printing { SeenBallot }
 import ./proofs { Proof }
 import ./records { CandidateDetails, ContestDetails, ElectionDetails, PrecinctDetails }
+import ./withdrawals
 
 pub fn chief() -> TestClient { signed_in("admin") }
 pub fn clerk(name: Str = "cleo") -> TestClient { invited(name, :clerk).0 }
@@ -104,6 +105,19 @@ pub fn Town.printing(self, numbers: [Str]) -> ExportCall<()> {
 }
 
 pub fn Town.print(self, numbers: [Str]) { @office.chief.send(@printing(numbers)) }
+
+pub fn Town.candidate(self, contest_id: Str, name: Str) -> ShownCandidate {
+  @office.contest(contest_id).candidates.first_where(it => it.details.name == name)
+    else panic("there's no such candidate")
+}
+
+pub fn Town.withdrawing(self, contest_id: Str, name: Str) -> ExportCall<()> {
+  Server.withdrawals.record(@office.id, contest_id, Seen.of(@candidate(contest_id, name)), "")
+}
+
+pub fn Town.withdraw(self, contest_id: Str, name: Str) {
+  @office.chief.send(@withdrawing(contest_id, name))
+}
 
 pub fn in_words(ballot: Ballot) -> Text {
   lines = ballot.sections.map(section => {

@@ -4,35 +4,44 @@ import unicode
 import extra/text_order
 import server/private_rows { Private, Reader }
 import ./ballot { PrintedBallot }
-import ./records { Candidate, Contest, District, Election, Precinct }
+import ./records { Candidate, Contest, District, Election, Precinct, Withdrawal }
 import ./rotation { Rotation }
 import ./state { State }
 
 pub data Plan {
   election: Election,
-  precincts: List<Precinct>,          // in the order of their numbers
-  districts: List<District>,          // in the order of their names
-  contests: List<Contest>,            // in the order that ballots list them
-  rotations: Map<Text, Rotation>,     // by contest id
-  printed: Map<Text, PrintedBallot>,  // by precinct id
+  precincts: List<Precinct>,                          // in the order of their numbers
+  districts: List<District>,                          // in the order of their names
+  contests: List<Contest>,                            // in the order that ballots list them
+  rotations: Map<Text, Rotation> = Map(),             // by contest id
+  printed: Map<Text, PrintedBallot> = Map(),          // by precinct id
+  withdrawals: Map<(Text, Int), Withdrawal> = Map(),  // by contest and candidate
 }
 
 // An election owns its private rows, and access.stet decides who gets a Reader for them.
 pub fn load(db: State, election: Election, reader: Reader) -> Plan {
-  var precincts = db.precincts.all().under(election.id).values()
-  text_order.sort_by(edit precincts, precinct => precinct.details.number)
-  var districts = db.districts.all().under(election.id).values()
-  text_order.sort_by(edit districts, district => district.name)
-  var contests = db.contests.all().under(election.id).values().map(row => opened(row, reader))
-  contests.sort_by(contest => contest.position)
-  var rotations = Map<Text, Rotation>()
-  for row in db.rotations.all().under(election.id) { rotations[row.key().1] = row.value() }
-  var printed = Map<Text, PrintedBallot>()
-  for row in db.printed.all().under(election.id) {
-    printed[row.key().1] = row.read(it => opened(it, reader))
+  id = election.id
+  var plan = Plan {
+    election,
+    precincts: db.precincts.all().under(id).values(),
+    districts: db.districts.all().under(id).values(),
+    contests: db.contests.all().under(id).values().map(row => opened(row, reader)),
   }
 
-  Plan { election, precincts, districts, contests, rotations, printed }
+  text_order.sort_by(edit plan.precincts, precinct => precinct.details.number)
+  text_order.sort_by(edit plan.districts, district => district.name)
+  plan.contests.sort_by(contest => contest.position)
+  for row in db.rotations.all().under(id) { plan.rotations[row.key().1] = row.value() }
+  for row in db.printed.all().under(id) {
+    plan.printed[row.key().1] = row.read(it => opened(it, reader))
+  }
+
+  for row in db.withdrawals.all().under(id) {
+    (_, contest_id, candidate_id) = row.key()
+    plan.withdrawals[(contest_id, candidate_id)] = opened(row.value(), reader)
+  }
+
+  plan
 }
 
 fn opened<T: Owned + Copy>(row: Private<T>, reader: Reader) -> T {
@@ -79,10 +88,19 @@ pub fn Plan.area_of(self, contest: Contest) -> Text {
 
 // Whether any of the contest's ballots has been printed.
 pub fn Plan.is_in_print(self, contest: Contest) -> Bool {
-  @printed.any((_, printed) => printed.ballot.sections.any(it => it.contest_id == contest.id))
+  @printed.any((_, printed) => printed.ballot.section_for(contest) is not none)
 }
 
 // ## Who is running, and in what order
+
+pub fn Plan.has_withdrawn(self, contest: Contest, candidate: Candidate) -> Bool {
+  @withdrawals.has((contest.id, candidate.id))
+}
+
+// These are in their starting order.
+pub fn Plan.running_in(self, contest: Contest) -> List<Candidate> {
+  contest.candidates.filter(candidate => not @has_withdrawn(contest, candidate))
+}
 
 pub fn Plan.rotation_of(self, contest: Contest) -> read Rotation {
   from self

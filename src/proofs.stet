@@ -3,6 +3,8 @@ import server/backend { User }
 import ./access
 import ./ballot
 import ./ballot { Ballot }
+import ./notices
+import ./notices { Notice }
 import ./plans { Plan }
 import ./records { Precinct }
 import ./state { State }
@@ -12,13 +14,20 @@ pub data BallotSummary {
   number: Text,
   name: Text,
   contest_count: Int,
+  notice_count: Int,
   has_empty_contest: Bool,
   fingerprint: Text,
   printed_at: Moment?,
 }
 
 // `previous_id` and `next_id` are those of the neighboring precincts, by number.
-pub data Proof { summary: BallotSummary, ballot: Ballot, previous_id: Text?, next_id: Text? }
+pub data Proof {
+  summary: BallotSummary,
+  ballot: Ballot,
+  notices: List<Notice>,
+  previous_id: Text?,
+  next_id: Text?,
+}
 
 export query list(user: User, db: State, election_id: Text) -> List<BallotSummary> {
   plan = access.plan(db, user, election_id)
@@ -32,6 +41,7 @@ export query one(user: User, db: State, election_id: Text, precinct_id: Text) ->
   paper = ballot.current(plan, precinct)
   Proof {
     summary: summary(plan, precinct, paper),
+    notices: notices.for_ballot(plan, paper),
     ballot: paper,
     previous_id: plan.precincts.get(place - 1)?.id,
     next_id: plan.precincts.get(place + 1)?.id,
@@ -44,6 +54,7 @@ fn summary(plan: Plan, precinct: Precinct, paper: Ballot) -> BallotSummary {
     number: paper.precinct_number,
     name: paper.precinct_name,
     contest_count: paper.sections.size,
+    notice_count: notices.for_ballot(plan, paper).size,
     has_empty_contest: paper.sections.any(section => section.candidates.is_empty()),
     fingerprint: paper.fingerprint(),
     printed_at: plan.printed.get(precinct.id)?.at,

@@ -22,7 +22,7 @@ pub fn ballots(edit db: State, tx: Tx, election_id: Str) {
 // This is none if the contest's rivals and precincts are as they were, so that a ballot which
 // someone has proofread isn't shuffled by an edit that has nothing to do with it.
 fn new_rotation(plan: Plan, contest: Contest) -> Rotation? {
-  rivals = contest.candidates.map(candidate => candidate.id)
+  rivals = plan.running_in(contest).map(candidate => candidate.id)
   precincts = plan.covered_by(contest)
   if plan.rotations.get(contest.id) is some(saved) and saved.is_for(rivals, precincts) {
     return none
@@ -34,7 +34,7 @@ fn new_rotation(plan: Plan, contest: Contest) -> Rotation? {
 fn printed_orders(plan: Plan, contest: Contest) -> Orders {
   var orders = Map<Text, List<Int>>()
   for precinct_id, printed in plan.printed {
-    section = printed.ballot.sections.first_where(it => it.contest_id == contest.id) else continue
+    section = printed.ballot.section_for(contest) else continue
     orders[precinct_id] = section.candidates.map(candidate => candidate.id)
   }
 

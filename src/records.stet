@@ -47,6 +47,9 @@ pub fn Contest.candidate(self, id: Int) -> Candidate {
     else fail calls.not_found("That candidate is no longer in this contest.")
 }
 
+// `note` is for voters, and goes in the notice.
+pub data Withdrawal { at: Moment, note: Note }
+
 pub data HistoryLine { at: Moment, user_id: Text, what: Text }
 
 // The office's time zone isn't known, so a day counts as over once it has ended everywhere, which

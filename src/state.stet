@@ -4,7 +4,7 @@ import server/private_rows { Private }
 import server/saved_state
 import server/store
 import ./ballot { PrintedBallot }
-import ./records { Contest, District, Election, HistoryLine, Precinct }
+import ./records { Contest, District, Election, HistoryLine, Precinct, Withdrawal }
 import ./roles { Role }
 import ./rotation { Rotation }
 
@@ -21,6 +21,9 @@ pub type State {
   pub contests: store.Table<(Text, Text), Private<Contest>> = store.Table(),
   pub rotations: store.Table<(Text, Text), Rotation> = store.Table(),              // by contest
   pub printed: store.Table<(Text, Text), Private<PrintedBallot>> = store.Table(),  // by precinct
+
+  // By contest and candidate.
+  pub withdrawals: store.Table<(Text, Text, Int), Private<Withdrawal>> = store.Table(),
   pub history: store.Table<(Text, Text), Private<HistoryLine>> = store.Table(),
 }
 
@@ -50,7 +53,18 @@ pub State is saved_state.Stored {
 
   // This runs after every change. If a rule is broken, nothing is saved.
   fn rules(before: State, after: State, edit tx: saved_state.Tx) {
-    State { names, elections, precincts, districts, contests, rotations, printed, history } = after
+    State {
+      names,
+      elections,
+      precincts,
+      districts,
+      contests,
+      rotations,
+      printed,
+      withdrawals,
+      history,
+    } = after
+
     is_clerk = tx.role >= Role.clerk.rank()
     is_chief = tx.role >= Role.chief.rank()
 
@@ -83,6 +97,13 @@ pub State is saved_state.Stored {
     kept_printing =
       tx.keeps_rule("only a chief clerk can mark a ballot as printed", is_chief or nothing_printed)
     proved require kept_printing
+
+    same_withdrawals = withdrawals.all_changes(before.withdrawals, (_, _, _) => false)
+    kept_withdrawals = tx.keeps_rule(
+      "only a chief clerk can record or undo a withdrawal",
+      is_chief or same_withdrawals,
+    )
+    proved require kept_withdrawals
 
     only_grows = history.all_changes(before.history, ((election_id, _), was, now) => {
       was is none or (now is none and not elections.has(election_id))

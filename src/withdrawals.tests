@@ -1,0 +1,106 @@
+import server/scenarios
+import ./candidates
+import ./fairness { tops }
+import ./main { play }
+import ./office { Town, clerk, small_town }
+
+with scenarios
+
+fn noticed(town: Town, number: Str) -> List<Text> {
+  town.proof_of(number).notices.map(notice => "{notice.name}, {notice.contest}")
+}
+
+fn undoing(town: Town, name: Str) -> calls.ExportCall<()> {
+  Server.withdrawals.undo(town.office.id, town.mayor, Seen.of(town.candidate(town.mayor, name)))
+}
+
+test "before printing, a withdrawal takes the name off, and the others share the top" {
+  play(() => {
+    town = small_town()
+    town.withdraw(town.mayor, "Ada")
+    expect town.ballot("1") == "Mayor: Ben Cy; Council: Di Ed" and noticed(town, "1").is_empty()
+    expect tops(town.office, town.mayor) == [2, 2]
+  })
+}
+
+test "after printing, a withdrawal leaves the ballot as it is, and adds a notice" {
+  play(() => {
+    town = small_town()
+    town.print(["1", "2", "3", "4"])
+    printed = town.proof_of("2").ballot
+    town.withdraw(town.council, "Ed")
+    expect town.proof_of("2").ballot == printed
+    expect noticed(town, each("1", "2")) == ["Ed, Council"] and noticed(town, "3").is_empty()
+  })
+}
+
+test "when only some are printed, the rest drop the name and even out the top positions" {
+  play(() => {
+    town = small_town()
+    town.print(["2"])
+    town.withdraw(town.mayor, "Ada")
+    expect town.ballot("2").starts_with("Mayor: Ben Cy Ada;")
+      and noticed(town, "2") == ["Ada, Mayor"]
+    expect town.ballot("1").starts_with("Mayor: Cy Ben;") and noticed(town, "1").is_empty()
+    expect tops(town.office, town.mayor) == [2, 2]
+  })
+}
+
+test "everyone in a contest may withdraw" {
+  play(() => {
+    town = small_town()
+    town.print(["1"])
+    for name in ["Ed", "Di"] { town.withdraw(town.council, name) }
+    expect noticed(town, "1") == ["Di, Council", "Ed, Council"]
+    expect town.ballot("2").contains("Council: ;") and town.proof_of("2").summary.has_empty_contest
+  })
+}
+
+test "a mistaken withdrawal can be undone, until a ballot is printed without the name" {
+  play(() => {
+    town = small_town()
+    town.print(["2"])
+    town.withdraw(town.mayor, "Ada")
+    town.office.chief.send(undoing(town, "Ada"))
+    expect noticed(town, "2").is_empty() and town.ballot("4") == "Mayor: Ada Ben Cy"
+
+    town.withdraw(town.mayor, "Ada")
+    town.print(["4"])
+    expect town.office.chief.send(undoing(town, "Ada")) fails e
+      and e.message == "The ballot for precinct 4 was printed without Ada, so they can't return."
+    expect town.office.chief.send(undoing(town, "Ben")) fails e
+      and e.message == "Ben is still running."
+  })
+}
+
+test "a withdrawal is recorded once, and only for the name that the chief saw" {
+  play(() => {
+    town = small_town()
+    (chief, ada) = (town.office.chief, town.candidate(town.mayor, "Ada"))
+    stale = town.withdrawing(town.mayor, "Ada")
+    renaming = Edit.of(ada.details, records.CandidateDetails { name: "Abe" })
+    _ = chief.send(Server.candidates.update(town.office.id, town.mayor, ada.id, renaming))
+    expect chief.send(stale) fails e and e.code == "changed_elsewhere"
+    town.withdraw(town.mayor, "Abe")
+    expect town.withdraw(town.mayor, "Abe") fails e and e.message == "Abe has already withdrawn."
+  })
+}
+
+test "a clerk can't record a withdrawal, or get rid of one" {
+  play(() => {
+    (town, cleo) = (small_town(), clerk())
+    expect cleo.send(town.withdrawing(town.mayor, "Ada")) fails e and e.kind is :forbidden
+    town.withdraw(town.mayor, "Ada")
+    expect cleo.send(undoing(town, "Ada")) fails e and e.kind is :forbidden
+
+    (id, ada) = (town.office.id, town.candidate(town.mayor, "Ada"))
+    renaming = Edit.of(ada.details, records.CandidateDetails { name: "Abe" })
+    for reply in [
+      cleo.post_call(Server.candidates.remove(id, town.mayor, Seen.of(ada))),
+      cleo.post_call(Server.candidates.update(id, town.mayor, ada.id, renaming)),
+      cleo.post_call(Server.contests.delete(id, Seen.of(town.office.contest(town.mayor)))),
+    ] {
+      expect reply.contains("Ada has withdrawn. A chief clerk has to undo that first.")
+    }
+  })
+}
