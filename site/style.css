@@ -56,3 +56,6 @@ a.tile:hover { border-color: var(--primary) }
 .ballot-page { display: grid; align-items: start; gap: 1.5rem 2.5rem; grid-template-columns: minmax(0, 1fr) }
 @media screen and (min-width: 56rem) { .ballot-page { grid-template-columns: 18rem minmax(0, 1fr) } }
 @media print { .screen-only { display: none } }
+
+.notice > div { display: grid; gap: 0.2rem; overflow-wrap: anywhere }
+.notice .note { white-space: pre-line }

@@ -20,6 +20,7 @@ pub data Desk {
   may_edit_details: Bool,
   may_enter: Bool,
   may_print: Bool,
+  may_withdraw: Bool,
   may_publish: Bool,
   may_delete: Bool,
 }
@@ -43,6 +44,7 @@ export query desk(user: User, db: State, now: Now, election_id: Text) -> Desk {
     may_edit_details: access.may(user.role, :enter) and not has_printed,
     may_enter: access.may(user.role, :enter) and not election.is_over,
     may_print: access.may(user.role, :print) and not election.is_over,
+    may_withdraw: access.may(user.role, :withdraw) and not election.is_over,
     may_publish: access.may(user.role, :publish),
     may_delete: access.may(user.role, :delete) and not has_printed,
   }

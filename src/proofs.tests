@@ -18,7 +18,8 @@ test "each ballot has just the contests of the districts that its precinct is in
 test "a proofreader goes through the ballots" with test_tabs {
   play(() => {
     tab = proofreader().open_tab("/office/{small_town().office.id}")
-    expect tab.texts(css(".stats dd")) == ["0 of 4", "3", "7"] and tab.count(css(".alert")) == 0
+    expect tab.texts(css(".stats dd")) == ["0 of 4", "3", "7", "0"]
+      and tab.count(css(".alert")) == 0
     expect tab.texts(css("tbody tr > :nth-child(3)")) == ["2", "3", "2", "1"]
     expect not tab.is_visible("Mark as printed")
     tab.click("Precinct 2")

@@ -1,3 +1,4 @@
+import test_tabs { css }
 import server/scenarios
 import ./candidates
 import ./fairness { tops }
@@ -102,5 +103,51 @@ test "a clerk can't record a withdrawal, or get rid of one" {
     ] {
       expect reply.contains("Ada has withdrawn. A chief clerk has to undo that first.")
     }
+  })
+}
+
+// ## Through the page
+
+test "the chief records a withdrawal, and each screen shows it" with test_tabs {
+  play(() => {
+    town = small_town()
+    town.print(["2"])
+    tab = town.office.chief.open_tab("/office/{town.office.id}/contests/{town.council}")
+    tab.click("Withdraw Di")
+    tab.type("A note for voters, if any", "She has moved away.")
+    tab.click("Record withdrawal")
+    expect tab.texts(css(".shares li span")) == ["Ed", "first on 2 of 2"]
+
+    tab.click("Contests")
+    expect tab.texts(css(".entry .badge"))
+      == ["Printed", "3 running", "Printed", "1 withdrawn", "1 running", "Printed", "2 running"]
+    tab.click("Ballots")
+    expect tab.texts(css(".stats dd")) == ["1 of 4", "3", "6", "1"]
+    expect tab.texts(css("tbody tr > :nth-child(5)")) == ["0", "1", "0", "0"]
+    tab.click("Precinct 2")
+    expect tab.texts(css(".notice strong"))
+      == ["Di has withdrawn from the contest for Council (Ward)."]
+    expect tab.texts(css(".notice .note")) == ["She has moved away."]
+    expect tab.texts(css(".paper li:has(.badge) .name")) == ["Di"]
+  })
+}
+
+test "the chief rewords a notice, and then undoes the withdrawal" with test_tabs {
+  play(() => {
+    town = small_town()
+    town.print(["2"])
+    town.withdraw(town.mayor, "Ben")
+    address = "/office/{town.office.id}/contests/{town.mayor}"
+    cleos = clerk().open_tab(address)
+    expect cleos.is_visible("Withdrawn") and cleos.count(css(".candidate button")) == 0
+
+    tab = town.office.chief.open_tab(address)
+    tab.click("Reword the notice about Ben")
+    tab.type("A note for voters, if any", "For his health.")
+    tab.click("Save")
+    expect town.proof_of("2").notices[0].note == "For his health."
+    tab.click("Undo the withdrawal of Ben")
+    tab.click("Undo withdrawal")
+    expect tab.is_visible("Withdraw Ben") and noticed(town, "2").is_empty()
   })
 }

@@ -1,11 +1,20 @@
 // A ballot, drawn as it looks on paper.
 import locale
 import ../../src/ballot { Ballot, Section }
+import ../../src/notices { Notice }
+import ./notice_list { NoticeList }
 
 // The start of a ballot's fingerprint, which is short enough to compare by eye.
 pub fn proof_code(fingerprint: Str) -> Text { fingerprint.first_bytes(8).upper_ascii() }
 
-pub view BallotPaper(ballot: Ballot, footnote: Str) {
+pub view BallotWithNotices(ballot: Ballot, notices: List<Notice>, footnote: Str) {
+  <div class="stack">
+    <NoticeList notices={notices}/>
+    <BallotPaper ballot={ballot} notices={notices} footnote={footnote}/>
+  </div>
+}
+
+view BallotPaper(ballot: Ballot, notices: List<Notice>, footnote: Str) {
   <article class="paper light" aria-label="Sample ballot">
     <header>
       <p class="stamp">"Sample ballot"</p>
@@ -15,13 +24,13 @@ pub view BallotPaper(ballot: Ballot, footnote: Str) {
     </header>
     if ballot.sections.is_empty() { <p class="nothing">"This precinct has no contests."</p> }
     <div class="contests">
-      for section in ballot.sections { <ContestBox section={section}/> }
+      for section in ballot.sections { <ContestBox section={section} notices={notices}/> }
     </div>
     <footer>{footnote}</footer>
   </article>
 }
 
-view ContestBox(section: Section) {
+view ContestBox(section: Section, notices: List<Notice>) {
   <section class="contest">
     <header>
       <h3>{section.title}</h3>
@@ -40,6 +49,11 @@ view ContestBox(section: Section) {
             <span class="name">{candidate.details.name}</span>
             <small>{candidate.details.party}</small>
           </div>
+          if notices.any(
+            it => it.contest_id == section.contest_id and it.candidate_id == candidate.id
+          ) {
+            <span class="badge warning">"Withdrawn"</span>
+          }
         </li>
       }
     </ol>

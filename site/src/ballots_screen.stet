@@ -3,6 +3,7 @@ import ../../src/contests { ShownContest }
 import ../../src/elections
 import ../../src/proofs { BallotSummary }
 import ./ballot_table { BallotTable }
+import ./contests_screen { running_count, withdrawn_count }
 import ./election_layout { ElectionLayout }
 
 view BallotsScreen(election_id: Text) at "/office/{election_id}" in ElectionLayout {
@@ -50,7 +51,8 @@ view Totals(ballots: List<BallotSummary>, contests: List<ShownContest>) {
       <dd>"{ballots.count(it => it.printed_at is not none)} of {ballots.size}"</dd>
     </div>
     <div><dt>"Contests"</dt><dd>"{contests.size}"</dd></div>
-    <div><dt>"Candidates"</dt><dd>"{contests.sum(contest => contest.candidates.size)}"</dd></div>
+    <div><dt>"Candidates running"</dt><dd>"{contests.sum(it => running_count(it))}"</dd></div>
+    <div><dt>"Withdrawals"</dt><dd>"{contests.sum(it => withdrawn_count(it))}"</dd></div>
   </dl>
 }
 
@@ -75,6 +77,6 @@ view Warnings(election_id: Str, ballots: List<BallotSummary>, contests: List<Sho
 
 fn problem_with(contest: ShownContest) -> Str? {
   if contest.precinct_count == 0 { return "covers no precincts, so it's on no ballot." }
-  if contest.candidates.is_empty() { return "has nobody running." }
+  if running_count(contest) == 0 { return "has nobody running." }
   none
 }

@@ -7,9 +7,15 @@ import widgets/dialog
 import ../../share/ordering
 import ../../src/candidates
 import ../../src/contests { ShownCandidate, ShownContest }
+import ../../src/elections { Desk }
 import ./layout { Field, FormButtons, FormDialog, IconButton }
+import ./withdrawal_buttons { WithdrawalButtons }
 
-pub view CandidateList(election_id: Str, contest: ShownContest, may_change: Bool) {
+pub fn may_change(desk: Desk, contest: ShownContest) -> Bool {
+  desk.may_enter and not contest.is_in_print
+}
+
+pub view CandidateList(desk: Desk, contest: ShownContest) {
   // A row stays where it was dropped while that's being saved.
   live arranged = if Server.candidates.move.pending.last() is some(call) {
     ordering.moved(contest.candidates, call.args.id, call.args.before, it => it.id)
@@ -20,51 +26,48 @@ pub view CandidateList(election_id: Str, contest: ShownContest, may_change: Bool
 
   if contest.candidates.is_empty() {
     <p class="empty">"Nobody has been entered yet."</p>
-  } else if may_change {
+  } else if may_change(desk, contest) {
     <Sortable
       items={@arranged}
       id={candidate => candidate.id}
       name={candidate => candidate.details.name}
       label="Candidates"
       by_handle_only={true}
-      on.move={Server.candidates.move(election_id, contest.id, value.id, value.before)}
+      on.move={Server.candidates.move(desk.election.id, contest.id, value.id, value.before)}
     >
       view row(candidate) {
-        <CandidateRow
-          election_id={election_id}
-          contest_id={contest.id}
-          candidate={candidate}
-          may_change={may_change}
-        />
+        <CandidateRow desk={desk} contest={contest} candidate={candidate}/>
       }
     </Sortable>
   } else {
     <ul class="list">
       for candidate in contest.candidates {
         <li>
-          <CandidateRow
-            election_id={election_id}
-            contest_id={contest.id}
-            candidate={candidate}
-            may_change={may_change}
-          />
+          <CandidateRow desk={desk} contest={contest} candidate={candidate}/>
         </li>
       }
     </ul>
   }
-  if may_change {
-    <NewCandidate election_id={election_id} contest_id={contest.id}/>
+  if may_change(desk, contest) {
+    <NewCandidate election_id={desk.election.id} contest_id={contest.id}/>
   }
 }
 
-view CandidateRow(election_id: Str, contest_id: Str, candidate: ShownCandidate, may_change: Bool) {
+view CandidateRow(desk: Desk, contest: ShownContest, candidate: ShownCandidate) {
+  live election_id = desk.election.id
+
   <div class="entry candidate">
     <div>
       <strong>{candidate.details.name}</strong>
       <small class="under">{candidate.details.party}</small>
     </div>
-    if may_change {
-      <CandidateButtons election_id={election_id} contest_id={contest_id} candidate={candidate}/>
+    if candidate.withdrawal is not none {
+      <span class="badge warning">"Withdrawn"</span>
+    } else if may_change(desk, contest) {
+      <CandidateButtons election_id={@election_id} contest_id={contest.id} candidate={candidate}/>
+    }
+    if desk.may_withdraw {
+      <WithdrawalButtons election_id={@election_id} contest={contest} candidate={candidate}/>
     }
   </div>
 }

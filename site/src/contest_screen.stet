@@ -7,7 +7,7 @@ import ../../src/contests { ShownContest }
 import ../../src/districts
 import ../../src/elections
 import ../../src/fairness
-import ./candidate_list { CandidateList }
+import ./candidate_list { CandidateList, may_change }
 import ./contest_forms { ContestEditor }
 import ./contests_screen { summary_of }
 import ./election_layout { ElectionLayout }
@@ -21,13 +21,12 @@ view ContestScreen(
   live contest = await Server.contests.one(election_id, id)
   live districts = await Server.districts.list(election_id)
   live fairness = await Server.fairness.of_contest(election_id, id)
-  live may_change = @desk.may_enter and not @contest.is_in_print
   var is_editing = false
 
   <title>{@contest.details.title}</title>
   <header>
     <hgroup><h2>{@contest.details.title}</h2><p>{summary_of(@contest)}</p></hgroup>
-    if @may_change {
+    if may_change(@desk, @contest) {
       <div class="row">
         <button class="ghost" on.click={@is_editing = true}>
           <Icon name={icons.pencil}/>"Edit contest"
@@ -38,13 +37,14 @@ view ContestScreen(
   </header>
   if @contest.is_in_print {
     <p class="alert">
-      <Icon name={icons.lock}/>"This contest is on a printed ballot, so it can't be edited."
+      <Icon name={icons.lock}/>
+      "This contest is on a printed ballot, so it can't be edited. A candidate can still withdraw."
     </p>
   }
   <div class="columns">
     <section>
       <hgroup><h3>"Candidates"</h3><p>"The rotation starts from this order."</p></hgroup>
-      <CandidateList election_id={election_id} contest={@contest} may_change={@may_change}/>
+      <CandidateList desk={@desk} contest={@contest}/>
     </section>
     <section>
       <hgroup><h3>"Top positions"</h3><p>"How many ballots list each candidate first."</p></hgroup>

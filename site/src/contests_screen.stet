@@ -71,15 +71,24 @@ view ContestRow(election_id: Str, contest: ShownContest) {
       <small class="under">{summary_of(contest)}</small>
     </div>
     if contest.is_in_print { <PrintBadge is_printed={true}/> }
-    if contest.candidates.is_empty() {
-      <span class="badge warning">"No candidates"</span>
-    } else {
-      <span class="badge">{contest.candidates.size.with_noun("candidate", "candidates")}</span>
+    if withdrawn_count(contest) > 0 {
+      <span class="badge warning">"{withdrawn_count(contest)} withdrawn"</span>
     }
+    <span class="badge" class.warning={running_count(contest) == 0}>
+      "{running_count(contest)} running"
+    </span>
   </div>
 }
 
 pub fn summary_of(contest: ShownContest) -> Text {
   precincts = contest.precinct_count.with_noun("precinct", "precincts")
   "{contest.area} · {precincts} · {contest.details.seats.with_noun("seat", "seats")}"
+}
+
+pub fn running_count(contest: ShownContest) -> Int {
+  contest.candidates.count(it => it.withdrawal is none)
+}
+
+pub fn withdrawn_count(contest: ShownContest) -> Int {
+  contest.candidates.size - running_count(contest)
 }

@@ -5,7 +5,7 @@ import locale
 import ../../src/elections
 import ../../src/printing
 import ../../src/proofs { BallotSummary }
-import ./ballot_paper { BallotPaper, proof_code }
+import ./ballot_paper { BallotWithNotices, proof_code }
 import ./election_layout { ElectionLayout }
 import ./print_status { PrintBadge, as_seen, confirm_printing }
 
@@ -48,7 +48,11 @@ view ProofScreen(
         }
       </nav>
     </aside>
-    <BallotPaper ballot={@shown.ballot} footnote="Proof code {@code}"/>
+    <BallotWithNotices
+      ballot={@shown.ballot}
+      notices={@shown.notices}
+      footnote="Proof code {@code}"
+    />
   </div>
 }
 
