@@ -59,3 +59,12 @@ a.tile:hover { border-color: var(--primary) }
 
 .notice > div { display: grid; gap: 0.2rem; overflow-wrap: anywhere }
 .notice .note { white-space: pre-line }
+
+/* The voters' screens */
+.hero { display: grid; justify-items: center; gap: 0.9rem; padding: clamp(1.75rem, 6vw, 3.5rem) 1.25rem; border-radius: calc(var(--radius) * 2); background: linear-gradient(160deg, #27408b, #15214a); color: #fff; text-align: center }
+.hero h1 { font-size: clamp(1.9rem, 5vw, 3rem) }
+.hero p { max-width: 38rem; color: #dbe2f7 }
+.hero .eyebrow { color: #f3d48b }
+.hero .input { width: min(30rem, 100%); height: 3rem; margin-block-start: 0.5rem; background: var(--background); color: var(--foreground) }
+.eyebrow { color: var(--primary-text); font-size: 0.8rem; font-weight: 700; letter-spacing: 0.08em; text-transform: uppercase }
+.back { --gap: 0.4rem; text-decoration: none }

@@ -27,6 +27,8 @@ pub fn permit(tx: Tx, action: Action) {
   if not may(tx.role, action) { fail calls.forbidden(action.refusal) }
 }
 
+// ## The office
+
 // Everyone who has an account works in the office, and may see every election.
 pub fn elections(db: State, _user: User) -> List<Election> { db.elections.all().values() }
 
@@ -56,6 +58,25 @@ pub fn history_line(_user: User, stored: Private<HistoryLine>) -> HistoryLine {
   stored.read(private_rows.read_as(office)) else panic("the office owns its history")
 }
 
+// ## Voters
+
+pub fn published_elections(db: State) -> List<Election> {
+  claim every found in result { found.is_published }
+
+  db.elections.all().values().filter(found => found.is_published)
+}
+
+// A voter can't tell an election that's hidden from one that doesn't exist.
+pub fn published_plan(db: State, id: Str) -> Plan {
+  claim succeeds == (db.elections.row(id) is some(saved) and saved.is_published)
+
+  found = find_election(db, id)
+  if not found.is_published { fail calls.not_found(no_such_election) }
+  plans.load(db, found, private_rows.read_as(id))
+}
+
+const no_such_election = "We can't find that election."
+
 fn find_election(db: State, id: Str) -> Election {
-  db.elections.get(id) else fail calls.not_found("We can't find that election.")
+  db.elections.get(id) else fail calls.not_found(no_such_election)
 }

@@ -2,16 +2,19 @@ import server/access_test { Customer }
 import server/scenarios { anonymous }
 import server/two_worlds
 import ./account { signed_in }
+import ./candidates
 import ./main { play }
-import ./office { election_on }
+import ./office { election_on, small_town }
 import ./people { invited }
+import ./records { CandidateDetails }
+import ./voters
 import ./elections
 
 // The whole office works on the same elections, so this tests only what each role may call. It
-// finds each export by itself.
+// finds each export by itself. What voters may see is public, and is tested below.
 test "each role is kept to its own work" with scenarios {
   set_time_limit(5m)
-  access_test.run(play, set_up_users, [:shared("/*")])
+  access_test.run(play, set_up_users, [:shared("/*"), :shared_reply("/_calls/voters/*")])
 }
 
 // This plays a scene twice, changing only a secret, and fails if any route then sends an outsider
@@ -29,6 +32,21 @@ test "only clerks can tell what a member's email address is" with scenarios {
   })
 }
 
+test "a voter can't tell who is running in an election that's hidden" with scenarios {
+  set_time_limit(5m)
+  two_worlds.run(play, worlds => {
+    town = small_town()
+    adding = Server.candidates.add(town.office.id, town.mayor, CandidateDetails { name: "Zed" })
+    _ = worlds.secretly(
+      owner: town.office.chief,
+      outsiders: [anonymous()],
+      () => town.office.chief.post_call(adding),
+    )
+
+    _ = anonymous().post_call(Server.voters.sample_ballot(town.office.id, town.precincts[0]))
+  })
+}
+
 // Each list says what a role may use after `except`, so that a route that's added later is refused.
 const not_for_clerks = """
   /_calls/elections/set_published /_calls/elections/delete /_calls/printing/* /_calls/withdrawals/*
@@ -40,7 +58,7 @@ const not_for_proofreaders = """
   /_calls/* except /_calls/account/* /_calls/reset/* /_calls/session /_calls/sign_out
   /_calls/elections/list /_calls/elections/desk /_calls/history/list /_calls/precincts/list
   /_calls/districts/list /_calls/contests/list /_calls/contests/one /_calls/fairness/*
-  /_calls/proofs/*
+  /_calls/proofs/* /_calls/voters/*
   """
 
 // This is called twice on each server.

@@ -21,6 +21,7 @@ import ./state { database }
 claim never uses private_rows.read_as except [
   access.plan,
   access.plan_to_change,
+  access.published_plan,
   access.history_line,
 ]
 

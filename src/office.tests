@@ -37,6 +37,8 @@ pub fn Office.election(self) -> ShownElection {
   copy @chief.send(Server.elections.desk(@id)).election
 }
 
+pub fn Office.publish(self) { @chief.send(Server.elections.set_published(@id, true)) }
+
 pub fn precinct_numbered(number: Str) -> PrecinctDetails {
   PrecinctDetails { number, name: "Area {number}" }
 }

@@ -15,6 +15,7 @@ import ./printing
 import ./proofs
 import ./reset
 import ./state { database }
+import ./voters
 import ./withdrawals
 
 // To keep one user from filling the server, add `calls_per_tenant` (`stet doc OVERLOAD`).
@@ -38,6 +39,7 @@ pub fn add(edit router: backend.Router) {
   printing.add_routes(edit router)
   proofs.add_routes(edit router)
   reset.add_routes(edit router)
+  voters.add_routes(edit router)
   withdrawals.add_routes(edit router)
   backend.add_sign_out(edit router, database)
   router.background(() => account_mail.send_codes(database))

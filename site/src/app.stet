@@ -16,6 +16,7 @@ import ./precincts_screen
 import ./proof_screen
 import ./reset_screens
 import ./sign_in { SignInForm }
+import ./voter_screens
 
 // The page's settings, which an ordinary app leaves as they are.
 const config = site.Config {}
@@ -34,5 +35,3 @@ view ErrorPage(error: CallError) at else in NarrowLayout {
     </nav>
   }
 }
-
-view Home() at "/" in NarrowLayout { <a href="/office">"Clerk's office"</a> }

@@ -25,6 +25,7 @@ pub view OfficeLayout(children: view()) in Layout {
             <Icon name={icons.users}/>"People"
           </a>
         }
+        <a href="/"><Icon name={icons.globe}/>"Voters' site"</a>
       </nav>
       <div class="row">
         <a class="row account-link" href="/account" aria-label="Your account">

@@ -1,0 +1,79 @@
+// What voters look up. They need no account.
+import server/backend { Now }
+import ./access
+import ./ballot
+import ./ballot { Ballot }
+import ./elections
+import ./elections { ShownElection }
+import ./notices
+import ./notices { Notice }
+import ./plans { Plan }
+import ./records { PrecinctDetails }
+import ./state { State }
+
+pub data ListedPrecinct { key id: Text, details: PrecinctDetails, notice_count: Int }
+
+pub data Directory {
+  election: ShownElection,
+  precincts: List<ListedPrecinct>,
+  others: List<ShownElection>,
+}
+
+pub data SampleBallot {
+  ballot: Ballot,
+  notices: List<Notice>,
+  polling_place: Text,
+  is_printed: Bool,
+  is_over: Bool,
+}
+
+// With no id, this is for the next election, or else the last. It's none if none is published.
+export query directory(db: State, now: Now, election_id: Text?) -> Directory? by anyone {
+  published = published_in_order(db, now)
+  id = election_id else (try published.first()).id
+  plan = access.published_plan(db, id)
+  Directory {
+    election: elections.shown(plan.election, now),
+    precincts: listed_precincts(plan),
+    others: published.filter(election => election.id != id),
+  }
+}
+
+export query sample_ballot(
+  db: State,
+  now: Now,
+  election_id: Text,
+  precinct_id: Text,
+) -> SampleBallot by anyone {
+  plan = access.published_plan(db, election_id)
+  precinct = plan.precinct(precinct_id)
+  paper = ballot.current(plan, precinct)
+  SampleBallot {
+    notices: notices.for_ballot(plan, paper),
+    ballot: paper,
+    polling_place: precinct.details.polling_place,
+    is_printed: plan.printed.has(precinct_id),
+    is_over: elections.shown(plan.election, now).is_over,
+  }
+}
+
+// Those that are still to come go first, from the soonest, and then the rest, from the latest.
+fn published_in_order(db: State, now: Moment) -> List<ShownElection> {
+  by_date = access.published_elections(db)
+    .map(it => elections.shown(it, now))
+    .sorted_by(it => it.details.date)
+  by_date.filter(it => not it.is_over) + by_date.filter(it => it.is_over).reversed()
+}
+
+// A ballot that isn't printed has no notices, since it drops whoever withdraws.
+fn listed_precincts(plan: Plan) -> List<ListedPrecinct> {
+  plan.precincts.map(precinct => ListedPrecinct {
+    id: precinct.id,
+    details: precinct.details,
+    notice_count: if plan.printed.get(precinct.id) is some(printed) {
+      notices.for_ballot(plan, printed.ballot).size
+    } else {
+      0
+    },
+  })
+}

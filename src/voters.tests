@@ -1,0 +1,94 @@
+import calls { Edit }
+import test_tabs { css, open_tab }
+import server/scenarios { anonymous, wait }
+import ./main { play }
+import ./office { Office, chief, election_on, precinct_numbered, small_town }
+import ./precincts
+import ./proofs
+
+with scenarios
+
+test "a voter finds their precinct by its street, and reads its ballot" with test_tabs {
+  play(() => {
+    town = small_town()
+    third = PrecinctDetails {
+      ..precinct_numbered("3"),
+      streets: "Élan Way, Oak Street",
+      polling_place: "The library",
+    }
+
+    _ = town.office.chief.send(
+      Server.precincts.update(
+        town.office.id,
+        town.precincts[2],
+        Edit.of(precinct_numbered("3"), third),
+      )
+    )
+    town.office.publish()
+
+    tab = open_tab("/")
+    expect tab.count(css(".tile")) == 4
+    tab.type("Search for your precinct", "nowhere")
+    expect tab.has_text(css(".empty"), "No precinct matches.")
+    tab.type("Search for your precinct", "way elan")
+    expect tab.texts(css(".tile h2")) == ["Area 3"]
+    tab.click(css(".tile"))
+    expect tab.texts(css(".paper h3")) == ["Mayor", "Water Board"]
+    expect tab.texts(css(".paper .name")) == ["Cy", "Ada", "Ben", "Gus", "Flo"]
+    expect tab.has_text(css(".polling-place"), "The library")
+    expect tab.has_text(css(".standing"), "This is a draft.")
+  })
+}
+
+test "only the voters whose printed ballot has the name are given a notice" with test_tabs {
+  play(() => {
+    town = small_town()
+    town.office.publish()
+    town.print(["1", "3"])
+    town.withdraw(town.council, "Di")
+
+    tab = open_tab("/")
+    expect tab.texts(css(".tile:has(.badge) h2")) == ["Area 1"] and tab.is_visible("1 notice")
+    tab.click(css(".tile:has(.badge)"))
+    expect tab.texts(css(".paper .name")) == ["Ada", "Ben", "Cy", "Di", "Ed"]
+    expect tab.texts(css(".notice strong"))
+      == ["Di has withdrawn from the contest for Council (Ward)."]
+    expect tab.has_text(css(".standing"), "This ballot is printed.")
+
+    tab.visit("/ballots/{town.office.id}/{town.precincts[1]}")
+    expect tab.texts(css(".paper .name")) == ["Ben", "Cy", "Ada", "Ed", "Flo", "Gus"]
+    expect tab.count(css(".notice")) == 0
+  })
+}
+
+test "voters see nothing of an election until it's published" with test_tabs {
+  play(() => {
+    town = small_town()
+    expect open_tab("/").has_text(css(".hero"), "No election has been published yet.")
+    expect anonymous().send(Server.voters.directory(town.office.id)) fails e
+      and e.kind is :not_found
+    expect anonymous().send(Server.voters.sample_ballot(town.office.id, town.precincts[0])) fails e
+      and e.kind is :not_found
+    expect anonymous().send(Server.proofs.list(town.office.id)) fails e and e.kind is :signed_out
+  })
+}
+
+test "voters are shown the next election first, and can go to the others" with test_tabs {
+  play(() => {
+    client = chief()
+    for date in ["2027-11-02", "2027-03-02", "2027-06-08", "2027-03-03"] {
+      Office { chief: client, id: client.send(Server.elections.add(election_on(date))) }.publish()
+    }
+
+    wait(96h)
+    tab = open_tab("/")
+    expect tab.has_text(css(".hero"), "Election day is Tuesday, June 8, 2027.")
+    expect tab.texts(css(".list small")) == [
+      "Alder County · November 2, 2027",
+      "Alder County · March 3, 2027",
+      "Alder County · March 2, 2027",
+    ]
+    tab.click(css(".list li:last-child a"))
+    expect tab.has_text(css(".hero"), "Election day was Tuesday, March 2, 2027.")
+  })
+}
