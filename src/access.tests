@@ -50,6 +50,7 @@ test "a voter can't tell who is running in an election that's hidden" with scena
 // Each list says what a role may use after `except`, so that a route that's added later is refused.
 const not_for_clerks = """
   /_calls/elections/set_published /_calls/elections/delete /_calls/printing/* /_calls/withdrawals/*
+  /_calls/sample/*
   /_calls/people/* except /_calls/people/list /_calls/people/invite /_calls/people/withdraw
   /_calls/people/set_disabled
   """

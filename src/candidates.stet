@@ -22,10 +22,8 @@ export mutation add(
 ) -> Int {
   plan = access.plan_to_change(db, tx, election_id, :enter)
   var contest = plan.contest(contest_id)
-  candidate = Candidate { id: contest.next_candidate_id, details }
+  candidate = contest.add_candidate(details)
   check_name(contest, candidate)
-  contest.candidates.push(candidate)
-  contest.next_candidate_id += 1
   save(edit db, edit tx, plan, contest, "added {details.name} to")
   candidate.id
 }

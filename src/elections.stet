@@ -25,7 +25,7 @@ pub data Desk {
   may_delete: Bool,
 }
 
-pub data ElectionList { elections: List<ShownElection>, may_add: Bool }
+pub data ElectionList { elections: List<ShownElection>, may_add: Bool, may_load_sample: Bool }
 
 // The latest election comes first.
 export query list(user: User, db: State, now: Now) -> ElectionList {
@@ -33,6 +33,7 @@ export query list(user: User, db: State, now: Now) -> ElectionList {
   ElectionList {
     elections: elections.map(election => shown(election, now)),
     may_add: access.may(user.role, :enter),
+    may_load_sample: access.may(user.role, :load_sample),
   }
 }
 

@@ -42,6 +42,13 @@ pub data Contest {
   next_candidate_id: Int = 1,
 }
 
+pub fn Contest.add_candidate(edit self, details: CandidateDetails) -> Candidate {
+  candidate = Candidate { id: @next_candidate_id, details }
+  @candidates.push(candidate)
+  @next_candidate_id += 1
+  candidate
+}
+
 pub fn Contest.candidate(self, id: Int) -> Candidate {
   @candidates.first_where(candidate => candidate.id == id)
     else fail calls.not_found("That candidate is no longer in this contest.")

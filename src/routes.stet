@@ -14,6 +14,7 @@ import ./precincts
 import ./printing
 import ./proofs
 import ./reset
+import ./sample
 import ./state { database }
 import ./voters
 import ./withdrawals
@@ -39,6 +40,7 @@ pub fn add(edit router: backend.Router) {
   printing.add_routes(edit router)
   proofs.add_routes(edit router)
   reset.add_routes(edit router)
+  sample.add_routes(edit router)
   voters.add_routes(edit router)
   withdrawals.add_routes(edit router)
   backend.add_sign_out(edit router, database)

@@ -3,6 +3,7 @@ import icons { Icon }
 import locale
 import router
 import ../../src/elections { ShownElection }
+import ../../src/sample
 import ./layout { Field, FormButtons, FormDialog }
 import ./office_layout { OfficeLayout }
 
@@ -23,12 +24,20 @@ view ElectionsScreen() at "/office" in OfficeLayout {
     <div class="empty">
       <Icon name={icons.vote}/>
       <p>"There are no elections yet."</p>
+      if @list.may_load_sample {
+        <button on.click={await load_sample()}>"Load a sample election"</button>
+      }
     </div>
   }
   <ul class="tiles">
     for election in @list.elections { <ElectionTile election={election}/> }
   </ul>
   if @is_adding { <NewElection on.close={@is_adding = false}/> }
+}
+
+fn load_sample() {
+  id = await Server.sample.load()
+  router.push("/office/{id}")
 }
 
 view ElectionTile(election: ShownElection) {
