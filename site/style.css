@@ -3,7 +3,7 @@
 /* Ink blue on warm paper. The build works out the other colors from this one. */
 @palette { color: #27408b; gray: warm }
 
-:root { --font-heading: Charter, "Bitstream Charter", "Iowan Old Style", Georgia, serif }
+:root { --font-heading: Charter, "Bitstream Charter", "Iowan Old Style", Georgia, serif; --font-size: 0.9375rem }
 
 /* Signing in */
 
@@ -23,14 +23,26 @@ fieldset[name=code] { display: contents }
 .form-dialog > h2 { margin-block-end: 1rem }
 .tiles { display: grid; grid-template-columns: repeat(auto-fill, minmax(min(19rem, 100%), 1fr)); gap: 1rem; padding: 0; list-style: none }
 .tile { display: grid; align-content: start; gap: 0.4rem; height: 100%; overflow-wrap: anywhere }
+.tile > * { margin: 0 }
+.tile > .row { min-height: 1.4rem }
 a.tile { color: inherit; text-decoration: none }
 a.tile:hover { border-color: var(--primary) }
 
 /* The links between an election's screens */
-.sections { display: flex; gap: 0.25rem; overflow-x: auto; box-shadow: inset 0 -1px var(--border) }
+.sections { display: flex; margin-block-end: 1.75rem; gap: 0.25rem; overflow-x: auto; box-shadow: inset 0 -1px var(--border) }
 .sections a { display: flex; align-items: center; gap: 0.45rem; padding: 0.6rem 0.85rem; border-block-end: 2px solid transparent; color: var(--muted-foreground); font-weight: 500; text-decoration: none }
 .sections a:hover { color: var(--foreground) }
 .sections a[aria-current] { border-color: var(--primary-text); color: var(--primary-text) }
+.sections ~ h2, .sections ~ header h2, .sections ~ hgroup h2 { font-size: 1.25rem }
+.sections ~ .alert { max-width: none }
+.sections ~ .stats { margin-block-end: 1.75rem }
+.sections ~ .stats > div { padding: 0; border: 0 }
+
+@media (max-width: 40rem) {
+  .sections { justify-content: space-between; gap: 0 }
+  .sections a { padding-inline: 0.35rem }
+  .sections svg { display: none }
+}
 
 /* Districts */
 .district { display: flex; align-items: start; gap: 0.25rem }
@@ -40,10 +52,10 @@ a.tile:hover { border-color: var(--primary) }
 
 /* A contest or a candidate in a list */
 .entry { display: flex; flex: 1; flex-wrap: wrap; align-items: center; gap: 0.25rem 0.5rem; min-width: 0 }
-.entry > div:first-child { flex: 1 1 10rem; min-width: 0; overflow-wrap: anywhere }
+.entry > div:first-child { flex: 1 1 6rem; min-width: 0; overflow-wrap: anywhere }
 .entry a { font-weight: 600 }
 .new-candidate { display: grid; grid-template-columns: 3fr 2fr auto; align-items: start; gap: 0.5rem }
-.new-candidate > button { margin-block-start: 1.7rem }
+.new-candidate > button { margin-block-start: calc(1lh + 0.375rem) }
 
 /* Top positions */
 .shares { display: grid; gap: 1rem; padding: 0; list-style: none }
@@ -58,13 +70,15 @@ a.tile:hover { border-color: var(--primary) }
 @media print { .screen-only { display: none } }
 
 .notice > div { display: grid; gap: 0.2rem; overflow-wrap: anywhere }
+.notice p { margin: 0 }
 .notice .note { white-space: pre-line }
 
 /* The voters' screens */
 .hero { display: grid; justify-items: center; gap: 0.9rem; padding: clamp(1.75rem, 6vw, 3.5rem) 1.25rem; border-radius: calc(var(--radius) * 2); background: linear-gradient(160deg, #27408b, #15214a); color: #fff; text-align: center }
+.hero > * { margin: 0 }
 .hero h1 { font-size: clamp(1.9rem, 5vw, 3rem) }
-.hero p { max-width: 38rem; color: #dbe2f7 }
+.hero p { max-width: 36rem; color: #dbe2f7 }
 .hero .eyebrow { color: #f3d48b }
-.hero .input { width: min(30rem, 100%); height: 3rem; margin-block-start: 0.5rem; background: var(--background); color: var(--foreground) }
+.hero input { width: min(30rem, 100%); height: 3rem; margin-block-start: 0.5rem; background-color: var(--background); color: var(--foreground); font-size: 1rem }
 .eyebrow { color: var(--primary-text); font-size: 0.8rem; font-weight: 700; letter-spacing: 0.08em; text-transform: uppercase }
 .back { --gap: 0.4rem; text-decoration: none }

@@ -19,7 +19,7 @@ pub table Action | least: Role | refusal: Str {
   withdraw       | :chief      | "Only a chief clerk can record or undo a withdrawal."
   publish        | :chief      | "Only a chief clerk can publish or hide an election."
   delete         | :chief      | "Only a chief clerk can delete an election."
-  load_sample | :chief | "Only a chief clerk can load the sample election."
+  load_sample    | :chief      | "Only a chief clerk can load the sample election."
 }
 
 pub fn may(rank: Int, action: Action) -> Bool { rank >= action.least.rank() }

@@ -75,7 +75,9 @@ const runners: [(Race, Str, Str)] = [
 export mutation load(edit db: State, edit tx: Tx) -> Text {
   access.permit(tx, :load_sample)
   id = tx.new_id()
-  date = time.date(tx.now).plus_days(60) else panic("that's within the calendar")
+
+  // This is a Tuesday, nine weeks from now.
+  date = time.date(tx.now).monday().plus_days(64) else panic("that's within the calendar")
   details = ElectionDetails { title: "Sample General Election", jurisdiction: "Alder County", date }
   db.elections.insert(id, Election { id, details })
   for place in Place.all { db.precincts.put((id, place.name), precinct(place)) }

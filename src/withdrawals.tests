@@ -120,7 +120,7 @@ test "the chief records a withdrawal, and each screen shows it" with test_tabs {
 
     tab.click("Contests")
     expect tab.texts(css(".entry .badge"))
-      == ["Printed", "3 running", "Printed", "1 withdrawn", "1 running", "Printed", "2 running"]
+      == ["Locked", "3 running", "Locked", "1 withdrawn", "1 running", "Locked", "2 running"]
     tab.click("Ballots")
     expect tab.texts(css(".stats dd")) == ["1 of 4", "3", "6", "1"]
     expect tab.texts(css("tbody tr > :nth-child(5)")) == ["0", "1", "0", "0"]

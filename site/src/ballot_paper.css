@@ -12,16 +12,17 @@
   overflow-wrap: anywhere;
 }
 
-.paper > header { display: grid; justify-items: center; gap: 0.3rem; padding-block-end: 1.25rem; border-block-end: 4px double; text-align: center }
-.paper > header h2 { font-size: 1.75rem }
+.paper > header { display: grid; margin: 0; justify-items: center; gap: 0.3rem; padding-block-end: 1.25rem; border-block-end: 4px double; text-align: center }
+.paper > header h2 { font-family: var(--font-heading); font-size: 1.75rem }
 .paper > footer { color: #5c5a55; font-size: 0.8rem; text-align: center }
+.paper > header > * { margin: 0 }
 .stamp { padding: 0.1rem 0.7rem; border: 2px solid; color: #a51d2d; font-size: 0.8rem; font-weight: 700; letter-spacing: 0.15em; text-transform: uppercase }
 .precinct { font-weight: 700 }
 .nothing { padding: 0.75rem; font-style: italic; text-align: center }
 
 .contests { columns: 16rem 2; column-gap: 1rem }
 .contest { display: block; margin: 0 0 1rem; padding: 0; border: 2px solid; break-inside: avoid }
-.contest > header { display: block; padding: 0.55rem 0.75rem; background: #ecebe6 }
+.contest > header { display: block; margin: 0; padding: 0.55rem 0.75rem; background: #ecebe6 }
 .contest h3 { font-family: var(--font-sans); font-size: 1.05rem; font-weight: 700 }
 .contest > header p { display: flex; flex-wrap: wrap; justify-content: space-between; gap: 0 1rem; font-size: 0.85rem }
 .seats { font-weight: 600 }

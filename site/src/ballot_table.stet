@@ -43,6 +43,8 @@ pub view BallotTable(election_id: Str, ballots: List<BallotSummary>, may_print: 
     ticked = @table.rows_when_selected().map(row => copy row.ballot)
     if not await confirm_printing(ticked) { return }
     @table.clear_selection()
+
+    // allow(unchecked-edit): a refresh doesn't change the rows that were ticked.
     await Server.printing.mark_printed(election_id, Seen.of(as_seen(ticked)))
   }
 

@@ -7,7 +7,6 @@ import ../../src/districts
 import ../../src/elections
 import ./contest_forms { NewContest }
 import ./election_layout { ElectionLayout }
-import ./print_status { PrintBadge }
 
 view ContestsScreen(election_id: Text) at "/office/{election_id}/contests" in ElectionLayout {
   live desk = await Server.elections.desk(election_id)
@@ -18,7 +17,9 @@ view ContestsScreen(election_id: Text) at "/office/{election_id}/contests" in El
   <header>
     <hgroup>
       <h2>"Contests"</h2>
-      <p>"Each ballot lists its own contests in this order."</p>
+      <p>
+        "Each ballot lists its own contests in this order. A contest is locked once it's on a printed ballot."
+      </p>
     </hgroup>
     if @desk.may_enter {
       <button class="primary" on.click={@is_adding = true}>
@@ -70,7 +71,9 @@ view ContestRow(election_id: Str, contest: ShownContest) {
       <a href="/office/{election_id}/contests/{contest.id}">{contest.details.title}</a>
       <small class="under">{summary_of(contest)}</small>
     </div>
-    if contest.is_in_print { <PrintBadge is_printed={true}/> }
+    if contest.is_in_print {
+      <span class="badge"><Icon name={icons.lock}/>"Locked"</span>
+    }
     if withdrawn_count(contest) > 0 {
       <span class="badge warning">"{withdrawn_count(contest)} withdrawn"</span>
     }

@@ -112,8 +112,8 @@ view DeleteButton(election: ShownElection) {
     }
   }
 
-  <button class="ghost" aria-label="Delete election" on.click={await delete()}>
-    <Icon name={icons.trash_2}/>"Delete"
+  <button class="ghost" on.click={await delete()}>
+    <Icon name={icons.trash_2}/>"Delete election"
   </button>
 }
 

@@ -43,15 +43,12 @@ view Search(election: ShownElection, edit search: Text) {
       "Election day {if election.is_over { "was" } else { "is" }} {locale.date(@details.date, :full)}. "
       "Even neighbors can vote in different contests, so look up your own precinct."
     </p>
-    <div class="input">
-      <Icon name={icons.search}/>
-      <input
-        type="search"
-        aria-label="Search for your precinct"
-        placeholder="Precinct, neighborhood or street"
-        value={edit @search}
-      />
-    </div>
+    <input
+      type="search"
+      aria-label="Search for your precinct"
+      placeholder="Precinct, neighborhood or street"
+      value={edit @search}
+    />
   </div>
 }
 
