@@ -1,7 +1,7 @@
 import test_tabs { css }
 import server/scenarios
 import ./main { play }
-import ./office { chief, clerk, day, election_on, empty_office, proofreader }
+import ./office { chief, clerk, day, election_on, empty_office, proofreader, small_town }
 
 with scenarios
 
@@ -28,7 +28,9 @@ test "a clerk adds an election, and corrects its title" with test_tabs {
 
 test "the chief publishes an election, hides it and deletes it" with test_tabs {
   play(() => {
-    office = empty_office()
+    town = small_town()
+    town.withdraw(town.mayor, "Ada")
+    office = town.office
     tab = office.chief.open_tab("/office/{office.id}")
     tab.click("Publish")
     tab.click("Publish now")

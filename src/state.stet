@@ -3,7 +3,9 @@ import server/members
 import server/private_rows { Private }
 import server/saved_state
 import server/store
+import ./audit
 import ./ballot { PrintedBallot }
+import ./plans
 import ./records { Contest, District, Election, HistoryLine, Precinct, Withdrawal }
 import ./roles { Role }
 import ./rotation { Rotation }
@@ -112,4 +114,60 @@ pub State is saved_state.Stored {
     kept_history = tx.keeps_rule("nobody rewrites an election's history", only_grows)
     proved require kept_history
   }
+
+  // This runs after every change too, and on all the rows when a new release starts.
+  fn invariants(before: State, after: State, edit checks: saved_state.Checks) {
+    for id in changed_elections(before, after) {
+      checks.guard_rule(
+        "only an election that exists has rows",
+        after.elections.has(id) or not after.has_rows_under(id),
+      )
+      election = after.elections.get(id) else continue
+      fault = audit.fault_in(plans.load(after, election, private_rows.read_as(id)))
+      checks.guard_rule("a ballot has exactly its precinct's contests", fault != :wrong_contests)
+      checks.guard_rule("a ballot lists everyone who is running, once", fault != :wrong_names)
+      checks.guard_rule("before printing, top positions differ by at most one", fault != :unfair)
+      checks.guard_rule("no edit contradicts a printed ballot", fault != :printed_differs)
+    }
+  }
+}
+
+fn changed_elections(before: State, after: State) -> Set<Text> {
+  State {
+    names: _,
+    elections,
+    precincts,
+    districts,
+    contests,
+    rotations,
+    printed,
+    withdrawals,
+    history: _,
+  } = after
+
+  var ids = Set<Text>()
+  _ = elections.all_changes(before.elections, (id, _, _) => add_id(edit ids, id))
+  _ = precincts.all_changes(before.precincts, (key, _, _) => add_id(edit ids, key.0))
+  _ = districts.all_changes(before.districts, (key, _, _) => add_id(edit ids, key.0))
+  _ = contests.all_changes(before.contests, (key, _, _) => add_id(edit ids, key.0))
+  _ = rotations.all_changes(before.rotations, (key, _, _) => add_id(edit ids, key.0))
+  _ = printed.all_changes(before.printed, (key, _, _) => add_id(edit ids, key.0))
+  _ = withdrawals.all_changes(before.withdrawals, (key, _, _) => add_id(edit ids, key.0))
+  ids
+}
+
+// This returns true so that `all_changes` goes on to the next row.
+fn add_id(edit ids: Set<Text>, id: Str) -> Bool {
+  _ = ids.add(id)
+  true
+}
+
+fn State.has_rows_under(self, id: Str) -> Bool {
+  @precincts.count_under(id) > 0
+    or @districts.count_under(id) > 0
+    or @contests.count_under(id) > 0
+    or @rotations.count_under(id) > 0
+    or @has_printed(id)
+    or @withdrawals.count_under(id) > 0
+    or @history.count_under(id) > 0
 }

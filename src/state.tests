@@ -1,18 +1,67 @@
-// These tests break each rule in `State.rules` on purpose. The mutations never do, so nothing else
-// would notice if a rule were weakened or removed.
-import ./office { election_on }
+// These tests break each rule and invariant on purpose. The mutations never do, so nothing else
+// would notice if one were weakened or removed.
+import ./ballot
+import ./office { election_on, precinct_numbered }
+import ./records { CandidateDetails, ContestDetails }
 
 fn spring() -> Election { Election { id: "e", details: election_on("2027-03-09") } }
+
+fn contest_of(id: Str, district_id: Text?, names: [Str]) -> Contest {
+  var contest = Contest { id, details: ContestDetails { title: id, district_id }, position: 0 }
+  for name in names { _ = contest.add_candidate(CandidateDetails { name }) }
+  contest
+}
 
 fn line(what: Str) -> Private<HistoryLine> {
   Private("office", HistoryLine { at: Moment.epoch(), user_id: "ann", what })
 }
 
+fn add_precinct(edit db: State, id: Str) {
+  db.precincts.put(("e", id), Precinct { id, details: precinct_numbered(id) })
+}
+
+fn set_ward(edit db: State, precincts: List<Text>) {
+  db.districts.put(("e", "ward"), District {
+    id: "ward",
+    name: "Ward",
+    precincts: Set.of(precincts),
+  })
+}
+
+fn set_orders(edit db: State, contest_id: Str, orders: [(Text, List<Int>)]) {
+  db.rotations.put(("e", contest_id), Rotation {
+    rivals: [1, 2],
+    orders: Map.of(orders, it => copy it),
+  })
+}
+
+fn print(edit db: State, precinct_id: Str) {
+  plan = plans.load(db, spring(), private_rows.read_as("e"))
+  paper = ballot.build(plan, plan.precinct(precinct_id) catch _ { panic("no such precinct") })
+  db.printed.put(("e", precinct_id), Private("e", PrintedBallot {
+    at: Moment.epoch(),
+    ballot: paper,
+  }))
+}
+
+// Precincts a, b and c vote for the mayor, and a is printed. Only b and c vote for the council.
+fn sample_state() -> State {
+  var db = State {}
+  db.elections.insert("e", spring())
+  db.history.insert(("e", "1"), line("added the election"))
+  for id in ["a", "b", "c"] { add_precinct(edit db, id) }
+  set_ward(edit db, ["b", "c"])
+  db.put_contest("e", contest_of("mayor", none, ["Ada", "Ben"]))
+  db.put_contest("e", contest_of("council", "ward", ["Di", "Ed"]))
+  set_orders(edit db, "mayor", [("a", [1, 2]), ("b", [2, 1]), ("c", [1, 2])])
+  set_orders(edit db, "council", [("b", [1, 2]), ("c", [2, 1])])
+  print(edit db, "a")
+  db
+}
+
 // Returns the rule that this edit breaks, or "" if there's none.
 fn broken_by(role: Role, make_edit: fn(edit State)) -> Text {
-  var before = State {}
-  before.elections.insert("e", spring())
-  before.history.insert(("e", "1"), line("added the election"))
+  before = sample_state()
   var after = copy before, tx = saved_state.fake_tx("ann", Moment.epoch(), role.rank())
   make_edit(edit after)
   saved_state.run_rules(before, after, edit tx)
@@ -25,16 +74,27 @@ test "only a clerk can set someone else's name" {
   expect broken_by(:clerk, db => db.names.put("bo", "Bo")) == ""
 }
 
-test "only a clerk can enter an election" {
-  moved = Election { ..spring(), details: election_on("2027-04-06") }
-  expect broken_by(:clerk, db => db.elections.put("e", moved)) == ""
-  expect broken_by(:proofreader, db => db.elections.put("e", moved)).contains("enter anything")
+// Each choice edits a different table.
+fn enter(edit db: State, choice: Int) {
+  match choice {
+    0 => db.elections.put("f", Election { ..spring(), id: "f" })
+    1 => db.precincts.put(("e", "b"), Precinct { id: "b", details: precinct_numbered("B2") })
+    2 => db.districts.put(("e", "fire"), District { id: "fire", name: "Fire", precincts: Set() })
+    3 => db.put_contest("e", contest_of("council", "ward", ["Dot", "Ed"]))
+    else => set_orders(edit db, "council", [("b", [2, 1]), ("c", [1, 2])])
+  }
+}
+
+test "only a clerk can enter anything" {
+  choice = each(0..5)
+  expect broken_by(:clerk, db => enter(edit db, choice)) == ""
+  expect broken_by(:proofreader, db => enter(edit db, choice)).contains("enter anything")
 }
 
 test "only a chief clerk can publish or delete an election" {
-  published = Election { ..spring(), is_published: true }
-  expect broken_by(:chief, db => db.elections.put("e", published)) == ""
-  expect broken_by(:clerk, db => db.elections.put(each("e", "f"), published)).contains("publish")
+  published = Election { ..spring(), id: each("e", "f"), is_published: true }
+  expect broken_by(:chief, db => db.elections.put(published.id, published)) == ""
+  expect broken_by(:clerk, db => db.elections.put(published.id, published)).contains("publish")
   expect broken_by(:clerk, db => db.elections.remove("e")).contains("delete")
 }
 
@@ -42,4 +102,66 @@ test "nobody rewrites an election's history" {
   expect broken_by(:clerk, db => db.history.put(("e", "2"), line("did more"))) == ""
   expect broken_by(:chief, db => db.history.put(("e", "1"), line("did less"))).contains("history")
   expect broken_by(:chief, db => db.history.remove(("e", "1"))).contains("history")
+}
+
+test "only a chief clerk can mark a ballot as printed, and nobody can take that back" {
+  expect broken_by(:chief, db => print(edit db, "b")) == ""
+  expect broken_by(:clerk, db => print(edit db, "b")).contains("mark a ballot")
+  expect broken_by(:chief, db => db.printed.remove(("e", "a"))).contains("never changed")
+  expect broken_by(:chief, db => {
+    set_orders(edit db, "mayor", [("a", [2, 1]), ("b", [2, 1]), ("c", [1, 2])])
+    print(edit db, "a")
+  }).contains("never changed")
+}
+
+fn withdraw_ed(edit db: State) {
+  db.withdrawals.put(("e", "council", 2), Private("e", Withdrawal { at: Moment.epoch(), note: "" }))
+}
+
+test "only a chief clerk can record a withdrawal" {
+  role = each(Role.clerk, Role.chief)
+  broken = broken_by(role, db => {
+    withdraw_ed(edit db)
+    set_orders(edit db, "council", [("b", [1]), ("c", [1])])
+  })
+
+  expect if role is :chief { broken == "" } else { broken.contains("a withdrawal") }
+}
+
+test "a ballot has exactly its precinct's contests" {
+  rule = "a ballot has exactly its precinct's contests"
+  expect broken_by(:chief, db => add_precinct(edit db, "d")) == rule
+  expect broken_by(:chief, db => set_ward(edit db, ["b"])) == rule
+  expect broken_by(:chief, db => set_ward(edit db, ["a", "b"])) == rule
+  expect broken_by(:chief, db => db.districts.remove(("e", "ward"))) == rule
+}
+
+test "a ballot lists everyone who is running, once" {
+  rule = "a ballot lists everyone who is running, once"
+  expect broken_by(:chief, db => set_orders(edit db, "council", [("b", [1, 1]), ("c", [2, 1])]))
+    == rule
+  expect broken_by(:chief, db => db.put_contest("e", contest_of("mayor", none, [
+    "Ada", "Ben", "Cy",
+  ]))) == rule
+  expect broken_by(:chief, db => db.put_contest("e", contest_of("mayor", none, ["Ada"]))) == rule
+  expect broken_by(:chief, db => withdraw_ed(edit db)) == rule
+}
+
+test "before printing, top positions differ by at most one" {
+  expect broken_by(:chief, db => set_orders(edit db, "council", [("b", [1, 2]), ("c", [1, 2])]))
+    .contains("top positions")
+}
+
+test "no edit contradicts a printed ballot" {
+  rule = "no edit contradicts a printed ballot"
+  expect broken_by(:chief, db => db.put_contest("e", contest_of("mayor", none, ["Abe", "Ben"])))
+    == rule
+  expect broken_by(:chief, db => {
+    set_ward(edit db, ["a", "b"])
+    set_orders(edit db, "council", [("a", [1, 2]), ("b", [2, 1])])
+  }) == rule
+}
+
+test "only an election that exists has rows" {
+  expect broken_by(:chief, db => db.elections.remove("e")).contains("election that exists")
 }
