@@ -21,6 +21,7 @@ fieldset[name=code] { display: contents }
 .short-form { max-width: 28rem }
 .form-dialog { width: 36rem }
 .form-dialog > h2 { margin-block-end: 1rem }
+.pasted { min-height: 9rem; max-height: 40dvh; white-space: pre; overflow: auto }
 .tiles { display: grid; grid-template-columns: repeat(auto-fill, minmax(min(19rem, 100%), 1fr)); gap: 1rem; padding: 0; list-style: none }
 .tile { display: grid; align-content: start; gap: 0.4rem; height: 100%; overflow-wrap: anywhere }
 .tile > * { margin: 0 }

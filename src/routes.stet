@@ -10,6 +10,7 @@ import ./elections
 import ./fairness
 import ./history
 import ./people
+import ./precinct_import
 import ./precincts
 import ./printing
 import ./proofs
@@ -36,6 +37,7 @@ pub fn add(edit router: backend.Router) {
   fairness.add_routes(edit router)
   history.add_routes(edit router)
   people.add_routes(edit router)
+  precinct_import.add_routes(edit router)
   precincts.add_routes(edit router)
   printing.add_routes(edit router)
   proofs.add_routes(edit router)

@@ -26,7 +26,7 @@ view FirstSteps(election_id: Str) {
     <li>
       <a class="card tile" href="/office/{election_id}/precincts">
         <h3>"1. Enter the precincts"</h3>
-        <p class="muted">"Each one gets a ballot of its own."</p>
+        <p class="muted">"Type them, paste them from a spreadsheet, or copy another election's."</p>
       </a>
     </li>
     <li>

@@ -10,6 +10,7 @@ import ../../src/elections
 import ../../src/precincts { ShownPrecinct }
 import ../../src/records { PrecinctDetails }
 import ./election_layout { ElectionLayout }
+import ./import_dialog { ImportDialog }
 import ./layout { Field, FormButtons, FormDialog, IconButton }
 
 data Row { precinct: ShownPrecinct }
@@ -19,6 +20,7 @@ view PrecinctsScreen(election_id: Text) at "/office/{election_id}/precincts" in 
   live desk = await Server.elections.desk(election_id)
   live precincts = await Server.precincts.list(election_id)
   var is_adding = false
+  var is_importing = false
   var edited_id = ""
 
   <header>
@@ -27,9 +29,14 @@ view PrecinctsScreen(election_id: Text) at "/office/{election_id}/precincts" in 
       <p>"The small areas that vote together. Each gets a ballot of its own."</p>
     </hgroup>
     if @desk.may_enter {
-      <button class="primary" on.click={@is_adding = true}>
-        <Icon name={icons.plus}/>"New precinct"
-      </button>
+      <div class="row">
+        <button on.click={@is_importing = true}>
+          <Icon name={icons.clipboard_paste}/>"Import"
+        </button>
+        <button class="primary" on.click={@is_adding = true}>
+          <Icon name={icons.plus}/>"New precinct"
+        </button>
+      </div>
     }
   </header>
   <PrecinctTable
@@ -40,6 +47,9 @@ view PrecinctsScreen(election_id: Text) at "/office/{election_id}/precincts" in 
   />
   if @is_adding {
     <NewPrecinct election_id={election_id} on.close={@is_adding = false}/>
+  }
+  if @is_importing {
+    <ImportDialog election_id={election_id} on.close={@is_importing = false}/>
   }
   if @precincts.first_where(precinct => precinct.id == @edited_id) is some(edited) {
     <PrecinctEditor election_id={election_id} precinct={edited} on.close={@edited_id = ""}/>

@@ -1,0 +1,108 @@
+// Adding many precincts at once, with their districts, from a spreadsheet or another election.
+import calls
+import unicode
+import extra/data_table/clipboard_text
+import server/backend { Tx, User }
+import ./access
+import ./history
+import ./plans { Plan }
+import ./rebuild
+import ./records { District, Name, Note, Precinct, PrecinctDetails, PrecinctNumber }
+import ./state { State }
+
+data Arrival { details: PrecinctDetails, districts: List<Name> }
+
+// Both of these return how many were added. If any precinct is refused, none is added.
+export mutation from_sheet(edit db: State, edit tx: Tx, election_id: Text, rows: Text) -> Int {
+  plan = access.plan_to_change(db, tx, election_id, :enter)
+  add_all(edit db, edit tx, plan, read_sheet(rows), "a spreadsheet")
+}
+
+export mutation from_election(
+  user: User,
+  edit db: State,
+  edit tx: Tx,
+  election_id: Text,
+  source_id: Text,
+) -> Int {
+  plan = access.plan_to_change(db, tx, election_id, :enter)
+  source = access.plan(db, user, source_id)
+  arrivals = source.precincts.map(precinct => Arrival {
+    details: precinct.details,
+    districts: source.districts.filter(it => it.precincts.has(precinct.id)).map(it => copy it.name),
+  })
+
+  add_all(edit db, edit tx, plan, arrivals, source.election.details.title)
+}
+
+fn add_all(edit db: State, edit tx: Tx, plan: Plan, arrivals: [Arrival], source: Str) -> Int {
+  check_numbers(plan, arrivals)
+  election_id = plan.election.id
+  var districts = Map.of(plan.districts, it => (unicode.name_key(it.name), copy it))
+  for arrival in arrivals {
+    id = tx.new_id()
+    db.precincts.put((election_id, id), Precinct { id, details: arrival.details })
+    for name in arrival.districts {
+      new_district = District { id: tx.new_id(), name, precincts: Set() }
+      _ = districts.get_or_insert(unicode.name_key(name), new_district).precincts.add(id)
+    }
+  }
+
+  for district in districts.values() { db.districts.put((election_id, district.id), district) }
+  rebuild.ballots(edit db, tx, election_id)
+  what = "added {arrivals.size.with_noun("precinct", "precincts")} from {source}"
+  history.record(edit db, edit tx, election_id, what)
+  arrivals.size
+}
+
+fn check_numbers(plan: Plan, arrivals: [Arrival]) {
+  if arrivals.is_empty() { fail calls.invalid("There are no precincts there to add.") }
+  var taken = Set.of(plan.precincts.map(it => unicode.name_key(it.details.number)))
+  for arrival in arrivals {
+    number = unicode.name_key(arrival.details.number)
+    if taken.has(number) {
+      fail calls.invalid(
+        "Precinct {arrival.details.number} would be there twice, so nothing was added."
+      )
+    }
+
+    _ = taken.add(number)
+  }
+}
+
+// The cells are the number, the neighborhood, the polling place, the streets, and then any
+// districts.
+fn read_sheet(text: Str) -> List<Arrival> {
+  var arrivals = List<Arrival>()
+  for index, row in clipboard_text.read(text) {
+    cells = row.map(cell => Text(unicode.trim(cell)))
+    if cells.all(cell => cell.is_empty()) or (index == 0 and is_heading(cells[0])) { continue }
+    arrival = read_row(cells) else fail calls.invalid(
+      "Line {index + 1} needs a number and a neighborhood with a tab between them, and no cell that's too long.",
+      field: "rows",
+    )
+    arrivals.push(arrival)
+  }
+
+  arrivals
+}
+
+fn is_heading(first_cell: Str) -> Bool {
+  first_cell.lower_ascii() is "precinct" | "number" | "precinct number"
+}
+
+fn read_row(cells: [Text]) -> Arrival? {
+  details = PrecinctDetails {
+    number: try PrecinctNumber.of(try cells.get(0)),
+    name: try Name.of(try cells.get(1)),
+    polling_place: try Note.of(cells.get(2) else ""),
+    streets: try Note.of(cells.get(3) else ""),
+  }
+
+  var districts = List<Name>()
+  for cell in cells[min(4, cells.size)..] {
+    if not cell.is_empty() { districts.push(try Name.of(cell)) }
+  }
+
+  Arrival { details, districts }
+}

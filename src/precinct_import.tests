@@ -1,0 +1,74 @@
+import test_tabs { css }
+import server/scenarios
+import ./elections
+import ./main { play }
+import ./office { Office, clerk, election_on, small_town }
+import ./precincts
+
+with scenarios
+
+fn district_sizes(office: Office) -> List<Text> {
+  office.districts().map(it => "{it.details.name} {it.details.precincts.size}")
+}
+
+test "pasted precincts join their districts, and get their ballots" with test_tabs {
+  play(() => {
+    town = small_town()
+    tab = clerk().open_tab("/office/{town.office.id}/precincts")
+    tab.click("Import")
+    tab.type(
+      "Rows",
+      "Precinct\tName\n5\tHilltop\tThe library\tOak St\tward\t\tFire\n\n 6 \tDocks\n",
+    )
+    tab.click("Add precincts")
+    expect tab.is_visible("Added 2 precincts.")
+      and tab.is_visible("The library")
+      and tab.is_visible("Oak St")
+    expect district_sizes(town.office) == ["Fire 1", "Ward 3", "Water 2"]
+    expect town.ballot("5") == "Mayor: Ben Cy Ada; Council: Di Ed"
+      and town.ballot("6") == "Mayor: Cy Ada Ben"
+  })
+}
+
+test "one bad line stops the whole paste, and says why" {
+  play(() => {
+    office = small_town().office
+    for (rows, why) in [
+      ("5\tHilltop\n6, Docks", "Line 2 needs"),
+      ("5\tHilltop\n4\tDocks", "Precinct 4 would be there twice"),
+      ("5a\tHilltop\n5A\tDocks", "Precinct 5A would be there twice"),
+      ("\n\t\n", "There are no precincts"),
+    ] {
+      expect office.chief.send(Server.precinct_import.from_sheet(office.id, rows)) fails e
+        and e.message.starts_with(why)
+    }
+
+    expect office.chief.send(Server.precincts.list(office.id)).size == 4
+  })
+}
+
+test "any text is either read or refused" (text: Text) {
+  arrivals = read_sheet(text) catch refusal {
+    expect refusal.kind is :invalid
+    return
+  }
+
+  expect arrivals.all(it => not it.details.number.is_blank())
+}
+
+test "the next election starts from this one's precincts and districts" with test_tabs {
+  play(() => {
+    town = small_town()
+    town.print(["2"])
+    chief = town.office.chief
+    next = Office { chief, id: chief.send(Server.elections.add(election_on("2027-11-02"))) }
+    tab = chief.open_tab("/office/{next.id}/precincts")
+    tab.click("Import")
+    tab.click("From another election")
+    tab.type("Copy from", "Spring Election, Mar 9, 2027")
+    tab.click("Add precincts")
+    expect tab.texts(css("tbody tr > :nth-child(1)")) == ["1", "2", "3", "4"]
+    expect district_sizes(next) == ["Ward 2", "Water 2"] and next.contests().is_empty()
+    expect tab.is_visible("Delete precinct 2")
+  })
+}
