@@ -1,0 +1,108 @@
+#!/usr/bin/env python3
+"""Takes a large county through the built server, from entry to a withdrawal after printing.
+
+It has 1,000 precincts in 40 districts, and 50 contests of four candidates each. This prints the
+slowest time for each call.
+"""
+import collections
+import http.cookiejar
+import json
+import os
+import subprocess
+import time
+import urllib.error
+import urllib.request
+import uuid
+
+PRECINCTS = 1000
+WARDS, SCHOOL_DISTRICTS, COUNTY_CONTESTS = 27, 13, 10
+NAMES = ["Ada Lindqvist", "Ben Okafor", "Cy Castellanos", "Di Nakamura"]
+URL = os.environ["URL"]
+
+browser = urllib.request.build_opener(
+    urllib.request.ProxyHandler({}), urllib.request.HTTPCookieProcessor(http.cookiejar.CookieJar())
+)
+slowest = collections.defaultdict(float)
+
+
+def call(export, **arguments):
+    headers = {"Content-Type": "application/json", "Idempotency-Key": str(uuid.uuid4()), "Origin": URL}
+    request = urllib.request.Request(f"{URL}/_calls/{export}", json.dumps(arguments).encode(), headers)
+    start = time.monotonic()
+    try:
+        reply = browser.open(request, timeout=60).read()
+    except urllib.error.HTTPError as refusal:
+        raise SystemExit(f"{export}: {refusal.code} {refusal.read()}")
+    slowest[export] = max(slowest[export], time.monotonic() - start)
+    return json.loads(reply or "null")
+
+
+def wait_for_server():
+    for _ in range(300):
+        try:
+            return browser.open(f"{URL}/healthz", timeout=5)
+        except OSError:
+            time.sleep(0.1)
+    raise SystemExit("The server didn't start.")
+
+
+def add_contest(election, title, district):
+    details = {"title": title, "district_id": district, "seats": 1}
+    contest = call("contests/add", election_id=election, details=details)
+    for name in NAMES:
+        call("candidates/add", election_id=election, contest_id=contest, details={"name": name, "party": "Harbor Party"})
+    return contest
+
+
+def enter_election():
+    """Returns the ids of the election and of a contest that covers every precinct."""
+    date = time.strftime("%Y-%m-%d", time.gmtime(time.time() + 30 * 86400))
+    election = call("elections/add", details={"title": "General", "jurisdiction": "Big County", "date": date})
+    rows = "".join(
+        f"{n}\tArea {n}\tSchool {n}\tOak St, Elm St, Ash St\tWard {n % WARDS}\tSchools {n % SCHOOL_DISTRICTS}\n"
+        for n in range(PRECINCTS)
+    )
+    call("precinct_import/from_sheet", election_id=election, rows=rows)
+    countywide = [add_contest(election, f"Office {n}", None) for n in range(COUNTY_CONTESTS)]
+    for district in call("districts/list", election_id=election):
+        add_contest(election, "Director", district["id"])
+    return election, countywide[0]
+
+
+def print_and_withdraw(election, contest):
+    ballots = call("proofs/list", election_id=election)
+    assert [ballot["contest_count"] for ballot in ballots] == [COUNTY_CONTESTS + 2] * PRECINCTS
+    shares = call("fairness/of_contest", election_id=election, id=contest)["shares"]
+    assert [share["tops"] for share in shares] == [PRECINCTS // len(NAMES)] * len(NAMES)
+
+    seen = [{"precinct_id": it["precinct_id"], "fingerprint": it["fingerprint"]} for it in ballots]
+    call("printing/mark_printed", election_id=election, seen=seen)
+    call("elections/set_published", election_id=election, is_published=True)
+    leaver = call("contests/list", election_id=election)[0]["candidates"][0]
+    call("withdrawals/record", election_id=election, contest_id=contest, seen=leaver, note="")
+
+    after = call("proofs/list", election_id=election)
+    assert [it["fingerprint"] for it in after] == [it["fingerprint"] for it in ballots]
+    precincts = call("voters/directory")["precincts"]
+    assert [precinct["notice_count"] for precinct in precincts] == [1] * PRECINCTS
+    sample = call("voters/sample_ballot", election_id=election, precinct_id=precincts[-1]["id"])
+    assert [notice["name"] for notice in sample["notices"]] == NAMES[:1]
+
+
+def main():
+    email, password = "chief@example.com", str(uuid.uuid4())
+    settings = {**os.environ, "ADMIN_EMAIL": email, "ADMIN_PASSWORD": password}
+    with open("server.log", "w") as log:
+        server = subprocess.Popen([os.environ["PROGRAM"]], env=settings, stdout=log, stderr=log)
+    try:
+        wait_for_server()
+        call("account/sign_in", email=email, password=password)
+        print_and_withdraw(*enter_election())
+    finally:
+        server.terminate()
+        server.wait()
+    for export, seconds in slowest.items():
+        print(f"{seconds * 1000:6.0f} ms  {export}")
+
+
+main()
