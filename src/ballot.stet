@@ -29,6 +29,7 @@ pub data PrintedBallot { at: Moment, ballot: Ballot }
 pub fn current(plan: Plan, precinct: Precinct) -> Ballot {
   // A printed ballot is shown as it was printed, whatever the rest of the plan says.
   claim if plan.printed.get(precinct.id) is some(printed) { result == printed.ballot }
+  claim if not plan.printed.has(precinct.id) { result == build(plan, precinct) }
 
   if plan.printed.get(precinct.id) is some(printed) {
     printed.ballot

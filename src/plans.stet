@@ -71,6 +71,12 @@ pub fn Plan.contest(self, id: Str) -> Contest {
 // ## Who votes in a contest
 
 pub fn Plan.covers(self, contest: Contest, precinct_id: Str) -> Bool {
+  // The ballots' claims call this too, so only this one would notice a mistake in it.
+  claim result
+    == (contest.details.district_id is none or any district in @districts {
+      contest.details.district_id == district.id and district.precincts.has(precinct_id)
+    })
+
   district_id = contest.details.district_id else return true
   @districts.any(district => district.id == district_id and district.precincts.has(precinct_id))
 }
@@ -110,6 +116,10 @@ pub fn Plan.rotation_of(self, contest: Contest) -> read Rotation {
 
 // The candidates as they're listed in a precinct that the contest covers.
 pub fn Plan.order_in(self, contest: Contest, precinct_id: Str) -> List<Candidate> {
+  claim @rotations.get(contest.id) is some(saved)
+    and saved.orders.get(precinct_id) == result.map(it => it.id)
+  claim every listed in result { contest.candidates.has(listed) }
+
   order =
     @rotation_of(contest).orders.get(precinct_id) else panic("each of its precincts has an order")
   order.map(

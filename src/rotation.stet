@@ -10,7 +10,8 @@ pub fn Rotation.is_for(self, rivals: [Int], precincts: [Text]) -> Bool {
   @rivals == rivals and @orders.size == precincts.size and precincts.all(id => @orders.has(id))
 }
 
-spec fn tops(orders: Orders, rival: Int) -> Int {
+// How many ballots a rival is first on.
+pub spec fn tops(orders: Orders, rival: Int) -> Int {
   orders.values().count(order => order.size > 0 and order[0] == rival)
 }
 
