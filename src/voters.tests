@@ -28,9 +28,9 @@ test "a voter finds their precinct by its street, and reads its ballot" with tes
 
     tab = open_tab("/")
     expect tab.count(css(".tile")) == 4
-    tab.type("Search for your precinct", "nowhere")
+    tab.type("Search for your precinct", each("nowhere", "library"))
     expect tab.has_text(css(".empty"), "No precinct matches.")
-    tab.type("Search for your precinct", "way elan")
+    tab.type("Search for your precinct", "12 way elan")
     expect tab.texts(css(".tile h2")) == ["Area 3"]
     tab.click(css(".tile"))
     expect tab.texts(css(".paper h3")) == ["Mayor", "Water Board"]

@@ -53,11 +53,12 @@ view Search(election: ShownElection, edit search: Text) {
 }
 
 view Precincts(directory: Directory, search: Str) {
-  live matching = directory.precincts.filter(precinct => is_match(precinct, search))
+  live words = search_words(search)
+  live matching = directory.precincts.filter(precinct => is_match(precinct, @words))
 
   if @matching.is_empty() {
     <p class="empty" role="status">
-      "No precinct matches. Try a street's name with no house number, or the precinct on your voter card."
+      "No precinct matches. Try just your street's name, or the precinct on your voter card."
     </p>
   }
   <ul class="tiles">
@@ -67,10 +68,18 @@ view Precincts(directory: Directory, search: Str) {
   </ul>
 }
 
-fn is_match(precinct: ListedPrecinct, search: Str) -> Bool {
+// A house number is dropped, or "2 Main St" would hide every precinct on that street but 102.
+fn search_words(search: Str) -> List<Text> {
+  var words = search.words().list().map(word => Text(word))
+  if words.size > 1 and words[0].to_int() is not none { _ = words.remove(0) }
+  words
+}
+
+// The polling place isn't searched, since it may be on a street that votes somewhere else.
+fn is_match(precinct: ListedPrecinct, words: [Text]) -> Bool {
   details = precinct.details
-  text = "Precinct {details.number} {details.name} {details.streets} {details.polling_place}"
-  search.words().list().all(word => text_search.contains(text, word))
+  text = "Precinct {details.number} {details.name} {details.streets}"
+  words.all(word => text_search.contains(text, word))
 }
 
 view PrecinctTile(election_id: Str, precinct: ListedPrecinct) {
