@@ -103,6 +103,29 @@ test "work that touches no printed ballot goes on" {
   })
 }
 
+test "an edit to one contest doesn't shuffle the drafts of another" {
+  play(() => {
+    town = small_town()
+    town.print(["4"])
+    town.office.add_candidate(town.council, "Late")
+    expect town.ballot("1") == "Mayor: Ada Ben Cy; Council: Di Ed Late"
+  })
+}
+
+test "once election day is over, nothing is printed and nobody withdraws" with test_tabs {
+  play(() => {
+    town = small_town()
+    scenarios.wait(240h)
+    expect town.print(["1"]) fails e and e.message.starts_with("This election is over")
+    expect town.withdraw(town.mayor, "Ada") fails e
+      and e.message.starts_with("This election is over")
+    tab = town.office.chief.open_tab("/office/{town.office.id}")
+    expect tab.is_visible("Over") and not tab.is_visible("Mark as printed")
+    tab.visit("/office/{town.office.id}/contests/{town.mayor}")
+    expect tab.count(css(".candidate")) == 3 and tab.count(css(".candidate button")) == 0
+  })
+}
+
 test "nothing is marked if one of the ballots has changed since the chief saw it" {
   play(() => {
     town = small_town()
@@ -150,6 +173,7 @@ test "the chief ticks two ballots and marks them, which locks their contests" wi
     tab.click("Yes, mark as printed")
     expect tab.texts(css("tbody .badge")) == ["Printed", "Draft", "Draft", "Printed"]
     expect tab.texts(css(".stats dd"))[0] == "2 of 4" and not tab.is_visible("Edit election")
+    expect tab.has_text(css(".alert"), "until the election is published")
 
     tab.visit("/office/{town.office.id}/contests/{town.council}")
     expect tab.texts(css("tbody .badge")) == ["Printed", "Draft"]

@@ -15,6 +15,11 @@ view BallotsScreen(election_id: Text) at "/office/{election_id}" in ElectionLayo
     <FirstSteps election_id={election_id}/>
   } else {
     <Totals ballots={@ballots} contests={@contests}/>
+    if not @desk.election.is_published and @ballots.any(it => it.printed_at is not none) {
+      <p class="alert warning">
+        "Voters won't see these ballots or their notices until the election is published."
+      </p>
+    }
     <Warnings election_id={election_id} ballots={@ballots} contests={@contests}/>
     <BallotTable election_id={election_id} ballots={@ballots} may_print={@desk.may_print}/>
   }
