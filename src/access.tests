@@ -1,14 +1,18 @@
+import calls { Edit, Seen }
 import server/access_test { Customer }
 import server/scenarios { anonymous }
 import server/two_worlds
 import ./account { signed_in }
 import ./candidates
+import ./contests
+import ./districts { DistrictDetails }
 import ./main { play }
-import ./office { election_on, small_town }
+import ./office { Town, precinct_numbered, small_town }
 import ./people { invited }
+import ./precincts
 import ./records { CandidateDetails }
 import ./voters
-import ./elections
+import ./withdrawals
 
 // The whole office works on the same elections, so this tests only what each role may call. It
 // finds each export by itself. What voters may see is public, and is tested below.
@@ -62,18 +66,37 @@ const not_for_proofreaders = """
   /_calls/proofs/* /_calls/voters/*
   """
 
+const not_for_leavers = """
+  /_calls/* except /_calls/account/* /_calls/reset/* /_calls/session /_calls/sign_out
+  /_calls/voters/*
+  """
+
 // This is called twice on each server.
 fn set_up_users(name: Str) -> Customer {
   (chief, (clerk, _)) = (signed_in("admin"), invited("clerk-{name}", :clerk))
   ((proofreader, _), (leaver, leaver_id)) = (invited(name), invited("left-{name}", :clerk))
   chief.send(Server.people.set_disabled(leaver_id, true))
-  _ = chief.send(Server.elections.add(election_on("2027-03-09")))
+  show_edits(small_town())
   Customer {
     people: [copy chief, copy clerk, copy proofreader],
     refused: [
       (clerk, not_for_clerks),
       (proofreader, not_for_proofreaders),
-      (leaver, "/_calls/elections/*"),
+      (leaver, not_for_leavers),
     ],
   }
+}
+
+// The test can't make up these calls by itself, so it copies them.
+fn show_edits(town: Town) {
+  (chief, id) = (town.office.chief, town.office.id)
+  chief.send(Server.contests.move(id, town.council, town.mayor))
+  chief.send(Server.candidates.move(id, town.mayor, 2, 1))
+  renumbering = Edit.of(precinct_numbered("4"), precinct_numbered("5"))
+  _ = chief.send(Server.precincts.update(id, town.precincts[3], renumbering))
+  renaming = Edit.of(DistrictDetails { name: "Fire" }, DistrictDetails { name: "Air" })
+  _ = chief.send(Server.districts.update(id, town.office.add_district("Fire", []), renaming))
+  chief.send(Server.districts.delete(id, Seen.of(town.office.districts()[0])))
+  town.withdraw(town.council, "Ed")
+  _ = chief.send(Server.withdrawals.reword(id, town.council, 2, Edit.of("", "He has moved.")))
 }
