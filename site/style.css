@@ -8,6 +8,8 @@
 /* Signing in */
 
 .sign-in { width: 100%; max-width: 24rem; margin-inline: auto }
+main.narrow { padding-block-start: 12dvh }
+.sign-in hgroup a { display: block }
 .signed-out { visibility: hidden }
 .sign-in-again { width: 26rem; border: 0; background: none; box-shadow: none }
 .sign-in-again[open] { display: grid; gap: 1rem }
@@ -68,7 +70,7 @@ a.tile:hover { border-color: var(--primary) }
 /* A ballot, with its facts and buttons beside it */
 .ballot-page { display: grid; align-items: start; gap: 1.5rem 2.5rem; grid-template-columns: minmax(0, 1fr) }
 @media screen and (min-width: 56rem) { .ballot-page { grid-template-columns: 18rem minmax(0, 1fr) } }
-@media print { .screen-only { display: none } }
+@media print { .screen-only, .shell > header, .sections { display: none } }
 
 .notice > div { display: grid; gap: 0.2rem; overflow-wrap: anywhere }
 .notice p { margin: 0 }

@@ -49,7 +49,7 @@ pub view ImportDialog(election_id: Str, on.close) {
 view SheetForm(election_id: Str, on.add: Int, on.cancel) {
   <form on.submit={await on.add(await Server.precinct_import.from_sheet(election_id, form))}>
     <p class="muted">
-      "Copy a row for each precinct. Its columns are the number, the neighborhood, the polling place and the streets, and then one for each district that it's in. Districts that are new are added too."
+      "Copy a row for each precinct. Its columns are the number, the neighborhood, the polling place and the streets, and then the name of each district that it's in. Districts that are new are added too."
     </p>
     <div>
       <label>"Rows" <textarea class="pasted" name="rows" required></textarea></label>

@@ -9,7 +9,7 @@ import ./layout { Brand, Layout }
 
 view VoterLayout(children: view()) in Layout {
   <div class="shell">
-    <header class="screen-only">
+    <header>
       <Brand href="/"/>
       <div class="row end"><a class="button ghost small" href="/office">"Clerk's office"</a></div>
     </header>
