@@ -50,3 +50,18 @@ test "the office is warned of empty contests and empty ballots" with test_tabs {
     ]
   })
 }
+
+test "a proof code is the same in the list and on paper, and changes only with its ballot"
+    with test_tabs {
+  play(() => {
+    town = small_town()
+    tab = town.office.chief.open_tab("/office/{town.office.id}")
+    before = tab.texts(css("tbody code"))
+    town.office.add_candidate(town.council, "Late")
+    tab.reload()
+    after = tab.texts(css("tbody code"))
+    expect before[0] != after[0] and before[1] != after[1] and before[2..] == after[2..]
+    tab.click("Precinct 2")
+    expect tab.texts(css(".paper footer")) == ["Proof code {after[1]}"]
+  })
+}

@@ -30,14 +30,15 @@ type Kind =
 
 // The two numbers pick which records the step is about.
 data Step { kind: Kind, first: u8, second: u8 }
-type Steps = List<Step> where it.size <= 12
 
-test "whatever the office does, every ballot follows the rules" (steps: Steps) {
+test "whatever the office does, every ballot follows the rules" (steps: [Step; 16]) {
   set_time_limit(5m)
   play(() => {
     town = small_town()
     var printed = Map<Text, Ballot>()
     for number, step in steps {
+      // Random steps seldom print, so one is tried halfway, for the rest to run into.
+      if number == 8 { _ = try_step(town, Step { ..step, kind: :print }, "") }
       if try_step(town, step, "new {number}") is some(reply) { expect reply.status() < 500 }
       check_ballots(town, edit printed)
     }

@@ -14,6 +14,10 @@ test "the chief loads a sample election, in which neighbors' ballots differ"
     tab.click("Precinct 103")
     expect tab.texts(css(".paper h3"))
       == ["County Executive", "Sheriff", "Council Member", "Water Commissioner"]
+    expect tab.texts(css(".paper .name"))[..3]
+      == ["June Lindqvist", "Marisol Vega", "Thomas Okafor"]
+    expect tab.texts(css(".paper li small"))[..3]
+      == ["Independent", "Harbor Party", "Prairie Party"]
     tab.click("Next")
     expect tab.texts(css(".paper h3"))
       == ["County Executive", "Sheriff", "Council Member", "School Board"]
