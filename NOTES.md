@@ -5,6 +5,7 @@
 - **What does "before printing" cover, when ballots are printed one at a time?** We count top positions over all of a contest's ballots. Once some are printed, their top positions stand, and the rest go to whoever has fewest. If precincts then leave the contest, too few ballots may be left to even the counts out. We allow that correction, and the contest's screen shows a warning.
 - **Can a printed ballot be reprinted?** The spec says that nobody's edit changes one, so there's no way to unmark it, even for the chief clerk. A contest or a candidate that was forgotten can't be added to it.
 - **Who gets the spare top positions, when they don't divide evenly?** The candidates who are first in the contest's starting order. Clerks set that order, by lot or however their law says.
+- **What if an election is postponed after printing?** Its title and date are on the printed ballots, so they can't change either. The office has to add a new election, which can import the old one's precincts and districts.
 - **Can a district's border cut through a precinct?** We assume not. Enter each part of a split precinct as its own, such as 104A and 104B.
 
 ## Rules that must always hold
@@ -25,3 +26,22 @@ People
 11. Clerks also enter elections, precincts, districts, contests and candidates.
 12. Only a chief clerk marks ballots as printed, records or undoes a withdrawal, publishes, hides or deletes an election, and gives roles.
 13. Nobody rewrites an election's history.
+
+## Other rules
+- A contest covers one district, or else every precinct, including those that are added later.
+- The rotation goes through a contest's precincts by number. It's redone only when the contest's precincts, its rivals or their starting order change.
+- A contest is locked once it's on any printed ballot. Its candidates can still withdraw, and precincts that aren't printed can still join or leave it.
+- A printed precinct's number and neighborhood are fixed, and so are the names of the districts on its ballot. Its polling place and streets can still change.
+- An election that has a printed ballot can't be edited or deleted.
+- A ballot that has no contests can't be marked as printed. One whose contest has nobody running can, after a warning.
+- A ballot's proof code changes whenever anything on it does. A notice doesn't change it.
+- A withdrawal can be undone until a ballot is printed without the name. Its note for voters can be reworded.
+- Nobody can edit or remove a candidate who has withdrawn, or delete their contest, until the withdrawal is undone.
+- A district can't be deleted while a contest uses it.
+- An election starts out hidden. Once it's published, voters see every ballot, and those that aren't printed are labeled as drafts.
+- An election is over once its day has ended in every time zone. Its precincts, districts, contests, printing and withdrawals then can't change. An election can't be given a date that's over.
+- Voters are shown the next published election first, or else the latest. Their search ignores a house number.
+- Whatever their case, precinct numbers and district names are unique in an election, contest titles in an area, and candidates' names in a contest.
+- An import adds all of its precincts or none, and never changes a precinct that's already there.
+- Clerks can invite and disable proofreaders.
+- A chief clerk is offered the sample election while there are no others.
