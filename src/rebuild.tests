@@ -47,10 +47,10 @@ test "whatever the office does, every ballot follows the rules" (steps: [Step; 1
 
 test "if a clerk adds a name just as the chief prints, exactly one of them succeeds" {
   play(() => {
+    (town, cleo) = (small_town(), clerk())
+    printing = town.printing(["1"])
+    adding = Server.candidates.add(town.office.id, town.mayor, CandidateDetails { name: "Late" })
     simulate(only: [], () => {
-      (town, cleo) = (small_town(), clerk())
-      printing = town.printing(["1"])
-      adding = Server.candidates.add(town.office.id, town.mayor, CandidateDetails { name: "Late" })
       replies = tasks.map_index(2, i => if i == 0 {
         town.office.chief.post_call(printing)
       } else {
