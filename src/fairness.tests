@@ -3,7 +3,7 @@ import test_tabs { css }
 import server/scenarios
 import ./districts { DistrictDetails }
 import ./main { play }
-import ./office { Office, empty_office }
+import ./office { Office, empty_office, small_town }
 import ./precincts
 
 with scenarios
@@ -49,5 +49,15 @@ test "the names are rotated again whenever a contest's precincts or candidates c
     first = copy office.chief.send(Server.precincts.list(office.id))[0]
     office.chief.send(Server.precincts.delete(office.id, Seen.of(first)))
     expect tops(office, mayor) == [2, 1, 1] and tops(office, council) == [2, 1]
+  })
+}
+
+test "a ward's contest is still rotated evenly after a ballot outside the ward is printed" {
+  play(() => {
+    town = small_town()
+    town.print(["4"])
+    town.withdraw(town.council, "Di")
+    town.office.add_candidate(town.council, "Late")
+    expect tops(town.office, town.council) == [1, 1]
   })
 }

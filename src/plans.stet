@@ -94,6 +94,10 @@ pub fn Plan.area_of(self, contest: Contest) -> Text {
 
 // Whether any of the contest's ballots has been printed.
 pub fn Plan.is_in_print(self, contest: Contest) -> Bool {
+  claim result == any _, printed in @printed {
+    any section in printed.ballot.sections { section.contest_id == contest.id }
+  }
+
   @printed.any((_, printed) => printed.ballot.section_for(contest) is not none)
 }
 

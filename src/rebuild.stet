@@ -22,8 +22,12 @@ pub fn ballots(edit db: State, tx: Tx, election_id: Str) {
 // This is none if the contest's rivals and precincts are as they were, so that a ballot which
 // someone has proofread isn't shuffled by an edit that has nothing to do with it.
 fn new_rotation(plan: Plan, contest: Contest) -> Rotation? {
-  // Before printing, no two people who are running are ever more than one top position apart.
-  claim if result is some(rotated) and plan.printed.size == 0 {
+  spec running =
+    contest.candidates.filter(it => not plan.withdrawals.has((contest.id, it.id))).map(it => it.id)
+
+  // Until one of this contest's ballots is printed, no two people who are running are more than one
+  // top position apart, whatever other ballots are printed.
+  claim if result is some(rotated) and not plan.is_in_print(contest) {
     every a in contest.candidates {
       every b in contest.candidates {
         plan.withdrawals.has((contest.id, a.id))
@@ -31,6 +35,41 @@ fn new_rotation(plan: Plan, contest: Contest) -> Rotation? {
           or rotation.tops(rotated.orders, a.id) <= rotation.tops(rotated.orders, b.id) + 1
       }
     }
+  }
+
+  // After that, someone who is further ahead got all of their top positions from printed ballots.
+  claim if result is some(rotated) {
+    every a in running {
+      every b in running {
+        rotation.tops(rotated.orders, a) == rotation.tops(printed_orders(plan, contest), a)
+          or rotation.tops(rotated.orders, a) <= rotation.tops(rotated.orders, b) + 1
+      }
+    }
+  }
+
+  // A printed ballot keeps its order. Each other precinct gets one if the contest covers it, and
+  // that has everyone who is running, once.
+  claim if result is some(rotated) {
+    every id: Text {
+      if printed_order(plan, contest, id) is some(order) {
+        rotated.orders.get(id) == order
+      } else if plan.covers(contest, id) and any it in plan.precincts { it.id == id } {
+        rotated.orders.get(id) is some(order) and is_permutation(order, running)
+      } else {
+        not rotated.orders.has(id)
+      }
+    }
+  }
+
+  // A rotation is only kept if it's for the same rivals, and leaves out none of the precincts.
+  claim if result is some(rotated) {
+    rotated.rivals == running
+  } else {
+    plan.rotations.get(contest.id) is some(saved)
+      and saved.rivals == running
+      and every it in plan.precincts {
+        if plan.covers(contest, it.id) { saved.orders.has(it.id) }
+      }
   }
 
   rivals = plan.running_in(contest).map(candidate => candidate.id)
@@ -43,7 +82,8 @@ fn new_rotation(plan: Plan, contest: Contest) -> Rotation? {
 }
 
 fn printed_orders(plan: Plan, contest: Contest) -> Orders {
-  claim if plan.printed.size == 0 { result.size == 0 }
+  claim every id: Text { result.get(id) == printed_order(plan, contest, id) }
+  claim (result.size > 0) == plan.is_in_print(contest)
 
   var orders = Map<Text, List<Int>>()
   for precinct_id, printed in plan.printed {
@@ -52,4 +92,11 @@ fn printed_orders(plan: Plan, contest: Contest) -> Orders {
   }
 
   orders
+}
+
+// This is none unless the precinct's ballot is printed, and has the contest.
+spec fn printed_order(plan: Plan, contest: Contest, precinct_id: Text) -> [Int]? {
+  printed = try plan.printed.get(precinct_id)
+  section = try printed.ballot.sections.first_where(it => it.contest_id == contest.id)
+  section.candidates.map(it => it.id)
 }
