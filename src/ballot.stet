@@ -68,5 +68,13 @@ pub fn Ballot.section_for(self, contest: Contest) -> read Section? {
   @sections.first_where(section => section.contest_id == contest.id)
 }
 
+pub spec fn Ballot.times_listed(self, contest_id: Text, candidate_id: Int) -> Int {
+  @sections.sum(section => if section.contest_id == contest_id {
+    section.candidates.count(it => it.id == candidate_id)
+  } else {
+    0
+  })
+}
+
 // This changes if anything on the ballot does, so it tells one proof from another.
 pub fn Ballot.fingerprint(self) -> Text { codec.hex(sha256.sha256(json.encode(self))) }

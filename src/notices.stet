@@ -1,7 +1,7 @@
 // The notices that go with a ballot, one for each name on it that has withdrawn.
 import ./ballot { Ballot, Section }
 import ./plans { Plan }
-import ./records { Candidate }
+import ./records { Candidate, Withdrawal }
 
 pub data Notice {
   contest_id: Text,
@@ -32,9 +32,55 @@ pub fn for_ballot(plan: Plan, paper: Ballot) -> List<Notice> {
     plan.withdrawals.has((notice.contest_id, notice.candidate_id))
   }
 
-  paper.sections.flat_map(
-    section => section.candidates.filter_map(it => notice_of(plan, section, it))
-  )
+  // Nor is anyone told of someone who isn't on their ballot, told twice, or given the wrong note.
+  claim are_right(result, plan.withdrawals, paper)
+
+  var notices = List<Notice>()
+  for section in paper.sections { notices.append(for_section(plan, section)) }
+  notices
+}
+
+fn for_section(plan: Plan, section: Section) -> List<Notice> {
+  claim every (contest_id, id), _ in plan.withdrawals {
+    result.count(it => it.contest_id == contest_id and it.candidate_id == id)
+      == if section.contest_id == contest_id {
+        section.candidates.count(it => it.id == id)
+      } else {
+        0
+      }
+  }
+
+  section.candidates.filter_map(it => notice_of(plan, section, it))
+}
+
+// Whether these are just the notices that a ballot needs.
+pub spec fn are_right(
+  notices: [Notice],
+  withdrawals: Map<(Text, Int), Withdrawal>,
+  paper: Ballot,
+) -> Bool {
+  // Each is about a name on this ballot, and has the time and the note of that person's withdrawal.
+  are_true = every notice in notices {
+    withdrawals.get((notice.contest_id, notice.candidate_id)) is some(withdrawal)
+      and notice.at == withdrawal.at
+      and notice.note == withdrawal.note
+      and any section in paper.sections {
+        section.contest_id == notice.contest_id
+          and section.title == notice.contest
+          and section.area == notice.area
+          and any it in section.candidates {
+            it.id == notice.candidate_id and it.details.name == notice.name
+          }
+      }
+  }
+
+  // Someone who has withdrawn gets as many as the times that they're listed.
+  are_all_there = every (contest_id, id), _ in withdrawals {
+    notices.count(it => it.contest_id == contest_id and it.candidate_id == id)
+      == paper.times_listed(contest_id, id)
+  }
+
+  are_true and are_all_there
 }
 
 fn notice_of(plan: Plan, section: Section, candidate: Candidate) -> Notice? {
