@@ -70,6 +70,10 @@ pub fn published_elections(db: State) -> List<Election> {
 // A voter can't tell an election that's hidden from one that doesn't exist.
 pub fn published_plan(db: State, id: Str) -> Plan {
   claim succeeds == (db.elections.row(id) is some(saved) and saved.is_published)
+  claim if fails error { identical(error, calls.not_found(no_such_election)) }
+  claim if succeeds {
+    db.elections.row(id) == result.election and result.is_read_from(db, id, id)
+  }
 
   found = find_election(db, id)
   if not found.is_published { fail calls.not_found(no_such_election) }
@@ -79,5 +83,7 @@ pub fn published_plan(db: State, id: Str) -> Plan {
 const no_such_election = "We can't find that election."
 
 fn find_election(db: State, id: Str) -> Election {
-  db.elections.get(id) else fail calls.not_found(no_such_election)
+  found = db.elections.get(id) else fail calls.not_found(no_such_election)
+  if found.id != id { panic("an election is saved under its own id") }
+  found
 }

@@ -42,6 +42,7 @@ pub fn build(plan: Plan, precinct: Precinct) -> Ballot {
   // It has every contest that covers the precinct and no other, in the election's order.
   claim result.sections.map(it => it.contest_id)
     == plan.contests.filter(it => plan.covers(it, precinct.id)).map(it => it.id)
+  claim is_drawn_from(result, plan, precinct)
 
   contests = plan.contests.filter(contest => plan.covers(contest, precinct.id))
   Ballot {
@@ -50,6 +51,27 @@ pub fn build(plan: Plan, precinct: Precinct) -> Ballot {
     precinct_name: precinct.details.name,
     sections: contests.map(contest => section(plan, contest, precinct)),
   }
+}
+
+// Whether all that's on a ballot is what the plan has for this precinct.
+pub spec fn is_drawn_from(paper: Ballot, plan: Plan, precinct: Precinct) -> Bool {
+  contests = plan.contests.filter(it => plan.covers(it, precinct.id))
+  paper.election == plan.election.details
+    and paper.precinct_number == precinct.details.number
+    and paper.precinct_name == precinct.details.name
+    and paper.sections.size == contests.size
+    and every at, contest in contests { paper.sections[at].shows(plan, contest, precinct.id) }
+}
+
+// It has the contest's own candidates, in the order that the rotation gives this precinct.
+pub spec fn Section.shows(self, plan: Plan, contest: Contest, precinct_id: Text) -> Bool {
+  @contest_id == contest.id
+    and @title == contest.details.title
+    and @area == plan.area_of(contest)
+    and @seats == contest.details.seats
+    and plan.rotations.get(contest.id) is some(saved)
+    and saved.orders.get(precinct_id) == @candidates.map(it => it.id)
+    and every listed in @candidates { contest.candidates.has(listed) }
 }
 
 fn section(plan: Plan, contest: Contest, precinct: Precinct) -> Section {

@@ -3,6 +3,7 @@ import calls
 import unicode
 import extra/text_order
 import server/private_rows { Private, Reader }
+import server/store
 import ./ballot { PrintedBallot }
 import ./records { Candidate, Contest, District, Election, Precinct, Withdrawal }
 import ./rotation { Rotation }
@@ -20,28 +21,132 @@ pub data Plan {
 
 // An election owns its private rows, and access.stet decides who gets a Reader for them.
 pub fn load(db: State, election: Election, reader: Reader) -> Plan {
+  claim result.election == election
+  claim result.is_read_from(db, election.id, reader.owner)
+
   id = election.id
-  var plan = Plan {
+  Plan {
     election,
-    precincts: db.precincts.all().under(id).values(),
-    districts: db.districts.all().under(id).values(),
-    contests: db.contests.all().under(id).values().map(row => opened(row, reader)),
+    precincts: load_sorted(db.precincts, id, precinct => precinct.details.number),
+    districts: load_sorted(db.districts, id, district => district.name),
+    contests: load_contests(db.contests, id, reader),
+    rotations: load_rotations(db.rotations, id),
+    printed: load_printed(db.printed, id, reader),
+    withdrawals: load_withdrawals(db.withdrawals, id, reader),
+  }
+}
+
+// Whether the plan has each of this election's rows, and no others. It leaves out their order.
+pub spec fn Plan.is_read_from(self, db: State, id: Text, owner: Text) -> Bool {
+  is_permutation(@precincts, db.precincts.all().under(id).values())
+    and is_permutation(@districts, db.districts.all().under(id).values())
+    and is_permutation(
+      @contests.map(it => Private(owner, it)),
+      db.contests.all().under(id).values(),
+    )
+    and (every key: Text { @rotations.get(key) == db.rotations.row((id, key)) })
+    and (every key: Text {
+      @printed.get(key).map(it => Private(owner, it)) == db.printed.row((id, key))
+    })
+    and (every key: (Text, Int) {
+      @withdrawals.get(key).map(it => Private(owner, it)) == db.withdrawals.row((id, key.0, key.1))
+    })
+}
+
+type Rows<T: Owned + Copy> = store.Table<(Text, Text), T>
+
+fn load_sorted<T: Owned + Copy>(rows: Rows<T>, id: Text, text_of: fn(T) -> Text) -> List<T> {
+  claim is_permutation(result, rows.all().under(id).values())
+
+  sorted_by_text(rows.all().under(id).values(), text_of)
+}
+
+fn sorted_by_text<T: Owned + Copy>(take items: List<T>, text_of: fn(T) -> Text) -> List<T> {
+  claim is_permutation(result, old items)
+
+  text_order.sort_by(edit items, text_of)
+  items
+}
+
+fn load_contests(rows: Rows<Private<Contest>>, id: Text, reader: Reader) -> List<Contest> {
+  claim is_permutation(result.map(it => Private(reader.owner, it)), rows.all().under(id).values())
+  claim every at in 1..result.size { result[at - 1].position <= result[at].position }
+
+  stored = rows.all().under(id).values()
+  var contests = stored.map(row => opened(row, reader))
+  prove identical(contests.map(it => Private(reader.owner, it)), stored)
+  spec unsorted = contests
+  contests.sort_by(contest => contest.position)
+  proof permutation_map(contests, unsorted, it => Private(reader.owner, it))
+  contests
+}
+
+fn load_rotations(rows: Rows<Rotation>, id: Text) -> Map<Text, Rotation> {
+  claim every key: Text { result.get(key) == rows.row((id, key)) }
+
+  var rotations = Map<Text, Rotation>()
+  for row in rows.all().under(id) {
+    invariant every key: Text {
+      rotations.get(key)
+        == if _rest.rows_left().has((id, key)) { none } else { rows.row((id, key)) }
+    }
+
+    rotations[row.key().1] = row.value()
   }
 
-  text_order.sort_by(edit plan.precincts, precinct => precinct.details.number)
-  text_order.sort_by(edit plan.districts, district => district.name)
-  plan.contests.sort_by(contest => contest.position)
-  for row in db.rotations.all().under(id) { plan.rotations[row.key().1] = row.value() }
-  for row in db.printed.all().under(id) {
-    plan.printed[row.key().1] = row.read(it => opened(it, reader))
+  rotations
+}
+
+fn load_printed(
+  rows: Rows<Private<PrintedBallot>>,
+  id: Text,
+  reader: Reader,
+) -> Map<Text, PrintedBallot> {
+  claim every key: Text { result.has(key) == (rows.row((id, key)) is not none) }
+  claim every key, printed in result { rows.row((id, key)) == Private(reader.owner, printed) }
+
+  var printed = Map<Text, PrintedBallot>()
+  for row in rows.all().under(id) {
+    invariant every key: Text {
+      printed.has(key) == (rows.row((id, key)) is not none and not _rest.rows_left().has((id, key)))
+    }
+
+    invariant every key, it in printed { rows.row((id, key)) == Private(reader.owner, it) }
+
+    printed[row.key().1] = row.read(it => opened(it, reader))
   }
 
-  for row in db.withdrawals.all().under(id) {
+  printed
+}
+
+fn load_withdrawals(
+  rows: store.Table<(Text, Text, Int), Private<Withdrawal>>,
+  id: Text,
+  reader: Reader,
+) -> Map<(Text, Int), Withdrawal> {
+  claim every key: (Text, Int) {
+    result.has(key) == (rows.row((id, key.0, key.1)) is not none)
+  }
+
+  claim every key, it in result { rows.row((id, key.0, key.1)) == Private(reader.owner, it) }
+
+  var withdrawals = Map<(Text, Int), Withdrawal>()
+  for row in rows.all().under(id) {
+    invariant every key: (Text, Int) {
+      withdrawals.has(key)
+        == (rows.row((id, key.0, key.1)) is not none
+          and not _rest.rows_left().has((id, key.0, key.1)))
+    }
+
+    invariant every key, it in withdrawals {
+      rows.row((id, key.0, key.1)) == Private(reader.owner, it)
+    }
+
     (_, contest_id, candidate_id) = row.key()
-    plan.withdrawals[(contest_id, candidate_id)] = opened(row.value(), reader)
+    withdrawals[(contest_id, candidate_id)] = opened(row.value(), reader)
   }
 
-  plan
+  withdrawals
 }
 
 fn opened<T: Owned + Copy>(row: Private<T>, reader: Reader) -> T {
@@ -88,6 +193,13 @@ pub fn Plan.covered_by(self, contest: Contest) -> List<Text> {
 
 // The name of a contest's district, or else of the whole county or city.
 pub fn Plan.area_of(self, contest: Contest) -> Text {
+  claim if contest.details.district_id is none { result == @election.details.jurisdiction }
+  claim if any district in @districts { district.id == contest.details.district_id } {
+    any district in @districts {
+      district.id == contest.details.district_id and result == district.name
+    }
+  }
+
   district = @districts.first_where(it => it.id == contest.details.district_id)
   district?.name else @election.details.jurisdiction
 }

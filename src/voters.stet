@@ -1,8 +1,9 @@
 // What voters look up. They need no account.
 import server/backend { Now }
+import server/private_rows { Private }
 import ./access
 import ./ballot
-import ./ballot { Ballot }
+import ./ballot { Ballot, PrintedBallot }
 import ./elections
 import ./elections { ShownElection }
 import ./notices
@@ -29,6 +30,13 @@ pub data SampleBallot {
 
 // With no id, this is for the next election, or else the last. It's none if none is published.
 export query directory(db: State, now: Now, election_id: Text?) -> Directory? by anyone {
+  claim if succeeds and result is some(shown) {
+    db.elections.row(shown.election.id) is some(saved)
+      and saved.is_published
+      and (election_id is none or election_id == saved.id)
+      and every other in shown.others { other.is_published }
+  }
+
   published = published_in_order(db, now)
   id = election_id else (try published.first()).id
   plan = access.published_plan(db, id)
@@ -45,6 +53,33 @@ export query sample_ballot(
   election_id: Text,
   precinct_id: Text,
 ) -> SampleBallot by anyone {
+  // Each precinct of a published election has one, and nothing else does.
+  claim succeeds
+    == (access.published_plan(db, election_id) returns plan
+      and any precinct in plan.precincts { precinct.id == precinct_id })
+
+  // Once a ballot is printed, voters read the copy that the store has.
+  claim if succeeds {
+    if db.printed.row((election_id, precinct_id)) is some(row) {
+      result.is_printed and any at: Moment {
+        row == Private(election_id, PrintedBallot { at, ballot: result.ballot })
+      }
+    } else {
+      not result.is_printed
+    }
+  }
+
+  // Until then, they read a draft of their own precinct's. Either has just the notices it needs.
+  claim if succeeds and access.published_plan(db, election_id) returns plan {
+    notices.are_right(result.notices, plan.withdrawals, result.ballot)
+      and any precinct in plan.precincts {
+        precinct.id == precinct_id
+          and result.polling_place == precinct.details.polling_place
+          and result.ballot == ballot.current(plan, precinct)
+          and (result.is_printed or ballot.is_drawn_from(result.ballot, plan, precinct))
+      }
+  }
+
   plan = access.published_plan(db, election_id)
   precinct = plan.precinct(precinct_id)
   paper = ballot.current(plan, precinct)
@@ -59,6 +94,8 @@ export query sample_ballot(
 
 // Those that are still to come go first, from the soonest, and then the rest, from the latest.
 fn published_in_order(db: State, now: Moment) -> List<ShownElection> {
+  claim every shown in result { shown.is_published }
+
   by_date = access.published_elections(db)
     .map(it => elections.shown(it, now))
     .sorted_by(it => it.details.date)
