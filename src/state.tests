@@ -136,6 +136,23 @@ test "a ballot has exactly its precinct's contests" {
   expect broken_by(:chief, db => db.districts.remove(("e", "ward"))) == rule
 }
 
+test "a precinct that's gone can't keep its turn at the top" {
+  expect broken_by(:chief, db => {
+    db.precincts.remove(("e", "c"))
+    set_orders(edit db, "mayor", [("a", [1, 2]), ("b", [2, 1])])
+  }) == "a ballot has exactly its precinct's contests"
+}
+
+test "two candidates can't share an id, and nobody is listed who isn't one" {
+  rule = "a ballot lists everyone who is running, once"
+  var council = contest_of("council", "ward", ["Di", "Ed"])
+  council.next_candidate_id = 2
+  _ = council.add_candidate(CandidateDetails { name: "Twin" })
+  expect broken_by(:chief, db => db.put_contest("e", council)) == rule
+  expect broken_by(:chief, db => set_orders(edit db, "council", [("b", [1, 2, 9]), ("c", [2, 1])]))
+    == rule
+}
+
 test "a ballot lists everyone who is running, once" {
   rule = "a ballot lists everyone who is running, once"
   expect broken_by(:chief, db => set_orders(edit db, "council", [("b", [1, 1]), ("c", [2, 1])]))
@@ -156,6 +173,13 @@ test "no edit contradicts a printed ballot" {
   rule = "no edit contradicts a printed ballot"
   expect broken_by(:chief, db => db.put_contest("e", contest_of("mayor", none, ["Abe", "Ben"])))
     == rule
+  postponed = Election { ..spring(), details: election_on("2027-03-16") }
+  expect broken_by(:chief, db => db.elections.put("e", postponed)) == rule
+  expect broken_by(:chief, db => {
+    db.precincts.remove(("e", "a"))
+    set_orders(edit db, "mayor", [("b", [2, 1]), ("c", [1, 2])])
+  }) == rule
+
   expect broken_by(:chief, db => {
     set_ward(edit db, ["a", "b"])
     set_orders(edit db, "council", [("a", [1, 2]), ("b", [2, 1])])
