@@ -46,6 +46,11 @@ pub fn plan(db: State, _user: User, id: Str) -> Plan {
 
 pub fn plan_to_change(db: State, tx: Tx, id: Str, action: Action) -> Plan {
   claim if succeeds { may(tx.role, action) }
+  claim if succeeds {
+    db.elections.row(id) == result.election
+      and result.election.id == id
+      and not has_passed(result.election.details.date, tx.now)
+  }
 
   found = election_to_change(db, tx, id, action)
   if has_passed(found.details.date, tx.now) {

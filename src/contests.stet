@@ -9,7 +9,7 @@ import ./locks
 import ./plans { Plan }
 import ./rebuild
 import ./records { Candidate, CandidateDetails, Contest, ContestDetails, Note }
-import ./state { State }
+import ./state { State, differs_only_under }
 
 // `can_return` is false once a ballot has been printed without them.
 pub data ShownWithdrawal { at: Moment, note: Note, can_return: Bool }
@@ -98,6 +98,8 @@ export mutation move(edit db: State, edit tx: Tx, election_id: Text, id: Text, b
   contests = ordering.moved(plan.contests, id, before, it => it.id)
     else fail calls.invalid("The contests have changed. Try again.")
   for position, contest in contests {
+    invariant differs_only_under(db.contests, (old db).contests, election_id)
+
     db.put_contest(election_id, Contest { ..copy contest, position })
   }
 

@@ -90,12 +90,12 @@ export mutation delete(edit db: State, edit tx: Tx, seen: Seen<ShownElection>) {
   seen.check_unchanged(shown(access.election_to_change(db, tx, id, :delete), tx.now))
   check_nothing_printed(db, id)
   db.elections.remove(id)
-  for key in db.precincts.all().under(id).keys() { db.precincts.remove(key) }
-  for key in db.districts.all().under(id).keys() { db.districts.remove(key) }
-  for key in db.contests.all().under(id).keys() { db.contests.remove(key) }
-  for key in db.rotations.all().under(id).keys() { db.rotations.remove(key) }
-  for key in db.withdrawals.all().under(id).keys() { db.withdrawals.remove(key) }
-  for key in db.history.all().under(id).keys() { db.history.remove(key) }
+  _ = db.precincts.remove_range(:under(id))
+  _ = db.districts.remove_range(:under(id))
+  _ = db.contests.remove_range(:under(id))
+  _ = db.rotations.remove_range(:under(id))
+  _ = db.withdrawals.remove_range(:under(id))
+  _ = db.history.remove_range(:under(id))
 }
 
 fn check_nothing_printed(db: State, id: Str) {

@@ -60,3 +60,30 @@ test "election day lasts until it has ended in every time zone" {
   noon = time.parse("2027-03-10T12:00:00Z") else panic("that's a time")
   expect not has_passed(day("2027-03-09"), noon - 1s) and has_passed(day("2027-03-09"), noon)
 }
+
+test "an election that's over is only reopened by a new date, and only if nothing was printed" {
+  play(() => {
+    (town, is_printed) = (small_town(), each(false, true))
+    if is_printed { town.print(["1"]) }
+    scenarios.wait(240h)
+    office = town.office
+    expect office.add_precinct("5") fails e and e.message.starts_with("This election is over")
+
+    moving_to = [election_on("2027-03-08"), election_on("2027-04-06")].map(
+      it => Server.elections.update(office.id, Edit.of(election_on("2027-03-09"), it))
+    )
+    expect office.chief.post_call(moving_to[0]).status() == 400
+    expect office.chief.post_call(moving_to[1]).status() == if is_printed { 400 } else { 200 }
+    expect office.election().is_over == is_printed
+  })
+}
+
+test "deleting an election leaves the others as they were" {
+  play(() => {
+    (kept, doomed) = (small_town(), small_town())
+    for town in [kept, doomed] { town.withdraw(town.mayor, "Ada") }
+    before = kept.proof_of("2")
+    doomed.office.chief.send(Server.elections.delete(Seen.of(doomed.office.election())))
+    expect kept.proof_of("2") == before
+  })
+}

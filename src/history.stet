@@ -15,6 +15,9 @@ const page_size = 50
 
 // `what` follows the person's name, as in "added precinct 101".
 pub fn record(edit db: State, edit tx: Tx, election_id: Str, what: Str) {
+  claim db.history.count_in(:under(election_id))
+    == (old db).history.count_in(:under(election_id)) + 1
+
   line = HistoryLine { at: tx.now, user_id: tx.user_id, what }
   db.history.insert((election_id, tx.new_id()), Private(access.office, line))
 }

@@ -23,6 +23,7 @@ claim never uses private_rows.read_as except [
   access.plan_to_change,
   access.published_plan,
   access.history_line,
+  state.State.rules,
   state.State.invariants,
 ]
 

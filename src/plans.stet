@@ -7,7 +7,7 @@ import server/store
 import ./ballot { PrintedBallot }
 import ./records { Candidate, Contest, District, Election, Precinct, Withdrawal }
 import ./rotation { Rotation }
-import ./state { State }
+import ./state { Rows, State }
 
 pub data Plan {
   election: Election,
@@ -52,8 +52,6 @@ pub spec fn Plan.is_read_from(self, db: State, id: Text, owner: Text) -> Bool {
       @withdrawals.get(key).map(it => Private(owner, it)) == db.withdrawals.row((id, key.0, key.1))
     })
 }
-
-type Rows<T: Owned + Copy> = store.Table<(Text, Text), T>
 
 fn load_sorted<T: Owned + Copy>(rows: Rows<T>, id: Text, text_of: fn(T) -> Text) -> List<T> {
   claim is_permutation(result, rows.all().under(id).values())

@@ -8,7 +8,7 @@ import ./history
 import ./plans { Plan }
 import ./rebuild
 import ./records { District, Name, Note, Precinct, PrecinctDetails, PrecinctNumber }
-import ./state { State }
+import ./state { State, differs_only_under }
 
 data Arrival { details: PrecinctDetails, districts: List<Name> }
 
@@ -40,6 +40,8 @@ fn add_all(edit db: State, edit tx: Tx, plan: Plan, arrivals: [Arrival], source:
   election_id = plan.election.id
   var districts = Map.of(plan.districts, it => (unicode.name_key(it.name), copy it))
   for arrival in arrivals {
+    invariant differs_only_under(db.precincts, (old db).precincts, election_id)
+
     id = tx.new_id()
     db.precincts.put((election_id, id), Precinct { id, details: arrival.details })
     for name in arrival.districts {
@@ -48,7 +50,12 @@ fn add_all(edit db: State, edit tx: Tx, plan: Plan, arrivals: [Arrival], source:
     }
   }
 
-  for district in districts.values() { db.districts.put((election_id, district.id), district) }
+  for district in districts.values() {
+    invariant differs_only_under(db.districts, (old db).districts, election_id)
+
+    db.districts.put((election_id, district.id), district)
+  }
+
   rebuild.ballots(edit db, tx, election_id)
   what = "added {arrivals.size.with_noun("precinct", "precincts")} from {source}"
   history.record(edit db, edit tx, election_id, what)

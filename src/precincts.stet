@@ -7,7 +7,7 @@ import ./history
 import ./plans { Plan }
 import ./rebuild
 import ./records { Precinct, PrecinctDetails }
-import ./state { State }
+import ./state { State, differs_only_under }
 
 pub data ShownPrecinct { key id: Text, details: PrecinctDetails, is_printed: Bool }
 
@@ -63,6 +63,8 @@ export mutation delete(edit db: State, edit tx: Tx, election_id: Text, seen: See
   seen.check_unchanged(shown(plan, precinct))
   db.precincts.remove((election_id, precinct.id))
   for district in plan.districts {
+    invariant differs_only_under(db.districts, (old db).districts, election_id)
+
     _ = db.districts.update((election_id, district.id), saved => {
       _ = saved.precincts.swap_remove(precinct.id)
     })

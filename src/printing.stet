@@ -6,7 +6,7 @@ import ./access
 import ./ballot
 import ./ballot { PrintedBallot }
 import ./history
-import ./state { State }
+import ./state { State, differs_only_under }
 
 // A ballot as the chief clerk saw it.
 pub data SeenBallot { precinct_id: Text, fingerprint: Text }
@@ -21,6 +21,9 @@ export mutation mark_printed(
   plan = access.plan_to_change(db, tx, election_id, :print)
   var numbers = List<Text>()
   for SeenBallot { precinct_id, fingerprint } in seen.value {
+    invariant differs_only_under(db.printed, (old db).printed, election_id)
+    invariant if numbers.is_empty() { identical(db.printed, (old db).printed) }
+
     paper = ballot.current(plan, plan.precinct(precinct_id))
     name = "The ballot for precinct {paper.precinct_number}"
     Seen.of(fingerprint)

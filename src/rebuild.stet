@@ -7,9 +7,12 @@ import ./plans { Plan }
 import ./records { Contest }
 import ./rotation
 import ./rotation { Orders, Rotation }
-import ./state { State }
+import ./state { State, differs_only_under }
 
 pub fn ballots(edit db: State, tx: Tx, election_id: Str) {
+  claim identical(db, State { ..old db, rotations: db.rotations })
+  claim differs_only_under(db.rotations, (old db).rotations, election_id)
+
   plan = access.plan_to_change(db, tx, election_id, :enter)
   locks.check_printed_ballots(plan)
   for contest in plan.contests {

@@ -8,7 +8,7 @@ import ./records {
   CandidateDetails, Contest, ContestDetails, District, Election, ElectionDetails, Precinct,
   PrecinctDetails,
 }
-import ./state { State }
+import ./state { State, differs_only_under }
 
 table Place  | number: Str | neighborhood: Str | polling_place: Str             | streets: Str {
   old_town   | "101"       | "Old Town"        | "Carnegie Library, 12 Main St" | "Main St, Court Sq, Bell Ln"
@@ -80,9 +80,24 @@ export mutation load(edit db: State, edit tx: Tx) -> Text {
   date = time.date(tx.now).monday().plus_days(64) else panic("that's within the calendar")
   details = ElectionDetails { title: "Sample General Election", jurisdiction: "Alder County", date }
   db.elections.insert(id, Election { id, details })
-  for place in Place.all { db.precincts.put((id, place.name), precinct(place)) }
-  for area in Area.all { db.districts.put((id, area.name), district(area)) }
-  for race in Race.all { db.put_contest(id, contest(race)) }
+  for place in Place.all {
+    invariant differs_only_under(db.precincts, (old db).precincts, id)
+
+    db.precincts.put((id, place.name), precinct(place))
+  }
+
+  for area in Area.all {
+    invariant differs_only_under(db.districts, (old db).districts, id)
+
+    db.districts.put((id, area.name), district(area))
+  }
+
+  for race in Race.all {
+    invariant differs_only_under(db.contests, (old db).contests, id)
+
+    db.put_contest(id, contest(race))
+  }
+
   rebuild.ballots(edit db, tx, id)
   history.record(edit db, edit tx, id, "loaded the sample election")
   id

@@ -3,10 +3,11 @@ import server/members
 import server/private_rows { Private }
 import server/saved_state
 import server/store
+import ./access
 import ./audit
 import ./ballot { PrintedBallot }
 import ./plans
-import ./records { Contest, District, Election, HistoryLine, Precinct, Withdrawal }
+import ./records { Contest, District, Election, HistoryLine, Precinct, Withdrawal, has_passed }
 import ./roles { Role }
 import ./rotation { Rotation }
 
@@ -31,11 +32,20 @@ pub type State {
 
 pub State is store.Tables
 
+pub type Rows<T: Owned + Copy> = store.Table<(Text, Text), T>
+
 pub fn State.put_contest(edit self, election_id: Str, contest: Contest) {
   @contests.put((election_id, contest.id), Private(election_id, contest))
 }
 
 pub fn State.has_printed(self, election_id: Str) -> Bool { @printed.count_under(election_id) > 0 }
+
+// Whether a table is as it was, apart from one election's rows. The proofs of the rules need this
+// of a loop that edits rows.
+pub spec fn differs_only_under<T: Owned + Copy>(now: Rows<T>, was: Rows<T>, id: Text) -> Bool {
+  now.has_same_origin(was)
+    and every key: (Text, Text) { key.0 == id or identical(now.row(key), was.row(key)) }
+}
 
 pub const database = saved_state.Database<State>.new()
 
@@ -78,6 +88,7 @@ pub State is saved_state.Stored {
       and districts.all_changes(before.districts, (_, _, _) => false)
       and contests.all_changes(before.contests, (_, _, _) => false)
       and rotations.all_changes(before.rotations, (_, _, _) => false)
+      and history.all_changes(before.history, (_, _, _) => false)
     kept_entries = tx.keeps_rule("only a clerk can enter anything", is_clerk or nothing_entered)
     proved require kept_entries
 
@@ -113,6 +124,42 @@ pub State is saved_state.Stored {
 
     kept_history = tx.keeps_rule("nobody rewrites an election's history", only_grows)
     proved require kept_history
+
+    is_recorded = elections.all_changes(
+      before.elections,
+      (id, _, _) => has_new_line(before, after, id),
+    ) and all_edited_in(before, after, id => has_new_line(before, after, id))
+    kept_recorded =
+      tx.keeps_rule("a change to an election leaves a line in its history", is_recorded)
+    proved require kept_recorded
+
+    is_signed = history.all_new_values(
+      before.history,
+      row => copy row,
+      row => {
+        row.read(private_rows.read_as(access.office)) is some(line)
+          and line.user_id == tx.user_id
+          and line.at == tx.now
+      },
+    )
+
+    kept_signed = tx.keeps_rule("a line of history says who made the change, and when", is_signed)
+    proved require kept_signed
+
+    // It can still be deleted whole, unless it has a printed ballot.
+    is_in_time =
+      all_edited_in(before, after, id => not (before.is_over(id, tx.now) and elections.has(id)))
+    kept_in_time = tx.keeps_rule("the ballots of an election that's over don't change", is_in_time)
+    proved require kept_in_time
+
+    // Otherwise a new date could reopen one that has been held.
+    same_heading = elections.all_changes(before.elections, (id, was, now) => {
+      was is none or was?.details == now?.details or not before.has_printed(id)
+    })
+
+    kept_heading =
+      tx.keeps_rule("an election with a printed ballot isn't edited or deleted", same_heading)
+    proved require kept_heading
   }
 
   // This runs after every change too, and on all the rows when a new release starts.
@@ -130,6 +177,38 @@ pub State is saved_state.Stored {
       checks.guard_rule("no edit contradicts a printed ballot", fault != :printed_differs)
     }
   }
+}
+
+// Whether `rule` is true of each election whose precincts, districts, contests, rotations, printed
+// ballots or withdrawals have changed.
+inline fn all_edited_in(before: State, after: State, rule: fn(Text) -> Bool) -> Bool {
+  State {
+    names: _,
+    elections: _,
+    precincts,
+    districts,
+    contests,
+    rotations,
+    printed,
+    withdrawals,
+    history: _,
+  } = after
+
+  precincts.all_changes(before.precincts, (key, _, _) => rule(key.0))
+    and districts.all_changes(before.districts, (key, _, _) => rule(key.0))
+    and contests.all_changes(before.contests, (key, _, _) => rule(key.0))
+    and rotations.all_changes(before.rotations, (key, _, _) => rule(key.0))
+    and printed.all_changes(before.printed, (key, _, _) => rule(key.0))
+    and withdrawals.all_changes(before.withdrawals, (key, _, _) => rule(key.0))
+}
+
+// An election that has been deleted has no history to add to.
+fn has_new_line(before: State, after: State, id: Str) -> Bool {
+  after.history.count_under(id) > before.history.count_under(id) or not after.elections.has(id)
+}
+
+fn State.is_over(self, id: Str, now: Moment) -> Bool {
+  @elections.get(id) is some(election) and has_passed(election.details.date, now)
 }
 
 fn changed_elections(before: State, after: State) -> Set<Text> {

@@ -1,5 +1,6 @@
 // These tests break each rule and invariant on purpose. The mutations never do, so nothing else
 // would notice if one were weakened or removed.
+import time
 import ./ballot
 import ./office { election_on, precinct_numbered }
 import ./records { CandidateDetails, ContestDetails }
@@ -12,8 +13,8 @@ fn contest_of(id: Str, district_id: Text?, names: [Str]) -> Contest {
   contest
 }
 
-fn line(what: Str) -> Private<HistoryLine> {
-  Private("office", HistoryLine { at: Moment.epoch(), user_id: "ann", what })
+fn line(what: Str, at: Moment = Moment.epoch(), user_id: Str = "ann") -> Private<HistoryLine> {
+  Private("office", HistoryLine { at, user_id, what })
 }
 
 fn add_precinct(edit db: State, id: Str) {
@@ -49,6 +50,8 @@ fn sample_state() -> State {
   var db = State {}
   db.elections.insert("e", spring())
   db.history.insert(("e", "1"), line("added the election"))
+  db.elections.insert("empty", Election { ..spring(), id: "empty" })
+  db.history.insert(("empty", "1"), line("added the election"))
   for id in ["a", "b", "c"] { add_precinct(edit db, id) }
   set_ward(edit db, ["b", "c"])
   db.put_contest("e", contest_of("mayor", none, ["Ada", "Ben"]))
@@ -59,19 +62,28 @@ fn sample_state() -> State {
   db
 }
 
-// Returns the rule that this edit breaks, or "" if there's none.
-fn broken_by(role: Role, make_edit: fn(edit State)) -> Text {
+// Returns the rule that this edit breaks, or "" if there's none. It's made by ann.
+fn broken_by_only(role: Role, make_edit: fn(edit State), now: Moment = Moment.epoch()) -> Text {
   before = sample_state()
-  var after = copy before, tx = saved_state.fake_tx("ann", Moment.epoch(), role.rank())
+  var after = copy before, tx = saved_state.fake_tx("ann", now, role.rank())
   make_edit(edit after)
   saved_state.run_rules(before, after, edit tx)
   if tx.broken_rule is some(rule) { "{rule.text()}" } else { "" }
 }
 
+// The same, for an edit that's recorded in the history.
+fn broken_by(role: Role, make_edit: fn(edit State), now: Moment = Moment.epoch()) -> Text {
+  broken_by_only(role, db => {
+    make_edit(edit db)
+    for id in db.elections.all().keys() { db.history.put((id, "9"), line("edited", now)) }
+  }, now: now)
+}
+
 test "only a clerk can set someone else's name" {
-  expect broken_by(:proofreader, db => db.names.put("ann", "Ann")) == ""
-  expect broken_by(:proofreader, db => db.names.put("bo", "Bo")).contains("someone else's name")
-  expect broken_by(:clerk, db => db.names.put("bo", "Bo")) == ""
+  expect broken_by_only(:proofreader, db => db.names.put("ann", "Ann")) == ""
+  expect broken_by_only(:proofreader, db => db.names.put("bo", "Bo"))
+    .contains("someone else's name")
+  expect broken_by_only(:clerk, db => db.names.put("bo", "Bo")) == ""
 }
 
 // Each choice edits a different table.
@@ -81,14 +93,47 @@ fn enter(edit db: State, choice: Int) {
     1 => db.precincts.put(("e", "b"), Precinct { id: "b", details: precinct_numbered("B2") })
     2 => db.districts.put(("e", "fire"), District { id: "fire", name: "Fire", precincts: Set() })
     3 => db.put_contest("e", contest_of("council", "ward", ["Dot", "Ed"]))
-    else => set_orders(edit db, "council", [("b", [2, 1]), ("c", [1, 2])])
+    4 => set_orders(edit db, "council", [("b", [2, 1]), ("c", [1, 2])])
+    5 => print(edit db, "b")
+    else => withdraw_ed(edit db)
   }
 }
 
 test "only a clerk can enter anything" {
   choice = each(0..5)
   expect broken_by(:clerk, db => enter(edit db, choice)) == ""
-  expect broken_by(:proofreader, db => enter(edit db, choice)).contains("enter anything")
+  expect broken_by_only(:proofreader, db => enter(edit db, choice)).contains("enter anything")
+  expect broken_by(:proofreader, _ => {}).contains("enter anything")
+}
+
+test "a change to an election leaves a line in its own history" {
+  choice = each(0..7)
+  expect broken_by_only(:chief, db => enter(edit db, choice)).contains("leaves a line")
+  expect broken_by_only(:chief, db => {
+    enter(edit db, choice)
+    db.history.put(("other", "1"), line("edited"))
+  }).contains("leaves a line")
+}
+
+test "a line of history can't be put down to someone else, or to another time" {
+  forged = each(line("edited", user_id: "bo"), line("edited", at: Moment.epoch() + 1s))
+  expect broken_by(:chief, db => db.history.put(("e", "2"), forged)).contains("who made the change")
+}
+
+test "the ballots of an election that's over don't change" {
+  over = time.parse("2027-03-10T12:00:00Z") else panic("that's a time")
+  choice = each(1..7)
+  expect broken_by(:chief, db => enter(edit db, choice), now: over).contains("that's over")
+  expect broken_by(:chief, db => enter(edit db, 1), now: over - 1s) == ""
+  published = Election { ..spring(), is_published: true }
+  expect broken_by(:chief, db => db.elections.put("e", published), now: over) == ""
+}
+
+test "an election with a printed ballot isn't edited or deleted" {
+  rule = "an election with a printed ballot isn't edited or deleted"
+  postponed = Election { ..spring(), details: election_on("2027-03-16") }
+  expect broken_by(:chief, db => db.elections.put("e", postponed)) == rule
+  expect broken_by(:chief, db => db.elections.remove("e")) == rule
 }
 
 test "only a chief clerk can publish or delete an election" {
@@ -173,8 +218,6 @@ test "no edit contradicts a printed ballot" {
   rule = "no edit contradicts a printed ballot"
   expect broken_by(:chief, db => db.put_contest("e", contest_of("mayor", none, ["Abe", "Ben"])))
     == rule
-  postponed = Election { ..spring(), details: election_on("2027-03-16") }
-  expect broken_by(:chief, db => db.elections.put("e", postponed)) == rule
   expect broken_by(:chief, db => {
     db.precincts.remove(("e", "a"))
     set_orders(edit db, "mayor", [("b", [2, 1]), ("c", [1, 2])])
@@ -187,5 +230,5 @@ test "no edit contradicts a printed ballot" {
 }
 
 test "only an election that exists has rows" {
-  expect broken_by(:chief, db => db.elections.remove("e")).contains("election that exists")
+  expect broken_by(:chief, db => db.elections.remove("empty")).contains("election that exists")
 }
