@@ -49,6 +49,7 @@ pub fn plan_to_change(db: State, tx: Tx, id: Str, action: Action) -> Plan {
   claim if succeeds {
     db.elections.row(id) == result.election
       and result.election.id == id
+      and result.is_read_from(db, id, id)
       and not has_passed(result.election.details.date, tx.now)
   }
 

@@ -5,6 +5,7 @@ import server/saved_state
 import server/store
 import ./access
 import ./audit
+import ./ballot
 import ./ballot { PrintedBallot }
 import ./plans
 import ./records { Contest, District, Election, HistoryLine, Precinct, Withdrawal, has_passed }
@@ -83,12 +84,12 @@ pub State is saved_state.Stored {
     only_own_name = names.all_changes(before.names, (member_id, _, _) => member_id == tx.user_id)
     tx.guard_rule("only a clerk can set someone else's name", only_own_name or is_clerk)
 
-    nothing_entered = elections.all_changes(before.elections, (_, _, _) => false)
+    same_entries = elections.all_changes(before.elections, (_, _, _) => false)
       and precincts.all_changes(before.precincts, (_, _, _) => false)
       and districts.all_changes(before.districts, (_, _, _) => false)
       and contests.all_changes(before.contests, (_, _, _) => false)
       and rotations.all_changes(before.rotations, (_, _, _) => false)
-      and history.all_changes(before.history, (_, _, _) => false)
+    nothing_entered = same_entries and history.all_changes(before.history, (_, _, _) => false)
     kept_entries = tx.keeps_rule("only a clerk can enter anything", is_clerk or nothing_entered)
     proved require kept_entries
 
@@ -117,6 +118,12 @@ pub State is saved_state.Stored {
       is_chief or same_withdrawals,
     )
     proved require kept_withdrawals
+
+    kept_others = tx.keeps_rule(
+      "marking a ballot as printed changes nothing that ballots are built from",
+      nothing_printed or (same_entries and same_withdrawals),
+    )
+    proved require kept_others
 
     only_grows = history.all_changes(before.history, ((election_id, _), was, now) => {
       was is none or (now is none and not elections.has(election_id))
@@ -160,6 +167,13 @@ pub State is saved_state.Stored {
     kept_heading =
       tx.keeps_rule("an election with a printed ballot isn't edited or deleted", same_heading)
     proved require kept_heading
+
+    // A newly printed copy is the ballot that its precinct had just before. This is proved and
+    // never run, since it would build each ballot again. `kept_others` and the audit guard it
+    // together.
+    if not tx.skips_proof {
+      proved require nothing_printed or prints_only_drafts(before, printed, tx.now)
+    }
   }
 
   // This runs after every change too, and on all the rows when a new release starts.
@@ -205,6 +219,42 @@ inline fn all_edited_in(before: State, after: State, rule: fn(Text) -> Bool) -> 
 // An election that has been deleted has no history to add to.
 fn has_new_line(before: State, after: State, id: Str) -> Bool {
   after.history.count_under(id) > before.history.count_under(id) or not after.elections.has(id)
+}
+
+pub spec fn prints_only_drafts(
+  before: State,
+  printed: Rows<Private<PrintedBallot>>,
+  now: Moment,
+) -> Bool {
+  opaque
+
+  every id: Text {
+    every precinct_id: Text {
+      if before.printed.row((id, precinct_id)) is none
+          and printed.row((id, precinct_id)) is some(row) {
+        before.had_draft(id, precinct_id, row, now)
+      }
+    }
+  }
+}
+
+// Whether `row` is this precinct's ballot, as it's built from these records, marked at `now`.
+pub spec fn State.had_draft(
+  self,
+  id: Text,
+  precinct_id: Text,
+  row: Private<PrintedBallot>,
+  now: Moment,
+) -> Bool {
+  require id.size <= Size.max_items()
+
+  election = @elections.row(id) else return false
+  if plans.load(self, election, private_rows.read_as(id)) returns plan {
+    plan.precincts.first_where(it => it.id == precinct_id) is some(precinct)
+      and if ballot.build(plan, precinct) returns paper {
+        row == Private(id, PrintedBallot { at: now, ballot: paper })
+      }
+  }
 }
 
 fn State.is_over(self, id: Str, now: Moment) -> Bool {

@@ -159,6 +159,23 @@ test "only a chief clerk can mark a ballot as printed, and nobody can take that 
   }).contains("never changed")
 }
 
+test "marking a ballot as printed changes nothing that ballots are built from" {
+  choice = each(0, 1, 2, 3, 4, 6)
+  expect broken_by(:chief, db => {
+    print(edit db, "c")
+    enter(edit db, choice)
+  }) == "marking a ballot as printed changes nothing that ballots are built from"
+}
+
+test "a copy that isn't its precinct's ballot can't be marked as printed" {
+  expect broken_by(:chief, db => {
+    plan = plans.load(db, spring(), private_rows.read_as("e"))
+    var paper = ballot.build(plan, plan.precincts[1])
+    paper.sections[1].candidates.reverse()
+    db.printed.put(("e", "b"), Private("e", PrintedBallot { at: Moment.epoch(), ballot: paper }))
+  }) == "no edit contradicts a printed ballot"
+}
+
 fn withdraw_ed(edit db: State) {
   db.withdrawals.put(("e", "council", 2), Private("e", Withdrawal { at: Moment.epoch(), note: "" }))
 }
