@@ -2,45 +2,79 @@
 // once.
 import calls { Edit, Seen }
 import tasks
-import server/scenarios { Reply }
+import server/scenarios { Reply, TestClient, anonymous }
 import ./ballot { Ballot }
 import ./candidates
 import ./contests { ShownContest }
-import ./districts
+import ./districts { DistrictDetails }
+import ./elections
+import ./history
 import ./main { play }
-import ./office { Town, clerk, precinct_numbered, small_town }
+import ./model { Kind, Model, Move, Race, Runner }
+import ./office { Office, Town, clerk, empty_office, precinct_numbered, proofreader, small_town }
+import ./precinct_import
 import ./precincts
+import ./printing { SeenBallot }
 import ./proofs { Proof }
-import ./records { CandidateDetails, ContestDetails }
+import ./records { CandidateDetails, Note }
+import ./voters
 import ./withdrawals
 
 with scenarios
 
-type Kind =
-  | add_precinct
-  | delete_precinct
-  | move_border
-  | add_contest
-  | move_contest
-  | add_candidate
-  | remove_candidate
-  | print
-  | withdraw
-  | undo_withdrawal
+// The two numbers pick which records the step is about, and whether its name is one that's taken.
+data Step { kind: Kind, first: u8, second: u8, is_by_chief: Bool = false }
 
-// The two numbers pick which records the step is about.
-data Step { kind: Kind, first: u8, second: u8 }
-
-test "whatever the office does, every ballot follows the rules" (steps: [Step; 16]) {
+test "whatever the office does, it's refused just when it should be, and ballots follow the rules" (
+  steps: [Step; 24],
+) {
   set_time_limit(5m)
   play(() => {
-    town = small_town()
-    var printed = Map<Text, Ballot>()
+    var trial = Trial(small_town())
     for number, step in steps {
-      // Random steps seldom print, so one is tried halfway, for the rest to run into.
-      if number == 8 { _ = try_step(town, Step { ..step, kind: :print }, "") }
-      if try_step(town, step, "new {number}") is some(reply) { expect reply.status() < 500 }
-      check_ballots(town, edit printed)
+      // Random steps seldom print or withdraw, so those are tried for the rest to run into.
+      if number is 8 | 16 { trial.take_step(Step { ..step, kind: :print }) }
+      if number == 12 { trial.take_step(Step { ..step, kind: :withdraw }) }
+      trial.take_step(step)
+    }
+  })
+}
+
+// Precinct 1 is printed with Ada and without Di, and the water board is on no printed ballot.
+fn partly_printed() -> Trial {
+  town = small_town()
+  town.office.publish()
+  _ = town.office.add_contest("Library Board", town.office.add_district("Library", []))
+  _ = town.office.add_district("Zoo", town.precincts[..1])
+  var trial = Trial(town)
+  town.withdraw(town.council, "Di")
+  town.print(["1"])
+  town.withdraw(town.mayor, "Ada")
+  town.withdraw(town.water_board, "Gus")
+  trial.now = look_at(town.office)
+  trial
+}
+
+test "each kind of edit is tried on each record of an election that's partly printed" {
+  set_time_limit(5m)
+  play(() => {
+    var trial = partly_printed()
+    trial.take_step(Step {
+      kind: Kind.all[each(0..29)],
+      first: u8(each(0..4)),
+      second: u8(each(0..4)),
+    })
+  })
+}
+
+test "each kind of edit is tried on an election that's over" {
+  set_time_limit(5m)
+  play(() => {
+    var trial = partly_printed()
+    scenarios.wait(240h)
+    trial.now = look_at(trial.office)
+    for kind in Kind.all {
+      trial.take_step(Step { kind, first: 2, second: 0, is_by_chief: true })
     }
   })
 }
@@ -67,109 +101,318 @@ test "a withdrawal is saved whole and once, even if the server crashes or its di
   play(() => {
     town = small_town()
     town.print(["2"])
-    var printed = Map<Text, Ballot>()
-    check_ballots(town, edit printed)
+    before = look_at(town.office)
     (same_call, withdrawing) =
       (town.office.chief.with_header("idempotency-key", "k"), town.withdrawing(town.mayor, "Ada"))
     _ = simulate(() => same_call.post_call(withdrawing))
     same_call.send(withdrawing)
     expect town.proof_of("2").notices.size == 1
-    check_ballots(town, edit printed)
+    check_ballots(before, look_at(town.office))
   })
 }
 
 // ## Taking a step
 
-fn pick<T: Owned + Copy>(items: [T], choice: u8) -> T? {
-  if items.is_empty() { none } else { items[Int(choice) % items.size] }
+// An election as the office sees it. `proofs` goes by precinct id.
+data Sight {
+  model: Model,
+  contests: List<ShownContest>,
+  proofs: Map<Text, Proof>,
+  newest_line: history.Entry,
 }
 
-// Returns none if there's no record for the step to act on.
-fn try_step(town: Town, step: Step, name: Str) -> Reply? {
-  (chief, id) = (town.office.chief, town.office.id)
-  precinct = pick(chief.send(Server.precincts.list(id)), step.first)
-  district = try pick(town.office.districts(), step.second)
-  contest = try pick(town.office.contests(), step.first)
-  candidate = pick(contest.candidates, step.second)
-  match step.kind {
-    :add_precinct => chief.post_call(Server.precincts.add(id, precinct_numbered(name)))
-    :delete_precinct => chief.post_call(Server.precincts.delete(id, Seen.of(try precinct)))
-    :move_border => {
-      var moved = copy district.details
-      toggle(edit moved.precincts, (try precinct).id)
-      chief.post_call(Server.districts.update(id, district.id, Edit.of(district.details, moved)))
-    }
-    :add_contest => chief.post_call(Server.contests.add(id, ContestDetails {
-      title: name,
-      district_id: district.id,
-    }))
-    :move_contest => chief.post_call(Server.contests.move(id, contest.id, none))
-    :add_candidate =>
-      chief.post_call(Server.candidates.add(id, contest.id, CandidateDetails { name }))
-    :remove_candidate =>
-      chief.post_call(Server.candidates.remove(id, contest.id, Seen.of(try candidate)))
-    :print => chief.post_call(town.printing([(try precinct).details.number]))
-    :withdraw =>
-      chief.post_call(Server.withdrawals.record(id, contest.id, Seen.of(try candidate), ""))
-    :undo_withdrawal => {
-      gone = try pick(contest.candidates.filter(it => it.withdrawal is not none), step.second)
-      chief.post_call(Server.withdrawals.undo(id, contest.id, Seen.of(gone)))
-    }
+fn look_at(office: Office) -> Sight {
+  (chief, id, contests) = (office.chief, office.id, office.contests())
+  listed = chief.send(Server.precincts.list(id))
+  races = contests.map(contest => Race {
+    id: contest.id,
+    details: contest.details,
+    runners: contest.candidates.map(it => Runner {
+      id: it.id,
+      details: it.details,
+      note: it.withdrawal?.note,
+    }),
+  })
+
+  Sight {
+    proofs: Map.of(listed, it => (copy it.id, chief.send(Server.proofs.one(id, it.id)))),
+    model: Model {
+      election: office.election(),
+      precincts: listed,
+      districts: office.districts(),
+      races,
+    },
+    contests,
+    newest_line: copy chief.send(Server.history.list(id, none)).entries[0],
   }
 }
 
-fn toggle(edit ids: List<Text>, id: Str) {
-  if ids.has(id) { ids.retain(it => it != id) } else { ids.push(id) }
+// `source_id` is another election's, to import from.
+data Trial {
+  office: Office,
+  clerk: TestClient,
+  proofreader: TestClient,
+  source_id: Text,
+  first: Sight,
+  now: Sight,
+  step_count: Int = 0,
+}
+
+fn Trial.new(town: Town) -> Trial {
+  source = empty_office()
+  precinct = source.add_precinct("90")
+  for name in ["WARD", "Parks"] { _ = source.add_district(name, [precinct]) }
+  first = look_at(town.office)
+  Trial {
+    office: town.office,
+    clerk: clerk(),
+    proofreader: proofreader(),
+    source_id: source.id,
+    now: copy first,
+    first,
+  }
+}
+
+fn Trial.take_step(edit self, step: Step) {
+  @step_count += 1
+  before = copy @now
+  move = move_for(step, before.model, "new {@step_count}")
+  wanted = before.model.after(move) else return
+
+  expect @send(@proofreader, move, wanted).status() == 403
+  if move.kind.least is :chief { expect @send(@clerk, move, wanted).status() == 403 }
+  is_by_chief = step.is_by_chief or move.kind.least is :chief
+  status = @send(if is_by_chief { @office.chief } else { @clerk }, move, wanted).status()
+  @now = look_at(@office)
+
+  if wanted.in_words() == before.model.in_words() {
+    // An edit that asks for nothing new may be taken or refused.
+    expect status < 500 and @now.model == before.model
+  } else if @is_allowed(move, before, wanted) {
+    expect status == 200 and @now.model.in_words() == wanted.in_words()
+    expect @now.newest_line.id != before.newest_line.id
+    expect @now.newest_line.who == if is_by_chief { "Chief Clerk" } else { "cleo" }
+  } else {
+    expect 400 <= status < 500 and @now == before
+  }
+
+  check_ballots(before, @now)
+  check_what_voters_read(@now)
+}
+
+fn Trial.is_allowed(self, move: Move, before: Sight, wanted: Model) -> Bool {
+  if move.kind is :print_as_first_seen {
+    id = before.model.precincts[move.precinct].id
+    if @proof_to_print(move, id).ballot != before.proofs[id].ballot { return false }
+  }
+
+  before.model.may_become(
+    wanted,
+    Map.of(before.proofs.values(), it => (copy it.summary.precinct_id, copy it.ballot)),
+  )
+}
+
+fn Trial.proof_to_print(self, move: Move, precinct_id: Str) -> Proof {
+  if move.kind is :print_as_first_seen and @first.proofs.get(precinct_id) is some(proof) {
+    return proof
+  }
+
+  @now.proofs[precinct_id]
+}
+
+fn place(choice: u8, size: Int) -> Int { Int(choice) % max(size, 1) }
+
+fn move_for(step: Step, model: Model, new_name: Str) -> Move {
+  var race = place(step.first, model.races.size)
+  var runner = place(step.second, model.races.get(race)?.runners.size else 0)
+
+  // Few have withdrawn, so these look for someone who has.
+  if step.kind is :reword_notice | :undo_withdrawal {
+    var leavers = List<(Int, Int)>()
+    for i, it in model.races {
+      for j, each_runner in it.runners {
+        if each_runner.note is not none { leavers.push((i, j)) }
+      }
+    }
+
+    (race, runner) = leavers.get(place(step.first, leavers.size)) else (race, runner)
+  }
+
+  taken: Text? = match step.kind {
+    :add_precinct | :renumber_precinct | :import_sheet => model.precincts.last()?.details.number
+    :add_district | :rename_district => model.districts.last()?.details.name
+    :add_contest | :add_countywide_contest | :retitle_contest => model.races.first()?.details.title
+    :add_candidate | :rename_candidate => model.races.get(race)?.runners.last()?.details.name
+    else => none
+  }
+
+  Move {
+    kind: step.kind,
+    precinct: place(step.first, model.precincts.size),
+    district: place(step.second, model.districts.size),
+    race,
+    runner,
+    name: if (Int(step.first) + step.second) % 4 == 2 and taken is some(name) {
+      name.upper_ascii()
+    } else {
+      new_name
+    },
+  }
+}
+
+// Makes the call that asks for `wanted`.
+fn Trial.send(self, who: TestClient, move: Move, wanted: Model) -> Reply {
+  (id, model, name) = (@office.id, @now.model, move.name)
+  (p, d, c, r) = (move.precinct, move.district, move.race, move.runner)
+  match move.kind {
+    :add_precinct => who.post_call(Server.precincts.add(id, precinct_numbered(name)))
+    :renumber_precinct | :rename_precinct | :move_polling_place => {
+      change = Edit.of(model.precincts[p].details, wanted.precincts[p].details)
+      who.post_call(Server.precincts.update(id, model.precincts[p].id, change))
+    }
+    :delete_precinct => who.post_call(Server.precincts.delete(id, Seen.of(model.precincts[p])))
+    :import_sheet => {
+      row = "{name}\tArea {name}\t\t\t{model.districts[d].details.name.upper_ascii()}\tFire"
+      who.post_call(Server.precinct_import.from_sheet(id, row))
+    }
+    :import_election => who.post_call(Server.precinct_import.from_election(id, @source_id))
+    :add_district =>
+      who.post_call(Server.districts.add(id, wanted.districts[model.districts.size].details))
+    :rename_district | :move_border => {
+      change = Edit.of(model.districts[d].details, wanted.districts[d].details)
+      who.post_call(Server.districts.update(id, model.districts[d].id, change))
+    }
+    :delete_district => who.post_call(Server.districts.delete(id, Seen.of(model.districts[d])))
+    :add_contest | :add_countywide_contest =>
+      who.post_call(Server.contests.add(id, wanted.races[model.races.size].details))
+    :retitle_contest | :add_seat | :change_area => {
+      change = Edit.of(model.races[c].details, wanted.races[c].details)
+      who.post_call(Server.contests.update(id, model.races[c].id, change))
+    }
+    :move_contest => who.post_call(Server.contests.move(id, model.races[c].id, none))
+    :delete_contest => who.post_call(Server.contests.delete(id, Seen.of(@now.contests[c])))
+    :add_candidate =>
+      who.post_call(Server.candidates.add(id, model.races[c].id, CandidateDetails { name }))
+    :retitle_election => who.post_call(
+      Server.elections.update(id, Edit.of(model.election.details, wanted.election.details))
+    )
+    :publish_or_hide =>
+      who.post_call(Server.elections.set_published(id, wanted.election.is_published))
+    :print | :print_as_first_seen => {
+      precinct_id = model.precincts[p].id
+      seen = SeenBallot {
+        precinct_id,
+        fingerprint: @proof_to_print(move, precinct_id).summary.fingerprint,
+      }
+
+      who.post_call(Server.printing.mark_printed(id, Seen.of([seen])))
+    }
+    else => send_about_candidate(who, id, @now.contests[c], move)
+  }
+}
+
+fn send_about_candidate(who: TestClient, id: Str, contest: ShownContest, move: Move) -> Reply {
+  candidate = contest.candidates[move.runner]
+  match move.kind {
+    :rename_candidate => {
+      change = Edit.of(candidate.details, CandidateDetails { name: move.name })
+      who.post_call(Server.candidates.update(id, contest.id, candidate.id, change))
+    }
+    :move_candidate =>
+      who.post_call(Server.candidates.move(id, contest.id, candidate.id, contest.candidates[0].id))
+    :remove_candidate => who.post_call(Server.candidates.remove(id, contest.id, Seen.of(candidate)))
+    :withdraw =>
+      who.post_call(Server.withdrawals.record(id, contest.id, Seen.of(candidate), move.name))
+    :reword_notice => {
+      change = Edit<Note>.of(candidate.withdrawal?.note else "", move.name)
+      who.post_call(Server.withdrawals.reword(id, contest.id, candidate.id, change))
+    }
+    else => who.post_call(Server.withdrawals.undo(id, contest.id, Seen.of(candidate)))
+  }
 }
 
 // ## Checking the rules
 
-// `printed` has each printed ballot as it was first seen.
-fn check_ballots(town: Town, edit printed: Map<Text, Ballot>) {
-  (chief, id) = (town.office.chief, town.office.id)
-  (all_contests, all_districts) = (town.office.contests(), town.office.districts())
-  shown =
-    chief.send(Server.proofs.list(id)).map(it => chief.send(Server.proofs.one(id, it.precinct_id)))
-  for one in shown {
-    precinct_id = one.summary.precinct_id
-    inside = all_districts.filter(it => it.details.precincts.has(precinct_id)).map(it => copy it.id)
-    own = all_contests.filter(
-      it => it.details.district_id.map(district => inside.has(district)) else true
-    )
-    expect one.ballot.sections.map(it => copy it.contest_id) == own.map(it => copy it.id)
-    check_names(one, own)
-    if one.summary.printed_at is not none { _ = printed.get_or_insert(precinct_id, one.ballot) }
+fn check_ballots(before: Sight, now: Sight) {
+  for id, shown in now.proofs {
+    paper = shown.ballot
+    heading: List<Text> = ["{paper.election}", paper.precinct_number, paper.precinct_name]
+    expect heading + paper.sections.map(it => "{it.contest_id} {it.title} {it.area} {it.seats}")
+      == now.model.wording(id)
+    check_names(shown, now.model.races_in(id))
   }
 
-  for precinct_id, first_seen in printed {
-    expect shown.first_where(it => it.summary.precinct_id == precinct_id)?.ballot == first_seen
+  for id, shown in before.proofs {
+    if shown.summary.printed_at is none { continue }
+    expect now.proofs.get(id)?.ballot == shown.ballot
+    expect now.proofs.get(id)?.summary.printed_at == shown.summary.printed_at
   }
 
-  for contest in all_contests { check_tops(contest, shown) }
+  for race in now.model.races {
+    check_tops(race, now)
+    check_not_shuffled(race, before, now)
+  }
 }
 
-fn check_names(shown: Proof, own: [ShownContest]) {
-  var withdrawn = List<Text>()
-  for at, contest in own {
-    listed = shown.ballot.sections[at].candidates.map(it => copy it.details.name)
-    running = running_in(contest)
-    expect listed.filter(name => running.has(name)).sorted() == running.sorted()
-    withdrawn.extend(listed.filter(name => not running.has(name)))
+fn check_names(shown: Proof, own: [Race]) {
+  var notices = List<Text>()
+  for at, race in own {
+    expect race.order_on(shown.ballot).filter(id => race.running().has(id)).sorted()
+      == race.running().sorted()
+    for listed in shown.ballot.sections[at].candidates {
+      runner =
+        race.runners.first_where(it => it.id == listed.id) else panic("they aren't a candidate")
+      expect listed.details == runner.details
+      if runner.note is some(note) {
+        notices.push("{runner.details.name}, {race.details.title}: {note}")
+      }
+    }
   }
 
-  expect shown.notices.map(it => copy it.name) == withdrawn
-  expect withdrawn.is_empty() or shown.summary.printed_at is not none
+  expect shown.notices.map(it => "{it.name}, {it.contest}: {it.note}") == notices
+  expect notices.is_empty() or shown.summary.printed_at is not none
 }
 
-fn check_tops(contest: ShownContest, shown: [Proof]) {
-  if contest.is_in_print { return }
-  sections =
-    shown.flat_map(it => it.ballot.sections.filter(section => section.contest_id == contest.id))
-  counts =
-    running_in(contest).map(name => sections.count(it => it.candidates[0].details.name == name))
-  expect (counts.max() else 0) - (counts.min() else 0) <= 1
+// Whoever is first on a draft is at most one ahead of any rival. Before printing, all are drafts.
+fn check_tops(race: Race, now: Sight) {
+  shown = now.proofs.values()
+  counts = race.running().map(id => shown.count(it => race.order_on(it.ballot).first() == id))
+  for at, id in race.running() {
+    if shown.any(it => it.summary.printed_at is none and race.order_on(it.ballot).first() == id) {
+      expect counts[at] <= (counts.min() else 0) + 1
+    }
+  }
 }
 
-fn running_in(contest: ShownContest) -> List<Text> {
-  contest.candidates.filter(it => it.withdrawal is none).map(it => copy it.details.name)
+// A contest keeps its orders unless its precincts, its rivals or their starting order change.
+fn check_not_shuffled(race: Race, before: Sight, now: Sight) {
+  was = before.model.races.first_where(it => it.id == race.id) else return
+  inside = now.proofs.keys().filter(id => now.model.covers(race, id)).sorted()
+  if was.running() != race.running()
+      or inside != before.proofs.keys().filter(id => before.model.covers(was, id)).sorted() {
+    return
+  }
+
+  for id in inside {
+    expect race.order_on(now.proofs[id].ballot) == race.order_on(before.proofs[id].ballot)
+  }
+}
+
+fn check_what_voters_read(now: Sight) {
+  (voter, id) = (anonymous(), now.model.election.id)
+  if not now.model.election.is_published {
+    expect voter.send(Server.voters.directory(none)) is none
+    return
+  }
+
+  listed = voter.send(Server.voters.directory(id))?.precincts else []
+  expect listed.map(it => (copy it.id, copy it.details))
+    == now.model.precincts.map(it => (copy it.id, copy it.details))
+  for precinct in listed {
+    (sample, shown) =
+      (voter.send(Server.voters.sample_ballot(id, precinct.id)), now.proofs[precinct.id])
+    expect sample.ballot == shown.ballot and sample.notices == shown.notices
+    expect sample.is_printed == (shown.summary.printed_at is not none)
+    expect precinct.notice_count == shown.notices.size
+  }
 }

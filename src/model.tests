@@ -1,0 +1,284 @@
+// A plain model of an election, written from NOTES.md: what each edit does, and which are allowed.
+// It shares no code with the server, so that one slip can't get past both.
+import ./ballot { Ballot }
+import ./districts { DistrictDetails, ShownDistrict }
+import ./elections { ShownElection }
+import ./office { precinct_numbered }
+import ./precincts { ShownPrecinct }
+import ./records { CandidateDetails, ContestDetails, Name }
+import ./roles { Role }
+
+// `note` is none unless they've withdrawn.
+pub data Runner { id: Int, details: CandidateDetails, note: Text? = none }
+pub data Race { id: Text, details: ContestDetails, runners: List<Runner> = [] }
+
+pub data Model {
+  election: ShownElection,
+  precincts: List<ShownPrecinct>,
+  districts: List<ShownDistrict>,
+  races: List<Race>,
+}
+
+// Each kind of edit, and the lowest role that may make it.
+pub table Kind           | least: Role {
+  add_precinct           | :clerk
+  renumber_precinct      | :clerk
+  rename_precinct        | :clerk
+  move_polling_place     | :clerk
+  delete_precinct        | :clerk
+  import_sheet           | :clerk
+  import_election        | :clerk
+  add_district           | :clerk
+  rename_district        | :clerk
+  move_border            | :clerk
+  delete_district        | :clerk
+  add_contest            | :clerk
+  add_countywide_contest | :clerk
+  retitle_contest        | :clerk
+  add_seat               | :clerk
+  change_area            | :clerk
+  move_contest           | :clerk
+  delete_contest         | :clerk
+  add_candidate          | :clerk
+  rename_candidate       | :clerk
+  move_candidate         | :clerk
+  remove_candidate       | :clerk
+  retitle_election       | :clerk
+  publish_or_hide        | :chief
+  print                  | :chief
+  print_as_first_seen    | :chief
+  withdraw               | :chief
+  reword_notice          | :chief
+  undo_withdrawal        | :chief
+}
+
+// The numbers are places in the model's lists. `name` is for whatever is added or renamed.
+pub data Move { kind: Kind, precinct: Int, district: Int, race: Int, runner: Int, name: Name }
+
+// ## What an edit does
+
+// Returns the election as this would leave it, or none if there's no record for it to act on.
+pub fn Model.after(self, move: Move) -> Model? {
+  var next = copy self
+  (precinct, district, race) =
+    (@precincts.get(move.precinct), @districts.get(move.district), @races.get(move.race))
+  runner = race?.runners.get(move.runner)
+  name = move.name
+  match move.kind {
+    :add_precinct => next.add_precinct(name, [])
+    :import_sheet => next.add_precinct(name, [(try district).details.name.upper_ascii(), "Fire"])
+    :import_election => next.add_precinct("90", ["WARD", "Parks"])
+    :add_district => next.districts.push(ShownDistrict {
+      id: "new",
+      details: DistrictDetails { name, precincts: [(try precinct).id] },
+    })
+    :add_contest => next.races.push(Race {
+      id: "new",
+      details: ContestDetails { title: name, district_id: (try district).id },
+    })
+    :add_countywide_contest =>
+      next.races.push(Race { id: "new", details: ContestDetails { title: name } })
+    :retitle_election => next.election.details.title = name
+    :publish_or_hide => next.election.is_published = not @election.is_published
+    :renumber_precinct | :rename_precinct | :move_polling_place | :delete_precinct | :print
+        | :print_as_first_seen => {
+      _ = try precinct
+      next.edit_precinct(move)
+    }
+    :rename_district | :delete_district | :move_border => {
+      _ = (try district, try precinct)
+      next.edit_district(move)
+    }
+    :retitle_contest | :add_seat | :change_area | :move_contest | :delete_contest
+        | :add_candidate => {
+      _ = try race
+      next.edit_race(move, district?.id)
+    }
+    :rename_candidate | :move_candidate | :remove_candidate | :withdraw | :reword_notice
+        | :undo_withdrawal => {
+      _ = try runner
+      edit_runner(edit next.races[move.race].runners, move)
+    }
+  }
+
+  next
+}
+
+// It joins the districts that have these names, whatever their case. Any that's missing is added.
+fn Model.add_precinct(edit self, number: Str, districts: [Text]) {
+  @precincts.push(ShownPrecinct {
+    id: "new",
+    details: precinct_numbered(number),
+    is_printed: false,
+  })
+
+  for name in districts {
+    if not @districts.any(it => it.details.name.equals_no_case_ascii(name)) {
+      @districts.push(ShownDistrict { id: name, details: DistrictDetails { name } })
+    }
+
+    for edit district in @districts {
+      if district.details.name.equals_no_case_ascii(name)
+          and not district.details.precincts.has("new") {
+        district.details.precincts.push("new")
+      }
+    }
+  }
+}
+
+fn Model.edit_precinct(edit self, move: Move) {
+  match move.kind {
+    :renumber_precinct => @precincts[move.precinct].details.number = move.name
+    :rename_precinct => @precincts[move.precinct].details.name = move.name
+    :move_polling_place => @precincts[move.precinct].details.polling_place = move.name
+    :delete_precinct => {
+      gone = @precincts.remove(move.precinct)
+      for edit district in @districts { district.details.precincts.retain(id => id != gone.id) }
+    }
+    else => @precincts[move.precinct].is_printed = true
+  }
+}
+
+fn Model.edit_district(edit self, move: Move) {
+  match move.kind {
+    :rename_district => @districts[move.district].details.name = move.name
+    :delete_district => _ = @districts.remove(move.district)
+    else => {
+      id = copy @precincts[move.precinct].id
+      edit inside = @districts[move.district].details.precincts
+      if inside.has(id) { inside.retain(it => it != id) } else { inside.push(id) }
+    }
+  }
+}
+
+fn Model.edit_race(edit self, move: Move, district_id: Text?) {
+  match move.kind {
+    :retitle_contest => @races[move.race].details.title = move.name
+    :add_seat => @races[move.race].details.seats += 1
+    :change_area => {
+      edit details = @races[move.race].details
+      details.district_id = if details.district_id == district_id { none } else { district_id }
+    }
+    :move_contest => {
+      moved = @races.remove(move.race)
+      @races.push(moved)
+    }
+    :delete_contest => _ = @races.remove(move.race)
+    else => @races[move.race].runners.push(Runner {
+      id: 0,
+      details: CandidateDetails { name: move.name },
+    })
+  }
+}
+
+fn edit_runner(edit runners: List<Runner>, move: Move) {
+  at = move.runner
+  match move.kind {
+    :rename_candidate => runners[at].details.name = move.name
+    :remove_candidate => _ = runners.remove(at)
+    :move_candidate => {
+      moved = runners.remove(at)
+      runners.insert(0, moved)
+    }
+    :withdraw => if runners[at].note is none { runners[at].note = move.name }
+    :reword_notice => if runners[at].note is not none { runners[at].note = move.name }
+    else => runners[at].note = none
+  }
+}
+
+// All that's entered, without the ids, since the model can't know a new one.
+pub fn Model.in_words(self) -> List<Text> {
+  precincts = @precincts.map(it => "{it.details}, printed: {it.is_printed}")
+  districts = @districts.map(district => {
+    inside = district.details.precincts.map(id => @precinct(id)?.details.number else "missing")
+    "{district.details.name}: {inside.sorted()}"
+  })
+
+  races = @races.map(race => {
+    runners = race.runners.map(it => "{it.details} {it.note else "is running"}")
+    "{race.details.title} in {@area_of(race)}, {race.details.seats} seats: {runners}"
+  })
+
+  precincts.sorted() + districts.sorted() + races + ["{@election}"]
+}
+
+// ## Which edits are allowed
+
+// `papers` has the ballots before the edit, by precinct id.
+pub fn Model.may_become(self, next: Model, papers: Map<Text, Ballot>) -> Bool {
+  if @election.is_over
+      and (next.precincts, next.districts, next.races) != (@precincts, @districts, @races) {
+    return false
+  }
+
+  printed = @precincts.filter(it => it.is_printed)
+  next.is_consistent()
+    and printed.all(it => next.wording(it.id) == @wording(it.id))
+    and @races.all(race => {
+      own_papers = printed.filter(it => @covers(race, it.id)).filter_map(it => papers.get(it.id))
+      race.may_become(next.races.first_where(it => it.id == race.id), own_papers)
+    })
+}
+
+fn Model.is_consistent(self) -> Bool {
+  are_unique(@precincts.map(it => Text(it.details.number)))
+    and are_unique(@districts.map(it => Text(it.details.name)))
+    and are_unique(@races.map(it => "{it.details.title} in {it.details.district_id else "all"}"))
+    and @races.all(race => are_unique(race.runners.map(it => Text(it.details.name))))
+    and @races.all(race => @area_of(race) != "missing")
+    and @precincts.all(it => not it.is_printed or not @races_in(it.id).is_empty())
+}
+
+fn are_unique(names: [Text]) -> Bool {
+  Set.of(names.map(it => it.lower_ascii())).size == names.size
+}
+
+// `printed` has this contest's printed ballots, and `next` is none if it's deleted.
+fn Race.may_become(self, next: Race?, printed: [Ballot]) -> Bool {
+  if not printed.is_empty() and next.map(it => it.entry()) != @entry() { return false }
+  @runners.filter(it => it.note is not none).all(leaver => {
+    now = next?.runners.first_where(it => it.id == leaver.id) else return false
+    now.details == leaver.details
+      and (now.note is not none or printed.all(paper => @order_on(paper).has(leaver.id)))
+  })
+}
+
+// What clerks enter about a contest, which leaves out its withdrawals.
+fn Race.entry(self) -> Race {
+  Race { ..copy self, runners: @runners.map(it => Runner { ..copy it, note: none }) }
+}
+
+// ## Reading the model
+
+// All that's on a precinct's ballot, apart from the candidates.
+pub fn Model.wording(self, precinct_id: Str) -> List<Text> {
+  precinct = @precinct(precinct_id) else return []
+  heading: List<Text> = ["{@election.details}", precinct.details.number, precinct.details.name]
+  heading + @races_in(precinct_id)
+    .map(it => "{it.id} {it.details.title} {@area_of(it)} {it.details.seats}")
+}
+
+pub fn Model.races_in(self, precinct_id: Str) -> List<Race> {
+  @races.filter(race => @covers(race, precinct_id))
+}
+
+pub fn Model.covers(self, race: Race, precinct_id: Str) -> Bool {
+  id = race.details.district_id else return true
+  @districts.first_where(it => it.id == id)?.details.precincts.has(precinct_id) else false
+}
+
+pub fn Model.area_of(self, race: Race) -> Text {
+  id = race.details.district_id else return @election.details.jurisdiction
+  @districts.first_where(it => it.id == id)?.details.name else "missing"
+}
+
+fn Model.precinct(self, id: Str) -> ShownPrecinct? { @precincts.first_where(it => it.id == id) }
+
+pub fn Race.running(self) -> List<Int> { @runners.filter(it => it.note is none).map(it => it.id) }
+
+// The ids of this contest's names on a ballot, from the top.
+pub fn Race.order_on(self, paper: Ballot) -> List<Int> {
+  paper.sections
+    .filter(it => it.contest_id == @id)
+    .flat_map(section => section.candidates.map(it => it.id))
+}
