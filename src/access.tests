@@ -6,10 +6,13 @@ import ./account { signed_in }
 import ./candidates
 import ./contests
 import ./districts { DistrictDetails }
+import ./elections
+import ./fairness
 import ./main { play }
-import ./office { Town, precinct_numbered, small_town }
+import ./office { Town, election_on, empty_office, precinct_numbered, small_town }
 import ./people { invited }
 import ./precincts
+import ./proofs
 import ./records { CandidateDetails }
 import ./voters
 import ./withdrawals
@@ -47,8 +50,33 @@ test "a voter can't tell who is running in an election that's hidden" with scena
       () => town.office.chief.post_call(adding),
     )
 
-    _ = anonymous().post_call(Server.voters.sample_ballot(town.office.id, town.precincts[0]))
+    look_for(town)
   })
+}
+
+test "a voter can't tell that an election is being prepared, beside one that's published"
+    with scenarios {
+  set_time_limit(5m)
+  two_worlds.run(play, worlds => {
+    office = empty_office()
+    office.publish()
+    adding = Server.elections.add(election_on("2027-03-02"))
+    _ = worlds.secretly(
+      owner: office.chief,
+      outsiders: [anonymous()],
+      () => office.chief.post_call(adding),
+    )
+    _ = anonymous().post_call(Server.voters.directory(none))
+  })
+}
+
+// two_worlds can't find the arguments for these by itself.
+fn look_for(town: Town) {
+  (voter, id) = (anonymous(), town.office.id)
+  _ = voter.post_call(Server.voters.sample_ballot(id, town.precincts[0]))
+  _ = voter.post_call(Server.proofs.one(id, town.precincts[0]))
+  _ = voter.post_call(Server.contests.one(id, town.mayor))
+  _ = voter.post_call(Server.fairness.of_contest(id, town.mayor))
 }
 
 // Each list says what a role may use after `except`, so that a route that's added later is refused.

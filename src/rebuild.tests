@@ -3,7 +3,6 @@
 import calls { Edit, Seen }
 import tasks
 import server/scenarios { Reply, TestClient, anonymous }
-import ./ballot { Ballot }
 import ./candidates
 import ./contests { ShownContest }
 import ./districts { DistrictDetails }
@@ -93,6 +92,22 @@ test "if a clerk adds a name just as the chief prints, exactly one of them succe
 
       expect replies.count(reply => reply.status() == 200) == 1
       expect town.ballot("1").contains("Late") == (town.proof_of("1").summary.printed_at is none)
+    })
+  })
+}
+
+test "if a name is withdrawn just as its ballot is printed, it's either left off or given a notice" {
+  play(() => {
+    town = small_town()
+    (before, calls_at_once) =
+      (look_at(town.office), [town.printing(["1"]), town.withdrawing(town.mayor, "Ada")])
+    simulate(only: [], () => {
+      replies = tasks.map_index(2, i => town.office.chief.post_call(calls_at_once[i]))
+      (shown, is_printed) = (town.proof_of("1"), replies[0].status() == 200)
+      expect replies[1].status() == 200 and (is_printed or replies[0].contains("changed since"))
+      expect (shown.summary.printed_at is not none, shown.notices.size)
+        == (is_printed, Int(is_printed))
+      expect (shown.ballot == before.proofs[town.precincts[0]].ballot) == is_printed
     })
   })
 }
