@@ -153,10 +153,13 @@ pub State is saved_state.Stored {
     kept_signed = tx.keeps_rule("a line of history says who made the change, and when", is_signed)
     proved require kept_signed
 
-    // It can still be deleted whole, unless it has a printed ballot.
+    // It can still be published or hidden, and until a ballot is printed, edited or deleted whole.
     is_in_time =
       all_edited_in(before, after, id => not (before.is_over(id, tx.now) and elections.has(id)))
-    kept_in_time = tx.keeps_rule("the ballots of an election that's over don't change", is_in_time)
+    kept_in_time = tx.keeps_rule(
+      "nothing is entered, printed or withdrawn in an election that's over",
+      is_in_time,
+    )
     proved require kept_in_time
 
     // Otherwise a new date could reopen one that has been held.

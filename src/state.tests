@@ -120,7 +120,7 @@ test "a line of history can't be put down to someone else, or to another time" {
   expect broken_by(:chief, db => db.history.put(("e", "2"), forged)).contains("who made the change")
 }
 
-test "the ballots of an election that's over don't change" {
+test "nothing is entered, printed or withdrawn in an election that's over" {
   over = time.parse("2027-03-10T12:00:00Z") else panic("that's a time")
   choice = each(1..7)
   expect broken_by(:chief, db => enter(edit db, choice), now: over).contains("that's over")
