@@ -6,6 +6,7 @@
 - **Can a printed ballot be reprinted?** The spec says that nobody's edit changes one, so there's no way to unmark it, even for the chief clerk. A contest or a candidate that was forgotten can't be added to it.
 - **Who gets the spare top positions, when they don't divide evenly?** The candidates who are first in the contest's starting order. Clerks set that order, by lot or however their law says.
 - **What if an election is postponed after printing?** Its title and date are on the printed ballots, so they can't change either. The office has to add a new election, which can import the old one's precincts and districts.
+- **Should a new date reopen an election that's over?** It does if no ballot was marked as printed, so that a mistyped or postponed date can be put right. But a clerk can then change a past election that voters saw, and a chief can delete it. If past elections are a public record, both should be refused.
 - **Can a district's border cut through a precinct?** We assume not. Enter each part of a split precinct as its own, such as 104A and 104B.
 
 ## Rules that must always hold
@@ -14,9 +15,9 @@ Ballots
 2. Everyone who is running in a contest is on each of its ballots, once.
 3. Until one of a contest's ballots is printed, its rivals' counts of top positions differ by at most one.
 4. Once a ballot is marked as printed, nobody's edit changes its names or their order. An edit that would is refused.
-5. Marking one ballot as printed changes no other ballot.
+5. Marking a ballot as printed changes neither that ballot nor any other.
 6. The chief clerk never marks a ballot as printed that differs from the one they were shown.
-7. If someone on a printed ballot withdraws, that ballot gets a notice. A ballot that isn't printed drops the name instead.
+7. If someone on a printed ballot withdraws, that ballot gets one notice, with their own note. A ballot that isn't printed drops the name instead.
 
 People
 
@@ -25,7 +26,7 @@ People
 10. Proofreaders see every election, and change nothing.
 11. Clerks also enter elections, precincts, districts, contests and candidates.
 12. Only a chief clerk marks ballots as printed, records or undoes a withdrawal, publishes, hides or deletes an election, and gives roles.
-13. Nobody rewrites an election's history.
+13. Each change to an election leaves a line in its history, which says who made it and when. Nobody rewrites that history.
 
 ## Other rules
 - A contest covers one district, or else every precinct, including those that are added later.
@@ -39,7 +40,7 @@ People
 - Nobody can edit or remove a candidate who has withdrawn, or delete their contest, until the withdrawal is undone.
 - A district can't be deleted while a contest uses it.
 - An election starts out hidden. Once it's published, voters see every ballot, and those that aren't printed are labeled as drafts.
-- An election is over once its day has ended in every time zone. Its precincts, districts, contests, printing and withdrawals then can't change. An election can't be given a date that's over.
+- An election is over once its day has ended in every time zone. Its precincts, districts, contests, printing and withdrawals then can't change, unless it's given a new date. It can still be published or hidden. An election can't be given a date that's over.
 - Voters are shown the next published election first, or else the latest. Their search ignores a house number.
 - Whatever their case, precinct numbers and district names are unique in an election, contest titles in an area, and candidates' names in a contest.
 - An import adds all of its precincts or none, and never changes a precinct that's already there.

@@ -12,24 +12,45 @@ Open http://127.0.0.1:8081/office, sign in as that chief clerk, and press "Load 
 `stet test` runs the tests, and `stet prove` the proofs. Both `stet test` and `stet run --watch` need Node 22.15 or later.
 
 ## What's proved, and what's only tested
+A proof covers the calls that return, and takes the store's word for what it saves. A call that panics saves nothing.
+
 **Proved for every mutation,** including any that's added later (src/state.stet):
-- The saved copy of a printed ballot is never changed or removed.
+- The saved copy of a printed ballot is never changed or removed. Nor is its election edited or deleted, though it can be published or hidden.
+- A newly printed copy is the ballot that its precinct had just before, and a change that prints one alters nothing that ballots are built from.
 - Only a chief clerk marks a ballot as printed, records or undoes a withdrawal, or publishes, hides or deletes an election. A proofreader changes no election's records.
-- A line of history is never edited, and only goes when its election is deleted.
+- Once an election is over, its precincts, districts, contests, orders, printing and withdrawals don't change. If nothing was printed, it can still be deleted whole, or reopened by a new date (NOTES.md). Working out when a day is over is only tested.
+- Any change to an election, short of deleting it, adds a line to its history, with who made it and when. What the line says is only tested. A line is never edited, and only goes when its election is deleted.
 
-**Proved for the functions that work ballots out,** given an election's records:
-- A ballot that's built has every contest that covers its precinct, and no other. A precinct whose ballot is printed gets the saved copy instead.
-- Rotating a contest that has no printed ballot leaves its rivals' counts of top positions at most one apart, and lists each rival once in each precinct.
-- Rotating one that has printed ballots leaves their orders alone, and gives nobody a top position that puts them more than one ahead of a rival.
-- A ballot gets a notice for each name on it that has withdrawn, and none about anyone who is still running.
-- The functions that give voters an election give only one that's published.
+**Proved for marking ballots as printed** (src/printing.stet):
+- If the call succeeds, each ballot that the chief sent is printed. A copy is only saved if they sent its fingerprint. It's only tested that different ballots have different fingerprints, and that the page sends the one that it showed.
+- Every precinct has the same ballot afterward as before.
 
-**Checked before every save** (src/audit.stet), since it isn't proved that each edit rotates again or is refused when it should be:
-- Each contest has an order for exactly its precincts, with everyone who is running on it once.
-- Until one of its ballots is printed, its top positions differ by at most one.
-- Each printed ballot is still the one that its precinct would get.
+**Proved from the store's rows to the reply that a voter gets** (src/plans.stet, src/voters.stet):
+- An election is read with each of its rows, and no others. The order that precincts are put in is only tested.
+- Each precinct of a published election has a sample ballot. A hidden election gets the same refusal as one that doesn't exist, and the directory gives only published ones.
+- If the ballot is printed, the voter gets the saved copy. Otherwise they get every contest that covers their precinct and no other, each with its own title, area, seats and candidates, in the order that's saved for that precinct.
+- They get a notice for each name on that ballot that has withdrawn, with that withdrawal's time and note. They get no other, and no second one for a name that's listed once.
 
-**Only tested:** reading an election's records from the store, and everything that the page shows. So are the refusal to mark a ballot that has changed since the chief saw it, that marking one changes no other, that nothing else tells a voter about a hidden election, importing, dates and accounts. The tests include random edits, races, lost replies and crashes. test/large_county.py takes 1,000 precincts and 50 contests through the built server.
+**Proved for rotating a contest** (src/rebuild.stet), whatever is printed in other contests:
+- Until one of its own ballots is printed, its rivals' counts of top positions are at most one apart.
+- After that, the printed orders stay, and nobody is given a top position that puts them more than one ahead of a rival.
+- Each other precinct gets an order just if the contest covers it, with everyone who is running on it once.
+
+**Checked before every save** (src/audit.stet), since it isn't proved that each edit rotates again or is refused when it should be. It's proved that an election which passes this check has the ballots below (src/audit/meaning.stet). Finding the elections that a change touched, in order to check them, is only tested.
+- Each ballot, printed or not, has just its precinct's contests, as they're entered now.
+- Everyone who is running is on each of their contest's ballots once. Nobody who has withdrawn is on a draft, and nobody is listed twice.
+- Until one of a contest's ballots is printed, nobody is first on two more of them than a rival is.
+
+It's also checked before every save that only an election that exists has rows, and that only a clerk sets someone else's name.
+
+**Only tested:**
+- That an edit saves what was asked for, and is refused just when it should be. src/rebuild.tests holds 29 kinds of edit, by each role, to a plain model in src/model.tests. It tries them at random, on each record of a partly printed election, and after election day.
+- That an edit doesn't shuffle a contest that it leaves alone.
+- That nothing else tells a voter about a hidden election. That test doesn't reach setting a password.
+- The directory's list of precincts and its counts of notices, the office's queries, and everything that the page shows.
+- Reading a spreadsheet, dates, accounts, invitations and who gives roles.
+
+The tests include races, lost replies and crashes. test/large_county.py takes 1,000 precincts and 50 contests through the built server.
 
 ## Reading the code
 - src/records.stet is what clerks enter, src/state.stet has the tables and their rules, and src/access.stet says who may do what.

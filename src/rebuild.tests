@@ -59,7 +59,7 @@ test "each kind of edit is tried on each record of an election that's partly pri
   play(() => {
     var trial = partly_printed()
     trial.take_step(Step {
-      kind: Kind.all[each(0..29)],
+      kind: Kind.all[each(0..Kind.all.size)],
       first: u8(each(0..4)),
       second: u8(each(0..4)),
     })
