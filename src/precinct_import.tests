@@ -47,6 +47,16 @@ test "one bad line stops the whole paste, and says why" {
   })
 }
 
+test "ditto marks don't make one precinct out of two" {
+  play(() => {
+    office = small_town().office
+    rows = "5\tHilltop\tThe library\tOak St\n6\tDocks\t\"\tElm St\tWard\n7\tMill\t\"\tAsh St\tWater"
+    expect office.chief.send(Server.precinct_import.from_sheet(office.id, rows)) fails e
+      and e.message.starts_with("Line 2 has a quotation mark")
+    expect district_sizes(office) == ["Ward 2", "Water 2"]
+  })
+}
+
 test "any text is either read or refused" (text: Text) {
   arrivals = read_sheet(text) catch refusal {
     expect refusal.kind is :invalid
