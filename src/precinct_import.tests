@@ -82,3 +82,48 @@ test "the next election starts from this one's precincts and districts" with tes
     expect tab.is_visible("Delete precinct 2")
   })
 }
+
+// ## Any sheet
+
+table Cell  | text: Str {
+  blank     | ""
+  plain     | "Oak St"
+  ditto     | "\""
+  opening   | "\"The Flats"
+  closing   | "Pier 9\""
+  nickname  | "\"Big\" Hill"
+  two_lines | "Room 4\n12 Main St"
+}
+
+// The cells that follow a precinct's number and neighborhood.
+data SheetRow { polling_place: Cell, streets: Cell, district: Cell }
+
+fn SheetRow.cells(self, number: Int) -> List<Text> {
+  ["{number}", "Area", @polling_place.text, @streets.text, @district.text]
+}
+
+// A spreadsheet quotes a cell that has a line break, and copies any other as it is.
+fn copied(sheet: [List<Text>]) -> Text {
+  lines = sheet.map(cells => {
+    cells.map(cell => if cell.contains("\n") { "\"{cell}\"" } else { copy cell }).join("\t")
+  })
+
+  lines.join("\r\n")
+}
+
+fn cells_of(arrival: Arrival) -> List<Text> {
+  PrecinctDetails { number, name, polling_place, streets } = arrival.details
+  [number, name, polling_place, streets, arrival.districts.join("; ")]
+}
+
+test "each row of a sheet becomes one precinct with its own cells, or the paste is refused" (
+  rows: [SheetRow; 3],
+) {
+  sheet = List.filled_by(rows.size, at => rows[at].cells(at + 1))
+  arrivals = read_sheet(copied(sheet)) catch _ {
+    expect sheet.any(cells => cells.any(cell => cell.starts_with("\"")))
+    return
+  }
+
+  expect arrivals.map(it => cells_of(it)) == sheet
+}
