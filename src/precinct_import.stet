@@ -82,6 +82,13 @@ fn check_numbers(plan: Plan, arrivals: [Arrival]) {
 fn read_sheet(text: Str) -> List<Arrival> {
   var arrivals = List<Arrival>()
   for index, row in clipboard_text.read(text) {
+    if row.any(cell => has_stray_quote(cell)) {
+      fail calls.invalid(
+        "Line {index + 1} has a quotation mark that hides where a cell ends. Write out any ditto marks, and take other quotation marks out of the sheet.",
+        field: "rows",
+      )
+    }
+
     cells = row.map(cell => Text(unicode.trim(cell)))
     if cells.all(cell => cell.is_empty()) or (index == 0 and is_heading(cells[0])) { continue }
     arrival = read_row(cells) else fail calls.invalid(
@@ -92,6 +99,12 @@ fn read_sheet(text: Str) -> List<Arrival> {
   }
 
   arrivals
+}
+
+// A spreadsheet quotes a cell of several lines, but copies a ditto mark as it is. Two stray marks
+// run the cells between them together, and one anywhere leaves a real quoted cell cut in half.
+fn has_stray_quote(cell: Str) -> Bool {
+  cell.contains("\t") or (cell.starts_with("\"") and cell.count("\"") % 2 == 1)
 }
 
 fn is_heading(first_cell: Str) -> Bool {

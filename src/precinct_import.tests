@@ -121,7 +121,9 @@ test "each row of a sheet becomes one precinct with its own cells, or the paste 
 ) {
   sheet = List.filled_by(rows.size, at => rows[at].cells(at + 1))
   arrivals = read_sheet(copied(sheet)) catch _ {
-    expect sheet.any(cells => cells.any(cell => cell.starts_with("\"")))
+    cells = sheet.flat_map(it => copy it)
+    expect cells.any(it => it.starts_with("\""))
+      or (cells.any(it => it.contains("\"")) and cells.any(it => it.contains("\n")))
     return
   }
 
