@@ -47,6 +47,16 @@ test "one bad line stops the whole paste, and says why" {
   })
 }
 
+test "a precinct joins its district, though the sheet has an extra space in the name" {
+  play(() => {
+    town = small_town()
+    office = town.office
+    _ = office.add_contest("Trustee", office.add_district("Fire Board", []), names: ["Hal"])
+    _ = office.chief.send(Server.precinct_import.from_sheet(office.id, "5\tDocks\t\t\tFire  Board"))
+    expect town.ballot("5") == "Mayor: Ben Cy Ada; Trustee: Hal"
+  })
+}
+
 test "ditto marks don't make one precinct out of two" {
   play(() => {
     office = small_town().office
