@@ -42,7 +42,7 @@ People
 - An election starts out hidden. Once it's published, voters see every ballot, and those that aren't printed are labeled as drafts.
 - An election is over once its day has ended in every time zone. Its precincts, districts, contests, printing and withdrawals then can't change, unless it's given a new date. It can still be published or hidden. An election can't be given a date that's over.
 - Voters are shown the next published election first, or else the latest. Their search ignores a house number.
-- Whatever their case, precinct numbers and district names are unique in an election, contest titles in an area, and candidates' names in a contest.
+- Whatever their case, spacing and invisible marks, precinct numbers and district names are unique in an election, contest titles in an area, and candidates' names in a contest.
 - An import adds all of its precincts or none, and never changes a precinct that's already there. It refuses a ditto mark, or any quotation mark that hides where a cell ends.
 - Clerks can invite and disable proofreaders.
 - A chief clerk is offered the sample election while there are no others.

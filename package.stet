@@ -9,6 +9,8 @@ limits src/main.stet
   may edit ($DATA or data) including $MORE_DATA
   // Otherwise a mutation could leave itself out of the proofs of the store's rules.
   nobody may use saved_state.Tx.skip_proof
+  // By itself, this tells apart names that look the same on a page.
+  only src/names may use unicode.name_key
 
 // The sites that the page may load from or send to. It checks each address against this as it runs (stet doc NEEDS, Pages).
 limits site

@@ -1,6 +1,5 @@
 // Entering a contest's candidates. Their starting order is the one that the rotation begins from.
 import calls { Edit, Seen }
-import unicode
 import server/backend { Tx }
 import ../share/ordering
 import ./access
@@ -8,6 +7,7 @@ import ./contests
 import ./contests { ShownCandidate }
 import ./history
 import ./locks
+import ./names
 import ./plans { Plan }
 import ./rebuild
 import ./records { Candidate, CandidateDetails, Contest }
@@ -62,8 +62,8 @@ export mutation move(
   var contest = plan.contest(contest_id)
   contest.candidates = ordering.moved(contest.candidates, id, before, it => it.id)
     else fail calls.invalid("The candidates have changed. Try again.")
-  names = contest.candidates.map(it => copy it.details.name).join(", ")
-  save(edit db, edit tx, plan, contest, "set the starting order to {names} in")
+  order = contest.candidates.map(it => copy it.details.name).join(", ")
+  save(edit db, edit tx, plan, contest, "set the starting order to {order} in")
 }
 
 // This is for a name that was entered by mistake.
@@ -92,10 +92,8 @@ fn save(edit db: State, edit tx: Tx, plan: Plan, contest: Contest, what: Str) {
 }
 
 fn check_name(contest: Contest, candidate: Candidate) {
-  name = unicode.name_key(candidate.details.name)
-  if contest.candidates.any(
-    it => it.id != candidate.id and unicode.name_key(it.details.name) == name
-  ) {
+  name = names.key_of(candidate.details.name)
+  if contest.candidates.any(it => it.id != candidate.id and names.key_of(it.details.name) == name) {
     fail calls.invalid("That name is already in this contest.", field: "name")
   }
 }

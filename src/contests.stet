@@ -1,11 +1,11 @@
 // Entering contests, and putting them in the order that ballots list them.
 import calls { Edit, Seen }
-import unicode
 import server/backend { Tx, User }
 import ../share/ordering
 import ./access
 import ./history
 import ./locks
+import ./names
 import ./plans { Plan }
 import ./rebuild
 import ./records { Candidate, CandidateDetails, Contest, ContestDetails, Note }
@@ -125,7 +125,7 @@ fn check_details(plan: Plan, contest: Contest) {
   if district_id is some(id) { _ = plan.district(id) }
   for other in plan.contests {
     if other.id == contest.id or other.details.district_id != district_id { continue }
-    if unicode.name_key(other.details.title) == unicode.name_key(title) {
+    if names.key_of(other.details.title) == names.key_of(title) {
       fail calls.invalid("That area already has a contest with this title.", field: "title")
     }
   }

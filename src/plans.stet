@@ -1,10 +1,10 @@
 // All of one election's records, read into a plain value that its ballots are worked out from.
 import calls
-import unicode
 import extra/text_order
 import server/private_rows { Private, Reader }
 import server/store
 import ./ballot { PrintedBallot }
+import ./names
 import ./records { Candidate, Contest, District, Election, Precinct, Withdrawal }
 import ./rotation { Rotation }
 import ./state { Rows, State }
@@ -27,8 +27,8 @@ pub fn load(db: State, election: Election, reader: Reader) -> Plan {
   id = election.id
   Plan {
     election,
-    precincts: load_sorted(db.precincts, id, precinct => precinct.details.number),
-    districts: load_sorted(db.districts, id, district => district.name),
+    precincts: load_sorted(db.precincts, id, precinct => names.key_of(precinct.details.number)),
+    districts: load_sorted(db.districts, id, district => names.key_of(district.name)),
     contests: load_contests(db.contests, id, reader),
     rotations: load_rotations(db.rotations, id),
     printed: load_printed(db.printed, id, reader),
@@ -162,8 +162,8 @@ pub fn Plan.district(self, id: Str) -> District {
 }
 
 pub fn Plan.district_named(self, name: Str) -> District? {
-  wanted = unicode.name_key(name)
-  @districts.first_where(district => unicode.name_key(district.name) == wanted)
+  wanted = names.key_of(name)
+  @districts.first_where(district => names.key_of(district.name) == wanted)
 }
 
 pub fn Plan.contest(self, id: Str) -> Contest {

@@ -5,6 +5,7 @@ import extra/data_table/clipboard_text
 import server/backend { Tx, User }
 import ./access
 import ./history
+import ./names
 import ./plans { Plan }
 import ./rebuild
 import ./records { District, Name, Note, Precinct, PrecinctDetails, PrecinctNumber }
@@ -38,7 +39,7 @@ export mutation from_election(
 fn add_all(edit db: State, edit tx: Tx, plan: Plan, arrivals: [Arrival], source: Str) -> Int {
   check_numbers(plan, arrivals)
   election_id = plan.election.id
-  var districts = Map.of(plan.districts, it => (unicode.name_key(it.name), copy it))
+  var districts = Map.of(plan.districts, it => (names.key_of(it.name), copy it))
   for arrival in arrivals {
     invariant differs_only_under(db.precincts, (old db).precincts, election_id)
 
@@ -46,7 +47,7 @@ fn add_all(edit db: State, edit tx: Tx, plan: Plan, arrivals: [Arrival], source:
     db.precincts.put((election_id, id), Precinct { id, details: arrival.details })
     for name in arrival.districts {
       new_district = District { id: tx.new_id(), name, precincts: Set() }
-      _ = districts.get_or_insert(unicode.name_key(name), new_district).precincts.add(id)
+      _ = districts.get_or_insert(names.key_of(name), new_district).precincts.add(id)
     }
   }
 
@@ -64,9 +65,9 @@ fn add_all(edit db: State, edit tx: Tx, plan: Plan, arrivals: [Arrival], source:
 
 fn check_numbers(plan: Plan, arrivals: [Arrival]) {
   if arrivals.is_empty() { fail calls.invalid("There are no precincts there to add.") }
-  var taken = Set.of(plan.precincts.map(it => unicode.name_key(it.details.number)))
+  var taken = Set.of(plan.precincts.map(it => names.key_of(it.details.number)))
   for arrival in arrivals {
-    number = unicode.name_key(arrival.details.number)
+    number = names.key_of(arrival.details.number)
     if taken.has(number) {
       fail calls.invalid(
         "Precinct {arrival.details.number} would be there twice, so nothing was added."

@@ -1,9 +1,9 @@
 // Entering precincts, the small areas that vote together.
 import calls { Edit, Seen }
-import unicode
 import server/backend { Tx, User }
 import ./access
 import ./history
+import ./names
 import ./plans { Plan }
 import ./rebuild
 import ./records { Precinct, PrecinctDetails }
@@ -75,9 +75,9 @@ export mutation delete(edit db: State, edit tx: Tx, election_id: Text, seen: See
 }
 
 fn check_number(plan: Plan, precinct: Precinct) {
-  number = unicode.name_key(precinct.details.number)
+  number = names.key_of(precinct.details.number)
   for other in plan.precincts {
-    if other.id != precinct.id and unicode.name_key(other.details.number) == number {
+    if other.id != precinct.id and names.key_of(other.details.number) == number {
       fail calls.invalid("There's already a precinct {other.details.number}.", field: "number")
     }
   }
