@@ -57,6 +57,15 @@ test "a precinct joins its district, though the sheet has an extra space in the 
   })
 }
 
+test "a sheet's heading doesn't become a precinct" {
+  play(() => {
+    office = small_town().office
+    rows = "Precinct No.\tNeighborhood\tPolling place\tStreets\tCouncil\n5\tDocks\t\t\tWard"
+    expect office.chief.send(Server.precinct_import.from_sheet(office.id, rows)) == 1
+    expect district_sizes(office) == ["Ward 3", "Water 2"]
+  })
+}
+
 test "ditto marks don't make one precinct out of two" {
   play(() => {
     office = small_town().office
