@@ -148,3 +148,52 @@ test "each row of a sheet becomes one precinct with its own cells, or the paste 
 
   expect arrivals.map(it => cells_of(it)) == sheet
 }
+
+table Heading   | text: Str         | is_usual: Bool {
+  bare          | "Precinct"        | true
+  number        | "Number"          | true
+  spelled_out   | "PRECINCT NUMBER" | true
+  abbreviated   | "Pct. No."        | true
+  sign          | "Precinct #"      | true
+  from_database | "precinct_id"     | true
+  division      | "Division"        | false
+  census        | "VTD"             | false
+}
+
+// Some of these resemble a heading, and some counties give their precincts no digits.
+table Numbering | prefix: Str | has_digits: Bool {
+  digits        | ""          | true
+  labeled       | "Precinct " | true
+  lettered      | "Precinct " | false
+  coded         | "NO"        | false
+}
+
+fn Numbering.of(self, at: Int) -> Text {
+  "{@prefix}{if @has_digits { ["101", "2B", "3-1"][at] } else { ["A", "B", "C"][at] }}"
+}
+
+test "a heading is never a precinct, and a precinct is never a heading" (
+  heading: Heading?,
+  numbering: Numbering,
+  has_blank_row: Bool,
+  is_repeated: Bool,
+) {
+  // Nothing tells an unusual heading from a precinct that has no digits either.
+  is_usual = heading?.is_usual else true
+  if not is_usual and not numbering.has_digits { return }
+
+  numbers = List.filled_by(3, at => numbering.of(at))
+  var lines = numbers.map(number => "{number}\tArea")
+  if heading is some(first_cell) {
+    if is_repeated { lines.insert(2, "{first_cell.text}\tName") }
+    lines.insert(0, "{first_cell.text}\tName")
+  }
+
+  if has_blank_row { lines.insert(0, "\t") }
+  arrivals = read_sheet(lines.join("\n")) catch refusal {
+    expect not is_usual and refusal.message.contains("looks like a heading")
+    return
+  }
+
+  expect arrivals.map(it => Text(it.details.number)) == numbers
+}
