@@ -44,5 +44,6 @@ People
 - Voters are shown the next published election first, or else the latest. Their search ignores a house number.
 - Whatever their case, spacing and invisible marks, precinct numbers and district names are unique in an election, contest titles in an area, and candidates' names in a contest.
 - An import adds all of its precincts or none, and never changes a precinct that's already there. It refuses a ditto mark, or any quotation mark that hides where a cell ends.
+- An import skips a heading such as "Precinct No.". It refuses a sheet whose first row is the only one with no digit in its number, since that may be a heading too.
 - Clerks can invite and disable proofreaders.
 - A chief clerk is offered the sample election while there are no others.

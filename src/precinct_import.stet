@@ -91,7 +91,7 @@ fn read_sheet(text: Str) -> List<Arrival> {
     }
 
     cells = row.map(cell => Text(unicode.trim(cell)))
-    if cells.all(cell => cell.is_empty()) or (index == 0 and is_heading(cells[0])) { continue }
+    if cells.all(cell => cell.is_empty()) or is_heading(cells[0]) { continue }
     arrival = read_row(cells) else fail calls.invalid(
       "Line {index + 1} needs a number and a neighborhood with a tab between them, and no cell that's too long.",
       field: "rows",
@@ -99,6 +99,7 @@ fn read_sheet(text: Str) -> List<Arrival> {
     arrivals.push(arrival)
   }
 
+  check_first_row(arrivals)
   arrivals
 }
 
@@ -109,8 +110,28 @@ fn has_stray_quote(cell: Str) -> Bool {
 }
 
 fn is_heading(first_cell: Str) -> Bool {
-  first_cell.lower_ascii() is "precinct" | "number" | "precinct number"
+  var title = names.key_of(first_cell)
+  for mark in [" ", ".", "_", "#"] { title = title.replace(mark, "") }
+  rest = title.strip_prefix("precinct") else title.strip_prefix("pct") else return title == "number"
+  rest is "" | "number" | "num" | "no" | "id" | "code" | "name"
 }
+
+// If only the first number has no digit, it may be a heading that we don't know, or a precinct such
+// as "Absentee". Either guess could be wrong, so the clerk is asked.
+fn check_first_row(arrivals: [Arrival]) {
+  first = arrivals.first()?.details.number else return
+  others = arrivals.filter(it => it.details.number != first)
+  if not has_digit(first)
+      and not others.is_empty()
+      and others.all(it => has_digit(it.details.number)) {
+    fail calls.invalid(
+      "The row for \"{first}\" looks like a heading. Leave it out, or if it's a precinct, put it last.",
+      field: "rows",
+    )
+  }
+}
+
+fn has_digit(number: Str) -> Bool { number.bytes.any(byte => byte.is_digit()) }
 
 fn read_row(cells: [Text]) -> Arrival? {
   details = PrecinctDetails {
