@@ -1,8 +1,8 @@
-import test_tabs { css }
+import test_tabs { css, role }
 import server/scenarios
 import ./elections
 import ./main { play }
-import ./office { Office, clerk, election_on, small_town }
+import ./office { Office, clerk, election_on, empty_office, small_town }
 import ./precincts
 
 with scenarios
@@ -63,6 +63,21 @@ test "a sheet's heading doesn't become a precinct" {
     rows = "Precinct No.\tNeighborhood\tPolling place\tStreets\tCouncil\n5\tDocks\t\t\tWard"
     expect office.chief.send(Server.precinct_import.from_sheet(office.id, rows)) == 1
     expect district_sizes(office) == ["Ward 3", "Water 2"]
+  })
+}
+
+test "a polling place of two lines keeps its address when a clerk adds to it" with test_tabs {
+  play(() => {
+    office = empty_office()
+    rows = "5\tDocks\t\"Room 4\n12 Main St\""
+    _ = office.chief.send(Server.precinct_import.from_sheet(office.id, rows))
+    tab = office.chief.open_tab("/office/{office.id}/precincts")
+    tab.click("Edit precinct 5")
+    field = role(:field, "Polling place")
+    tab.type(field, "{tab.value(field)}, side door")
+    tab.click("Save")
+    expect office.chief.send(Server.precincts.list(office.id))[0].details.polling_place
+      == "Room 4\n12 Main St, side door"
   })
 }
 
