@@ -212,3 +212,27 @@ test "a heading is never a precinct, and a precinct is never a heading" (
 
   expect arrivals.map(it => Text(it.details.number)) == numbers
 }
+
+test "whichever cell has two lines, the form that edits it keeps its words apart" with test_tabs {
+  play(() => {
+    office = empty_office()
+    var cells: List<Text> = ["5 A", "Old Town", "Room 4", "Oak St", "Ward 1"]
+    at = each(0..5)
+    cells[at] = cells[at].replace(" ", "\n")
+    _ = office.chief.send(Server.precinct_import.from_sheet(office.id, copied([cells])))
+
+    tab = office.chief.open_tab("/office/{office.id}/precincts")
+    tab.click(css("tbody button[aria-label^=Edit]"))
+    var values = [
+      "Number",
+      "Neighborhood",
+      "Polling place",
+      "Streets that voters may search by",
+    ].map(label => tab.value(role(:field, label)))
+    tab.visit("/office/{office.id}/districts")
+    tab.click(css(".district button[aria-label^=Edit]"))
+    values = values + [tab.value(role(:field, "Name"))]
+    expect values.map(it => it.replace("\n", " "))
+      == ["5 A", "Old Town", "Room 4", "Oak St", "Ward 1"]
+  })
+}
