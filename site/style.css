@@ -84,4 +84,5 @@ a.tile:hover { border-color: var(--primary) }
 .hero .eyebrow { color: #f3d48b }
 .hero input { width: min(30rem, 100%); height: 3rem; margin-block-start: 0.5rem; background-color: var(--background); color: var(--foreground); font-size: 1rem }
 .eyebrow { color: var(--primary-text); font-size: 0.8rem; font-weight: 700; letter-spacing: 0.08em; text-transform: uppercase }
+.polling-place, .streets { white-space: pre-line }
 .back { --gap: 0.4rem; text-decoration: none }

@@ -9,5 +9,7 @@ pub fn key_of(name: Str) -> Text {
     if not unicode.is_default_ignorable(char) { visible.push_char(char) }
   }
 
-  unicode.name_key(unicode.words(visible).join(" "))
+  unicode.name_key(on_one_line(visible))
 }
+
+pub fn on_one_line(name: Str) -> Text { unicode.words(name).join(" ") }

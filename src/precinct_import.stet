@@ -133,17 +133,18 @@ fn check_first_row(arrivals: [Arrival]) {
 
 fn has_digit(number: Str) -> Bool { number.bytes.any(byte => byte.is_digit()) }
 
+// A name is edited in a field of one line, which would drop a line break and join the words.
 fn read_row(cells: [Text]) -> Arrival? {
   details = PrecinctDetails {
-    number: try PrecinctNumber.of(try cells.get(0)),
-    name: try Name.of(try cells.get(1)),
+    number: try PrecinctNumber.of(names.on_one_line(try cells.get(0))),
+    name: try Name.of(names.on_one_line(try cells.get(1))),
     polling_place: try Note.of(cells.get(2) else ""),
     streets: try Note.of(cells.get(3) else ""),
   }
 
   var districts = List<Name>()
   for cell in cells[min(4, cells.size)..] {
-    if not cell.is_empty() { districts.push(try Name.of(cell)) }
+    if not cell.is_empty() { districts.push(try Name.of(names.on_one_line(cell))) }
   }
 
   Arrival { details, districts }

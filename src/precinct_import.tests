@@ -161,7 +161,8 @@ test "each row of a sheet becomes one precinct with its own cells, or the paste 
     return
   }
 
-  expect arrivals.map(it => cells_of(it)) == sheet
+  // A district's name is put on one line.
+  expect arrivals.map(it => cells_of(it)) == sheet.map(it => it[..4] + [it[4].replace("\n", " ")])
 }
 
 table Heading   | text: Str         | is_usual: Bool {

@@ -11,7 +11,7 @@ import ../../src/precincts { ShownPrecinct }
 import ../../src/records { PrecinctDetails }
 import ./election_layout { ElectionLayout }
 import ./import_dialog { ImportDialog }
-import ./layout { Field, FormButtons, FormDialog, IconButton }
+import ./layout { Field, FormButtons, FormDialog, IconButton, LinesField }
 
 data Row { precinct: ShownPrecinct }
 Row is fields.Fields
@@ -169,6 +169,6 @@ view PrecinctFields(edit precinct: Draft<PrecinctDetails>, is_printed: Bool = fa
     autofocus
   />
   <Field label="Neighborhood" value={edit @precinct.name} readonly={is_printed} required/>
-  <Field label="Polling place" value={edit @precinct.polling_place}/>
-  <Field label="Streets that voters may search by" value={edit @precinct.streets}/>
+  <LinesField label="Polling place" value={edit @precinct.polling_place}/>
+  <LinesField label="Streets that voters may search by" value={edit @precinct.streets}/>
 }

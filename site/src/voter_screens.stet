@@ -96,7 +96,7 @@ view PrecinctTile(election_id: Str, precinct: ListedPrecinct) {
         }
       </p>
       <h2>{@details.name}</h2>
-      if not @details.streets.is_blank() { <p class="muted">{@details.streets}</p> }
+      if not @details.streets.is_blank() { <p class="muted streets">{@details.streets}</p> }
     </a>
   </li>
 }
