@@ -1,8 +1,9 @@
 import calls { Edit }
-import test_tabs { css, open_tab }
+import test_tabs { BrowserTab, css, open_tab }
 import server/scenarios { anonymous, wait }
 import ./main { play }
-import ./office { Office, chief, election_on, precinct_numbered, small_town }
+import ./office { Office, chief, election_on, empty_office, precinct_numbered, small_town }
+import ./precinct_import
 import ./precincts
 import ./proofs
 
@@ -37,6 +38,26 @@ test "a voter finds their precinct by its street, and reads its ballot" with tes
     expect tab.texts(css(".paper .name")) == ["Cy", "Ada", "Ben", "Gus", "Flo"]
     expect tab.has_text(css(".polling-place"), "The library")
     expect tab.has_text(css(".standing"), "This is a draft.")
+  })
+}
+
+// Main St runs through the first two precincts.
+fn search_among_streets() -> BrowserTab {
+  office = empty_office()
+  rows = "104A\tWest\t\tMain St\n104B\tEast\t\tMain St, 5th Ave\n7\tHills\t\t6th Ave, Route 9"
+  _ = office.chief.send(Server.precinct_import.from_sheet(office.id, rows))
+  office.publish()
+  open_tab("/")
+}
+
+fn found_by(tab: BrowserTab, search: Str) -> List<Text> {
+  tab.type("Search for your precinct", search)
+  tab.texts(css(".tile h2"))
+}
+
+test "a house number with a letter doesn't pick one of a street's precincts" with test_tabs {
+  play(() => {
+    expect found_by(search_among_streets(), "4A Main St") == ["West", "East"]
   })
 }
 
