@@ -61,6 +61,28 @@ test "a house number with a letter doesn't pick one of a street's precincts" wit
   })
 }
 
+test "an address finds just its street's precincts, however its house number is written"
+    with test_tabs {
+  play(() => {
+    tab = search_among_streets()
+    for (street, precincts) in [
+      ("Main St", "West East"), ("5th Ave", "East"), ("Route 9", "Hills"),
+    ] {
+      for digits in ["", "4", "7", "104", "2150"] {
+        for shape in ["N", "NB", "N-12", "N 1/2", "N½", "#N", "# N", "N,", "WNS56"] {
+          house = if digits.is_empty() { "" } else { shape.replace("N", digits) }
+          for ending in ["", ".", ","] {
+            search = "{house} {street}{ending}"
+            expect (search, found_by(tab, search).join(" ")) == (search, precincts)
+          }
+        }
+      }
+    }
+
+    expect found_by(tab, "104B") == ["East"] and found_by(tab, "Precinct 7") == ["Hills"]
+  })
+}
+
 test "only the voters whose printed ballot has the name are given a notice" with test_tabs {
   play(() => {
     town = small_town()
