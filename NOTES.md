@@ -41,7 +41,7 @@ People
 - A district can't be deleted while a contest uses it.
 - An election starts out hidden. Once it's published, voters see every ballot, and those that aren't printed are labeled as drafts.
 - An election is over once its day has ended in every time zone. Its precincts, districts, contests, printing and withdrawals then can't change, unless it's given a new date. It can still be published or hidden. An election can't be given a date that's over.
-- Voters are shown the next published election first, or else the latest. Their search ignores a house number.
+- Voters are shown the next published election first, or else the latest. Their search ignores a house number that comes first, such as 12, 12B or 34-12.
 - Whatever their case, spacing and invisible marks, precinct numbers and district names are unique in an election, contest titles in an area, and candidates' names in a contest.
 - An import adds all of its precincts or none, and never changes a precinct that's already there. It refuses a ditto mark, or any quotation mark that hides where a cell ends.
 - An import skips a heading such as "Precinct No.". It refuses a sheet whose first row is the only one with no digit in its number, since that may be a heading too.
