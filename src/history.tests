@@ -1,6 +1,7 @@
 import calls { Edit }
 import test_tabs { css }
-import server/scenarios
+import server/scenarios { kill, start }
+import ./account { signed_in }
 import ./elections
 import ./main { play }
 import ./office { clerk, election_on, empty_office }
@@ -21,6 +22,19 @@ test "the history says who did what, newest first, and only for its own election
       "cleo changed the election to Spring Election, Alder County, on 2027-03-16",
       "Chief Clerk added the election",
     ]
+  })
+}
+
+test "a chief who is added to replace the first isn't taken for them" {
+  play(() => {
+    office = empty_office()
+    kill()
+    start(["ADMIN_EMAIL=second@example.com"])
+    second = signed_in("second")
+    second.send(Server.elections.set_published(office.id, true))
+    lines = second.send(Server.history.list(office.id, none)).entries
+    expect lines.map(it => "{it.who} {it.what}")
+      == ["Chief Clerk (2) published the election", "Chief Clerk added the election"]
   })
 }
 
