@@ -1,10 +1,14 @@
 import calls { Edit }
 import test_tabs { css }
-import server/scenarios { kill, start }
-import ./account { signed_in }
+import server/scenarios { anonymous, checkpoint, kill, start }
+import ./account { mailed_code, signed_in }
 import ./elections
 import ./main { play }
-import ./office { clerk, election_on, empty_office }
+import ./names
+import ./office { clerk, election_on, empty_office, precinct_numbered }
+import ./people
+import ./precincts
+import ./reset
 
 with scenarios
 
@@ -35,6 +39,35 @@ test "a chief who is added to replace the first isn't taken for them" {
     lines = second.send(Server.history.list(office.id, none)).entries
     expect lines.map(it => "{it.who} {it.what}")
       == ["Chief Clerk (2) published the election", "Chief Clerk added the election"]
+  })
+}
+
+table Namesake | name: Str {
+  ann          | "Ann Lee"
+  lookalike    | "ann  lee"
+  numbered     | "Ann Lee (2)"
+  chief        | "Chief Clerk"
+}
+
+test "each line's name leads to just its author on the list of people" (clerks: [Namesake; 3]) {
+  set_time_limit(2m)
+  play(() => {
+    office = empty_office()
+    for at, namesake in clerks {
+      since = checkpoint()
+      office.chief.send(Server.people.invite(namesake.name, "c{at}@example.com", :clerk))
+      anonymous().send(Server.reset.set_password(mailed_code("c{at}", since), "a-password"))
+      _ = signed_in("c{at}").send(Server.precincts.add(office.id, precinct_numbered("{at}")))
+    }
+
+    everyone = office.chief.send(Server.people.list())
+    expect clerks.all(namesake => everyone.any(it => it.name.starts_with(namesake.name)))
+    authors = office.chief.send(Server.history.list(office.id, none)).entries.map(line => {
+      named = everyone.filter(it => names.key_of(it.name) == names.key_of(line.who))
+      named.map(it => copy it.email).join(" or ")
+    })
+
+    expect authors == ["c2@example.com", "c1@example.com", "c0@example.com", "admin@example.com"]
   })
 }
 
