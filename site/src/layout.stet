@@ -32,7 +32,9 @@ pub view Brand(href: Href) {
 pub view Field(label: Str, ...input) {<div><label>{label} <input .../></label></div>}
 
 // For text that may have line breaks, which an input would drop.
-pub view LinesField(label: Str, ...textarea) {<div><label>{label} <textarea ...></textarea></label></div>}
+pub view LinesField(label: Str, ...textarea) {
+  <div><label>{label} <textarea ...></textarea></label></div>
+}
 
 pub view IconButton(icon: icons.Drawing, label: Str, ...button) {
   <button type="button" class="ghost icon small" aria-label={label} title={label} ...>
