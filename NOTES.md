@@ -46,5 +46,6 @@ People
 - An import adds all of its precincts or none, and never changes a precinct that's already there. It refuses a ditto mark, or any quotation mark that hides where a cell ends.
 - An import skips a heading such as "Precinct No.". It refuses a sheet whose first row is the only one with no digit in its number, since that may be a heading too.
 - A polling place and a list of streets may have several lines. An imported name or number is put on one.
+- If two people in the office have one name, the later is shown as "Ann Lee (2)", in the history and under People.
 - Clerks can invite and disable proofreaders.
 - A chief clerk is offered the sample election while there are no others.

@@ -3,14 +3,30 @@ import calls
 import server/backend { Password, Session, User }
 import ../share/joining { anyone_may_join }
 import ./account_mail
+import ./names
 import ./roles { Role }
 import ./state { database, State }
 
 pub type UserName = state.UserName
 
-pub fn name_of(db: State, user_id: Str) -> Text { db.names.get(user_id) else "" }
+// Everyone's name, by their id. The history has to tell people apart, so whoever was added later
+// with a name that's taken is shown as "Ann Lee (2)".
+pub fn shown_names(db: State) -> Map<Text, Text> {
+  var shown = Map<Text, Text>(), taken = Set<Text>()
+  for row in db.names.all() {
+    var name = Text(row.value()), number = 1
+    while not taken.add(names.key_of(name)) {
+      number += 1
+      name = "{row.value()} ({number})"
+    }
 
-export query my_name(user: User, db: State) -> Text { name_of(db, user.id) }
+    shown[row.key()] = name
+  }
+
+  shown
+}
+
+export query my_name(user: User, db: State) -> Text { shown_names(db).get(user.id) else "" }
 
 export query is_clerk(user: User) -> Bool { user.role >= Role.clerk.rank() }
 export query is_chief(user: User) -> Bool { user.role >= Role.chief.rank() }

@@ -25,10 +25,11 @@ pub fn record(edit db: State, edit tx: Tx, election_id: Str, what: Str) {
 // The newest entry comes first.
 export query list(user: User, db: State, election_id: Text, before: Text?) -> HistoryPage {
   election = access.election(db, user, election_id)
+  names = account.shown_names(db)
   newest_first = db.history.all().under(election.id).reversed()
   page = newest_first.page(before else "", page_size, ((_, id), stored) => {
     HistoryLine { at, user_id, what } = access.history_line(user, stored)
-    Entry { id, at, who: account.name_of(db, user_id), what }
+    Entry { id, at, who: names.get(user_id) else "", what }
   })
 
   HistoryPage { entries: page.items, next: page.next }

@@ -37,9 +37,10 @@ pub data Person {
 }
 
 export query list(staff: Staff) -> List<Person> {
+  names = account.shown_names(database.state())
   database.members().list().items.map(member => Person {
     id: member.id,
-    name: account.name_of(database.state(), member.id),
+    name: names.get(member.id) else "",
     email: member.name,
     role: roles.with_rank(member.role),
     is_invited: member.invited,
