@@ -6,7 +6,9 @@
 - **Can a printed ballot be reprinted?** The spec says that nobody's edit changes one, so there's no way to unmark it, even for the chief clerk. A contest or a candidate that was forgotten can't be added to it.
 - **Who gets the spare top positions, when they don't divide evenly?** The candidates who are first in the contest's starting order. Clerks set that order, by lot or however their law says.
 - **What if an election is postponed after printing?** Its title and date are on the printed ballots, so they can't change either. The office has to add a new election, which can import the old one's precincts and districts.
-- **Should a new date reopen an election that's over?** It does if no ballot was marked as printed, so that a mistyped or postponed date can be put right. But a clerk can then change a past election that voters saw, and a chief can delete it. If past elections are a public record, both should be refused.
+- **Should a new date reopen an election that's over?** It does if no ballot was marked as printed, so that a mistyped or postponed date can be put right. But a clerk can then change a past election that voters saw, such as by adding someone who never ran, and it stays published. Even with no new date, a clerk can change its title or county, and a chief can delete it. If past elections are a public record, all three should be refused.
+- **Do the office's spreadsheets name each district in full?** We assume so. If the council and school columns both say just "1", the import makes one district of the two, and a contest for it reaches too many precincts. The alternative is to put each column's heading in front of its cells.
+- **Must a voter's search give their one precinct?** We assume that it only narrows the list, and that they check the streets or their voter card. It looks for each word anywhere in a precinct's entry. So "Pine Ave" finds one that has Pine St and Spruce Ave, "Main Street" misses Main St, and a street that's split shows all of its precincts. An exact answer needs each precinct's ranges of addresses.
 - **Can a district's border cut through a precinct?** We assume not. Enter each part of a split precinct as its own, such as 104A and 104B.
 
 ## Rules that must always hold

@@ -18,15 +18,15 @@ A proof covers the calls that return, and takes the store's word for what it sav
 - The saved copy of a printed ballot is never changed or removed. Nor is its election edited or deleted, though it can be published or hidden.
 - A newly printed copy is the ballot that its precinct had just before, and a change that prints one alters nothing that ballots are built from.
 - Only a chief clerk marks a ballot as printed, records or undoes a withdrawal, or publishes, hides or deletes an election. A proofreader changes no election's records.
-- Once an election is over, its precincts, districts, contests, orders, printing and withdrawals don't change. If nothing was printed, it can still be deleted whole, or reopened by a new date (NOTES.md). Working out when a day is over is only tested.
-- Any change to an election, short of deleting it, adds a line to its history, with who made it and when. What the line says is only tested. A line is never edited, and only goes when its election is deleted.
+- Once an election is over, its precincts, districts, contests, orders, printing and withdrawals don't change. If nothing was printed, it can still be given another title or county, deleted whole, or reopened by a new date (NOTES.md). Working out when a day is over is only tested.
+- Any change to an election, short of deleting it, adds a line to its history, with the account that made it and when. What the line says, and the name that's shown for that account, are only tested. A line is never edited, and only goes when its election is deleted.
 
 **Proved for marking ballots as printed** (src/printing.stet):
 - If the call succeeds, each ballot that the chief sent is printed. A copy is only saved if they sent its fingerprint. It's only tested that different ballots have different fingerprints, and that the page sends the one that it showed.
 - Every precinct has the same ballot afterward as before.
 
 **Proved from the store's rows to the reply that a voter gets** (src/plans.stet, src/voters.stet):
-- An election is read with each of its rows, and no others. The order that precincts are put in is only tested.
+- An election is read with each of its rows, and no others. The order of its precincts, and of the contests on a ballot, is only tested.
 - Each precinct of a published election has a sample ballot. A hidden election gets the same refusal as one that doesn't exist, and the directory gives only published ones.
 - If the ballot is printed, the voter gets the saved copy. Otherwise they get every contest that covers their precinct and no other, each with its own title, area, seats and candidates, in the order that's saved for that precinct.
 - They get a notice for each name on that ballot that has withdrawn, with that withdrawal's time and note. They get no other, and no second one for a name that's listed once.
@@ -45,10 +45,10 @@ It's also checked before every save that only an election that exists has rows, 
 
 **Only tested:**
 - That an edit saves what was asked for, and is refused just when it should be. src/rebuild.tests holds 29 kinds of edit, by each role, to a plain model in src/model.tests. It tries them at random, on each record of a partly printed election, and after election day.
-- That an edit doesn't shuffle a contest that it leaves alone.
+- That an edit doesn't shuffle a contest that it leaves alone, and that a partly printed contest is saved as it was rotated.
 - That nothing else tells a voter about a hidden election. That test doesn't reach setting a password.
 - The directory's list of precincts and its counts of notices, the office's queries, and everything that the page shows.
-- Reading a spreadsheet, dates, accounts, invitations and who gives roles.
+- Reading a spreadsheet, telling that two names are the same, dates, accounts, invitations and who gives roles.
 
 The tests include races, lost replies and crashes. test/large_county.py takes 1,000 precincts and 50 contests through the built server.
 
