@@ -1,15 +1,9 @@
 # Notes
 
 ## Open questions about the spec
-- **What if someone withdraws when only some of their contest's ballots are printed?** The printed ones keep the name and get a notice. The others drop it, so that fewer votes are wasted. Where the law wants the name on every ballot or on none, this has to change.
-- **What does "before printing" cover, when ballots are printed one at a time?** We count top positions over all of a contest's ballots. Once some are printed, their top positions stand, and the rest go to whoever has fewest. If precincts then leave the contest, too few ballots may be left to even the counts out. We allow that correction, and the contest's screen shows a warning.
-- **Can a printed ballot be reprinted?** The spec says that nobody's edit changes one, so there's no way to unmark it, even for the chief clerk. A contest or a candidate that was forgotten can't be added to it.
-- **Who gets the spare top positions, when they don't divide evenly?** The candidates who are first in the contest's starting order. Clerks set that order, by lot or however their law says.
-- **What if an election is postponed after printing?** Its title and date are on the printed ballots, so they can't change either. The office has to add a new election, which can import the old one's precincts and districts.
 - **Should a new date reopen an election that's over?** It does if no ballot was marked as printed, so that a mistyped or postponed date can be put right. But a clerk can then change a past election that voters saw, such as by adding someone who never ran, and it stays published. Even with no new date, a clerk can change its title or county, and a chief can delete it. If past elections are a public record, all three should be refused.
 - **Do the office's spreadsheets name each district in full?** We assume so. If the council and school columns both say just "1", the import makes one district of the two, and a contest for it reaches too many precincts. The alternative is to put each column's heading in front of its cells.
 - **Must a voter's search give their one precinct?** We assume that it only narrows the list, and that they check the streets or their voter card. It looks for each word anywhere in a precinct's entry. So "Pine Ave" finds one that has Pine St and Spruce Ave, "Main Street" misses Main St, and a street that's split shows all of its precincts. An exact answer needs each precinct's ranges of addresses.
-- **Can a district's border cut through a precinct?** We assume not. Enter each part of a split precinct as its own, such as 104A and 104B.
 
 ## Rules that must always hold
 Ballots
@@ -19,7 +13,7 @@ Ballots
 4. Once a ballot is marked as printed, nobody's edit changes its names or their order. An edit that would is refused.
 5. Marking a ballot as printed changes neither that ballot nor any other.
 6. The chief clerk never marks a ballot as printed that differs from the one they were shown.
-7. If someone on a printed ballot withdraws, that ballot gets one notice, with their own note. A ballot that isn't printed drops the name instead.
+7. If someone on a printed ballot withdraws, that ballot gets one notice, with their own note. A ballot that isn't printed drops the name instead, even if others in that contest are printed.
 
 People
 
@@ -32,10 +26,14 @@ People
 
 ## Other rules
 - A contest covers one district, or else every precinct, including those that are added later.
+- A district's border never cuts through a precinct. Each part of a split precinct is entered as its own, such as 104A and 104B.
 - The rotation goes through a contest's precincts by number. It's redone only when the contest's precincts, its rivals or their starting order change.
+- When top positions don't divide evenly, the spare ones go to the candidates who are first in the contest's starting order, which clerks set.
+- Top positions are counted over all of a contest's ballots. Once some are printed, theirs stand, and the rest go to whoever has fewest. Precincts may still leave the contest, and if the counts then can't be evened out, its screen shows a warning.
+- There's no reprinting. Nobody can unmark a printed ballot, or add a forgotten contest or candidate to it.
 - A contest is locked once it's on any printed ballot. Its candidates can still withdraw, and precincts that aren't printed can still join or leave it.
 - A printed precinct's number and neighborhood are fixed, and so are the names of the districts on its ballot. Its polling place and streets can still change.
-- An election that has a printed ballot can't be edited or deleted.
+- An election that has a printed ballot can't be edited or deleted. If it's postponed, it's entered as a new one, which can import the old one's precincts and districts.
 - A ballot that has no contests can't be marked as printed. One whose contest has nobody running can, after a warning.
 - A ballot's proof code changes whenever anything on it does. A notice doesn't change it.
 - A withdrawal can be undone until a ballot is printed without the name. Its note for voters can be reworded.
