@@ -1,9 +1,11 @@
 import test_tabs { css, role }
 import server/scenarios
 import ./elections
+import ./history
 import ./main { play }
 import ./office { Office, clerk, election_on, empty_office, small_town }
 import ./precincts
+import ./proofs
 
 with scenarios
 
@@ -88,6 +90,73 @@ test "ditto marks don't make one precinct out of two" {
     expect office.chief.send(Server.precinct_import.from_sheet(office.id, rows)) fails e
       and e.message.starts_with("Line 2 has a quotation mark")
     expect district_sizes(office) == ["Ward 2", "Water 2"]
+  })
+}
+
+// In these sheets, | stands for a tab.
+const heading_row = "Precinct|Neighborhood|Polling place|Streets|Council|School"
+const coded_rows = "101|North|Hall|Main St|1|2\n102|South|Gym|Oak St|2|1\n103|East|Gym|Elm St|1|1"
+
+fn paste(office: Office, lines: [Str]) {
+  rows = lines.join("\n").replace("|", "\t")
+  _ = office.chief.send(Server.precinct_import.from_sheet(office.id, rows))
+}
+
+// Each district's name, and the numbers of its precincts.
+fn borders(office: Office) -> List<Text> {
+  listed = office.chief.send(Server.precincts.list(office.id))
+  office.districts().map(district => {
+    inside = listed.filter(it => district.details.precincts.has(it.id))
+    "{district.details.name}: {inside.map(it => Text(it.details.number)).join(" ")}"
+  })
+}
+
+test "council district 1 isn't school district 1, and a later paste adds to each" {
+  play(() => {
+    office = empty_office()
+    paste(office, [heading_row, coded_rows])
+    expect borders(office)
+      == ["Council 1: 101 103", "Council 2: 102", "School 1: 102 103", "School 2: 101"]
+    _ = office.add_contest("Council Member", office.districts()[0].id, names: ["Di"])
+    ballots = office.chief.send(Server.proofs.list(office.id))
+    expect ballots.map(it => "{it.number} has {it.contest_count}")
+      == ["101 has 1", "102 has 0", "103 has 1"]
+
+    paste(office, [heading_row, "104|West|Hall|Ash St|2|Lakeside Schools"])
+    expect borders(office) == [
+      "Council 1: 101 103",
+      "Council 2: 102 104",
+      "Lakeside Schools: 104",
+      "School 1: 102 103",
+      "School 2: 101",
+    ]
+  })
+}
+
+fn is_untouched(office: Office) -> Bool {
+  office.chief.send(Server.precincts.list(office.id)).is_empty()
+    and office.districts().is_empty()
+    and office.chief.send(Server.history.list(office.id, none)).entries.size == 1
+}
+
+test "a district's code is refused without a heading" {
+  play(() => {
+    office = empty_office()
+    expect paste(office, [coded_rows]) fails e
+      and e.message.starts_with("Line 1 ")
+      and e.message.contains("heading row")
+    expect is_untouched(office)
+  })
+}
+
+test "a name that's in two district columns is refused" {
+  play(() => {
+    office = empty_office()
+    rows =
+      "101|North|Hall|Main St|District 1|District 2\n102|South|Gym|Oak St|District 3|district 1"
+    expect paste(office, [heading_row, rows]) fails e
+      and e.message.starts_with("\"district 1\" is in columns 5 and 6")
+    expect is_untouched(office)
   })
 }
 
