@@ -306,3 +306,105 @@ test "whichever cell has two lines, the form that edits it keeps its words apart
       == ["5 A", "Old Town", "Room 4", "Oak St", "Ward 1"]
   })
 }
+
+// ## Any district columns
+
+// A column's heading, and what it puts in front of a code.
+table Label | text: Str       | prefix: Str? {
+  council   | "Council"       | "Council"
+  capitals  | " COUNCIL "     | "COUNCIL"
+  two_lines | "School\nBoard" | "School Board"
+  water     | "Water"         | "Water"
+  blank     | ""              | none
+  invisible | "\u{200b}"      | none
+}
+
+table DistrictCell | text: Str         | is_code: Bool {
+  empty            | ""                | false
+  digit            | "1"               | true
+  padded           | "07"              | true
+  lettered         | "12A"             | true
+  letter           | "b"               | true
+  accented         | "E\u{301}"        | true
+  marked           | "1\u{200b}"       | true
+  in_full          | "Council 1"       | false
+  lookalike        | "council 1\u{ad}" | false
+  two_letters      | "NW"              | false
+  letter_first     | "A2"              | false
+  ordinal          | "2nd"             | false
+  hyphenated       | "1-2"             | false
+  sign             | "#"               | false
+}
+
+// One district column's part of a precinct's row, and of the heading row just above that.
+data Entry { label: Label, cell: DistrictCell }
+
+// `is_headed` says which of the precincts have a heading row above them. A spreadsheet may leave
+// out the empty cells at the end of a row.
+fn sheet_of(is_headed: [Bool; 3], columns: [[Entry; 3]]) -> Text {
+  var sheet = List<List<Text>>()
+  for at in 0..3 {
+    heading: List<Text> = ["Precinct", "", "", ""]
+    precinct: List<Text> = ["{at}", "Area", "", ""]
+    if is_headed[at] {
+      sheet.push(heading + columns.map(it => Text(it[at].label.text)))
+    }
+
+    sheet.push(precinct + columns.map(it => Text(it[at].cell.text)))
+  }
+
+  for edit cells in sheet {
+    while cells.last() == "" { _ = cells.pop() }
+  }
+
+  copied(sheet)
+}
+
+test "a code takes the nearest heading above it, and any other cell keeps its name" (
+  is_headed: [Bool; 3],
+  column: [Entry; 3],
+) {
+  sheet = sheet_of(is_headed, [column])
+  var wanted = List<Text>(), prefix: Str? = none, line = 0
+  for at, entry in column {
+    line += if is_headed[at] { 2 } else { 1 }
+    if is_headed[at] { prefix = entry.label.prefix }
+    if not entry.cell.is_code {
+      wanted.push(entry.cell.text)
+    } else if prefix is some(heading) {
+      wanted.push("{heading} {entry.cell.text}")
+    } else {
+      expect read_sheet(sheet) fails e and e.message.starts_with("Line {line} ")
+      return
+    }
+  }
+
+  expect read_sheet(sheet).map(it => it.districts.join("; ")) == wanted
+}
+
+// The districts that this sheet gives an empty election, or none if it's refused.
+fn borders_from(sheet: Str) -> List<Text>? {
+  office = empty_office()
+  paste(office, [sheet]) catch refusal {
+    expect refusal.kind is :invalid and is_untouched(office)
+    return none
+  }
+
+  borders(office)
+}
+
+test "each column gives the districts that it would alone, unless two would share one" (
+  is_reheaded: Bool,
+  columns: [[Entry; 3]; 2],
+) {
+  set_time_limit(2m)
+  play(() => {
+    is_headed = [true, false, is_reheaded]
+    together = borders_from(sheet_of(is_headed, columns))
+    alone = columns.map(column => borders_from(sheet_of(is_headed, [column])))
+    apart = alone.flat_map(it => it else [])
+    distinct = Set.of(apart.map(it => names.key_of(it.cut(':').0)))
+    is_clear = alone.all(it => it is not none) and distinct.size == apart.size
+    expect together.map(it => it.sorted()) == if is_clear { some(apart.sorted()) } else { none }
+  })
+}
