@@ -2,7 +2,6 @@
 
 ## Open questions about the spec
 - **Should a new date reopen an election that's over?** It does if no ballot was marked as printed, so that a mistyped or postponed date can be put right. But a clerk can then change a past election that voters saw, such as by adding someone who never ran, and it stays published. Even with no new date, a clerk can change its title or county, and a chief can delete it. If past elections are a public record, all three should be refused.
-- **Do the office's spreadsheets name each district in full?** We assume so. If the council and school columns both say just "1", the import makes one district of the two, and a contest for it reaches too many precincts. The alternative is to put each column's heading in front of its cells.
 - **Must a voter's search give their one precinct?** We assume that it only narrows the list, and that they check the streets or their voter card. It looks for each word anywhere in a precinct's entry. So "Pine Ave" finds one that has Pine St and Spruce Ave, "Main Street" misses Main St, and a street that's split shows all of its precincts. An exact answer needs each precinct's ranges of addresses.
 
 ## Rules that must always hold
@@ -23,6 +22,10 @@ People
 11. Clerks also enter elections, precincts, districts, contests and candidates.
 12. Only a chief clerk marks ballots as printed, records or undoes a withdrawal, publishes, hides or deletes an election, and gives roles.
 13. Each change to an election leaves a line in its history, which says who made it and when. Nobody rewrites that history.
+
+Districts, past elections and the search
+
+14. Two district columns of one paste never feed the same district.
 
 ## Other rules
 - A contest covers one district, or else every precinct, including those that are added later.
@@ -45,6 +48,8 @@ People
 - Whatever their case, spacing and invisible marks, precinct numbers and district names are unique in an election, contest titles in an area, and candidates' names in a contest.
 - An import adds all of its precincts or none, and never changes a precinct that's already there. It refuses a ditto mark, or any quotation mark that hides where a cell ends.
 - An import skips a heading such as "Precinct No.". It refuses a sheet whose first row is the only one with no digit in its number, since that may be a heading too.
+- In a pasted sheet, a district cell that's only a code (digits, digits and then one letter, or one letter) takes its column's heading in front, from the nearest heading row above it, as in "Council 1". If there's none, or it's blank, the paste is refused, with the line and how to put it right. Any other district cell keeps its name.
+- A paste is refused if one name then stands in two district columns. The refusal gives the name and both columns' numbers.
 - A polling place and a list of streets may have several lines. An imported name or number is put on one.
 - If two people in the office have one name, the later is shown as "Ann Lee (2)", in the history and under People.
 - Clerks can invite and disable proofreaders.

@@ -11,6 +11,9 @@ Open http://127.0.0.1:8081/office, sign in as that chief clerk, and press "Load 
 
 `stet test` runs the tests, and `stet prove` the proofs. Both `stet test` and `stet run --watch` need Node 22.15 or later.
 
+## Limits to know
+- **Between one paste and the next, the same name is the same district.** Within a paste, district columns are kept apart: a code such as "1" takes its column's heading, and a name in two columns is refused. But "District 1" in one paste's council column and in the next one's school column is one district, so name them differently.
+
 ## What's proved, and what's only tested
 A proof covers the calls that return, and takes the store's word for what it saves. A call that panics saves nothing.
 
@@ -48,6 +51,7 @@ It's also checked before every save that only an election that exists has rows, 
 - That an edit doesn't shuffle a contest that it leaves alone, and that a partly printed contest is saved as it was rotated.
 - That nothing else tells a voter about a hidden election. That test doesn't reach setting a password.
 - The directory's list of precincts and its counts of notices, the office's queries, and everything that the page shows.
+- That two district columns of one paste never feed the same district, which is tried on drawn sheets.
 - Reading a spreadsheet, telling that two names are the same, dates, accounts, invitations and who gives roles.
 
 The tests include races, lost replies and crashes. test/large_county.py takes 1,000 precincts and 50 contests through the built server.

@@ -80,8 +80,10 @@ fn check_numbers(plan: Plan, arrivals: [Arrival]) {
 
 // The cells are the number, the neighborhood, the polling place, the streets, and then any
 // districts.
+const first_district = 4
+
 fn read_sheet(text: Str) -> List<Arrival> {
-  var arrivals = List<Arrival>()
+  var arrivals = List<Arrival>(), heading = List<Text>(), district_columns = Map<Text, Int>()
   for index, row in clipboard_text.read(text) {
     if row.any(cell => has_stray_quote(cell)) {
       fail calls.invalid(
@@ -90,8 +92,22 @@ fn read_sheet(text: Str) -> List<Arrival> {
       )
     }
 
-    cells = row.map(cell => Text(unicode.trim(cell)))
-    if cells.all(cell => cell.is_empty()) or is_heading(cells[0]) { continue }
+    var cells = row.map(cell => Text(unicode.trim(cell)))
+    if cells.all(cell => cell.is_empty()) { continue }
+    if is_heading(cells[0]) {
+      heading = cells
+      continue
+    }
+
+    for at in first_district..cells.size {
+      if cells[at].is_empty() { continue }
+      cells[at] = district_name(cells[at], heading.get(at) else "") else fail calls.invalid(
+        "Line {index + 1} has just \"{cells[at]}\" in column {at + 1}, with no heading to say what kind of district that is. Write the district's name in full, or put a heading row above it that starts with \"Precinct\" and names that column.",
+        field: "rows",
+      )
+      keep_to_one_column(edit district_columns, cells[at], at + 1)
+    }
+
     arrival = read_row(cells) else fail calls.invalid(
       "Line {index + 1} needs a number and a neighborhood with a tab between them, and no cell that's too long.",
       field: "rows",
@@ -114,6 +130,33 @@ fn is_heading(first_cell: Str) -> Bool {
   for mark in [" ", ".", "_", "#"] { title = title.replace(mark, "") }
   rest = title.strip_prefix("precinct") else title.strip_prefix("pct") else return title == "number"
   rest is "" | "number" | "num" | "no" | "id" | "code" | "name"
+}
+
+// A code says which district only together with its column's heading, so it's none without one.
+fn district_name(cell: Str, heading: Str) -> Text? {
+  if not is_code(cell) { return names.on_one_line(cell) }
+  if names.key_of(heading).is_empty() { return none }
+  names.on_one_line("{heading} {cell}")
+}
+
+// A code is digits, digits and then one letter, or one letter.
+fn is_code(cell: Str) -> Bool {
+  key = unicode.nfc(names.key_of(cell))
+  (_, rest) = unicode.split_prefix_where(key, unicode.is_digit)
+  (letters, others) = unicode.split_prefix_where(rest, unicode.is_letter)
+  not key.is_empty() and letters.char_count() <= 1 and others.is_empty()
+}
+
+// `columns` has the column that each name was first seen in. Its keys are those that `add_all`
+// finds a district by, so two columns can't feed one.
+fn keep_to_one_column(edit columns: Map<Text, Int>, name: Str, column: Int) {
+  first = columns.get_or_insert(names.key_of(name), column)
+  if first != column {
+    fail calls.invalid(
+      "\"{name}\" is in columns {min(first, column)} and {max(first, column)}, which would make one district out of two. Give each column's districts names of their own.",
+      field: "rows",
+    )
+  }
 }
 
 // If only the first number has no digit, it may be a heading that we don't know, or a precinct such
@@ -143,8 +186,8 @@ fn read_row(cells: [Text]) -> Arrival? {
   }
 
   var districts = List<Name>()
-  for cell in cells[min(4, cells.size)..] {
-    if not cell.is_empty() { districts.push(try Name.of(names.on_one_line(cell))) }
+  for cell in cells[min(first_district, cells.size)..] {
+    if not cell.is_empty() { districts.push(try Name.of(cell)) }
   }
 
   Arrival { details, districts }

@@ -18,6 +18,7 @@ test "pasted precincts join their districts, and get their ballots" with test_ta
     town = small_town()
     tab = clerk().open_tab("/office/{town.office.id}/precincts")
     tab.click("Import")
+    expect tab.has_text(css("dialog ul"), "takes its column's heading in front")
     tab.type(
       "Rows",
       "Precinct\tName\n5\tHilltop\tThe library\tOak St\tward\t\tFire\n\n 6 \tDocks\n",
@@ -157,6 +158,26 @@ test "a name that's in two district columns is refused" {
     expect paste(office, [heading_row, rows]) fails e
       and e.message.starts_with("\"district 1\" is in columns 5 and 6")
     expect is_untouched(office)
+  })
+}
+
+test "one name can't be in two columns of a row, or move to another under a new heading" {
+  for (rows, why) in [
+    ("5|Docks|||Fire||fire", "\"fire\" is in columns 5 and 7"),
+    ("Pct||||Ward|Ward\n5|Docks||||1\n6|Mill|||1", "\"Ward 1\" is in columns 5 and 6"),
+    ("Pct||||Ward\n5|Docks|||1\nPct|||||Ward\n6|Mill||||1", "\"Ward 1\" is in columns 5 and 6"),
+  ] {
+    expect read_sheet(rows.replace("|", "\t")) fails e and e.message.starts_with(why)
+  }
+}
+
+test "a district that's saved as a code is copied to the next election as it is" {
+  play(() => {
+    (source, next) = (empty_office(), empty_office())
+    _ = source.add_district("1", [source.add_precinct("101")])
+    _ = next.chief.send(Server.precinct_import.from_election(next.id, source.id))
+    paste(next, [heading_row, "102|South|Gym|Oak St|1"])
+    expect borders(next) == ["1: 101", "Council 1: 102"]
   })
 }
 

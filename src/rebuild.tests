@@ -221,6 +221,12 @@ fn Trial.is_allowed(self, move: Move, before: Sight, wanted: Model) -> Bool {
     if @proof_to_print(move, id).ballot != before.proofs[id].ballot { return false }
   }
 
+  // The sheet's other district column says "Fire" too.
+  if move.kind is :import_sheet
+      and before.model.districts[move.district].details.name.equals_no_case_ascii("Fire") {
+    return false
+  }
+
   before.model.may_become(
     wanted,
     Map.of(before.proofs.values(), it => (copy it.summary.precinct_id, copy it.ballot)),

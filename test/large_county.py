@@ -58,8 +58,8 @@ def enter_election():
     """Returns the ids of the election and of a contest that covers every precinct."""
     date = time.strftime("%Y-%m-%d", time.gmtime(time.time() + 30 * 86400))
     election = call("elections/add", details={"title": "General", "jurisdiction": "Big County", "date": date})
-    rows = "".join(
-        f"{n}\tArea {n}\tSchool {n}\tOak St, Elm St, Ash St\tWard {n % WARDS}\tSchools {n % SCHOOL_DISTRICTS}\n"
+    rows = "Precinct\tNeighborhood\tPolling place\tStreets\tWard\tSchools\n" + "".join(
+        f"{n}\tArea {n}\tSchool {n}\tOak St, Elm St, Ash St\t{n % WARDS}\tSchools {n % SCHOOL_DISTRICTS}\n"
         for n in range(PRECINCTS)
     )
     call("precinct_import/from_sheet", election_id=election, rows=rows)

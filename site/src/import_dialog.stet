@@ -51,6 +51,13 @@ view SheetForm(election_id: Str, on.add: Int, on.cancel) {
     <p class="muted">
       "Copy a row for each precinct. Its columns are the number, the neighborhood, the polling place and the streets, and then the name of each district that it's in. Districts that are new are added too."
     </p>
+    <ul class="muted">
+      <li>
+        "A district that's only a code, such as 1, 07, 2A or B, takes its column's heading in front, as in \"Council 1\". So copy the heading row too, with \"Precinct\" as its first cell. The nearest one above counts, and a code with no heading is refused."
+      </li>
+      <li>"Any other district keeps its name. One name can't be in two district columns."</li>
+      <li>"From one paste to the next, the same name is the same district."</li>
+    </ul>
     <div>
       <label>"Rows" <textarea class="pasted" name="rows" required></textarea></label>
     </div>
