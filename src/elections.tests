@@ -1,7 +1,10 @@
 import test_tabs { css }
-import server/scenarios
+import server/scenarios { anonymous }
+import ./candidates
 import ./main { play }
-import ./office { chief, clerk, day, election_on, empty_office, proofreader, small_town }
+import ./office { chief, clerk, day, election_on, empty_office, in_words, proofreader, small_town }
+import ./records { CandidateDetails }
+import ./voters
 
 with scenarios
 
@@ -75,6 +78,94 @@ test "an election that's over is only reopened by a new date, and only if nothin
     expect office.chief.post_call(moving_to[0]).status() == 400
     expect office.chief.post_call(moving_to[1]).status() == if is_printed { 400 } else { 200 }
     expect office.election().is_over == is_printed
+  })
+}
+
+const hide_first = "a chief clerk has to hide it first"
+
+test "a past election that voters see can't be edited or deleted" {
+  play(() => {
+    (town, cleo) = (small_town(), clerk())
+    (office, details) = (town.office, election_on("2027-03-09"))
+    office.publish()
+    seen_earlier = office.election()
+    scenarios.wait(240h)
+    ballots = town.precincts.map(it => anonymous().send(Server.voters.sample_ballot(office.id, it)))
+    lines = cleo.send(Server.history.list(office.id, none))
+
+    for who in [cleo, office.chief] {
+      for wanted in [
+        ElectionDetails { ..details, title: "Fall Election" },
+        ElectionDetails { ..details, jurisdiction: "Birch County" },
+        election_on("2027-04-06"),
+      ] {
+        expect who.send(Server.elections.update(office.id, Edit.of(details, wanted))) fails e
+          and e.message.contains(hide_first)
+      }
+    }
+
+    for seen in [office.election(), seen_earlier] {
+      expect office.chief.send(Server.elections.delete(Seen.of(seen))) fails e
+        and e.message.contains(hide_first)
+    }
+
+    expect town.precincts.map(it => anonymous().send(Server.voters.sample_ballot(office.id, it)))
+      == ballots
+    expect cleo.send(Server.history.list(office.id, none)) == lines
+  })
+}
+
+test "a form that was opened before the day ended is refused, and isn't offered again"
+    with test_tabs {
+  play(() => {
+    office = empty_office()
+    office.publish()
+    scenarios.wait(218h)  // It's over in another hour.
+    (editing, deleting) =
+      (clerk().open_tab("/office/{office.id}"), office.chief.open_tab("/office/{office.id}"))
+    editing.click("Edit election")
+    editing.type("Election day", "2027-04-06")
+    deleting.click("Delete election")
+    scenarios.wait(1h)
+    editing.click("Save")
+    deleting.click("Delete for good")
+    for tab in [editing, deleting] {
+      expect tab.screen().contains(hide_first)
+      tab.reload()
+      expect not tab.is_visible("Edit election") and not tab.is_visible("Delete election")
+    }
+
+    expect office.election().details == election_on("2027-03-09")
+    deleting.click("Hide")
+    deleting.click("Hide now")
+    expect deleting.is_visible("Edit election") and deleting.is_visible("Delete election")
+  })
+}
+
+test "once a past election is hidden, it can be put right and published again, or deleted" {
+  play(() => {
+    (town, doomed, cleo) = (small_town(), empty_office(), clerk())
+    office = town.office
+    for it in [office, doomed] { it.publish() }
+    scenarios.wait(240h)
+    for it in [office, doomed] { it.chief.send(Server.elections.set_published(it.id, false)) }
+    doomed.chief.send(Server.elections.delete(Seen.of(doomed.election())))
+
+    postponing = Edit.of(election_on("2027-03-09"), election_on("2027-04-06"))
+    _ = cleo.send(Server.elections.update(office.id, postponing))
+    _ = cleo.send(Server.candidates.add(office.id, town.mayor, CandidateDetails { name: "Zed" }))
+    lines = cleo.send(Server.history.list(office.id, none)).entries[..3]
+    expect lines.map(it => "{it.who} {it.what}") == [
+      "cleo added Zed to Mayor (Alder County)",
+      "cleo changed the election to Spring Election, Alder County, on 2027-04-06",
+      "Chief Clerk hid the election from voters",
+    ]
+
+    reading = Server.voters.sample_ballot(office.id, town.precincts[3])
+    expect anonymous().send(Server.voters.directory(none)) is none
+    expect anonymous().send(reading) fails e and e.kind is :not_found
+    office.publish()
+    expect in_words(anonymous().send(reading).ballot) == "Mayor: Zed Ada Ben Cy"
   })
 }
 
