@@ -3,7 +3,7 @@
 import ./ballot { Ballot }
 import ./districts { DistrictDetails, ShownDistrict }
 import ./elections { ShownElection }
-import ./office { precinct_numbered }
+import ./office { day, precinct_numbered }
 import ./precincts { ShownPrecinct }
 import ./records { CandidateDetails, ContestDetails, Name }
 import ./roles { Role }
@@ -44,6 +44,8 @@ pub table Kind           | least: Role {
   move_candidate         | :clerk
   remove_candidate       | :clerk
   retitle_election       | :clerk
+  change_county          | :clerk
+  postpone_election      | :clerk
   publish_or_hide        | :chief
   print                  | :chief
   print_as_first_seen    | :chief
@@ -79,6 +81,11 @@ pub fn Model.after(self, move: Move) -> Model? {
     :add_countywide_contest =>
       next.races.push(Race { id: "new", details: ContestDetails { title: name } })
     :retitle_election => next.election.details.title = name
+    :change_county => next.election.details.jurisdiction = name
+    :postpone_election => {
+      next.election.details.date = day("2027-04-06")
+      next.election.is_over = false
+    }
     :publish_or_hide => next.election.is_published = not @election.is_published
     :renumber_precinct | :rename_precinct | :move_polling_place | :delete_precinct | :print
         | :print_as_first_seen => {
@@ -208,6 +215,10 @@ pub fn Model.in_words(self) -> List<Text> {
 pub fn Model.may_become(self, next: Model, papers: Map<Text, Ballot>) -> Bool {
   if @election.is_over
       and (next.precincts, next.districts, next.races) != (@precincts, @districts, @races) {
+    return false
+  }
+
+  if @election.is_over and @election.is_published and next.election.details != @election.details {
     return false
   }
 

@@ -10,7 +10,9 @@ import ./elections
 import ./history
 import ./main { play }
 import ./model { Kind, Model, Move, Race, Runner }
-import ./office { Office, Town, clerk, empty_office, precinct_numbered, proofreader, small_town }
+import ./office {
+  Office, Town, clerk, election_on, empty_office, precinct_numbered, proofreader, small_town,
+}
 import ./precinct_import
 import ./precincts
 import ./printing { SeenBallot }
@@ -75,6 +77,40 @@ test "each kind of edit is tried on an election that's over" {
     for kind in Kind.all {
       trial.take_step(Step { kind, first: 2, second: 0, is_by_chief: true })
     }
+  })
+}
+
+test "each kind of edit is tried on a past election with nothing printed, published or hidden" {
+  set_time_limit(5m)
+  play(() => {
+    town = small_town()
+    town.withdraw(town.mayor, "Ada")
+    if each(true, false) { town.office.publish() }
+    var trial = Trial(town)
+    scenarios.wait(240h)
+    trial.now = look_at(trial.office)
+    kind = Kind.all[each(0..Kind.all.size)]
+    trial.take_step(Step { kind, first: 0, second: 0, is_by_chief: each(false, true) })
+    trial.take_step(Step { kind: :add_candidate, first: 0, second: 0 })
+  })
+}
+
+test "if a past election is published just as a clerk reopens it, it isn't changed afterward" {
+  play(() => {
+    (office, cleo) = (empty_office(), clerk())
+    scenarios.wait(240h)
+    postponing = Edit.of(election_on("2027-03-09"), election_on("2027-04-06"))
+    simulate(only: [], () => {
+      replies = tasks.map_index(2, i => if i == 0 {
+        office.chief.post_call(Server.elections.set_published(office.id, true))
+      } else {
+        cleo.post_call(Server.elections.update(office.id, postponing))
+      })
+
+      newest = copy cleo.send(Server.history.list(office.id, none)).entries[0]
+      expect replies[0].status() == 200 and newest.what == "published the election"
+      expect replies[1].status() == if office.election().is_over { 400 } else { 200 }
+    })
   })
 }
 
@@ -314,7 +350,7 @@ fn Trial.send(self, who: TestClient, move: Move, wanted: Model) -> Reply {
     :delete_contest => who.post_call(Server.contests.delete(id, Seen.of(@now.contests[c])))
     :add_candidate =>
       who.post_call(Server.candidates.add(id, model.races[c].id, CandidateDetails { name }))
-    :retitle_election => who.post_call(
+    :retitle_election | :change_county | :postpone_election => who.post_call(
       Server.elections.update(id, Edit.of(model.election.details, wanted.election.details))
     )
     :publish_or_hide =>

@@ -153,7 +153,7 @@ pub State is saved_state.Stored {
     kept_signed = tx.keeps_rule("a line of history says who made the change, and when", is_signed)
     proved require kept_signed
 
-    // It can still be published or hidden, and until a ballot is printed, edited or deleted whole.
+    // The next two rules cover its title, county and date, and deleting it whole.
     is_in_time =
       all_edited_in(before, after, id => not (before.is_over(id, tx.now) and elections.has(id)))
     kept_in_time = tx.keeps_rule(
@@ -170,6 +170,19 @@ pub State is saved_state.Stored {
     kept_heading =
       tx.keeps_rule("an election with a printed ballot isn't edited or deleted", same_heading)
     proved require kept_heading
+
+    // This goes by the row as it was, so one change can't both hide an election and edit it.
+    stays_on_record = elections.all_changes(before.elections, (_, was, now) => {
+      saved = was else return true
+      now?.details == saved.details
+        or not (saved.is_published and has_passed(saved.details.date, tx.now))
+    })
+
+    kept_on_record = tx.keeps_rule(
+      "an election that's over and published isn't edited or deleted",
+      stays_on_record,
+    )
+    proved require kept_on_record
 
     // A newly printed copy is the ballot that its precinct had just before. This is proved and
     // never run, since it would build each ballot again. `kept_others` and the audit guard it

@@ -3,7 +3,7 @@
 import time
 import ./ballot
 import ./office { election_on, precinct_numbered }
-import ./records { CandidateDetails, ContestDetails }
+import ./records { CandidateDetails, ContestDetails, ElectionDetails }
 
 fn spring() -> Election { Election { id: "e", details: election_on("2027-03-09") } }
 
@@ -52,6 +52,7 @@ fn sample_state() -> State {
   db.history.insert(("e", "1"), line("added the election"))
   db.elections.insert("empty", Election { ..spring(), id: "empty" })
   db.history.insert(("empty", "1"), line("added the election"))
+  db.elections.insert("public", Election { ..spring(), id: "public", is_published: true })
   for id in ["a", "b", "c"] { add_precinct(edit db, id) }
   set_ward(edit db, ["b", "c"])
   db.put_contest("e", contest_of("mayor", none, ["Ada", "Ben"]))
@@ -134,6 +135,25 @@ test "an election with a printed ballot isn't edited or deleted" {
   postponed = Election { ..spring(), details: election_on("2027-03-16") }
   expect broken_by(:chief, db => db.elections.put("e", postponed)) == rule
   expect broken_by(:chief, db => db.elections.remove("e")) == rule
+}
+
+test "an election that's over and published can be hidden, but not edited or deleted" {
+  rule = "an election that's over and published isn't edited or deleted"
+  over = time.parse("2027-03-10T12:00:00Z") else panic("that's a time")
+  details = each(
+    ElectionDetails { ..spring().details, title: "Fall Election" },
+    ElectionDetails { ..spring().details, jurisdiction: "Birch County" },
+    election_on("2027-04-06"),
+  )
+
+  edited = Election { id: "public", details, is_published: each(true, false) }
+  expect broken_by(:chief, db => db.elections.put("public", edited), now: over) == rule
+  expect broken_by(:chief, db => db.elections.put("public", edited), now: over - 1s) == ""
+  expect broken_by(:chief, db => db.elections.remove("public"), now: over) == rule
+  hidden = Election { ..spring(), id: "public" }
+  expect broken_by(:chief, db => db.elections.put("public", hidden), now: over) == ""
+  still_hidden = Election { id: "empty", details }
+  expect broken_by(:chief, db => db.elections.put("empty", still_hidden), now: over) == ""
 }
 
 test "only a chief clerk can publish or delete an election" {
