@@ -1,7 +1,6 @@
 # Notes
 
 ## Open questions about the spec
-- **Should a new date reopen an election that's over?** It does if no ballot was marked as printed, so that a mistyped or postponed date can be put right. But a clerk can then change a past election that voters saw, such as by adding someone who never ran, and it stays published. Even with no new date, a clerk can change its title or county, and a chief can delete it. If past elections are a public record, all three should be refused.
 - **Must a voter's search give their one precinct?** We assume that it only narrows the list, and that they check the streets or their voter card. It looks for each word anywhere in a precinct's entry. So "Pine Ave" finds one that has Pine St and Spruce Ave, "Main Street" misses Main St, and a street that's split shows all of its precincts. An exact answer needs each precinct's ranges of addresses.
 
 ## Rules that must always hold
@@ -26,6 +25,7 @@ People
 Districts, past elections and the search
 
 14. Two district columns of one paste never feed the same district.
+15. While an election is over and published, nobody changes or deletes it, except that a chief clerk can hide it.
 
 ## Other rules
 - A contest covers one district, or else every precinct, including those that are added later.
@@ -43,7 +43,9 @@ Districts, past elections and the search
 - Nobody can edit or remove a candidate who has withdrawn, or delete their contest, until the withdrawal is undone.
 - A district can't be deleted while a contest uses it.
 - An election starts out hidden. Once it's published, voters see every ballot, and those that aren't printed are labeled as drafts.
-- An election is over once its day has ended in every time zone. Its precincts, districts, contests, printing and withdrawals then can't change, unless it's given a new date. It can still be published or hidden. An election can't be given a date that's over.
+- An election is over once its day has ended in every time zone. Its precincts, districts, contests, printing and withdrawals then can't change. It can still be published or hidden. An election can't be given a date that's over.
+- The page doesn't offer to edit or delete an election that's over and published. The refusal says that a chief clerk has to hide it first, unless a printed ballot rules that out anyway.
+- While a past election is hidden, and has no printed ballot, it can be edited or deleted. A new date reopens it, so that a mistyped one can be put right.
 - Voters are shown the next published election first, or else the latest. Their search ignores a house number that comes first, such as 12, 12B or 34-12.
 - Whatever their case, spacing and invisible marks, precinct numbers and district names are unique in an election, contest titles in an area, and candidates' names in a contest.
 - An import adds all of its precincts or none, and never changes a precinct that's already there. It refuses a ditto mark, or any quotation mark that hides where a cell ends.

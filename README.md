@@ -21,7 +21,8 @@ A proof covers the calls that return, and takes the store's word for what it sav
 - The saved copy of a printed ballot is never changed or removed. Nor is its election edited or deleted, though it can be published or hidden.
 - A newly printed copy is the ballot that its precinct had just before, and a change that prints one alters nothing that ballots are built from.
 - Only a chief clerk marks a ballot as printed, records or undoes a withdrawal, or publishes, hides or deletes an election. A proofreader changes no election's records.
-- Once an election is over, its precincts, districts, contests, orders, printing and withdrawals don't change. If nothing was printed, it can still be given another title or county, deleted whole, or reopened by a new date (NOTES.md). Working out when a day is over is only tested.
+- Once an election is over, its precincts, districts, contests, orders, printing and withdrawals don't change. Working out when a day is over is only tested.
+- While it's over and published, its title, county and date don't change either, and it isn't deleted. Once a chief clerk has hidden it, and if nothing was printed, it can be edited, deleted whole, or reopened by a new date.
 - Any change to an election, short of deleting it, adds a line to its history, with the account that made it and when. What the line says, and the name that's shown for that account, are only tested. A line is never edited, and only goes when its election is deleted.
 
 **Proved for marking ballots as printed** (src/printing.stet):
@@ -47,7 +48,7 @@ A proof covers the calls that return, and takes the store's word for what it sav
 It's also checked before every save that only an election that exists has rows, and that only a clerk sets someone else's name.
 
 **Only tested:**
-- That an edit saves what was asked for, and is refused just when it should be. src/rebuild.tests holds 29 kinds of edit, by each role, to a plain model in src/model.tests. It tries them at random, on each record of a partly printed election, and after election day.
+- That an edit saves what was asked for, and is refused just when it should be. src/rebuild.tests holds 31 kinds of edit, by each role, to a plain model in src/model.tests. It tries them at random, on each record of a partly printed election, and after election day, published or hidden.
 - That an edit doesn't shuffle a contest that it leaves alone, and that a partly printed contest is saved as it was rotated.
 - That nothing else tells a voter about a hidden election. That test doesn't reach setting a password.
 - The directory's list of precincts and its counts of notices, the office's queries, and everything that the page shows.

@@ -39,15 +39,15 @@ export query list(user: User, db: State, now: Now) -> ElectionList {
 
 export query desk(user: User, db: State, now: Now, election_id: Text) -> Desk {
   election = shown(access.election(db, user, election_id), now)
-  has_printed = db.has_printed(election_id)
+  is_locked = why_locked(db, election) is not none
   Desk {
     election,
-    may_edit_details: access.may(user.role, :enter) and not has_printed,
+    may_edit_details: access.may(user.role, :enter) and not is_locked,
     may_enter: access.may(user.role, :enter) and not election.is_over,
     may_print: access.may(user.role, :print) and not election.is_over,
     may_withdraw: access.may(user.role, :withdraw) and not election.is_over,
     may_publish: access.may(user.role, :publish),
-    may_delete: access.may(user.role, :delete) and not has_printed,
+    may_delete: access.may(user.role, :delete) and not is_locked,
   }
 }
 
@@ -67,9 +67,13 @@ export mutation update(
   change: Edit<ElectionDetails>,
 ) -> ElectionDetails {
   saved = access.election_to_change(db, tx, election_id, :enter)
-  details = change.over(saved.details)
+  details = change.over(saved.details) catch conflict {
+    check_unlocked(db, shown(saved, tx.now))  // If it's locked, there's no use in trying again.
+    fail conflict
+  }
+
   if details == saved.details { return details }
-  check_nothing_printed(db, election_id)
+  check_unlocked(db, shown(saved, tx.now))
   if details.date != saved.details.date { check_date(details.date, tx.now) }
   db.elections.put(election_id, Election { ..saved, details })
   what = "changed the election to {details.title}, {details.jurisdiction}, on {details.date}"
@@ -87,8 +91,9 @@ export mutation set_published(edit db: State, edit tx: Tx, election_id: Text, is
 
 export mutation delete(edit db: State, edit tx: Tx, seen: Seen<ShownElection>) {
   id = seen.value.id
-  seen.check_unchanged(shown(access.election_to_change(db, tx, id, :delete), tx.now))
-  check_nothing_printed(db, id)
+  election = shown(access.election_to_change(db, tx, id, :delete), tx.now)
+  check_unlocked(db, election)
+  seen.check_unchanged(election)
   db.elections.remove(id)
   _ = db.precincts.remove_range(:under(id))
   _ = db.districts.remove_range(:under(id))
@@ -98,10 +103,22 @@ export mutation delete(edit db: State, edit tx: Tx, seen: Seen<ShownElection>) {
   _ = db.history.remove_range(:under(id))
 }
 
-fn check_nothing_printed(db: State, id: Str) {
-  if db.has_printed(id) {
-    fail calls.invalid("Ballots are already printed, so this election can't be edited or deleted.")
+// Why nobody may edit or delete this election, or none if they may. Printing comes first, since
+// hiding the election wouldn't help then.
+fn why_locked(db: State, election: ShownElection) -> Text? {
+  if db.has_printed(election.id) {
+    return "Ballots are already printed, so this election can't be edited or deleted."
   }
+
+  if election.is_over and election.is_published {
+    return "This election is over, and is a public record. To edit or delete it, a chief clerk has to hide it first."
+  }
+
+  none
+}
+
+fn check_unlocked(db: State, election: ShownElection) {
+  if why_locked(db, election) is some(reason) { fail calls.invalid(reason) }
 }
 
 fn check_date(day: time.Date, now: Moment) {

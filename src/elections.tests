@@ -64,7 +64,7 @@ test "election day lasts until it has ended in every time zone" {
   expect not has_passed(day("2027-03-09"), noon - 1s) and has_passed(day("2027-03-09"), noon)
 }
 
-test "an election that's over is only reopened by a new date, and only if nothing was printed" {
+test "a hidden election that's over is only reopened by a new date, if nothing was printed" {
   play(() => {
     (town, is_printed) = (small_town(), each(false, true))
     if is_printed { town.print(["1"]) }
@@ -128,10 +128,12 @@ test "a form that was opened before the day ended is refused, and isn't offered 
     deleting.click("Delete election")
     scenarios.wait(1h)
     editing.click("Save")
-    deleting.click("Delete for good")
+    expect editing.screen().contains(hide_first)
+
+    // The page keeps itself up to date, so the question goes away with its button.
+    expect not deleting.is_visible("Delete for good")
+    editing.click("Cancel")
     for tab in [editing, deleting] {
-      expect tab.screen().contains(hide_first)
-      tab.reload()
       expect not tab.is_visible("Edit election") and not tab.is_visible("Delete election")
     }
 
@@ -139,6 +141,24 @@ test "a form that was opened before the day ended is refused, and isn't offered 
     deleting.click("Hide")
     deleting.click("Hide now")
     expect deleting.is_visible("Edit election") and deleting.is_visible("Delete election")
+  })
+}
+
+test "the refusal says to hide a past election unless it's printed, even to a form that's stale" {
+  play(() => {
+    (town, is_printed) = (small_town(), each(false, true))
+    (office, seen) = (town.office, town.office.election())
+    if is_printed { town.print(["1"]) }
+    office.publish()
+    scenarios.wait(240h)
+    why = if is_printed { "Ballots are already printed" } else { hide_first }
+    for was in [seen.details, election_on("2027-03-02")] {
+      postponing = Server.elections.update(office.id, Edit.of(was, election_on("2027-04-06")))
+      expect office.chief.send(postponing) fails e and e.message.contains(why)
+    }
+
+    expect office.chief.send(Server.elections.delete(Seen.of(seen))) fails e
+      and e.message.contains(why)
   })
 }
 
