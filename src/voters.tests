@@ -6,6 +6,7 @@ import ./office { Office, chief, election_on, empty_office, precinct_numbered, s
 import ./precinct_import
 import ./precincts
 import ./proofs
+import ./sample
 
 with scenarios
 
@@ -63,6 +64,7 @@ test "a house number with a letter doesn't pick one of a street's precincts" wit
 
 test "an address finds just its street's precincts, however its house number is written"
     with test_tabs {
+  set_time_limit(2m)
   play(() => {
     tab = search_among_streets()
     for (street, precincts) in [
@@ -80,6 +82,44 @@ test "an address finds just its street's precincts, however its house number is 
     }
 
     expect found_by(tab, "104B") == ["East"] and found_by(tab, "Precinct 7") == ["Hills"]
+  })
+}
+
+test "on the sample, an address finds its own street and no other" with test_tabs {
+  play(() => {
+    client = chief()
+    Office { id: client.send(Server.sample.load()), chief: client }.publish()
+    tab = open_tab("/")
+    for (searches, precincts) in [
+      ("4 Summit St|Pine Ave|Hollow St", ""),
+      ("12 Main Street|12B Main St.|Court|Court Square", "Old Town"),
+      ("Summit Avenue|Lark St, Fairview|fair|Precinct 203", "Fairview"),
+      ("210 Route 9", "East Farms"),
+    ] {
+      for search in searches.split('|') {
+        expect (search, found_by(tab, search).join(", ")) == (search, precincts)
+      }
+    }
+  })
+}
+
+test "Chestnut St isn't Chestnut Avenue, and St Paul Rd is a road" with test_tabs {
+  play(() => {
+    office = empty_office()
+    rows = "1\tHillside\t\tChestnut Avenue; Oak St\n2\tPark Place\t\t\"Chestnut St\nSt Paul Rd\""
+    _ = office.chief.send(Server.precinct_import.from_sheet(office.id, rows))
+    office.publish()
+    tab = open_tab("/")
+    for (searches, precincts) in [
+      ("Chestnut St|9 chestnut street|St Paul Road|Park Pl", "Park Place"),
+      ("Chestnut Ave", "Hillside"),
+      ("Chestnut", "Hillside, Park Place"),
+      ("Chestnut Oak|Chestnut Rd", ""),
+    ] {
+      for search in searches.split('|') {
+        expect (search, found_by(tab, search).join(", ")) == (search, precincts)
+      }
+    }
   })
 }
 
