@@ -1,11 +1,11 @@
 // What voters see: a search for their precinct, and then its sample ballot.
 import icons { Icon }
 import locale
-import text_search
 import ../../src/elections { ShownElection }
 import ../../src/voters { Directory, ListedPrecinct }
 import ./ballot_paper { BallotWithNotices }
 import ./layout { Brand, Layout }
+import ./precinct_search
 
 view VoterLayout(children: view()) in Layout {
   <div class="shell">
@@ -53,8 +53,7 @@ view Search(election: ShownElection, edit search: Text) {
 }
 
 view Precincts(directory: Directory, search: Str) {
-  live words = search_words(search)
-  live matching = directory.precincts.filter(precinct => is_match(precinct, @words))
+  live matching = precinct_search.matching(directory.precincts, search)
 
   if @matching.is_empty() {
     <p class="empty" role="status">
@@ -66,29 +65,6 @@ view Precincts(directory: Directory, search: Str) {
       <PrecinctTile election_id={directory.election.id} precinct={precinct}/>
     }
   </ul>
-}
-
-// A house number is dropped, or "2 Main St" would hide every precinct on that street but 102.
-fn search_words(search: Str) -> List<Text> {
-  var words = search.words().list().map(word => Text(word.trim_chars(punctuation)))
-  words.retain(word => not word.is_empty())
-  while words.size > 1 and is_house_number(words[0]) { _ = words.remove(0) }
-  words
-}
-
-const punctuation = ascii_set(".,#")
-
-// It may be written as 12B, 34-12 or 12 1/2. A word such as "5th" is the street's name.
-fn is_house_number(word: Str) -> Bool {
-  is_ordinal = ["st", "nd", "rd", "th"].any(ending => word.lower_ascii().ends_with(ending))
-  word.bytes.any(byte => byte.is_digit()) and not is_ordinal
-}
-
-// The polling place isn't searched, since it may be on a street that votes somewhere else.
-fn is_match(precinct: ListedPrecinct, words: [Text]) -> Bool {
-  details = precinct.details
-  text = "Precinct {details.number} {details.name} {details.streets}"
-  words.all(word => text_search.contains(text, word))
 }
 
 view PrecinctTile(election_id: Str, precinct: ListedPrecinct) {
