@@ -1,10 +1,11 @@
 // Finding a voter's precinct by its number, its neighborhood or a street.
 import text_search
+import ../../src/records { PrecinctDetails }
 import ../../src/voters { ListedPrecinct }
 
 pub fn matching(precincts: [ListedPrecinct], search: Str) -> List<ListedPrecinct> {
   words = search_words(search)
-  precincts.filter(precinct => is_match(precinct, words))
+  precincts.filter(precinct => is_match(precinct.details, words))
 }
 
 // A house number is dropped, or "2 Main St" would hide every precinct on that street but 102.
@@ -24,8 +25,7 @@ fn is_house_number(word: Str) -> Bool {
 }
 
 // The polling place isn't searched, since it may be on a street that votes somewhere else.
-fn is_match(precinct: ListedPrecinct, words: [Text]) -> Bool {
-  details = precinct.details
+fn is_match(details: PrecinctDetails, words: [Text]) -> Bool {
   text = "Precinct {details.number} {details.name} {details.streets}"
   words.all(word => text_search.contains(text, word))
 }
