@@ -1,7 +1,7 @@
 # Notes
 
 ## Open questions about the spec
-- **Must a voter's search give their one precinct?** We assume that it only narrows the list, and that they check the streets or their voter card. It looks for each word anywhere in a precinct's entry. So "Pine Ave" finds one that has Pine St and Spruce Ave, "Main Street" misses Main St, and a street that's split shows all of its precincts. An exact answer needs each precinct's ranges of addresses.
+None.
 
 ## Rules that must always hold
 Ballots
@@ -26,6 +26,7 @@ Districts, past elections and the search
 
 14. Two district columns of one paste never feed the same district.
 15. While an election is over and published, nobody changes or deletes it, except that a chief clerk can hide it.
+16. A search never matches by putting together words from two different streets.
 
 ## Other rules
 - A contest covers one district, or else every precinct, including those that are added later.
@@ -46,7 +47,9 @@ Districts, past elections and the search
 - An election is over once its day has ended in every time zone. Its precincts, districts, contests, printing and withdrawals then can't change. It can still be published or hidden. An election can't be given a date that's over.
 - The page doesn't offer to edit or delete an election that's over and published. The refusal says that a chief clerk has to hide it first, unless a printed ballot rules that out anyway.
 - While a past election is hidden, and has no printed ballot, it can be edited or deleted. A new date reopens it, so that a mistyped one can be put right.
-- Voters are shown the next published election first, or else the latest. Their search ignores a house number that comes first, such as 12, 12B or 34-12.
+- Voters are shown the next published election first, or else the latest.
+- A voter's search first drops a house number that comes first, such as 12, 12B or 34-12, and any period, comma, semicolon or # around a word. Each word then has to be found in the precinct's number or neighborhood, or else in one and the same street. Commas, semicolons and line breaks separate streets.
+- A kind of street (README.md lists them) that follows another word of the search matches only a whole word of that kind, short or long, in the same street or neighborhood as the word before it. Any other word matches part of a word too, whatever its case and accents.
 - Whatever their case, spacing and invisible marks, precinct numbers and district names are unique in an election, contest titles in an area, and candidates' names in a contest.
 - An import adds all of its precincts or none, and never changes a precinct that's already there. It refuses a ditto mark, or any quotation mark that hides where a cell ends.
 - An import skips a heading such as "Precinct No.". It refuses a sheet whose first row is the only one with no digit in its number, since that may be a heading too.

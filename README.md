@@ -13,6 +13,8 @@ Open http://127.0.0.1:8081/office, sign in as that chief clerk, and press "Load 
 
 ## Limits to know
 - **Between one paste and the next, the same name is the same district.** Within a paste, district columns are kept apart: a code such as "1" takes its column's heading, and a name in two columns is refused. But "District 1" in one paste's council column and in the next one's school column is one district, so name them differently.
+- **A street that runs through several precincts finds them all,** since the search drops the house number. The voter then has to check the precinct on their voter card.
+- **The search knows these kinds of street,** each short or long: St or Street, Ave or Avenue, Rd or Road, Dr or Drive, Ln or Lane, Ct or Court, Pl or Place, Sq or Square, and Blvd or Boulevard. Any other word has to be in what the clerk entered, so "Parkway" doesn't find Pkwy.
 
 ## What's proved, and what's only tested
 A proof covers the calls that return, and takes the store's word for what it saves. A call that panics saves nothing.
@@ -53,6 +55,7 @@ It's also checked before every save that only an election that exists has rows, 
 - That nothing else tells a voter about a hidden election. That test doesn't reach setting a password.
 - The directory's list of precincts and its counts of notices, the office's queries, and everything that the page shows.
 - That two district columns of one paste never feed the same district, which is tried on drawn sheets.
+- That the voters' search finds the right street, and never puts two streets' words together, which is tried on drawn streets and searches.
 - Reading a spreadsheet, telling that two names are the same, dates, accounts, invitations and who gives roles.
 
 The tests include races, lost replies and crashes. test/large_county.py takes 1,000 precincts and 50 contests through the built server.
