@@ -63,9 +63,12 @@ fn kind_of(word: Str) -> StreetKind? {
 fn is_match(details: PrecinctDetails, phrases: [Phrase]) -> Bool {
   number = "Precinct {details.number}"
   rest = phrases.filter(it => not it.is_in_number(number) and not it.is_in_place(details.name))
-  rest.is_empty()
-    or unicode.split_where(details.streets, ends_street)
-      .any(street => rest.all(it => it.is_in_place(street)))
+  if rest.is_empty() { return true }
+
+  // This runs at each keystroke, and most precincts are ruled out without splitting their streets.
+  if not rest.all(it => text_search.contains(details.streets, it.word)) { return false }
+  unicode.split_where(details.streets, ends_street)
+    .any(street => rest.all(it => it.is_in_place(street)))
 }
 
 // That's a comma, a semicolon or any kind of line break.
@@ -77,12 +80,15 @@ fn Phrase.is_in_number(self, number: Str) -> Bool {
   @kinds.is_empty() and text_search.contains(number, @word)
 }
 
-// `place` is one street, or a neighborhood. A kind has to be a whole word, or the "st" in Chestnut
-// Ave would do for Chestnut St.
+// `place` is one street, or a neighborhood.
 fn Phrase.is_in_place(self, place: Str) -> Bool {
-  text_search.contains(place, @word) and @kinds.all(kind => {
-    unicode
-      .split_where(place, char => not unicode.is_word_char(char))
-      .any(word => kind_of(word) == kind)
-  })
+  text_search.contains(place, @word) and @kinds.all(kind => kind.is_word_of(place))
+}
+
+// It has to be a whole word, or the "st" in Chestnut Ave would do for Chestnut St.
+fn StreetKind.is_word_of(self, place: Str) -> Bool {
+  folded = text_search.fold(place)
+  unicode
+    .split_where(folded, char => not unicode.is_word_char(char))
+    .any(word => word == @short or word == @long)
 }
