@@ -14,7 +14,7 @@ Open http://127.0.0.1:8081/office, sign in as that chief clerk, and press "Load 
 ## Limits to know
 - **Between one paste and the next, the same name is the same district.** Within a paste, district columns are kept apart: a code such as "1" takes its column's heading, and a name in two columns is refused. But "District 1" in one paste's council column and in the next one's school column is one district, so name them differently.
 - **A street that runs through several precincts finds them all,** since the search drops the house number. The voter then has to check the precinct on their voter card.
-- **The search knows these kinds of street,** each short or long: St or Street, Ave or Avenue, Rd or Road, Dr or Drive, Ln or Lane, Ct or Court, Pl or Place, Sq or Square, and Blvd or Boulevard. Any other word has to be in what the clerk entered, so "Parkway" doesn't find Pkwy.
+- **The search knows these kinds of street,** each short or long: St or Street, Ave or Avenue, Rd or Road, Dr or Drive, Ln or Lane, Ct or Court, Pl or Place, Sq or Square, and Blvd or Boulevard. Any other word has to be in what the clerk entered, if only as part of a word. So "Parkway" doesn't find Pkwy, and "Elm St" also finds Elmwood St.
 
 ## What's proved, and what's only tested
 A proof covers the calls that return, and takes the store's word for what it saves. A call that panics saves nothing.
@@ -64,7 +64,7 @@ The tests include races, lost replies and crashes. test/large_county.py takes 1,
 - src/records.stet is what clerks enter, src/state.stet has the tables and their rules, and src/access.stet says who may do what.
 - src/plans.stet reads one election into a plain value. rotation, ballot and notices work everything out from that.
 - After an edit, src/rebuild.stet rotates the contests that it touched, and src/locks.stet refuses it if a printed ballot is in the way.
-- src/routes.stet lists the files of queries and mutations. The page starts in site/src/app.stet.
+- src/routes.stet lists the files of queries and mutations. The page starts in site/src/app.stet, and the voters' search is in site/src/precinct_search.stet.
 
 The page uses Stet's look, data tables, sortable lists, dialogs, tabs, toasts, avatars and icons. It leaves out the combobox in two places. A district's precincts are checkboxes and not a MultiSelect, since a clerk ticks dozens and has to see which are left out. The voters' search filters a list of links, so that they can browse it and compare streets. An election's sections are links and not tabs, since each has an address.
 
