@@ -18,7 +18,7 @@ People
 8. Voters need no account. They see the ballots and notices of published elections, and nothing else.
 9. Nobody joins the office without an invitation.
 10. Proofreaders see every election, and change nothing.
-11. Clerks also enter elections, precincts, districts, contests and candidates.
+11. Clerks also enter elections, precincts, districts, contests, candidates and measures.
 12. Only a chief clerk marks ballots as printed, records or undoes a withdrawal, publishes, hides or deletes an election, and gives roles.
 13. Each change to an election leaves a line in its history, which says who made it and when. Nobody rewrites that history.
 
@@ -28,30 +28,44 @@ Districts, past elections and the search
 15. While an election is over and published, nobody changes or deletes it, except that a chief clerk can hide it.
 16. A search never matches by putting together words from two different streets.
 
+Measures
+
+17. Every ballot that has a measure shows the same words, and the same choices in the same order.
+18. A ballot has each measure that covers its precinct once, and no other, except that a withdrawn one stays only on ballots that were printed with it.
+19. Nobody's edit changes a printed ballot's measures.
+
 ## Other rules
 - A contest covers one district, or else every precinct, including those that are added later.
 - A district's border never cuts through a precinct. Each part of a split precinct is entered as its own, such as 104A and 104B.
 - The rotation goes through a contest's precincts by number. It's redone only when the contest's precincts, its rivals or their starting order change.
 - When top positions don't divide evenly, the spare ones go to the candidates who are first in the contest's starting order, which clerks set.
 - Top positions are counted over all of a contest's ballots. Once some are printed, theirs stand, and the rest go to whoever has fewest. Precincts may still leave the contest, and if the counts then can't be evened out, its screen shows a warning.
-- There's no reprinting. Nobody can unmark a printed ballot, or add a forgotten contest or candidate to it.
+- A withdrawn name that's first on printed ballots is shown with its count, after those who are running. It plays no part in that warning.
+- There's no reprinting. Nobody can unmark a printed ballot, or add a forgotten contest, candidate or measure to it.
 - A contest is locked once it's on any printed ballot. Its candidates can still withdraw, and precincts that aren't printed can still join or leave it.
 - A printed precinct's number and neighborhood are fixed, and so are the names of the districts on its ballot. Its polling place and streets can still change.
 - An election that has a printed ballot can't be edited or deleted. If it's postponed, it's entered as a new one, which can import the old one's precincts and districts.
-- A ballot that has no contests can't be marked as printed. One whose contest has nobody running can, after a warning.
-- A ballot's proof code changes whenever anything on it does. A notice doesn't change it.
-- A withdrawal can be undone until a ballot is printed without the name. Its note for voters can be reworded.
+- A ballot that has neither contests nor measures can't be marked as printed. One whose contest has nobody running can, after a warning.
+- A ballot's proof code changes whenever anything on it does. A notice doesn't change it. A ballot with no measures has the code that it had before there were measures.
+- A candidate's withdrawal can be undone until a ballot is printed without the name. Its note for voters can be reworded.
 - Nobody can edit or remove a candidate who has withdrawn, or delete their contest, until the withdrawal is undone.
-- A district can't be deleted while a contest uses it.
+- A measure has a label of up to 20 characters, a title of up to 120, a question of up to 2,000 with its line breaks kept, and two to six choices of up to 120 each. None may be blank, or only invisible marks. Its area is chosen as a contest's is.
+- Measures follow all the contests, in the clerks' order, and a new one goes last. Their choices never rotate.
+- A measure is locked once it's on any printed ballot. An edit that would add a measure to a printed ballot, take one off, reorder them or rename their district is refused, naming a printed precinct. Precincts that aren't printed can still join or leave the district.
+- Drafts drop a withdrawn measure, with no notice. A printed ballot that has it keeps it, marked Withdrawn, and gets one notice. These follow the candidates' notices, in ballot order, and are counted with them.
+- A withdrawn measure keeps its label and its district, and can't be edited or deleted. Its note for voters can be reworded. It can be moved, and its district can be edited, if that changes no printed ballot.
+- A measure's withdrawal can be undone unless a precinct that's now in its area has a printed ballot without it. The refusal names that precinct.
+- The office's list of ballots counts measures, and warns of one that covers no precincts. A withdrawn measure counts in the totals of measures and of withdrawals, and on each ballot that keeps it.
+- A district can't be deleted while a contest or a measure uses it.
 - An election starts out hidden. Once it's published, voters see every ballot, and those that aren't printed are labeled as drafts.
-- An election is over once its day has ended in every time zone. Its precincts, districts, contests, printing and withdrawals then can't change. It can still be published or hidden. An election can't be given a date that's over.
+- An election is over once its day has ended in every time zone. Its precincts, districts, contests, measures, printing and withdrawals then can't change. It can still be published or hidden. An election can't be given a date that's over.
 - The page doesn't offer to edit or delete an election that's over and published. The refusal says that a chief clerk has to hide it first, unless a printed ballot rules that out anyway.
 - While a past election is hidden, and has no printed ballot, it can be edited or deleted. A new date reopens it, so that a mistyped one can be put right.
 - Voters are shown the next published election first, or else the latest.
 - A voter's search first drops a house number that comes first, such as 12, 12B or 34-12, and any period, comma, semicolon or # around a word. Each word then has to be found in the precinct's number or neighborhood, or else in one and the same street. Commas, semicolons and line breaks separate streets.
 - A kind of street (README.md lists them) that follows another word of the search matches only a whole word of that kind, short or long, in the same street or neighborhood as the word before it. Any other word matches part of a word too, whatever its case and accents.
-- Whatever their case, spacing and invisible marks, precinct numbers and district names are unique in an election, contest titles in an area, and candidates' names in a contest.
-- An import adds all of its precincts or none, and never changes a precinct that's already there. It refuses a ditto mark, or any quotation mark that hides where a cell ends.
+- Whatever their case, spacing and invisible marks, precinct numbers, district names and measures' labels are unique in an election, contest titles in an area, candidates' names in a contest, and choices in a measure.
+- An import adds all of its precincts or none, and never changes a precinct that's already there. It copies no contests or measures. It refuses a ditto mark, or any quotation mark that hides where a cell ends.
 - An import skips a heading such as "Precinct No.". It refuses a sheet whose first row is the only one with no digit in its number, since that may be a heading too.
 - In a pasted sheet, a district cell that's only a code (digits, digits and then one letter, or one letter) takes its column's heading in front, from the nearest heading row above it, as in "Council 1". If there's none, or it's blank, the paste is refused, with the line and how to put it right. Any other district cell keeps its name.
 - A paste is refused if one name then stands in two district columns. The refusal gives the name and both columns' numbers.
