@@ -6,7 +6,7 @@ import ./records { Contest }
 import ./rotation
 import ./state { State }
 
-pub data Share { key id: Int, name: Text, tops: Int }
+pub data Share { key id: Int, name: Text, tops: Int, is_withdrawn: Bool }
 pub data PrecinctOrder { key id: Text, number: Text, names: List<Text>, is_printed: Bool }
 pub data Fairness { shares: List<Share>, orders: List<PrecinctOrder> }
 
@@ -16,10 +16,17 @@ export query of_contest(user: User, db: State, election_id: Text, id: Text) -> F
   Fairness { shares: shares_in(plan, contest), orders: orders_in(plan, contest) }
 }
 
+// Those who are running come first, and then any withdrawn name that's first on a printed ballot.
 fn shares_in(plan: Plan, contest: Contest) -> List<Share> {
   counts = rotation.top_counts(plan.rotation_of(contest).orders)
-  plan.running_in(contest)
-    .map(it => Share { id: it.id, name: it.details.name, tops: counts.get(it.id) else 0 })
+  shares = contest.candidates.map(it => Share {
+    id: it.id,
+    name: it.details.name,
+    tops: counts.get(it.id) else 0,
+    is_withdrawn: plan.has_withdrawn(contest, it),
+  })
+
+  shares.filter(it => not it.is_withdrawn) + shares.filter(it => it.is_withdrawn and it.tops > 0)
 }
 
 fn orders_in(plan: Plan, contest: Contest) -> List<PrecinctOrder> {

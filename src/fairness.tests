@@ -3,7 +3,7 @@ import test_tabs { css }
 import server/scenarios
 import ./districts { DistrictDetails }
 import ./main { play }
-import ./office { Office, empty_office, small_town }
+import ./office { Office, empty_office, sample_town, small_town }
 import ./precincts
 
 with scenarios
@@ -59,5 +59,26 @@ test "a ward's contest is still rotated evenly after a ballot outside the ward i
     town.withdraw(town.council, "Di")
     town.office.add_candidate(town.council, "Late")
     expect tops(town.office, town.council) == [1, 1]
+  })
+}
+
+test "a withdrawn name that's first on a printed ballot is counted, and causes no warning"
+    with test_tabs {
+  play(() => {
+    town = sample_town()
+    town.print(["101", "102"])
+    town.withdraw(town.mayor, "Marisol Vega")
+    tab = town.office.chief.open_tab("/office/{town.office.id}/contests/{town.mayor}")
+    expect tab.texts(css(".shares li > :first-child"))
+      == ["Thomas Okafor", "June Lindqvist", "Marisol Vega Withdrawn"]
+    expect tab.texts(css(".shares .number"))
+      == ["first on 5 of 11", "first on 5 of 11", "first on 1 of 11"]
+    expect tab.count(css(".alert.warning")) == 0
+
+    // June Lindqvist is first on no printed ballot.
+    for name in ["Thomas Okafor", "June Lindqvist"] { town.withdraw(town.mayor, name) }
+    tab.reload()
+    expect tab.texts(css(".shares li > :first-child"))
+      == ["Marisol Vega Withdrawn", "Thomas Okafor Withdrawn"]
   })
 }

@@ -13,6 +13,7 @@ import ./precincts
 import ./printing { SeenBallot }
 import ./proofs { Proof }
 import ./records { CandidateDetails, ContestDetails, ElectionDetails, PrecinctDetails }
+import ./sample
 import ./withdrawals
 
 pub fn chief() -> TestClient { signed_in("admin") }
@@ -86,6 +87,21 @@ pub fn small_town() -> Town {
   council = office.add_contest("Council", ward, names: ["Di", "Ed"])
   water_board = office.add_contest("Water Board", water, names: ["Flo", "Gus"])
   Town { office, precincts, ward, mayor, council, water_board }
+}
+
+// The sample election, published. Its day is 2027-05-04, and its ward is Council Ward 2.
+pub fn sample_town() -> Town {
+  client = chief()
+  office = Office { id: client.send(Server.sample.load()), chief: client }
+  office.publish()
+  Town {
+    precincts: office.chief.send(Server.precincts.list(office.id)).map(it => copy it.id),
+    office,
+    ward: "ward_2",
+    mayor: "executive",
+    council: "council_2",
+    water_board: "water_board",
+  }
 }
 
 pub fn Town.proof_of(self, number: Str) -> Proof {

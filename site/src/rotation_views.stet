@@ -7,7 +7,7 @@ import ./print_status { PrintBadge }
 // Each bar is drawn out of all the contest's ballots.
 pub view TopPositions(fairness: Fairness) {
   live ballot_count = fairness.orders.size
-  live counts = fairness.shares.map(share => share.tops)
+  live counts = fairness.shares.filter(share => not share.is_withdrawn).map(share => share.tops)
 
   if fairness.shares.is_empty() or @ballot_count == 0 {
     <p class="empty">"Names are rotated once there are candidates and precincts."</p>
@@ -15,7 +15,10 @@ pub view TopPositions(fairness: Fairness) {
     <ul class="shares">
       for share in fairness.shares {
         <li>
-          <span>{share.name}</span>
+          <span>
+            {share.name}
+            if share.is_withdrawn { " " <small class="badge warning">"Withdrawn"</small> }
+          </span>
           <span class="number">"first on {share.tops} of {@ballot_count}"</span>
           <div class="bar"><div style.width="{share.tops * 100 / @ballot_count}%"></div></div>
         </li>
