@@ -9,7 +9,8 @@ import ./districts { DistrictDetails }
 import ./elections
 import ./fairness
 import ./main { play }
-import ./office { Town, election_on, empty_office, precinct_numbered, small_town }
+import ./measures
+import ./office { Town, election_on, empty_office, measure_labeled, precinct_numbered, small_town }
 import ./people { invited }
 import ./precincts
 import ./proofs
@@ -36,6 +37,12 @@ test "only clerks can tell what a member's email address is" with scenarios {
       () => admin.post_call(Server.people.invite("Ann", "ann@example.com", :proofreader)),
       () => admin.post_call(Server.people.invite("Ann", "amy@example.com", :proofreader)),
     )
+
+    // two_worlds can't find the arguments for this by itself.
+    relabeling = Edit.of(measure_labeled("A"), measure_labeled("B"))
+    for outsider in [bo, anonymous()] {
+      _ = outsider.post_call(Server.measures.update("election", "measure", relabeling))
+    }
   })
 }
 
@@ -91,7 +98,7 @@ const not_for_proofreaders = """
   /_calls/* except /_calls/account/* /_calls/reset/* /_calls/session /_calls/sign_out
   /_calls/elections/list /_calls/elections/desk /_calls/history/list /_calls/precincts/list
   /_calls/districts/list /_calls/contests/list /_calls/contests/one /_calls/fairness/*
-  /_calls/proofs/* /_calls/voters/*
+  /_calls/measures/list /_calls/proofs/* /_calls/voters/*
   """
 
 const not_for_leavers = """
@@ -127,4 +134,8 @@ fn show_edits(town: Town) {
   chief.send(Server.districts.delete(id, Seen.of(town.office.districts()[0])))
   town.withdraw(town.council, "Ed")
   _ = chief.send(Server.withdrawals.reword(id, town.council, 2, Edit.of("", "He has moved.")))
+  (bond, levy) = (town.office.add_measure("Bond"), town.office.add_measure("Levy", town.ward))
+  chief.send(Server.measures.move(id, levy, bond))
+  relabeling = Edit.of(measure_labeled("Bond"), measure_labeled("Bond 1", town.ward))
+  _ = chief.send(Server.measures.update(id, bond, relabeling))
 }

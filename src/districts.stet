@@ -61,6 +61,12 @@ export mutation delete(edit db: State, edit tx: Tx, election_id: Text, seen: See
     )
   }
 
+  if plan.measures.first_where(it => it.details.district_id == district.id) is some(measure) {
+    fail calls.invalid(
+      "{district.name} votes on {measure.details.label}. Move or delete that measure first."
+    )
+  }
+
   db.districts.remove((election_id, district.id))
   history.record(edit db, edit tx, election_id, "deleted {district.name}")
 }

@@ -98,6 +98,7 @@ export mutation delete(edit db: State, edit tx: Tx, seen: Seen<ShownElection>) {
   _ = db.precincts.remove_range(:under(id))
   _ = db.districts.remove_range(:under(id))
   _ = db.contests.remove_range(:under(id))
+  _ = db.measures.remove_range(:under(id))
   _ = db.rotations.remove_range(:under(id))
   _ = db.withdrawals.remove_range(:under(id))
   _ = db.history.remove_range(:under(id))

@@ -8,11 +8,13 @@ import ./candidates
 import ./contests { ShownCandidate, ShownContest }
 import ./districts { DistrictDetails, ShownDistrict }
 import ./elections { ShownElection }
+import ./history
+import ./measures { ShownMeasure }
 import ./people { invited }
 import ./precincts
 import ./printing { SeenBallot }
 import ./proofs { Proof }
-import ./records { CandidateDetails, ContestDetails, ElectionDetails, PrecinctDetails }
+import ./records { CandidateDetails, ContestDetails, ElectionDetails, MeasureDetails, PrecinctDetails }
 import ./sample
 import ./withdrawals
 
@@ -67,6 +69,25 @@ pub fn Office.add_candidate(self, contest_id: Str, name: Str) {
 pub fn Office.contest(self, id: Str) -> ShownContest { @chief.send(Server.contests.one(@id, id)) }
 
 pub fn Office.contests(self) -> List<ShownContest> { @chief.send(Server.contests.list(@id)) }
+
+pub fn measure_labeled(label: Str, district_id: Text? = none) -> MeasureDetails {
+  MeasureDetails { label, title: "Park Bond", question: "Shall we borrow?", district_id }
+}
+
+pub fn Office.add_measure(self, label: Str, district_id: Text? = none) -> Text {
+  @chief.send(Server.measures.add(@id, measure_labeled(label, district_id)))
+}
+
+pub fn Office.measures(self) -> List<ShownMeasure> { @chief.send(Server.measures.list(@id)) }
+
+pub fn Office.measure(self, label: Str) -> ShownMeasure {
+  @measures().first_where(it => it.details.label == label) else panic("there's no such measure")
+}
+
+// The newest line comes first.
+pub fn Office.history(self) -> List<Text> {
+  @chief.send(Server.history.list(@id, none)).entries.map(it => copy it.what)
+}
 
 // Four precincts, numbered from 1. The ward has 1 and 2, and the water district has 2 and 3.
 pub data Town {

@@ -5,7 +5,7 @@ import server/private_rows { Private, Reader }
 import server/store
 import ./ballot { PrintedBallot }
 import ./names
-import ./records { Candidate, Contest, District, Election, Precinct, Withdrawal }
+import ./records { Candidate, Contest, District, Election, Measure, Precinct, Withdrawal }
 import ./rotation { Rotation }
 import ./state { Rows, State }
 
@@ -14,6 +14,7 @@ pub data Plan {
   precincts: List<Precinct>,                          // in the order of their numbers
   districts: List<District>,                          // in the order of their names
   contests: List<Contest>,                            // in the order that ballots list them
+  measures: List<Measure>,  // likewise
   rotations: Map<Text, Rotation> = Map(),             // by contest id
   printed: Map<Text, PrintedBallot> = Map(),          // by precinct id
   withdrawals: Map<(Text, Int), Withdrawal> = Map(),  // by contest and candidate
@@ -30,6 +31,7 @@ pub fn load(db: State, election: Election, reader: Reader) -> Plan {
     precincts: load_sorted(db.precincts, id, precinct => names.key_of(precinct.details.number)),
     districts: load_sorted(db.districts, id, district => names.key_of(district.name)),
     contests: load_contests(db.contests, id, reader),
+    measures: load_measures(db.measures, id, reader),
     rotations: load_rotations(db.rotations, id),
     printed: load_printed(db.printed, id, reader),
     withdrawals: load_withdrawals(db.withdrawals, id, reader),
@@ -43,6 +45,10 @@ pub spec fn Plan.is_read_from(self, db: State, id: Text, owner: Text) -> Bool {
     and is_permutation(
       @contests.map(it => Private(owner, it)),
       db.contests.all().under(id).values(),
+    )
+    and is_permutation(
+      @measures.map(it => Private(owner, it)),
+      db.measures.all().under(id).values(),
     )
     and (every key: Text { @rotations.get(key) == db.rotations.row((id, key)) })
     and (every key: Text {
@@ -77,6 +83,19 @@ fn load_contests(rows: Rows<Private<Contest>>, id: Text, reader: Reader) -> List
   contests.sort_by(contest => contest.position)
   proof permutation_map(contests, unsorted, it => Private(reader.owner, it))
   contests
+}
+
+fn load_measures(rows: Rows<Private<Measure>>, id: Text, reader: Reader) -> List<Measure> {
+  claim is_permutation(result.map(it => Private(reader.owner, it)), rows.all().under(id).values())
+  claim every at in 1..result.size { result[at - 1].position <= result[at].position }
+
+  stored = rows.all().under(id).values()
+  var measures = stored.map(row => opened(row, reader))
+  prove identical(measures.map(it => Private(reader.owner, it)), stored)
+  spec unsorted = measures
+  measures.sort_by(measure => measure.position)
+  proof permutation_map(measures, unsorted, it => Private(reader.owner, it))
+  measures
 }
 
 fn load_rotations(rows: Rows<Rotation>, id: Text) -> Map<Text, Rotation> {
@@ -171,6 +190,11 @@ pub fn Plan.contest(self, id: Str) -> Contest {
     else fail calls.not_found("We can't find that contest. It may have been deleted.")
 }
 
+pub fn Plan.measure(self, id: Str) -> Measure {
+  @measures.first_where(measure => measure.id == id)
+    else fail calls.not_found("We can't find that measure. It may have been deleted.")
+}
+
 // ## Who votes in a contest
 
 pub fn Plan.covers(self, contest: Contest, precinct_id: Str) -> Bool {
@@ -180,8 +204,12 @@ pub fn Plan.covers(self, contest: Contest, precinct_id: Str) -> Bool {
       contest.details.district_id == district.id and district.precincts.has(precinct_id)
     })
 
-  district_id = contest.details.district_id else return true
-  @districts.any(district => district.id == district_id and district.precincts.has(precinct_id))
+  @is_in_area(contest.details.district_id, precinct_id)
+}
+
+fn Plan.is_in_area(self, district_id: Text?, precinct_id: Str) -> Bool {
+  id = district_id else return true
+  @districts.any(district => district.id == id and district.precincts.has(precinct_id))
 }
 
 // The ids of a contest's precincts, in the order of their numbers.
@@ -189,16 +217,18 @@ pub fn Plan.covered_by(self, contest: Contest) -> List<Text> {
   @precincts.map(precinct => copy precinct.id).filter(id => @covers(contest, id))
 }
 
-// The name of a contest's district, or else of the whole county or city.
-pub fn Plan.area_of(self, contest: Contest) -> Text {
-  claim if contest.details.district_id is none { result == @election.details.jurisdiction }
-  claim if any district in @districts { district.id == contest.details.district_id } {
+pub fn Plan.area_of(self, contest: Contest) -> Text { @area_name(contest.details.district_id) }
+
+// The name of a district, or else of the whole county or city.
+fn Plan.area_name(self, district_id: Text?) -> Text {
+  claim if district_id is none { result == @election.details.jurisdiction }
+  claim if any district in @districts { district.id == district_id } {
     any district in @districts {
-      district.id == contest.details.district_id and result == district.name
+      district.id == district_id and result == district.name
     }
   }
 
-  district = @districts.first_where(it => it.id == contest.details.district_id)
+  district = @districts.first_where(it => it.id == district_id)
   district?.name else @election.details.jurisdiction
 }
 
@@ -241,3 +271,17 @@ pub fn Plan.order_in(self, contest: Contest, precinct_id: Str) -> List<Candidate
       else panic("an order has only its candidates")
   )
 }
+
+// ## Who votes on a measure
+
+pub fn Plan.measure_covers(self, measure: Measure, precinct_id: Str) -> Bool {
+  // The ballots' claims call this too, so only this one would notice a mistake in it.
+  claim result
+    == (measure.details.district_id is none or any district in @districts {
+      measure.details.district_id == district.id and district.precincts.has(precinct_id)
+    })
+
+  @is_in_area(measure.details.district_id, precinct_id)
+}
+
+pub fn Plan.area_of_measure(self, measure: Measure) -> Text { @area_name(measure.details.district_id) }

@@ -54,6 +54,32 @@ pub fn Contest.candidate(self, id: Int) -> Candidate {
     else fail calls.not_found("That candidate is no longer in this contest.")
 }
 
+pub type Label = Text
+  where not it.is_blank() and it.char_count() <= 20, "Enter a label of up to 20 characters."
+
+pub type Title = Text
+  where not it.is_blank() and it.char_count() <= 120, "Enter a title of up to 120 characters."
+
+pub type Question = Text
+  where not it.is_blank() and it.char_count() <= 2_000, "Enter a question of up to 2,000 characters."
+
+pub type Choice = Text
+  where not it.is_blank() and it.char_count() <= 120, "Enter a choice of up to 120 characters."
+
+pub type Choices = List<Choice> where 2 <= it.size <= 6, "Enter two to six choices."
+
+// A measure that has no district covers every precinct, as a contest does.
+pub data MeasureDetails {
+  label: Label,
+  title: Title,
+  question: Question,
+  choices: Choices = ["Yes", "No"],
+  district_id: Text? = none,
+}
+
+// Ballots list their measures by `position`.
+pub data Measure { id: Text, details: MeasureDetails, position: Int }
+
 // `note` is for voters, and goes in the notice.
 pub data Withdrawal { at: Moment, note: Note }
 

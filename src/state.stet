@@ -8,7 +8,7 @@ import ./audit
 import ./ballot
 import ./ballot { PrintedBallot }
 import ./plans
-import ./records { Contest, District, Election, HistoryLine, Precinct, Withdrawal, has_passed }
+import ./records { Contest, District, Election, HistoryLine, Measure, Precinct, Withdrawal, has_passed }
 import ./roles { Role }
 import ./rotation { Rotation }
 
@@ -23,6 +23,7 @@ pub type State {
   pub precincts: store.Table<(Text, Text), Precinct> = store.Table(),
   pub districts: store.Table<(Text, Text), District> = store.Table(),
   pub contests: store.Table<(Text, Text), Private<Contest>> = store.Table(),
+  pub measures: store.Table<(Text, Text), Private<Measure>> = store.Table(),
   pub rotations: store.Table<(Text, Text), Rotation> = store.Table(),              // by contest
   pub printed: store.Table<(Text, Text), Private<PrintedBallot>> = store.Table(),  // by precinct
 
@@ -37,6 +38,10 @@ pub type Rows<T: Owned + Copy> = store.Table<(Text, Text), T>
 
 pub fn State.put_contest(edit self, election_id: Str, contest: Contest) {
   @contests.put((election_id, contest.id), Private(election_id, contest))
+}
+
+pub fn State.put_measure(edit self, election_id: Str, measure: Measure) {
+  @measures.put((election_id, measure.id), Private(election_id, measure))
 }
 
 pub fn State.has_printed(self, election_id: Str) -> Bool { @printed.count_under(election_id) > 0 }
@@ -72,6 +77,7 @@ pub State is saved_state.Stored {
       precincts,
       districts,
       contests,
+      measures,
       rotations,
       printed,
       withdrawals,
@@ -88,6 +94,7 @@ pub State is saved_state.Stored {
       and precincts.all_changes(before.precincts, (_, _, _) => false)
       and districts.all_changes(before.districts, (_, _, _) => false)
       and contests.all_changes(before.contests, (_, _, _) => false)
+      and measures.all_changes(before.measures, (_, _, _) => false)
       and rotations.all_changes(before.rotations, (_, _, _) => false)
     nothing_entered = same_entries and history.all_changes(before.history, (_, _, _) => false)
     kept_entries = tx.keeps_rule("only a clerk can enter anything", is_clerk or nothing_entered)
@@ -209,8 +216,8 @@ pub State is saved_state.Stored {
   }
 }
 
-// Whether `rule` is true of each election whose precincts, districts, contests, rotations, printed
-// ballots or withdrawals have changed.
+// Whether `rule` is true of each election whose precincts, districts, contests, measures, rotations,
+// printed ballots or withdrawals have changed.
 inline fn all_edited_in(before: State, after: State, rule: fn(Text) -> Bool) -> Bool {
   State {
     names: _,
@@ -218,6 +225,7 @@ inline fn all_edited_in(before: State, after: State, rule: fn(Text) -> Bool) -> 
     precincts,
     districts,
     contests,
+    measures,
     rotations,
     printed,
     withdrawals,
@@ -227,6 +235,7 @@ inline fn all_edited_in(before: State, after: State, rule: fn(Text) -> Bool) -> 
   precincts.all_changes(before.precincts, (key, _, _) => rule(key.0))
     and districts.all_changes(before.districts, (key, _, _) => rule(key.0))
     and contests.all_changes(before.contests, (key, _, _) => rule(key.0))
+    and measures.all_changes(before.measures, (key, _, _) => rule(key.0))
     and rotations.all_changes(before.rotations, (key, _, _) => rule(key.0))
     and printed.all_changes(before.printed, (key, _, _) => rule(key.0))
     and withdrawals.all_changes(before.withdrawals, (key, _, _) => rule(key.0))
@@ -284,6 +293,7 @@ fn changed_elections(before: State, after: State) -> Set<Text> {
     precincts,
     districts,
     contests,
+    measures,
     rotations,
     printed,
     withdrawals,
@@ -295,6 +305,7 @@ fn changed_elections(before: State, after: State) -> Set<Text> {
   _ = precincts.all_changes(before.precincts, (key, _, _) => add_id(edit ids, key.0))
   _ = districts.all_changes(before.districts, (key, _, _) => add_id(edit ids, key.0))
   _ = contests.all_changes(before.contests, (key, _, _) => add_id(edit ids, key.0))
+  _ = measures.all_changes(before.measures, (key, _, _) => add_id(edit ids, key.0))
   _ = rotations.all_changes(before.rotations, (key, _, _) => add_id(edit ids, key.0))
   _ = printed.all_changes(before.printed, (key, _, _) => add_id(edit ids, key.0))
   _ = withdrawals.all_changes(before.withdrawals, (key, _, _) => add_id(edit ids, key.0))
@@ -311,6 +322,7 @@ fn State.has_rows_under(self, id: Str) -> Bool {
   @precincts.count_under(id) > 0
     or @districts.count_under(id) > 0
     or @contests.count_under(id) > 0
+    or @measures.count_under(id) > 0
     or @rotations.count_under(id) > 0
     or @has_printed(id)
     or @withdrawals.count_under(id) > 0
