@@ -3,7 +3,7 @@ import codec
 import json { Json }
 import sha256
 import ./plans { Plan }
-import ./records { Candidate, Contest, ElectionDetails, Precinct }
+import ./records { Candidate, Choices, Contest, ElectionDetails, Measure, Precinct }
 
 pub data Section {
   key contest_id: Text,
@@ -13,12 +13,22 @@ pub data Section {
   candidates: List<Candidate>,
 }
 
+pub data ListedMeasure {
+  key id: Text,
+  label: Text,
+  title: Text,
+  area: Text,
+  question: Text,
+  choices: Choices,
+}
+
 // Everything that goes on the paper. The polling place doesn't, so it can move after printing.
 pub data Ballot {
   election: ElectionDetails,
   precinct_number: Text,
   precinct_name: Text,
   sections: List<Section>,
+  measures: List<ListedMeasure> = [],
 }
 
 pub Ballot is Json
@@ -50,6 +60,7 @@ pub fn build(plan: Plan, precinct: Precinct) -> Ballot {
     precinct_number: precinct.details.number,
     precinct_name: precinct.details.name,
     sections: contests.map(contest => section(plan, contest, precinct)),
+    measures: plan.measures_on(precinct.id).map(measure => listing(plan, measure)),
   }
 }
 
@@ -84,6 +95,18 @@ fn section(plan: Plan, contest: Contest, precinct: Precinct) -> Section {
   }
 }
 
+// Nothing here depends on the precinct, so a measure reads the same on every ballot.
+fn listing(plan: Plan, measure: Measure) -> ListedMeasure {
+  ListedMeasure {
+    id: measure.id,
+    label: measure.details.label,
+    title: measure.details.title,
+    area: plan.area_of_measure(measure),
+    question: measure.details.question,
+    choices: measure.details.choices,
+  }
+}
+
 pub fn Ballot.section_for(self, contest: Contest) -> read Section? {
   from self
 
@@ -99,4 +122,10 @@ pub spec fn Ballot.times_listed(self, contest_id: Text, candidate_id: Int) -> In
 }
 
 // This changes if anything on the ballot does, so it tells one proof from another.
-pub fn Ballot.fingerprint(self) -> Text { codec.hex(sha256.sha256(json.encode(self))) }
+pub fn Ballot.fingerprint(self) -> Text {
+  var text = json.encode(self)
+
+  // Paper proofs are out from before ballots had this field, and their codes have to stand.
+  if text.strip_suffix(`,"measures":[]}`) is some(rest) { text = rest + `}` }
+  codec.hex(sha256.sha256(text))
+}

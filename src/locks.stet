@@ -3,7 +3,7 @@
 import calls
 import ./ballot { Ballot }
 import ./plans { Plan }
-import ./records { Candidate, Contest }
+import ./records { Candidate, Contest, Measure }
 
 // `plan` is as an edit would leave it.
 pub fn check_printed_ballots(plan: Plan) {
@@ -29,7 +29,13 @@ fn difference(plan: Plan, precinct_id: Str, paper: Ballot) -> Str? {
     return "its contests and their order"
   }
 
-  if contests.map(it => plan.area_of(it)) != paper.sections.map(it => copy it.area) {
+  measures = plan.measures_on(precinct_id)
+  if measures.map(it => copy it.id) != paper.measures.map(it => copy it.id) {
+    return "its measures and their order"
+  }
+
+  if contests.map(it => plan.area_of(it)) != paper.sections.map(it => copy it.area)
+      or measures.map(it => plan.area_of_measure(it)) != paper.measures.map(it => copy it.area) {
     return "the names of its districts"
   }
 
@@ -70,4 +76,13 @@ pub fn printed_without(plan: Plan, contest: Contest, candidate: Candidate) -> Te
   }
 
   none
+}
+
+pub fn check_measure(plan: Plan, measure: Measure) {
+  label = measure.details.label
+  if plan.first_printed_with(measure) is some(number) {
+    fail calls.invalid(
+      "{label} is on the printed ballot for precinct {number}, so it can't be changed."
+    )
+  }
 }

@@ -4,13 +4,20 @@ import server/backend { Tx, User }
 import ../share/ordering
 import ./access
 import ./history
+import ./locks
 import ./names
 import ./plans { Plan }
 import ./rebuild
 import ./records { Measure, MeasureDetails }
 import ./state { State, differs_only_under }
 
-pub data ShownMeasure { key id: Text, details: MeasureDetails, area: Text, precinct_count: Int }
+pub data ShownMeasure {
+  key id: Text,
+  details: MeasureDetails,
+  area: Text,
+  precinct_count: Int,
+  is_in_print: Bool,
+}
 
 pub fn shown(plan: Plan, measure: Measure) -> ShownMeasure {
   ShownMeasure {
@@ -18,6 +25,7 @@ pub fn shown(plan: Plan, measure: Measure) -> ShownMeasure {
     details: measure.details,
     area: plan.area_of_measure(measure),
     precinct_count: plan.precincts.count(precinct => plan.measure_covers(measure, precinct.id)),
+    is_in_print: plan.first_printed_with(measure) is not none,
   }
 }
 
@@ -54,6 +62,7 @@ export mutation update(
   saved = plan.measure(id)
   measure = Measure { ..saved, details: change.over(saved.details) }
   if measure == saved { return saved.details }
+  locks.check_measure(plan, saved)
   check_details(plan, measure)
   db.put_measure(election_id, measure)
   rebuild.ballots(edit db, tx, election_id)
@@ -80,6 +89,7 @@ export mutation move(edit db: State, edit tx: Tx, election_id: Text, id: Text, b
 export mutation delete(edit db: State, edit tx: Tx, election_id: Text, seen: Seen<ShownMeasure>) {
   plan = access.plan_to_change(db, tx, election_id, :enter)
   measure = plan.measure(seen.value.id)
+  locks.check_measure(plan, measure)
   seen.check_unchanged(shown(plan, measure))
   db.measures.remove((election_id, measure.id))
   rebuild.ballots(edit db, tx, election_id)

@@ -3,7 +3,7 @@ import server/scenarios
 import ./districts
 import ./elections
 import ./main { play }
-import ./office { clerk, empty_office, measure_labeled, proofreader, sample_town }
+import ./office { Town, clerk, empty_office, measure_labeled, proofreader, sample_town }
 
 with scenarios
 
@@ -29,7 +29,6 @@ test "a new measure goes last, and each edit leaves a line of history" {
 test "a measure that breaks a limit is refused, and leaves no line of history" {
   play(() => {
     (office, cleo) = (sample_town().office, clerk())
-    _ = office.add_measure("Measure A")
     before = office.history()
     for typed in [
       Typed { label: "measure  a" },
@@ -113,5 +112,108 @@ test "a measure's district can't be deleted from under it, but its election can"
     // The store would refuse this if it left a row behind.
     office.chief.send(Server.elections.delete(Seen.of(office.election())))
     expect other.measures().size == 1
+  })
+}
+
+// ## On the ballot
+
+pub const water_precincts: List<Text> = ["102", "103", "203", "301", "302"]
+
+const library_site = MeasureDetails {
+  label: "Question 1",
+  title: "Library Site",
+  question: "The county will build one new library.\n\nWhere should it go?",
+  choices: ["Old Town", "Northgate", "Neither"],
+}
+
+pub fn edit_measure(town: Town, label: Str, change: fn(edit MeasureDetails)) {
+  saved = town.office.measure(label)
+  var wanted = copy saved.details
+  change(edit wanted)
+  _ = town.office.chief.send(
+    Server.measures.update(town.office.id, saved.id, Edit.of(saved.details, wanted))
+  )
+}
+
+pub fn delete_measure(town: Town, label: Str) {
+  town.office.chief.send(
+    Server.measures.delete(town.office.id, Seen.of(town.office.measure(label)))
+  )
+}
+
+test "the sample's bond is on just the water district's ballots, and the others keep their codes" {
+  play(() => {
+    town = sample_town()
+    expect town.voting_on("Measure A") == water_precincts
+    for number in water_precincts {
+      expect town.proof_of(number).ballot.measures.map(it => it.choices.join(" ")) == ["Yes No"]
+    }
+
+    expect town.proof_of("101").summary.fingerprint.starts_with("87f46cd5")
+    expect town.proof_of("304").summary.fingerprint.starts_with("17596a5b")
+  })
+}
+
+test "a measure changes the codes of just its own ballots, and shuffles no contest" {
+  play(() => {
+    (town, cleo) = (sample_town(), clerk())
+    before = town.proofs()
+    id = cleo.send(Server.measures.add(town.office.id, library_site))
+    added = town.proofs()
+    cleo.send(Server.measures.move(town.office.id, id, "water_bond"))
+    moved = town.proofs()
+    for at in 0..11 {
+      last = added[at].ballot.measures.last() else panic("it has no measures")
+      expect last.question == library_site.question and last.choices == library_site.choices
+      expect added[at].summary.fingerprint != before[at].summary.fingerprint
+      expect (moved[at].summary.fingerprint != added[at].summary.fingerprint)
+        == water_precincts.has(moved[at].summary.number)
+      expect added[at].ballot.sections == before[at].ballot.sections
+      expect moved[at].ballot.sections == before[at].ballot.sections
+    }
+
+    _ = town.office.add_precinct("401")
+    expect town.voting_on("Question 1").size == 12
+  })
+}
+
+test "a printed ballot's measures can't change, but the drafts' can" {
+  play(() => {
+    town = sample_town()
+    town.print(["102"])
+    locked = "Measure A is on the printed ballot for precinct 102, so it can't be changed."
+    expect edit_measure(
+      town,
+      "Measure A",
+      it => it.question = it.question.replace("aging", "old"),
+    ) fails e and e.message == locked
+    expect edit_measure(town, "Measure A", it => it.choices = ["No", "Yes"]) fails e
+      and e.message == locked
+    expect delete_measure(town, "Measure A") fails e and e.message == locked
+    expect town.office.add_measure("Measure B") fails e
+      and e.message
+        == "The ballot for precinct 102 is already printed, so its measures and their order can't change."
+
+    town.office.edit_district("water", it => it.precincts.push("quarry"))
+    expect town.voting_on("Measure A") == water_precincts + ["304"]
+    _ = town.office.add_measure("Measure B", town.ward)
+    expect town.voting_on("Measure B") == ["201", "202", "203"]
+    printing = town.printing(["203"])
+    edit_measure(town, "Measure B", it => it.question = "Shall we lend?")
+    expect town.office.chief.send(printing) fails e and e.message.contains("203 has changed since")
+  })
+}
+
+test "measures can be reordered until two of them are on one printed ballot" {
+  play(() => {
+    town = sample_town()
+    (office, id) = (town.office, town.office.add_measure("Measure B", town.ward))
+    town.print(["102", "201"])
+    office.chief.send(Server.measures.move(office.id, id, "water_bond"))
+    town.print(["203"])
+    expect town.proof_of("203").ballot.measures.map(it => copy it.label)
+      == ["Measure B", "Measure A"]
+    expect office.chief.send(Server.measures.move(office.id, id, none)) fails e
+      and e.message.contains("precinct 203 is already printed")
   })
 }

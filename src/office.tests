@@ -1,5 +1,5 @@
 // The people and the records that scenes start from. A scene begins on 2027-03-01.
-import calls { ExportCall, Seen }
+import calls { Edit, ExportCall, Seen }
 import time
 import server/scenarios { TestClient }
 import ./account { signed_in }
@@ -14,7 +14,9 @@ import ./people { invited }
 import ./precincts
 import ./printing { SeenBallot }
 import ./proofs { Proof }
-import ./records { CandidateDetails, ContestDetails, ElectionDetails, MeasureDetails, PrecinctDetails }
+import ./records {
+  CandidateDetails, ContestDetails, ElectionDetails, MeasureDetails, PrecinctDetails,
+}
 import ./sample
 import ./withdrawals
 
@@ -55,6 +57,14 @@ pub fn Office.add_district(self, name: Str, precincts: List<Text>) -> Text {
 }
 
 pub fn Office.districts(self) -> List<ShownDistrict> { @chief.send(Server.districts.list(@id)) }
+
+pub fn Office.edit_district(self, id: Str, change: fn(edit DistrictDetails)) {
+  saved =
+    @districts().first_where(it => it.id == id)?.details else panic("there's no such district")
+  var wanted = copy saved
+  change(edit wanted)
+  _ = @chief.send(Server.districts.update(@id, id, Edit.of(saved, wanted)))
+}
 
 pub fn Office.add_contest(self, title: Str, district_id: Text? = none, names: [Str] = []) -> Text {
   id = @chief.send(Server.contests.add(@id, ContestDetails { title, district_id }))
@@ -132,6 +142,18 @@ pub fn Town.proof_of(self, number: Str) -> Proof {
 }
 
 pub fn Town.ballot(self, number: Str) -> Text { in_words(@proof_of(number).ballot) }
+
+// The numbers of the precincts whose ballots have this measure.
+pub fn Town.voting_on(self, label: Str) -> List<Text> {
+  @proofs()
+    .filter(shown => shown.ballot.measures.any(it => it.label == label))
+    .map(it => copy it.summary.number)
+}
+
+pub fn Town.proofs(self) -> List<Proof> {
+  listed = @office.chief.send(Server.proofs.list(@office.id))
+  listed.map(it => @office.chief.send(Server.proofs.one(@office.id, it.precinct_id)))
+}
 
 // The call that marks these precincts' ballots, as they are now.
 pub fn Town.printing(self, numbers: [Str]) -> ExportCall<()> {

@@ -285,3 +285,17 @@ pub fn Plan.measure_covers(self, measure: Measure, precinct_id: Str) -> Bool {
 }
 
 pub fn Plan.area_of_measure(self, measure: Measure) -> Text { @area_name(measure.details.district_id) }
+
+// The measures that belong on a precinct's ballot, in order.
+pub fn Plan.measures_on(self, precinct_id: Str) -> List<Measure> {
+  @measures.filter(measure => @measure_covers(measure, precinct_id))
+}
+
+pub fn Plan.was_printed_with(self, measure: Measure, precinct_id: Str) -> Bool {
+  @printed.get(precinct_id) is some(printed) and printed.ballot.measures.any(it => it.id == measure.id)
+}
+
+// Returns the number of a precinct whose printed ballot has the measure.
+pub fn Plan.first_printed_with(self, measure: Measure) -> Text? {
+  @precincts.first_where(precinct => @was_printed_with(measure, precinct.id))?.details.number
+}

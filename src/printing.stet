@@ -69,8 +69,8 @@ export mutation mark_printed(
     name = "The ballot for precinct {paper.precinct_number}"
     Seen.of(fingerprint)
       .check_unchanged(paper.fingerprint(), "{name} has changed since you saw it. Check it again.")
-    if paper.sections.is_empty() {
-      fail calls.invalid("{name} has no contests, so it can't be printed.")
+    if paper.sections.is_empty() and paper.measures.is_empty() {
+      fail calls.invalid("{name} has no contests or measures, so it can't be printed.")
     }
 
     if db.printed.has((election_id, precinct_id)) { continue }

@@ -5,8 +5,8 @@ import ./access
 import ./history
 import ./rebuild
 import ./records {
-  CandidateDetails, Contest, ContestDetails, District, Election, ElectionDetails, Precinct,
-  PrecinctDetails,
+  CandidateDetails, Contest, ContestDetails, District, Election, ElectionDetails, Measure,
+  MeasureDetails, Precinct, PrecinctDetails,
 }
 import ./state { State, differs_only_under }
 
@@ -72,6 +72,14 @@ const runners: [(Race, Str, Str)] = [
   (:water_board, "Felix Abara", ""),
 ]
 
+const water_bond = MeasureDetails {
+  label: "Measure A",
+  title: "Water Main Bond",
+  question: "Shall the Clearwater Water District issue up to $12 million in bonds to replace aging water mains?",
+  choices: ["Yes", "No"],
+  district_id: Area.water.name,
+}
+
 export mutation load(edit db: State, edit tx: Tx) -> Text {
   access.permit(tx, :load_sample)
   id = tx.new_id()
@@ -98,6 +106,7 @@ export mutation load(edit db: State, edit tx: Tx) -> Text {
     db.put_contest(id, contest(race))
   }
 
+  db.put_measure(id, Measure { id: "water_bond", details: water_bond, position: 0 })
   rebuild.ballots(edit db, tx, id)
   history.record(edit db, edit tx, id, "loaded the sample election")
   id
