@@ -60,6 +60,9 @@ a.tile:hover { border-color: var(--primary) }
 .new-candidate { display: grid; grid-template-columns: 3fr 2fr auto; align-items: start; gap: 0.5rem }
 .new-candidate > button { margin-block-start: calc(1lh + 0.375rem) }
 
+/* Measures */
+.question { max-width: none; margin: 0; white-space: pre-line; overflow-wrap: anywhere }
+
 /* Top positions */
 .shares { display: grid; gap: 1rem; padding: 0; list-style: none }
 .shares li { display: grid; grid-template-columns: 1fr auto; gap: 0.3rem 1rem; margin: 0; overflow-wrap: anywhere }

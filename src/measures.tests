@@ -1,9 +1,11 @@
 import json
+import test_tabs { css, open_tab }
 import server/scenarios
 import ./districts
 import ./elections
 import ./main { play }
 import ./office { Town, clerk, empty_office, measure_labeled, proofreader, sample_town }
+import ./precinct_import
 
 with scenarios
 
@@ -215,5 +217,94 @@ test "measures can be reordered until two of them are on one printed ballot" {
       == ["Measure B", "Measure A"]
     expect office.chief.send(Server.measures.move(office.id, id, none)) fails e
       and e.message.contains("precinct 203 is already printed")
+  })
+}
+
+// ## Through the page
+
+test "voters read a measure after every contest, even one that's added later" with test_tabs {
+  play(() => {
+    office = sample_town().office
+    _ = office.chief.send(Server.measures.add(office.id, library_site))
+    _ = office.add_contest("Judge", names: ["Hal"])
+    tab = open_tab("/ballots/{office.id}/riverside")
+    expect tab.texts(css(".paper h3"))[4..]
+      == ["Water Commissioner", "Judge", "Measure A: Water Main Bond", "Question 1: Library Site"]
+    expect tab.texts(css(".measure .area")) == ["Clearwater Water District", "Alder County"]
+    expect tab.texts(css(".measure .choice")) == ["Yes", "No", "Old Town", "Northgate", "Neither"]
+
+    // Its two paragraphs and the gap between them take three lines.
+    question = css(".question", showing: "Where should it go?")
+    expect tab.has_text(question, "The county will build one new library.")
+    in_paragraphs = tab.bounding_box(question).height
+    on_one_line = MeasureDetails {
+      ..library_site,
+      question: names.on_one_line(library_site.question),
+    }
+
+    id = office.measure("Question 1").id
+    _ = office.chief.send(Server.measures.update(office.id, id, Edit.of(library_site, on_one_line)))
+    tab.reload()
+    expect in_paragraphs - tab.bounding_box(question).height > 35.0
+  })
+}
+
+test "the longest measure can be read whole on a phone and on a printed proof" with test_tabs {
+  play(() => {
+    office = sample_town().office
+    longest = MeasureDetails {
+      label: "W".repeat(20),
+      title: "W".repeat(120),
+      question: "Shall we? ".repeat(180) + "W".repeat(200),
+      choices: List.filled_by(6, i => "{i}{"W".repeat(119)}"),
+    }
+
+    _ = office.chief.send(Server.measures.add(office.id, longest))
+    tab = office.chief.open_tab("/office/{office.id}/ballots/old_town")
+    if each(true, false) { tab.resize(360, 740) } else { tab.set_printing(true) }
+    expect tab.texts(css(".question")) == [longest.question]
+    expect tab.texts(css(".choice")) == longest.choices
+    for part in ["html", ".measure", ".question"] {
+      expect not tab.overflows_horizontally(css(part))
+    }
+
+    (last, footer) =
+      (tab.bounding_box(css(".measure li:last-child")), tab.bounding_box(css(".paper footer")))
+    expect last.y + last.height <= footer.y
+  })
+}
+
+test "a ballot with only a measure is listed, printed and then kept as it is" with test_tabs {
+  play(() => {
+    office = empty_office()
+    (one, two) = (office.add_precinct("1"), office.add_precinct("2"))
+    library = office.add_district("Library", [one])
+    _ = clerk().send(Server.measures.add(office.id, measure_labeled("Levy", library)))
+    tab = office.chief.open_tab("/office/{office.id}")
+    expect tab.texts(css(".stats dd")) == ["0 of 2", "0", "1", "0", "0"]
+    expect tab.texts(css("tbody tr > :nth-child(5)")) == ["1", "0"]
+    expect tab.texts(css(".alert")) == ["These precincts have no contests or measures: 2."]
+
+    tab.click("Precinct 1")
+    expect tab.texts(css(".paper h3")) == ["Levy: Park Bond"] and tab.count(css(".nothing")) == 0
+    for button in ["Mark as printed", "Yes, mark as printed"] { tab.click(button) }
+    expect tab.texts(css("aside .badge")) == ["Printed"]
+    for button in ["Next", "Mark as printed", "Yes, mark as printed"] { tab.click(button) }
+    expect tab.has_text(
+      css("body"),
+      "precinct 2 has no contests or measures, so it can't be printed.",
+    )
+
+    expect office.edit_district(library, it => it.name = "Books") fails e
+      and e.message.contains("precinct 1 is already printed, so the names of its districts")
+    expect office.edit_district(library, it => it.precincts.clear()) fails e
+      and e.message.contains("precinct 1 is already printed, so its measures")
+    office.edit_district(library, it => it.precincts.push(two))
+    expect office.measure("Levy").precinct_count == 2
+
+    next = empty_office()
+    expect next.chief.send(Server.precinct_import.from_election(next.id, office.id)) == 2
+    expect next.districts().map(it => copy it.details.name) == ["Library"]
+    expect next.measures().is_empty()
   })
 }

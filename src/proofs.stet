@@ -14,6 +14,7 @@ pub data BallotSummary {
   number: Text,
   name: Text,
   contest_count: Int,
+  measure_count: Int,
   notice_count: Int,
   has_empty_contest: Bool,
   fingerprint: Text,
@@ -54,6 +55,7 @@ fn summary(plan: Plan, precinct: Precinct, paper: Ballot) -> BallotSummary {
     number: paper.precinct_number,
     name: paper.precinct_name,
     contest_count: paper.sections.size,
+    measure_count: paper.measures.size,
     notice_count: notices.for_ballot(plan, paper).size,
     has_empty_contest: paper.sections.any(section => section.candidates.is_empty()),
     fingerprint: paper.fingerprint(),

@@ -18,7 +18,7 @@ test "each ballot has just the contests of the districts that its precinct is in
 test "a proofreader goes through the ballots" with test_tabs {
   play(() => {
     tab = proofreader().open_tab("/office/{small_town().office.id}")
-    expect tab.texts(css(".stats dd")) == ["0 of 4", "3", "7", "0"]
+    expect tab.texts(css(".stats dd")) == ["0 of 4", "3", "0", "7", "0"]
       and tab.count(css(".alert")) == 0
     expect tab.texts(css("tbody tr > :nth-child(3)")) == ["2", "3", "2", "1"]
     expect not tab.is_visible("Mark as printed")
@@ -42,11 +42,13 @@ test "the office is warned of empty contests and empty ballots" with test_tabs {
     (one, _) = (office.add_precinct("1"), office.add_precinct("2"))
     _ = office.add_contest("Council", office.add_district("Ward", [one]))
     _ = office.add_contest("Director", office.add_district("Water", []), names: ["Flo"])
+    _ = office.add_measure("Levy", office.add_district("Fire", []))
     tab.reload()
     expect tab.texts(css(".alert")) == [
       "Council (Ward) has nobody running.",
       "Director (Water) covers no precincts, so it's on no ballot.",
-      "These precincts have no contests: 2.",
+      "Levy (Fire) covers no precincts, so it's on no ballot.",
+      "These precincts have no contests or measures: 2.",
     ]
   })
 }

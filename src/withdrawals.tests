@@ -122,8 +122,8 @@ test "the chief records a withdrawal, and each screen shows it" with test_tabs {
     expect tab.texts(css(".entry .badge"))
       == ["Locked", "3 running", "Locked", "1 withdrawn", "1 running", "Locked", "2 running"]
     tab.click("Ballots")
-    expect tab.texts(css(".stats dd")) == ["1 of 4", "3", "6", "1"]
-    expect tab.texts(css("tbody tr > :nth-child(5)")) == ["0", "1", "0", "0"]
+    expect tab.texts(css(".stats dd")) == ["1 of 4", "3", "0", "6", "1"]
+    expect tab.texts(css("tbody tr > :nth-child(6)")) == ["0", "1", "0", "0"]
     tab.click("Precinct 2")
     expect tab.texts(css(".notice strong"))
       == ["Di has withdrawn from the contest for Council (Ward)."]

@@ -21,17 +21,21 @@
 .nothing { padding: 0.75rem; font-style: italic; text-align: center }
 
 .contests { columns: 16rem 2; column-gap: 1rem }
-.contest { display: block; margin: 0 0 1rem; padding: 0; border: 2px solid; break-inside: avoid }
-.contest > header { display: block; margin: 0; padding: 0.55rem 0.75rem; background: #ecebe6 }
-.contest h3 { font-family: var(--font-sans); font-size: 1.05rem; font-weight: 700 }
-.contest > header p { display: flex; flex-wrap: wrap; justify-content: space-between; gap: 0 1rem; font-size: 0.85rem }
+.contest, .measure { display: block; margin: 0 0 1rem; padding: 0; border: 2px solid; break-inside: avoid }
+:is(.contest, .measure) > header { display: block; margin: 0; padding: 0.55rem 0.75rem; background: #ecebe6 }
+:is(.contest, .measure) h3 { font-family: var(--font-sans); font-size: 1.05rem; font-weight: 700 }
+:is(.contest, .measure) > header p { display: flex; flex-wrap: wrap; justify-content: space-between; gap: 0 1rem; font-size: 0.85rem }
 .seats { font-weight: 600 }
+
+/* A question can be long, so a measure takes the paper's whole width. */
+.measure { margin: 0 }
+.measure .question { padding: 0.75rem }
 
 ol { margin: 0; padding: 0; list-style: none }
 li { display: flex; align-items: center; gap: 0.75rem; min-height: 2.9rem; margin: 0; padding: 0.4rem 0.75rem; border-block-start: 1px solid #b9b6ae }
 li::before { content: ""; flex: none; width: 1.4rem; height: 0.85rem; border: 2px solid; border-radius: 50% }
 li > div { flex: 1; line-height: 1.25 }
 li small { display: block; color: #5c5a55 }
-.name { font-weight: 600 }
+.name, .choice { font-weight: 600 }
 
 @media print { .paper { padding: 0; border: 0; background: none; box-shadow: none } }

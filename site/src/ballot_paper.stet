@@ -1,6 +1,6 @@
 // A ballot, drawn as it looks on paper.
 import locale
-import ../../src/ballot { Ballot, Section }
+import ../../src/ballot { Ballot, ListedMeasure, Section }
 import ../../src/notices { Notice }
 import ./notice_list { NoticeList }
 
@@ -22,10 +22,13 @@ view BallotPaper(ballot: Ballot, notices: List<Notice>, footnote: Str) {
       <p>"{ballot.election.jurisdiction} · {locale.date(ballot.election.date, :full)}"</p>
       <p class="precinct">"Precinct {ballot.precinct_number} · {ballot.precinct_name}"</p>
     </header>
-    if ballot.sections.is_empty() { <p class="nothing">"This precinct has no contests."</p> }
+    if ballot.sections.is_empty() and ballot.measures.is_empty() {
+      <p class="nothing">"This precinct has no contests or measures."</p>
+    }
     <div class="contests">
       for section in ballot.sections { <ContestBox section={section} notices={notices}/> }
     </div>
+    for measure in ballot.measures { <MeasureBox measure={measure}/> }
     <footer>{footnote}</footer>
   </article>
 }
@@ -56,6 +59,19 @@ view ContestBox(section: Section, notices: List<Notice>) {
           }
         </li>
       }
+    </ol>
+  </section>
+}
+
+view MeasureBox(measure: ListedMeasure) {
+  <section class="measure">
+    <header>
+      <h3>"{measure.label}: {measure.title}"</h3>
+      <p><span class="area">{measure.area}</span></p>
+    </header>
+    <p class="question">{measure.question}</p>
+    <ol>
+      for choice in measure.choices { <li><div class="choice">{choice}</div></li> }
     </ol>
   </section>
 }

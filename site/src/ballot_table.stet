@@ -25,6 +25,7 @@ pub view BallotTable(election_id: Str, ballots: List<BallotSummary>, may_print: 
     data_table.column("ballot.number", "Precinct"),
     data_table.column("ballot.name", "Neighborhood", cell_class: "wrap"),
     data_table.column("ballot.contest_count", "Contests"),
+    data_table.column("ballot.measure_count", "Measures"),
     data_table.column("ballot.notice_count", "Notices"),
     data_table.column("code", "Proof code", sortable: false),
     data_table.column("is_printed", "Status", options: statuses),

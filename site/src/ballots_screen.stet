@@ -1,6 +1,7 @@
 // An election's first screen, which lists its ballots and says what still needs attention.
 import ../../src/contests { ShownContest }
 import ../../src/elections
+import ../../src/measures { ShownMeasure }
 import ../../src/proofs { BallotSummary }
 import ./ballot_table { BallotTable }
 import ./contests_screen { running_count, withdrawn_count }
@@ -10,17 +11,18 @@ view BallotsScreen(election_id: Text) at "/office/{election_id}" in ElectionLayo
   live desk = await Server.elections.desk(election_id)
   live ballots = await Server.proofs.list(election_id)
   live contests = await Server.contests.list(election_id)
+  live measures = await Server.measures.list(election_id)
 
-  if @ballots.is_empty() or @contests.is_empty() {
+  if @ballots.is_empty() or (@contests.is_empty() and @measures.is_empty()) {
     <FirstSteps election_id={election_id}/>
   } else {
-    <Totals ballots={@ballots} contests={@contests}/>
+    <Totals ballots={@ballots} contests={@contests} measures={@measures}/>
     if not @desk.election.is_published and @ballots.any(it => it.printed_at is not none) {
       <p class="alert warning">
         "Voters won't see these ballots or their notices until the election is published."
       </p>
     }
-    <Warnings election_id={election_id} ballots={@ballots} contests={@contests}/>
+    <Warnings election_id={election_id} ballots={@ballots} contests={@contests} measures={@measures}/>
     <BallotTable election_id={election_id} ballots={@ballots} may_print={@desk.may_print}/>
   }
 }
@@ -49,20 +51,21 @@ view FirstSteps(election_id: Str) {
   </ol>
 }
 
-view Totals(ballots: List<BallotSummary>, contests: List<ShownContest>) {
+view Totals(ballots: List<BallotSummary>, contests: List<ShownContest>, measures: List<ShownMeasure>) {
   <dl class="stats">
     <div>
       <dt>"Ballots printed"</dt>
       <dd>"{ballots.count(it => it.printed_at is not none)} of {ballots.size}"</dd>
     </div>
     <div><dt>"Contests"</dt><dd>"{contests.size}"</dd></div>
+    <div><dt>"Measures"</dt><dd>"{measures.size}"</dd></div>
     <div><dt>"Candidates running"</dt><dd>"{contests.sum(it => running_count(it))}"</dd></div>
     <div><dt>"Withdrawals"</dt><dd>"{contests.sum(it => withdrawn_count(it))}"</dd></div>
   </dl>
 }
 
-view Warnings(election_id: Str, ballots: List<BallotSummary>, contests: List<ShownContest>) {
-  live blank = ballots.filter(it => it.contest_count == 0).map(it => copy it.number)
+view Warnings(election_id: Str, ballots: List<BallotSummary>, contests: List<ShownContest>, measures: List<ShownMeasure>) {
+  live blank = ballots.filter(it => it.contest_count + it.measure_count == 0).map(it => copy it.number)
 
   for contest in contests {
     problem = problem_with(contest) else continue
@@ -75,8 +78,13 @@ view Warnings(election_id: Str, ballots: List<BallotSummary>, contests: List<Sho
       </span>
     </p>
   }
+  for measure in measures if measure.precinct_count == 0 {
+    <p class="alert warning">
+      "{measure.details.label} ({measure.area}) covers no precincts, so it's on no ballot."
+    </p>
+  }
   if not @blank.is_empty() {
-    <p class="alert warning">"These precincts have no contests: {@blank.join(", ")}."</p>
+    <p class="alert warning">"These precincts have no contests or measures: {@blank.join(", ")}."</p>
   }
 }
 

@@ -22,7 +22,7 @@ pub fn confirm_printing(ballots: [BallotSummary]) -> Bool {
     else => "Mark {ballots.size} ballots as printed?"
   }
 
-  var detail = "This can't be undone. Nobody can then add a contest to a printed ballot, or change the candidates of a contest that's on one."
+  var detail = "This can't be undone. Nobody can then add a contest or a measure to a printed ballot, or change one that's on it."
   if ballots.any(it => it.has_empty_contest) {
     detail += " Take care: a contest has nobody running."
   }
