@@ -62,6 +62,11 @@ a.tile:hover { border-color: var(--primary) }
 
 /* Measures */
 .question { max-width: none; margin: 0; white-space: pre-line; overflow-wrap: anywhere }
+.wording { display: grid; gap: 0.4rem; width: 100%; overflow-wrap: anywhere }
+.wording > * { margin: 0 }
+.choice-fields { display: grid; justify-items: start; gap: 0.5rem }
+.choice-fields > div { display: grid; grid-template-columns: minmax(0, 1fr) auto auto; align-items: start; gap: 0.25rem; width: 100% }
+.choice-fields input { width: 100% }
 
 /* Top positions */
 .shares { display: grid; gap: 1rem; padding: 0; list-style: none }

@@ -308,3 +308,72 @@ test "a ballot with only a measure is listed, printed and then kept as it is" wi
     expect next.measures().is_empty()
   })
 }
+
+test "a clerk adds a measure, edits it, moves it and deletes it" with test_tabs {
+  play(() => {
+    office = sample_town().office
+    tab = clerk().open_tab("/office/{office.id}/contests")
+    tab.click("Measures")
+    tab.click("New measure")
+    expect tab.value("Choice 1") == "Yes" and tab.value("Choice 2") == "No"
+    expect tab.is_disabled("Remove choice 1")
+    tab.type("Label", "measure  a")
+    tab.type("Title", library_site.title)
+    tab.type("Question", library_site.question)
+    tab.click("Add a choice")
+    for at, choice in ["Old Town", "Northgate", "NORTHGATE"] { tab.type("Choice {at + 1}", choice) }
+    tab.click("Add measure")
+    expect tab.is_visible("This election already has a measure with that label.")
+    tab.type("Label", library_site.label)
+    tab.click("Add measure")
+    expect tab.is_visible("Each choice has to be different.")
+    tab.type("Choice 3", "Neither")
+    tab.click("Add measure")
+    expect office.measure("Question 1").details == library_site
+    expect tab.texts(css(".entry .under"))
+      == ["Clearwater Water District · 5 precincts", "Alder County · 11 precincts"]
+
+    tab.click("Edit Question 1")
+    for _ in 0..3 { tab.click("Add a choice") }
+    expect tab.is_disabled("Add a choice")
+    for number in [6, 5, 4, 1] { tab.click("Remove choice {number}") }
+    tab.click("Move choice 2 up")
+    tab.type("Who votes on it", "Council Ward 2")
+    tab.click("Save")
+    tab.focus("Move Question 1")
+    for key in ["space", "up", "space"] { tab.press(key) }
+    tab.reload()
+    expect tab.texts(css(".entry strong"))
+      == ["Question 1: Library Site", "Measure A: Water Main Bond"]
+    expect tab.texts(css(".wording li")) == ["Neither", "Northgate", "Yes", "No"]
+    expect tab.is_visible("Council Ward 2 · 3 precincts")
+
+    for label in ["Question 1", "Measure A"] {
+      tab.click("Delete {label}")
+      tab.click("Delete")
+    }
+
+    expect tab.is_visible("There are no measures yet.")
+  })
+}
+
+test "a proofreader only reads the measures, and a clerk can't save one that's just been printed"
+    with test_tabs {
+  play(() => {
+    town = sample_town()
+    address = "/office/{town.office.id}/measures"
+    prus = proofreader().open_tab(address)
+    expect prus.has_text(css(".question"), "aging water mains")
+      and prus.count(css("main button")) == 0
+
+    tab = clerk().open_tab(address)
+    tab.click("Edit Measure A")
+    tab.type("Title", "Sewer Bond")
+    town.print(["102"])
+    scenarios.wait(5s)
+    tab.click("Save")
+    expect tab.has_text(css("form"), "Measure A is on the printed ballot for precinct 102")
+    tab.click("Cancel")
+    expect tab.is_visible("Locked") and tab.count(css(".entry button")) == 0
+  })
+}

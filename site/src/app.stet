@@ -11,6 +11,7 @@ import ./election_layout
 import ./elections_screen
 import ./history_screen
 import ./layout { NarrowLayout }
+import ./measures_screen
 import ./people_screen
 import ./precincts_screen
 import ./proof_screen

@@ -45,7 +45,7 @@ view FirstSteps(election_id: Str) {
     <li>
       <a class="card tile" href="/office/{election_id}/contests">
         <h3>"3. Add the contests"</h3>
-        <p class="muted">"Say who votes in each, and who is running."</p>
+        <p class="muted">"Say who votes in each, and who is running. A question for voters goes under Measures."</p>
       </a>
     </li>
   </ol>
@@ -80,7 +80,10 @@ view Warnings(election_id: Str, ballots: List<BallotSummary>, contests: List<Sho
   }
   for measure in measures if measure.precinct_count == 0 {
     <p class="alert warning">
-      "{measure.details.label} ({measure.area}) covers no precincts, so it's on no ballot."
+      <span>
+        <a href="/office/{election_id}/measures">"{measure.details.label} ({measure.area})"</a>
+        " covers no precincts, so it's on no ballot."
+      </span>
     </p>
   }
   if not @blank.is_empty() {

@@ -32,7 +32,7 @@ view DistrictsScreen(election_id: Text) at "/office/{election_id}/districts" in 
   </header>
   if @districts.is_empty() {
     <p class="empty">
-      "There are no districts yet. A contest that covers every precinct needs none."
+      "There are no districts yet. A contest or a measure that covers every precinct needs none."
     </p>
   } else {
     <ul class="tiles">
