@@ -9,6 +9,7 @@ import ./districts { DistrictDetails }
 import ./elections
 import ./fairness
 import ./main { play }
+import ./measure_withdrawals
 import ./measures
 import ./office { Town, election_on, empty_office, measure_labeled, precinct_numbered, small_town }
 import ./people { invited }
@@ -38,10 +39,13 @@ test "only clerks can tell what a member's email address is" with scenarios {
       () => admin.post_call(Server.people.invite("Ann", "amy@example.com", :proofreader)),
     )
 
-    // two_worlds can't find the arguments for this by itself.
+    // two_worlds can't find the arguments for these by itself.
     relabeling = Edit.of(measure_labeled("A"), measure_labeled("B"))
     for outsider in [bo, anonymous()] {
       _ = outsider.post_call(Server.measures.update("election", "measure", relabeling))
+      _ = outsider.post_call(
+        Server.measure_withdrawals.reword("election", "measure", Edit.of("", "Struck."))
+      )
     }
   })
 }
@@ -89,7 +93,7 @@ fn look_for(town: Town) {
 // Each list says what a role may use after `except`, so that a route that's added later is refused.
 const not_for_clerks = """
   /_calls/elections/set_published /_calls/elections/delete /_calls/printing/* /_calls/withdrawals/*
-  /_calls/sample/*
+  /_calls/measure_withdrawals/* /_calls/sample/*
   /_calls/people/* except /_calls/people/list /_calls/people/invite /_calls/people/withdraw
   /_calls/people/set_disabled
   """
@@ -138,4 +142,6 @@ fn show_edits(town: Town) {
   chief.send(Server.measures.move(id, levy, bond))
   relabeling = Edit.of(measure_labeled("Bond"), measure_labeled("Bond 1", town.ward))
   _ = chief.send(Server.measures.update(id, bond, relabeling))
+  town.office.withdraw_measure("Levy")
+  _ = chief.send(Server.measure_withdrawals.reword(id, levy, Edit.of("", "It was struck.")))
 }

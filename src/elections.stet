@@ -101,6 +101,7 @@ export mutation delete(edit db: State, edit tx: Tx, seen: Seen<ShownElection>) {
   _ = db.measures.remove_range(:under(id))
   _ = db.rotations.remove_range(:under(id))
   _ = db.withdrawals.remove_range(:under(id))
+  _ = db.measure_withdrawals.remove_range(:under(id))
   _ = db.history.remove_range(:under(id))
 }
 

@@ -85,4 +85,21 @@ pub fn check_measure(plan: Plan, measure: Measure) {
       "{label} is on the printed ballot for precinct {number}, so it can't be changed."
     )
   }
+
+  if plan.measure_withdrawals.has(measure.id) {
+    fail calls.invalid("{label} is withdrawn. A chief clerk has to undo that first.")
+  }
+}
+
+pub fn check_measure_can_return(plan: Plan, measure: Measure) {
+  for precinct in plan.precincts {
+    if plan.printed.has(precinct.id)
+        and plan.measure_covers(measure, precinct.id)
+        and not plan.was_printed_with(measure, precinct.id) {
+      (number, label) = (precinct.details.number, measure.details.label)
+      fail calls.invalid(
+        "The ballot for precinct {number} was printed without {label}, so it can't return."
+      )
+    }
+  }
 }

@@ -8,8 +8,10 @@ import ./locks
 import ./names
 import ./plans { Plan }
 import ./rebuild
-import ./records { Measure, MeasureDetails }
+import ./records { Measure, MeasureDetails, Note }
 import ./state { State, differs_only_under }
+
+pub data MeasureWithdrawal { at: Moment, note: Note }
 
 pub data ShownMeasure {
   key id: Text,
@@ -17,6 +19,7 @@ pub data ShownMeasure {
   area: Text,
   precinct_count: Int,
   is_in_print: Bool,
+  withdrawal: MeasureWithdrawal?,
 }
 
 pub fn shown(plan: Plan, measure: Measure) -> ShownMeasure {
@@ -26,6 +29,8 @@ pub fn shown(plan: Plan, measure: Measure) -> ShownMeasure {
     area: plan.area_of_measure(measure),
     precinct_count: plan.precincts.count(precinct => plan.measure_covers(measure, precinct.id)),
     is_in_print: plan.first_printed_with(measure) is not none,
+    withdrawal: plan.measure_withdrawals.get(measure.id)
+      .map(saved => MeasureWithdrawal { at: saved.at, note: saved.note }),
   }
 }
 

@@ -1,5 +1,5 @@
-// The notices that go with a ballot, one for each name on it that has withdrawn.
-import ./ballot { Ballot, Section }
+// The notices that go with a ballot, one for each name or measure on it that's withdrawn.
+import ./ballot { Ballot, ListedMeasure, Section }
 import ./plans { Plan }
 import ./records { Candidate, Withdrawal }
 
@@ -94,4 +94,28 @@ fn notice_of(plan: Plan, section: Section, candidate: Candidate) -> Notice? {
     at: withdrawal.at,
     note: withdrawal.note,
   }
+}
+
+// ## Measures
+
+pub data MeasureNotice { key measure_id: Text, label: Text, title: Text, at: Moment, note: Text }
+
+pub fn for_measures(plan: Plan, paper: Ballot) -> List<MeasureNotice> {
+  paper.measures.filter_map(it => notice_of_measure(plan, it))
+}
+
+fn notice_of_measure(plan: Plan, measure: ListedMeasure) -> MeasureNotice? {
+  withdrawal = try plan.measure_withdrawals.get(measure.id)
+  MeasureNotice {
+    measure_id: measure.id,
+    label: measure.label,
+    title: measure.title,
+    at: withdrawal.at,
+    note: withdrawal.note,
+  }
+}
+
+// How many notices a ballot has, of both kinds.
+pub fn count_for(plan: Plan, paper: Ballot) -> Int {
+  for_ballot(plan, paper).size + for_measures(plan, paper).size
 }

@@ -9,6 +9,7 @@ import ./contests { ShownCandidate, ShownContest }
 import ./districts { DistrictDetails, ShownDistrict }
 import ./elections { ShownElection }
 import ./history
+import ./measure_withdrawals
 import ./measures { ShownMeasure }
 import ./people { invited }
 import ./precincts
@@ -93,6 +94,12 @@ pub fn Office.measures(self) -> List<ShownMeasure> { @chief.send(Server.measures
 pub fn Office.measure(self, label: Str) -> ShownMeasure {
   @measures().first_where(it => it.details.label == label) else panic("there's no such measure")
 }
+
+pub fn Office.withdrawing_measure(self, label: Str, note: Str = "") -> ExportCall<()> {
+  Server.measure_withdrawals.record(@id, Seen.of(@measure(label)), note)
+}
+
+pub fn Office.withdraw_measure(self, label: Str) { @chief.send(@withdrawing_measure(label)) }
 
 // The newest line comes first.
 pub fn Office.history(self) -> List<Text> {

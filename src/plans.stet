@@ -18,6 +18,7 @@ pub data Plan {
   rotations: Map<Text, Rotation> = Map(),             // by contest id
   printed: Map<Text, PrintedBallot> = Map(),          // by precinct id
   withdrawals: Map<(Text, Int), Withdrawal> = Map(),  // by contest and candidate
+  measure_withdrawals: Map<Text, Withdrawal> = Map(),  // by measure id
 }
 
 // An election owns its private rows, and access.stet decides who gets a Reader for them.
@@ -33,8 +34,9 @@ pub fn load(db: State, election: Election, reader: Reader) -> Plan {
     contests: load_contests(db.contests, id, reader),
     measures: load_measures(db.measures, id, reader),
     rotations: load_rotations(db.rotations, id),
-    printed: load_printed(db.printed, id, reader),
+    printed: load_by_id(db.printed, id, reader),
     withdrawals: load_withdrawals(db.withdrawals, id, reader),
+    measure_withdrawals: load_by_id(db.measure_withdrawals, id, reader),
   }
 }
 
@@ -56,6 +58,9 @@ pub spec fn Plan.is_read_from(self, db: State, id: Text, owner: Text) -> Bool {
     })
     and (every key: (Text, Int) {
       @withdrawals.get(key).map(it => Private(owner, it)) == db.withdrawals.row((id, key.0, key.1))
+    })
+    and (every key: Text {
+      @measure_withdrawals.get(key).map(it => Private(owner, it)) == db.measure_withdrawals.row((id, key))
     })
 }
 
@@ -114,26 +119,26 @@ fn load_rotations(rows: Rows<Rotation>, id: Text) -> Map<Text, Rotation> {
   rotations
 }
 
-fn load_printed(
-  rows: Rows<Private<PrintedBallot>>,
+fn load_by_id<T: Owned + Copy + Equal>(
+  rows: Rows<Private<T>>,
   id: Text,
   reader: Reader,
-) -> Map<Text, PrintedBallot> {
+) -> Map<Text, T> {
   claim every key: Text { result.has(key) == (rows.row((id, key)) is not none) }
-  claim every key, printed in result { rows.row((id, key)) == Private(reader.owner, printed) }
+  claim every key, it in result { rows.row((id, key)) == Private(reader.owner, it) }
 
-  var printed = Map<Text, PrintedBallot>()
+  var found = Map<Text, T>()
   for row in rows.all().under(id) {
     invariant every key: Text {
-      printed.has(key) == (rows.row((id, key)) is not none and not _rest.rows_left().has((id, key)))
+      found.has(key) == (rows.row((id, key)) is not none and not _rest.rows_left().has((id, key)))
     }
 
-    invariant every key, it in printed { rows.row((id, key)) == Private(reader.owner, it) }
+    invariant every key, it in found { rows.row((id, key)) == Private(reader.owner, it) }
 
-    printed[row.key().1] = row.read(it => opened(it, reader))
+    found[row.key().1] = row.read(it => opened(it, reader))
   }
 
-  printed
+  found
 }
 
 fn load_withdrawals(
@@ -286,9 +291,13 @@ pub fn Plan.measure_covers(self, measure: Measure, precinct_id: Str) -> Bool {
 
 pub fn Plan.area_of_measure(self, measure: Measure) -> Text { @area_name(measure.details.district_id) }
 
-// The measures that belong on a precinct's ballot, in order.
+// The measures that belong on a precinct's ballot, in order. A withdrawn one stays only where it
+// was printed.
 pub fn Plan.measures_on(self, precinct_id: Str) -> List<Measure> {
-  @measures.filter(measure => @measure_covers(measure, precinct_id))
+  @measures.filter(measure => {
+    @measure_covers(measure, precinct_id)
+      and (not @measure_withdrawals.has(measure.id) or @was_printed_with(measure, precinct_id))
+  })
 }
 
 pub fn Plan.was_printed_with(self, measure: Measure, precinct_id: Str) -> Bool {

@@ -4,7 +4,7 @@ import ./access
 import ./ballot
 import ./ballot { Ballot }
 import ./notices
-import ./notices { Notice }
+import ./notices { MeasureNotice, Notice }
 import ./plans { Plan }
 import ./records { Precinct }
 import ./state { State }
@@ -26,6 +26,7 @@ pub data Proof {
   summary: BallotSummary,
   ballot: Ballot,
   notices: List<Notice>,
+  measure_notices: List<MeasureNotice>,
   previous_id: Text?,
   next_id: Text?,
 }
@@ -43,6 +44,7 @@ export query one(user: User, db: State, election_id: Text, precinct_id: Text) ->
   Proof {
     summary: summary(plan, precinct, paper),
     notices: notices.for_ballot(plan, paper),
+    measure_notices: notices.for_measures(plan, paper),
     ballot: paper,
     previous_id: plan.precincts.get(place - 1)?.id,
     next_id: plan.precincts.get(place + 1)?.id,
@@ -56,7 +58,7 @@ fn summary(plan: Plan, precinct: Precinct, paper: Ballot) -> BallotSummary {
     name: paper.precinct_name,
     contest_count: paper.sections.size,
     measure_count: paper.measures.size,
-    notice_count: notices.for_ballot(plan, paper).size,
+    notice_count: notices.count_for(plan, paper),
     has_empty_contest: paper.sections.any(section => section.candidates.is_empty()),
     fingerprint: paper.fingerprint(),
     printed_at: plan.printed.get(precinct.id)?.at,

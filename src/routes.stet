@@ -9,6 +9,7 @@ import ./districts
 import ./elections
 import ./fairness
 import ./history
+import ./measure_withdrawals
 import ./measures
 import ./people
 import ./precinct_import
@@ -37,6 +38,7 @@ pub fn add(edit router: backend.Router) {
   elections.add_routes(edit router)
   fairness.add_routes(edit router)
   history.add_routes(edit router)
+  measure_withdrawals.add_routes(edit router)
   measures.add_routes(edit router)
   people.add_routes(edit router)
   precinct_import.add_routes(edit router)

@@ -29,6 +29,9 @@ pub type State {
 
   // By contest and candidate.
   pub withdrawals: store.Table<(Text, Text, Int), Private<Withdrawal>> = store.Table(),
+
+  // By measure.
+  pub measure_withdrawals: store.Table<(Text, Text), Private<Withdrawal>> = store.Table(),
   pub history: store.Table<(Text, Text), Private<HistoryLine>> = store.Table(),
 }
 
@@ -81,6 +84,7 @@ pub State is saved_state.Stored {
       rotations,
       printed,
       withdrawals,
+      measure_withdrawals,
       history,
     } = after
 
@@ -120,6 +124,7 @@ pub State is saved_state.Stored {
     proved require kept_printing
 
     same_withdrawals = withdrawals.all_changes(before.withdrawals, (_, _, _) => false)
+      and measure_withdrawals.all_changes(before.measure_withdrawals, (_, _, _) => false)
     kept_withdrawals = tx.keeps_rule(
       "only a chief clerk can record or undo a withdrawal",
       is_chief or same_withdrawals,
@@ -229,6 +234,7 @@ inline fn all_edited_in(before: State, after: State, rule: fn(Text) -> Bool) -> 
     rotations,
     printed,
     withdrawals,
+    measure_withdrawals,
     history: _,
   } = after
 
@@ -239,6 +245,7 @@ inline fn all_edited_in(before: State, after: State, rule: fn(Text) -> Bool) -> 
     and rotations.all_changes(before.rotations, (key, _, _) => rule(key.0))
     and printed.all_changes(before.printed, (key, _, _) => rule(key.0))
     and withdrawals.all_changes(before.withdrawals, (key, _, _) => rule(key.0))
+    and measure_withdrawals.all_changes(before.measure_withdrawals, (key, _, _) => rule(key.0))
 }
 
 // An election that has been deleted has no history to add to.
@@ -297,6 +304,7 @@ fn changed_elections(before: State, after: State) -> Set<Text> {
     rotations,
     printed,
     withdrawals,
+    measure_withdrawals,
     history: _,
   } = after
 
@@ -309,6 +317,7 @@ fn changed_elections(before: State, after: State) -> Set<Text> {
   _ = rotations.all_changes(before.rotations, (key, _, _) => add_id(edit ids, key.0))
   _ = printed.all_changes(before.printed, (key, _, _) => add_id(edit ids, key.0))
   _ = withdrawals.all_changes(before.withdrawals, (key, _, _) => add_id(edit ids, key.0))
+  _ = measure_withdrawals.all_changes(before.measure_withdrawals, (key, _, _) => add_id(edit ids, key.0))
   ids
 }
 
@@ -326,5 +335,6 @@ fn State.has_rows_under(self, id: Str) -> Bool {
     or @rotations.count_under(id) > 0
     or @has_printed(id)
     or @withdrawals.count_under(id) > 0
+    or @measure_withdrawals.count_under(id) > 0
     or @history.count_under(id) > 0
 }

@@ -7,7 +7,7 @@ import ./ballot { Ballot, PrintedBallot }
 import ./elections
 import ./elections { ShownElection }
 import ./notices
-import ./notices { Notice }
+import ./notices { MeasureNotice, Notice }
 import ./plans { Plan }
 import ./records { PrecinctDetails }
 import ./state { State }
@@ -23,6 +23,7 @@ pub data Directory {
 pub data SampleBallot {
   ballot: Ballot,
   notices: List<Notice>,
+  measure_notices: List<MeasureNotice>,
   polling_place: Text,
   is_printed: Bool,
   is_over: Bool,
@@ -85,6 +86,7 @@ export query sample_ballot(
   paper = ballot.current(plan, precinct)
   SampleBallot {
     notices: notices.for_ballot(plan, paper),
+    measure_notices: notices.for_measures(plan, paper),
     ballot: paper,
     polling_place: precinct.details.polling_place,
     is_printed: plan.printed.has(precinct_id),
@@ -102,13 +104,13 @@ fn published_in_order(db: State, now: Moment) -> List<ShownElection> {
   by_date.filter(it => not it.is_over) + by_date.filter(it => it.is_over).reversed()
 }
 
-// A ballot that isn't printed has no notices, since it drops whoever withdraws.
+// A ballot that isn't printed has no notices, since it drops whatever is withdrawn.
 fn listed_precincts(plan: Plan) -> List<ListedPrecinct> {
   plan.precincts.map(precinct => ListedPrecinct {
     id: precinct.id,
     details: precinct.details,
     notice_count: if plan.printed.get(precinct.id) is some(printed) {
-      notices.for_ballot(plan, printed.ballot).size
+      notices.count_for(plan, printed.ballot)
     } else {
       0
     },
