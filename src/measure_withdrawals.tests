@@ -1,7 +1,9 @@
+import test_tabs { css, open_tab }
 import server/scenarios
+import ./account { signed_in }
 import ./main { play }
 import ./measures { delete_measure, edit_measure }
-import ./office { Town, clerk, sample_town }
+import ./office { Office, Town, clerk, sample_town }
 
 with scenarios
 
@@ -99,5 +101,90 @@ test "a stale withdrawal, rewording or undoing is refused" {
     _ = chief.send(rewording(town, "First"))
     expect chief.send(rewording(town, "Second")) fails e and e.code == "changed_elsewhere"
     expect chief.send(stale) fails e and e.code == "changed_elsewhere"
+  })
+}
+
+// ## Through the page
+
+test "the chief withdraws a measure, rewords its notice, and undoes it" with test_tabs {
+  play(() => {
+    town = sample_town()
+    town.print(["102"])
+    address = "/office/{town.office.id}/measures"
+    tab = town.office.chief.open_tab(address)
+    tab.click("Withdraw Measure A")
+    tab.type("A note for voters, if any", "Struck by court order.")
+    tab.click("Record withdrawal")
+    expect tab.texts(css(".entry .badge")) == ["Locked", "Withdrawn"]
+    expect clerk().open_tab(address).count(css(".entry button")) == 0
+
+    tab.click("Ballots")
+    expect tab.texts(css(".stats dd")) == ["1 of 11", "7", "1", "18", "1"]
+    expect tab.texts(css("tbody tr > :nth-child(6)"))[..3] == ["0", "1", "0"]
+    tab.click("Precinct 102")
+    expect tab.texts(css(".notice .note")) == ["Struck by court order."]
+    expect tab.texts(css(".measure .badge")) == ["Withdrawn"]
+
+    posted = town.proof_of("102").measure_notices[0].at
+    scenarios.wait(1m)
+    tab.click("Measures")
+    tab.click("Reword the notice about Measure A")
+    tab.type("A note for voters, if any", "On appeal.")
+    tab.click("Save")
+    expect noticed(town, "102") == ["Measure A, Water Main Bond: On appeal."]
+    expect town.proof_of("102").measure_notices[0].at == posted
+    tab.click("Undo the withdrawal of Measure A")
+    tab.click("Undo withdrawal")
+    expect tab.is_visible("Withdraw Measure A") and noticed(town, "102").is_empty()
+  })
+}
+
+test "a measure's notice follows the candidates' and counts with them, and is fixed once it's over"
+    with test_tabs {
+  play(() => {
+    town = sample_town()
+    town.print(["102"])
+    town.office.withdraw_measure("Measure A")
+    town.print(["103"])
+    chiefs = town.office.chief.open_tab("/office/{town.office.id}/measures")
+    chiefs.click("Undo the withdrawal of Measure A")
+    chiefs.click("Undo withdrawal")
+    expect chiefs.has_text(css("body"), "precinct 103 was printed without Measure A")
+    chiefs.close()
+
+    scenarios.wait(48h)
+    town.withdraw(town.water_board, "Ingrid Moss")
+    tab = open_tab("/")
+    expect tab.texts(css(".tile .badge")) == ["2 notices", "1 notice"]
+    hers = "Ingrid Moss has withdrawn from the contest for Water Commissioner (Clearwater Water District)."
+    tab.visit("/ballots/{town.office.id}/riverside")
+    expect tab.texts(css(".notice strong"))
+      == [hers, "Measure A, Water Main Bond, has been withdrawn."]
+    expect tab.texts(css(".notice small")) == ["Posted March 3, 2027", "Posted March 1, 2027"]
+    tab.visit("/ballots/{town.office.id}/mill")
+    expect tab.texts(css(".notice strong")) == [hers] and tab.count(css(".measure")) == 0
+    tab.close()
+
+    scenarios.wait(24h * 64)
+    later = Office { chief: signed_in("admin"), id: town.office.id }
+    over = "This election is over, so it can't be changed."
+    expect later.chief.send(rewording(town, "Late")) fails e and e.message == over
+    expect later.add_measure("Measure B", town.ward) fails e and e.message == over
+  })
+}
+
+test "measures' notices are in ballot order, and just those measures are marked" with test_tabs {
+  play(() => {
+    town = sample_town()
+    for label in ["B", "C"] { _ = town.office.add_measure(label) }
+    town.print(["102"])
+    for label in ["C", "Measure A"] {
+      town.office.chief.send(town.office.withdrawing_measure(label, "{label} was struck."))
+    }
+
+    tab = open_tab("/ballots/{town.office.id}/riverside")
+    expect tab.texts(css(".notice .note")) == ["Measure A was struck.", "C was struck."]
+    expect tab.texts(css(".measure:has(.badge) h3"))
+      == ["Measure A: Water Main Bond", "C: Park Bond"]
   })
 }

@@ -1,20 +1,20 @@
 // A ballot, drawn as it looks on paper.
 import locale
 import ../../src/ballot { Ballot, ListedMeasure, Section }
-import ../../src/notices { Notice }
+import ../../src/notices { MeasureNotice, Notice }
 import ./notice_list { NoticeList }
 
 // The start of a ballot's fingerprint, which is short enough to compare by eye.
 pub fn proof_code(fingerprint: Str) -> Text { fingerprint.first_bytes(8).upper_ascii() }
 
-pub view BallotWithNotices(ballot: Ballot, notices: List<Notice>, footnote: Str) {
+pub view BallotWithNotices(ballot: Ballot, notices: List<Notice>, measure_notices: List<MeasureNotice>, footnote: Str) {
   <div class="stack">
-    <NoticeList notices={notices}/>
-    <BallotPaper ballot={ballot} notices={notices} footnote={footnote}/>
+    <NoticeList notices={notices} measure_notices={measure_notices}/>
+    <BallotPaper ballot={ballot} notices={notices} measure_notices={measure_notices} footnote={footnote}/>
   </div>
 }
 
-view BallotPaper(ballot: Ballot, notices: List<Notice>, footnote: Str) {
+view BallotPaper(ballot: Ballot, notices: List<Notice>, measure_notices: List<MeasureNotice>, footnote: Str) {
   <article class="paper light" aria-label="Sample ballot">
     <header>
       <p class="stamp">"Sample ballot"</p>
@@ -28,7 +28,9 @@ view BallotPaper(ballot: Ballot, notices: List<Notice>, footnote: Str) {
     <div class="contests">
       for section in ballot.sections { <ContestBox section={section} notices={notices}/> }
     </div>
-    for measure in ballot.measures { <MeasureBox measure={measure}/> }
+    for measure in ballot.measures {
+      <MeasureBox measure={measure} is_withdrawn={measure_notices.any(it => it.measure_id == measure.id)}/>
+    }
     <footer>{footnote}</footer>
   </article>
 }
@@ -63,11 +65,14 @@ view ContestBox(section: Section, notices: List<Notice>) {
   </section>
 }
 
-view MeasureBox(measure: ListedMeasure) {
+view MeasureBox(measure: ListedMeasure, is_withdrawn: Bool) {
   <section class="measure">
     <header>
       <h3>"{measure.label}: {measure.title}"</h3>
-      <p><span class="area">{measure.area}</span></p>
+      <p>
+        <span class="area">{measure.area}</span>
+        if is_withdrawn { <span class="badge warning">"Withdrawn"</span> }
+      </p>
     </header>
     <p class="question">{measure.question}</p>
     <ol>

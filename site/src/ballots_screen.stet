@@ -52,6 +52,8 @@ view FirstSteps(election_id: Str) {
 }
 
 view Totals(ballots: List<BallotSummary>, contests: List<ShownContest>, measures: List<ShownMeasure>) {
+  live withdrawals = contests.sum(it => withdrawn_count(it)) + measures.count(it => it.withdrawal is not none)
+
   <dl class="stats">
     <div>
       <dt>"Ballots printed"</dt>
@@ -60,7 +62,7 @@ view Totals(ballots: List<BallotSummary>, contests: List<ShownContest>, measures
     <div><dt>"Contests"</dt><dd>"{contests.size}"</dd></div>
     <div><dt>"Measures"</dt><dd>"{measures.size}"</dd></div>
     <div><dt>"Candidates running"</dt><dd>"{contests.sum(it => running_count(it))}"</dd></div>
-    <div><dt>"Withdrawals"</dt><dd>"{contests.sum(it => withdrawn_count(it))}"</dd></div>
+    <div><dt>"Withdrawals"</dt><dd>"{@withdrawals}"</dd></div>
   </dl>
 }
 

@@ -10,6 +10,7 @@ import ../../src/measures { ShownMeasure }
 import ./election_layout { ElectionLayout }
 import ./layout { IconButton }
 import ./measure_forms { MeasureEditor, NewMeasure }
+import ./measure_withdrawal_buttons { MeasureWithdrawalButtons }
 
 view MeasuresScreen(election_id: Text) at "/office/{election_id}/measures" in ElectionLayout {
   live desk = await Server.elections.desk(election_id)
@@ -89,9 +90,13 @@ view MeasureRow(desk: Desk, measure: ShownMeasure, on.choose) {
     </div>
     if measure.is_in_print {
       <span class="badge"><Icon name={icons.lock}/>"Locked"</span>
-    } else if desk.may_enter {
+    } else if desk.may_enter and measure.withdrawal is none {
       <IconButton icon={icons.pencil} label="Edit {@details.label}" on.click={on.choose()}/>
       <DeleteButton election_id={desk.election.id} measure={measure}/>
+    }
+    if measure.withdrawal is not none { <span class="badge warning">"Withdrawn"</span> }
+    if desk.may_withdraw {
+      <MeasureWithdrawalButtons election_id={desk.election.id} measure={measure}/>
     }
     <div class="wording">
       <p class="question">{@details.question}</p>

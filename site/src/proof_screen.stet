@@ -51,6 +51,7 @@ view ProofScreen(
     <BallotWithNotices
       ballot={@shown.ballot}
       notices={@shown.notices}
+      measure_notices={@shown.measure_notices}
       footnote="Proof code {@code}"
     />
   </div>
