@@ -1,8 +1,8 @@
 #!/usr/bin/env python3
 """Takes a large county through the built server, from entry to a withdrawal after printing.
 
-It has 1,000 precincts in 40 districts, and 50 contests of four candidates each. This prints the
-slowest time for each call.
+It has 1,000 precincts in 40 districts, 50 contests of four candidates each, and 50 measures of the
+largest size. This prints the slowest time for each call.
 """
 import collections
 import http.cookiejar
@@ -15,8 +15,10 @@ import urllib.request
 import uuid
 
 PRECINCTS = 1000
-WARDS, SCHOOL_DISTRICTS, COUNTY_CONTESTS = 27, 13, 10
+WARDS, SCHOOL_DISTRICTS, COUNTY_CONTESTS, COUNTY_MEASURES = 27, 13, 10, 10
 NAMES = ["Ada Lindqvist", "Ben Okafor", "Cy Castellanos", "Di Nakamura"]
+QUESTION = ("Shall the county issue bonds?\n" * 70)[:2000]
+CHOICES = [f"Choice {n} ".ljust(120, "c") for n in range(6)]
 URL = os.environ["URL"]
 
 browser = urllib.request.build_opener(
@@ -54,6 +56,11 @@ def add_contest(election, title, district):
     return contest
 
 
+def add_measure(election, label, district):
+    details = {"label": label, "title": "t" * 120, "question": QUESTION, "choices": CHOICES, "district_id": district}
+    call("measures/add", election_id=election, details=details)
+
+
 def enter_election():
     """Returns the ids of the election and of a contest that covers every precinct."""
     date = time.strftime("%Y-%m-%d", time.gmtime(time.time() + 30 * 86400))
@@ -66,12 +73,16 @@ def enter_election():
     countywide = [add_contest(election, f"Office {n}", None) for n in range(COUNTY_CONTESTS)]
     for district in call("districts/list", election_id=election):
         add_contest(election, "Director", district["id"])
+    areas = [None] * COUNTY_MEASURES + [district["id"] for district in call("districts/list", election_id=election)]
+    for n, area in enumerate(areas):
+        add_measure(election, f"Measure {n:012}", area)
     return election, countywide[0]
 
 
 def print_and_withdraw(election, contest):
     ballots = call("proofs/list", election_id=election)
     assert [ballot["contest_count"] for ballot in ballots] == [COUNTY_CONTESTS + 2] * PRECINCTS
+    assert [ballot["measure_count"] for ballot in ballots] == [COUNTY_MEASURES + 2] * PRECINCTS
     shares = call("fairness/of_contest", election_id=election, id=contest)["shares"]
     assert [share["tops"] for share in shares] == [PRECINCTS // len(NAMES)] * len(NAMES)
 
@@ -80,13 +91,18 @@ def print_and_withdraw(election, contest):
     call("elections/set_published", election_id=election, is_published=True)
     leaver = call("contests/list", election_id=election)[0]["candidates"][0]
     call("withdrawals/record", election_id=election, contest_id=contest, seen=leaver, note="")
+    struck = call("measures/list", election_id=election)[0]
+    call("measure_withdrawals/record", election_id=election, seen=struck, note="")
 
     after = call("proofs/list", election_id=election)
     assert [it["fingerprint"] for it in after] == [it["fingerprint"] for it in ballots]
     precincts = call("voters/directory")["precincts"]
-    assert [precinct["notice_count"] for precinct in precincts] == [1] * PRECINCTS
+    assert [precinct["notice_count"] for precinct in precincts] == [2] * PRECINCTS
     sample = call("voters/sample_ballot", election_id=election, precinct_id=precincts[-1]["id"])
     assert [notice["name"] for notice in sample["notices"]] == NAMES[:1]
+    assert [notice["measure_id"] for notice in sample["measure_notices"]] == [struck["id"]]
+    wordings = [(it["question"], it["choices"]) for it in sample["ballot"]["measures"]]
+    assert wordings == [(QUESTION, CHOICES)] * (COUNTY_MEASURES + 2)
 
 
 def main():
