@@ -42,8 +42,8 @@ a.tile:hover { border-color: var(--primary) }
 .sections ~ .stats > div { padding: 0; border: 0 }
 
 @media (max-width: 40rem) {
-  .sections { justify-content: space-between; gap: 0 }
-  .sections a { padding-inline: 0.35rem }
+  .sections { display: grid; grid-template-columns: repeat(3, 1fr); gap: 0 }
+  .sections a { justify-content: center; padding-inline: 0.35rem }
   .sections svg { display: none }
 }
 
@@ -62,6 +62,8 @@ a.tile:hover { border-color: var(--primary) }
 
 /* Measures */
 .question { max-width: none; margin: 0; white-space: pre-line; overflow-wrap: anywhere }
+.entry:has(.wording) { padding-block: 0.4rem }
+.entry:has(.wording) > div:first-child { flex-basis: 14rem }
 .wording { display: grid; gap: 0.4rem; width: 100%; overflow-wrap: anywhere }
 .wording > * { margin: 0 }
 .choice-fields { display: grid; justify-items: start; gap: 0.5rem }

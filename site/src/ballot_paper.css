@@ -24,7 +24,7 @@
 .contest, .measure { display: block; margin: 0 0 1rem; padding: 0; border: 2px solid; break-inside: avoid }
 :is(.contest, .measure) > header { display: block; margin: 0; padding: 0.55rem 0.75rem; background: #ecebe6 }
 :is(.contest, .measure) h3 { font-family: var(--font-sans); font-size: 1.05rem; font-weight: 700 }
-:is(.contest, .measure) > header p { display: flex; flex-wrap: wrap; justify-content: space-between; gap: 0 1rem; font-size: 0.85rem }
+:is(.contest, .measure) > header p { display: flex; flex-wrap: wrap; justify-content: space-between; gap: 0 1rem; max-width: none; font-size: 0.85rem }
 .seats { font-weight: 600 }
 
 /* A question can be long, so a measure takes the paper's whole width. */
