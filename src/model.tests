@@ -3,20 +3,24 @@
 import ./ballot { Ballot }
 import ./districts { DistrictDetails, ShownDistrict }
 import ./elections { ShownElection }
-import ./office { day, precinct_numbered }
+import ./office { day, measure_labeled, precinct_numbered }
 import ./precincts { ShownPrecinct }
-import ./records { CandidateDetails, ContestDetails, Name }
+import ./records { CandidateDetails, ContestDetails, MeasureDetails, Name }
 import ./roles { Role }
 
 // `note` is none unless they've withdrawn.
 pub data Runner { id: Int, details: CandidateDetails, note: Text? = none }
 pub data Race { id: Text, details: ContestDetails, runners: List<Runner> = [] }
 
+// A measure. `note` is none unless it's withdrawn.
+pub data Proposal { id: Text, details: MeasureDetails, note: Text? = none }
+
 pub data Model {
   election: ShownElection,
   precincts: List<ShownPrecinct>,
   districts: List<ShownDistrict>,
   races: List<Race>,
+  proposals: List<Proposal>,
 }
 
 // Each kind of edit, and the lowest role that may make it.
@@ -43,6 +47,15 @@ pub table Kind           | least: Role {
   rename_candidate       | :clerk
   move_candidate         | :clerk
   remove_candidate       | :clerk
+  add_measure            | :clerk
+  add_countywide_measure | :clerk
+  relabel_measure        | :clerk
+  reword_measure         | :clerk
+  swap_choices           | :clerk
+  rename_choice          | :clerk
+  change_measure_area    | :clerk
+  move_measure           | :clerk
+  delete_measure         | :clerk
   retitle_election       | :clerk
   change_county          | :clerk
   postpone_election      | :clerk
@@ -52,10 +65,13 @@ pub table Kind           | least: Role {
   withdraw               | :chief
   reword_notice          | :chief
   undo_withdrawal        | :chief
+  withdraw_measure       | :chief
+  reword_measure_notice  | :chief
+  restore_measure        | :chief
 }
 
 // The numbers are places in the model's lists. `name` is for whatever is added or renamed.
-pub data Move { kind: Kind, precinct: Int, district: Int, race: Int, runner: Int, name: Name }
+pub data Move { kind: Kind, precinct: Int, district: Int, race: Int, runner: Int, proposal: Int, name: Name }
 
 // ## What an edit does
 
@@ -105,6 +121,15 @@ pub fn Model.after(self, move: Move) -> Model? {
         | :undo_withdrawal => {
       _ = try runner
       edit_runner(edit next.races[move.race].runners, move)
+    }
+    :add_measure =>
+      next.proposals.push(Proposal { id: "new", details: measure_labeled(name, (try district).id) })
+    :add_countywide_measure => next.proposals.push(Proposal { id: "new", details: measure_labeled(name) })
+    :relabel_measure | :reword_measure | :swap_choices | :rename_choice | :change_measure_area
+        | :move_measure | :delete_measure | :withdraw_measure | :reword_measure_notice
+        | :restore_measure => {
+      _ = try @proposals.get(move.proposal)
+      edit_proposal(edit next.proposals, move, district?.id)
     }
   }
 
@@ -193,6 +218,26 @@ fn edit_runner(edit runners: List<Runner>, move: Move) {
   }
 }
 
+fn edit_proposal(edit proposals: List<Proposal>, move: Move, district_id: Text?) {
+  at = move.proposal
+  was = copy proposals[at].details
+  match move.kind {
+    :relabel_measure => proposals[at].details.label = move.name
+    :reword_measure => proposals[at].details = MeasureDetails { ..was, title: move.name, question: "Why\n{move.name}?" }
+    :swap_choices => proposals[at].details.choices = was.choices.reversed()
+    :rename_choice => proposals[at].details.choices = [move.name, was.choices[1]]
+    :change_measure_area => proposals[at].details.district_id = if was.district_id == district_id { none } else { district_id }
+    :move_measure => {
+      moved = proposals.remove(at)
+      proposals.push(moved)
+    }
+    :delete_measure => _ = proposals.remove(at)
+    :withdraw_measure => if proposals[at].note is none { proposals[at].note = move.name }
+    :reword_measure_notice => if proposals[at].note is not none { proposals[at].note = move.name }
+    else => proposals[at].note = none
+  }
+}
+
 // All that's entered, without the ids, since the model can't know a new one.
 pub fn Model.in_words(self) -> List<Text> {
   precincts = @precincts.map(it => "{it.details}, printed: {it.is_printed}")
@@ -206,7 +251,8 @@ pub fn Model.in_words(self) -> List<Text> {
     "{race.details.title} in {@area_of(race)}, {race.details.seats} seats: {runners}"
   })
 
-  precincts.sorted() + districts.sorted() + races + ["{@election}"]
+  proposals = @proposals.map(it => "{@words_of(it)} {it.note else "stands"}")
+  precincts.sorted() + districts.sorted() + races + proposals + ["{@election}"]
 }
 
 // ## Which edits are allowed
@@ -214,7 +260,7 @@ pub fn Model.in_words(self) -> List<Text> {
 // `papers` has the ballots before the edit, by precinct id.
 pub fn Model.may_become(self, next: Model, papers: Map<Text, Ballot>) -> Bool {
   if @election.is_over
-      and (next.precincts, next.districts, next.races) != (@precincts, @districts, @races) {
+      and (next.precincts, next.districts, next.races, next.proposals) != (@precincts, @districts, @races, @proposals) {
     return false
   }
 
@@ -223,7 +269,16 @@ pub fn Model.may_become(self, next: Model, papers: Map<Text, Ballot>) -> Bool {
   }
 
   printed = @precincts.filter(it => it.is_printed)
+  copies = Map.of(printed, it => (copy it.id, copy papers[it.id]))
   next.is_consistent()
+    and next.precincts.filter(it => it.is_printed).all(it => {
+      next.races_in(it.id).size + next.proposals_on(it.id, copies).size > 0
+    })
+    and printed.all(it => next.proposals_on(it.id, copies) == @proposals_on(it.id, copies))
+    and @proposals.all(proposal => {
+      is_locked = proposal.note is not none or copies.any((_, paper) => proposal.is_on(paper))
+      not is_locked or next.proposals.any(it => it.id == proposal.id and it.details == proposal.details)
+    })
     and printed.all(it => next.wording(it.id) == @wording(it.id))
     and @races.all(race => {
       own_papers = printed.filter(it => @covers(race, it.id)).filter_map(it => papers.get(it.id))
@@ -237,7 +292,9 @@ fn Model.is_consistent(self) -> Bool {
     and are_unique(@races.map(it => "{it.details.title} in {it.details.district_id else "all"}"))
     and @races.all(race => are_unique(race.runners.map(it => Text(it.details.name))))
     and @races.all(race => @area_of(race) != "missing")
-    and @precincts.all(it => not it.is_printed or not @races_in(it.id).is_empty())
+    and are_unique(@proposals.map(it => Text(it.details.label)))
+    and @proposals.all(proposal => are_unique(proposal.details.choices.map(it => Text(it))))
+    and @proposals.all(proposal => @area_named(proposal.details.district_id) != "missing")
 }
 
 fn are_unique(names: [Text]) -> Bool {
@@ -269,17 +326,38 @@ pub fn Model.wording(self, precinct_id: Str) -> List<Text> {
     .map(it => "{it.id} {it.details.title} {@area_of(it)} {it.details.seats}")
 }
 
+// The measures that a precinct's ballot should have, in words. `copies` has the printed ballots.
+pub fn Model.proposals_on(self, precinct_id: Str, copies: Map<Text, Ballot>) -> List<Text> {
+  @proposals
+    .filter(it => @is_inside(it.details.district_id, precinct_id))
+    .filter(it => it.note is none or (copies.get(precinct_id) is some(paper) and it.is_on(paper)))
+    .map(it => "{it.id} {@words_of(it)}")
+}
+
+fn Model.words_of(self, proposal: Proposal) -> Text {
+  MeasureDetails { label, title, question, choices, district_id } = proposal.details
+  "{label}, {title} in {@area_named(district_id)}: {question} {choices}"
+}
+
+pub fn Proposal.is_on(self, paper: Ballot) -> Bool { paper.measures.any(it => it.id == @id) }
+
 pub fn Model.races_in(self, precinct_id: Str) -> List<Race> {
   @races.filter(race => @covers(race, precinct_id))
 }
 
 pub fn Model.covers(self, race: Race, precinct_id: Str) -> Bool {
-  id = race.details.district_id else return true
+  @is_inside(race.details.district_id, precinct_id)
+}
+
+fn Model.is_inside(self, district_id: Text?, precinct_id: Str) -> Bool {
+  id = district_id else return true
   @districts.first_where(it => it.id == id)?.details.precincts.has(precinct_id) else false
 }
 
-pub fn Model.area_of(self, race: Race) -> Text {
-  id = race.details.district_id else return @election.details.jurisdiction
+pub fn Model.area_of(self, race: Race) -> Text { @area_named(race.details.district_id) }
+
+fn Model.area_named(self, district_id: Text?) -> Text {
+  id = district_id else return @election.details.jurisdiction
   @districts.first_where(it => it.id == id)?.details.name else "missing"
 }
 

@@ -9,7 +9,9 @@ import ./districts { DistrictDetails }
 import ./elections
 import ./history
 import ./main { play }
-import ./model { Kind, Model, Move, Race, Runner }
+import ./measure_withdrawals
+import ./measures { ShownMeasure }
+import ./model { Kind, Model, Move, Proposal, Race, Runner }
 import ./office {
   Office, Town, clerk, election_on, empty_office, precinct_numbered, proofreader, small_town,
 }
@@ -17,7 +19,7 @@ import ./precinct_import
 import ./precincts
 import ./printing { SeenBallot }
 import ./proofs { Proof }
-import ./records { CandidateDetails, Note }
+import ./records { CandidateDetails, MeasureDetails, Note }
 import ./voters
 import ./withdrawals
 
@@ -27,11 +29,11 @@ with scenarios
 data Step { kind: Kind, first: u8, second: u8, is_by_chief: Bool = false }
 
 test "whatever the office does, it's refused just when it should be, and ballots follow the rules" (
-  steps: [Step; 24],
+  steps: [Step; 32],
 ) {
   set_time_limit(5m)
   play(() => {
-    var trial = Trial(small_town())
+    var trial = Trial(if each(false, true) { town_with_measures() } else { small_town() })
     for number, step in steps {
       // Random steps seldom print or withdraw, so those are tried for the rest to run into.
       if number is 8 | 16 { trial.take_step(Step { ..step, kind: :print }) }
@@ -41,15 +43,54 @@ test "whatever the office does, it's refused just when it should be, and ballots
   })
 }
 
-// Precinct 1 is printed with Ada and without Di, and the water board is on no printed ballot.
-fn partly_printed() -> Trial {
+// The edits that bear on measures. Among all the kinds, these seldom meet.
+const measure_kinds: [Kind] = [
+  :add_measure, :add_countywide_measure, :swap_choices, :change_measure_area, :move_measure,
+  :delete_measure, :withdraw_measure, :restore_measure, :move_border, :rename_district,
+  :delete_district, :import_sheet, :delete_precinct, :print, :print_as_first_seen,
+]
+
+// No contest is there to lock a district or fill a ballot, so the measures have to.
+test "the same goes for an election that has only measures" (steps: [(u8, u8, u8); 24]) {
+  set_time_limit(5m)
+  play(() => {
+    town = town_with_measures()
+    town.office.publish()
+    for contest in town.office.contests() {
+      town.office.chief.send(Server.contests.delete(town.office.id, Seen.of(contest)))
+    }
+
+    var trial = Trial(town)
+    for (choice, first, second) in steps {
+      trial.take_step(Step {
+        kind: measure_kinds[place(choice, measure_kinds.size)],
+        first,
+        second,
+      })
+    }
+  })
+}
+
+// The Dam is for the water district, and the others are for the ward. Precinct 4 has none.
+fn town_with_measures() -> Town {
   town = small_town()
+  for label in ["Bond", "Levy", "Charter"] { _ = town.office.add_measure(label, town.ward) }
+  _ = town.office.add_measure("Dam", town.office.contest(town.water_board).details.district_id)
+  town
+}
+
+// Precinct 1 is printed with Ada and without Di, and the water board is on no printed ballot.
+// If there are measures, it has the Charter and the withdrawn Bond, and not the withdrawn Levy.
+fn partly_printed(has_measures: Bool) -> Trial {
+  town = if has_measures { town_with_measures() } else { small_town() }
   town.office.publish()
   _ = town.office.add_contest("Library Board", town.office.add_district("Library", []))
   _ = town.office.add_district("Zoo", town.precincts[..1])
   var trial = Trial(town)
   town.withdraw(town.council, "Di")
+  if has_measures { town.office.withdraw_measure("Levy") }
   town.print(["1"])
+  if has_measures { town.office.withdraw_measure("Bond") }
   town.withdraw(town.mayor, "Ada")
   town.withdraw(town.water_board, "Gus")
   trial.now = look_at(town.office)
@@ -59,7 +100,8 @@ fn partly_printed() -> Trial {
 test "each kind of edit is tried on each record of an election that's partly printed" {
   set_time_limit(5m)
   play(() => {
-    var trial = partly_printed()
+    // A measure's lock on a district could hide that a contest's is missing, so both are tried.
+    var trial = partly_printed(each(false, true))
     trial.take_step(Step {
       kind: Kind.all[each(0..Kind.all.size)],
       first: u8(each(0..4)),
@@ -71,7 +113,7 @@ test "each kind of edit is tried on each record of an election that's partly pri
 test "each kind of edit is tried on an election that's over" {
   set_time_limit(5m)
   play(() => {
-    var trial = partly_printed()
+    var trial = partly_printed(true)
     scenarios.wait(240h)
     trial.now = look_at(trial.office)
     for kind in Kind.all {
@@ -83,8 +125,9 @@ test "each kind of edit is tried on an election that's over" {
 test "each kind of edit is tried on a past election with nothing printed, published or hidden" {
   set_time_limit(5m)
   play(() => {
-    town = small_town()
+    town = town_with_measures()
     town.withdraw(town.mayor, "Ada")
+    town.office.withdraw_measure("Levy")
     if each(true, false) { town.office.publish() }
     var trial = Trial(town)
     scenarios.wait(240h)
@@ -148,6 +191,41 @@ test "if a name is withdrawn just as its ballot is printed, it's either left off
   })
 }
 
+test "if a clerk edits a measure just as the chief prints, exactly one of them succeeds" {
+  play(() => {
+    (town, cleo) = (town_with_measures(), clerk())
+    (printing, bond) = (town.printing(["1"]), town.office.measure("Bond"))
+    swap = Edit.of(bond.details, MeasureDetails { ..bond.details, choices: ["No", "Yes"] })
+    simulate(only: [], () => {
+      replies = tasks.map_index(2, i => if i == 0 {
+        town.office.chief.post_call(printing)
+      } else {
+        cleo.post_call(Server.measures.update(town.office.id, bond.id, swap))
+      })
+
+      expect replies.count(reply => reply.status() == 200) == 1
+      first = if town.proof_of("1").summary.printed_at is none { "No" } else { "Yes" }
+      for number in ["1", "2"] {
+        expect town.proof_of(number).ballot.measures[0].choices[0] == first
+      }
+    })
+  })
+}
+
+test "if a measure is put back just as a ballot is printed without it, exactly one succeeds" {
+  play(() => {
+    town = town_with_measures()
+    town.office.withdraw_measure("Dam")
+    undoing = Server.measure_withdrawals.undo(town.office.id, Seen.of(town.office.measure("Dam")))
+    calls_at_once = [town.printing(["3"]), undoing]
+    simulate(only: [], () => {
+      replies = tasks.map_index(2, i => town.office.chief.post_call(calls_at_once[i]))
+      expect replies.count(reply => reply.status() == 200) == 1
+      expect town.voting_on("Dam").size == if replies[0].status() == 200 { 0 } else { 2 }
+    })
+  })
+}
+
 test "a withdrawal is saved whole and once, even if the server crashes or its disk fails" {
   play(() => {
     town = small_town()
@@ -168,6 +246,7 @@ test "a withdrawal is saved whole and once, even if the server crashes or its di
 data Sight {
   model: Model,
   contests: List<ShownContest>,
+  measures: List<ShownMeasure>,
   proofs: Map<Text, Proof>,
   newest_line: history.Entry,
 }
@@ -185,6 +264,9 @@ fn look_at(office: Office) -> Sight {
     }),
   })
 
+  measures = office.measures()
+  proposals =
+    measures.map(it => Proposal { id: it.id, details: it.details, note: it.withdrawal?.note })
   Sight {
     proofs: Map.of(listed, it => (copy it.id, chief.send(Server.proofs.one(id, it.id)))),
     model: Model {
@@ -192,8 +274,10 @@ fn look_at(office: Office) -> Sight {
       precincts: listed,
       districts: office.districts(),
       races,
+      proposals,
     },
     contests,
+    measures,
     newest_line: copy chief.send(Server.history.list(id, none)).entries[0],
   }
 }
@@ -300,6 +384,9 @@ fn move_for(step: Step, model: Model, new_name: Str) -> Move {
     :add_district | :rename_district => model.districts.last()?.details.name
     :add_contest | :add_countywide_contest | :retitle_contest => model.races.first()?.details.title
     :add_candidate | :rename_candidate => model.races.get(race)?.runners.last()?.details.name
+    :add_measure | :add_countywide_measure | :relabel_measure =>
+      model.proposals.first()?.details.label
+    :rename_choice => "No"
     else => none
   }
 
@@ -309,6 +396,7 @@ fn move_for(step: Step, model: Model, new_name: Str) -> Move {
     district: place(step.second, model.districts.size),
     race,
     runner,
+    proposal: place(step.first, model.proposals.size),
     name: if (Int(step.first) + step.second) % 4 == 2 and taken is some(name) {
       name.upper_ascii()
     } else {
@@ -320,7 +408,7 @@ fn move_for(step: Step, model: Model, new_name: Str) -> Move {
 // Makes the call that asks for `wanted`.
 fn Trial.send(self, who: TestClient, move: Move, wanted: Model) -> Reply {
   (id, model, name) = (@office.id, @now.model, move.name)
-  (p, d, c, r) = (move.precinct, move.district, move.race, move.runner)
+  (p, d, c, m) = (move.precinct, move.district, move.race, move.proposal)
   match move.kind {
     :add_precinct => who.post_call(Server.precincts.add(id, precinct_numbered(name)))
     :renumber_precinct | :rename_precinct | :move_polling_place => {
@@ -364,6 +452,22 @@ fn Trial.send(self, who: TestClient, move: Move, wanted: Model) -> Reply {
 
       who.post_call(Server.printing.mark_printed(id, Seen.of([seen])))
     }
+    :add_measure | :add_countywide_measure =>
+      who.post_call(Server.measures.add(id, wanted.proposals[model.proposals.size].details))
+    :relabel_measure | :reword_measure | :swap_choices | :rename_choice | :change_measure_area => {
+      change = Edit.of(model.proposals[m].details, wanted.proposals[m].details)
+      who.post_call(Server.measures.update(id, model.proposals[m].id, change))
+    }
+    :move_measure => who.post_call(Server.measures.move(id, model.proposals[m].id, none))
+    :delete_measure => who.post_call(Server.measures.delete(id, Seen.of(@now.measures[m])))
+    :withdraw_measure =>
+      who.post_call(Server.measure_withdrawals.record(id, Seen.of(@now.measures[m]), name))
+    :reword_measure_notice => {
+      change = Edit<Note>.of(model.proposals[m].note else "", name)
+      who.post_call(Server.measure_withdrawals.reword(id, model.proposals[m].id, change))
+    }
+    :restore_measure =>
+      who.post_call(Server.measure_withdrawals.undo(id, Seen.of(@now.measures[m])))
     else => send_about_candidate(who, id, @now.contests[c], move)
   }
 }
@@ -405,9 +509,26 @@ fn check_ballots(before: Sight, now: Sight) {
     expect now.proofs.get(id)?.summary.printed_at == shown.summary.printed_at
   }
 
+  check_measures(before, now)
   for race in now.model.races {
     check_tops(race, now)
     check_not_shuffled(race, before, now)
+  }
+}
+
+fn check_measures(before: Sight, now: Sight) {
+  printed = before.proofs.values().filter(it => it.summary.printed_at is not none)
+  copies = Map.of(printed, it => (copy it.summary.precinct_id, copy it.ballot))
+  for id, shown in now.proofs {
+    listed = shown.ballot.measures
+    expect listed.map(
+      it => "{it.id} {it.label}, {it.title} in {it.area}: {it.question} {it.choices}"
+    ) == now.model.proposals_on(id, copies)
+    struck = now.model.proposals.filter(it => it.note is not none and it.is_on(shown.ballot))
+    expect shown.measure_notices.map(it => "{it.label}, {it.title}: {it.note}")
+      == struck.map(it => "{it.details.label}, {it.details.title}: {it.note else ""}")
+    expect shown.summary.measure_count == listed.size
+    expect shown.summary.notice_count == shown.notices.size + struck.size
   }
 }
 
@@ -469,7 +590,8 @@ fn check_what_voters_read(now: Sight) {
     (sample, shown) =
       (voter.send(Server.voters.sample_ballot(id, precinct.id)), now.proofs[precinct.id])
     expect sample.ballot == shown.ballot and sample.notices == shown.notices
+    expect sample.measure_notices == shown.measure_notices
     expect sample.is_printed == (shown.summary.printed_at is not none)
-    expect precinct.notice_count == shown.notices.size
+    expect precinct.notice_count == shown.notices.size + shown.measure_notices.size
   }
 }
