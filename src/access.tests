@@ -65,6 +65,21 @@ test "a voter can't tell who is running in an election that's hidden" with scena
   })
 }
 
+test "a voter can't tell what measures an election that's hidden has" with scenarios {
+  set_time_limit(5m)
+  two_worlds.run(play, worlds => {
+    town = small_town()
+    adding = Server.measures.add(town.office.id, measure_labeled("Bond"))
+    _ = worlds.secretly(
+      owner: town.office.chief,
+      outsiders: [anonymous()],
+      () => town.office.chief.post_call(adding),
+    )
+
+    look_for(town)
+  })
+}
+
 test "a voter can't tell that an election is being prepared, beside one that's published"
     with scenarios {
   set_time_limit(5m)

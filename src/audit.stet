@@ -9,12 +9,12 @@ import ./rotation { Orders }
 
 part audit/meaning
 
-pub type Fault = wrong_contests | wrong_names | unfair | printed_differs
+pub type Fault = wrong_contests | wrong_names | unfair | wrong_measures | printed_differs
 
 // Each test relies on those before it. audit/meaning.stet proves what passing them means.
 pub fn fault_in(plan: Plan) -> Fault? {
   claim if result is none {
-    printed_ballots_agree(plan) and every contest in plan.contests { passes(plan, contest) }
+    printed_ballots_agree(plan) and measures_are_sound(plan) and every contest in plan.contests { passes(plan, contest) }
   }
 
   for contest in plan.contests {
@@ -24,6 +24,7 @@ pub fn fault_in(plan: Plan) -> Fault? {
     if not is_fair(plan, contest, rotated.orders) { return :unfair }
   }
 
+  if not measures_are_sound(plan) { return :wrong_measures }
   if printed_ballots_agree(plan) { none } else { :printed_differs }
 }
 
@@ -108,6 +109,15 @@ fn is_fair(plan: Plan, contest: Contest, orders: Orders) -> Bool {
 
 fn running_ids(plan: Plan, contest: Contest) -> List<Int> {
   contest.candidates.map(it => it.id).filter(id => not plan.withdrawals.has((contest.id, id)))
+}
+
+// No measure is there twice, and none is for a district that's gone.
+fn measures_are_sound(plan: Plan) -> Bool {
+  plan.measures.all(measure => {
+    district_id = measure.details.district_id
+    plan.measures.count(it => it.id == measure.id) == 1
+      and (district_id is none or plan.districts.count(it => it.id == district_id) == 1)
+  })
 }
 
 // Each printed ballot is still the one that its precinct would get.

@@ -110,6 +110,7 @@ test "a measure's district can't be deleted from under it, but its election can"
     deleting = Server.districts.delete(office.id, Seen.of(office.districts()[0]))
     expect office.chief.send(deleting) fails e
       and e.message == "Library votes on Levy 1. Move or delete that measure first."
+    office.withdraw_measure("Levy 1")
 
     // The store would refuse this if it left a row behind.
     office.chief.send(Server.elections.delete(Seen.of(office.election())))

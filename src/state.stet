@@ -8,7 +8,9 @@ import ./audit
 import ./ballot
 import ./ballot { PrintedBallot }
 import ./plans
-import ./records { Contest, District, Election, HistoryLine, Measure, Precinct, Withdrawal, has_passed }
+import ./records {
+  Contest, District, Election, HistoryLine, Measure, Precinct, Withdrawal, has_passed,
+}
 import ./roles { Role }
 import ./rotation { Rotation }
 
@@ -216,13 +218,17 @@ pub State is saved_state.Stored {
       checks.guard_rule("a ballot has exactly its precinct's contests", fault != :wrong_contests)
       checks.guard_rule("a ballot lists everyone who is running, once", fault != :wrong_names)
       checks.guard_rule("before printing, top positions differ by at most one", fault != :unfair)
+      checks.guard_rule(
+        "a ballot has each of its precinct's measures, once",
+        fault != :wrong_measures,
+      )
       checks.guard_rule("no edit contradicts a printed ballot", fault != :printed_differs)
     }
   }
 }
 
-// Whether `rule` is true of each election whose precincts, districts, contests, measures, rotations,
-// printed ballots or withdrawals have changed.
+// Whether `rule` is true of each election whose precincts, districts, contests, measures,
+// rotations, printed ballots or withdrawals have changed.
 inline fn all_edited_in(before: State, after: State, rule: fn(Text) -> Bool) -> Bool {
   State {
     names: _,
@@ -317,7 +323,10 @@ fn changed_elections(before: State, after: State) -> Set<Text> {
   _ = rotations.all_changes(before.rotations, (key, _, _) => add_id(edit ids, key.0))
   _ = printed.all_changes(before.printed, (key, _, _) => add_id(edit ids, key.0))
   _ = withdrawals.all_changes(before.withdrawals, (key, _, _) => add_id(edit ids, key.0))
-  _ = measure_withdrawals.all_changes(before.measure_withdrawals, (key, _, _) => add_id(edit ids, key.0))
+  _ = measure_withdrawals.all_changes(
+    before.measure_withdrawals,
+    (key, _, _) => add_id(edit ids, key.0),
+  )
   ids
 }
 

@@ -2,7 +2,7 @@
 // would notice if one were weakened or removed.
 import time
 import ./ballot
-import ./office { election_on, precinct_numbered }
+import ./office { election_on, measure_labeled, precinct_numbered }
 import ./records { CandidateDetails, ContestDetails, ElectionDetails }
 
 fn spring() -> Election { Election { id: "e", details: election_on("2027-03-09") } }
@@ -36,6 +36,18 @@ fn set_orders(edit db: State, contest_id: Str, orders: [(Text, List<Int>)]) {
   })
 }
 
+fn set_measure(edit db: State, id: Str, district_id: Text?, label: Str? = none) {
+  db.put_measure("e", Measure {
+    id,
+    details: measure_labeled(label else id, district_id),
+    position: 0,
+  })
+}
+
+fn withdraw_measure(edit db: State, id: Str) {
+  db.measure_withdrawals.put(("e", id), Private("e", Withdrawal { at: Moment.epoch(), note: "" }))
+}
+
 fn print(edit db: State, precinct_id: Str) {
   plan = plans.load(db, spring(), private_rows.read_as("e"))
   paper = ballot.build(plan, plan.precinct(precinct_id) catch _ { panic("no such precinct") })
@@ -45,7 +57,8 @@ fn print(edit db: State, precinct_id: Str) {
   }))
 }
 
-// Precincts a, b and c vote for the mayor, and a is printed. Only b and c vote for the council.
+// Precincts a, b and c vote for the mayor and on the bond, and a is printed. Only b and c vote for
+// the council and on the levy.
 fn sample_state() -> State {
   var db = State {}
   db.elections.insert("e", spring())
@@ -59,6 +72,8 @@ fn sample_state() -> State {
   db.put_contest("e", contest_of("council", "ward", ["Di", "Ed"]))
   set_orders(edit db, "mayor", [("a", [1, 2]), ("b", [2, 1]), ("c", [1, 2])])
   set_orders(edit db, "council", [("b", [1, 2]), ("c", [2, 1])])
+  set_measure(edit db, "bond", none)
+  set_measure(edit db, "levy", "ward")
   print(edit db, "a")
   db
 }
@@ -95,20 +110,22 @@ fn enter(edit db: State, choice: Int) {
     2 => db.districts.put(("e", "fire"), District { id: "fire", name: "Fire", precincts: Set() })
     3 => db.put_contest("e", contest_of("council", "ward", ["Dot", "Ed"]))
     4 => set_orders(edit db, "council", [("b", [2, 1]), ("c", [1, 2])])
-    5 => print(edit db, "b")
+    5 => set_measure(edit db, "levy", "ward", label: "Levy 2")
+    6 => print(edit db, "b")
+    7 => withdraw_measure(edit db, "levy")
     else => withdraw_ed(edit db)
   }
 }
 
 test "only a clerk can enter anything" {
-  choice = each(0..5)
+  choice = each(0..6)
   expect broken_by(:clerk, db => enter(edit db, choice)) == ""
   expect broken_by_only(:proofreader, db => enter(edit db, choice)).contains("enter anything")
   expect broken_by(:proofreader, _ => {}).contains("enter anything")
 }
 
 test "a change to an election leaves a line in its own history" {
-  choice = each(0..7)
+  choice = each(0..9)
   expect broken_by_only(:chief, db => enter(edit db, choice)).contains("leaves a line")
   expect broken_by_only(:chief, db => {
     enter(edit db, choice)
@@ -123,7 +140,7 @@ test "a line of history can't be put down to someone else, or to another time" {
 
 test "nothing is entered, printed or withdrawn in an election that's over" {
   over = time.parse("2027-03-10T12:00:00Z") else panic("that's a time")
-  choice = each(1..7)
+  choice = each(1..9)
   expect broken_by(:chief, db => enter(edit db, choice), now: over).contains("that's over")
   expect broken_by(:chief, db => enter(edit db, 1), now: over - 1s) == ""
   published = Election { ..spring(), is_published: true }
@@ -180,7 +197,7 @@ test "only a chief clerk can mark a ballot as printed, and nobody can take that 
 }
 
 test "marking a ballot as printed changes nothing that ballots are built from" {
-  choice = each(0, 1, 2, 3, 4, 6)
+  choice = each(0, 1, 2, 3, 4, 5, 7, 8)
   expect broken_by(:chief, db => {
     print(edit db, "c")
     enter(edit db, choice)
@@ -263,6 +280,30 @@ test "no edit contradicts a printed ballot" {
   expect broken_by(:chief, db => {
     set_ward(edit db, ["a", "b"])
     set_orders(edit db, "council", [("a", [1, 2]), ("b", [2, 1])])
+  }) == rule
+}
+
+test "only a chief clerk can withdraw a measure, printed or not" {
+  id = each("bond", "levy")
+  expect broken_by(:chief, db => withdraw_measure(edit db, id)) == ""
+  expect broken_by(:clerk, db => withdraw_measure(edit db, id)).contains("a withdrawal")
+}
+
+test "a measure can't be there twice, or be for a district that's gone" {
+  rule = "a ballot has each of its precinct's measures, once"
+  expect broken_by(:chief, db => set_measure(edit db, "levy", "gone")) == rule
+  twin = Measure { id: "levy", details: measure_labeled("Twin", "ward"), position: 1 }
+  expect broken_by(:chief, db => db.measures.put(("e", "twin"), Private("e", twin))) == rule
+}
+
+test "no edit contradicts a printed ballot's measures" {
+  rule = "no edit contradicts a printed ballot"
+  expect broken_by(:chief, db => set_measure(edit db, "bond", none, label: "Bond 2")) == rule
+  expect broken_by(:chief, db => set_measure(edit db, "levy", none)) == rule
+  expect broken_by(:chief, db => db.measures.remove(("e", "bond"))) == rule
+  expect broken_by(:chief, db => {
+    withdraw_measure(edit db, "bond")
+    set_measure(edit db, "bond", "ward")
   }) == rule
 }
 
