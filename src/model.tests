@@ -71,7 +71,15 @@ pub table Kind           | least: Role {
 }
 
 // The numbers are places in the model's lists. `name` is for whatever is added or renamed.
-pub data Move { kind: Kind, precinct: Int, district: Int, race: Int, runner: Int, proposal: Int, name: Name }
+pub data Move {
+  kind: Kind,
+  precinct: Int,
+  district: Int,
+  race: Int,
+  runner: Int,
+  proposal: Int,
+  name: Name,
+}
 
 // ## What an edit does
 
@@ -124,7 +132,8 @@ pub fn Model.after(self, move: Move) -> Model? {
     }
     :add_measure =>
       next.proposals.push(Proposal { id: "new", details: measure_labeled(name, (try district).id) })
-    :add_countywide_measure => next.proposals.push(Proposal { id: "new", details: measure_labeled(name) })
+    :add_countywide_measure =>
+      next.proposals.push(Proposal { id: "new", details: measure_labeled(name) })
     :relabel_measure | :reword_measure | :swap_choices | :rename_choice | :change_measure_area
         | :move_measure | :delete_measure | :withdraw_measure | :reword_measure_notice
         | :restore_measure => {
@@ -223,10 +232,18 @@ fn edit_proposal(edit proposals: List<Proposal>, move: Move, district_id: Text?)
   was = copy proposals[at].details
   match move.kind {
     :relabel_measure => proposals[at].details.label = move.name
-    :reword_measure => proposals[at].details = MeasureDetails { ..was, title: move.name, question: "Why\n{move.name}?" }
+    :reword_measure => proposals[at].details = MeasureDetails {
+      ..was,
+      title: move.name,
+      question: "Why\n{move.name}?",
+    }
     :swap_choices => proposals[at].details.choices = was.choices.reversed()
     :rename_choice => proposals[at].details.choices = [move.name, was.choices[1]]
-    :change_measure_area => proposals[at].details.district_id = if was.district_id == district_id { none } else { district_id }
+    :change_measure_area => proposals[at].details.district_id = if was.district_id == district_id {
+      none
+    } else {
+      district_id
+    }
     :move_measure => {
       moved = proposals.remove(at)
       proposals.push(moved)
@@ -260,7 +277,8 @@ pub fn Model.in_words(self) -> List<Text> {
 // `papers` has the ballots before the edit, by precinct id.
 pub fn Model.may_become(self, next: Model, papers: Map<Text, Ballot>) -> Bool {
   if @election.is_over
-      and (next.precincts, next.districts, next.races, next.proposals) != (@precincts, @districts, @races, @proposals) {
+      and (next.precincts, next.districts, next.races, next.proposals)
+        != (@precincts, @districts, @races, @proposals) {
     return false
   }
 
@@ -277,7 +295,8 @@ pub fn Model.may_become(self, next: Model, papers: Map<Text, Ballot>) -> Bool {
     and printed.all(it => next.proposals_on(it.id, copies) == @proposals_on(it.id, copies))
     and @proposals.all(proposal => {
       is_locked = proposal.note is not none or copies.any((_, paper) => proposal.is_on(paper))
-      not is_locked or next.proposals.any(it => it.id == proposal.id and it.details == proposal.details)
+      not is_locked
+        or next.proposals.any(it => it.id == proposal.id and it.details == proposal.details)
     })
     and printed.all(it => next.wording(it.id) == @wording(it.id))
     and @races.all(race => {

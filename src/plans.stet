@@ -11,13 +11,13 @@ import ./state { Rows, State }
 
 pub data Plan {
   election: Election,
-  precincts: List<Precinct>,                          // in the order of their numbers
-  districts: List<District>,                          // in the order of their names
-  contests: List<Contest>,                            // in the order that ballots list them
-  measures: List<Measure>,  // likewise
-  rotations: Map<Text, Rotation> = Map(),             // by contest id
-  printed: Map<Text, PrintedBallot> = Map(),          // by precinct id
-  withdrawals: Map<(Text, Int), Withdrawal> = Map(),  // by contest and candidate
+  precincts: List<Precinct>,                           // in the order of their numbers
+  districts: List<District>,                           // in the order of their names
+  contests: List<Contest>,                             // in the order that ballots list them
+  measures: List<Measure>,                             // likewise
+  rotations: Map<Text, Rotation> = Map(),              // by contest id
+  printed: Map<Text, PrintedBallot> = Map(),           // by precinct id
+  withdrawals: Map<(Text, Int), Withdrawal> = Map(),   // by contest and candidate
   measure_withdrawals: Map<Text, Withdrawal> = Map(),  // by measure id
 }
 
@@ -60,7 +60,8 @@ pub spec fn Plan.is_read_from(self, db: State, id: Text, owner: Text) -> Bool {
       @withdrawals.get(key).map(it => Private(owner, it)) == db.withdrawals.row((id, key.0, key.1))
     })
     and (every key: Text {
-      @measure_withdrawals.get(key).map(it => Private(owner, it)) == db.measure_withdrawals.row((id, key))
+      @measure_withdrawals.get(key).map(it => Private(owner, it))
+        == db.measure_withdrawals.row((id, key))
     })
 }
 
@@ -228,9 +229,7 @@ pub fn Plan.area_of(self, contest: Contest) -> Text { @area_name(contest.details
 fn Plan.area_name(self, district_id: Text?) -> Text {
   claim if district_id is none { result == @election.details.jurisdiction }
   claim if any district in @districts { district.id == district_id } {
-    any district in @districts {
-      district.id == district_id and result == district.name
-    }
+    any district in @districts { district.id == district_id and result == district.name }
   }
 
   district = @districts.first_where(it => it.id == district_id)
@@ -289,7 +288,9 @@ pub fn Plan.measure_covers(self, measure: Measure, precinct_id: Str) -> Bool {
   @is_in_area(measure.details.district_id, precinct_id)
 }
 
-pub fn Plan.area_of_measure(self, measure: Measure) -> Text { @area_name(measure.details.district_id) }
+pub fn Plan.area_of_measure(self, measure: Measure) -> Text {
+  @area_name(measure.details.district_id)
+}
 
 // The measures that belong on a precinct's ballot, in order. A withdrawn one stays only where it
 // was printed.
@@ -301,7 +302,8 @@ pub fn Plan.measures_on(self, precinct_id: Str) -> List<Measure> {
 }
 
 pub fn Plan.was_printed_with(self, measure: Measure, precinct_id: Str) -> Bool {
-  @printed.get(precinct_id) is some(printed) and printed.ballot.measures.any(it => it.id == measure.id)
+  @printed.get(precinct_id) is some(printed)
+    and printed.ballot.measures.any(it => it.id == measure.id)
 }
 
 // Returns the number of a precinct whose printed ballot has the measure.

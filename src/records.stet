@@ -61,7 +61,8 @@ pub type Title = Text
   where not it.is_blank() and it.char_count() <= 120, "Enter a title of up to 120 characters."
 
 pub type Question = Text
-  where not it.is_blank() and it.char_count() <= 2_000, "Enter a question of up to 2,000 characters."
+  where not it.is_blank() and it.char_count() <= 2_000,
+    "Enter a question of up to 2,000 characters."
 
 pub type Choice = Text
   where not it.is_blank() and it.char_count() <= 120, "Enter a choice of up to 120 characters."

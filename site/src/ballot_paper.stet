@@ -7,14 +7,29 @@ import ./notice_list { NoticeList }
 // The start of a ballot's fingerprint, which is short enough to compare by eye.
 pub fn proof_code(fingerprint: Str) -> Text { fingerprint.first_bytes(8).upper_ascii() }
 
-pub view BallotWithNotices(ballot: Ballot, notices: List<Notice>, measure_notices: List<MeasureNotice>, footnote: Str) {
+pub view BallotWithNotices(
+  ballot: Ballot,
+  notices: List<Notice>,
+  measure_notices: List<MeasureNotice>,
+  footnote: Str,
+) {
   <div class="stack">
     <NoticeList notices={notices} measure_notices={measure_notices}/>
-    <BallotPaper ballot={ballot} notices={notices} measure_notices={measure_notices} footnote={footnote}/>
+    <BallotPaper
+      ballot={ballot}
+      notices={notices}
+      measure_notices={measure_notices}
+      footnote={footnote}
+    />
   </div>
 }
 
-view BallotPaper(ballot: Ballot, notices: List<Notice>, measure_notices: List<MeasureNotice>, footnote: Str) {
+view BallotPaper(
+  ballot: Ballot,
+  notices: List<Notice>,
+  measure_notices: List<MeasureNotice>,
+  footnote: Str,
+) {
   <article class="paper light" aria-label="Sample ballot">
     <header>
       <p class="stamp">"Sample ballot"</p>
@@ -29,7 +44,10 @@ view BallotPaper(ballot: Ballot, notices: List<Notice>, measure_notices: List<Me
       for section in ballot.sections { <ContestBox section={section} notices={notices}/> }
     </div>
     for measure in ballot.measures {
-      <MeasureBox measure={measure} is_withdrawn={measure_notices.any(it => it.measure_id == measure.id)}/>
+      <MeasureBox
+        measure={measure}
+        is_withdrawn={measure_notices.any(it => it.measure_id == measure.id)}
+      />
     }
     <footer>{footnote}</footer>
   </article>

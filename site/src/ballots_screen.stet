@@ -22,7 +22,12 @@ view BallotsScreen(election_id: Text) at "/office/{election_id}" in ElectionLayo
         "Voters won't see these ballots or their notices until the election is published."
       </p>
     }
-    <Warnings election_id={election_id} ballots={@ballots} contests={@contests} measures={@measures}/>
+    <Warnings
+      election_id={election_id}
+      ballots={@ballots}
+      contests={@contests}
+      measures={@measures}
+    />
     <BallotTable election_id={election_id} ballots={@ballots} may_print={@desk.may_print}/>
   }
 }
@@ -45,14 +50,21 @@ view FirstSteps(election_id: Str) {
     <li>
       <a class="card tile" href="/office/{election_id}/contests">
         <h3>"3. Add the contests"</h3>
-        <p class="muted">"Say who votes in each, and who is running. A question for voters goes under Measures."</p>
+        <p class="muted">
+          "Say who votes in each, and who is running. A question for voters goes under Measures."
+        </p>
       </a>
     </li>
   </ol>
 }
 
-view Totals(ballots: List<BallotSummary>, contests: List<ShownContest>, measures: List<ShownMeasure>) {
-  live withdrawals = contests.sum(it => withdrawn_count(it)) + measures.count(it => it.withdrawal is not none)
+view Totals(
+  ballots: List<BallotSummary>,
+  contests: List<ShownContest>,
+  measures: List<ShownMeasure>,
+) {
+  live withdrawals =
+    contests.sum(it => withdrawn_count(it)) + measures.count(it => it.withdrawal is not none)
 
   <dl class="stats">
     <div>
@@ -66,8 +78,14 @@ view Totals(ballots: List<BallotSummary>, contests: List<ShownContest>, measures
   </dl>
 }
 
-view Warnings(election_id: Str, ballots: List<BallotSummary>, contests: List<ShownContest>, measures: List<ShownMeasure>) {
-  live blank = ballots.filter(it => it.contest_count + it.measure_count == 0).map(it => copy it.number)
+view Warnings(
+  election_id: Str,
+  ballots: List<BallotSummary>,
+  contests: List<ShownContest>,
+  measures: List<ShownMeasure>,
+) {
+  live blank =
+    ballots.filter(it => it.contest_count + it.measure_count == 0).map(it => copy it.number)
 
   for contest in contests {
     problem = problem_with(contest) else continue
@@ -89,7 +107,9 @@ view Warnings(election_id: Str, ballots: List<BallotSummary>, contests: List<Sho
     </p>
   }
   if not @blank.is_empty() {
-    <p class="alert warning">"These precincts have no contests or measures: {@blank.join(", ")}."</p>
+    <p class="alert warning">
+      "These precincts have no contests or measures: {@blank.join(", ")}."
+    </p>
   }
 }
 

@@ -57,7 +57,12 @@ pub view ElectionLayout(
       icon={icons.list_checks}
       label="Contests"
     />
-    <SectionLink election_id={election_id} section="measures" icon={icons.scroll_text} label="Measures"/>
+    <SectionLink
+      election_id={election_id}
+      section="measures"
+      icon={icons.scroll_text}
+      label="Measures"
+    />
     <SectionLink election_id={election_id} section="history" icon={icons.history} label="History"/>
   </nav>
   children()
@@ -106,7 +111,8 @@ view DeleteButton(election: ShownElection) {
 
   fn delete() {
     title = "Delete {election.details.title}?"
-    detail = "Its precincts, districts, contests, measures and history go with it. This can't be undone."
+    detail =
+      "Its precincts, districts, contests, measures and history go with it. This can't be undone."
     if await dialog.confirm(title, detail, accept: "Delete for good", is_destructive: true) {
       await Server.elections.delete(@decision.seen)
       router.replace("/office")

@@ -70,7 +70,9 @@ view CopyForm(election_id: Str, on.add: Int, on.cancel) {
   live others = (@list?.elections else []).filter(other => other.id != election_id)
 
   <form on.submit={await on.add(await Server.precinct_import.from_election(election_id, form))}>
-    <p class="muted">"This copies its precincts and their districts, but not its contests or measures."</p>
+    <p class="muted">
+      "This copies its precincts and their districts, but not its contests or measures."
+    </p>
     <label>
       "Copy from"
       <select name="source_id" required>

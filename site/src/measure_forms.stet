@@ -83,7 +83,12 @@ view ChoiceFields(edit measure: Draft<MeasureDetails>) {
         />
       </div>
     }
-    <button type="button" class="small" disabled={@measure.choices.size >= 6} on.click={_ = @measure.choices.add()}>
+    <button
+      type="button"
+      class="small"
+      disabled={@measure.choices.size >= 6}
+      on.click={_ = @measure.choices.add()}
+    >
       <Icon name={icons.plus}/>"Add a choice"
     </button>
   </fieldset>

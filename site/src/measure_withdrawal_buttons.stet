@@ -34,7 +34,11 @@ pub view MeasureWithdrawalButtons(election_id: Str, measure: ShownMeasure) {
     />
 
     // This is offered even if a printed ballot is in the way, since the refusal says which.
-    <IconButton icon={icons.undo_2} label="Undo the withdrawal of {@label}" on.click={await undo()}/>
+    <IconButton
+      icon={icons.undo_2}
+      label="Undo the withdrawal of {@label}"
+      on.click={await undo()}
+    />
     if @is_rewording {
       <NoteEditor
         election_id={election_id}

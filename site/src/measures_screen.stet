@@ -112,7 +112,8 @@ view DeleteButton(election_id: Str, measure: ShownMeasure) {
   live decision = calls.deciding_on(measure)
 
   fn delete() {
-    detail = "It comes off every ballot. If a court has struck it, a chief clerk withdraws it instead."
+    detail =
+      "It comes off every ballot. If a court has struck it, a chief clerk withdraws it instead."
     if await dialog.confirm("Delete {@label}?", detail, accept: "Delete", is_destructive: true) {
       await Server.measures.delete(election_id, @decision.seen)
     }

@@ -143,6 +143,11 @@ view SampleBallotScreen(
         "Names are rotated from one precinct to the next, so that candidates share the top position."
       </p>
     </aside>
-    <BallotWithNotices ballot={@ballot} notices={@sample.notices} measure_notices={@sample.measure_notices} footnote={@footnote}/>
+    <BallotWithNotices
+      ballot={@ballot}
+      notices={@sample.notices}
+      measure_notices={@sample.measure_notices}
+      footnote={@footnote}
+    />
   </div>
 }
