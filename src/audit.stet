@@ -2,9 +2,9 @@
 // It doesn't share the code that rotates names or picks a contest's precincts, so that one slip
 // can't get past both.
 import ./ballot
-import ./ballot { Ballot, Section }
+import ./ballot { Ballot, ListedMeasure, Section }
 import ./plans { Plan }
-import ./records { Candidate, Contest, Precinct }
+import ./records { Candidate, Contest, Measure, Precinct }
 import ./rotation { Orders }
 
 part audit/meaning
@@ -14,7 +14,9 @@ pub type Fault = wrong_contests | wrong_names | unfair | wrong_measures | printe
 // Each test relies on those before it. audit/meaning.stet proves what passing them means.
 pub fn fault_in(plan: Plan) -> Fault? {
   claim if result is none {
-    printed_ballots_agree(plan) and measures_are_sound(plan) and every contest in plan.contests { passes(plan, contest) }
+    printed_ballots_agree(plan)
+      and measures_are_sound(plan)
+      and every contest in plan.contests { passes(plan, contest) }
   }
 
   for contest in plan.contests {

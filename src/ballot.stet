@@ -72,6 +72,33 @@ pub spec fn is_drawn_from(paper: Ballot, plan: Plan, precinct: Precinct) -> Bool
     and paper.precinct_name == precinct.details.name
     and paper.sections.size == contests.size
     and every at, contest in contests { paper.sections[at].shows(plan, contest, precinct.id) }
+    and has_its_measures(paper, plan, precinct.id)
+}
+
+// It has each measure that covers the precinct and no other, in the election's order. A withdrawn
+// one is only there if the precinct's ballot was printed with it.
+pub spec fn has_its_measures(paper: Ballot, plan: Plan, precinct_id: Text) -> Bool {
+  measures = plan.measures.filter(it => is_due(it, plan, precinct_id))
+  paper.measures.size == measures.size
+    and every at, measure in measures { paper.measures[at].shows(plan, measure) }
+}
+
+pub spec fn is_due(measure: Measure, plan: Plan, precinct_id: Text) -> Bool {
+  plan.measure_covers(measure, precinct_id)
+    and if plan.measure_withdrawals.has(measure.id) {
+      plan.printed.get(precinct_id) is some(printed)
+        and any it in printed.ballot.measures { it.id == measure.id }
+    }
+}
+
+// It has the measure's own words, and its choices in the order that they were entered.
+pub spec fn ListedMeasure.shows(self, plan: Plan, measure: Measure) -> Bool {
+  @id == measure.id
+    and @label == measure.details.label
+    and @title == measure.details.title
+    and @area == plan.area_of_measure(measure)
+    and @question == measure.details.question
+    and @choices == measure.details.choices
 }
 
 // It has the contest's own candidates, in the order that the rotation gives this precinct.

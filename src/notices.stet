@@ -101,7 +101,26 @@ fn notice_of(plan: Plan, section: Section, candidate: Candidate) -> Notice? {
 pub data MeasureNotice { key measure_id: Text, label: Text, title: Text, at: Moment, note: Text }
 
 pub fn for_measures(plan: Plan, paper: Ballot) -> List<MeasureNotice> {
+  claim are_right_for_measures(result, plan.measure_withdrawals, paper)
+
   paper.measures.filter_map(it => notice_of_measure(plan, it))
+}
+
+// Whether there's one for each withdrawn measure on the ballot, in its order, and no other.
+pub spec fn are_right_for_measures(
+  notices: [MeasureNotice],
+  withdrawals: Map<Text, Withdrawal>,
+  paper: Ballot,
+) -> Bool {
+  withdrawn = paper.measures.filter(it => withdrawals.has(it.id))
+  notices.size == withdrawn.size and every at, measure in withdrawn {
+    notices[at].measure_id == measure.id
+      and notices[at].label == measure.label
+      and notices[at].title == measure.title
+      and withdrawals.get(measure.id) is some(withdrawal)
+      and notices[at].at == withdrawal.at
+      and notices[at].note == withdrawal.note
+  }
 }
 
 fn notice_of_measure(plan: Plan, measure: ListedMeasure) -> MeasureNotice? {

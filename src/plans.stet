@@ -223,15 +223,19 @@ pub fn Plan.covered_by(self, contest: Contest) -> List<Text> {
   @precincts.map(precinct => copy precinct.id).filter(id => @covers(contest, id))
 }
 
-pub fn Plan.area_of(self, contest: Contest) -> Text { @area_name(contest.details.district_id) }
+pub fn Plan.area_of(self, contest: Contest) -> Text {
+  claim if contest.details.district_id is none { result == @election.details.jurisdiction }
+  claim if any district in @districts { district.id == contest.details.district_id } {
+    any district in @districts {
+      district.id == contest.details.district_id and result == district.name
+    }
+  }
+
+  @area_name(contest.details.district_id)
+}
 
 // The name of a district, or else of the whole county or city.
 fn Plan.area_name(self, district_id: Text?) -> Text {
-  claim if district_id is none { result == @election.details.jurisdiction }
-  claim if any district in @districts { district.id == district_id } {
-    any district in @districts { district.id == district_id and result == district.name }
-  }
-
   district = @districts.first_where(it => it.id == district_id)
   district?.name else @election.details.jurisdiction
 }
@@ -289,6 +293,13 @@ pub fn Plan.measure_covers(self, measure: Measure, precinct_id: Str) -> Bool {
 }
 
 pub fn Plan.area_of_measure(self, measure: Measure) -> Text {
+  claim if measure.details.district_id is none { result == @election.details.jurisdiction }
+  claim if any district in @districts { district.id == measure.details.district_id } {
+    any district in @districts {
+      district.id == measure.details.district_id and result == district.name
+    }
+  }
+
   @area_name(measure.details.district_id)
 }
 

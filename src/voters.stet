@@ -73,6 +73,9 @@ export query sample_ballot(
   // Until then, they read a draft of their own precinct's. Either has just the notices it needs.
   claim if succeeds and access.published_plan(db, election_id) returns plan {
     notices.are_right(result.notices, plan.withdrawals, result.ballot)
+      and notices.are_right_for_measures(
+        result.measure_notices, plan.measure_withdrawals, result.ballot,
+      )
       and any precinct in plan.precincts {
         precinct.id == precinct_id
           and result.polling_place == precinct.details.polling_place

@@ -1,7 +1,7 @@
 // What's true of the ballots that people read, in any election that passes the audit.
 part of audit
 
-// Printed or not, a ballot has just its precinct's contests, as they're entered now.
+// Printed or not, a ballot has just its precinct's contests and measures, as they're entered now.
 pub proof fn has_its_own_contests(plan: Plan, precinct: Precinct, paper: Ballot) {
   require fault_in(plan) is none, plan.precincts.has(precinct)
   require paper == ballot.current(plan, precinct)
@@ -74,6 +74,49 @@ spec fn is_first(paper: Ballot, contest: Contest, candidate: Candidate) -> Bool 
   }
 }
 
+// No voter is asked a question twice, denied one of their own, or asked another area's. A withdrawn
+// one is never on a draft.
+pub proof fn asks_each_question_once(
+  plan: Plan,
+  precinct: Precinct,
+  paper: Ballot,
+  measure: Measure,
+) {
+  require fault_in(plan) is none, plan.precincts.has(precinct), plan.measures.has(measure)
+  require paper == ballot.current(plan, precinct)
+
+  spec times = paper.measures.count(it => it.id == measure.id)
+  claim if not plan.measure_covers(measure, precinct.id) {
+    times == 0
+  } else if not plan.measure_withdrawals.has(measure.id) {
+    times == 1
+  } else {
+    times <= if plan.printed.has(precinct.id) { 1 } else { 0 }
+  }
+
+  has_its_own_contests(plan, precinct, paper)
+  prove plan.measures.count(it => it.id == measure.id) == 1
+  lists_what_is_due(plan, precinct.id, paper, measure)
+}
+
+// No two voters read a measure differently, whichever of their ballots are printed.
+pub proof fn reads_the_same_everywhere(
+  plan: Plan,
+  here: Precinct,
+  there: Precinct,
+  mine: ListedMeasure,
+  yours: ListedMeasure,
+) {
+  require fault_in(plan) is none, plan.precincts.has(here), plan.precincts.has(there)
+  require ballot.current(plan, here).measures.has(mine)
+  require ballot.current(plan, there).measures.has(yours)
+
+  claim if mine.id == yours.id { mine == yours }
+
+  has_its_own_contests(plan, here, ballot.current(plan, here))
+  has_its_own_contests(plan, there, ballot.current(plan, there))
+}
+
 // ## Lemmas
 
 proof fn counts_by_id(candidates: [Candidate], id: Int) {
@@ -124,4 +167,19 @@ proof fn first_is_from_the_order(
 
   claim is_first(paper, contest, candidate)
     == (plan.rotations.get(contest.id)?.orders.get(precinct.id)?.first() == candidate.id)
+}
+
+proof fn lists_what_is_due(plan: Plan, precinct_id: Text, paper: Ballot, measure: Measure) {
+  require ballot.has_its_measures(paper, plan, precinct_id)
+  require plan.measures.has(measure), plan.measures.count(it => it.id == measure.id) == 1
+
+  claim paper.measures.count(it => it.id == measure.id)
+    == if ballot.is_due(measure, plan, precinct_id) { 1 } else { 0 }
+
+  spec due = plan.measures.filter(it => ballot.is_due(it, plan, precinct_id))
+  prove every it in plan.measures {
+    if it.id == measure.id { it == measure }
+  }
+
+  prove paper.measures.count(it => it.id == measure.id) == due.count(it => it.id == measure.id)
 }
