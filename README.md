@@ -1,6 +1,6 @@
 # Sample Ballots
 
-A sample ballot site for a county or a city. Clerks enter precincts, the districts that overlap them, and each contest's candidates. The app builds every precinct's ballot, and rotates the names so that rivals share the top position. The chief clerk marks ballots as printed, records withdrawals and publishes the election. Voters need no account, and look up their ballot and its notices by precinct, neighborhood or street.
+A sample ballot site for a county or a city. Clerks enter precincts, the districts that overlap them, each contest's candidates, and any measures, such as a bond or a levy. The app builds every precinct's ballot, and rotates the names so that rivals share the top position. Measures follow the contests, and their choices never rotate. The chief clerk marks ballots as printed, records withdrawals and publishes the election. Voters need no account, and look up their ballot and its notices by precinct, neighborhood or street.
 
 NOTES.md has the rules, and the questions that the spec leaves open.
 
@@ -15,27 +15,30 @@ Open http://127.0.0.1:8081/office, sign in as that chief clerk, and press "Load 
 - **Between one paste and the next, the same name is the same district.** Within a paste, district columns are kept apart: a code such as "1" takes its column's heading, and a name in two columns is refused. But "District 1" in one paste's council column and in the next one's school column is one district, so name them differently.
 - **A street that runs through several precincts finds them all,** since the search drops the house number. The voter then has to check the precinct on their voter card.
 - **The search knows these kinds of street,** each short or long: St or Street, Ave or Avenue, Rd or Road, Dr or Drive, Ln or Lane, Ct or Court, Pl or Place, Sq or Square, and Blvd or Boulevard. Any other word has to be in what the clerk entered, if only as part of a word. So "Parkway" doesn't find Pkwy, and "Elm St" also finds Elmwood St.
+- **One press of "Mark as printed" can save up to 64 MB,** and each printed ballot keeps its own copy of its measures. That's about 1,000 ballots with 20 of the longest measures on each. If it's refused as too large, nothing is marked, so tick fewer at a time.
 
 ## What's proved, and what's only tested
 A proof covers the calls that return, and takes the store's word for what it saves. A call that panics saves nothing.
 
 **Proved for every mutation,** including any that's added later (src/state.stet):
-- The saved copy of a printed ballot is never changed or removed. Nor is its election edited or deleted, though it can be published or hidden.
+- The saved copy of a printed ballot, with its measures, is never changed or removed. Nor is its election edited or deleted, though it can be published or hidden.
 - A newly printed copy is the ballot that its precinct had just before, and a change that prints one alters nothing that ballots are built from.
-- Only a chief clerk marks a ballot as printed, records or undoes a withdrawal, or publishes, hides or deletes an election. A proofreader changes no election's records.
-- Once an election is over, its precincts, districts, contests, orders, printing and withdrawals don't change. Working out when a day is over is only tested.
+- Only a chief clerk marks a ballot as printed, records or undoes the withdrawal of a candidate or a measure, or publishes, hides or deletes an election. A proofreader changes no election's records.
+- Once an election is over, its precincts, districts, contests, measures, orders, printing and withdrawals don't change. Working out when a day is over is only tested.
 - While it's over and published, its title, county and date don't change either, and it isn't deleted. Once a chief clerk has hidden it, and if nothing was printed, it can be edited, deleted whole, or reopened by a new date.
 - Any change to an election, short of deleting it, adds a line to its history, with the account that made it and when. What the line says, and the name that's shown for that account, are only tested. A line is never edited, and only goes when its election is deleted.
 
 **Proved for marking ballots as printed** (src/printing.stet):
-- If the call succeeds, each ballot that the chief sent is printed. A copy is only saved if they sent its fingerprint. It's only tested that different ballots have different fingerprints, and that the page sends the one that it showed.
+- If the call succeeds, each ballot that the chief sent is printed. A copy is only saved if they sent its fingerprint. It's only tested that different ballots have different fingerprints, that one with no measures has kept its old fingerprint, and that the page sends the one that it showed.
 - Every precinct has the same ballot afterward as before.
 
 **Proved from the store's rows to the reply that a voter gets** (src/plans.stet, src/voters.stet):
-- An election is read with each of its rows, and no others. The order of its precincts, and of the contests on a ballot, is only tested.
+- An election is read with each of its rows, and no others. The order of its precincts, and of the contests and measures on a ballot, is only tested.
 - Each precinct of a published election has a sample ballot. A hidden election gets the same refusal as one that doesn't exist, and the directory gives only published ones.
 - If the ballot is printed, the voter gets the saved copy. Otherwise they get every contest that covers their precinct and no other, each with its own title, area, seats and candidates, in the order that's saved for that precinct.
+- A draft also has every measure that covers their precinct and isn't withdrawn, and no other. Each has its own label, title, area and question, and its choices in the clerk's order.
 - They get a notice for each name on that ballot that has withdrawn, with that withdrawal's time and note. They get no other, and no second one for a name that's listed once.
+- They get one notice for each withdrawn measure on that ballot, in the ballot's order, with its label and title and that withdrawal's time and note. They get none for any other measure.
 
 **Proved for rotating a contest** (src/rebuild.stet), whatever is printed in other contests:
 - Until one of its own ballots is printed, its rivals' counts of top positions are at most one apart.
@@ -43,22 +46,24 @@ A proof covers the calls that return, and takes the store's word for what it sav
 - Each other precinct gets an order just if the contest covers it, with everyone who is running on it once.
 
 **Checked before every save** (src/audit.stet), since it isn't proved that each edit rotates again or is refused when it should be. It's proved that an election which passes this check has the ballots below (src/audit/meaning.stet). Finding the elections that a change touched, in order to check them, is only tested.
-- Each ballot, printed or not, has just its precinct's contests, as they're entered now.
+- Each ballot, printed or not, has just its precinct's contests and measures, as they're entered now.
+- A measure that isn't withdrawn is on each ballot in its area once, and on no other. A withdrawn one is on no draft, and is never listed twice or outside its area.
+- Every ballot that has a measure has the same words for it, and the same choices in the same order.
 - Everyone who is running is on each of their contest's ballots once. Nobody who has withdrawn is on a draft, and nobody is listed twice.
 - Until one of a contest's ballots is printed, nobody is first on two more of them than a rival is.
 
 It's also checked before every save that only an election that exists has rows, and that only a clerk sets someone else's name.
 
 **Only tested:**
-- That an edit saves what was asked for, and is refused just when it should be. src/rebuild.tests holds 31 kinds of edit, by each role, to a plain model in src/model.tests. It tries them at random, on each record of a partly printed election, and after election day, published or hidden.
+- That an edit saves what was asked for, and is refused just when it should be. src/rebuild.tests holds 43 kinds of edit, by each role, to a plain model in src/model.tests. It tries them at random, on each record of a partly printed election, and after election day, published or hidden.
 - That an edit doesn't shuffle a contest that it leaves alone, and that a partly printed contest is saved as it was rotated.
-- That nothing else tells a voter about a hidden election. That test doesn't reach setting a password.
-- The directory's list of precincts and its counts of notices, the office's queries, and everything that the page shows.
+- That nothing else tells a voter about a hidden election. Those tests don't reach setting a password.
+- The directory's list of precincts and its counts of notices, the office's queries, and everything that the page shows. That includes putting measures and their notices last, and fitting a long question on a phone and on paper.
 - That two district columns of one paste never feed the same district, which is tried on drawn sheets.
 - That the voters' search finds the right street, and never puts two streets' words together, which is tried on drawn streets and searches.
 - Reading a spreadsheet, telling that two names are the same, dates, accounts, invitations and who gives roles.
 
-The tests include races, lost replies and crashes. test/large_county.py takes 1,000 precincts and 50 contests through the built server.
+The tests include races, lost replies and crashes. test/large_county.py takes 1,000 precincts, 50 contests and 50 measures through the built server.
 
 ## Reading the code
 - src/records.stet is what clerks enter, src/state.stet has the tables and their rules, and src/access.stet says who may do what.
@@ -66,7 +71,7 @@ The tests include races, lost replies and crashes. test/large_county.py takes 1,
 - After an edit, src/rebuild.stet rotates the contests that it touched, and src/locks.stet refuses it if a printed ballot is in the way.
 - src/routes.stet lists the files of queries and mutations. The page starts in site/src/app.stet, and the voters' search is in site/src/precinct_search.stet.
 
-The page uses Stet's look, data tables, sortable lists, dialogs, tabs, toasts, avatars and icons. It leaves out the combobox in two places. A district's precincts are checkboxes and not a MultiSelect, since a clerk ticks dozens and has to see which are left out. The voters' search filters a list of links, so that they can browse it and compare streets. An election's sections are links and not tabs, since each has an address.
+The page uses Stet's look, data tables, sortable lists, dialogs, tabs, toasts, avatars and icons. It leaves out the combobox in two places. A district's precincts are checkboxes and not a MultiSelect, since a clerk ticks dozens and has to see which are left out. The voters' search filters a list of links, so that they can browse it and compare streets. An election's sections are links and not tabs, since each has an address. A measure's choices move by a button and not in a sortable list, since they're at most six fields of a form, and have no ids.
 
 ## Putting it online
 For a hosting service, run `stet release --verify --target x86_64-linux-gnu` and then `stet deploy docker`, which adds a Dockerfile and out/backup. Ship everything in out/, and give it these settings. `stet doc DEPLOY BACKUPS` has the rest.
