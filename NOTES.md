@@ -1,7 +1,7 @@
 # Notes
 
 ## Open questions about the spec
-None.
+- **When a precinct leaves a contest, may other ballots change to keep it fair?** The ticket "Don't reshuffle other ballots for one precinct" says to leave them, but that can break rule 3. On the sample, deleting 103 would leave County Executive at 4, 4 and 2 top positions. Rule 3 is the spec's, so it wins, and as few ballots as possible get another first name. There, that's 304 for County Executive, 104 for Council Member and 302 for Water Commissioner. The owner could choose instead to allow uneven counts, or to refuse such an edit.
 
 ## Rules that must always hold
 Ballots
@@ -34,12 +34,19 @@ Measures
 18. A ballot has each measure that covers its precinct once, and no other, except that a withdrawn one stays only on ballots that were printed with it.
 19. Nobody's edit changes a printed ballot's measures.
 
+Proofs that are already out
+
+20. Adding a precinct, by hand or by import, changes no other precinct's ballot or proof code.
+21. An election that's already saved opens with the same ballots and proof codes.
+
 ## Other rules
 - A contest covers one district, or else every precinct, including those that are added later.
 - A district's border never cuts through a precinct. Each part of a split precinct is entered as its own, such as 104A and 104B.
-- The rotation goes through a contest's precincts by number. It's redone only when the contest's precincts, its rivals or their starting order change.
-- When top positions don't divide evenly, the spare ones go to the candidates who are first in the contest's starting order, which clerks set.
-- Top positions are counted over all of a contest's ballots. Once some are printed, theirs stand, and the rest go to whoever has fewest. Precincts may still leave the contest, and if the counts then can't be evened out, its screen shows a warning.
+- A precinct that joins a contest is led by the running candidate who is first on the fewest of its ballots, printed or not. A tie goes to the earlier in the starting order, which clerks set, and the others follow in that order, going round.
+- Precincts that join in one edit are taken by number, after any that leave in it have gone. One that comes back is treated as new.
+- When precincts join or leave a contest, its other ballots keep their order, unless that would break rule 3. Then, until it holds, the highest-numbered ballot that's led by someone with the most top positions is ordered as if it had just joined.
+- Once one of a contest's ballots is printed, the others keep their order whichever precincts leave. If rivals' counts are then more than one apart, its screen shows a warning.
+- All of a contest's drafts are redone, as if they joined by number, when those who are running or their starting order change. That's adding, removing or reordering candidates, and recording or undoing a withdrawal. Moving only a withdrawn name, or renumbering a precinct, reorders no ballot.
 - A withdrawn name that's first on printed ballots is shown with its count, after those who are running. It plays no part in that warning.
 - There's no reprinting. Nobody can unmark a printed ballot, or add a forgotten contest, candidate or measure to it.
 - A contest is locked once it's on any printed ballot. Its candidates can still withdraw, and precincts that aren't printed can still join or leave it.
