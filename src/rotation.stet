@@ -55,6 +55,22 @@ pub fn rotate(rivals: [Int], precincts: [Text], printed: Orders) -> Orders {
   orders
 }
 
+// Brings rivals' counts of top positions to within one of each other, by reordering as few ballots
+// as that takes. Each time, it's the last of `precincts` that's led by someone who has the most.
+pub fn even_out(rivals: [Int], precincts: [Text], take orders: Orders) -> Orders {
+  loop {
+    counts = top_counts(orders)
+    shares = rivals.map(rival => counts.get(rival) else 0)
+    most = shares.max() else return orders
+    if shares.all(share => most <= share + 1) { return orders }
+    id = precincts.last_where(it => {
+      orders.get(it)?.first() is some(top) and counts.get(top) == most
+    }) else panic("whoever has the most is first in one of the precincts")
+
+    orders[id] = next_order(rivals, counts)
+  }
+}
+
 // Returns how many ballots each candidate is first on. One who is never first is left out.
 pub fn top_counts(orders: Orders) -> Map<Int, Int> {
   claim every rival: Int { (result.get(rival) else 0) == tops(orders, rival) }

@@ -42,3 +42,39 @@ test "those who remain still share the top evenly after a withdrawal, whatever w
   remaining = rivals.filter(rival => rival != leaver)
   expect spread(rotate(remaining, precincts, printed), remaining) <= 1
 }
+
+// The rivals are numbered from 0, and each precinct's list starts at its leader.
+fn led_by(leaders: [Int], rival_count: Int) -> Orders {
+  var orders = Map<Text, List<Int>>()
+  for at, leader in leaders {
+    orders["p{at}"] = List.filled_by(rival_count, i => (leader + i) % rival_count)
+  }
+
+  orders
+}
+
+test "evening out takes the last ballot of whoever has most, for the first of those who have fewest" {
+  expect even_out([0, 1, 2], precinct_ids(4), led_by([0, 1, 0, 1], 3)) == led_by([0, 1, 0, 2], 3)
+  expect even_out([0, 1, 2], precinct_ids(4), led_by([2, 2, 2, 2], 3)) == led_by([2, 2, 1, 0], 3)
+  expect even_out([0, 1], precinct_ids(3), led_by([1, 1, 0], 2)) == led_by([1, 1, 0], 2)
+  expect even_out([], ["p0"], led_by([0], 0)) == led_by([0], 0)
+  expect even_out([0, 1], [], Map()).size == 0
+}
+
+test "however uneven a contest is, no fewer ballots could have been reordered to even it out" (
+  rival_count: RivalCount,
+  choices: List<u8>,
+) {
+  (rivals, precincts) = (List.filled_by(rival_count, i => i), precinct_ids(choices.size))
+  leaders = choices.map(choice => Int(choice) % rival_count)
+  before = led_by(leaders, rival_count)
+  after = even_out(rivals, precincts, before)
+  expect spread(after, rivals) <= 1
+  expect after == led_by(precincts.map(id => after[id][0]), rival_count)
+
+  // Each rival can keep an equal share, and some of them one of the spare positions too.
+  (share, spare) = (choices.size / rival_count, choices.size % rival_count)
+  counts = rivals.map(rival => leaders.count(leader => leader == rival))
+  expect precincts.count(id => after[id] == before[id])
+    == counts.sum(count => min(count, share)) + min(spare, counts.count(count => count > share))
+}
