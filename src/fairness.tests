@@ -29,7 +29,7 @@ test "a contest's screen shows each rival's share, and each precinct's order" wi
   })
 }
 
-test "the names are rotated again whenever a contest's precincts or candidates change" {
+test "top positions stay even whenever a contest's precincts or candidates change" {
   play(() => {
     office = empty_office()
     ward = office.add_district("Ward", [])
@@ -48,7 +48,7 @@ test "the names are rotated again whenever a contest's precincts or candidates c
 
     first = copy office.chief.send(Server.precincts.list(office.id))[0]
     office.chief.send(Server.precincts.delete(office.id, Seen.of(first)))
-    expect tops(office, mayor) == [2, 1, 1] and tops(office, council) == [2, 1]
+    expect tops(office, mayor) == [1, 2, 1] and tops(office, council) == [1, 2]
   })
 }
 

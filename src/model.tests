@@ -335,6 +335,57 @@ fn Race.entry(self) -> Race {
   Race { ..copy self, runners: @runners.map(it => Runner { ..copy it, note: none }) }
 }
 
+// ## The order of the names
+
+// A contest's order in each of its precincts. `before` and `papers` are from before the edit.
+pub fn Model.orders_in(
+  self,
+  race: Race,
+  before: Model,
+  papers: Map<Text, Ballot>,
+) -> Map<Text, List<Int>> {
+  (running, inside) = (race.running(), @precincts.filter(it => @covers(race, it.id)))
+  was = before.races.first_where(it => it.id == race.id)
+  var orders = Map<Text, List<Int>>()
+  for it in inside {
+    if papers.has(it.id)
+        and was is some(earlier)
+        and before.covers(earlier, it.id)
+        and (it.is_printed or earlier.running() == running) {
+      orders[it.id] = race.order_on(papers[it.id])
+    }
+  }
+
+  for it in inside {
+    if not orders.has(it.id) { orders[it.id] = order_on_joining(running, orders) }
+  }
+
+  while not inside.any(it => it.is_printed)
+      and running.max_by(id => times_first(orders, id)) is some(ahead)
+      and running.any(id => times_first(orders, id) + 1 < times_first(orders, ahead)) {
+    most = times_first(orders, ahead)
+    last = inside.filter(it => times_first(orders, orders[it.id][0]) == most).reversed()[0].id
+    _ = orders.swap_remove(last)
+    orders[last] = order_on_joining(running, orders)
+  }
+
+  orders
+}
+
+fn order_on_joining(running: [Int], others: Map<Text, List<Int>>) -> List<Int> {
+  var order: List<Int> = running
+  while running.any(id => times_first(others, id) < times_first(others, order[0])) {
+    passed = order.remove(0)
+    order.push(passed)
+  }
+
+  order
+}
+
+fn times_first(orders: Map<Text, List<Int>>, id: Int) -> Int {
+  orders.count((_, order) => order.first() == id)
+}
+
 // ## Reading the model
 
 // All that's on a precinct's ballot, apart from the candidates.

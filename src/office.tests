@@ -53,6 +53,12 @@ pub fn Office.add_precinct(self, number: Str) -> Text {
   @chief.send(Server.precincts.add(@id, precinct_numbered(number)))
 }
 
+pub fn Office.deleting_precinct(self, number: Str) -> ExportCall<()> {
+  found = @chief.send(Server.precincts.list(@id)).first_where(it => it.details.number == number)
+    else panic("there's no such precinct")
+  Server.precincts.delete(@id, Seen.of(found))
+}
+
 pub fn Office.add_district(self, name: Str, precincts: List<Text>) -> Text {
   @chief.send(Server.districts.add(@id, DistrictDetails { name, precincts }))
 }

@@ -221,7 +221,7 @@ test "the office is told if printing has left a contest uneven" with test_tabs {
     second = copy office.chief.send(Server.precincts.list(office.id))[1]
     office.chief.send(Server.precincts.delete(office.id, Seen.of(second)))
     tab.reload()
-    expect tops(office, town.mayor) == [2, 1, 0]
+    expect tops(office, town.mayor) == [2, 0, 1]
     expect tab.has_text(css(".alert.warning"), "These are uneven")
   })
 }

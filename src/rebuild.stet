@@ -77,11 +77,20 @@ fn new_rotation(plan: Plan, contest: Contest) -> Rotation? {
 
   rivals = plan.running_in(contest).map(candidate => candidate.id)
   precincts = plan.covered_by(contest)
-  if plan.rotations.get(contest.id) is some(saved) and saved.is_for(rivals, precincts) {
-    return none
+  var kept = printed_orders(plan, contest)
+  if plan.rotations.get(contest.id) is some(saved) and saved.rivals == rivals {
+    if saved.is_for(precincts) { return none }
+    for id in precincts {
+      if not kept.has(id) and saved.orders.get(id) is some(order) { kept[id] = order }
+    }
   }
 
-  Rotation { orders: rotation.rotate(rivals, precincts, printed_orders(plan, contest)), rivals }
+  var orders = rotation.rotate(rivals, precincts, kept)
+
+  // A precinct may have taken someone's turn away with it. Before printing, an even share matters
+  // more than keeping every proof.
+  if not plan.is_in_print(contest) { orders = rotation.even_out(rivals, precincts, orders) }
+  Rotation { orders, rivals }
 }
 
 fn printed_orders(plan: Plan, contest: Contest) -> Orders {

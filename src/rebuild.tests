@@ -13,7 +13,8 @@ import ./measure_withdrawals
 import ./measures { ShownMeasure }
 import ./model { Kind, Model, Move, Proposal, Race, Runner }
 import ./office {
-  Office, Town, clerk, election_on, empty_office, precinct_numbered, proofreader, small_town,
+  Office, Town, clerk, election_on, empty_office, precinct_numbered, proofreader, sample_town,
+  small_town,
 }
 import ./precinct_import
 import ./precincts
@@ -67,6 +68,23 @@ test "the same goes for an election that has only measures" (steps: [(u8, u8, u8
         first,
         second,
       })
+    }
+  })
+}
+
+// The edits that move precincts in or out of contests, and a few that redo or lock one.
+const border_kinds: [Kind] = [
+  :add_precinct, :import_sheet, :import_election, :delete_precinct, :delete_precinct, :move_border,
+  :move_border, :change_area, :change_area, :renumber_precinct, :move_candidate, :withdraw,
+  :undo_withdrawal, :print_as_first_seen,
+]
+
+test "the same goes for late changes to the sample's precincts" (steps: [(u8, u8, u8); 12]) {
+  set_time_limit(5m)
+  play(() => {
+    var trial = Trial(sample_town())
+    for (choice, first, second) in steps {
+      trial.take_step(Step { kind: border_kinds[place(choice, border_kinds.size)], first, second })
     }
   })
 }
@@ -510,9 +528,20 @@ fn check_ballots(before: Sight, now: Sight) {
   }
 
   check_measures(before, now)
+  papers = Map.of(before.proofs.values(), it => (copy it.summary.precinct_id, copy it.ballot))
   for race in now.model.races {
-    check_tops(race, now)
+    check_tops(race, before, now)
     check_not_shuffled(race, before, now)
+    for id, order in now.model.orders_in(race, before.model, papers) {
+      expect race.order_on(now.proofs[id].ballot) == order
+    }
+  }
+
+  // Adding precincts changes no other ballot or proof code.
+  if now.proofs.size > before.proofs.size {
+    for id, shown in before.proofs {
+      expect now.proofs[id].ballot == shown.ballot and now.proofs[id].summary == shown.summary
+    }
   }
 }
 
@@ -552,11 +581,21 @@ fn check_names(shown: Proof, own: [Race]) {
 }
 
 // Whoever is first on a draft is at most one ahead of any rival. Before printing, all are drafts.
-fn check_tops(race: Race, now: Sight) {
-  shown = now.proofs.values()
+// After it, that goes for the drafts that this edit added or redid.
+fn check_tops(race: Race, before: Sight, now: Sight) {
+  shown = now.proofs.values().filter(it => now.model.covers(race, it.summary.precinct_id))
+  var drafts = shown.filter(it => it.summary.printed_at is none)
+  if drafts.size < shown.size
+      and before.model.races.any(it => it.id == race.id and it.running() == race.running()) {
+    drafts.retain(it => {
+      before.proofs.get(it.summary.precinct_id).map(was => race.order_on(was.ballot))
+        != race.order_on(it.ballot)
+    })
+  }
+
   counts = race.running().map(id => shown.count(it => race.order_on(it.ballot).first() == id))
   for at, id in race.running() {
-    if shown.any(it => it.summary.printed_at is none and race.order_on(it.ballot).first() == id) {
+    if drafts.any(it => race.order_on(it.ballot).first() == id) {
       expect counts[at] <= (counts.min() else 0) + 1
     }
   }

@@ -6,8 +6,8 @@ pub type Orders = Map<Text, List<Int>>
 // A contest's orders, and the rivals that they were worked out for.
 pub data Rotation { rivals: List<Int>, orders: Orders }
 
-pub fn Rotation.is_for(self, rivals: [Int], precincts: [Text]) -> Bool {
-  @rivals == rivals and @orders.size == precincts.size and precincts.all(id => @orders.has(id))
+pub fn Rotation.is_for(self, precincts: [Text]) -> Bool {
+  @orders.size == precincts.size and precincts.all(id => @orders.has(id))
 }
 
 // How many ballots a rival is first on.
@@ -15,34 +15,34 @@ pub spec fn tops(orders: Orders, rival: Int) -> Int {
   orders.values().count(order => order.size > 0 and order[0] == rival)
 }
 
-// Gives each precinct an order, apart from those whose ballots are already `printed`. Going through
+// Gives each precinct an order, apart from those whose order is `kept`. Going through
 // the precincts in turn, it starts each one's list at whoever has had the top position least.
-pub fn rotate(rivals: [Int], precincts: [Text], printed: Orders) -> Orders {
-  // Before printing, rivals' counts of top positions differ by at most one.
-  claim if printed.size == 0 {
+pub fn rotate(rivals: [Int], precincts: [Text], kept: Orders) -> Orders {
+  // If none is kept, rivals' counts of top positions differ by at most one.
+  claim if kept.size == 0 {
     every a in rivals {
       every b in rivals { tops(result, a) <= tops(result, b) + 1 }
     }
   }
 
-  // After that, nobody is given a top position that puts them more than one ahead of a rival.
+  // Either way, nobody is given a top position that puts them more than one ahead of a rival.
   claim every a in rivals {
     every b in rivals {
-      tops(result, a) == tops(printed, a) or tops(result, a) <= tops(result, b) + 1
+      tops(result, a) == tops(kept, a) or tops(result, a) <= tops(result, b) + 1
     }
   }
 
-  // A printed order stays as it is. Each of the others has every rival, once.
-  claim every id, order in printed { result.get(id) == order }
-  claim every id, order in result { printed.has(id) or is_permutation(order, rivals) }
-  claim every id: Text { result.has(id) == (printed.has(id) or precincts.has(id)) }
+  // A kept order stays as it is. Each of the others has every rival, once.
+  claim every id, order in kept { result.get(id) == order }
+  claim every id, order in result { kept.has(id) or is_permutation(order, rivals) }
+  claim every id: Text { result.has(id) == (kept.has(id) or precincts.has(id)) }
 
-  var orders = copy printed, counts = top_counts(printed)
+  var orders = copy kept, counts = top_counts(kept)
   for id in precincts {
     invariant every rival: Int { (counts.get(rival) else 0) == tops(orders, rival) }
     invariant every a in rivals {
       every b in rivals {
-        tops(orders, a) == tops(printed, a) or tops(orders, a) <= tops(orders, b) + 1
+        tops(orders, a) == tops(kept, a) or tops(orders, a) <= tops(orders, b) + 1
       }
     }
 
