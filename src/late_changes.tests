@@ -245,6 +245,30 @@ test "a new starting order redoes that contest by number, and no other" {
   })
 }
 
+// ## Through the page
+
+test "a clerk deletes a precinct, and the contest's screen shows the orders that were kept"
+    with test_tabs {
+  play(() => {
+    town = sample_town()
+    tab = clerk().open_tab("/office/{town.office.id}/precincts")
+    tab.click("Delete precinct 101")
+    expect tab.has_text(css("dialog"), "The others keep their order, unless")
+    tab.click("Delete")
+    tab.visit("/office/{town.office.id}/contests/school_board")
+    expect tab.is_visible("Each ballot goes round this starting order.")
+    expect tab.texts(css(".shares .number")).map(it => Text(it.replace("first on ", "")))
+      == ["1 of 5", "2 of 5", "1 of 5", "1 of 5"]
+    expect tab.texts(css("tbody tr > :nth-child(1)")) == ["102", "104", "201", "202", "301"]
+    expect tab.texts(css("tbody tr > :nth-child(2)"))
+      == ["Malik Jefferson", "Bea Castellanos", "Owen Pruitt", "Annika Sorensen", "Malik Jefferson"]
+    expect tab.count(css(".alert.warning")) == 0
+
+    tab.visit("/ballots/{town.office.id}/riverside")
+    expect tab.has_text(css("aside"), "Names are rotated among the precincts")
+  })
+}
+
 // ## At the same time
 
 test "if two clerks add precincts just as the chief prints another, all three succeed" {

@@ -222,6 +222,8 @@ test "the office is told if printing has left a contest uneven" with test_tabs {
     office.chief.send(Server.precincts.delete(office.id, Seen.of(second)))
     tab.reload()
     expect tops(office, town.mayor) == [2, 0, 1]
-    expect tab.has_text(css(".alert.warning"), "These are uneven")
+    expect tab.texts(css(".alert.warning")) == [
+      "These are uneven. Once one of a contest's ballots is printed, the others keep their order when a precinct leaves.",
+    ]
   })
 }

@@ -43,7 +43,7 @@ view ContestScreen(
   }
   <div class="columns">
     <section>
-      <hgroup><h3>"Candidates"</h3><p>"The rotation starts from this order."</p></hgroup>
+      <hgroup><h3>"Candidates"</h3><p>"Each ballot goes round this starting order."</p></hgroup>
       <CandidateList desk={@desk} contest={@contest}/>
     </section>
     <section>

@@ -102,7 +102,7 @@ view DeleteButton(election_id: Str, precinct: ShownPrecinct) {
 
   fn delete() {
     title = "Delete precinct {precinct.details.number}?"
-    detail = "Its ballot goes with it, and the names on the others are rotated again."
+    detail = "Its ballot goes with it. The others keep their order, unless a contest that's on no printed ballot would be left uneven. That contest is then reordered on as few as possible."
     if await dialog.confirm(title, detail, accept: "Delete", is_destructive: true) {
       await Server.precincts.delete(election_id, @decision.seen)
     }

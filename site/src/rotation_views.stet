@@ -26,7 +26,7 @@ pub view TopPositions(fairness: Fairness) {
     </ul>
     if (@counts.max() else 0) - (@counts.min() else 0) > 1 {
       <p class="alert warning">
-        "These are uneven, and too few ballots are left unprinted to make up for it."
+        "These are uneven. Once one of a contest's ballots is printed, the others keep their order when a precinct leaves."
       </p>
     }
   }

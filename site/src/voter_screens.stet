@@ -140,7 +140,7 @@ view SampleBallotScreen(
       </p>
       <button on.click={Window.print()}><Icon name={icons.printer}/>"Print this sample"</button>
       <p class="muted wide-only">
-        "Names are rotated from one precinct to the next, so that candidates share the top position."
+        "Names are rotated among the precincts, so that candidates share the top position."
       </p>
     </aside>
     <BallotWithNotices
