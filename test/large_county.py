@@ -79,6 +79,35 @@ def enter_election():
     return election, countywide[0]
 
 
+def proof_codes(election):
+    return {it["number"]: it["fingerprint"] for it in call("proofs/list", election_id=election)}
+
+
+def change_late(election, contest):
+    """Adds and deletes precincts, and then takes a contest from all but one leader's, and back."""
+    before = proof_codes(election)
+    call("precincts/add", election_id=election, details={"number": "0A", "name": "Depot"})
+    call("precinct_import/from_sheet", election_id=election, rows="0B\tYard\t\t\tWard 0\tSchools 0")
+    assert before.items() < proof_codes(election).items()
+    for precinct in call("precincts/list", election_id=election):
+        if precinct["details"]["number"] not in before:
+            call("precincts/delete", election_id=election, seen=precinct)
+    assert proof_codes(election) == before
+
+    def leaders():
+        return {it["id"]: it["names"][0] for it in call("fairness/of_contest", election_id=election, id=contest)["orders"]}
+
+    hers = [precinct for precinct, name in leaders().items() if name == NAMES[0]]
+    district = call("districts/add", election_id=election, details={"name": "Hers", "precincts": hers})
+    wide = call("contests/one", election_id=election, id=contest)["details"]
+    narrow = {**wide, "district_id": district}
+    call("contests/update", election_id=election, id=contest, change={"was": wide, "now": narrow})
+    evened = leaders()
+    assert [list(evened.values()).count(name) for name in NAMES] == [63, 63, 62, 62]
+    call("contests/update", election_id=election, id=contest, change={"was": narrow, "now": wide})
+    assert evened.items() < leaders().items()
+
+
 def print_and_withdraw(election, contest):
     ballots = call("proofs/list", election_id=election)
     assert [ballot["contest_count"] for ballot in ballots] == [COUNTY_CONTESTS + 2] * PRECINCTS
@@ -113,7 +142,9 @@ def main():
     try:
         wait_for_server()
         call("account/sign_in", email=email, password=password)
-        print_and_withdraw(*enter_election())
+        election, contest = enter_election()
+        change_late(election, contest)
+        print_and_withdraw(election, contest)
     finally:
         server.terminate()
         server.wait()
