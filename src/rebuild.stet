@@ -40,27 +40,49 @@ fn new_rotation(plan: Plan, contest: Contest) -> Rotation? {
     }
   }
 
-  // After that, someone who is further ahead got all of their top positions from printed ballots.
+  // After that, someone who is further ahead got all of their top positions from ballots that kept
+  // their order.
   claim if result is some(rotated) {
     every a in running {
       every b in running {
-        rotation.tops(rotated.orders, a) == rotation.tops(printed_orders(plan, contest), a)
+        rotation.tops(rotated.orders, a) == rotation.tops(kept_orders(plan, contest), a)
           or rotation.tops(rotated.orders, a) <= rotation.tops(rotated.orders, b) + 1
       }
     }
   }
 
-  // A printed ballot keeps its order. Each other precinct gets one if the contest covers it, and
-  // that has everyone who is running, once.
+  // A printed ballot keeps its order. Each other precinct gets one if the contest covers it. That's
+  // the one that it had for these same rivals, or else it has everyone who is running, once.
   claim if result is some(rotated) {
     every id: Text {
       if printed_order(plan, contest, id) is some(order) {
         rotated.orders.get(id) == order
       } else if plan.covers(contest, id) and any it in plan.precincts { it.id == id } {
-        rotated.orders.get(id) is some(order) and is_permutation(order, running)
+        rotated.orders.get(id) is some(order)
+          and (staying_order(plan, contest, id) == order or is_permutation(order, running))
       } else {
         not rotated.orders.has(id)
       }
+    }
+  }
+
+  // No ballot is reordered for another precinct's sake, unless those that stay are uneven and none
+  // of them is printed.
+  claim if result is some(rotated)
+      and (plan.is_in_print(contest) or rotation.is_even(kept_orders(plan, contest), running)) {
+    every id, order in kept_orders(plan, contest) { rotated.orders.get(id) == order }
+  }
+
+  // So when precincts only join a contest that's even or in print, every draft keeps its order.
+  claim if result is some(rotated)
+      and plan.rotations.get(contest.id) is some(saved)
+      and saved.rivals == running
+      and (plan.is_in_print(contest) or rotation.is_even(saved.orders, running))
+      and every id, _ in saved.orders {
+        plan.covers(contest, id) and any it in plan.precincts { it.id == id }
+      } {
+    every id, order in saved.orders {
+      printed_order(plan, contest, id) is not none or rotated.orders.get(id) == order
     }
   }
 
@@ -77,20 +99,52 @@ fn new_rotation(plan: Plan, contest: Contest) -> Rotation? {
 
   rivals = plan.running_in(contest).map(candidate => candidate.id)
   precincts = plan.covered_by(contest)
-  var kept = printed_orders(plan, contest)
-  if plan.rotations.get(contest.id) is some(saved) and saved.rivals == rivals {
-    if saved.is_for(precincts) { return none }
-    for id in precincts {
-      if not kept.has(id) and saved.orders.get(id) is some(order) { kept[id] = order }
-    }
+  if plan.rotations.get(contest.id) is some(saved) and saved.is_for(rivals, precincts) {
+    return none
   }
 
+  kept = kept_orders(plan, contest)
+  proof rotation.equal_orders_have_equal_tops(
+    kept,
+    plan.rotations.get(contest.id)?.orders else kept,
+  )
   var orders = rotation.rotate(rivals, precincts, kept)
 
   // A precinct may have taken someone's turn away with it. Before printing, an even share matters
   // more than keeping every proof.
   if not plan.is_in_print(contest) { orders = rotation.even_out(rivals, precincts, orders) }
   Rotation { orders, rivals }
+}
+
+// The printed orders, and unless the rivals have changed, those of the other precincts that stay.
+fn kept_orders(plan: Plan, contest: Contest) -> Orders {
+  claim every id: Text {
+    if printed_order(plan, contest, id) is some(order) {
+      result.get(id) == order
+    } else {
+      result.get(id) == staying_order(plan, contest, id)
+    }
+  }
+
+  var orders = printed_orders(plan, contest)
+  saved = plan.rotations.get(contest.id) else return orders
+  if saved.rivals != plan.running_in(contest).map(candidate => candidate.id) { return orders }
+  precincts = plan.covered_by(contest)
+  for at, id in precincts {
+    invariant every it: Text {
+      if printed_order(plan, contest, it) is some(order) {
+        orders.get(it) == order
+      } else if precincts[..at].has(it) {
+        orders.get(it) == saved.orders.get(it)
+      } else {
+        not orders.has(it)
+      }
+    }
+
+    if not orders.has(id) and saved.orders.get(id) is some(order) { orders[id] = order }
+  }
+
+  orders
 }
 
 fn printed_orders(plan: Plan, contest: Contest) -> Orders {
@@ -111,4 +165,18 @@ spec fn printed_order(plan: Plan, contest: Contest, precinct_id: Text) -> [Int]?
   printed = try plan.printed.get(precinct_id)
   section = try printed.ballot.sections.first_where(it => it.contest_id == contest.id)
   section.candidates.map(it => it.id)
+}
+
+// This is none unless the precinct was in the contest and still is, and the same people are running
+// in the same starting order.
+spec fn staying_order(plan: Plan, contest: Contest, precinct_id: Text) -> [Int]? {
+  saved = try plan.rotations.get(contest.id)
+  running = contest.candidates.filter(it => not plan.withdrawals.has((contest.id, it.id)))
+  if saved.rivals != running.map(it => it.id)
+      or not plan.covers(contest, precinct_id)
+      or every it in plan.precincts { it.id != precinct_id } {
+    return none
+  }
+
+  try saved.orders.get(precinct_id)
 }

@@ -6,8 +6,8 @@ pub type Orders = Map<Text, List<Int>>
 // A contest's orders, and the rivals that they were worked out for.
 pub data Rotation { rivals: List<Int>, orders: Orders }
 
-pub fn Rotation.is_for(self, precincts: [Text]) -> Bool {
-  @orders.size == precincts.size and precincts.all(id => @orders.has(id))
+pub fn Rotation.is_for(self, rivals: [Int], precincts: [Text]) -> Bool {
+  @rivals == rivals and @orders.size == precincts.size and precincts.all(id => @orders.has(id))
 }
 
 // How many ballots a rival is first on.
@@ -15,15 +15,26 @@ pub spec fn tops(orders: Orders, rival: Int) -> Int {
   orders.values().count(order => order.size > 0 and order[0] == rival)
 }
 
+// Whether rivals' counts of top positions differ by at most one.
+pub spec fn is_even(orders: Orders, rivals: [Int]) -> Bool {
+  every a in rivals {
+    every b in rivals { tops(orders, a) <= tops(orders, b) + 1 }
+  }
+}
+
+pub proof fn equal_orders_have_equal_tops(a: Orders, b: Orders) {
+  claim if a == b {
+    every rival: Int { tops(a, rival) == tops(b, rival) }
+  }
+
+  if a == b { permutation_of_equal_maps(a, b) }
+}
+
 // Gives each precinct an order, apart from those whose order is `kept`. Going through
 // the precincts in turn, it starts each one's list at whoever has had the top position least.
 pub fn rotate(rivals: [Int], precincts: [Text], kept: Orders) -> Orders {
-  // If none is kept, rivals' counts of top positions differ by at most one.
-  claim if kept.size == 0 {
-    every a in rivals {
-      every b in rivals { tops(result, a) <= tops(result, b) + 1 }
-    }
-  }
+  // If the kept orders share the top evenly, as they do when there are none, so does the result.
+  claim if kept.size == 0 or is_even(kept, rivals) { is_even(result, rivals) }
 
   // Either way, nobody is given a top position that puts them more than one ahead of a rival.
   claim every a in rivals {
@@ -40,6 +51,7 @@ pub fn rotate(rivals: [Int], precincts: [Text], kept: Orders) -> Orders {
   var orders = copy kept, counts = top_counts(kept)
   for id in precincts {
     invariant every rival: Int { (counts.get(rival) else 0) == tops(orders, rival) }
+    invariant every rival: Int { tops(kept, rival) <= tops(orders, rival) }
     invariant every a in rivals {
       every b in rivals {
         tops(orders, a) == tops(kept, a) or tops(orders, a) <= tops(orders, b) + 1
@@ -58,6 +70,13 @@ pub fn rotate(rivals: [Int], precincts: [Text], kept: Orders) -> Orders {
 // Brings rivals' counts of top positions to within one of each other, by reordering as few ballots
 // as that takes. Each time, it's the last of `precincts` that's led by someone who has the most.
 pub fn even_out(rivals: [Int], precincts: [Text], take orders: Orders) -> Orders {
+  claim is_even(result, rivals)
+  claim if is_even(old orders, rivals) { identical(result, old orders) }
+  claim every id: Text { result.has(id) == (old orders).has(id) }
+  claim every id, order in result {
+    (old orders).get(id) == order or is_permutation(order, rivals)
+  }
+
   loop {
     counts = top_counts(orders)
     shares = rivals.map(rival => counts.get(rival) else 0)
