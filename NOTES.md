@@ -1,7 +1,7 @@
 # Notes
 
 ## Open questions about the spec
-- **When a precinct leaves a contest, may other ballots change to keep it fair?** The ticket "Don't reshuffle other ballots for one precinct" says to leave them, but that can break rule 3. On the sample, deleting 103 would leave County Executive at 4, 4 and 2 top positions. Rule 3 is the spec's, so it wins, and as few ballots as possible get another first name. There, that's 304 for County Executive, 104 for Council Member and 302 for Water Commissioner. The owner could choose instead to allow uneven counts, or to refuse such an edit.
+- **When a precinct leaves a contest, may other ballots change to keep it fair?** The ticket "Don't reshuffle other ballots for one precinct" says to leave them, but that can break rule 3. On the sample, deleting 103 would leave County Executive at 4, 4 and 2 top positions. Rule 3 is the spec's, so it wins, and each uneven contest is reordered on as few ballots as possible. There, that's 304 for County Executive, 104 for Council Member and 302 for Water Commissioner. The owner could choose instead to allow uneven counts, or to refuse such an edit.
 
 ## Rules that must always hold
 Ballots

@@ -1,6 +1,6 @@
 # Sample Ballots
 
-A sample ballot site for a county or a city. Clerks enter precincts, the districts that overlap them, each contest's candidates, and any measures, such as a bond or a levy. The app builds every precinct's ballot, and rotates the names so that rivals share the top position. Measures follow the contests, and their choices never rotate. The chief clerk marks ballots as printed, records withdrawals and publishes the election. Voters need no account, and look up their ballot and its notices by precinct, neighborhood or street.
+A sample ballot site for a county or a city. Clerks enter precincts, the districts that overlap them, each contest's candidates, and any measures, such as a bond or a levy. The app builds every precinct's ballot, and rotates the names so that rivals share the top position. When precincts join or leave a contest, its other ballots keep their order, with the one exception below. Measures follow the contests, and their choices never rotate. The chief clerk marks ballots as printed, records withdrawals and publishes the election. Voters need no account, and look up their ballot and its notices by precinct, neighborhood or street.
 
 NOTES.md has the rules, and the questions that the spec leaves open.
 
@@ -12,6 +12,7 @@ Open http://127.0.0.1:8081/office, sign in as that chief clerk, and press "Load 
 `stet test` runs the tests, and `stet prove` the proofs. Both `stet test` and `stet run --watch` need Node 22.15 or later.
 
 ## Limits to know
+- **A precinct that leaves a contest can still put another proof out of date.** If none of the contest's ballots is printed, and a rival would be left two top positions behind, it's reordered on as few ballots as even it out. That's at most one for each precinct that left, in each contest. Adding a precinct never changes another's ballot.
 - **Between one paste and the next, the same name is the same district.** Within a paste, district columns are kept apart: a code such as "1" takes its column's heading, and a name in two columns is refused. But "District 1" in one paste's council column and in the next one's school column is one district, so name them differently.
 - **A street that runs through several precincts finds them all,** since the search drops the house number. The voter then has to check the precinct on their voter card.
 - **The search knows these kinds of street,** each short or long: St or Street, Ave or Avenue, Rd or Road, Dr or Drive, Ln or Lane, Ct or Court, Pl or Place, Sq or Square, and Blvd or Boulevard. Any other word has to be in what the clerk entered, if only as part of a word. So "Parkway" doesn't find Pkwy, and "Elm St" also finds Elmwood St.
@@ -42,8 +43,9 @@ A proof covers the calls that return, and takes the store's word for what it sav
 
 **Proved for rotating a contest** (src/rebuild.stet), whatever is printed in other contests:
 - Until one of its own ballots is printed, its rivals' counts of top positions are at most one apart.
-- After that, the printed orders stay, and nobody is given a top position that puts them more than one ahead of a rival.
-- Each other precinct gets an order just if the contest covers it, with everyone who is running on it once.
+- After that, the printed orders stay, and nobody is given a new top position that puts them more than one ahead of a rival. A draft that keeps its order can leave them further ahead.
+- Each other precinct gets an order just if the contest covers it. That's the order that it had for the same rivals, or a new one with everyone who is running on it once.
+- While the same people are running in the same starting order, the precincts that stay keep their orders, unless none of them is printed and their own counts are more than one apart. So if precincts only join a contest that's even or partly printed, no other order changes.
 
 **Checked before every save** (src/audit.stet), since it isn't proved that each edit rotates again or is refused when it should be. It's proved that an election which passes this check has the ballots below (src/audit/meaning.stet). Finding the elections that a change touched, in order to check them, is only tested.
 - Each ballot, printed or not, has just its precinct's contests and measures, as they're entered now.
@@ -56,7 +58,9 @@ It's also checked before every save that only an election that exists has rows, 
 
 **Only tested:**
 - That an edit saves what was asked for, and is refused just when it should be. src/rebuild.tests holds 43 kinds of edit, by each role, to a plain model in src/model.tests. It tries them at random, on each record of a partly printed election, and after election day, published or hidden.
-- That an edit doesn't shuffle a contest that it leaves alone, and that a partly printed contest is saved as it was rotated.
+- That an edit doesn't shuffle a contest that it leaves alone, and that a contest is saved as it was rotated. So it's only tested, from end to end, that adding a precinct changes no other proof code.
+- Just which order a precinct gets when it joins or its contest is redone, and that evening out a contest finishes, having reordered the fewest ballots. The plain model gives every ballot's order after each edit.
+- That a saved election keeps its proof codes, which is tried on the sample's and across a restart.
 - That nothing else tells a voter about a hidden election. Those tests don't reach setting a password.
 - The directory's list of precincts and its counts of notices, the office's queries, and everything that the page shows. That includes putting measures and their notices last, and fitting a long question on a phone and on paper.
 - That two district columns of one paste never feed the same district, which is tried on drawn sheets.
