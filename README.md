@@ -19,9 +19,9 @@ Open http://127.0.0.1:8081/office, sign in as that chief clerk, and press "Load 
 - **One press of "Mark as printed" can save up to 64 MB,** and each printed ballot keeps its own copy of its measures. That's about 1,000 ballots with 20 of the longest measures on each. If it's refused as too large, nothing is marked, so tick fewer at a time.
 
 ## What's proved, and what's only tested
-A proof covers the calls that return, and takes the store's word for what it saves. A call that panics saves nothing.
+A proof covers the calls that return, and takes the store's word for what it saves. A call that panics saves nothing. Below, a draft is a ballot that isn't printed.
 
-**Proved for every mutation,** including any that's added later (src/state.stet):
+**Proved for every change that a user can make,** including any kind that's added later (src/state.stet):
 - The saved copy of a printed ballot, with its measures, is never changed or removed. Nor is its election edited or deleted, though it can be published or hidden.
 - A newly printed copy is the ballot that its precinct had just before, and a change that prints one alters nothing that ballots are built from.
 - Only a chief clerk marks a ballot as printed, records or undoes the withdrawal of a candidate or a measure, or publishes, hides or deletes an election. A proofreader changes no election's records.
@@ -30,22 +30,23 @@ A proof covers the calls that return, and takes the store's word for what it sav
 - Any change to an election, short of deleting it, adds a line to its history, with the account that made it and when. What the line says, and the name that's shown for that account, are only tested. A line is never edited, and only goes when its election is deleted.
 
 **Proved for marking ballots as printed** (src/printing.stet):
-- If the call succeeds, each ballot that the chief sent is printed. A copy is only saved if they sent its fingerprint. It's only tested that different ballots have different fingerprints, that one with no measures has kept its old fingerprint, and that the page sends the one that it showed.
+- If the call succeeds, each ballot that the chief sent is printed.
+- A ballot is only marked if the chief sent its fingerprint, which is its proof code in full. It's only tested that different ballots have different fingerprints, and that the page sends the one that it showed.
 - Every precinct has the same ballot afterward as before.
 
 **Proved from the store's rows to the reply that a voter gets** (src/plans.stet, src/voters.stet):
 - An election is read with each of its rows, and no others. The order of its precincts, and of the contests and measures on a ballot, is only tested.
-- Each precinct of a published election has a sample ballot. A hidden election gets the same refusal as one that doesn't exist, and the directory gives only published ones.
+- Each precinct of a published election has a sample ballot. A hidden election has none, and voters are offered only published ones. Looking up a hidden election is refused in the same words as one that doesn't exist.
 - If the ballot is printed, the voter gets the saved copy. Otherwise they get every contest that covers their precinct and no other, each with its own title, area, seats and candidates, in the order that's saved for that precinct.
 - A draft also has every measure that covers their precinct and isn't withdrawn, and no other. Each has its own label, title, area and question, and its choices in the clerk's order.
 - They get a notice for each name on that ballot that has withdrawn, with that withdrawal's time and note. They get no other, and no second one for a name that's listed once.
 - They get one notice for each withdrawn measure on that ballot, in the ballot's order, with its label and title and that withdrawal's time and note. They get none for any other measure.
 
-**Proved for rotating a contest** (src/rebuild.stet), whatever is printed in other contests:
-- Until one of its own ballots is printed, its rivals' counts of top positions are at most one apart.
-- After that, the printed orders stay, and nobody is given a new top position that puts them more than one ahead of a rival. A draft that keeps its order can leave them further ahead.
-- Each other precinct gets an order just if the contest covers it. That's the order that it had for the same rivals, or a new one with everyone who is running on it once.
-- While the same people are running in the same starting order, the precincts that stay keep their orders, unless none of them is printed and their own counts are more than one apart. So if precincts only join a contest that's even or partly printed, no other order changes.
+**Proved each time a contest is rotated** (src/rebuild.stet), whatever is printed in other contests. That the right edits rotate it, and that it's saved as it was rotated, are only tested.
+- Each draft that the contest covers gets an order for its names, and no other draft does. It either keeps the order that it had for the same rivals, or gets a new one that lists everyone who is running once.
+- Until one of the contest's ballots is printed, its rivals' counts of top positions are at most one apart.
+- After that, its printed ballots keep their orders. No new order puts its leader more than one top position ahead of a rival, but the orders that are kept can leave them further apart.
+- While its rivals and their starting order are the same, the precincts that stay in it keep their orders. The exception is when none of them is printed, and they give one rival at least two more top positions than another. So if precincts only join a contest that's even or partly printed, no other order changes.
 
 **Checked before every save** (src/audit.stet), since it isn't proved that each edit rotates again or is refused when it should be. It's proved that an election which passes this check has the ballots below (src/audit/meaning.stet). Finding the elections that a change touched, in order to check them, is only tested.
 - Each ballot, printed or not, has just its precinct's contests and measures, as they're entered now.
@@ -58,10 +59,10 @@ It's also checked before every save that only an election that exists has rows, 
 
 **Only tested:**
 - That an edit saves what was asked for, and is refused just when it should be. src/rebuild.tests holds 43 kinds of edit, by each role, to a plain model in src/model.tests. It tries them at random, on each record of a partly printed election, and after election day, published or hidden.
-- That an edit doesn't shuffle a contest that it leaves alone, and that a contest is saved as it was rotated. So it's only tested, from end to end, that adding a precinct changes no other proof code.
+- That adding a precinct changes no other proof code, and that an edit doesn't shuffle a contest that it leaves alone. The proofs above cover only the rotation itself.
 - Just which order a precinct gets when it joins or its contest is redone, and that evening out a contest finishes, having reordered the fewest ballots. The plain model gives every ballot's order after each edit.
-- That a saved election keeps its proof codes, which is tried on the sample's and across a restart.
-- That nothing else tells a voter about a hidden election. Those tests don't reach setting a password.
+- That a saved election keeps its proof codes, including those from before there were measures. That's tried on the sample's, and across a restart.
+- That the refusal of a hidden election is what reaches the voter, and that nothing else tells them about it. Those tests don't reach setting a password.
 - The directory's list of precincts and its counts of notices, the office's queries, and everything that the page shows. That includes putting measures and their notices last, and fitting a long question on a phone and on paper.
 - That two district columns of one paste never feed the same district, which is tried on drawn sheets.
 - That the voters' search finds the right street, and never puts two streets' words together, which is tried on drawn streets and searches.
