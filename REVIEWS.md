@@ -37,3 +37,37 @@ I saw each of these. README.md or NOTES.md allows them, or says nothing, but the
 - **An import can merge or split districts without a word.** "District 1" in one paste's fifth column and in the next one's sixth is one district. Codes 1 and 01 under one heading make two, and so do St. Mary's and St. Mary’s.
 - **An import can misread a sheet without a word.** Under the heading Precinct, Name, Council, School, the council district becomes the polling place and the school district the streets. A last row of "Total" and a number becomes a precinct. So does the heading "Voting Precinct", if the sheet also has a precinct with no digit, such as Absentee.
 - **A voter's open page doesn't get a new notice by itself.** It had none ten minutes after a withdrawal, and got it once they left the tab and came back.
+
+## 2027-01-09, a second review, at 1afaca0
+The code is as it was for the review above, so its three bugs are still open. I looked where it didn't, and found three more. None of them changes which contests or names a ballot has.
+
+### What I tried
+All of it was on the built server, with the page in Chromium.
+- The page, and not just the server, with 500 to 4,000 precincts: the voters' search, the tables, the district form, and marking 4,000 ballots at once.
+- Accounts: inviting someone again, a clerk reaching for a chief's invitation, two chiefs demoting each other at once (40 times), a changed password, a disabled person's open page, and restarts with other values of ADMIN_EMAIL.
+- Forms: a session that ends in one, a district or a precinct that's deleted under one, two people editing a measure, typing ahead on a slow network, text that's too long, Back under a dialog, double clicks under People, and a refused move of a contest.
+- Five kills of the server while four callers added precincts, which lost none of the 740 that it had accepted. It refused to start on a journal that was cut short, and so did a second server on the same data.
+- 132 lines of history across restarts and pages, about 25 more sheets, copying another election, about 30 more searches, time zones at both ends of the day, dark mode, and printouts of five pages.
+
+### Bugs, worst first
+1. **In a large county, the form that edits a district freezes for up to a minute and a half at each click or key.**
+   - Input: import 4,000 precincts, numbered from 1, with "City" in the fifth column of the first 2,000. Under Districts, edit City. Untick 2, 4 and 6, and type two letters in its name.
+   - Right answer: each takes a moment, as the other screens do at that size. No limit rules that size out, and this form is the only way to move a precinct that's already entered.
+   - What it did: the form took 6 seconds to open. The ticks took 9, 88 and 39 seconds, and the letters 67 and 19, with the tab frozen throughout. A second run took as long. What it then saved was right.
+   - At other sizes, a tick or a key took 1 to 10 seconds with 800 of 4,000 precincts in the district, 1 to 3 with 1,000 of 2,000, and mostly about 0.3 with 500 of 1,000.
+2. **A clerk can change the name on lines of history that are already written, including a chief's.**
+   - Input: on the sample, the chief invites early@example.com as Pat Early, a proofreader, who doesn't accept. Then a chief and a clerk join, in that order, both named Ann Lee. The chief Ann marks 101 as printed, and the clerk Ann adds 105. Under People, the clerk invites early@example.com again, as Ann Lee.
+   - Right answer: the lines still read "Ann Lee marked 1 ballot as printed (101)" and "Ann Lee (2) added precinct 105". Rule 13 in NOTES.md says that nobody rewrites the history, and the invitee was the last to get that name.
+   - What it did: they read "Ann Lee (2) marked 1 ballot as printed (101)" and "Ann Lee (3) added precinct 105". So the printing is under the name that was the clerk's until then. It happens with one Ann Lee too: her lines become "Ann Lee (2)", and the invitee is "Ann Lee". People shows the new names as well, so an author can still be traced.
+3. **A printout of a long contest can part a candidate from their party.**
+   - Input: on the sample, add a countywide contest with 45 candidates who each have a party, and a measure. Print 102's sample ballot on Letter paper.
+   - Right answer: each party is under its candidate's name, as it is on the screen.
+   - What it did: the 23rd name ends the first column with no party. That party heads the second column by itself, just above the 24th name.
+
+### For the owner to decide
+I saw each of these too.
+- **Disabling a chief leaves their invitations good.** A chief invited a second address as a chief, and was then disabled. The link still worked, and made a new chief. Whoever disables someone has to look under People for such invitations, which don't say who sent them.
+- **"Keep mine" in the district form can take out a precinct that the clerk never touched.** Tick 201 in Council Ward 1 while someone else imports a precinct into that ward. The form says "This changed while you were editing", but not what changed. "Keep mine" then saves the ward without the new precinct.
+- **A line break in a pasted cell that isn't in quotes makes a false precinct.** With a tab for each `|`, `1|A|Hall|Main St` and then `Oak St|Ward 1` on the next line, followed by another precinct's row, adds a precinct numbered "Oak St". It leaves 1 out of Ward 1, with no warning. This can happen if a clerk tidies the streets in the paste box.
+- **The search misses some ways to write a precinct's number,** though the page sends voters to the one on their card. "Pct 101", "Precinct No. 101" and "0101" find nothing on the sample. For a precinct entered as 12 A, "12A" finds nothing, and "12 A" listed all 18 precincts.
+- **A candidate can be entered twice, or with no visible name.** One contest took both Pat O'Brien and Pat O’Brien, and another took a name that's just a soft hyphen. NOTES.md refuses such a blank only in a measure.
