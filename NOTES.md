@@ -1,7 +1,7 @@
 # Notes
 
 ## Open questions about the spec
-- **When a precinct leaves a contest, may other ballots change to keep it fair?** The ticket "Don't reshuffle other ballots for one precinct" says to leave them, but that can break rule 3. On the sample, deleting 103 would leave County Executive at 4, 4 and 2 top positions. Rule 3 is the spec's, so it wins, and each uneven contest is reordered on as few ballots as possible. There, that's 304 for County Executive, 104 for Council Member and 302 for Water Commissioner. The owner could choose instead to allow uneven counts, or to refuse such an edit.
+There are none.
 
 ## Rules that must always hold
 Ballots
@@ -38,13 +38,14 @@ Proofs that are already out
 
 20. Adding a precinct, by hand or by import, changes no other precinct's ballot or proof code.
 21. An election that's already saved opens with the same ballots and proof codes.
+22. Fairness comes before keeping a proof code. If precincts leave a contest that has no printed ballot, and that would break rule 3, it's evened out on the fewest ballots.
 
 ## Other rules
 - A contest covers one district, or else every precinct, including those that are added later.
 - A district's border never cuts through a precinct. Each part of a split precinct is entered as its own, such as 104A and 104B.
 - A precinct that joins a contest is led by the running candidate who is first on the fewest of its ballots, printed or not. A tie goes to the earlier in the starting order, which clerks set, and the others follow in that order, going round.
 - Precincts that join in one edit are taken by number, after any that leave in it have gone. One that comes back is treated as new.
-- When precincts join or leave a contest, its other ballots keep their order, unless that would break rule 3. Then, until it holds, the highest-numbered ballot that's led by someone with the most top positions is ordered as if it had just joined.
+- When precincts join or leave a contest, its other ballots keep their order, unless rule 22 applies. Then, until rule 3 holds, the highest-numbered ballot that's led by someone with the most top positions is ordered as if it had just joined.
 - Once one of a contest's ballots is printed, the others keep their order whichever precincts leave. If rivals' counts are then more than one apart, its screen shows a warning.
 - All of a contest's drafts are redone, as if they joined by number, when those who are running or their starting order change. That's adding, removing or reordering candidates, and recording or undoing a withdrawal. Moving only a withdrawn name, or renumbering a precinct, reorders no ballot.
 - A withdrawn name that's first on printed ballots is shown with its count, after those who are running. It plays no part in that warning.

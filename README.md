@@ -2,7 +2,7 @@
 
 A sample ballot site for a county or a city. Clerks enter precincts, the districts that overlap them, each contest's candidates, and any measures, such as a bond or a levy. The app builds every precinct's ballot, and rotates the names so that rivals share the top position. When precincts join or leave a contest, its other ballots keep their order, with the one exception below. Measures follow the contests, and their choices never rotate. The chief clerk marks ballots as printed, records withdrawals and publishes the election. Voters need no account, and look up their ballot and its notices by precinct, neighborhood or street.
 
-NOTES.md has the rules, and the questions that the spec leaves open.
+NOTES.md has the rules.
 
 ## Starting it
     ADMIN_EMAIL=you@example.com ADMIN_PASSWORD=… stet run --watch
