@@ -4,48 +4,15 @@
 It has 1,000 precincts in 40 districts, 50 contests of four candidates each, and 50 measures of the
 largest size. This prints the slowest time for each call.
 """
-import collections
-import http.cookiejar
-import json
-import os
-import subprocess
 import time
-import urllib.error
-import urllib.request
-import uuid
+
+from built_server import call, signed_in_as_chief, slowest
 
 PRECINCTS = 1000
 WARDS, SCHOOL_DISTRICTS, COUNTY_CONTESTS, COUNTY_MEASURES = 27, 13, 10, 10
 NAMES = ["Ada Lindqvist", "Ben Okafor", "Cy Castellanos", "Di Nakamura"]
 QUESTION = ("Shall the county issue bonds?\n" * 70)[:2000]
 CHOICES = [f"Choice {n} ".ljust(120, "c") for n in range(6)]
-URL = os.environ["URL"]
-
-browser = urllib.request.build_opener(
-    urllib.request.ProxyHandler({}), urllib.request.HTTPCookieProcessor(http.cookiejar.CookieJar())
-)
-slowest = collections.defaultdict(float)
-
-
-def call(export, **arguments):
-    headers = {"Content-Type": "application/json", "Idempotency-Key": str(uuid.uuid4()), "Origin": URL}
-    request = urllib.request.Request(f"{URL}/_calls/{export}", json.dumps(arguments).encode(), headers)
-    start = time.monotonic()
-    try:
-        reply = browser.open(request, timeout=60).read()
-    except urllib.error.HTTPError as refusal:
-        raise SystemExit(f"{export}: {refusal.code} {refusal.read()}")
-    slowest[export] = max(slowest[export], time.monotonic() - start)
-    return json.loads(reply or "null")
-
-
-def wait_for_server():
-    for _ in range(300):
-        try:
-            return browser.open(f"{URL}/healthz", timeout=5)
-        except OSError:
-            time.sleep(0.1)
-    raise SystemExit("The server didn't start.")
 
 
 def add_contest(election, title, district):
@@ -135,19 +102,10 @@ def print_and_withdraw(election, contest):
 
 
 def main():
-    email, password = "chief@example.com", str(uuid.uuid4())
-    settings = {**os.environ, "ADMIN_EMAIL": email, "ADMIN_PASSWORD": password}
-    with open("server.log", "w") as log:
-        server = subprocess.Popen([os.environ["PROGRAM"]], env=settings, stdout=log, stderr=log)
-    try:
-        wait_for_server()
-        call("account/sign_in", email=email, password=password)
+    with signed_in_as_chief():
         election, contest = enter_election()
         change_late(election, contest)
         print_and_withdraw(election, contest)
-    finally:
-        server.terminate()
-        server.wait()
     for export, seconds in slowest.items():
         print(f"{seconds * 1000:6.0f} ms  {export}")
 
