@@ -14,8 +14,8 @@ def runs_in(pdf):
     objects = dict(re.findall(rb"(\d+) 0 obj\n(.*?)\nendobj", pdf, re.S))
 
     def stream(holder, key):
-        body = objects[re.search(key + rb" (\d+) 0 R", holder)[1]]
-        return zlib.decompress(body.split(b"stream\n", 1)[1]).decode("latin1")
+        head, data = objects[re.search(key + rb" (\d+) 0 R", holder)[1]].split(b"stream\n", 1)
+        return (zlib.decompress(data) if b"/FlateDecode" in head else data).decode("latin1")
 
     runs = []
     sheets = [body for body in objects.values() if body.startswith(b"<</Type /Page\n")]
@@ -45,7 +45,7 @@ def letters_of(font_map):
 def texts_in(drawing, fonts):
     """Yields each run's place and text. A page is only ever scaled and moved, and never turned."""
     frames = [(1, 1, 0, 0)]
-    for line in drawing.splitlines():
+    for line in filter(None, drawing.splitlines()):
         *values, command = line.split()
         x_scale, y_scale, left, bottom = frames[-1]
         if command == "q":
