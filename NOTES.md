@@ -40,6 +40,10 @@ Proofs that are already out
 21. An election that's already saved opens with the same ballots and proof codes.
 22. Fairness comes before keeping a proof code. If precincts leave a contest that has no printed ballot, and that would break rule 3, it's evened out on the fewest ballots.
 
+Printouts
+
+23. A printout has every contest, name, party, measure, choice and notice that the screen shows for that ballot, once and in order, however many pages that takes. A name and its party stay together.
+
 ## Other rules
 - A contest covers one district, or else every precinct, including those that are added later.
 - A district's border never cuts through a precinct. Each part of a split precinct is entered as its own, such as 104A and 104B.

@@ -80,11 +80,19 @@ a.tile:hover { border-color: var(--primary) }
 /* A ballot, with its facts and buttons beside it */
 .ballot-page { display: grid; align-items: start; gap: 1.5rem 2.5rem; grid-template-columns: minmax(0, 1fr) }
 @media screen and (min-width: 56rem) { .ballot-page { grid-template-columns: 18rem minmax(0, 1fr) } }
-@media print { .screen-only, .shell > header, .sections { display: none } }
 
 .notice > div { display: grid; gap: 0.2rem; overflow-wrap: anywhere }
 .notice p { margin: 0 }
 .notice .note { white-space: pre-line }
+
+/* ballot_paper.css says why a printout is made of blocks. */
+@media print {
+  .screen-only, .shell > header, .sections { display: none }
+  .ballot-page, .with-notices, .notice, .notice > div { display: block }
+  .notice { margin-block-end: 1.25rem }
+  .notice > svg { float: left }
+  .notice > div { margin-left: 1.8em }
+}
 
 /* The voters' screens */
 .hero { display: grid; justify-items: center; gap: 0.9rem; padding: clamp(1.75rem, 6vw, 3.5rem) 1.25rem; border-radius: calc(var(--radius) * 2); background: linear-gradient(160deg, #27408b, #15214a); color: #fff; text-align: center }

@@ -38,10 +38,11 @@ class Tab:
         return self.send("Runtime.evaluate", expression=script, returnByValue=True)["result"].get("value")
 
     def visit(self, url, shows):
-        """Returns once the page has an element that matches the selector `shows`."""
+        """Returns once the page has loaded, and has an element that matches the selector `shows`."""
         self.send("Page.navigate", url=url)
         for _ in range(1200):
-            if self.evaluate(f"location.href == {url!r} && !!document.querySelector({shows!r})"):
+            is_loaded = self.evaluate(f"location.href == {url!r} && document.readyState == 'complete'")
+            if is_loaded and self.evaluate(f"!!document.querySelector({shows!r})"):
                 return
             time.sleep(0.05)
         raise SystemExit(f"{url} never showed {shows}.")

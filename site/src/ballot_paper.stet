@@ -13,7 +13,7 @@ pub view BallotWithNotices(
   measure_notices: List<MeasureNotice>,
   footnote: Str,
 ) {
-  <div class="stack">
+  <div class="stack with-notices">
     <NoticeList notices={notices} measure_notices={measure_notices}/>
     <BallotPaper
       ballot={ballot}
