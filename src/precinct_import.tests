@@ -112,6 +112,15 @@ fn borders(office: Office) -> List<Text> {
   })
 }
 
+test "quotation marks in one row don't spoil another row's cell of two lines" {
+  play(() => {
+    office = empty_office()
+    paste(office, ["1|A|\"Hall\nRoom 2\"|Main St", "2|B|The \"Old\" Hall|Oak St"])
+    listed = office.chief.send(Server.precincts.list(office.id))
+    expect listed.map(it => Text(it.details.polling_place)) == ["Hall\nRoom 2", "The \"Old\" Hall"]
+  })
+}
+
 test "council district 1 isn't school district 1, and a later paste adds to each" {
   play(() => {
     office = empty_office()
