@@ -225,7 +225,9 @@ table Cell  | text: Str {
   opening   | "\"The Flats"
   closing   | "Pier 9\""
   nickname  | "\"Big\" Hill"
+  inside    | "The \"Old\" Hall"
   two_lines | "Room 4\n12 Main St"
+  both      | "Pier 9\"\nGate \"B\""
 }
 
 // The cells that follow a precinct's number and neighborhood.
@@ -235,13 +237,13 @@ fn SheetRow.cells(self, number: Int) -> List<Text> {
   ["{number}", "Area", @polling_place.text, @streets.text, @district.text]
 }
 
-// A spreadsheet quotes a cell that has a line break, and copies any other as it is.
 fn copied(sheet: [List<Text>]) -> Text {
-  lines = sheet.map(cells => {
-    cells.map(cell => if cell.contains("\n") { "\"{cell}\"" } else { copy cell }).join("\t")
-  })
+  sheet.map(cells => cells.map(cell => copied_cell(cell)).join("\t")).join("\r\n")
+}
 
-  lines.join("\r\n")
+// A spreadsheet quotes a cell that has a line break, and copies any other as it is.
+fn copied_cell(cell: Str) -> Text {
+  if cell.contains("\n") { "\"" + cell.replace("\"", "\"\"") + "\"" } else { cell }
 }
 
 fn cells_of(arrival: Arrival) -> List<Text> {
@@ -249,16 +251,17 @@ fn cells_of(arrival: Arrival) -> List<Text> {
   [number, name, polling_place, streets, arrival.districts.join("; ")]
 }
 
-test "each row of a sheet becomes one precinct with its own cells, or the paste is refused" (
+test "each row of a sheet becomes one precinct with its own cells, or the row at fault is named" (
   rows: [SheetRow; 3],
 ) {
   sheet = List.filled_by(rows.size, at => rows[at].cells(at + 1))
-  arrivals = read_sheet(copied(sheet)) catch _ {
-    cells = sheet.flat_map(it => copy it)
-    expect cells.any(it => it.starts_with("\""))
-      or (cells.any(it => it.contains("\"")) and cells.any(it => it.contains("\n")))
+  if sheet.find_where(cells => cells.any(it => it == Cell.ditto.text or it == Cell.opening.text))
+      is some(at) {
+    expect read_sheet(copied(sheet)) fails e and e.message.starts_with("Line {at + 1} ")
     return
   }
+
+  arrivals = read_sheet(copied(sheet))
 
   // A district's name is put on one line.
   expect arrivals.map(it => cells_of(it)) == sheet.map(it => it[..4] + [it[4].replace("\n", " ")])
