@@ -1,7 +1,6 @@
 // Adding many precincts at once, with their districts, from a spreadsheet or another election.
 import calls
 import unicode
-import extra/data_table/clipboard_text
 import server/backend { Tx, User }
 import ./access
 import ./history
@@ -9,6 +8,7 @@ import ./names
 import ./plans { Plan }
 import ./rebuild
 import ./records { District, Name, Note, Precinct, PrecinctDetails, PrecinctNumber }
+import ./spreadsheet
 import ./state { State, differs_only_under }
 
 data Arrival { details: PrecinctDetails, districts: List<Name> }
@@ -84,7 +84,7 @@ const first_district = 4
 
 fn read_sheet(text: Str) -> List<Arrival> {
   var arrivals = List<Arrival>(), heading = List<Text>(), district_columns = Map<Text, Int>()
-  for index, row in clipboard_text.read(text) {
+  for index, row in spreadsheet.rows_of(text) {
     if row.any(cell => has_stray_quote(cell)) {
       fail calls.invalid(
         "Line {index + 1} has a quotation mark that hides where a cell ends. Write out any ditto marks, and take other quotation marks out of the sheet.",
@@ -119,11 +119,8 @@ fn read_sheet(text: Str) -> List<Arrival> {
   arrivals
 }
 
-// A spreadsheet quotes a cell of several lines, but copies a ditto mark as it is. Two stray marks
-// run the cells between them together, and one anywhere leaves a real quoted cell cut in half.
-fn has_stray_quote(cell: Str) -> Bool {
-  cell.contains("\t") or (cell.starts_with("\"") and cell.count("\"") % 2 == 1)
-}
+// This may be what's left of a quoted cell that has been cut in half.
+fn has_stray_quote(cell: Str) -> Bool { cell.starts_with("\"") and cell.count("\"") % 2 == 1 }
 
 fn is_heading(first_cell: Str) -> Bool {
   var title = names.key_of(first_cell)
