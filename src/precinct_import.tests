@@ -3,7 +3,7 @@ import server/scenarios
 import ./elections
 import ./history
 import ./main { play }
-import ./office { Office, clerk, election_on, empty_office, small_town }
+import ./office { Office, clerk, election_on, empty_office, sample_town, small_town }
 import ./precincts
 import ./proofs
 
@@ -178,6 +178,26 @@ test "one name can't be in two columns of a row, or move to another under a new 
   ] {
     expect read_sheet(rows.replace("|", "\t")) fails e and e.message.starts_with(why)
   }
+}
+
+test "a ditto mark of any shape is refused, and the cells can then be written out" {
+  play(() => {
+    town = sample_town()
+    office = town.office
+    depot = "105|Depot|The Depot|Rail St|Council Ward 1"
+    for mark in ["”", "“", "\u{3003}", "\u{2033}", "''", "-", "\"", "\"\""] {
+      expect paste(office, [depot, "106|Yard|{mark}|Yard St|{mark}"]) fails e
+        and e.message.starts_with("Line 2 ")
+        and e.message.contains("column 3")
+        and e.message.contains("Write the cell out")
+        and e.message.contains("leave it empty")
+    }
+
+    expect office.chief.send(Server.precincts.list(office.id)).size == 11
+    expect office.districts().size == 5
+    paste(office, [depot, "106|Yard|The “Old” Hall|Yard St|Council Ward 1"])
+    expect ["105", "106"].all(number => town.ballot(number).contains("Council Member"))
+  })
 }
 
 test "a district that's saved as a code is copied to the next election as it is" {
