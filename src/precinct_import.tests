@@ -287,6 +287,63 @@ test "each row of a sheet becomes one precinct with its own cells, or the row at
   expect arrivals.map(it => cells_of(it)) == sheet.map(it => it[..4] + [it[4].replace("\n", " ")])
 }
 
+// None of these is a letter or a digit to a reader, though Unicode calls the last two letters.
+table Mark | text: Str {
+  straight | "\""
+  single   | "'"
+  curly    | "”"
+  ditto    | "\u{3003}"
+  dash     | "—"
+  arrow    | "↑"
+  equals   | "="
+  spaced   | ". ."
+  accent   | "\u{301}"
+  hidden   | "\u{200b}"
+  modifier | "\u{2ba}"
+  filler   | "\u{3164}"
+}
+
+type Column = Int where 1 <= it <= 6
+
+// Line 3 of this sheet has `cell`.
+fn sheet_with(cell: Str, column: Column) -> Text {
+  var sheet: List<List<Text>> = [
+    ["Precinct", "#", "-", "", "Ward", "School"],
+    ["1", "Area", "Room 4\n12 Main St", "", "1", "1"],
+    ["2", "Area", " ", "Oak St", "2", "2"],
+    ["3", "Area", "Hall", "Elm St", "3", "3"],
+  ]
+
+  sheet[2][column - 1] = cell
+  copied(sheet)
+}
+
+fn is_refused_at(sheet: Str, column: Column) -> Bool {
+  _ = read_sheet(sheet) catch refusal {
+    return refusal.message.starts_with("Line 3 ") and refusal.message.contains("column {column}.")
+  }
+
+  false
+}
+
+test "a precinct's cell needs a letter or a digit, whatever marks it has" (
+  first: Mark,
+  more: [Mark?; 2],
+  column: Column,
+) {
+  marks = first.text + more.map(it => Text(it?.text else "")).join("")
+  expect is_refused_at(sheet_with(marks, column), column)
+  for word in ["a", "7", "Ж", "北", "\u{2163}"] {
+    expect read_sheet(sheet_with("{word}{marks}", column)).size == 3
+  }
+}
+
+test "no punctuation mark or symbol is taken as a cell" (mark: Char, column: Column) {
+  if unicode.is_punctuation_or_symbol(mark) {
+    expect is_refused_at(sheet_with("{mark}", column), column)
+  }
+}
+
 table Heading   | text: Str         | is_usual: Bool {
   bare          | "Precinct"        | true
   number        | "Number"          | true
