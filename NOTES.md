@@ -77,7 +77,8 @@ Printouts
 - A voter's search first drops a house number that comes first, such as 12, 12B or 34-12, and any period, comma, semicolon or # around a word. Each word then has to be found in the precinct's number or neighborhood, or else in one and the same street. Commas, semicolons and line breaks separate streets.
 - A kind of street (README.md lists them) that follows another word of the search matches only a whole word of that kind, short or long, in the same street or neighborhood as the word before it. Any other word matches part of a word too, whatever its case and accents.
 - Whatever their case, spacing and invisible marks, precinct numbers, district names and measures' labels are unique in an election, contest titles in an area, candidates' names in a contest, and choices in a measure.
-- An import adds all of its precincts or none, and never changes a precinct that's already there. It copies no contests or measures. It refuses a ditto mark, or any quotation mark that hides where a cell ends.
+- An import adds all of its precincts or none, and never changes a precinct that's already there. It copies no contests or measures.
+- A paste is refused if a cell of a precinct's row isn't blank but has no letter or digit, such as a ditto mark, a dash, "" or an invisible mark. So is one with a quotation mark that hides where a cell ends. The refusal gives the line and column, and says to write the cell out or leave it empty.
 - A quotation mark in one pasted cell doesn't change how any other is read. A refusal counts lines as the spreadsheet counts rows, so a cell of several lines counts once.
 - An import skips a heading such as "Precinct No.". It refuses a sheet whose first row is the only one with no digit in its number, since that may be a heading too.
 - In a pasted sheet, a district cell that's only a code (digits, digits and then one letter, or one letter) takes its column's heading in front, from the nearest heading row above it, as in "Council 1". If there's none, or it's blank, the paste is refused, with the line and how to put it right. Any other district cell keeps its name.

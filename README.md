@@ -14,6 +14,7 @@ Open http://127.0.0.1:8081/office, sign in as that chief clerk, and press "Load 
 ## Limits to know
 - **A precinct that leaves a contest can still put another proof out of date.** If none of the contest's ballots is printed, and a rival would be left two top positions behind, it's reordered on as few ballots as even it out. That's at most one for each precinct that left, in each contest. Adding a precinct never changes another's ballot.
 - **Between one paste and the next, the same name is the same district.** Within a paste, district columns are kept apart: a code such as "1" takes its column's heading, and a name in two columns is refused. But "District 1" in one paste's council column and in the next one's school column is one district, so name them differently.
+- **In a paste, a word such as "same" or "ditto" is taken as a name.** Only a cell with no letter or digit, such as a ditto mark or a dash, is refused. So write each cell out, or leave it empty.
 - **A street that runs through several precincts finds them all,** since the search drops the house number. The voter then has to check the precinct on their voter card.
 - **The search knows these kinds of street,** each short or long: St or Street, Ave or Avenue, Rd or Road, Dr or Drive, Ln or Lane, Ct or Court, Pl or Place, Sq or Square, and Blvd or Boulevard. Any other word has to be in what the clerk entered, if only as part of a word. So "Parkway" doesn't find Pkwy, and "Elm St" also finds Elmwood St.
 - **One press of "Mark as printed" can save up to 64 MB,** and each printed ballot keeps its own copy of its measures. That's about 1,000 ballots with 20 of the longest measures on each. If it's refused as too large, nothing is marked, so tick fewer at a time.
@@ -65,7 +66,7 @@ It's also checked before every save that only an election that exists has rows, 
 - That the refusal of a hidden election is what reaches the voter, and that nothing else tells them about it. Those tests don't reach setting a password.
 - The directory's list of precincts and its counts of notices, the office's queries, and everything that the page shows. That includes putting measures and their notices last, and fitting a long question on a phone and on paper.
 - That a printout has all that the screen shows, once and in order, with each party under its name. test/printouts.py reads that back from Chromium's PDFs of drawn ballots, on Letter and A4. No other browser is tried.
-- That two district columns of one paste never feed the same district, which is tried on drawn sheets.
+- That two district columns of one paste never feed the same district, and that a cell of only marks is refused. Both are tried on drawn sheets.
 - That the voters' search finds the right street, and never puts two streets' words together, which is tried on drawn streets and searches.
 - Reading a spreadsheet, telling that two names are the same, dates, accounts, invitations and who gives roles.
 

@@ -85,16 +85,18 @@ const first_district = 4
 fn read_sheet(text: Str) -> List<Arrival> {
   var arrivals = List<Arrival>(), heading = List<Text>(), district_columns = Map<Text, Int>()
   for index, row in spreadsheet.rows_of(text) {
-    if row.any(cell => has_stray_quote(cell)) {
+    var cells = row.map(cell => Text(unicode.trim(cell)))
+    if cells.all(cell => cell.is_empty()) { continue }
+    is_precinct = not is_heading(cells[0])
+    for at, cell in row {
+      fault = fault_in(cell, is_precinct) else continue
       fail calls.invalid(
-        "Line {index + 1} has a quotation mark that hides where a cell ends. Write out any ditto marks, and take other quotation marks out of the sheet.",
+        "Line {index + 1} has {fault}, in column {at + 1}. Write the cell out, or leave it empty.",
         field: "rows",
       )
     }
 
-    var cells = row.map(cell => Text(unicode.trim(cell)))
-    if cells.all(cell => cell.is_empty()) { continue }
-    if is_heading(cells[0]) {
+    if not is_precinct {
       heading = cells
       continue
     }
@@ -117,6 +119,26 @@ fn read_sheet(text: Str) -> List<Arrival> {
 
   check_first_row(arrivals)
   arrivals
+}
+
+fn fault_in(cell: Str, is_precinct: Bool) -> Str? {
+  if has_stray_quote(cell) { return "a quotation mark that hides where a cell ends" }
+  if is_precinct and is_only_marks(cell) { return "a cell with no letter or digit" }
+  none
+}
+
+// Such a cell may be a ditto mark, or a dash that means "none".
+fn is_only_marks(cell: Str) -> Bool {
+  not unicode.trim(cell).is_empty() and not cell.chars.any(char => is_letter_or_digit(char))
+}
+
+// Unicode's letters include some that look like a ditto mark, and some that can't be seen.
+fn is_letter_or_digit(char: Char) -> Bool {
+  match unicode.category(char) {
+    :modifier_letter => false
+    :decimal_number | :letter_number | :other_number => true
+    else => unicode.is_letter(char) and not unicode.is_default_ignorable(char)
+  }
 }
 
 // This may be what's left of a quoted cell that has been cut in half.

@@ -443,7 +443,7 @@ table DistrictCell | text: Str         | is_code: Bool {
   letter_first     | "A2"              | false
   ordinal          | "2nd"             | false
   hyphenated       | "1-2"             | false
-  sign             | "#"               | false
+  sign             | "#1"              | false
 }
 
 // One district column's part of a precinct's row, and of the heading row just above that.

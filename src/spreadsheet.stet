@@ -1,13 +1,12 @@
 // Splitting what's pasted from a spreadsheet into rows and cells.
+import unicode
 import extra/data_table/clipboard_text
 
-// clipboard_text is given one cell at a time, because a quotation mark that's out of place makes it
-// ignore the quoting of all that it's given.
 pub fn rows_of(text: Str) -> List<List<Text>> {
   var rows = List<List<Text>>(), row = List<Text>(), rest = text
   loop {
     size = quoted_size(rest) else plain_size(rest)
-    row.push(clipboard_text.read(rest[..size])[0][0])
+    row.push(unquoted(rest[..size]))
     rest = rest[size..]
     if rest.strip_prefix("\t") is some(next_cell) {
       rest = next_cell
@@ -16,6 +15,15 @@ pub fn rows_of(text: Str) -> List<List<Text>> {
       rest = rest.cut('\n').1 else return rows
     }
   }
+}
+
+// clipboard_text is given one cell at a time, because a quotation mark that's out of place makes it
+// ignore the quoting of all that it's given.
+fn unquoted(cell: Str) -> Text {
+  inside = copy clipboard_text.read(cell)[0][0]
+
+  // A spreadsheet doesn't quote a blank of one line, so "" is a ditto mark.
+  if unicode.trim(inside).is_empty() and not cell.has('\n') { cell } else { inside }
 }
 
 const quote_or_tab = ascii_set("\"\t")
@@ -42,3 +50,4 @@ fn plain_size(text: Str) -> Int {
 expect rows_of("a\t\r\n\nb") == [["a", ""], [""], ["b"]]
 expect rows_of("\"a\n\"\"b\"\"\"\r\n\"c\" d") == [["a\n\"b\""], ["\"c\" d"]]
 expect rows_of("\"\ta\t\"") == [["\"", "a", "\""]]
+expect rows_of("\"\"\t\" \"\t\"\n\"") == [["\"\"", "\" \"", "\n"]]
