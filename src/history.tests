@@ -5,8 +5,8 @@ import ./account { mailed_code, signed_in }
 import ./elections
 import ./main { play }
 import ./names
-import ./office { clerk, election_on, empty_office, precinct_numbered }
-import ./people
+import ./office { Office, clerk, election_on, empty_office, precinct_numbered, sample_town }
+import ./people { invited, send_invitation }
 import ./precincts
 import ./reset
 
@@ -36,9 +36,52 @@ test "a chief who is added to replace the first isn't taken for them" {
     start(["ADMIN_EMAIL=second@example.com"])
     second = signed_in("second")
     second.send(Server.elections.set_published(office.id, true))
-    lines = second.send(Server.history.list(office.id, none)).entries
-    expect lines.map(it => "{it.who} {it.what}")
+    expect lines_of(office)
       == ["Chief Clerk (2) published the election", "Chief Clerk added the election"]
+  })
+}
+
+// The newest line comes first.
+fn lines_of(office: Office) -> List<Text> {
+  office.chief.send(Server.history.list(office.id, none)).entries.map(it => "{it.who} {it.what}")
+}
+
+fn people_in(office: Office) -> List<Text> {
+  office.chief.send(Server.people.list()).map(it => "{it.email.cut('@').0}: {it.name}")
+}
+
+test "inviting someone again under a colleague's name doesn't change who did what" {
+  play(() => {
+    town = sample_town()
+    office = town.office
+    _ = send_invitation(office.chief, "early", :proofreader, shown_as: "Pat Early")
+    (first, _) = invited("first", :chief, shown_as: "Ann Lee")
+    (second, _) = invited("second", :clerk, shown_as: "Ann Lee")
+    first.send(town.printing(["101"]))
+    _ = second.send(Server.precincts.add(office.id, precinct_numbered("105")))
+    _ = send_invitation(second, "early", :proofreader, shown_as: "Ann Lee")
+    if each(false, true) {
+      kill()
+      start([])
+    }
+
+    expect lines_of(office)[..2]
+      == ["Ann Lee (2) added precinct 105", "Ann Lee marked 1 ballot as printed (101)"]
+    expect people_in(office)[1..] == ["early: Ann Lee (3)", "first: Ann Lee", "second: Ann Lee (2)"]
+  })
+}
+
+test "withdrawing a namesake's invitation doesn't change who did what" with test_tabs {
+  play(() => {
+    office = sample_town().office
+    _ = send_invitation(office.chief, "early", :proofreader, shown_as: "Ann Lee")
+    (ann, _) = invited("ann", :clerk, shown_as: "Ann Lee")
+    _ = ann.send(Server.precincts.add(office.id, precinct_numbered("105")))
+    tab = office.chief.open_tab("/people")
+    tab.click("Delete early@example.com")
+    expect tab.count(css(".list li")) == 2 and tab.has_text(css(".list li"), "Ann Lee (2)")
+    tab.visit("/office/{office.id}/history")
+    expect tab.texts(css(".history p"))[0] == "Ann Lee (2) added precinct 105"
   })
 }
 

@@ -7,14 +7,22 @@ import ./reset
 import ./roles { Role }
 
 // Returns someone whom the chief has invited, and their account's id.
-pub fn invited(name: Str, role: Role = :proofreader) -> (TestClient, Text) {
-  (admin, since) = (signed_in("admin"), checkpoint())
-  admin.send(Server.people.invite(name, "{name}@example.com", role))
-  anonymous().send(Server.reset.set_password(mailed_code(name, since), "a-password"))
+pub fn invited(name: Str, role: Role = :proofreader, shown_as: Str? = none) -> (TestClient, Text) {
+  admin = signed_in("admin")
+  accept(send_invitation(admin, name, role, shown_as))
   (signed_in(name), id_of(admin, name))
 }
 
-fn id_of(staff: TestClient, name: Str) -> Text {
+// Returns the code in their link.
+pub fn send_invitation(staff: TestClient, name: Str, role: Role, shown_as: Str? = none) -> Text {
+  since = checkpoint()
+  staff.send(Server.people.invite(shown_as else name, "{name}@example.com", role))
+  mailed_code(name, since)
+}
+
+pub fn accept(code: Str) { anonymous().send(Server.reset.set_password(code, "a-password")) }
+
+pub fn id_of(staff: TestClient, name: Str) -> Text {
   everyone = staff.send(Server.people.list())
   copy (everyone.first_where(it => it.email == "{name}@example.com") else panic("not listed")).id
 }
