@@ -85,11 +85,11 @@ test "withdrawing a namesake's invitation doesn't change who did what" with test
   })
 }
 
-table Namesake | name: Str {
-  ann          | "Ann Lee"
-  lookalike    | "ann  lee"
-  numbered     | "Ann Lee (2)"
-  chief        | "Chief Clerk"
+pub table Namesake | name: Str {
+  ann              | "Ann Lee"
+  lookalike        | "ann  lee"
+  numbered         | "Ann Lee (2)"
+  chief            | "Chief Clerk"
 }
 
 test "each line's name leads to just its author on the list of people" (clerks: [Namesake; 3]) {

@@ -4,6 +4,7 @@ import server/private_rows { Private }
 import server/saved_state
 import server/store
 import ./access
+import ./account
 import ./audit
 import ./ballot
 import ./ballot { PrintedBallot }
@@ -95,6 +96,10 @@ pub State is saved_state.Stored {
 
     only_own_name = names.all_changes(before.names, (member_id, _, _) => member_id == tx.user_id)
     tx.guard_rule("only a clerk can set someone else's name", only_own_name or is_clerk)
+
+    same_authors = names.all_changes(before.names, (_, _, _) => false)
+      or keeps_authors(before, after, private_rows.read_as(access.office))
+    tx.guard_rule("a line of history keeps the name that it was written under", same_authors)
 
     same_entries = elections.all_changes(before.elections, (_, _, _) => false)
       and precincts.all_changes(before.precincts, (_, _, _) => false)
@@ -252,6 +257,19 @@ inline fn all_edited_in(before: State, after: State, rule: fn(Text) -> Bool) -> 
     and printed.all_changes(before.printed, (key, _, _) => rule(key.0))
     and withdrawals.all_changes(before.withdrawals, (key, _, _) => rule(key.0))
     and measure_withdrawals.all_changes(before.measure_withdrawals, (key, _, _) => rule(key.0))
+}
+
+// Whether everyone who has a line in any history is still shown by the same name.
+fn keeps_authors(before: State, after: State, reader: private_rows.Reader) -> Bool {
+  var renamed = account.shown_names(before)
+  now = account.shown_names(after)
+  renamed.retain((id, name) => now.get(id) != name)
+  if renamed.size == 0 { return true }
+  for row in before.history.all() {
+    if row.value().read(reader) is some(line) and renamed.has(line.user_id) { return false }
+  }
+
+  true
 }
 
 // An election that has been deleted has no history to add to.

@@ -61,6 +61,8 @@ fn print(edit db: State, precinct_id: Str) {
 // the council and on the levy.
 fn sample_state() -> State {
   var db = State {}
+  db.names.insert("amy", "Ann Lee")
+  db.names.insert("ann", "Ann Lee")
   db.elections.insert("e", spring())
   db.history.insert(("e", "1"), line("added the election"))
   db.elections.insert("empty", Election { ..spring(), id: "empty" })
@@ -96,10 +98,23 @@ fn broken_by(role: Role, make_edit: fn(edit State), now: Moment = Moment.epoch()
 }
 
 test "only a clerk can set someone else's name" {
-  expect broken_by_only(:proofreader, db => db.names.put("ann", "Ann")) == ""
+  expect broken_by_only(:proofreader, db => db.names.put("ann", "Ann Lee (2)")) == ""
   expect broken_by_only(:proofreader, db => db.names.put("bo", "Bo"))
     .contains("someone else's name")
   expect broken_by_only(:clerk, db => db.names.put("bo", "Bo")) == ""
+}
+
+// ann has lines in the history, as "Ann Lee (2)", and amy has none.
+test "a line of history keeps the name that it was written under" {
+  rule = "a line of history keeps the name that it was written under"
+  expect broken_by_only(:chief, db => db.names.put("ann", "Ann")) == rule
+  expect broken_by_only(:chief, db => db.names.remove("ann")) == rule
+  expect broken_by_only(:chief, db => db.names.remove("amy")) == rule
+  expect broken_by_only(:chief, db => db.names.put("al", "ann lee")) == rule
+  expect broken_by_only(:chief, db => {
+    db.names.put("amy", "Amy")
+    db.names.put("ann", "Ann Lee (2)")
+  }) == ""
 }
 
 // Each choice edits a different table.
