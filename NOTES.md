@@ -44,6 +44,10 @@ Printouts
 
 23. A printout has every contest, name, party, measure, choice and notice that the screen shows for that ballot, once and in order, however many pages that takes. A name and its party stay together.
 
+Names and invitations
+
+24. A line of history always shows the name that it was written under, and no two people are shown under one name.
+
 ## Other rules
 - A contest covers one district, or else every precinct, including those that are added later.
 - A district's border never cuts through a precinct. Each part of a split precinct is entered as its own, such as 104A and 104B.
@@ -84,6 +88,7 @@ Printouts
 - In a pasted sheet, a district cell that's only a code (digits, digits and then one letter, or one letter) takes its column's heading in front, from the nearest heading row above it, as in "Council 1". If there's none, or it's blank, the paste is refused, with the line and how to put it right. Any other district cell keeps its name.
 - A paste is refused if one name then stands in two district columns. The refusal gives the name and both columns' numbers.
 - A polling place and a list of streets may have several lines. An imported name or number is put on one.
-- If two people in the office have one name, the later is shown as "Ann Lee (2)", in the history and under People.
+- Whoever is given a name that's taken gets the lowest free number, from 2, as in "Ann Lee (2)". Sending, resending or withdrawing an invitation never changes anyone else's shown name, in the history or under People.
+- Someone who is invited again is named afresh, and a withdrawn invitation frees its name. An office that's already saved opens with the names that it showed.
 - Clerks can invite and disable proofreaders.
 - A chief clerk is offered the sample election while there are no others.

@@ -56,7 +56,7 @@ A proof covers the calls that return, and takes the store's word for what it sav
 - Everyone who is running is on each of their contest's ballots once. Nobody who has withdrawn is on a draft, and nobody is listed twice.
 - Until one of a contest's ballots is printed, nobody is first on two more of them than a rival is.
 
-It's also checked before every save that only an election that exists has rows, and that only a clerk sets someone else's name.
+It's also checked before every save that only an election that exists has rows, that only a clerk sets someone else's name, and that everyone who has a line in a history keeps the name that they're shown by.
 
 **Only tested:**
 - That an edit saves what was asked for, and is refused just when it should be. src/rebuild.tests holds 43 kinds of edit, by each role, to a plain model in src/model.tests. It tries them at random, on each record of a partly printed election, and after election day, published or hidden.
@@ -68,6 +68,7 @@ It's also checked before every save that only an election that exists has rows, 
 - That a printout has all that the screen shows, once and in order, with each party under its name. test/printouts.py reads that back from Chromium's PDFs of drawn ballots, on Letter and A4. No other browser is tried.
 - That two district columns of one paste never feed the same district, and that a cell of only marks is refused. Both are tried on drawn sheets.
 - That the voters' search finds the right street, and never puts two streets' words together, which is tried on drawn streets and searches.
+- That no two people are shown under one name, and that an invitation renames nobody else. src/staffing.tests holds drawn comings and goings to a plain model.
 - Reading a spreadsheet, telling that two names are the same, dates, accounts, invitations and who gives roles.
 
 The tests include races, lost replies and crashes. test/large_county.py takes 1,000 precincts, 50 contests and 50 measures through the built server.

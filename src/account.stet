@@ -7,23 +7,42 @@ import ./names
 import ./roles { Role }
 import ./state { database, State }
 
-pub type UserName = state.UserName
+pub type UserName = Text
+  where not it.is_blank() and it.char_count() <= 100, "Enter a name of up to 100 characters."
 
-// Everyone's name, by their id. The history has to tell people apart, so whoever was added later
-// with a name that's taken is shown as "Ann Lee (2)".
+// Everyone's name, by their id. A name is saved with its number, as in "Ann Lee (2)". An older
+// office may have saved namesakes without one, and those are numbered in the order they were added.
 pub fn shown_names(db: State) -> Map<Text, Text> {
   var shown = Map<Text, Text>(), taken = Set<Text>()
-  for row in db.names.all() {
-    var name = Text(row.value()), number = 1
-    while not taken.add(names.key_of(name)) {
-      number += 1
-      name = "{row.value()} ({number})"
-    }
+  for row in db.names.all() { shown[row.key()] = take_free_name(edit taken, row.value()) }
+  shown
+}
 
-    shown[row.key()] = name
+// For someone who has no name yet. The history has to tell people apart, so they can't have
+// another's.
+pub fn give_name(edit db: State, id: Str, wanted: UserName) {
+  var taken = Set.of(shown_names(db).map((_, name) => names.key_of(name)))
+  db.names.insert(id, take_free_name(edit taken, wanted))
+}
+
+// This first saves any number that an older office left out, so that nobody moves up.
+pub fn remove_name(edit db: State, id: Str) {
+  for member_id, name in shown_names(db) {
+    if db.names.get(member_id) != name { db.names.put(member_id, name) }
   }
 
-  shown
+  db.names.remove(id)
+}
+
+// Adds the lowest free number, from 2, to a name whose key is in `taken`.
+fn take_free_name(edit taken: Set<Text>, wanted: Str) -> Text {
+  var name = Text(wanted), number = 1
+  while not taken.add(names.key_of(name)) {
+    number += 1
+    name = "{wanted} ({number})"
+  }
+
+  name
 }
 
 export query my_name(user: User, db: State) -> Text { shown_names(db).get(user.id) else "" }
@@ -47,7 +66,7 @@ export mutation join(
   if not anyone_may_join { fail calls.forbidden("You need an invitation to join.") }
   account_mail.check_can_send()
   backend.sign_up_with_code(edit session, email, password, code, database, (draft, user) => {
-    draft.state.names.insert(user.id, name)
+    give_name(edit draft.state, user.id, name)
   })
 }
 

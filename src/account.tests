@@ -3,6 +3,7 @@ import test_tabs { BrowserTab, open_tab }
 import server/scenarios {
   Checkpoint, TestClient, anonymous, as_user, becomes_true, checkpoint, last_as_reply,
 }
+import ./history { Namesake }
 import ./main { play }
 import ./people { invited }
 
@@ -46,5 +47,42 @@ test "nobody joins without an invitation" with scenarios {
     joining = Server.account.join("bo", "bo@example.com", "a-password", each(none, some("123456")))
     expect anonymous().send(joining) fails e and e.message == "You need an invitation to join."
     expect anonymous().send(Server.account.sign_in("bo@example.com", "a-password")) fails _
+  })
+}
+
+fn office_of(saved: [Str]) -> State {
+  var db = State {}
+  for at, name in saved { db.names.insert("{at}", name) }
+  db
+}
+
+test "an older office's namesakes are numbered in the order they were added" {
+  expect shown_names(office_of(["Ann Lee", "Bo", "ann  lee", "Ann Lee (2)", "Ann Lee"])).values()
+    == ["Ann Lee", "Bo", "ann  lee (2)", "Ann Lee (2) (2)", "Ann Lee (3)"]
+}
+
+test "in an older office, giving or removing a name changes nobody else's" (
+  saved: [Namesake; 5],
+  given: Namesake?,
+  choice: u8,
+) {
+  var db = office_of(saved.map(it => it.name)), wanted = shown_names(db)
+  id = "{choice % 6}"
+  if db.names.has(id) { remove_name(edit db, id) }
+  if given is some(namesake) {
+    give_name(edit db, id, UserName.of(namesake.name) else panic("that's a name"))
+  }
+
+  var others = shown_names(db)
+  expect others.has(id) == (given is not none)
+  _ = (others.swap_remove(id), wanted.swap_remove(id))
+  expect others.size == wanted.size and wanted.all((other, name) => others.get(other) == name)
+}
+
+test "a name of the greatest length can still be given a number" with scenarios {
+  play(() => {
+    longest = "a".repeat(100)
+    (_, (second, _)) = (invited("ann", shown_as: longest), invited("bo", shown_as: longest))
+    expect second.send(Server.account.my_name()) == "{longest} (2)"
   })
 }

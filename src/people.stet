@@ -22,7 +22,7 @@ pub fn add_first_admin() {
     "ADMIN_PASSWORD",
     database,
     Role.chief.rank(),
-    (draft, admin) => { draft.state.names.insert(admin.id, "Chief Clerk") },
+    (draft, admin) => { account.give_name(edit draft.state, admin.id, "Chief Clerk") },
   )
 }
 
@@ -65,14 +65,15 @@ Invitation is backend.Change {
     if @role is not :proofreader { roles.check_at_least(staff.role, :chief) }
     member = password_reset.invite(edit tx, @email, members.as_staff(staff), database)
     members.set_role(edit tx, member.id, @role.rank(), members.as_staff(staff), database)
-    db.names.put(member.id, @name)
+    account.remove_name(edit db, member.id)
+    account.give_name(edit db, member.id, @name)
   }
 }
 
 // Removes someone who hasn't accepted, which ends their link and frees their address.
 export mutation withdraw(staff: Staff, edit db: State, edit tx: Tx, id: Text) {
   members.withdraw_invitation(edit tx, id, members.as_staff(staff), database)
-  db.names.remove(id)
+  account.remove_name(edit db, id)
 }
 
 export mutation set_role(staff: Staff, edit _db: State, edit tx: Tx, id: Text, role: Role) {

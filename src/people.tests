@@ -20,7 +20,9 @@ pub fn send_invitation(staff: TestClient, name: Str, role: Role, shown_as: Str? 
   mailed_code(name, since)
 }
 
-pub fn accept(code: Str) { anonymous().send(Server.reset.set_password(code, "a-password")) }
+pub fn accept(code: Str) {
+  anonymous().send(Server.reset.set_password(code, "a-password"))
+}
 
 pub fn id_of(staff: TestClient, name: Str) -> Text {
   everyone = staff.send(Server.people.list())

@@ -15,13 +15,10 @@ import ./records {
 import ./roles { Role }
 import ./rotation { Rotation }
 
-pub type UserName = Text
-  where not it.is_blank() and it.char_count() <= 100, "Enter a name of up to 100 characters."
-
 // A key that has two parts begins with the election's id. Only access.stet can look inside a
 // Private row.
 pub type State {
-  pub names: store.Table<Text, UserName> = store.Table(),  // by user id
+  pub names: store.Table<Text, Text> = store.Table(),  // by user id
   pub elections: store.Table<Text, Election> = store.Table(),
   pub precincts: store.Table<(Text, Text), Precinct> = store.Table(),
   pub districts: store.Table<(Text, Text), District> = store.Table(),
