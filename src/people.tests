@@ -1,5 +1,5 @@
 import test_tabs { open_tab }
-import server/scenarios { TestClient, anonymous, checkpoint }
+import server/scenarios { TestClient, anonymous, checkpoint, consistently, kill, start, wait }
 import ./account { mailed_code, signed_in }
 import ./main { play }
 import ./people
@@ -66,5 +66,48 @@ test "a chief can disable another, even the first, but not themselves" with scen
     ann.send(Server.people.set_disabled(id_of(ann, "admin"), true))
     expect first.send(Server.people.list()) fails e and e.kind is :signed_out
     expect ann.send(Server.people.set_disabled(ann_id, true)) fails e and e.kind is :forbidden
+  })
+}
+
+fn addresses(staff: TestClient) -> List<Text> {
+  staff.send(Server.people.list()).map(it => Text(it.email.cut('@').0))
+}
+
+// Neither their link nor a new one that they ask for lets them in.
+fn expect_no_way_in(name: Str, code: Str) {
+  since = checkpoint()
+  expect accept(code) fails e and e.kind is :invalid
+  anonymous().send(Server.reset.send_link("{name}@example.com"))
+  expect consistently(20s, () => since.outgoing_calls("MAIL").is_empty())
+  expect anonymous().send(Server.account.sign_in("{name}@example.com", "a-password")) fails _
+}
+
+test "disabling or demoting a chief withdraws their invitations, for good" with scenarios {
+  play(() => {
+    (first, (bo, bo_id)) = (signed_in("admin"), invited("bo", :chief))
+    door_code = send_invitation(bo, "door", :chief)
+    accept(send_invitation(bo, "kim", :clerk))
+    lou_code = send_invitation(first, "lou", :clerk)
+    kill()
+    start([])
+
+    // An address isn't mailed twice in ten minutes, whether or not it's still invited.
+    wait(11m)
+    for change in each(
+      [Server.people.set_disabled(bo_id, true), Server.people.set_disabled(bo_id, false)],
+      [Server.people.set_role(bo_id, :clerk), Server.people.set_role(bo_id, :chief)],
+    ) {
+      first.send(change)
+      expect addresses(first) == ["admin", "bo", "kim", "lou"]
+      expect_no_way_in("door", door_code)
+    }
+
+    accept(lou_code)
+    new_code = send_invitation(first, "door", :clerk)
+    expect accept(door_code) fails e and e.kind is :invalid
+    accept(new_code)
+    expect ["kim", "lou", "door"].all(
+      name => signed_in(name).send(Server.account.my_name()) == name
+    )
   })
 }
