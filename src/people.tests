@@ -1,3 +1,4 @@
+import tasks
 import test_tabs { open_tab }
 import server/scenarios { TestClient, anonymous, checkpoint, consistently, kill, start, wait }
 import ./account { mailed_code, signed_in }
@@ -109,5 +110,23 @@ test "disabling or demoting a chief withdraws their invitations, for good" with 
     expect ["kim", "lou", "door"].all(
       name => signed_in(name).send(Server.account.my_name()) == name
     )
+  })
+}
+
+test "a chief who is being removed can't slip an invitation past it" with scenarios {
+  play(() => {
+    (first, (bo, bo_id)) = (signed_in("admin"), invited("bo", :chief))
+    door_code = send_invitation(bo, "door", :chief)
+    removing = each(Server.people.set_disabled(bo_id, true), Server.people.set_role(bo_id, :clerk))
+    simulate(only: [], () => {
+      (_, _, joining) = tasks.all(
+        () => first.send(removing),
+        () => bo.post_call(Server.people.invite("late", "late@example.com", :chief)),
+        () => anonymous().post_call(Server.reset.set_password(door_code, "a-password")),
+      )
+
+      expect first.send(Server.people.list()).all(it => not it.is_invited)
+      expect addresses(first).has("door") == (joining.status() < 300)
+    })
   })
 }

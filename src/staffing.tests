@@ -10,13 +10,27 @@ import ./roles { Role }
 
 with scenarios
 
-type Kind = invite | invite_again | follow_link | withdraw | restart
+type Kind = invite | invite_again | follow_link | withdraw | disable | enable | set_role | restart
 
 // `by` and `to` pick from those whom the step suits.
 data Step { kind: Kind, by: u8, to: u8, role: Role, name: Namesake }
 
-// `code` is in their latest link, and is none once they've joined.
-data Member { address: Text, name: Text, role: Role, code: Text? }
+data Member {
+  address: Text,
+  name: Text,
+  role: Role,
+  is_disabled: Bool = false,
+  invited_by: Text? = none,  // until they join
+  code: Text? = none,        // of the link that lets them join
+}
+
+fn Member.may_invite(self) -> Bool {
+  @invited_by is none and not @is_disabled and @role is not :proofreader
+}
+
+fn Member.as_listed(self) -> Text {
+  "{@address}@example.com {@name} {@role.name} {@invited_by is not none} {@is_disabled}"
+}
 
 data Model {
   office: Office,
@@ -30,7 +44,7 @@ fn Model.new() -> Model {
   office = empty_office()
   var clients = Map<Text, TestClient>()
   clients["admin"] = office.chief
-  first = Member { address: "admin", name: "Chief Clerk", role: :chief, code: none }
+  first = Member { address: "admin", name: "Chief Clerk", role: :chief }
   Model { office, members: [first], clients }
 }
 
@@ -51,7 +65,8 @@ fn Model.invite(edit self, sender: Member, address: Str, step: Step) {
   role = if sender.role is :chief { step.role } else { Role.proofreader }
   code = send_invitation(@clients[sender.address], address, role, shown_as: step.name.name)
   @members.retain(it => it.address != address)
-  @members.push(Member { address, name: @free_name(step.name.name), role, code })
+  name = @free_name(step.name.name)
+  @members.push(Member { address, name, role, invited_by: sender.address, code })
   @codes.push(code)
 }
 
@@ -64,6 +79,7 @@ fn Model.follow_link(edit self, code: Str) {
 
   accept(code)
   @members[at].code = none
+  @members[at].invited_by = none
   Member { address, name, role, .. } = copy @members[at]
   @clients[address] = signed_in(address)
   if role is not :proofreader {
@@ -72,22 +88,50 @@ fn Model.follow_link(edit self, code: Str) {
   }
 }
 
+// The first chief does this, to anyone else.
+fn Model.change_standing(edit self, step: Step) {
+  was = @pick(step.to, it => it.address != "admin") else return
+  id = id_of(@office.chief, was.address)
+  var now = copy was
+  if step.kind is :set_role {
+    now.role = step.role
+    @office.chief.send(Server.people.set_role(id, now.role))
+  } else {
+    now.is_disabled = step.kind is :disable
+    @office.chief.send(Server.people.set_disabled(id, now.is_disabled))
+  }
+
+  if now.is_disabled {
+    now.code = none
+  } else if was.is_disabled and was.invited_by is none {
+    @clients[was.address] = signed_in(was.address)
+  }
+
+  @members = @members.map(it => if it.address == now.address { copy now } else { copy it })
+  if step.kind is :disable or Int(now.role) < Int(was.role) {
+    @members.retain(it => it.invited_by != was.address)
+  }
+}
+
 fn Model.take_step(edit self, step: Step) {
-  chief = copy @office.chief
-  sender = @pick(step.by, it => it.code is none and it.role is not :proofreader)
-    else panic("the first chief stays")
-  invitee =
-    @pick(step.to, it => it.code is not none and (sender.role is :chief or it.role is :proofreader))
+  sender = @pick(step.by, it => it.may_invite()) else panic("the first chief stays")
+  invitee = @pick(
+    step.to,
+    it => it.invited_by is not none and (sender.role is :chief or it.role is :proofreader),
+  )
 
   match step.kind {
     :invite => @invite(sender, "p{@codes.size}", step)
-    :invite_again => @invite(sender, (invitee else return).address, step)
+    :invite_again => if invitee is some(member) and not member.is_disabled {
+      @invite(sender, member.address, step)
+    }
     :follow_link => @follow_link(copy @codes[@codes.size - 1 - Int(step.to) % @codes.size])
     :withdraw => {
       address = copy (invitee else return).address
-      @clients[sender.address].send(Server.people.withdraw(id_of(chief, address)))
+      @clients[sender.address].send(Server.people.withdraw(id_of(@office.chief, address)))
       @members.retain(it => it.address != address)
     }
+    :disable | :enable | :set_role => @change_standing(step)
     :restart => {
       kill()
       start([])
@@ -97,30 +141,34 @@ fn Model.take_step(edit self, step: Step) {
 
 fn Model.check(self) {
   listed = @office.chief.send(Server.people.list())
-  expect listed.map(it => "{it.email} {it.name} {it.role.name} {it.is_invited}").sorted()
-    == @members
-      .map(it => "{it.address}@example.com {it.name} {it.role.name} {it.code is not none}")
-      .sorted()
+    .map(it => "{it.email} {it.name} {it.role.name} {it.is_invited} {it.is_disabled}")
+  expect listed.sorted() == @members.map(it => it.as_listed()).sorted()
   lines = @office.chief.send(Server.history.list(@office.id, none)).entries
   expect lines.map(it => copy it.who) == @authors
 }
 
-test "everyone keeps the name that they were given, under People and in the history" (
-  names: [Namesake; 3],
-  steps: [Step; 10],
+test "everyone keeps their name, and joins only if whoever last invited them has kept their place" (
+  names: [Namesake; 5],
+  steps: [Step; 12],
 ) {
   set_time_limit(5m)
   play(() => {
-    // A proofreader is invited, and then a chief and a clerk join.
+    // A proofreader is invited. Then a chief and a clerk join, and each invites someone.
     var model = Model()
-    for at, role in [Role.proofreader, Role.chief, Role.clerk] {
-      model.take_step(Step { kind: :invite, by: 0, to: 0, role, name: names[at] })
-      if at > 0 { model.follow_link(copy model.codes[at]) }
+    start_with: [(u8, Role)] = [
+      (0, :proofreader), (0, :chief), (0, :clerk), (1, :chief), (2, :proofreader),
+    ]
+    for at, (by, role) in start_with {
+      model.take_step(Step { kind: :invite, by, to: 0, role, name: names[at] })
+      if at is 1 | 2 { model.follow_link(copy model.codes[at]) }
     }
 
     for step in steps {
       model.take_step(step)
       model.check()
     }
+
+    for code in copy model.codes { model.follow_link(code) }
+    model.check()
   })
 }
