@@ -47,6 +47,7 @@ Printouts
 Names and invitations
 
 24. A line of history always shows the name that it was written under, and no two people are shown under one name.
+25. Nobody joins by an invitation whose sender has since been disabled or demoted, apart from those sent before senders were saved.
 
 ## Other rules
 - A contest covers one district, or else every precinct, including those that are added later.
@@ -91,4 +92,6 @@ Names and invitations
 - Whoever is given a name that's taken gets the lowest free number, from 2, as in "Ann Lee (2)". Sending, resending or withdrawing an invitation never changes anyone else's shown name, in the history or under People.
 - Someone who is invited again is named afresh, and a withdrawn invitation frees its name. An office that's already saved opens with the names that it showed.
 - Clerks can invite and disable proofreaders.
+- Disabling or demoting someone withdraws each unaccepted invitation that they were the last to send, whatever its role, as if by hand under People. Restoring them doesn't bring it back, but the address can be invited afresh. Whoever has already joined stays.
+- Changing an invitee's role, or their asking for a new link, doesn't change who sent the invitation.
 - A chief clerk is offered the sample election while there are no others.

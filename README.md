@@ -7,7 +7,7 @@ NOTES.md has the rules.
 ## Starting it
     ADMIN_EMAIL=you@example.com ADMIN_PASSWORD=… stet run --watch
 
-Open http://127.0.0.1:8081/office, sign in as that chief clerk, and press "Load a sample election". Publish it to see the voters' side at /. Invite the rest of the office under People, and `stet run` prints their mail. Any chief clerk can demote or disable another.
+Open http://127.0.0.1:8081/office, sign in as that chief clerk, and press "Load a sample election". Publish it to see the voters' side at /. Invite the rest of the office under People, and `stet run` prints their mail. Any chief clerk can demote or disable another, which withdraws the invitations that they were the last to send.
 
 `stet test` runs the tests, and `stet prove` the proofs. Both `stet test` and `stet run --watch` need Node 22.15 or later.
 
@@ -15,6 +15,7 @@ Open http://127.0.0.1:8081/office, sign in as that chief clerk, and press "Load 
 - **A precinct that leaves a contest can still put another proof out of date.** If none of the contest's ballots is printed, and a rival would be left two top positions behind, it's reordered on as few ballots as even it out. That's at most one for each precinct that left, in each contest. Adding a precinct never changes another's ballot.
 - **Between one paste and the next, the same name is the same district.** Within a paste, district columns are kept apart: a code such as "1" takes its column's heading, and a name in two columns is refused. But "District 1" in one paste's council column and in the next one's school column is one district, so name them differently.
 - **In a paste, a word such as "same" or "ditto" is taken as a name.** Only a cell with no letter or digit, such as a ditto mark or a dash, is refused. So write each cell out, or leave it empty.
+- **An invitation from before this version stays when its sender is disabled or demoted,** since earlier versions didn't save who sent it. Its link lasts a week. To end it sooner, delete it under People, or send it again, which saves its sender.
 - **A street that runs through several precincts finds them all,** since the search drops the house number. The voter then has to check the precinct on their voter card.
 - **The search knows these kinds of street,** each short or long: St or Street, Ave or Avenue, Rd or Road, Dr or Drive, Ln or Lane, Ct or Court, Pl or Place, Sq or Square, and Blvd or Boulevard. Any other word has to be in what the clerk entered, if only as part of a word. So "Parkway" doesn't find Pkwy, and "Elm St" also finds Elmwood St.
 - **One press of "Mark as printed" can save up to 64 MB,** and each printed ballot keeps its own copy of its measures. That's about 1,000 ballots with 20 of the longest measures on each. If it's refused as too large, nothing is marked, so tick fewer at a time.
@@ -68,7 +69,7 @@ It's also checked before every save that only an election that exists has rows, 
 - That a printout has all that the screen shows, once and in order, with each party under its name. test/printouts.py reads that back from Chromium's PDFs of drawn ballots, on Letter and A4. No other browser is tried.
 - That two district columns of one paste never feed the same district, and that a cell of only marks is refused. Both are tried on drawn sheets.
 - That the voters' search finds the right street, and never puts two streets' words together, which is tried on drawn streets and searches.
-- That no two people are shown under one name, and that an invitation renames nobody else. src/staffing.tests holds drawn comings and goings to a plain model.
+- That no two people are shown under one name, that an invitation renames nobody else, and that it ends when its sender is disabled or demoted. src/staffing.tests holds drawn comings and goings to a plain model.
 - Reading a spreadsheet, telling that two names are the same, dates, accounts, invitations and who gives roles.
 
 The tests include races, lost replies and crashes. test/large_county.py takes 1,000 precincts, 50 contests and 50 measures through the built server.

@@ -19,6 +19,9 @@ import ./rotation { Rotation }
 // Private row.
 pub type State {
   pub names: store.Table<Text, Text> = store.Table(),  // by user id
+
+  // The id of whoever last invited each user. An older office didn't save that.
+  pub inviters: store.Table<Text, Text> = store.Table(),
   pub elections: store.Table<Text, Election> = store.Table(),
   pub precincts: store.Table<(Text, Text), Precinct> = store.Table(),
   pub districts: store.Table<(Text, Text), District> = store.Table(),
@@ -76,6 +79,7 @@ pub State is saved_state.Stored {
   fn rules(before: State, after: State, edit tx: saved_state.Tx) {
     State {
       names,
+      inviters: _,
       elections,
       precincts,
       districts,
@@ -234,6 +238,7 @@ pub State is saved_state.Stored {
 inline fn all_edited_in(before: State, after: State, rule: fn(Text) -> Bool) -> Bool {
   State {
     names: _,
+    inviters: _,
     elections: _,
     precincts,
     districts,
@@ -317,6 +322,7 @@ fn State.is_over(self, id: Str, now: Moment) -> Bool {
 fn changed_elections(before: State, after: State) -> Set<Text> {
   State {
     names: _,
+    inviters: _,
     elections,
     precincts,
     districts,
