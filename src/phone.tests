@@ -1,8 +1,9 @@
 // The office's lists in a narrow window, where Chromium lays them out.
-import test_tabs { BrowserTab, role }
+import test_tabs { BrowserTab, css, role }
 import server/scenarios
 import ./main { play }
 import ./office { clerk, sample_town }
+import ./people { invited, send_invitation }
 
 with scenarios, test_tabs
 
@@ -26,5 +27,53 @@ test "on a phone, a precinct's pencil opens its form, and its other button delet
       .overlaps(tab.bounding_box("Delete precinct 101"))
     press_middle(tab, "Delete precinct 101")
     expect tab.is_visible("Delete precinct 101?")
+  })
+}
+
+// `rows` matches the rows of each list on the screen.
+fn expect_buttons_apart(tab: BrowserTab, rows: Str) {
+  for width in [360, 375, 390, 430, 540, 640, 641, 768, 1024, 1280] {
+    tab.resize(width, 800)
+    boxes = tab.bounding_boxes(css("{rows} :is(button, a, input)"))
+    for at, box in boxes {
+      expect 0.0 <= box.x and box.x + box.width <= F64(width)
+      expect not boxes[..at].any(other => other.overlaps(box))
+    }
+  }
+}
+
+test "in each of the office's lists, the buttons are apart and in the window, at any width" {
+  set_time_limit(5m)
+  play(() => {
+    // Each list gets a row with the longest name, and rows with each set of buttons.
+    town = sample_town()
+    (office, long) = (town.office, "W".repeat(120))
+    _ = (office.add_precinct(long[..20]), office.add_district(long, []))
+    contest = office.add_contest(long, town.ward, names: [long, "Hal"])
+    _ = (office.add_measure(long[..20], town.ward), office.add_measure("Levy", town.ward))
+    town.print(["101"])
+    town.withdraw(contest, "Hal")
+    town.withdraw(town.mayor, "Marisol Vega")
+    office.withdraw_measure("Levy")
+    _ = (
+      invited("cleo", :clerk),
+      send_invitation(office.chief, "w".repeat(60), :chief, long[..100]),
+    )
+
+    tab = office.chief.open_tab("/office")
+    for path in [
+      "/office",
+      "/people",
+      "/office/{office.id}",
+      "/office/{office.id}/districts",
+      "/office/{office.id}/contests",
+      "/office/{office.id}/contests/{contest}",
+      "/office/{office.id}/contests/{town.mayor}",
+      "/office/{office.id}/measures",
+      "/office/{office.id}/precincts",
+    ] {
+      tab.visit(path)
+      expect_buttons_apart(tab, "main :is(li, tbody tr, .entry)")
+    }
   })
 }
