@@ -94,4 +94,5 @@ Names and invitations
 - Clerks can invite and disable proofreaders.
 - Disabling or demoting someone withdraws each unaccepted invitation that they were the last to send, whatever its role, as if by hand under People. Restoring them doesn't bring it back, but the address can be invited afresh. Whoever has already joined stays.
 - Changing an invitee's role, or their asking for a new link, doesn't change who sent the invitation.
+- In each of the office's lists, a row's buttons don't overlap, down to a window 360 pixels wide.
 - A chief clerk is offered the sample election while there are no others.

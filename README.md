@@ -65,7 +65,7 @@ It's also checked before every save that only an election that exists has rows, 
 - Just which order a precinct gets when it joins or its contest is redone, and that evening out a contest finishes, having reordered the fewest ballots. The plain model gives every ballot's order after each edit.
 - That a saved election keeps its proof codes, including those from before there were measures. That's tried on the sample's, and across a restart.
 - That the refusal of a hidden election is what reaches the voter, and that nothing else tells them about it. Those tests don't reach setting a password.
-- The directory's list of precincts and its counts of notices, the office's queries, and everything that the page shows. That includes putting measures and their notices last, and fitting a long question on a phone and on paper.
+- The directory's list of precincts and its counts of notices, the office's queries, and everything that the page shows. That includes putting measures and their notices last, fitting a long question on a phone and on paper, and keeping a row's buttons apart on a phone.
 - That a printout has all that the screen shows, once and in order, with each party under its name. test/printouts.py reads that back from Chromium's PDFs of drawn ballots, on Letter and A4. No other browser is tried.
 - That two district columns of one paste never feed the same district, and that a cell of only marks is refused. Both are tried on drawn sheets.
 - That the voters' search finds the right street, and never puts two streets' words together, which is tried on drawn streets and searches.

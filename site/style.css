@@ -31,6 +31,9 @@ fieldset[name=code] { display: contents }
 a.tile { color: inherit; text-decoration: none }
 a.tile:hover { border-color: var(--primary) }
 
+/* On a phone, buttons that are directly in a data table's cell are drawn on top of each other. */
+.row-buttons { display: inline-flex; gap: 0.25rem; vertical-align: middle }
+
 /* The links between an election's screens */
 .sections { display: flex; margin-block-end: 1.75rem; gap: 0.25rem; overflow-x: auto; box-shadow: inset 0 -1px var(--border) }
 .sections a { display: flex; align-items: center; gap: 0.45rem; padding: 0.6rem 0.85rem; border-block-end: 2px solid transparent; color: var(--muted-foreground); font-weight: 500; text-decoration: none }

@@ -1,11 +1,21 @@
 // The office's lists in a narrow window, where Chromium lays them out.
-import test_tabs { BrowserTab, css, role }
+import test_tabs { BrowserTab, css, open_blank_tab, role }
 import server/scenarios
+import ./account { sign_in_by_form }
 import ./main { play }
 import ./office { clerk, sample_town }
 import ./people { invited, send_invitation }
 
 with scenarios, test_tabs
+
+// Buttons may be larger on a touch screen, so this tries both kinds.
+fn tab_of(name: Str) -> BrowserTab {
+  tab = open_blank_tab()
+  if each(false, true) { tab.add_touch_screen() }
+  tab.visit("/office")
+  sign_in_by_form(tab, name, "a-password")
+  tab
+}
 
 // This fails if something else is there.
 fn press_middle(tab: BrowserTab, target: Str) {
@@ -18,7 +28,9 @@ fn press_middle(tab: BrowserTab, target: Str) {
 test "on a phone, a precinct's pencil opens its form, and its other button deletes it" {
   play(() => {
     office = sample_town().office
-    tab = clerk().open_tab("/office/{office.id}/precincts")
+    _ = clerk()
+    tab = tab_of("cleo")
+    tab.visit("/office/{office.id}/precincts")
     tab.resize(each(390, 360), 800)
     press_middle(tab, "Edit precinct 101")
     expect tab.value(role(:field, "Number")) == "101"
@@ -30,11 +42,10 @@ test "on a phone, a precinct's pencil opens its form, and its other button delet
   })
 }
 
-// `rows` matches the rows of each list on the screen.
-fn expect_buttons_apart(tab: BrowserTab, rows: Str) {
+fn expect_buttons_apart(tab: BrowserTab) {
   for width in [360, 375, 390, 430, 540, 640, 641, 768, 1024, 1280] {
     tab.resize(width, 800)
-    boxes = tab.bounding_boxes(css("{rows} :is(button, a, input)"))
+    boxes = tab.bounding_boxes(css("main :is(li, tbody tr, .entry) :is(button, a, input)"))
     for at, box in boxes {
       expect 0.0 <= box.x and box.x + box.width <= F64(width)
       expect not boxes[..at].any(other => other.overlaps(box))
@@ -60,7 +71,7 @@ test "in each of the office's lists, the buttons are apart and in the window, at
       send_invitation(office.chief, "w".repeat(60), :chief, long[..100]),
     )
 
-    tab = office.chief.open_tab("/office")
+    tab = tab_of("admin")
     for path in [
       "/office",
       "/people",
@@ -73,7 +84,7 @@ test "in each of the office's lists, the buttons are apart and in the window, at
       "/office/{office.id}/precincts",
     ] {
       tab.visit(path)
-      expect_buttons_apart(tab, "main :is(li, tbody tr, .entry)")
+      expect_buttons_apart(tab)
     }
   })
 }

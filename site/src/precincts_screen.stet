@@ -82,14 +82,16 @@ view PrecinctTable(
           {details.name}<small class="under">{details.streets}</small>
         </div>
         "actions" => if may_enter {
-          <IconButton
-            icon={icons.pencil}
-            label="Edit precinct {details.number}"
-            on.click={on.choose(row.precinct.id)}
-          />
-          if not row.precinct.is_printed {
-            <DeleteButton election_id={election_id} precinct={row.precinct}/>
-          }
+          <div class="row-buttons">
+            <IconButton
+              icon={icons.pencil}
+              label="Edit precinct {details.number}"
+              on.click={on.choose(row.precinct.id)}
+            />
+            if not row.precinct.is_printed {
+              <DeleteButton election_id={election_id} precinct={row.precinct}/>
+            }
+          </div>
         }
         else => "{@table.cell_text(row, field)}"
       }
