@@ -38,7 +38,7 @@ li > div { flex: 1; line-height: 1.25 }
 li small { display: block; color: #5c5a55 }
 .name, .choice { font-weight: 600 }
 
-/* Chromium sizes a grid's row before it splits that between sheets, and then loses what doesn't fit.
+/* When Chromium splits a grid between sheets, it can lose some of what's inside, or print over it.
    So on paper, whatever can run on to another sheet is a plain block, as is everything around it. */
 @media print {
   .paper { display: block; padding: 0; border: 0; background: none; box-shadow: none }
