@@ -1,7 +1,7 @@
 // Scenes get their users from `signed_in`, and from people.tests.
-import test_tabs { BrowserTab, open_tab }
+import test_tabs { BrowserTab, css, open_tab }
 import server/scenarios {
-  Checkpoint, TestClient, anonymous, as_user, becomes_true, checkpoint, last_as_reply,
+  Checkpoint, TestClient, anonymous, as_user, becomes_true, checkpoint, consistently, last_as_reply,
 }
 import ./history { Namesake }
 import ./main { play }
@@ -42,10 +42,17 @@ test "signing in takes the right password, which its owner can change" with scen
   })
 }
 
-test "nobody joins without an invitation" with scenarios {
+test "nobody joins without an invitation" with scenarios, test_tabs {
   play(() => {
+    (tab, since) = (open_tab("/office"), checkpoint())
+    expect tab.texts(css("button")) == ["Sign in"]
+    expect tab.texts(css("a")) == ["Find your sample ballot", "Forgot your password?"]
+
     joining = Server.account.join("bo", "bo@example.com", "a-password", each(none, some("123456")))
-    expect anonymous().send(joining) fails e and e.message == "You need an invitation to join."
+    expect anonymous().send(joining) fails e
+      and e.kind is :forbidden
+      and e.message == "You need an invitation to join."
+    expect consistently(20s, () => since.outgoing_calls("MAIL").is_empty())
     expect anonymous().send(Server.account.sign_in("bo@example.com", "a-password")) fails _
   })
 }

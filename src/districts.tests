@@ -1,7 +1,7 @@
 import test_tabs { css }
 import server/scenarios
 import ./main { play }
-import ./office { clerk, empty_office }
+import ./office { clerk, empty_office, sample_town }
 import ./precincts
 
 with scenarios
@@ -49,5 +49,36 @@ test "two districts can't have the same name" {
     _ = office.add_district("Ward", [])
     expect office.add_district("WARD ", []) fails e
       and e.message == "There's already a district with that name."
+  })
+}
+
+test "a contest's form and a measure's offer every precinct, and then each district"
+    with test_tabs {
+  play(() => {
+    (id, cleo) = (sample_town().office.id, clerk())
+    for (screen, button, label, summary) in [
+      (
+        "contests/water_board",
+        "Edit contest",
+        "Who votes in it",
+        "Alder County · 11 precincts · 1 seat",
+      ),
+      ("measures", "Edit Measure A", "Who votes on it", "Alder County · 11 precincts"),
+    ] {
+      tab = cleo.open_tab("/office/{id}/{screen}")
+      tab.click(button)
+      expect tab.value(label) == "water"
+      expect tab.texts(css("dialog option")) == [
+        "Every precinct",
+        "Clearwater Water District",
+        "Council Ward 1",
+        "Council Ward 2",
+        "Council Ward 3",
+        "Riverbend School District",
+      ]
+      tab.type(label, "Every precinct")
+      tab.click("Save")
+      expect tab.is_visible(summary)
+    }
   })
 }

@@ -180,6 +180,30 @@ test "one name can't be in two columns of a row, or move to another under a new 
   }
 }
 
+test "a paste with two faults is refused for the one that's looked for first" {
+  play(() => {
+    office = empty_office()
+    for (rows, why) in [
+      ("1|A|||7|-", "Line 1 has a cell with no letter or digit, in column 6."),
+      ("1|A|||7\n2|B|-", "Line 1 has just \"7\" in column 5"),
+      ("1||||North|north", "\"north\" is in columns 5 and 6"),
+      ("1|A\n1|B\n2|C|-", "Line 3 has a cell with no letter or digit, in column 3."),
+      ("Division|Name\n1|A\n1|B", "The row for \"Division\" looks like a heading."),
+    ] {
+      expect paste(office, [rows]) fails e and e.message.starts_with(why)
+      expect is_untouched(office)
+    }
+  })
+}
+
+test "a quotation mark that hides where a cell ends is refused in a heading too" {
+  play(() => {
+    expect paste(empty_office(), ["Precinct|\"Name", "1|A"]) fails e
+      and e.message
+        == "Line 1 has a quotation mark that hides where a cell ends, in column 2. Write the cell out, or leave it empty."
+  })
+}
+
 test "a ditto mark of any shape is refused, and the cells can then be written out" {
   play(() => {
     town = sample_town()

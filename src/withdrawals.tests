@@ -1,9 +1,9 @@
-import test_tabs { css }
+import test_tabs { BrowserTab, css, open_tab }
 import server/scenarios
 import ./candidates
 import ./fairness { tops }
 import ./main { play }
-import ./office { Town, clerk, small_town }
+import ./office { Town, clerk, sample_town, small_town }
 
 with scenarios
 
@@ -149,5 +149,124 @@ test "the chief rewords a notice, and then undoes the withdrawal" with test_tabs
     tab.click("Undo the withdrawal of Ben")
     tab.click("Undo withdrawal")
     expect tab.is_visible("Withdraw Ben") and noticed(town, "2").is_empty()
+  })
+}
+
+// ## Candidates and measures, side by side
+
+const note_field = "A note for voters, if any"
+
+// The chief's tabs on the sample's County Executive, and on its measures.
+fn chiefs_tabs(town: Town) -> (BrowserTab, BrowserTab) {
+  (chief, id) = (town.office.chief, town.office.id)
+  (chief.open_tab("/office/{id}/contests/executive"), chief.open_tab("/office/{id}/measures"))
+}
+
+// The heading and the text of the dialog that a button opens, which is then canceled.
+fn asked_by(tab: BrowserTab, button: Str) -> List<Text> {
+  tab.reload()
+  tab.click(button)
+  words = tab.texts(css("dialog :is(h2, p)"))
+  tab.click("Cancel")
+  words
+}
+
+test "the chief is told what a withdrawal will do, before and after printing" with test_tabs {
+  play(() => {
+    town = sample_town()
+    ((contest, measures), lines) = (chiefs_tabs(town), town.office.history())
+    expect asked_by(contest, "Withdraw Marisol Vega") == [
+      "Has Marisol Vega withdrawn?",
+      "None of this contest's ballots is printed, so the name comes off them all, and they're rotated again.",
+    ]
+    expect asked_by(measures, "Withdraw Measure A") == [
+      "Withdraw Measure A?",
+      "None of this measure's ballots is printed, so it comes off them all, with no notice.",
+    ]
+    expect town.office.history() == lines
+
+    town.print(["102"])
+    expect asked_by(contest, "Withdraw Marisol Vega") == [
+      "Has Marisol Vega withdrawn?",
+      "Ballots that are printed keep the name, and get a notice. Any others drop it, and are rotated again.",
+    ]
+    expect asked_by(measures, "Withdraw Measure A") == [
+      "Withdraw Measure A?",
+      "Ballots that are printed keep the measure, and get a notice. Any others drop it.",
+    ]
+    expect town.office.history()[1..] == lines
+  })
+}
+
+// Prints 102, and then withdraws two candidates and a measure, each with a note of its own.
+fn withdraw_three(town: Town) -> (BrowserTab, BrowserTab) {
+  town.print(["102"])
+  (contest, measures) = chiefs_tabs(town)
+  for (tab, name, note) in [
+    (contest, "Marisol Vega", "Moved away."),
+    (contest, "Thomas Okafor", "Ill."),
+    (measures, "Measure A", "Struck."),
+  ] {
+    tab.click("Withdraw {name}")
+    tab.type(note_field, note)
+    tab.click("Record withdrawal")
+  }
+
+  (contest, measures)
+}
+
+// What the form to reword a notice opens with. It's then typed over, and canceled.
+fn note_offered(tab: BrowserTab, name: Str) -> Text {
+  tab.click("Reword the notice about {name}")
+  note = tab.value(note_field)
+  tab.type(note_field, "Oops")
+  tab.click("Cancel")
+  note
+}
+
+test "each form to reword a notice opens with its own note, and Cancel keeps that" with test_tabs {
+  play(() => {
+    town = sample_town()
+    (contest, measures) = withdraw_three(town)
+    for _ in 0..2 {
+      expect note_offered(contest, "Marisol Vega") == "Moved away."
+      expect note_offered(contest, "Thomas Okafor") == "Ill."
+      expect note_offered(measures, "Measure A") == "Struck."
+    }
+
+    voters = open_tab("/ballots/{town.office.id}/riverside")
+    expect voters.texts(css(".notice .note")) == ["Ill.", "Moved away.", "Struck."]
+  })
+}
+
+// Whether there's a button to reword the notice, and one to undo the withdrawal.
+fn buttons_for(tab: BrowserTab, name: Str) -> (Bool, Bool) {
+  tab.reload()
+  (
+    tab.is_visible("Reword the notice about {name}"),
+    tab.is_visible("Undo the withdrawal of {name}"),
+  )
+}
+
+test "once a ballot is printed without them, only a measure's withdrawal has a button to undo it"
+    with test_tabs {
+  play(() => {
+    town = sample_town()
+    (contest, measures) = withdraw_three(town)
+    names = ["Marisol Vega", "Thomas Okafor"]
+    expect names.all(name => buttons_for(contest, name) == (true, true))
+    expect buttons_for(measures, "Measure A") == (true, true)
+    expect asked_by(contest, "Undo the withdrawal of Marisol Vega") == [
+      "Is Marisol Vega still running?",
+      "Any notices go, and the name returns to the ballots that aren't printed.",
+    ]
+    expect asked_by(measures, "Undo the withdrawal of Measure A") == [
+      "Put Measure A back?",
+      "Any notices go, and the measure returns to the ballots that aren't printed.",
+    ]
+
+    town.print(["103"])
+    expect names.all(name => buttons_for(contest, name) == (true, false))
+    expect buttons_for(measures, "Measure A") == (true, true)
   })
 }
