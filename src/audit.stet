@@ -39,7 +39,9 @@ spec fn passes(plan: Plan, contest: Contest) -> Bool {
 
 fn has_its_precincts(plan: Plan, contest: Contest, orders: Orders) -> Bool {
   claim if result {
-    every it in plan.precincts { orders.has(it.id) == plan.covers(contest, it.id) }
+    every it in plan.precincts {
+      orders.has(it.id) == plan.covers(contest.details.district_id, it.id)
+    }
   }
 
   // An order for a precinct that's gone would be counted as someone's turn at the top.

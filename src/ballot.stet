@@ -51,10 +51,10 @@ pub fn current(plan: Plan, precinct: Precinct) -> Ballot {
 pub fn build(plan: Plan, precinct: Precinct) -> Ballot {
   // It has every contest that covers the precinct and no other, in the election's order.
   claim result.sections.map(it => it.contest_id)
-    == plan.contests.filter(it => plan.covers(it, precinct.id)).map(it => it.id)
+    == plan.contests.filter(it => plan.covers(it.details.district_id, precinct.id)).map(it => it.id)
   claim is_drawn_from(result, plan, precinct)
 
-  contests = plan.contests.filter(contest => plan.covers(contest, precinct.id))
+  contests = plan.contests.filter(contest => plan.covers(contest.details.district_id, precinct.id))
   Ballot {
     election: plan.election.details,
     precinct_number: precinct.details.number,
@@ -66,7 +66,7 @@ pub fn build(plan: Plan, precinct: Precinct) -> Ballot {
 
 // Whether all that's on a ballot is what the plan has for this precinct.
 pub spec fn is_drawn_from(paper: Ballot, plan: Plan, precinct: Precinct) -> Bool {
-  contests = plan.contests.filter(it => plan.covers(it, precinct.id))
+  contests = plan.contests.filter(it => plan.covers(it.details.district_id, precinct.id))
   paper.election == plan.election.details
     and paper.precinct_number == precinct.details.number
     and paper.precinct_name == precinct.details.name
@@ -84,7 +84,7 @@ pub spec fn has_its_measures(paper: Ballot, plan: Plan, precinct_id: Text) -> Bo
 }
 
 pub spec fn is_due(measure: Measure, plan: Plan, precinct_id: Text) -> Bool {
-  plan.measure_covers(measure, precinct_id)
+  plan.covers(measure.details.district_id, precinct_id)
     and if plan.measure_withdrawals.has(measure.id) {
       plan.printed.get(precinct_id) is some(printed)
         and any it in printed.ballot.measures { it.id == measure.id }
@@ -96,7 +96,7 @@ pub spec fn ListedMeasure.shows(self, plan: Plan, measure: Measure) -> Bool {
   @id == measure.id
     and @label == measure.details.label
     and @title == measure.details.title
-    and @area == plan.area_of_measure(measure)
+    and @area == plan.area_name(measure.details.district_id)
     and @question == measure.details.question
     and @choices == measure.details.choices
 }
@@ -105,7 +105,7 @@ pub spec fn ListedMeasure.shows(self, plan: Plan, measure: Measure) -> Bool {
 pub spec fn Section.shows(self, plan: Plan, contest: Contest, precinct_id: Text) -> Bool {
   @contest_id == contest.id
     and @title == contest.details.title
-    and @area == plan.area_of(contest)
+    and @area == plan.area_name(contest.details.district_id)
     and @seats == contest.details.seats
     and plan.rotations.get(contest.id) is some(saved)
     and saved.orders.get(precinct_id) == @candidates.map(it => it.id)
@@ -116,7 +116,7 @@ fn section(plan: Plan, contest: Contest, precinct: Precinct) -> Section {
   Section {
     contest_id: contest.id,
     title: contest.details.title,
-    area: plan.area_of(contest),
+    area: plan.area_name(contest.details.district_id),
     seats: contest.details.seats,
     candidates: plan.order_in(contest, precinct.id),
   }
@@ -128,7 +128,7 @@ fn listing(plan: Plan, measure: Measure) -> ListedMeasure {
     id: measure.id,
     label: measure.details.label,
     title: measure.details.title,
-    area: plan.area_of_measure(measure),
+    area: plan.area_name(measure.details.district_id),
     question: measure.details.question,
     choices: measure.details.choices,
   }

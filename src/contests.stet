@@ -28,7 +28,7 @@ pub fn shown(plan: Plan, contest: Contest) -> ShownContest {
   ShownContest {
     id: contest.id,
     details: contest.details,
-    area: plan.area_of(contest),
+    area: plan.area_name(contest.details.district_id),
     precinct_count: plan.covered_by(contest).size,
     is_in_print: plan.is_in_print(contest),
     candidates: contest.candidates.map(candidate => shown_candidate(plan, contest, candidate)),
@@ -132,5 +132,5 @@ fn check_details(plan: Plan, contest: Contest) {
 }
 
 pub fn describe(plan: Plan, contest: Contest) -> Text {
-  "{contest.details.title} ({plan.area_of(contest)})"
+  "{contest.details.title} ({plan.area_name(contest.details.district_id)})"
 }

@@ -31,7 +31,7 @@ fn shares_in(plan: Plan, contest: Contest) -> List<Share> {
 
 fn orders_in(plan: Plan, contest: Contest) -> List<PrecinctOrder> {
   plan.precincts
-    .filter(precinct => plan.covers(contest, precinct.id))
+    .filter(precinct => plan.covers(contest.details.district_id, precinct.id))
     .map(precinct => PrecinctOrder {
       id: precinct.id,
       number: precinct.details.number,

@@ -24,7 +24,7 @@ fn difference(plan: Plan, precinct_id: Str, paper: Ballot) -> Str? {
     return "its precinct's number and neighborhood"
   }
 
-  contests = plan.contests.filter(contest => plan.covers(contest, precinct_id))
+  contests = plan.contests.filter(contest => plan.covers(contest.details.district_id, precinct_id))
   if contests.map(it => copy it.id) != paper.sections.map(it => copy it.contest_id) {
     return "its contests and their order"
   }
@@ -34,8 +34,9 @@ fn difference(plan: Plan, precinct_id: Str, paper: Ballot) -> Str? {
     return "its measures and their order"
   }
 
-  if contests.map(it => plan.area_of(it)) != paper.sections.map(it => copy it.area)
-      or measures.map(it => plan.area_of_measure(it)) != paper.measures.map(it => copy it.area) {
+  areas = contests.map(it => plan.area_name(it.details.district_id))
+    + measures.map(it => plan.area_name(it.details.district_id))
+  if areas != paper.sections.map(it => copy it.area) + paper.measures.map(it => copy it.area) {
     return "the names of its districts"
   }
 
@@ -94,7 +95,7 @@ pub fn check_measure(plan: Plan, measure: Measure) {
 pub fn check_measure_can_return(plan: Plan, measure: Measure) {
   for precinct in plan.precincts {
     if plan.printed.has(precinct.id)
-        and plan.measure_covers(measure, precinct.id)
+        and plan.covers(measure.details.district_id, precinct.id)
         and not plan.was_printed_with(measure, precinct.id) {
       (number, label) = (precinct.details.number, measure.details.label)
       fail calls.invalid(

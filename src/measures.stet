@@ -26,8 +26,10 @@ pub fn shown(plan: Plan, measure: Measure) -> ShownMeasure {
   ShownMeasure {
     id: measure.id,
     details: measure.details,
-    area: plan.area_of_measure(measure),
-    precinct_count: plan.precincts.count(precinct => plan.measure_covers(measure, precinct.id)),
+    area: plan.area_name(measure.details.district_id),
+    precinct_count: plan.precincts.count(
+      precinct => plan.covers(measure.details.district_id, precinct.id)
+    ),
     is_in_print: plan.first_printed_with(measure) is not none,
     withdrawal: plan.measure_withdrawals.get(measure.id)
       .map(saved => MeasureWithdrawal { at: saved.at, note: saved.note }),
@@ -127,5 +129,5 @@ fn check_visible(text: Str, field: Str) {
 }
 
 pub fn describe(plan: Plan, measure: Measure) -> Text {
-  "{measure.details.label}, {measure.details.title} ({plan.area_of_measure(measure)})"
+  "{measure.details.label}, {measure.details.title} ({plan.area_name(measure.details.district_id)})"
 }

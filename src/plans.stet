@@ -25,14 +25,21 @@ pub data Plan {
 pub fn load(db: State, election: Election, reader: Reader) -> Plan {
   claim result.election == election
   claim result.is_read_from(db, election.id, reader.owner)
+  claim every at in 1..result.contests.size {
+    result.contests[at - 1].position <= result.contests[at].position
+  }
+
+  claim every at in 1..result.measures.size {
+    result.measures[at - 1].position <= result.measures[at].position
+  }
 
   id = election.id
   Plan {
     election,
     precincts: load_sorted(db.precincts, id, precinct => names.key_of(precinct.details.number)),
     districts: load_sorted(db.districts, id, district => names.key_of(district.name)),
-    contests: load_contests(db.contests, id, reader),
-    measures: load_measures(db.measures, id, reader),
+    contests: load_in_order(db.contests, id, reader, contest => contest.position),
+    measures: load_in_order(db.measures, id, reader, measure => measure.position),
     rotations: load_rotations(db.rotations, id),
     printed: load_by_id(db.printed, id, reader),
     withdrawals: load_withdrawals(db.withdrawals, id, reader),
@@ -78,30 +85,22 @@ fn sorted_by_text<T: Owned + Copy>(take items: List<T>, text_of: fn(T) -> Text) 
   items
 }
 
-fn load_contests(rows: Rows<Private<Contest>>, id: Text, reader: Reader) -> List<Contest> {
+fn load_in_order<T: Owned + Copy + Equal>(
+  rows: Rows<Private<T>>,
+  id: Text,
+  reader: Reader,
+  position: pure fn(T) -> Int,
+) -> List<T> {
   claim is_permutation(result.map(it => Private(reader.owner, it)), rows.all().under(id).values())
-  claim every at in 1..result.size { result[at - 1].position <= result[at].position }
+  claim every at in 1..result.size { position(result[at - 1]) <= position(result[at]) }
 
   stored = rows.all().under(id).values()
-  var contests = stored.map(row => opened(row, reader))
-  prove identical(contests.map(it => Private(reader.owner, it)), stored)
-  spec unsorted = contests
-  contests.sort_by(contest => contest.position)
-  proof permutation_map(contests, unsorted, it => Private(reader.owner, it))
-  contests
-}
-
-fn load_measures(rows: Rows<Private<Measure>>, id: Text, reader: Reader) -> List<Measure> {
-  claim is_permutation(result.map(it => Private(reader.owner, it)), rows.all().under(id).values())
-  claim every at in 1..result.size { result[at - 1].position <= result[at].position }
-
-  stored = rows.all().under(id).values()
-  var measures = stored.map(row => opened(row, reader))
-  prove identical(measures.map(it => Private(reader.owner, it)), stored)
-  spec unsorted = measures
-  measures.sort_by(measure => measure.position)
-  proof permutation_map(measures, unsorted, it => Private(reader.owner, it))
-  measures
+  var items = stored.map(row => opened(row, reader))
+  prove identical(items.map(it => Private(reader.owner, it)), stored)
+  spec unsorted = items
+  items.sort_by(item => position(item))
+  proof permutation_map(items, unsorted, it => Private(reader.owner, it))
+  items
 }
 
 fn load_rotations(rows: Rows<Rotation>, id: Text) -> Map<Text, Rotation> {
@@ -201,43 +200,38 @@ pub fn Plan.measure(self, id: Str) -> Measure {
     else fail calls.not_found("We can't find that measure. It may have been deleted.")
 }
 
-// ## Who votes in a contest
+// ## Areas
 
-pub fn Plan.covers(self, contest: Contest, precinct_id: Str) -> Bool {
+// Whether a precinct votes in a contest or on a measure that has this district, or that has none.
+pub fn Plan.covers(self, district_id: Text?, precinct_id: Str) -> Bool {
   // The ballots' claims call this too, so only this one would notice a mistake in it.
   claim result
-    == (contest.details.district_id is none or any district in @districts {
-      contest.details.district_id == district.id and district.precincts.has(precinct_id)
+    == (district_id is none or any district in @districts {
+      district_id == district.id and district.precincts.has(precinct_id)
     })
 
-  @is_in_area(contest.details.district_id, precinct_id)
-}
-
-fn Plan.is_in_area(self, district_id: Text?, precinct_id: Str) -> Bool {
   id = district_id else return true
   @districts.any(district => district.id == id and district.precincts.has(precinct_id))
 }
 
-// The ids of a contest's precincts, in the order of their numbers.
-pub fn Plan.covered_by(self, contest: Contest) -> List<Text> {
-  @precincts.map(precinct => copy precinct.id).filter(id => @covers(contest, id))
-}
-
-pub fn Plan.area_of(self, contest: Contest) -> Text {
-  claim if contest.details.district_id is none { result == @election.details.jurisdiction }
-  claim if any district in @districts { district.id == contest.details.district_id } {
-    any district in @districts {
-      district.id == contest.details.district_id and result == district.name
-    }
+// The name of a district, or else of the whole county or city.
+pub fn Plan.area_name(self, district_id: Text?) -> Text {
+  claim if district_id is none { result == @election.details.jurisdiction }
+  claim if any district in @districts { district.id == district_id } {
+    any district in @districts { district.id == district_id and result == district.name }
   }
 
-  @area_name(contest.details.district_id)
-}
-
-// The name of a district, or else of the whole county or city.
-fn Plan.area_name(self, district_id: Text?) -> Text {
   district = @districts.first_where(it => it.id == district_id)
   district?.name else @election.details.jurisdiction
+}
+
+// ## Which ballots have a contest
+
+// The ids of a contest's precincts, in the order of their numbers.
+pub fn Plan.covered_by(self, contest: Contest) -> List<Text> {
+  @precincts
+    .map(precinct => copy precinct.id)
+    .filter(id => @covers(contest.details.district_id, id))
 }
 
 // Whether any of the contest's ballots has been printed.
@@ -280,34 +274,13 @@ pub fn Plan.order_in(self, contest: Contest, precinct_id: Str) -> List<Candidate
   )
 }
 
-// ## Who votes on a measure
-
-pub fn Plan.measure_covers(self, measure: Measure, precinct_id: Str) -> Bool {
-  // The ballots' claims call this too, so only this one would notice a mistake in it.
-  claim result
-    == (measure.details.district_id is none or any district in @districts {
-      measure.details.district_id == district.id and district.precincts.has(precinct_id)
-    })
-
-  @is_in_area(measure.details.district_id, precinct_id)
-}
-
-pub fn Plan.area_of_measure(self, measure: Measure) -> Text {
-  claim if measure.details.district_id is none { result == @election.details.jurisdiction }
-  claim if any district in @districts { district.id == measure.details.district_id } {
-    any district in @districts {
-      district.id == measure.details.district_id and result == district.name
-    }
-  }
-
-  @area_name(measure.details.district_id)
-}
+// ## Which ballots have a measure
 
 // The measures that belong on a precinct's ballot, in order. A withdrawn one stays only where it
 // was printed.
 pub fn Plan.measures_on(self, precinct_id: Str) -> List<Measure> {
   @measures.filter(measure => {
-    @measure_covers(measure, precinct_id)
+    @covers(measure.details.district_id, precinct_id)
       and (not @measure_withdrawals.has(measure.id) or @was_printed_with(measure, precinct_id))
   })
 }

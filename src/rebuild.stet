@@ -57,7 +57,8 @@ fn new_rotation(plan: Plan, contest: Contest) -> Rotation? {
     every id: Text {
       if printed_order(plan, contest, id) is some(order) {
         rotated.orders.get(id) == order
-      } else if plan.covers(contest, id) and any it in plan.precincts { it.id == id } {
+      } else if plan.covers(contest.details.district_id, id)
+          and any it in plan.precincts { it.id == id } {
         rotated.orders.get(id) is some(order)
           and (staying_order(plan, contest, id) == order or is_permutation(order, running))
       } else {
@@ -79,7 +80,7 @@ fn new_rotation(plan: Plan, contest: Contest) -> Rotation? {
       and saved.rivals == running
       and (plan.is_in_print(contest) or rotation.is_even(saved.orders, running))
       and every id, _ in saved.orders {
-        plan.covers(contest, id) and any it in plan.precincts { it.id == id }
+        plan.covers(contest.details.district_id, id) and any it in plan.precincts { it.id == id }
       } {
     every id, order in saved.orders {
       printed_order(plan, contest, id) is not none or rotated.orders.get(id) == order
@@ -93,7 +94,7 @@ fn new_rotation(plan: Plan, contest: Contest) -> Rotation? {
     plan.rotations.get(contest.id) is some(saved)
       and saved.rivals == running
       and every it in plan.precincts {
-        if plan.covers(contest, it.id) { saved.orders.has(it.id) }
+        if plan.covers(contest.details.district_id, it.id) { saved.orders.has(it.id) }
       }
   }
 
@@ -173,7 +174,7 @@ spec fn staying_order(plan: Plan, contest: Contest, precinct_id: Text) -> [Int]?
   saved = try plan.rotations.get(contest.id)
   running = contest.candidates.filter(it => not plan.withdrawals.has((contest.id, it.id)))
   if saved.rivals != running.map(it => it.id)
-      or not plan.covers(contest, precinct_id)
+      or not plan.covers(contest.details.district_id, precinct_id)
       or every it in plan.precincts { it.id != precinct_id } {
     return none
   }

@@ -52,7 +52,7 @@ pub proof fn shares_the_top(
   }
 
   require every it in plan.precincts {
-    not (plan.covers(contest, it.id) and plan.printed.has(it.id))
+    not (plan.covers(contest.details.district_id, it.id) and plan.printed.has(it.id))
   }
 
   require every it in [a, b] {
@@ -86,7 +86,7 @@ pub proof fn asks_each_question_once(
   require paper == ballot.current(plan, precinct)
 
   spec times = paper.measures.count(it => it.id == measure.id)
-  claim if not plan.measure_covers(measure, precinct.id) {
+  claim if not plan.covers(measure.details.district_id, precinct.id) {
     times == 0
   } else if not plan.measure_withdrawals.has(measure.id) {
     times == 1
@@ -163,7 +163,7 @@ proof fn first_is_from_the_order(
 ) {
   require ballot.is_drawn_from(paper, plan, precinct), plan.contests.has(contest)
   require plan.rotations.get(contest.id) is some(rotated)
-    and rotated.orders.has(precinct.id) == plan.covers(contest, precinct.id)
+    and rotated.orders.has(precinct.id) == plan.covers(contest.details.district_id, precinct.id)
 
   claim is_first(paper, contest, candidate)
     == (plan.rotations.get(contest.id)?.orders.get(precinct.id)?.first() == candidate.id)
