@@ -58,7 +58,7 @@ pub fn check_running(plan: Plan, contest: Contest, candidate: Candidate) {
   }
 }
 
-pub fn check_can_return(plan: Plan, contest: Contest, candidate: Candidate) {
+pub fn check_candidate_can_return(plan: Plan, contest: Contest, candidate: Candidate) {
   if printed_without(plan, contest, candidate) is some(number) {
     name = candidate.details.name
     fail calls.invalid(

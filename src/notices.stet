@@ -3,7 +3,14 @@ import ./ballot { Ballot, ListedMeasure, Section }
 import ./plans { Plan }
 import ./records { Candidate, Withdrawal }
 
-pub data Notice {
+// How many notices a ballot has, of both kinds.
+pub fn count_for(plan: Plan, paper: Ballot) -> Int {
+  for_candidates(plan, paper).size + for_measures(plan, paper).size
+}
+
+// ## Candidates
+
+pub data CandidateNotice {
   contest_id: Text,
   candidate_id: Int,
   name: Text,
@@ -13,7 +20,7 @@ pub data Notice {
   note: Text,
 }
 
-pub fn for_ballot(plan: Plan, paper: Ballot) -> List<Notice> {
+pub fn for_candidates(plan: Plan, paper: Ballot) -> List<CandidateNotice> {
   // No voter is left unaware that someone on their ballot has withdrawn.
   claim every section in paper.sections {
     every candidate in section.candidates {
@@ -33,14 +40,14 @@ pub fn for_ballot(plan: Plan, paper: Ballot) -> List<Notice> {
   }
 
   // Nor is anyone told of someone who isn't on their ballot, told twice, or given the wrong note.
-  claim are_right(result, plan.withdrawals, paper)
+  claim are_right_for_candidates(result, plan.withdrawals, paper)
 
-  var notices = List<Notice>()
+  var notices = List<CandidateNotice>()
   for section in paper.sections { notices.append(for_section(plan, section)) }
   notices
 }
 
-fn for_section(plan: Plan, section: Section) -> List<Notice> {
+fn for_section(plan: Plan, section: Section) -> List<CandidateNotice> {
   claim every (contest_id, id), _ in plan.withdrawals {
     result.count(it => it.contest_id == contest_id and it.candidate_id == id)
       == if section.contest_id == contest_id {
@@ -50,12 +57,12 @@ fn for_section(plan: Plan, section: Section) -> List<Notice> {
       }
   }
 
-  section.candidates.filter_map(it => notice_of(plan, section, it))
+  section.candidates.filter_map(it => notice_of_candidate(plan, section, it))
 }
 
-// Whether these are just the notices that a ballot needs.
-pub spec fn are_right(
-  notices: [Notice],
+// Whether these are just the notices that a ballot needs about its candidates.
+pub spec fn are_right_for_candidates(
+  notices: [CandidateNotice],
   withdrawals: Map<(Text, Int), Withdrawal>,
   paper: Ballot,
 ) -> Bool {
@@ -83,9 +90,9 @@ pub spec fn are_right(
   are_true and are_all_there
 }
 
-fn notice_of(plan: Plan, section: Section, candidate: Candidate) -> Notice? {
+fn notice_of_candidate(plan: Plan, section: Section, candidate: Candidate) -> CandidateNotice? {
   withdrawal = try plan.withdrawals.get((section.contest_id, candidate.id))
-  Notice {
+  CandidateNotice {
     contest_id: section.contest_id,
     candidate_id: candidate.id,
     name: candidate.details.name,
@@ -132,9 +139,4 @@ fn notice_of_measure(plan: Plan, measure: ListedMeasure) -> MeasureNotice? {
     at: withdrawal.at,
     note: withdrawal.note,
   }
-}
-
-// How many notices a ballot has, of both kinds.
-pub fn count_for(plan: Plan, paper: Ballot) -> Int {
-  for_ballot(plan, paper).size + for_measures(plan, paper).size
 }

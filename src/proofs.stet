@@ -4,7 +4,7 @@ import ./access
 import ./ballot
 import ./ballot { Ballot }
 import ./notices
-import ./notices { MeasureNotice, Notice }
+import ./notices { CandidateNotice, MeasureNotice }
 import ./plans { Plan }
 import ./records { Precinct }
 import ./state { State }
@@ -25,7 +25,7 @@ pub data BallotSummary {
 pub data Proof {
   summary: BallotSummary,
   ballot: Ballot,
-  notices: List<Notice>,
+  notices: List<CandidateNotice>,
   measure_notices: List<MeasureNotice>,
   previous_id: Text?,
   next_id: Text?,
@@ -43,7 +43,7 @@ export query one(user: User, db: State, election_id: Text, precinct_id: Text) ->
   paper = ballot.current(plan, precinct)
   Proof {
     summary: summary(plan, precinct, paper),
-    notices: notices.for_ballot(plan, paper),
+    notices: notices.for_candidates(plan, paper),
     measure_notices: notices.for_measures(plan, paper),
     ballot: paper,
     previous_id: plan.precincts.get(place - 1)?.id,

@@ -7,7 +7,7 @@ import ./ballot { Ballot, PrintedBallot }
 import ./elections
 import ./elections { ShownElection }
 import ./notices
-import ./notices { MeasureNotice, Notice }
+import ./notices { CandidateNotice, MeasureNotice }
 import ./plans { Plan }
 import ./records { PrecinctDetails }
 import ./state { State }
@@ -22,7 +22,7 @@ pub data Directory {
 
 pub data SampleBallot {
   ballot: Ballot,
-  notices: List<Notice>,
+  notices: List<CandidateNotice>,
   measure_notices: List<MeasureNotice>,
   polling_place: Text,
   is_printed: Bool,
@@ -72,7 +72,7 @@ export query sample_ballot(
 
   // Until then, they read a draft of their own precinct's. Either has just the notices it needs.
   claim if succeeds and access.published_plan(db, election_id) returns plan {
-    notices.are_right(result.notices, plan.withdrawals, result.ballot)
+    notices.are_right_for_candidates(result.notices, plan.withdrawals, result.ballot)
       and notices.are_right_for_measures(
         result.measure_notices, plan.measure_withdrawals, result.ballot,
       )
@@ -88,7 +88,7 @@ export query sample_ballot(
   precinct = plan.precinct(precinct_id)
   paper = ballot.current(plan, precinct)
   SampleBallot {
-    notices: notices.for_ballot(plan, paper),
+    notices: notices.for_candidates(plan, paper),
     measure_notices: notices.for_measures(plan, paper),
     ballot: paper,
     polling_place: precinct.details.polling_place,

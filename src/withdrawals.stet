@@ -71,7 +71,7 @@ export mutation undo(
   candidate = contest.candidate(seen.value.id)
   name = candidate.details.name
   if not plan.has_withdrawn(contest, candidate) { fail calls.invalid("{name} is still running.") }
-  locks.check_can_return(plan, contest, candidate)
+  locks.check_candidate_can_return(plan, contest, candidate)
   seen.check_unchanged(contests.shown_candidate(plan, contest, candidate))
   db.withdrawals.remove((election_id, contest_id, candidate.id))
   rebuild.ballots(edit db, tx, election_id)

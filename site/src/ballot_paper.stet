@@ -1,7 +1,7 @@
 // A ballot, drawn as it looks on paper.
 import locale
 import ../../src/ballot { Ballot, ListedMeasure, Section }
-import ../../src/notices { MeasureNotice, Notice }
+import ../../src/notices { CandidateNotice, MeasureNotice }
 import ./notice_list { NoticeList }
 
 // The start of a ballot's fingerprint, which is short enough to compare by eye.
@@ -9,7 +9,7 @@ pub fn proof_code(fingerprint: Str) -> Text { fingerprint.first_bytes(8).upper_a
 
 pub view BallotWithNotices(
   ballot: Ballot,
-  notices: List<Notice>,
+  notices: List<CandidateNotice>,
   measure_notices: List<MeasureNotice>,
   footnote: Str,
 ) {
@@ -26,7 +26,7 @@ pub view BallotWithNotices(
 
 view BallotPaper(
   ballot: Ballot,
-  notices: List<Notice>,
+  notices: List<CandidateNotice>,
   measure_notices: List<MeasureNotice>,
   footnote: Str,
 ) {
@@ -53,7 +53,7 @@ view BallotPaper(
   </article>
 }
 
-view ContestBox(section: Section, notices: List<Notice>) {
+view ContestBox(section: Section, notices: List<CandidateNotice>) {
   <section class="contest">
     <header>
       <h3>{section.title}</h3>

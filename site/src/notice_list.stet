@@ -1,9 +1,9 @@
 // The notices that go above a ballot.
 import icons { Icon }
 import locale
-import ../../src/notices { MeasureNotice, Notice }
+import ../../src/notices { CandidateNotice, MeasureNotice }
 
-pub view NoticeList(notices: List<Notice>, measure_notices: List<MeasureNotice>) {
+pub view NoticeList(notices: List<CandidateNotice>, measure_notices: List<MeasureNotice>) {
   for notice in notices key (notice.contest_id, notice.candidate_id) {
     <NoticeBox kept="name" note={notice.note} at={notice.at}>
       "{notice.name} has withdrawn from the contest for {notice.contest} ({notice.area})."

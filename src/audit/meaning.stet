@@ -2,7 +2,7 @@
 part of audit
 
 // Printed or not, a ballot has just its precinct's contests and measures, as they're entered now.
-pub proof fn has_its_own_contests(plan: Plan, precinct: Precinct, paper: Ballot) {
+pub proof fn has_its_contests_and_measures(plan: Plan, precinct: Precinct, paper: Ballot) {
   require fault_in(plan) is none, plan.precincts.has(precinct)
   require paper == ballot.current(plan, precinct)
 
@@ -94,7 +94,7 @@ pub proof fn asks_each_question_once(
     times <= if plan.printed.has(precinct.id) { 1 } else { 0 }
   }
 
-  has_its_own_contests(plan, precinct, paper)
+  has_its_contests_and_measures(plan, precinct, paper)
   prove plan.measures.count(it => it.id == measure.id) == 1
   lists_what_is_due(plan, precinct.id, paper, measure)
 }
@@ -113,8 +113,8 @@ pub proof fn reads_the_same_everywhere(
 
   claim if mine.id == yours.id { mine == yours }
 
-  has_its_own_contests(plan, here, ballot.current(plan, here))
-  has_its_own_contests(plan, there, ballot.current(plan, there))
+  has_its_contests_and_measures(plan, here, ballot.current(plan, here))
+  has_its_contests_and_measures(plan, there, ballot.current(plan, there))
 }
 
 // ## Lemmas
@@ -148,7 +148,7 @@ proof fn counts_first_places(plan: Plan, papers: [Ballot], contest: Contest, can
       is_first(papers[at], contest, candidate)
         == (rotated.orders.get(precinct.id)?.first() == candidate.id)
     } by {
-      has_its_own_contests(plan, precinct, papers[at])
+      has_its_contests_and_measures(plan, precinct, papers[at])
       first_is_from_the_order(plan, precinct, papers[at], contest, candidate)
     }
   }
