@@ -239,6 +239,21 @@ test "each form to reword a notice opens with its own note, and Cancel keeps tha
   })
 }
 
+test "a form to reword a notice asks before it overwrites another chief's wording" with test_tabs {
+  play(() => {
+    town = sample_town()
+    (contest, _) = withdraw_three(town)
+    contest.click("Reword the notice about Thomas Okafor")
+    contest.type(note_field, "Mine.")
+    theirs = Server.withdrawals.reword(town.office.id, "executive", 2, Edit.of("Ill.", "Theirs."))
+    _ = town.office.chief.send(theirs)
+    contest.click("Save")
+    expect town.proof_of("102").notices[0].note == "Theirs."
+    for button in ["Keep mine", "Save"] { contest.click(button) }
+    expect town.proof_of("102").notices[0].note == "Mine."
+  })
+}
+
 // Whether there's a button to reword the notice, and one to undo the withdrawal.
 fn buttons_for(tab: BrowserTab, name: Str) -> (Bool, Bool) {
   tab.reload()

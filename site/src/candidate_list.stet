@@ -9,7 +9,7 @@ import ../../src/candidates
 import ../../src/contests { ShownCandidate, ShownContest }
 import ../../src/elections { Desk }
 import ./layout { Field, FormButtons, FormDialog, IconButton }
-import ./withdrawal_buttons { WithdrawalButtons }
+import ./withdrawal_buttons { CandidateWithdrawalButtons }
 
 pub fn may_change(desk: Desk, contest: ShownContest) -> Bool {
   desk.may_enter and not contest.is_in_print
@@ -67,7 +67,11 @@ view CandidateRow(desk: Desk, contest: ShownContest, candidate: ShownCandidate) 
       <CandidateButtons election_id={@election_id} contest_id={contest.id} candidate={candidate}/>
     }
     if desk.may_withdraw {
-      <WithdrawalButtons election_id={@election_id} contest={contest} candidate={candidate}/>
+      <CandidateWithdrawalButtons
+        election_id={@election_id}
+        contest={contest}
+        candidate={candidate}
+      />
     }
   </div>
 }

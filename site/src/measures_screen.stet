@@ -10,7 +10,7 @@ import ../../src/measures { ShownMeasure }
 import ./election_layout { ElectionLayout }
 import ./layout { IconButton }
 import ./measure_forms { MeasureEditor, NewMeasure }
-import ./measure_withdrawal_buttons { MeasureWithdrawalButtons }
+import ./withdrawal_buttons { MeasureWithdrawalButtons }
 
 view MeasuresScreen(election_id: Text) at "/office/{election_id}/measures" in ElectionLayout {
   live desk = await Server.elections.desk(election_id)
