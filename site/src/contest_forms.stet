@@ -4,6 +4,7 @@ import router
 import ../../src/contests { ShownContest }
 import ../../src/districts { ShownDistrict }
 import ../../src/records { ContestDetails }
+import ./area_field { AreaField }
 import ./layout { Field, FormButtons, FormDialog }
 
 pub view NewContest(election_id: Str, districts: List<ShownDistrict>, on.close) {
@@ -49,14 +50,6 @@ pub view ContestEditor(
 
 view ContestFields(edit contest: Draft<ContestDetails>, districts: List<ShownDistrict>) {
   <Field label="Office" value={edit @contest.title} placeholder="Mayor" required autofocus/>
-  <label>
-    "Who votes in it"
-    <select value={edit @contest.district_id}>
-      <option value="">"Every precinct"</option>
-      for district in districts {
-        <option value={district.id}>{district.details.name}</option>
-      }
-    </select>
-  </label>
+  <AreaField label="Who votes in it" district_id={edit @contest.district_id} districts={districts}/>
   <Field label="Seats to fill" type="number" min="1" value={edit @contest.seats} required/>
 }

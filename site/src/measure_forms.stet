@@ -4,6 +4,7 @@ import icons { Icon }
 import ../../src/districts { ShownDistrict }
 import ../../src/measures { ShownMeasure }
 import ../../src/records { MeasureDetails }
+import ./area_field { AreaField }
 import ./layout { Field, FormButtons, FormDialog, IconButton, LinesField }
 
 pub view NewMeasure(election_id: Str, districts: List<ShownDistrict>, on.close) {
@@ -52,15 +53,7 @@ view MeasureFields(edit measure: Draft<MeasureDetails>, districts: List<ShownDis
   <Field label="Title" value={edit @measure.title} required/>
   <LinesField label="Question" value={edit @measure.question} required/>
   <ChoiceFields measure={edit @measure}/>
-  <label>
-    "Who votes on it"
-    <select value={edit @measure.district_id}>
-      <option value="">"Every precinct"</option>
-      for district in districts {
-        <option value={district.id}>{district.details.name}</option>
-      }
-    </select>
-  </label>
+  <AreaField label="Who votes on it" district_id={edit @measure.district_id} districts={districts}/>
 }
 
 view ChoiceFields(edit measure: Draft<MeasureDetails>) {
