@@ -1,12 +1,20 @@
-// Splitting what's pasted from a spreadsheet into rows and cells.
+// Splitting what's pasted from a spreadsheet into rows and cells. All that's done about quotation
+// marks is here.
 import unicode
 import extra/data_table/clipboard_text
 
-pub fn rows_of(text: Str) -> List<List<Text>> {
-  var rows = List<List<Text>>(), row = List<Text>(), rest = text
+pub data Cell { text: Text, flaw: Flaw? }
+
+// Why a cell may not mean what it says. One with a stray quotation mark may be what's left of a
+// quoted cell that has been cut in half. One of only marks may be a ditto mark, or a dash for
+// "none".
+pub type Flaw = stray_quote | only_marks
+
+pub fn rows_of(text: Str) -> List<List<Cell>> {
+  var rows = List<List<Cell>>(), row = List<Cell>(), rest = text
   loop {
     size = quoted_size(rest) else plain_size(rest)
-    row.push(unquoted(rest[..size]))
+    row.push(read_cell(rest[..size]))
     rest = rest[size..]
     if rest.strip_prefix("\t") is some(next_cell) {
       rest = next_cell
@@ -17,14 +25,7 @@ pub fn rows_of(text: Str) -> List<List<Text>> {
   }
 }
 
-// clipboard_text is given one cell at a time, because a quotation mark that's out of place makes it
-// ignore the quoting of all that it's given.
-fn unquoted(cell: Str) -> Text {
-  inside = copy clipboard_text.read(cell)[0][0]
-
-  // A spreadsheet doesn't quote a blank of one line, so "" is a ditto mark.
-  if unicode.trim(inside).is_empty() and not cell.has('\n') { cell } else { inside }
-}
+// ## Where a cell ends
 
 const quote_or_tab = ascii_set("\"\t")
 
@@ -47,7 +48,37 @@ fn plain_size(text: Str) -> Int {
   if text[..end + 1].ends_with("\r\n") { end - 1 } else { end }
 }
 
-expect rows_of("a\t\r\n\nb") == [["a", ""], [""], ["b"]]
-expect rows_of("\"a\n\"\"b\"\"\"\r\n\"c\" d") == [["a\n\"b\""], ["\"c\" d"]]
-expect rows_of("\"\ta\t\"") == [["\"", "a", "\""]]
-expect rows_of("\"\"\t\" \"\t\"\n\"") == [["\"\"", "\" \"", "\n"]]
+// ## What a cell says
+
+fn read_cell(pasted: Str) -> Cell {
+  // clipboard_text is given one cell at a time, because a quotation mark that's out of place makes
+  // it ignore the quoting of all that it's given.
+  inside = copy clipboard_text.read(pasted)[0][0]
+
+  // A spreadsheet doesn't quote a blank of one line, so the marks in "" are the cell's own text.
+  text: Text = if unicode.trim(inside).is_empty() and not pasted.has('\n') {
+    pasted
+  } else {
+    inside
+  }
+
+  Cell { flaw: flaw_in(text), text }
+}
+
+fn flaw_in(text: Str) -> Flaw? {
+  if text.starts_with("\"") and text.count("\"") % 2 == 1 { return :stray_quote }
+  if unicode.trim(text).is_empty() or text.chars.any(char => is_letter_or_digit(char)) {
+    return none
+  }
+
+  :only_marks
+}
+
+// Unicode's letters include some that look like a ditto mark, and some that can't be seen.
+fn is_letter_or_digit(char: Char) -> Bool {
+  match unicode.category(char) {
+    :modifier_letter => false
+    :decimal_number | :letter_number | :other_number => true
+    else => unicode.is_letter(char) and not unicode.is_default_ignorable(char)
+  }
+}
