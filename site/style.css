@@ -15,7 +15,6 @@ main.narrow { padding-block-start: 12dvh }
 .sign-in-again[open] { display: grid; gap: 1rem }
 .sign-in-again > .row { order: -1 }
 .sign-in-again::backdrop { background: var(--background) }
-fieldset[name=code] { display: contents }
 
 /* Parts that several screens use */
 .account-link { color: inherit; text-decoration: none; --gap: 0.5rem }

@@ -1,8 +1,6 @@
-// Joining, signing in, and a user's own account.
+// People's names, signing in, and a user's own account.
 import calls
 import server/backend { Password, Session, User }
-import ../share/joining { anyone_may_join }
-import ./account_mail
 import ./names
 import ./roles { Role }
 import ./state { database, State }
@@ -50,12 +48,10 @@ export query my_name(user: User, db: State) -> Text { shown_names(db).get(user.i
 export query is_clerk(user: User) -> Bool { user.role >= Role.clerk.rank() }
 export query is_chief(user: User) -> Bool { user.role >= Role.chief.rank() }
 
-// The page calls this twice: the first call mails a code, and the second brings it. Without that, a
-// stranger could take someone's address, and be given their records by staff who go by it. The
-// function that's passed last runs in the transaction that adds the user. It can refuse them or
-// save rows.
+// People join only by an invitation (people.stet). The page never calls this, which is here to tell
+// any other caller so.
 export mutation join(
-  edit session: Session,
+  edit _: Session,
   name: UserName,
   email: Text,
   password: Password,
@@ -63,11 +59,8 @@ export mutation join(
 ) by anyone {
   safe to repeat
 
-  if not anyone_may_join { fail calls.forbidden("You need an invitation to join.") }
-  account_mail.check_can_send()
-  backend.sign_up_with_code(edit session, email, password, code, database, (draft, user) => {
-    give_name(edit draft.state, user.id, name)
-  })
+  _ = (name, email, password, code)  // These stay so that a call is read as it always was.
+  fail calls.forbidden("You need an invitation to join.")
 }
 
 export mutation sign_in(edit session: Session, email: Text, password: Password) by anyone {

@@ -22,7 +22,6 @@ import ./state { database }
 import ./voters
 import ./withdrawals
 
-// To keep one user from filling the server, add `calls_per_tenant` (`stet doc OVERLOAD`).
 pub fn config() -> http.Config {
   http.Config {
     logged_params: ["id"],  // The log shows each mutation's id, so it mustn't be a secret.
@@ -50,7 +49,6 @@ pub fn add(edit router: backend.Router) {
   voters.add_routes(edit router)
   withdrawals.add_routes(edit router)
   backend.add_sign_out(edit router, database)
-  router.background(() => account_mail.send_codes(database))
   router.background(() => account_mail.send_links(database))
 }
 
