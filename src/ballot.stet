@@ -49,9 +49,6 @@ pub fn current(plan: Plan, precinct: Precinct) -> Ballot {
 }
 
 pub fn build(plan: Plan, precinct: Precinct) -> Ballot {
-  // It has every contest that covers the precinct and no other, in the election's order.
-  claim result.sections.map(it => it.contest_id)
-    == plan.contests.filter(it => plan.covers(it.details.district_id, precinct.id)).map(it => it.id)
   claim is_drawn_from(result, plan, precinct)
 
   contests = plan.contests.filter(contest => plan.covers(contest.details.district_id, precinct.id))
@@ -64,7 +61,8 @@ pub fn build(plan: Plan, precinct: Precinct) -> Ballot {
   }
 }
 
-// Whether all that's on a ballot is what the plan has for this precinct.
+// Whether all that's on a ballot is what the plan has for this precinct. So it has every contest
+// that covers the precinct and no other, in the election's order.
 pub spec fn is_drawn_from(paper: Ballot, plan: Plan, precinct: Precinct) -> Bool {
   contests = plan.contests.filter(it => plan.covers(it.details.district_id, precinct.id))
   paper.election == plan.election.details

@@ -34,12 +34,8 @@ pub fn for_candidates(plan: Plan, paper: Ballot) -> List<CandidateNotice> {
     }
   }
 
-  // No voter is told that someone has withdrawn who is still running.
-  claim every notice in result {
-    plan.withdrawals.has((notice.contest_id, notice.candidate_id))
-  }
-
-  // Nor is anyone told of someone who isn't on their ballot, told twice, or given the wrong note.
+  // Nor is anyone told of someone who is still running or isn't on their ballot, told twice, or
+  // given the wrong note.
   claim are_right_for_candidates(result, plan.withdrawals, paper)
 
   var notices = List<CandidateNotice>()
