@@ -28,12 +28,7 @@ pub proof fn lists_everyone_once(
     times <= if plan.printed.has(precinct.id) { 1 } else { 0 }
   }
 
-  prove passes(plan, contest)
-  spec ids = section.candidates.map(it => it.id)
   proof counts_by_id(section.candidates, candidate.id)
-  proof counts_by_id(contest.candidates, candidate.id)
-  prove times == ids.count_of(candidate.id)
-  prove contest.candidates.count(it => it.id == candidate.id) == 1
   proof only_one_has_its_id(contest.candidates, candidate)
 }
 
@@ -62,7 +57,7 @@ pub proof fn shares_the_top(
   claim papers.count(it => is_first(it, contest, a))
     <= papers.count(it => is_first(it, contest, b)) + 1
 
-  prove passes(plan, contest)
+  // Each one's first places on paper are those that the audit counted in the saved orders.
   proof counts_first_places(plan, papers, contest, a)
   proof counts_first_places(plan, papers, contest, b)
   prove running_ids(plan, contest).has(a.id) and running_ids(plan, contest).has(b.id)
@@ -94,8 +89,6 @@ pub proof fn asks_each_question_once(
     times <= if plan.printed.has(precinct.id) { 1 } else { 0 }
   }
 
-  has_its_contests_and_measures(plan, precinct, paper)
-  prove plan.measures.count(it => it.id == measure.id) == 1
   lists_what_is_due(plan, precinct.id, paper, measure)
 }
 
@@ -141,14 +134,11 @@ proof fn counts_first_places(plan: Plan, papers: [Ballot], contest: Contest, can
     and papers.count(it => is_first(it, contest, candidate))
       == plan.precincts.count(it => rotated.orders.get(it.id)?.first() == candidate.id)
 
-  prove passes(plan, contest)
-
   if plan.rotations.get(contest.id) is some(rotated) {
     prove every at, precinct in plan.precincts {
       is_first(papers[at], contest, candidate)
         == (rotated.orders.get(precinct.id)?.first() == candidate.id)
     } by {
-      has_its_contests_and_measures(plan, precinct, papers[at])
       first_is_from_the_order(plan, precinct, papers[at], contest, candidate)
     }
   }
@@ -177,9 +167,5 @@ proof fn lists_what_is_due(plan: Plan, precinct_id: Text, paper: Ballot, measure
     == if ballot.is_due(measure, plan, precinct_id) { 1 } else { 0 }
 
   spec due = plan.measures.filter(it => ballot.is_due(it, plan, precinct_id))
-  prove every it in plan.measures {
-    if it.id == measure.id { it == measure }
-  }
-
   prove paper.measures.count(it => it.id == measure.id) == due.count(it => it.id == measure.id)
 }
