@@ -2,7 +2,6 @@ import calls { Edit, Seen }
 import server/access_test { Customer }
 import server/scenarios { anonymous }
 import server/two_worlds
-import ./account { signed_in }
 import ./candidates
 import ./contests
 import ./districts { DistrictDetails }
@@ -11,8 +10,11 @@ import ./fairness
 import ./main { play }
 import ./measure_withdrawals
 import ./measures
-import ./office { Town, election_on, empty_office, measure_labeled, precinct_numbered, small_town }
-import ./people { invited }
+import ./office {
+  Town, election_on, empty_office, invited, measure_labeled, precinct_numbered, signed_in,
+  small_town,
+}
+import ./people
 import ./precincts
 import ./proofs
 import ./records { CandidateDetails }

@@ -1,14 +1,15 @@
 import calls { Edit }
 import test_tabs { css }
-import server/scenarios { anonymous, checkpoint, kill, start }
-import ./account { mailed_code, signed_in }
+import server/scenarios { kill, start }
 import ./elections
 import ./main { play }
 import ./names
-import ./office { Office, clerk, election_on, empty_office, precinct_numbered, sample_town }
-import ./people { invited, send_invitation }
+import ./office {
+  Namesake, Office, clerk, election_on, empty_office, invited, precinct_numbered, sample_town,
+  send_invitation, signed_in,
+}
+import ./people
 import ./precincts
-import ./reset
 
 with scenarios
 
@@ -85,22 +86,13 @@ test "withdrawing a namesake's invitation doesn't change who did what" with test
   })
 }
 
-pub table Namesake | name: Str {
-  ann              | "Ann Lee"
-  lookalike        | "ann  lee"
-  numbered         | "Ann Lee (2)"
-  chief            | "Chief Clerk"
-}
-
 test "each line's name leads to just its author on the list of people" (clerks: [Namesake; 3]) {
   set_time_limit(2m)
   play(() => {
     office = empty_office()
     for at, namesake in clerks {
-      since = checkpoint()
-      office.chief.send(Server.people.invite(namesake.name, "c{at}@example.com", :clerk))
-      anonymous().send(Server.reset.set_password(mailed_code("c{at}", since), "a-password"))
-      _ = signed_in("c{at}").send(Server.precincts.add(office.id, precinct_numbered("{at}")))
+      (author, _) = invited("c{at}", :clerk, shown_as: namesake.name)
+      _ = author.send(Server.precincts.add(office.id, precinct_numbered("{at}")))
     }
 
     everyone = office.chief.send(Server.people.list())

@@ -1,9 +1,8 @@
 import test_tabs { css, open_tab }
 import server/scenarios
-import ./account { signed_in }
 import ./main { play }
 import ./measures { delete_measure, edit_measure }
-import ./office { Office, Town, clerk, sample_town }
+import ./office { Office, Town, clerk, sample_town, signed_in }
 
 with scenarios
 

@@ -1,8 +1,11 @@
 // The people and the records that scenes start from. A scene begins on 2027-03-01.
 import calls { Edit, ExportCall, Seen }
+import test_tabs { BrowserTab }
 import time
-import server/scenarios { TestClient }
-import ./account { signed_in }
+import server/scenarios {
+  Checkpoint, TestClient, anonymous, as_user, becomes_true, checkpoint, last_as_reply,
+}
+import ./account
 import ./ballot { Ballot }
 import ./candidates
 import ./contests { ShownCandidate, ShownContest }
@@ -11,19 +14,77 @@ import ./elections { ShownElection }
 import ./history
 import ./measure_withdrawals
 import ./measures { ShownMeasure }
-import ./people { invited }
+import ./people
 import ./precincts
 import ./printing { SeenBallot }
 import ./proofs { Proof }
 import ./records {
   CandidateDetails, ContestDetails, ElectionDetails, MeasureDetails, PrecinctDetails,
 }
+import ./reset
+import ./roles { Role }
 import ./sample
 import ./withdrawals
+
+// ## People
 
 pub fn chief() -> TestClient { signed_in("admin") }
 pub fn clerk(name: Str = "cleo") -> TestClient { invited(name, :clerk).0 }
 pub fn proofreader() -> TestClient { invited("pru", :proofreader).0 }
+
+// The settings in `play` add a chief clerk, who is `signed_in("admin")`.
+pub fn signed_in(name: Str) -> TestClient {
+  signing_in = Server.account.sign_in("{name}@example.com", "a-password")
+  as_user(name).with_login(anonymous().post_call(signing_in))
+}
+
+pub fn sign_in_by_form(tab: BrowserTab, name: Str, password: Str) {
+  tab.type("Email", "{name}@example.com")
+  tab.type("Password", password)
+  tab.click("Sign in")
+}
+
+// Returns someone whom the chief has invited, and their account's id.
+pub fn invited(name: Str, role: Role = :proofreader, shown_as: Str? = none) -> (TestClient, Text) {
+  admin = signed_in("admin")
+  accept(send_invitation(admin, name, role, shown_as))
+  (signed_in(name), id_of(admin, name))
+}
+
+// Returns the code in their link.
+pub fn send_invitation(staff: TestClient, name: Str, role: Role, shown_as: Str? = none) -> Text {
+  since = checkpoint()
+  staff.send(Server.people.invite(shown_as else name, "{name}@example.com", role))
+  mailed_code(name, since)
+}
+
+pub fn accept(code: Str) {
+  anonymous().send(Server.reset.set_password(code, "a-password"))
+}
+
+pub fn id_of(staff: TestClient, name: Str) -> Text {
+  everyone = staff.send(Server.people.list())
+  copy (everyone.first_where(it => it.email == "{name}@example.com") else panic("not listed")).id
+}
+
+// Returns the code in the newest mail to them, which starts with that or with a link that ends in
+// it.
+pub fn mailed_code(name: Str, since: Checkpoint) -> Text {
+  to_them: Text = "MAIL {name.lower_ascii()}@example.com"
+  expect becomes_true(20s, () => not since.outgoing_calls(to_them).is_empty())
+  line = copy last_as_reply(since.outgoing_calls(to_them)).body.lines()[0]
+  Text(line.cut('#').1 else line)
+}
+
+// Names that are already taken, or that look like each other.
+pub table Namesake | name: Str {
+  ann              | "Ann Lee"
+  lookalike        | "ann  lee"
+  numbered         | "Ann Lee (2)"
+  chief            | "Chief Clerk"
+}
+
+// ## An election
 
 pub fn day(text: Str) -> time.Date { time.Date.parse(text) else panic("not a date") }
 
@@ -111,6 +172,8 @@ pub fn Office.withdraw_measure(self, label: Str) { @chief.send(@withdrawing_meas
 pub fn Office.history(self) -> List<Text> {
   @chief.send(Server.history.list(@id, none)).entries.map(it => copy it.what)
 }
+
+// ## Elections to start from
 
 // Four precincts, numbered from 1. The ward has 1 and 2, and the water district has 2 and 3.
 pub data Town {

@@ -1,34 +1,10 @@
 import tasks
 import test_tabs { open_tab }
 import server/scenarios { TestClient, anonymous, checkpoint, consistently, kill, start, wait }
-import ./account { mailed_code, signed_in }
 import ./main { play }
+import ./office { accept, id_of, invited, mailed_code, send_invitation, signed_in }
 import ./people
 import ./reset
-import ./roles { Role }
-
-// Returns someone whom the chief has invited, and their account's id.
-pub fn invited(name: Str, role: Role = :proofreader, shown_as: Str? = none) -> (TestClient, Text) {
-  admin = signed_in("admin")
-  accept(send_invitation(admin, name, role, shown_as))
-  (signed_in(name), id_of(admin, name))
-}
-
-// Returns the code in their link.
-pub fn send_invitation(staff: TestClient, name: Str, role: Role, shown_as: Str? = none) -> Text {
-  since = checkpoint()
-  staff.send(Server.people.invite(shown_as else name, "{name}@example.com", role))
-  mailed_code(name, since)
-}
-
-pub fn accept(code: Str) {
-  anonymous().send(Server.reset.set_password(code, "a-password"))
-}
-
-pub fn id_of(staff: TestClient, name: Str) -> Text {
-  everyone = staff.send(Server.people.list())
-  copy (everyone.first_where(it => it.email == "{name}@example.com") else panic("not listed")).id
-}
 
 test "a chief invites someone as a clerk, demotes them, and disables them"
     with scenarios, test_tabs {
@@ -39,7 +15,7 @@ test "a chief invites someone as a clerk, demotes them, and disables them"
     office.type("Their email", "ann@example.com")
     office.type("Their role", "Clerk")
     office.click("Invite")
-    anonymous().send(Server.reset.set_password(mailed_code("ann", since), "a-password"))
+    accept(mailed_code("ann", since))
 
     ann = signed_in("ann")
     expect ann.send(Server.people.list()).size == 2

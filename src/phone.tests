@@ -1,10 +1,8 @@
 // The office's lists in a narrow window, where Chromium lays them out.
 import test_tabs { BrowserTab, css, open_blank_tab, role }
 import server/scenarios
-import ./account { sign_in_by_form }
 import ./main { play }
-import ./office { clerk, sample_town }
-import ./people { invited, send_invitation }
+import ./office { clerk, invited, sample_town, send_invitation, sign_in_by_form }
 
 with scenarios, test_tabs
 

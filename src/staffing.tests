@@ -1,10 +1,11 @@
 // Drawn comings and goings in the office, held to a plain model of who is there, and by what name.
 import server/scenarios { TestClient, kill, start }
-import ./account { signed_in }
-import ./history { Namesake }
+import ./history
 import ./main { play }
-import ./office { Office, empty_office, precinct_numbered }
-import ./people { accept, id_of, send_invitation }
+import ./office {
+  Namesake, Office, accept, empty_office, id_of, precinct_numbered, send_invitation, signed_in,
+}
+import ./people
 import ./precincts
 import ./roles { Role }
 
