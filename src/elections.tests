@@ -2,7 +2,10 @@ import test_tabs { css }
 import server/scenarios { anonymous }
 import ./candidates
 import ./main { play }
-import ./office { chief, clerk, day, election_on, empty_office, in_words, proofreader, small_town }
+import ./office {
+  chief, clerk, day, election_on, empty_office, in_words, proofreader, small_town,
+  wait_past_election_day,
+}
 import ./records { CandidateDetails }
 import ./voters
 
@@ -68,7 +71,7 @@ test "a hidden election that's over is only reopened by a new date, if nothing w
   play(() => {
     (town, is_printed) = (small_town(), each(false, true))
     if is_printed { town.print(["1"]) }
-    scenarios.wait(240h)
+    wait_past_election_day()
     office = town.office
     expect office.add_precinct("5") fails e and e.message.starts_with("This election is over")
 
@@ -89,7 +92,7 @@ test "a past election that voters see can't be edited or deleted" {
     (office, details) = (town.office, election_on("2027-03-09"))
     office.publish()
     seen_earlier = office.election()
-    scenarios.wait(240h)
+    wait_past_election_day()
     ballots = town.precincts.map(it => anonymous().send(Server.voters.sample_ballot(office.id, it)))
     lines = cleo.send(Server.history.list(office.id, none))
 
@@ -150,7 +153,7 @@ test "the refusal says to hide a past election unless it's printed, even to a fo
     (office, seen) = (town.office, town.office.election())
     if is_printed { town.print(["1"]) }
     office.publish()
-    scenarios.wait(240h)
+    wait_past_election_day()
     why = if is_printed { "Ballots are already printed" } else { hide_first }
     for was in [seen.details, election_on("2027-03-02")] {
       postponing = Server.elections.update(office.id, Edit.of(was, election_on("2027-04-06")))
@@ -167,15 +170,14 @@ test "once a past election is hidden, it can be put right and published again, o
     (town, doomed, cleo) = (small_town(), empty_office(), clerk())
     office = town.office
     for it in [office, doomed] { it.publish() }
-    scenarios.wait(240h)
+    wait_past_election_day()
     for it in [office, doomed] { it.chief.send(Server.elections.set_published(it.id, false)) }
     doomed.chief.send(Server.elections.delete(Seen.of(doomed.election())))
 
     postponing = Edit.of(election_on("2027-03-09"), election_on("2027-04-06"))
     _ = cleo.send(Server.elections.update(office.id, postponing))
     _ = cleo.send(Server.candidates.add(office.id, town.mayor, CandidateDetails { name: "Zed" }))
-    lines = cleo.send(Server.history.list(office.id, none)).entries[..3]
-    expect lines.map(it => "{it.who} {it.what}") == [
+    expect office.history()[..3] == [
       "cleo added Zed to Mayor (Alder County)",
       "cleo changed the election to Spring Election, Alder County, on 2027-04-06",
       "Chief Clerk hid the election from voters",

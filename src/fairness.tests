@@ -3,14 +3,10 @@ import test_tabs { css }
 import server/scenarios
 import ./districts { DistrictDetails }
 import ./main { play }
-import ./office { Office, empty_office, sample_town, small_town }
+import ./office { empty_office, sample_town, small_town }
 import ./precincts
 
 with scenarios
-
-pub fn tops(office: Office, contest_id: Str) -> List<Int> {
-  office.chief.send(Server.fairness.of_contest(office.id, contest_id)).shares.map(it => it.tops)
-}
 
 test "a contest's screen shows each rival's share, and each precinct's order" with test_tabs {
   play(() => {
@@ -36,7 +32,7 @@ test "top positions stay even whenever a contest's precincts or candidates chang
     mayor = office.add_contest("Mayor", names: ["Ada", "Ben"])
     council = office.add_contest("Council", ward, names: ["Di", "Ed"])
     ids = ["1", "2", "3", "4", "5"].map(number => office.add_precinct(number))
-    expect tops(office, mayor) == [3, 2] and tops(office, council) == [0, 0]
+    expect office.tops(mayor) == [3, 2] and office.tops(council) == [0, 0]
 
     office.add_candidate(mayor, "Cy")
     widening = Edit.of(
@@ -44,11 +40,11 @@ test "top positions stay even whenever a contest's precincts or candidates chang
       DistrictDetails { name: "Ward", precincts: ids[..4] },
     )
     _ = office.chief.send(Server.districts.update(office.id, ward, widening))
-    expect tops(office, mayor) == [2, 2, 1] and tops(office, council) == [2, 2]
+    expect office.tops(mayor) == [2, 2, 1] and office.tops(council) == [2, 2]
 
     first = copy office.chief.send(Server.precincts.list(office.id))[0]
     office.chief.send(Server.precincts.delete(office.id, Seen.of(first)))
-    expect tops(office, mayor) == [1, 2, 1] and tops(office, council) == [1, 2]
+    expect office.tops(mayor) == [1, 2, 1] and office.tops(council) == [1, 2]
   })
 }
 
@@ -58,7 +54,7 @@ test "a ward's contest is still rotated evenly after a ballot outside the ward i
     town.print(["4"])
     town.withdraw(town.council, "Di")
     town.office.add_candidate(town.council, "Late")
-    expect tops(town.office, town.council) == [1, 1]
+    expect town.office.tops(town.council) == [1, 1]
   })
 }
 

@@ -37,14 +37,9 @@ test "a chief who is added to replace the first isn't taken for them" {
     start(["ADMIN_EMAIL=second@example.com"])
     second = signed_in("second")
     second.send(Server.elections.set_published(office.id, true))
-    expect lines_of(office)
+    expect office.history()
       == ["Chief Clerk (2) published the election", "Chief Clerk added the election"]
   })
-}
-
-// The newest line comes first.
-fn lines_of(office: Office) -> List<Text> {
-  office.chief.send(Server.history.list(office.id, none)).entries.map(it => "{it.who} {it.what}")
 }
 
 fn people_in(office: Office) -> List<Text> {
@@ -66,7 +61,7 @@ test "inviting someone again under a colleague's name doesn't change who did wha
       start([])
     }
 
-    expect lines_of(office)[..2]
+    expect office.history()[..2]
       == ["Ann Lee (2) added precinct 105", "Ann Lee marked 1 ballot as printed (101)"]
     expect people_in(office)[1..] == ["early: Ann Lee (3)", "first: Ann Lee", "second: Ann Lee (2)"]
   })

@@ -6,7 +6,6 @@ import server/scenarios { kill, start }
 import ./candidates
 import ./contests
 import ./districts { DistrictDetails }
-import ./fairness { tops }
 import ./main { play }
 import ./office { Town, clerk, empty_office, precinct_numbered, sample_town }
 import ./precinct_import
@@ -45,16 +44,11 @@ fn moving_border(
   leaving: [Str] = [],
   joining: [Str] = [],
 ) -> ExportCall<DistrictDetails> {
-  saved = town.office.districts().first_where(it => it.id == district_id)?.details
-    else panic("there's no such district")
   gone = leaving.map(number => copy town.proof_of(number).summary.precinct_id)
   come = joining.map(number => copy town.proof_of(number).summary.precinct_id)
-  wanted = DistrictDetails {
-    ..saved,
-    precincts: saved.precincts.filter(id => not gone.has(id)) + come,
-  }
-
-  Server.districts.update(town.office.id, district_id, Edit.of(saved, wanted))
+  town.office.editing_district(district_id, it => {
+    it.precincts = it.precincts.filter(id => not gone.has(id)) + come
+  })
 }
 
 test "the sample has the proof codes that it had when every edit rotated by number" {
@@ -194,7 +188,7 @@ test "before printing, one ballot makes up for a precinct that left a contest un
     expect reads(town, "304", "executive") == "Lindqvist, Vega, Okafor"
     expect reads(town, "104", "council_1") == "Cole, Raman, Brandt"
     expect reads(town, "302", "water_board") == "Abara, Moss"
-    expect ["executive", "council_1", "water_board"].map(id => tops(town.office, id))
+    expect ["executive", "council_1", "water_board"].map(id => town.office.tops(id))
       == [[4, 3, 3], [1, 1, 1], [2, 2]]
   })
 }
@@ -215,12 +209,12 @@ test "a contest that's on a printed ballot is left uneven, until a new precinct 
     town.print(["101"])
     before = codes(town)
     clerk().send(town.office.deleting_precinct("103"))
-    expect tops(town.office, "executive") == [4, 4, 2]
+    expect town.office.tops("executive") == [4, 4, 2]
 
     // The water board is on no printed ballot.
     expect outdated(town, before) == ["302"]
     _ = town.office.chief.send(adding_depot(town))
-    expect tops(town.office, "executive") == [4, 4, 3] and outdated(town, before) == ["302"]
+    expect town.office.tops("executive") == [4, 4, 3] and outdated(town, before) == ["302"]
   })
 }
 
@@ -283,7 +277,7 @@ test "if two clerks add precincts just as the chief prints another, all three su
       })
 
       expect replies.all(reply => reply.status() == 200) and outdated(town, before).is_empty()
-      expect tops(town.office, "executive") == [5, 4, 4]
+      expect town.office.tops("executive") == [5, 4, 4]
     })
   })
 }

@@ -1,7 +1,6 @@
 import test_tabs { css, open_tab }
 import server/scenarios
 import ./main { play }
-import ./measures { delete_measure, edit_measure }
 import ./office { Office, Town, clerk, sample_town, signed_in }
 
 with scenarios
@@ -35,8 +34,8 @@ test "a printed ballot keeps a withdrawn measure and drafts drop it, until the c
     town.office.chief.send(undoing(town))
     expect town.proofs() == before
     expect town.office.history()[..2] == [
-      "undid the withdrawal of Measure A, Water Main Bond (Clearwater Water District)",
-      "withdrew Measure A, Water Main Bond (Clearwater Water District)",
+      "Chief Clerk undid the withdrawal of Measure A, Water Main Bond (Clearwater Water District)",
+      "Chief Clerk withdrew Measure A, Water Main Bond (Clearwater Water District)",
     ]
   })
 }
@@ -57,7 +56,7 @@ test "a printed precinct may join a withdrawn measure's district, and leave if i
   play(() => {
     town = sample_town()
     (office, zoo) = (town.office, town.office.add_district("Zoo", ["riverside"]))
-    edit_measure(town, "Measure A", it => it.district_id = zoo)
+    town.office.edit_measure("Measure A", it => it.district_id = zoo)
     town.print(["101", "102"])
     office.withdraw_measure("Measure A")
     expect office.edit_district(zoo, it => it.precincts.clear()) fails e
@@ -78,8 +77,9 @@ test "a withdrawn measure keeps its label, and can't be edited or deleted" {
     town = sample_town()
     town.office.withdraw_measure("Measure A")
     refusal = "Measure A is withdrawn. A chief clerk has to undo that first."
-    expect edit_measure(town, "Measure A", it => it.label = "B") fails e and e.message == refusal
-    expect delete_measure(town, "Measure A") fails e and e.message == refusal
+    expect town.office.edit_measure("Measure A", it => it.label = "B") fails e
+      and e.message == refusal
+    expect town.office.delete_measure("Measure A") fails e and e.message == refusal
     expect town.office.add_measure("MEASURE A") fails e and e.field == "label"
   })
 }
@@ -91,7 +91,7 @@ test "a stale withdrawal, rewording or undoing is refused" {
     expect chief.send(undoing(town)) fails e and e.message == "Measure A isn't withdrawn."
     expect chief.send(rewording(town, "Early")) fails e
       and e.message == "Measure A isn't withdrawn."
-    edit_measure(town, "Measure A", it => it.title = "Sewer Bond")
+    town.office.edit_measure("Measure A", it => it.title = "Sewer Bond")
     expect chief.send(withdrawing) fails e and e.code == "changed_elsewhere"
 
     town.office.withdraw_measure("Measure A")

@@ -20,10 +20,10 @@ test "a new measure goes last, and each edit leaves a line of history" {
     cleo.send(Server.measures.delete(office.id, Seen.of(office.measure("A"))))
     expect office.measures().map(it => copy it.details.label) == ["B", "c"]
     expect office.history()[..4] == [
-      "deleted A, Park Bond (Alder County)",
-      "edited c, Park Bond (Alder County)",
-      "moved B, Park Bond (Alder County)",
-      "added B, Park Bond (Alder County)",
+      "cleo deleted A, Park Bond (Alder County)",
+      "cleo edited c, Park Bond (Alder County)",
+      "cleo moved B, Park Bond (Alder County)",
+      "Chief Clerk added B, Park Bond (Alder County)",
     ]
   })
 }
@@ -120,28 +120,13 @@ test "a measure's district can't be deleted from under it, but its election can"
 
 // ## On the ballot
 
-pub const water_precincts: List<Text> = ["102", "103", "203", "301", "302"]
+const water_precincts: List<Text> = ["102", "103", "203", "301", "302"]
 
 const library_site = MeasureDetails {
   label: "Question 1",
   title: "Library Site",
   question: "The county will build one new library.\n\nWhere should it go?",
   choices: ["Old Town", "Northgate", "Neither"],
-}
-
-pub fn edit_measure(town: Town, label: Str, change: fn(edit MeasureDetails)) {
-  saved = town.office.measure(label)
-  var wanted = copy saved.details
-  change(edit wanted)
-  _ = town.office.chief.send(
-    Server.measures.update(town.office.id, saved.id, Edit.of(saved.details, wanted))
-  )
-}
-
-pub fn delete_measure(town: Town, label: Str) {
-  town.office.chief.send(
-    Server.measures.delete(town.office.id, Seen.of(town.office.measure(label)))
-  )
 }
 
 test "the sample's bond is on just the water district's ballots, and the others keep their codes" {
@@ -185,14 +170,13 @@ test "a printed ballot's measures can't change, but the drafts' can" {
     town = sample_town()
     town.print(["102"])
     locked = "Measure A is on the printed ballot for precinct 102, so it can't be changed."
-    expect edit_measure(
-      town,
+    expect town.office.edit_measure(
       "Measure A",
       it => it.question = it.question.replace("aging", "old"),
     ) fails e and e.message == locked
-    expect edit_measure(town, "Measure A", it => it.choices = ["No", "Yes"]) fails e
+    expect town.office.edit_measure("Measure A", it => it.choices = ["No", "Yes"]) fails e
       and e.message == locked
-    expect delete_measure(town, "Measure A") fails e and e.message == locked
+    expect town.office.delete_measure("Measure A") fails e and e.message == locked
     expect town.office.add_measure("Measure B") fails e
       and e.message
         == "The ballot for precinct 102 is already printed, so its measures and their order can't change."
@@ -202,7 +186,7 @@ test "a printed ballot's measures can't change, but the drafts' can" {
     _ = town.office.add_measure("Measure B", town.ward)
     expect town.voting_on("Measure B") == ["201", "202", "203"]
     printing = town.printing(["203"])
-    edit_measure(town, "Measure B", it => it.question = "Shall we lend?")
+    town.office.edit_measure("Measure B", it => it.question = "Shall we lend?")
     expect town.office.chief.send(printing) fails e and e.message.contains("203 has changed since")
   })
 }

@@ -3,7 +3,7 @@ import calls { Edit, ExportCall, Seen }
 import test_tabs { BrowserTab }
 import time
 import server/scenarios {
-  Checkpoint, TestClient, anonymous, as_user, becomes_true, checkpoint, last_as_reply,
+  Checkpoint, TestClient, anonymous, as_user, becomes_true, checkpoint, last_as_reply, wait,
 }
 import ./account
 import ./ballot { Ballot }
@@ -11,6 +11,7 @@ import ./candidates
 import ./contests { ShownCandidate, ShownContest }
 import ./districts { DistrictDetails, ShownDistrict }
 import ./elections { ShownElection }
+import ./fairness
 import ./history
 import ./measure_withdrawals
 import ./measures { ShownMeasure }
@@ -92,6 +93,10 @@ pub fn election_on(date: Str) -> ElectionDetails {
   ElectionDetails { title: "Spring Election", jurisdiction: "Alder County", date: day(date) }
 }
 
+// Lets ten days pass, by when an election on 2027-03-09 is over. That's the day of `empty_office`
+// and `small_town`.
+pub fn wait_past_election_day() { wait(240h) }
+
 // One election, as the chief clerk works on it.
 pub data Office { chief: TestClient, id: Text }
 
@@ -126,12 +131,20 @@ pub fn Office.add_district(self, name: Str, precincts: List<Text>) -> Text {
 
 pub fn Office.districts(self) -> List<ShownDistrict> { @chief.send(Server.districts.list(@id)) }
 
-pub fn Office.edit_district(self, id: Str, change: fn(edit DistrictDetails)) {
+pub fn Office.editing_district(
+  self,
+  id: Str,
+  change: fn(edit DistrictDetails),
+) -> ExportCall<DistrictDetails> {
   saved =
     @districts().first_where(it => it.id == id)?.details else panic("there's no such district")
   var wanted = copy saved
   change(edit wanted)
-  _ = @chief.send(Server.districts.update(@id, id, Edit.of(saved, wanted)))
+  Server.districts.update(@id, id, Edit.of(saved, wanted))
+}
+
+pub fn Office.edit_district(self, id: Str, change: fn(edit DistrictDetails)) {
+  _ = @chief.send(@editing_district(id, change))
 }
 
 pub fn Office.add_contest(self, title: Str, district_id: Text? = none, names: [Str] = []) -> Text {
@@ -148,6 +161,11 @@ pub fn Office.contest(self, id: Str) -> ShownContest { @chief.send(Server.contes
 
 pub fn Office.contests(self) -> List<ShownContest> { @chief.send(Server.contests.list(@id)) }
 
+// How many of a contest's ballots each name is first on.
+pub fn Office.tops(self, contest_id: Str) -> List<Int> {
+  @chief.send(Server.fairness.of_contest(@id, contest_id)).shares.map(it => it.tops)
+}
+
 pub fn measure_labeled(label: Str, district_id: Text? = none) -> MeasureDetails {
   MeasureDetails { label, title: "Park Bond", question: "Shall we borrow?", district_id }
 }
@@ -162,6 +180,17 @@ pub fn Office.measure(self, label: Str) -> ShownMeasure {
   @measures().first_where(it => it.details.label == label) else panic("there's no such measure")
 }
 
+pub fn Office.edit_measure(self, label: Str, change: fn(edit MeasureDetails)) {
+  saved = @measure(label)
+  var wanted = copy saved.details
+  change(edit wanted)
+  _ = @chief.send(Server.measures.update(@id, saved.id, Edit.of(saved.details, wanted)))
+}
+
+pub fn Office.delete_measure(self, label: Str) {
+  @chief.send(Server.measures.delete(@id, Seen.of(@measure(label))))
+}
+
 pub fn Office.withdrawing_measure(self, label: Str, note: Str = "") -> ExportCall<()> {
   Server.measure_withdrawals.record(@id, Seen.of(@measure(label)), note)
 }
@@ -170,7 +199,7 @@ pub fn Office.withdraw_measure(self, label: Str) { @chief.send(@withdrawing_meas
 
 // The newest line comes first.
 pub fn Office.history(self) -> List<Text> {
-  @chief.send(Server.history.list(@id, none)).entries.map(it => copy it.what)
+  @chief.send(Server.history.list(@id, none)).entries.map(it => "{it.who} {it.what}")
 }
 
 // ## Elections to start from

@@ -1,7 +1,6 @@
 import test_tabs { css, role }
 import server/scenarios
 import ./elections
-import ./history
 import ./main { play }
 import ./office { Office, clerk, election_on, empty_office, sample_town, small_town }
 import ./precinct_sheet { Entry, copied, sheet_of }
@@ -10,8 +9,15 @@ import ./proofs
 
 with scenarios
 
-fn district_sizes(office: Office) -> List<Text> {
-  office.districts().map(it => "{it.details.name} {it.details.precincts.size}")
+// Each district's name, and the numbers of its precincts.
+fn borders(office: Office) -> List<Text> {
+  listed = office.chief.send(Server.precincts.list(office.id))
+  office.districts().map(district => {
+    numbers = district.details.precincts.map(
+      id => Text(listed.first_where(it => it.id == id)?.details.number else "missing")
+    )
+    "{district.details.name}: {numbers.sorted().join(" ")}"
+  })
 }
 
 test "pasted precincts join their districts, and get their ballots" with test_tabs {
@@ -28,7 +34,7 @@ test "pasted precincts join their districts, and get their ballots" with test_ta
     expect tab.is_visible("Added 2 precincts.")
       and tab.is_visible("The library")
       and tab.is_visible("Oak St")
-    expect district_sizes(town.office) == ["Fire 1", "Ward 3", "Water 2"]
+    expect borders(town.office) == ["Fire: 5", "Ward: 1 2 5", "Water: 2 3"]
     expect town.ballot("5") == "Mayor: Ben Cy Ada; Council: Di Ed"
       and town.ballot("6") == "Mayor: Cy Ada Ben"
   })
@@ -66,7 +72,7 @@ test "a sheet's heading doesn't become a precinct" {
     office = small_town().office
     rows = "Precinct No.\tNeighborhood\tPolling place\tStreets\tCouncil\n5\tDocks\t\t\tWard"
     expect office.chief.send(Server.precinct_import.from_sheet(office.id, rows)) == 1
-    expect district_sizes(office) == ["Ward 3", "Water 2"]
+    expect borders(office) == ["Ward: 1 2 5", "Water: 2 3"]
   })
 }
 
@@ -91,7 +97,7 @@ test "ditto marks don't make one precinct out of two" {
     rows = "5\tHilltop\tThe library\tOak St\n6\tDocks\t\"\tElm St\tWard\n7\tMill\t\"\tAsh St\tWater"
     expect office.chief.send(Server.precinct_import.from_sheet(office.id, rows)) fails e
       and e.message.starts_with("Line 2 has a quotation mark")
-    expect district_sizes(office) == ["Ward 2", "Water 2"]
+    expect borders(office) == ["Ward: 1 2", "Water: 2 3"]
   })
 }
 
@@ -102,15 +108,6 @@ const coded_rows = "101|North|Hall|Main St|1|2\n102|South|Gym|Oak St|2|1\n103|Ea
 fn paste(office: Office, lines: [Str]) {
   rows = lines.join("\n").replace("|", "\t")
   _ = office.chief.send(Server.precinct_import.from_sheet(office.id, rows))
-}
-
-// Each district's name, and the numbers of its precincts.
-fn borders(office: Office) -> List<Text> {
-  listed = office.chief.send(Server.precincts.list(office.id))
-  office.districts().map(district => {
-    inside = listed.filter(it => district.details.precincts.has(it.id))
-    "{district.details.name}: {inside.map(it => Text(it.details.number)).join(" ")}"
-  })
 }
 
 test "quotation marks in one row don't spoil another row's cell of two lines" {
@@ -147,7 +144,7 @@ test "council district 1 isn't school district 1, and a later paste adds to each
 fn is_untouched(office: Office) -> Bool {
   office.chief.send(Server.precincts.list(office.id)).is_empty()
     and office.districts().is_empty()
-    and office.chief.send(Server.history.list(office.id, none)).entries.size == 1
+    and office.history().size == 1
 }
 
 test "a district's code is refused without a heading" {
@@ -237,7 +234,7 @@ test "the next election starts from this one's precincts and districts" with tes
     tab.type("Copy from", "Spring Election, Mar 9, 2027")
     tab.click("Add precincts")
     expect tab.texts(css("tbody tr > :nth-child(1)")) == ["1", "2", "3", "4"]
-    expect district_sizes(next) == ["Ward 2", "Water 2"] and next.contests().is_empty()
+    expect borders(next) == ["Ward: 1 2", "Water: 2 3"] and next.contests().is_empty()
     expect tab.is_visible("Delete precinct 2")
   })
 }

@@ -1,7 +1,7 @@
 import test_tabs { css, role }
 import server/scenarios
 import ./main { play }
-import ./office { clerk, empty_office, precinct_numbered, proofreader }
+import ./office { clerk, empty_office, precinct_numbered, proofreader, wait_past_election_day }
 
 with scenarios
 
@@ -58,7 +58,7 @@ test "an edit from a screen that's out of date doesn't undo someone else's" {
 test "an election that's over takes no more precincts" {
   play(() => {
     office = empty_office()
-    scenarios.wait(240h)
+    wait_past_election_day()
     expect clerk().send(Server.precincts.add(office.id, precinct_numbered("101"))) fails e
       and e.message == "This election is over, so it can't be changed."
   })

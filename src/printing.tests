@@ -5,9 +5,8 @@ import ./candidates
 import ./contests
 import ./districts { DistrictDetails }
 import ./elections
-import ./fairness { tops }
 import ./main { play }
-import ./office { Town, clerk, election_on, precinct_numbered, small_town }
+import ./office { Town, clerk, election_on, precinct_numbered, small_town, wait_past_election_day }
 import ./precincts
 import ./records { CandidateDetails, ContestDetails, PrecinctDetails }
 
@@ -99,7 +98,7 @@ test "work that touches no printed ballot goes on" {
     _ = office.add_precinct("0")
     expect town.ballot("2") == "Mayor: Ben Cy Ada; Council: Ed Di; Water Board: Flo Gus"
     expect town.ballot("4").ends_with("Fire Chief: Hal")
-    expect tops(office, town.mayor) == [2, 2, 1]
+    expect office.tops(town.mayor) == [2, 2, 1]
   })
 }
 
@@ -115,7 +114,7 @@ test "an edit to one contest doesn't shuffle the drafts of another" {
 test "once election day is over, nothing is printed and nobody withdraws" with test_tabs {
   play(() => {
     town = small_town()
-    scenarios.wait(240h)
+    wait_past_election_day()
     expect town.print(["1"]) fails e and e.message.starts_with("This election is over")
     expect town.withdraw(town.mayor, "Ada") fails e
       and e.message.starts_with("This election is over")
@@ -221,7 +220,7 @@ test "the office is told if printing has left a contest uneven" with test_tabs {
     second = copy office.chief.send(Server.precincts.list(office.id))[1]
     office.chief.send(Server.precincts.delete(office.id, Seen.of(second)))
     tab.reload()
-    expect tops(office, town.mayor) == [2, 0, 1]
+    expect office.tops(town.mayor) == [2, 0, 1]
     expect tab.texts(css(".alert.warning")) == [
       "These are uneven. Once one of a contest's ballots is printed, the others keep their order when a precinct leaves.",
     ]

@@ -14,7 +14,7 @@ import ./measures { ShownMeasure }
 import ./model { Kind, Model, Move, Proposal, Race, Runner }
 import ./office {
   Office, Town, clerk, election_on, empty_office, precinct_numbered, proofreader, sample_town,
-  small_town,
+  small_town, wait_past_election_day,
 }
 import ./precinct_import
 import ./precincts
@@ -132,7 +132,7 @@ test "each kind of edit is tried on an election that's over" {
   set_time_limit(5m)
   play(() => {
     var trial = partly_printed(true)
-    scenarios.wait(240h)
+    wait_past_election_day()
     trial.now = look_at(trial.office)
     for kind in Kind.all {
       trial.take_step(Step { kind, first: 2, second: 0, is_by_chief: true })
@@ -148,7 +148,7 @@ test "each kind of edit is tried on a past election with nothing printed, publis
     town.office.withdraw_measure("Levy")
     if each(true, false) { town.office.publish() }
     var trial = Trial(town)
-    scenarios.wait(240h)
+    wait_past_election_day()
     trial.now = look_at(trial.office)
     kind = Kind.all[each(0..Kind.all.size)]
     trial.take_step(Step { kind, first: 0, second: 0, is_by_chief: each(false, true) })
@@ -159,7 +159,7 @@ test "each kind of edit is tried on a past election with nothing printed, publis
 test "if a past election is published just as a clerk reopens it, it isn't changed afterward" {
   play(() => {
     (office, cleo) = (empty_office(), clerk())
-    scenarios.wait(240h)
+    wait_past_election_day()
     postponing = Edit.of(election_on("2027-03-09"), election_on("2027-04-06"))
     simulate(only: [], () => {
       replies = tasks.map_index(2, i => if i == 0 {

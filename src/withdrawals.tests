@@ -1,7 +1,6 @@
 import test_tabs { BrowserTab, css, open_tab }
 import server/scenarios
 import ./candidates
-import ./fairness { tops }
 import ./main { play }
 import ./office { Town, clerk, sample_town, small_town }
 
@@ -20,7 +19,7 @@ test "before printing, a withdrawal takes the name off, and the others share the
     town = small_town()
     town.withdraw(town.mayor, "Ada")
     expect town.ballot("1") == "Mayor: Ben Cy; Council: Di Ed" and noticed(town, "1").is_empty()
-    expect tops(town.office, town.mayor) == [2, 2]
+    expect town.office.tops(town.mayor) == [2, 2]
   })
 }
 
@@ -43,7 +42,7 @@ test "when only some are printed, the rest drop the name and even out the top po
     expect town.ballot("2").starts_with("Mayor: Ben Cy Ada;")
       and noticed(town, "2") == ["Ada, Mayor"]
     expect town.ballot("1").starts_with("Mayor: Cy Ben;") and noticed(town, "1").is_empty()
-    expect tops(town.office, town.mayor) == [2, 2]
+    expect town.office.tops(town.mayor) == [2, 2]
   })
 }
 
