@@ -153,7 +153,7 @@ fn show_edits(town: Town) {
   renaming = Edit.of(DistrictDetails { name: "Fire" }, DistrictDetails { name: "Air" })
   _ = chief.send(Server.districts.update(id, town.office.add_district("Fire", []), renaming))
   chief.send(Server.districts.delete(id, Seen.of(town.office.districts()[0])))
-  town.withdraw(town.council, "Ed")
+  town.office.withdraw(town.council, "Ed")
   _ = chief.send(Server.withdrawals.reword(id, town.council, 2, Edit.of("", "He has moved.")))
   (bond, levy) = (town.office.add_measure("Bond"), town.office.add_measure("Levy", town.ward))
   chief.send(Server.measures.move(id, levy, bond))

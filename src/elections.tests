@@ -35,7 +35,7 @@ test "a clerk adds an election, and corrects its title" with test_tabs {
 test "the chief publishes an election, hides it and deletes it" with test_tabs {
   play(() => {
     town = small_town()
-    town.withdraw(town.mayor, "Ada")
+    town.office.withdraw(town.mayor, "Ada")
     office = town.office
     tab = office.chief.open_tab("/office/{office.id}")
     tab.click("Publish")
@@ -70,7 +70,7 @@ test "election day lasts until it has ended in every time zone" {
 test "a hidden election that's over is only reopened by a new date, if nothing was printed" {
   play(() => {
     (town, is_printed) = (small_town(), each(false, true))
-    if is_printed { town.print(["1"]) }
+    if is_printed { town.office.print(["1"]) }
     wait_past_election_day()
     office = town.office
     expect office.add_precinct("5") fails e and e.message.starts_with("This election is over")
@@ -151,7 +151,7 @@ test "the refusal says to hide a past election unless it's printed, even to a fo
   play(() => {
     (town, is_printed) = (small_town(), each(false, true))
     (office, seen) = (town.office, town.office.election())
-    if is_printed { town.print(["1"]) }
+    if is_printed { office.print(["1"]) }
     office.publish()
     wait_past_election_day()
     why = if is_printed { "Ballots are already printed" } else { hide_first }
@@ -194,9 +194,9 @@ test "once a past election is hidden, it can be put right and published again, o
 test "deleting an election leaves the others as they were" {
   play(() => {
     (kept, doomed) = (small_town(), small_town())
-    for town in [kept, doomed] { town.withdraw(town.mayor, "Ada") }
-    before = kept.proof_of("2")
+    for town in [kept, doomed] { town.office.withdraw(town.mayor, "Ada") }
+    before = kept.office.proof_of("2")
     doomed.office.chief.send(Server.elections.delete(Seen.of(doomed.office.election())))
-    expect kept.proof_of("2") == before
+    expect kept.office.proof_of("2") == before
   })
 }

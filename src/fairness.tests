@@ -51,8 +51,8 @@ test "top positions stay even whenever a contest's precincts or candidates chang
 test "a ward's contest is still rotated evenly after a ballot outside the ward is printed" {
   play(() => {
     town = small_town()
-    town.print(["4"])
-    town.withdraw(town.council, "Di")
+    town.office.print(["4"])
+    town.office.withdraw(town.council, "Di")
     town.office.add_candidate(town.council, "Late")
     expect town.office.tops(town.council) == [1, 1]
   })
@@ -62,8 +62,8 @@ test "a withdrawn name that's first on a printed ballot is counted, and causes n
     with test_tabs {
   play(() => {
     town = sample_town()
-    town.print(["101", "102"])
-    town.withdraw(town.mayor, "Marisol Vega")
+    town.office.print(["101", "102"])
+    town.office.withdraw(town.mayor, "Marisol Vega")
     tab = town.office.chief.open_tab("/office/{town.office.id}/contests/{town.mayor}")
     expect tab.texts(css(".shares li > :first-child"))
       == ["Thomas Okafor", "June Lindqvist", "Marisol Vega Withdrawn"]
@@ -72,7 +72,7 @@ test "a withdrawn name that's first on a printed ballot is counted, and causes n
     expect tab.count(css(".alert.warning")) == 0
 
     // June Lindqvist is first on no printed ballot.
-    for name in ["Thomas Okafor", "June Lindqvist"] { town.withdraw(town.mayor, name) }
+    for name in ["Thomas Okafor", "June Lindqvist"] { town.office.withdraw(town.mayor, name) }
     tab.reload()
     expect tab.texts(css(".shares li > :first-child"))
       == ["Marisol Vega Withdrawn", "Thomas Okafor Withdrawn"]

@@ -53,7 +53,7 @@ test "inviting someone again under a colleague's name doesn't change who did wha
     _ = send_invitation(office.chief, "early", :proofreader, shown_as: "Pat Early")
     (first, _) = invited("first", :chief, shown_as: "Ann Lee")
     (second, _) = invited("second", :clerk, shown_as: "Ann Lee")
-    first.send(town.printing(["101"]))
+    first.send(office.printing(["101"]))
     _ = second.send(Server.precincts.add(office.id, precinct_numbered("105")))
     _ = send_invitation(second, "early", :proofreader, shown_as: "Ann Lee")
     if each(false, true) {

@@ -29,7 +29,7 @@ fn outdated(town: Town, before: Map<Text, Text>) -> List<Text> {
 
 // The last names in one contest, from the top of the ballot.
 fn reads(town: Town, number: Str, contest_id: Str) -> Text {
-  sections = town.proof_of(number).ballot.sections.filter(it => it.contest_id == contest_id)
+  sections = town.office.proof_of(number).ballot.sections.filter(it => it.contest_id == contest_id)
   names = sections.flat_map(section => section.candidates.map(it => copy it.details.name))
   names.map(name => Text(name.cut(' ').1 else name)).join(", ")
 }
@@ -44,8 +44,8 @@ fn moving_border(
   leaving: [Str] = [],
   joining: [Str] = [],
 ) -> ExportCall<DistrictDetails> {
-  gone = leaving.map(number => copy town.proof_of(number).summary.precinct_id)
-  come = joining.map(number => copy town.proof_of(number).summary.precinct_id)
+  gone = leaving.map(number => copy town.office.proof_of(number).summary.precinct_id)
+  come = joining.map(number => copy town.office.proof_of(number).summary.precinct_id)
   town.office.editing_district(district_id, it => {
     it.precincts = it.precincts.filter(id => not gone.has(id)) + come
   })
@@ -64,7 +64,7 @@ test "a new precinct changes no other proof, and one that was open can still be 
     with test_tabs {
   play(() => {
     town = sample_town()
-    if each(false, true) { town.print(["101", "102"]) }
+    if each(false, true) { town.office.print(["101", "102"]) }
     before = codes(town)
     tab = town.office.chief.open_tab("/office/{town.office.id}/ballots/quarry")
     _ = clerk().send(adding_depot(town))
@@ -76,7 +76,7 @@ test "a new precinct changes no other proof, and one that was open can still be 
     tab.click("Mark as printed")
     tab.click("Yes, mark as printed")
     expect tab.texts(css("aside .badge")) == ["Printed"]
-    expect town.proof_of("304").summary.printed_at is not none
+    expect town.office.proof_of("304").summary.printed_at is not none
   })
 }
 
@@ -137,7 +137,8 @@ test "a precinct leaves a district and comes back, and no other proof changes" {
     (town, cleo) = (sample_town(), clerk())
     before = codes(town)
     _ = cleo.send(moving_border(town, "water", leaving: ["102"]))
-    expect reads(town, "102", "water_board") == "" and not town.voting_on("Measure A").has("102")
+    expect reads(town, "102", "water_board") == ""
+      and not town.office.voting_on("Measure A").has("102")
     expect outdated(town, before) == ["102"]
     _ = cleo.send(moving_border(town, "water", joining: ["102"]))
     expect reads(town, "102", "water_board") == "Moss, Abara" and codes(town) == before
@@ -206,7 +207,7 @@ test "nothing is reordered if a precinct that joins in the same edit makes up fo
 test "a contest that's on a printed ballot is left uneven, until a new precinct makes up for it" {
   play(() => {
     town = sample_town()
-    town.print(["101"])
+    town.office.print(["101"])
     before = codes(town)
     clerk().send(town.office.deleting_precinct("103"))
     expect town.office.tops("executive") == [4, 4, 2]
@@ -224,11 +225,11 @@ test "a new starting order redoes that contest by number, and no other" {
   play(() => {
     (town, cleo) = (sample_town(), clerk())
     _ = cleo.send(adding_depot(town))
-    before = town.proofs()
-    first = town.candidate("sheriff", "Dale Whitcomb").id
-    moved = town.candidate("sheriff", "Renée Baptiste").id
+    before = town.office.proofs()
+    first = town.office.candidate("sheriff", "Dale Whitcomb").id
+    moved = town.office.candidate("sheriff", "Renée Baptiste").id
     cleo.send(Server.candidates.move(town.office.id, "sheriff", moved, first))
-    for at, shown in town.proofs() {
+    for at, shown in town.office.proofs() {
       number = shown.summary.number
       is_hers = number is "101" | "103" | "105" | "202" | "301" | "303"
       expect reads(town, number, "sheriff")
@@ -268,7 +269,7 @@ test "a clerk deletes a precinct, and the contest's screen shows the orders that
 test "if two clerks add precincts just as the chief prints another, all three succeed" {
   play(() => {
     (town, clerks) = (sample_town(), [clerk(), clerk("dan")])
-    (before, printing) = (codes(town), town.printing(["304"]))
+    (before, printing) = (codes(town), town.office.printing(["304"]))
     simulate(only: [], () => {
       replies = tasks.map_index(3, i => if i == 2 {
         town.office.chief.post_call(printing)

@@ -6,7 +6,7 @@ import ./office { Office, Town, clerk, sample_town, signed_in }
 with scenarios
 
 fn noticed(town: Town, number: Str) -> List<Text> {
-  town.proof_of(number).measure_notices.map(it => "{it.label}, {it.title}: {it.note}")
+  town.office.proof_of(number).measure_notices.map(it => "{it.label}, {it.title}: {it.note}")
 }
 
 fn undoing(town: Town) -> calls.ExportCall<()> {
@@ -20,19 +20,19 @@ fn rewording(town: Town, note: Note) -> calls.ExportCall<Note> {
 test "a printed ballot keeps a withdrawn measure and drafts drop it, until the chief undoes that" {
   play(() => {
     (town, cleo) = (sample_town(), clerk())
-    town.print(["102"])
-    before = town.proofs()
+    town.office.print(["102"])
+    before = town.office.proofs()
     withdrawing = town.office.withdrawing_measure("Measure A", "Struck by court order.")
     expect cleo.send(withdrawing) fails e and e.kind is :forbidden
     town.office.chief.send(withdrawing)
-    expect town.voting_on("Measure A") == ["102"]
+    expect town.office.voting_on("Measure A") == ["102"]
     expect noticed(town, "102") == ["Measure A, Water Main Bond: Struck by court order."]
-    expect town.proofs().sum(it => it.summary.notice_count) == 1
-    expect town.proof_of("102").summary.fingerprint == before[1].summary.fingerprint
+    expect town.office.proofs().sum(it => it.summary.notice_count) == 1
+    expect town.office.proof_of("102").summary.fingerprint == before[1].summary.fingerprint
 
     expect cleo.send(undoing(town)) fails e and e.kind is :forbidden
     town.office.chief.send(undoing(town))
-    expect town.proofs() == before
+    expect town.office.proofs() == before
     expect town.office.history()[..2] == [
       "Chief Clerk undid the withdrawal of Measure A, Water Main Bond (Clearwater Water District)",
       "Chief Clerk withdrew Measure A, Water Main Bond (Clearwater Water District)",
@@ -43,9 +43,9 @@ test "a printed ballot keeps a withdrawn measure and drafts drop it, until the c
 test "a withdrawal can't be undone while a precinct in its area is printed without the measure" {
   play(() => {
     town = sample_town()
-    town.print(["101", "102"])
+    town.office.print(["101", "102"])
     town.office.withdraw_measure("Measure A")
-    town.print(["103"])
+    town.office.print(["103"])
     expect town.office.chief.send(undoing(town)) fails e
       and e.message
         == "The ballot for precinct 103 was printed without Measure A, so it can't return."
@@ -56,15 +56,15 @@ test "a printed precinct may join a withdrawn measure's district, and leave if i
   play(() => {
     town = sample_town()
     (office, zoo) = (town.office, town.office.add_district("Zoo", ["riverside"]))
-    town.office.edit_measure("Measure A", it => it.district_id = zoo)
-    town.print(["101", "102"])
+    office.edit_measure("Measure A", it => it.district_id = zoo)
+    office.print(["101", "102"])
     office.withdraw_measure("Measure A")
     expect office.edit_district(zoo, it => it.precincts.clear()) fails e
       and e.message.contains("102")
     expect office.edit_district(zoo, it => it.name = "Park") fails e and e.message.contains("102")
 
     office.edit_district(zoo, it => it.precincts.push("old_town"))
-    expect town.voting_on("Measure A") == ["102"] and noticed(town, "101").is_empty()
+    expect office.voting_on("Measure A") == ["102"] and noticed(town, "101").is_empty()
     expect office.chief.send(undoing(town)) fails e
       and e.message.contains("101 was printed without")
     office.edit_district(zoo, it => it.precincts = ["riverside"])
@@ -108,7 +108,7 @@ test "a stale withdrawal, rewording or undoing is refused" {
 test "the chief withdraws a measure, rewords its notice, and undoes it" with test_tabs {
   play(() => {
     town = sample_town()
-    town.print(["102"])
+    town.office.print(["102"])
     address = "/office/{town.office.id}/measures"
     tab = town.office.chief.open_tab(address)
     tab.click("Withdraw Measure A")
@@ -124,14 +124,14 @@ test "the chief withdraws a measure, rewords its notice, and undoes it" with tes
     expect tab.texts(css(".notice .note")) == ["Struck by court order."]
     expect tab.texts(css(".measure .badge")) == ["Withdrawn"]
 
-    posted = town.proof_of("102").measure_notices[0].at
+    posted = town.office.proof_of("102").measure_notices[0].at
     scenarios.wait(1m)
     tab.click("Measures")
     tab.click("Reword the notice about Measure A")
     tab.type("A note for voters, if any", "On appeal.")
     tab.click("Save")
     expect noticed(town, "102") == ["Measure A, Water Main Bond: On appeal."]
-    expect town.proof_of("102").measure_notices[0].at == posted
+    expect town.office.proof_of("102").measure_notices[0].at == posted
     tab.click("Undo the withdrawal of Measure A")
     tab.click("Undo withdrawal")
     expect tab.is_visible("Withdraw Measure A") and noticed(town, "102").is_empty()
@@ -142,9 +142,9 @@ test "a measure's notice follows the candidates' and counts with them, and is fi
     with test_tabs {
   play(() => {
     town = sample_town()
-    town.print(["102"])
+    town.office.print(["102"])
     town.office.withdraw_measure("Measure A")
-    town.print(["103"])
+    town.office.print(["103"])
     chiefs = town.office.chief.open_tab("/office/{town.office.id}/measures")
     chiefs.click("Undo the withdrawal of Measure A")
     chiefs.click("Undo withdrawal")
@@ -152,7 +152,7 @@ test "a measure's notice follows the candidates' and counts with them, and is fi
     chiefs.close()
 
     scenarios.wait(48h)
-    town.withdraw(town.water_board, "Ingrid Moss")
+    town.office.withdraw(town.water_board, "Ingrid Moss")
     tab = open_tab("/")
     expect tab.texts(css(".tile .badge")) == ["2 notices", "1 notice"]
     hers = "Ingrid Moss has withdrawn from the contest for Water Commissioner (Clearwater Water District)."
@@ -176,7 +176,7 @@ test "measures' notices are in ballot order, and just those measures are marked"
   play(() => {
     town = sample_town()
     for label in ["B", "C"] { _ = town.office.add_measure(label) }
-    town.print(["102"])
+    town.office.print(["102"])
     for label in ["C", "Measure A"] {
       town.office.chief.send(town.office.withdrawing_measure(label, "{label} was struck."))
     }

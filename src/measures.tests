@@ -132,24 +132,25 @@ const library_site = MeasureDetails {
 test "the sample's bond is on just the water district's ballots, and the others keep their codes" {
   play(() => {
     town = sample_town()
-    expect town.voting_on("Measure A") == water_precincts
+    expect town.office.voting_on("Measure A") == water_precincts
     for number in water_precincts {
-      expect town.proof_of(number).ballot.measures.map(it => it.choices.join(" ")) == ["Yes No"]
+      expect town.office.proof_of(number).ballot.measures.map(it => it.choices.join(" "))
+        == ["Yes No"]
     }
 
-    expect town.proof_of("101").summary.fingerprint.starts_with("87f46cd5")
-    expect town.proof_of("304").summary.fingerprint.starts_with("17596a5b")
+    expect town.office.proof_of("101").summary.fingerprint.starts_with("87f46cd5")
+    expect town.office.proof_of("304").summary.fingerprint.starts_with("17596a5b")
   })
 }
 
 test "a measure changes the codes of just its own ballots, and shuffles no contest" {
   play(() => {
     (town, cleo) = (sample_town(), clerk())
-    before = town.proofs()
+    before = town.office.proofs()
     id = cleo.send(Server.measures.add(town.office.id, library_site))
-    added = town.proofs()
+    added = town.office.proofs()
     cleo.send(Server.measures.move(town.office.id, id, "water_bond"))
-    moved = town.proofs()
+    moved = town.office.proofs()
     for at in 0..11 {
       last = added[at].ballot.measures.last() else panic("it has no measures")
       expect last.question == library_site.question and last.choices == library_site.choices
@@ -161,14 +162,14 @@ test "a measure changes the codes of just its own ballots, and shuffles no conte
     }
 
     _ = town.office.add_precinct("401")
-    expect town.voting_on("Question 1").size == 12
+    expect town.office.voting_on("Question 1").size == 12
   })
 }
 
 test "a printed ballot's measures can't change, but the drafts' can" {
   play(() => {
     town = sample_town()
-    town.print(["102"])
+    town.office.print(["102"])
     locked = "Measure A is on the printed ballot for precinct 102, so it can't be changed."
     expect town.office.edit_measure(
       "Measure A",
@@ -182,10 +183,10 @@ test "a printed ballot's measures can't change, but the drafts' can" {
         == "The ballot for precinct 102 is already printed, so its measures and their order can't change."
 
     town.office.edit_district("water", it => it.precincts.push("quarry"))
-    expect town.voting_on("Measure A") == water_precincts + ["304"]
+    expect town.office.voting_on("Measure A") == water_precincts + ["304"]
     _ = town.office.add_measure("Measure B", town.ward)
-    expect town.voting_on("Measure B") == ["201", "202", "203"]
-    printing = town.printing(["203"])
+    expect town.office.voting_on("Measure B") == ["201", "202", "203"]
+    printing = town.office.printing(["203"])
     town.office.edit_measure("Measure B", it => it.question = "Shall we lend?")
     expect town.office.chief.send(printing) fails e and e.message.contains("203 has changed since")
   })
@@ -195,10 +196,10 @@ test "measures can be reordered until two of them are on one printed ballot" {
   play(() => {
     town = sample_town()
     (office, id) = (town.office, town.office.add_measure("Measure B", town.ward))
-    town.print(["102", "201"])
+    office.print(["102", "201"])
     office.chief.send(Server.measures.move(office.id, id, "water_bond"))
-    town.print(["203"])
-    expect town.proof_of("203").ballot.measures.map(it => copy it.label)
+    office.print(["203"])
+    expect office.proof_of("203").ballot.measures.map(it => copy it.label)
       == ["Measure B", "Measure A"]
     expect office.chief.send(Server.measures.move(office.id, id, none)) fails e
       and e.message.contains("precinct 203 is already printed")
@@ -354,7 +355,7 @@ test "a proofreader only reads the measures, and a clerk can't save one that's j
     tab = clerk().open_tab(address)
     tab.click("Edit Measure A")
     tab.type("Title", "Sewer Bond")
-    town.print(["102"])
+    town.office.print(["102"])
     scenarios.wait(5s)
     tab.click("Save")
     expect tab.has_text(css("form"), "Measure A is on the printed ballot for precinct 102")

@@ -17,13 +17,13 @@ test "a voter gets one notice for each leaver on their own ballot, with that per
   play(() => {
     town = small_town()
     town.office.publish()
-    town.print(["1", "3"])
+    town.office.print(["1", "3"])
     for (contest_id, name) in [
       (town.water_board, "Flo"),
       (town.council, "Di"),
       (town.mayor, "Ada"),
     ] {
-      seen = Seen.of(town.candidate(contest_id, name))
+      seen = Seen.of(town.office.candidate(contest_id, name))
       town.office.chief.send(
         Server.withdrawals.record(town.office.id, contest_id, seen, "Bye, {name}")
       )

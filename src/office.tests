@@ -161,6 +161,19 @@ pub fn Office.contest(self, id: Str) -> ShownContest { @chief.send(Server.contes
 
 pub fn Office.contests(self) -> List<ShownContest> { @chief.send(Server.contests.list(@id)) }
 
+pub fn Office.candidate(self, contest_id: Str, name: Str) -> ShownCandidate {
+  @contest(contest_id).candidates.first_where(it => it.details.name == name)
+    else panic("there's no such candidate")
+}
+
+pub fn Office.withdrawing(self, contest_id: Str, name: Str) -> ExportCall<()> {
+  Server.withdrawals.record(@id, contest_id, Seen.of(@candidate(contest_id, name)), "")
+}
+
+pub fn Office.withdraw(self, contest_id: Str, name: Str) {
+  @chief.send(@withdrawing(contest_id, name))
+}
+
 // How many of a contest's ballots each name is first on.
 pub fn Office.tops(self, contest_id: Str) -> List<Int> {
   @chief.send(Server.fairness.of_contest(@id, contest_id)).shares.map(it => it.tops)
@@ -202,6 +215,48 @@ pub fn Office.history(self) -> List<Text> {
   @chief.send(Server.history.list(@id, none)).entries.map(it => "{it.who} {it.what}")
 }
 
+// ## Its ballots, by precinct number
+
+pub fn Office.proof_of(self, number: Str) -> Proof {
+  listed = @chief.send(Server.proofs.list(@id))
+  found = listed.first_where(it => it.number == number) else panic("there's no such precinct")
+  @chief.send(Server.proofs.one(@id, found.precinct_id))
+}
+
+pub fn Office.ballot(self, number: Str) -> Text { in_words(@proof_of(number).ballot) }
+
+// The numbers of the precincts whose ballots have this measure.
+pub fn Office.voting_on(self, label: Str) -> List<Text> {
+  @proofs()
+    .filter(shown => shown.ballot.measures.any(it => it.label == label))
+    .map(it => copy it.summary.number)
+}
+
+pub fn Office.proofs(self) -> List<Proof> {
+  listed = @chief.send(Server.proofs.list(@id))
+  listed.map(it => @chief.send(Server.proofs.one(@id, it.precinct_id)))
+}
+
+// The call that marks these precincts' ballots, as they are now.
+pub fn Office.printing(self, numbers: [Str]) -> ExportCall<()> {
+  seen = numbers.map(number => {
+    summary = copy @proof_of(number).summary
+    SeenBallot { precinct_id: summary.precinct_id, fingerprint: summary.fingerprint }
+  })
+
+  Server.printing.mark_printed(@id, Seen.of(seen))
+}
+
+pub fn Office.print(self, numbers: [Str]) { @chief.send(@printing(numbers)) }
+
+pub fn in_words(ballot: Ballot) -> Text {
+  lines = ballot.sections.map(section => {
+    "{section.title}: {section.candidates.map(it => copy it.details.name).join(" ")}"
+  })
+
+  lines.join("; ")
+}
+
 // ## Elections to start from
 
 // Four precincts, numbered from 1. The ward has 1 and 2, and the water district has 2 and 3.
@@ -238,57 +293,4 @@ pub fn sample_town() -> Town {
     council: "council_2",
     water_board: "water_board",
   }
-}
-
-pub fn Town.proof_of(self, number: Str) -> Proof {
-  listed = @office.chief.send(Server.proofs.list(@office.id))
-  found = listed.first_where(it => it.number == number) else panic("there's no such precinct")
-  @office.chief.send(Server.proofs.one(@office.id, found.precinct_id))
-}
-
-pub fn Town.ballot(self, number: Str) -> Text { in_words(@proof_of(number).ballot) }
-
-// The numbers of the precincts whose ballots have this measure.
-pub fn Town.voting_on(self, label: Str) -> List<Text> {
-  @proofs()
-    .filter(shown => shown.ballot.measures.any(it => it.label == label))
-    .map(it => copy it.summary.number)
-}
-
-pub fn Town.proofs(self) -> List<Proof> {
-  listed = @office.chief.send(Server.proofs.list(@office.id))
-  listed.map(it => @office.chief.send(Server.proofs.one(@office.id, it.precinct_id)))
-}
-
-// The call that marks these precincts' ballots, as they are now.
-pub fn Town.printing(self, numbers: [Str]) -> ExportCall<()> {
-  seen = numbers.map(number => {
-    summary = copy @proof_of(number).summary
-    SeenBallot { precinct_id: summary.precinct_id, fingerprint: summary.fingerprint }
-  })
-
-  Server.printing.mark_printed(@office.id, Seen.of(seen))
-}
-
-pub fn Town.print(self, numbers: [Str]) { @office.chief.send(@printing(numbers)) }
-
-pub fn Town.candidate(self, contest_id: Str, name: Str) -> ShownCandidate {
-  @office.contest(contest_id).candidates.first_where(it => it.details.name == name)
-    else panic("there's no such candidate")
-}
-
-pub fn Town.withdrawing(self, contest_id: Str, name: Str) -> ExportCall<()> {
-  Server.withdrawals.record(@office.id, contest_id, Seen.of(@candidate(contest_id, name)), "")
-}
-
-pub fn Town.withdraw(self, contest_id: Str, name: Str) {
-  @office.chief.send(@withdrawing(contest_id, name))
-}
-
-pub fn in_words(ballot: Ballot) -> Text {
-  lines = ballot.sections.map(section => {
-    "{section.title}: {section.candidates.map(it => copy it.details.name).join(" ")}"
-  })
-
-  lines.join("; ")
 }

@@ -60,9 +60,9 @@ test "in each of the office's lists, the buttons are apart and in the window, at
     _ = (office.add_precinct(long[..20]), office.add_district(long, []))
     contest = office.add_contest(long, town.ward, names: [long, "Hal"])
     _ = (office.add_measure(long[..20], town.ward), office.add_measure("Levy", town.ward))
-    town.print(["101"])
-    town.withdraw(contest, "Hal")
-    town.withdraw(town.mayor, "Marisol Vega")
+    office.print(["101"])
+    office.withdraw(contest, "Hal")
+    office.withdraw(town.mayor, "Marisol Vega")
     office.withdraw_measure("Levy")
     _ = (
       invited("cleo", :clerk),

@@ -35,8 +35,8 @@ test "pasted precincts join their districts, and get their ballots" with test_ta
       and tab.is_visible("The library")
       and tab.is_visible("Oak St")
     expect borders(town.office) == ["Fire: 5", "Ward: 1 2 5", "Water: 2 3"]
-    expect town.ballot("5") == "Mayor: Ben Cy Ada; Council: Di Ed"
-      and town.ballot("6") == "Mayor: Cy Ada Ben"
+    expect town.office.ballot("5") == "Mayor: Ben Cy Ada; Council: Di Ed"
+      and town.office.ballot("6") == "Mayor: Cy Ada Ben"
   })
 }
 
@@ -63,7 +63,7 @@ test "a precinct joins its district, though the sheet has an extra space in the 
     office = town.office
     _ = office.add_contest("Trustee", office.add_district("Fire Board", []), names: ["Hal"])
     _ = office.chief.send(Server.precinct_import.from_sheet(office.id, "5\tDocks\t\t\tFire  Board"))
-    expect town.ballot("5") == "Mayor: Ben Cy Ada; Trustee: Hal"
+    expect office.ballot("5") == "Mayor: Ben Cy Ada; Trustee: Hal"
   })
 }
 
@@ -208,7 +208,7 @@ test "a ditto mark of any shape is refused, and the cells can then be written ou
     expect office.chief.send(Server.precincts.list(office.id)).size == 11
     expect office.districts().size == 5
     paste(office, [depot, "106|Yard|The “Old” Hall|Yard St|Council Ward 1"])
-    expect ["105", "106"].all(number => town.ballot(number).contains("Council Member"))
+    expect ["105", "106"].all(number => office.ballot(number).contains("Council Member"))
   })
 }
 
@@ -225,7 +225,7 @@ test "a district that's saved as a code is copied to the next election as it is"
 test "the next election starts from this one's precincts and districts" with test_tabs {
   play(() => {
     town = small_town()
-    town.print(["2"])
+    town.office.print(["2"])
     chief = town.office.chief
     next = Office { chief, id: chief.send(Server.elections.add(election_on("2027-11-02"))) }
     tab = chief.open_tab("/office/{next.id}/precincts")

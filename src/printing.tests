@@ -15,7 +15,7 @@ with scenarios
 // Precinct 2 is in every contest.
 fn town_in_print() -> Town {
   town = small_town()
-  town.print(["2"])
+  town.office.print(["2"])
   town
 }
 
@@ -23,9 +23,9 @@ test "marking one ballot as printed changes no ballot" {
   play(() => {
     town = small_town()
     numbers = ["1", "2", "3", "4"]
-    before = numbers.map(number => town.ballot(number))
-    town.print([numbers[each(0..4)]])
-    expect numbers.map(number => town.ballot(number)) == before
+    before = numbers.map(number => town.office.ballot(number))
+    town.office.print([numbers[each(0..4)]])
+    expect numbers.map(number => town.office.ballot(number)) == before
   })
 }
 
@@ -96,8 +96,8 @@ test "work that touches no printed ballot goes on" {
       "Hal",
     ])
     _ = office.add_precinct("0")
-    expect town.ballot("2") == "Mayor: Ben Cy Ada; Council: Ed Di; Water Board: Flo Gus"
-    expect town.ballot("4").ends_with("Fire Chief: Hal")
+    expect office.ballot("2") == "Mayor: Ben Cy Ada; Council: Ed Di; Water Board: Flo Gus"
+    expect office.ballot("4").ends_with("Fire Chief: Hal")
     expect office.tops(town.mayor) == [2, 2, 1]
   })
 }
@@ -105,9 +105,9 @@ test "work that touches no printed ballot goes on" {
 test "an edit to one contest doesn't shuffle the drafts of another" {
   play(() => {
     town = small_town()
-    town.print(["4"])
+    town.office.print(["4"])
     town.office.add_candidate(town.council, "Late")
-    expect town.ballot("1") == "Mayor: Ada Ben Cy; Council: Di Ed Late"
+    expect town.office.ballot("1") == "Mayor: Ada Ben Cy; Council: Di Ed Late"
   })
 }
 
@@ -115,8 +115,8 @@ test "once election day is over, nothing is printed and nobody withdraws" with t
   play(() => {
     town = small_town()
     wait_past_election_day()
-    expect town.print(["1"]) fails e and e.message.starts_with("This election is over")
-    expect town.withdraw(town.mayor, "Ada") fails e
+    expect town.office.print(["1"]) fails e and e.message.starts_with("This election is over")
+    expect town.office.withdraw(town.mayor, "Ada") fails e
       and e.message.starts_with("This election is over")
     tab = town.office.chief.open_tab("/office/{town.office.id}")
     expect tab.is_visible("Over") and not tab.is_visible("Mark as printed")
@@ -128,26 +128,26 @@ test "once election day is over, nothing is printed and nobody withdraws" with t
 test "nothing is marked if one of the ballots has changed since the chief saw it" {
   play(() => {
     town = small_town()
-    printing = town.printing(["4", "1"])
+    printing = town.office.printing(["4", "1"])
     town.office.add_candidate(town.council, "Late")
     expect town.office.chief.send(printing) fails e
       and e.message == "The ballot for precinct 1 has changed since you saw it. Check it again."
-    expect town.proof_of("4").summary.printed_at is none
+    expect town.office.proof_of("4").summary.printed_at is none
   })
 }
 
 test "only the chief marks a ballot, once, and that outlasts a restart" {
   play(() => {
     town = small_town()
-    expect clerk().send(town.printing(["1"])) fails e
+    expect clerk().send(town.office.printing(["1"])) fails e
       and e.message == "Only a chief clerk can mark ballots as printed."
-    town.print(["1", "1"])
-    first = town.proof_of("1")
+    town.office.print(["1", "1"])
+    first = town.office.proof_of("1")
     kill()
     scenarios.wait(1h)
     start([])
-    town.print(["1"])
-    expect first.summary.printed_at is not none and town.proof_of("1") == first
+    town.office.print(["1"])
+    expect first.summary.printed_at is not none and town.office.proof_of("1") == first
   })
 }
 
@@ -156,7 +156,7 @@ test "a ballot with no contests can't be printed" {
     town = small_town()
     deleting = Server.contests.delete(town.office.id, Seen.of(town.office.contest(town.mayor)))
     town.office.chief.send(deleting)
-    expect town.print(["4"]) fails e and e.message.contains("has no contests")
+    expect town.office.print(["4"]) fails e and e.message.contains("has no contests")
   })
 }
 
@@ -194,7 +194,7 @@ test "a ballot that changes under the chief's eyes isn't marked by their next pr
     tab.click("Mark as printed")
     tab.click("Yes, mark as printed")
     expect tab.has_text(css("body"), "changed since")
-    expect town.proof_of("1").summary.printed_at is none
+    expect town.office.proof_of("1").summary.printed_at is none
   })
 }
 
@@ -214,7 +214,7 @@ test "the office is told if printing has left a contest uneven" with test_tabs {
   play(() => {
     town = small_town()
     office = town.office
-    town.print(["1", "4"])
+    office.print(["1", "4"])
     tab = office.chief.open_tab("/office/{office.id}/contests/{town.mayor}")
     expect tab.count(css(".alert.warning")) == 0
     second = copy office.chief.send(Server.precincts.list(office.id))[1]

@@ -8,10 +8,10 @@ with scenarios
 test "each ballot has just the contests of the districts that its precinct is in" {
   play(() => {
     town = small_town()
-    expect town.ballot("1") == "Mayor: Ada Ben Cy; Council: Di Ed"
-    expect town.ballot("2") == "Mayor: Ben Cy Ada; Council: Ed Di; Water Board: Flo Gus"
-    expect town.ballot("3") == "Mayor: Cy Ada Ben; Water Board: Gus Flo"
-    expect town.ballot("4") == "Mayor: Ada Ben Cy"
+    expect town.office.ballot("1") == "Mayor: Ada Ben Cy; Council: Di Ed"
+    expect town.office.ballot("2") == "Mayor: Ben Cy Ada; Council: Ed Di; Water Board: Flo Gus"
+    expect town.office.ballot("3") == "Mayor: Cy Ada Ben; Water Board: Gus Flo"
+    expect town.office.ballot("4") == "Mayor: Ada Ben Cy"
   })
 }
 

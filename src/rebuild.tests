@@ -105,12 +105,12 @@ fn partly_printed(has_measures: Bool) -> Trial {
   _ = town.office.add_contest("Library Board", town.office.add_district("Library", []))
   _ = town.office.add_district("Zoo", town.precincts[..1])
   var trial = Trial(town)
-  town.withdraw(town.council, "Di")
+  town.office.withdraw(town.council, "Di")
   if has_measures { town.office.withdraw_measure("Levy") }
-  town.print(["1"])
+  town.office.print(["1"])
   if has_measures { town.office.withdraw_measure("Bond") }
-  town.withdraw(town.mayor, "Ada")
-  town.withdraw(town.water_board, "Gus")
+  town.office.withdraw(town.mayor, "Ada")
+  town.office.withdraw(town.water_board, "Gus")
   trial.now = look_at(town.office)
   trial
 }
@@ -144,7 +144,7 @@ test "each kind of edit is tried on a past election with nothing printed, publis
   set_time_limit(5m)
   play(() => {
     town = town_with_measures()
-    town.withdraw(town.mayor, "Ada")
+    town.office.withdraw(town.mayor, "Ada")
     town.office.withdraw_measure("Levy")
     if each(true, false) { town.office.publish() }
     var trial = Trial(town)
@@ -178,7 +178,7 @@ test "if a past election is published just as a clerk reopens it, it isn't chang
 test "if a clerk adds a name just as the chief prints, exactly one of them succeeds" {
   play(() => {
     (town, cleo) = (small_town(), clerk())
-    printing = town.printing(["1"])
+    printing = town.office.printing(["1"])
     adding = Server.candidates.add(town.office.id, town.mayor, CandidateDetails { name: "Late" })
     simulate(only: [], () => {
       replies = tasks.map_index(2, i => if i == 0 {
@@ -188,7 +188,8 @@ test "if a clerk adds a name just as the chief prints, exactly one of them succe
       })
 
       expect replies.count(reply => reply.status() == 200) == 1
-      expect town.ballot("1").contains("Late") == (town.proof_of("1").summary.printed_at is none)
+      expect town.office.ballot("1").contains("Late")
+        == (town.office.proof_of("1").summary.printed_at is none)
     })
   })
 }
@@ -196,11 +197,13 @@ test "if a clerk adds a name just as the chief prints, exactly one of them succe
 test "if a name is withdrawn just as its ballot is printed, it's either left off or given a notice" {
   play(() => {
     town = small_town()
-    (before, calls_at_once) =
-      (look_at(town.office), [town.printing(["1"]), town.withdrawing(town.mayor, "Ada")])
+    (before, calls_at_once) = (
+      look_at(town.office),
+      [town.office.printing(["1"]), town.office.withdrawing(town.mayor, "Ada")],
+    )
     simulate(only: [], () => {
       replies = tasks.map_index(2, i => town.office.chief.post_call(calls_at_once[i]))
-      (shown, is_printed) = (town.proof_of("1"), replies[0].status() == 200)
+      (shown, is_printed) = (town.office.proof_of("1"), replies[0].status() == 200)
       expect replies[1].status() == 200 and (is_printed or replies[0].contains("changed since"))
       expect (shown.summary.printed_at is not none, shown.notices.size)
         == (is_printed, Int(is_printed))
@@ -212,7 +215,7 @@ test "if a name is withdrawn just as its ballot is printed, it's either left off
 test "if a clerk edits a measure just as the chief prints, exactly one of them succeeds" {
   play(() => {
     (town, cleo) = (town_with_measures(), clerk())
-    (printing, bond) = (town.printing(["1"]), town.office.measure("Bond"))
+    (printing, bond) = (town.office.printing(["1"]), town.office.measure("Bond"))
     swap = Edit.of(bond.details, MeasureDetails { ..bond.details, choices: ["No", "Yes"] })
     simulate(only: [], () => {
       replies = tasks.map_index(2, i => if i == 0 {
@@ -222,9 +225,9 @@ test "if a clerk edits a measure just as the chief prints, exactly one of them s
       })
 
       expect replies.count(reply => reply.status() == 200) == 1
-      first = if town.proof_of("1").summary.printed_at is none { "No" } else { "Yes" }
+      first = if town.office.proof_of("1").summary.printed_at is none { "No" } else { "Yes" }
       for number in ["1", "2"] {
-        expect town.proof_of(number).ballot.measures[0].choices[0] == first
+        expect town.office.proof_of(number).ballot.measures[0].choices[0] == first
       }
     })
   })
@@ -235,11 +238,11 @@ test "if a measure is put back just as a ballot is printed without it, exactly o
     town = town_with_measures()
     town.office.withdraw_measure("Dam")
     undoing = Server.measure_withdrawals.undo(town.office.id, Seen.of(town.office.measure("Dam")))
-    calls_at_once = [town.printing(["3"]), undoing]
+    calls_at_once = [town.office.printing(["3"]), undoing]
     simulate(only: [], () => {
       replies = tasks.map_index(2, i => town.office.chief.post_call(calls_at_once[i]))
       expect replies.count(reply => reply.status() == 200) == 1
-      expect town.voting_on("Dam").size == if replies[0].status() == 200 { 0 } else { 2 }
+      expect town.office.voting_on("Dam").size == if replies[0].status() == 200 { 0 } else { 2 }
     })
   })
 }
@@ -247,13 +250,15 @@ test "if a measure is put back just as a ballot is printed without it, exactly o
 test "a withdrawal is saved whole and once, even if the server crashes or its disk fails" {
   play(() => {
     town = small_town()
-    town.print(["2"])
+    town.office.print(["2"])
     before = look_at(town.office)
-    (same_call, withdrawing) =
-      (town.office.chief.with_header("idempotency-key", "k"), town.withdrawing(town.mayor, "Ada"))
+    (same_call, withdrawing) = (
+      town.office.chief.with_header("idempotency-key", "k"),
+      town.office.withdrawing(town.mayor, "Ada"),
+    )
     _ = simulate(() => same_call.post_call(withdrawing))
     same_call.send(withdrawing)
-    expect town.proof_of("2").notices.size == 1
+    expect town.office.proof_of("2").notices.size == 1
     check_ballots(before, look_at(town.office))
   })
 }

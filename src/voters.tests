@@ -127,8 +127,8 @@ test "only the voters whose printed ballot has the name are given a notice" with
   play(() => {
     town = small_town()
     town.office.publish()
-    town.print(["1", "3"])
-    town.withdraw(town.council, "Di")
+    town.office.print(["1", "3"])
+    town.office.withdraw(town.council, "Di")
 
     tab = open_tab("/")
     expect tab.texts(css(".tile:has(.badge) h2")) == ["Area 1"] and tab.is_visible("1 notice")

@@ -7,18 +7,23 @@ import ./office { Town, clerk, sample_town, small_town }
 with scenarios
 
 fn noticed(town: Town, number: Str) -> List<Text> {
-  town.proof_of(number).notices.map(notice => "{notice.name}, {notice.contest}")
+  town.office.proof_of(number).notices.map(notice => "{notice.name}, {notice.contest}")
 }
 
 fn undoing(town: Town, name: Str) -> calls.ExportCall<()> {
-  Server.withdrawals.undo(town.office.id, town.mayor, Seen.of(town.candidate(town.mayor, name)))
+  Server.withdrawals.undo(
+    town.office.id,
+    town.mayor,
+    Seen.of(town.office.candidate(town.mayor, name)),
+  )
 }
 
 test "before printing, a withdrawal takes the name off, and the others share the top" {
   play(() => {
     town = small_town()
-    town.withdraw(town.mayor, "Ada")
-    expect town.ballot("1") == "Mayor: Ben Cy; Council: Di Ed" and noticed(town, "1").is_empty()
+    town.office.withdraw(town.mayor, "Ada")
+    expect town.office.ballot("1") == "Mayor: Ben Cy; Council: Di Ed"
+      and noticed(town, "1").is_empty()
     expect town.office.tops(town.mayor) == [2, 2]
   })
 }
@@ -26,10 +31,10 @@ test "before printing, a withdrawal takes the name off, and the others share the
 test "after printing, a withdrawal leaves the ballot as it is, and adds a notice" {
   play(() => {
     town = small_town()
-    town.print(["1", "2", "3", "4"])
-    printed = town.proof_of("2").ballot
-    town.withdraw(town.council, "Ed")
-    expect town.proof_of("2").ballot == printed
+    town.office.print(["1", "2", "3", "4"])
+    printed = town.office.proof_of("2").ballot
+    town.office.withdraw(town.council, "Ed")
+    expect town.office.proof_of("2").ballot == printed
     expect noticed(town, each("1", "2")) == ["Ed, Council"] and noticed(town, "3").is_empty()
   })
 }
@@ -37,11 +42,11 @@ test "after printing, a withdrawal leaves the ballot as it is, and adds a notice
 test "when only some are printed, the rest drop the name and even out the top positions" {
   play(() => {
     town = small_town()
-    town.print(["2"])
-    town.withdraw(town.mayor, "Ada")
-    expect town.ballot("2").starts_with("Mayor: Ben Cy Ada;")
+    town.office.print(["2"])
+    town.office.withdraw(town.mayor, "Ada")
+    expect town.office.ballot("2").starts_with("Mayor: Ben Cy Ada;")
       and noticed(town, "2") == ["Ada, Mayor"]
-    expect town.ballot("1").starts_with("Mayor: Cy Ben;") and noticed(town, "1").is_empty()
+    expect town.office.ballot("1").starts_with("Mayor: Cy Ben;") and noticed(town, "1").is_empty()
     expect town.office.tops(town.mayor) == [2, 2]
   })
 }
@@ -49,23 +54,24 @@ test "when only some are printed, the rest drop the name and even out the top po
 test "everyone in a contest may withdraw" {
   play(() => {
     town = small_town()
-    town.print(["1"])
-    for name in ["Ed", "Di"] { town.withdraw(town.council, name) }
+    town.office.print(["1"])
+    for name in ["Ed", "Di"] { town.office.withdraw(town.council, name) }
     expect noticed(town, "1") == ["Di, Council", "Ed, Council"]
-    expect town.ballot("2").contains("Council: ;") and town.proof_of("2").summary.has_empty_contest
+    expect town.office.ballot("2").contains("Council: ;")
+      and town.office.proof_of("2").summary.has_empty_contest
   })
 }
 
 test "a mistaken withdrawal can be undone, until a ballot is printed without the name" {
   play(() => {
     town = small_town()
-    town.print(["2"])
-    town.withdraw(town.mayor, "Ada")
+    town.office.print(["2"])
+    town.office.withdraw(town.mayor, "Ada")
     town.office.chief.send(undoing(town, "Ada"))
-    expect noticed(town, "2").is_empty() and town.ballot("4") == "Mayor: Ada Ben Cy"
+    expect noticed(town, "2").is_empty() and town.office.ballot("4") == "Mayor: Ada Ben Cy"
 
-    town.withdraw(town.mayor, "Ada")
-    town.print(["4"])
+    town.office.withdraw(town.mayor, "Ada")
+    town.office.print(["4"])
     expect town.office.chief.send(undoing(town, "Ada")) fails e
       and e.message == "The ballot for precinct 4 was printed without Ada, so they can't return."
     expect town.office.chief.send(undoing(town, "Ben")) fails e
@@ -76,24 +82,25 @@ test "a mistaken withdrawal can be undone, until a ballot is printed without the
 test "a withdrawal is recorded once, and only for the name that the chief saw" {
   play(() => {
     town = small_town()
-    (chief, ada) = (town.office.chief, town.candidate(town.mayor, "Ada"))
-    stale = town.withdrawing(town.mayor, "Ada")
+    (chief, ada) = (town.office.chief, town.office.candidate(town.mayor, "Ada"))
+    stale = town.office.withdrawing(town.mayor, "Ada")
     renaming = Edit.of(ada.details, records.CandidateDetails { name: "Abe" })
     _ = chief.send(Server.candidates.update(town.office.id, town.mayor, ada.id, renaming))
     expect chief.send(stale) fails e and e.code == "changed_elsewhere"
-    town.withdraw(town.mayor, "Abe")
-    expect town.withdraw(town.mayor, "Abe") fails e and e.message == "Abe has already withdrawn."
+    town.office.withdraw(town.mayor, "Abe")
+    expect town.office.withdraw(town.mayor, "Abe") fails e
+      and e.message == "Abe has already withdrawn."
   })
 }
 
 test "a clerk can't record a withdrawal, or get rid of one" {
   play(() => {
     (town, cleo) = (small_town(), clerk())
-    expect cleo.send(town.withdrawing(town.mayor, "Ada")) fails e and e.kind is :forbidden
-    town.withdraw(town.mayor, "Ada")
+    expect cleo.send(town.office.withdrawing(town.mayor, "Ada")) fails e and e.kind is :forbidden
+    town.office.withdraw(town.mayor, "Ada")
     expect cleo.send(undoing(town, "Ada")) fails e and e.kind is :forbidden
 
-    (id, ada) = (town.office.id, town.candidate(town.mayor, "Ada"))
+    (id, ada) = (town.office.id, town.office.candidate(town.mayor, "Ada"))
     renaming = Edit.of(ada.details, records.CandidateDetails { name: "Abe" })
     for reply in [
       cleo.post_call(Server.candidates.remove(id, town.mayor, Seen.of(ada))),
@@ -110,7 +117,7 @@ test "a clerk can't record a withdrawal, or get rid of one" {
 test "the chief records a withdrawal, and each screen shows it" with test_tabs {
   play(() => {
     town = small_town()
-    town.print(["2"])
+    town.office.print(["2"])
     tab = town.office.chief.open_tab("/office/{town.office.id}/contests/{town.council}")
     tab.click("Withdraw Di")
     tab.type("A note for voters, if any", "She has moved away.")
@@ -134,8 +141,8 @@ test "the chief records a withdrawal, and each screen shows it" with test_tabs {
 test "the chief rewords a notice, and then undoes the withdrawal" with test_tabs {
   play(() => {
     town = small_town()
-    town.print(["2"])
-    town.withdraw(town.mayor, "Ben")
+    town.office.print(["2"])
+    town.office.withdraw(town.mayor, "Ben")
     address = "/office/{town.office.id}/contests/{town.mayor}"
     cleos = clerk().open_tab(address)
     expect cleos.is_visible("Withdrawn") and cleos.count(css(".candidate button")) == 0
@@ -144,7 +151,7 @@ test "the chief rewords a notice, and then undoes the withdrawal" with test_tabs
     tab.click("Reword the notice about Ben")
     tab.type("A note for voters, if any", "For his health.")
     tab.click("Save")
-    expect town.proof_of("2").notices[0].note == "For his health."
+    expect town.office.proof_of("2").notices[0].note == "For his health."
     tab.click("Undo the withdrawal of Ben")
     tab.click("Undo withdrawal")
     expect tab.is_visible("Withdraw Ben") and noticed(town, "2").is_empty()
@@ -184,7 +191,7 @@ test "the chief is told what a withdrawal will do, before and after printing" wi
     ]
     expect town.office.history() == lines
 
-    town.print(["102"])
+    town.office.print(["102"])
     expect asked_by(contest, "Withdraw Marisol Vega") == [
       "Has Marisol Vega withdrawn?",
       "Ballots that are printed keep the name, and get a notice. Any others drop it, and are rotated again.",
@@ -199,7 +206,7 @@ test "the chief is told what a withdrawal will do, before and after printing" wi
 
 // Prints 102, and then withdraws two candidates and a measure, each with a note of its own.
 fn withdraw_three(town: Town) -> (BrowserTab, BrowserTab) {
-  town.print(["102"])
+  town.office.print(["102"])
   (contest, measures) = chiefs_tabs(town)
   for (tab, name, note) in [
     (contest, "Marisol Vega", "Moved away."),
@@ -247,9 +254,9 @@ test "a form to reword a notice asks before it overwrites another chief's wordin
     theirs = Server.withdrawals.reword(town.office.id, "executive", 2, Edit.of("Ill.", "Theirs."))
     _ = town.office.chief.send(theirs)
     contest.click("Save")
-    expect town.proof_of("102").notices[0].note == "Theirs."
+    expect town.office.proof_of("102").notices[0].note == "Theirs."
     for button in ["Keep mine", "Save"] { contest.click(button) }
-    expect town.proof_of("102").notices[0].note == "Mine."
+    expect town.office.proof_of("102").notices[0].note == "Mine."
   })
 }
 
@@ -279,7 +286,7 @@ test "once a ballot is printed without them, only a measure's withdrawal has a b
       "Any notices go, and the measure returns to the ballots that aren't printed.",
     ]
 
-    town.print(["103"])
+    town.office.print(["103"])
     expect names.all(name => buttons_for(contest, name) == (true, false))
     expect buttons_for(measures, "Measure A") == (true, true)
   })
