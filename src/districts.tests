@@ -1,7 +1,7 @@
 import test_tabs { css }
 import server/scenarios
 import ./main { play }
-import ./office { clerk, empty_office, sample_town }
+import ./office { clerk, empty_office, sample_office }
 import ./precincts
 
 with scenarios
@@ -55,7 +55,7 @@ test "two districts can't have the same name" {
 test "a contest's form and a measure's offer every precinct, and then each district"
     with test_tabs {
   play(() => {
-    (id, cleo) = (sample_town().office.id, clerk())
+    (id, cleo) = (sample_office().id, clerk())
     for (screen, button, label, summary) in [
       (
         "contests/water_board",

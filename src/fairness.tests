@@ -3,7 +3,7 @@ import test_tabs { css }
 import server/scenarios
 import ./districts { DistrictDetails }
 import ./main { play }
-import ./office { empty_office, sample_town, small_town }
+import ./office { empty_office, sample_office, small_town }
 import ./precincts
 
 with scenarios
@@ -61,10 +61,10 @@ test "a ward's contest is still rotated evenly after a ballot outside the ward i
 test "a withdrawn name that's first on a printed ballot is counted, and causes no warning"
     with test_tabs {
   play(() => {
-    town = sample_town()
-    town.office.print(["101", "102"])
-    town.office.withdraw(town.mayor, "Marisol Vega")
-    tab = town.office.chief.open_tab("/office/{town.office.id}/contests/{town.mayor}")
+    office = sample_office()
+    office.print(["101", "102"])
+    office.withdraw("executive", "Marisol Vega")
+    tab = office.chief.open_tab("/office/{office.id}/contests/executive")
     expect tab.texts(css(".shares li > :first-child"))
       == ["Thomas Okafor", "June Lindqvist", "Marisol Vega Withdrawn"]
     expect tab.texts(css(".shares .number"))
@@ -72,7 +72,7 @@ test "a withdrawn name that's first on a printed ballot is counted, and causes n
     expect tab.count(css(".alert.warning")) == 0
 
     // June Lindqvist is first on no printed ballot.
-    for name in ["Thomas Okafor", "June Lindqvist"] { town.office.withdraw(town.mayor, name) }
+    for name in ["Thomas Okafor", "June Lindqvist"] { office.withdraw("executive", name) }
     tab.reload()
     expect tab.texts(css(".shares li > :first-child"))
       == ["Marisol Vega Withdrawn", "Thomas Okafor Withdrawn"]

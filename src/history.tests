@@ -5,7 +5,7 @@ import ./elections
 import ./main { play }
 import ./names
 import ./office {
-  Namesake, Office, clerk, election_on, empty_office, invited, precinct_numbered, sample_town,
+  Namesake, Office, clerk, election_on, empty_office, invited, precinct_numbered, sample_office,
   send_invitation, signed_in,
 }
 import ./people
@@ -48,8 +48,7 @@ fn people_in(office: Office) -> List<Text> {
 
 test "inviting someone again under a colleague's name doesn't change who did what" {
   play(() => {
-    town = sample_town()
-    office = town.office
+    office = sample_office()
     _ = send_invitation(office.chief, "early", :proofreader, shown_as: "Pat Early")
     (first, _) = invited("first", :chief, shown_as: "Ann Lee")
     (second, _) = invited("second", :clerk, shown_as: "Ann Lee")
@@ -69,7 +68,7 @@ test "inviting someone again under a colleague's name doesn't change who did wha
 
 test "withdrawing a namesake's invitation doesn't change who did what" with test_tabs {
   play(() => {
-    office = sample_town().office
+    office = sample_office()
     _ = send_invitation(office.chief, "early", :proofreader, shown_as: "Ann Lee")
     (ann, _) = invited("ann", :clerk, shown_as: "Ann Lee")
     _ = ann.send(Server.precincts.add(office.id, precinct_numbered("105")))

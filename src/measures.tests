@@ -4,7 +4,7 @@ import server/scenarios
 import ./districts
 import ./elections
 import ./main { play }
-import ./office { Town, clerk, empty_office, measure_labeled, proofreader, sample_town }
+import ./office { clerk, empty_office, measure_labeled, proofreader, sample_office }
 import ./precinct_import
 
 with scenarios
@@ -30,7 +30,7 @@ test "a new measure goes last, and each edit leaves a line of history" {
 
 test "a measure that breaks a limit is refused, and leaves no line of history" {
   play(() => {
-    (office, cleo) = (sample_town().office, clerk())
+    (office, cleo) = (sample_office(), clerk())
     before = office.history()
     for typed in [
       Typed { label: "measure  a" },
@@ -131,26 +131,25 @@ const library_site = MeasureDetails {
 
 test "the sample's bond is on just the water district's ballots, and the others keep their codes" {
   play(() => {
-    town = sample_town()
-    expect town.office.voting_on("Measure A") == water_precincts
+    office = sample_office()
+    expect office.voting_on("Measure A") == water_precincts
     for number in water_precincts {
-      expect town.office.proof_of(number).ballot.measures.map(it => it.choices.join(" "))
-        == ["Yes No"]
+      expect office.proof_of(number).ballot.measures.map(it => it.choices.join(" ")) == ["Yes No"]
     }
 
-    expect town.office.proof_of("101").summary.fingerprint.starts_with("87f46cd5")
-    expect town.office.proof_of("304").summary.fingerprint.starts_with("17596a5b")
+    expect office.proof_of("101").summary.fingerprint.starts_with("87f46cd5")
+    expect office.proof_of("304").summary.fingerprint.starts_with("17596a5b")
   })
 }
 
 test "a measure changes the codes of just its own ballots, and shuffles no contest" {
   play(() => {
-    (town, cleo) = (sample_town(), clerk())
-    before = town.office.proofs()
-    id = cleo.send(Server.measures.add(town.office.id, library_site))
-    added = town.office.proofs()
-    cleo.send(Server.measures.move(town.office.id, id, "water_bond"))
-    moved = town.office.proofs()
+    (office, cleo) = (sample_office(), clerk())
+    before = office.proofs()
+    id = cleo.send(Server.measures.add(office.id, library_site))
+    added = office.proofs()
+    cleo.send(Server.measures.move(office.id, id, "water_bond"))
+    moved = office.proofs()
     for at in 0..11 {
       last = added[at].ballot.measures.last() else panic("it has no measures")
       expect last.question == library_site.question and last.choices == library_site.choices
@@ -161,41 +160,41 @@ test "a measure changes the codes of just its own ballots, and shuffles no conte
       expect moved[at].ballot.sections == before[at].ballot.sections
     }
 
-    _ = town.office.add_precinct("401")
-    expect town.office.voting_on("Question 1").size == 12
+    _ = office.add_precinct("401")
+    expect office.voting_on("Question 1").size == 12
   })
 }
 
 test "a printed ballot's measures can't change, but the drafts' can" {
   play(() => {
-    town = sample_town()
-    town.office.print(["102"])
+    office = sample_office()
+    office.print(["102"])
     locked = "Measure A is on the printed ballot for precinct 102, so it can't be changed."
-    expect town.office.edit_measure(
+    expect office.edit_measure(
       "Measure A",
       it => it.question = it.question.replace("aging", "old"),
     ) fails e and e.message == locked
-    expect town.office.edit_measure("Measure A", it => it.choices = ["No", "Yes"]) fails e
+    expect office.edit_measure("Measure A", it => it.choices = ["No", "Yes"]) fails e
       and e.message == locked
-    expect town.office.delete_measure("Measure A") fails e and e.message == locked
-    expect town.office.add_measure("Measure B") fails e
+    expect office.delete_measure("Measure A") fails e and e.message == locked
+    expect office.add_measure("Measure B") fails e
       and e.message
         == "The ballot for precinct 102 is already printed, so its measures and their order can't change."
 
-    town.office.edit_district("water", it => it.precincts.push("quarry"))
-    expect town.office.voting_on("Measure A") == water_precincts + ["304"]
-    _ = town.office.add_measure("Measure B", town.ward)
-    expect town.office.voting_on("Measure B") == ["201", "202", "203"]
-    printing = town.office.printing(["203"])
-    town.office.edit_measure("Measure B", it => it.question = "Shall we lend?")
-    expect town.office.chief.send(printing) fails e and e.message.contains("203 has changed since")
+    office.edit_district("water", it => it.precincts.push("quarry"))
+    expect office.voting_on("Measure A") == water_precincts + ["304"]
+    _ = office.add_measure("Measure B", "ward_2")
+    expect office.voting_on("Measure B") == ["201", "202", "203"]
+    printing = office.printing(["203"])
+    office.edit_measure("Measure B", it => it.question = "Shall we lend?")
+    expect office.chief.send(printing) fails e and e.message.contains("203 has changed since")
   })
 }
 
 test "measures can be reordered until two of them are on one printed ballot" {
   play(() => {
-    town = sample_town()
-    (office, id) = (town.office, town.office.add_measure("Measure B", town.ward))
+    office = sample_office()
+    id = office.add_measure("Measure B", "ward_2")
     office.print(["102", "201"])
     office.chief.send(Server.measures.move(office.id, id, "water_bond"))
     office.print(["203"])
@@ -210,7 +209,7 @@ test "measures can be reordered until two of them are on one printed ballot" {
 
 test "voters read a measure after every contest, even one that's added later" with test_tabs {
   play(() => {
-    office = sample_town().office
+    office = sample_office()
     _ = office.chief.send(Server.measures.add(office.id, library_site))
     _ = office.add_contest("Judge", names: ["Hal"])
     tab = open_tab("/ballots/{office.id}/riverside")
@@ -237,7 +236,7 @@ test "voters read a measure after every contest, even one that's added later" wi
 
 test "the longest measure can be read whole on a phone and on a printed proof" with test_tabs {
   play(() => {
-    office = sample_town().office
+    office = sample_office()
     longest = MeasureDetails {
       label: "W".repeat(20),
       title: "W".repeat(120),
@@ -297,7 +296,7 @@ test "a ballot with only a measure is listed, printed and then kept as it is" wi
 
 test "a clerk adds a measure, edits it, moves it and deletes it" with test_tabs {
   play(() => {
-    office = sample_town().office
+    office = sample_office()
     tab = clerk().open_tab("/office/{office.id}/contests")
     tab.click("Measures")
     tab.click("New measure")
@@ -346,8 +345,8 @@ test "a clerk adds a measure, edits it, moves it and deletes it" with test_tabs 
 test "a proofreader only reads the measures, and a clerk can't save one that's just been printed"
     with test_tabs {
   play(() => {
-    town = sample_town()
-    address = "/office/{town.office.id}/measures"
+    office = sample_office()
+    address = "/office/{office.id}/measures"
     prus = proofreader().open_tab(address)
     expect prus.has_text(css(".question"), "aging water mains")
       and prus.count(css("main button")) == 0
@@ -355,7 +354,7 @@ test "a proofreader only reads the measures, and a clerk can't save one that's j
     tab = clerk().open_tab(address)
     tab.click("Edit Measure A")
     tab.type("Title", "Sewer Bond")
-    town.office.print(["102"])
+    office.print(["102"])
     scenarios.wait(5s)
     tab.click("Save")
     expect tab.has_text(css("form"), "Measure A is on the printed ballot for precinct 102")

@@ -280,17 +280,11 @@ pub fn small_town() -> Town {
   Town { office, precincts, ward, mayor, council, water_board }
 }
 
-// The sample election, published. Its day is 2027-05-04, and its ward is Council Ward 2.
-pub fn sample_town() -> Town {
+// The sample election, published. Its day is 2027-05-04. Its records' ids are the names in
+// sample.stet's tables, such as "executive" and "ward_2".
+pub fn sample_office() -> Office {
   client = chief()
   office = Office { id: client.send(Server.sample.load()), chief: client }
   office.publish()
-  Town {
-    precincts: office.chief.send(Server.precincts.list(office.id)).map(it => copy it.id),
-    office,
-    ward: "ward_2",
-    mayor: "executive",
-    council: "council_2",
-    water_board: "water_board",
-  }
+  office
 }

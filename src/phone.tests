@@ -2,7 +2,7 @@
 import test_tabs { BrowserTab, css, open_blank_tab, role }
 import server/scenarios
 import ./main { play }
-import ./office { clerk, invited, sample_town, send_invitation, sign_in_by_form }
+import ./office { clerk, invited, sample_office, send_invitation, sign_in_by_form }
 
 with scenarios, test_tabs
 
@@ -25,7 +25,7 @@ fn press_middle(tab: BrowserTab, target: Str) {
 
 test "on a phone, a precinct's pencil opens its form, and its other button deletes it" {
   play(() => {
-    office = sample_town().office
+    office = sample_office()
     _ = clerk()
     tab = tab_of("cleo")
     tab.visit("/office/{office.id}/precincts")
@@ -55,14 +55,14 @@ test "in each of the office's lists, the buttons are apart and in the window, at
   set_time_limit(5m)
   play(() => {
     // Each list gets a row with the longest name, and rows with each set of buttons.
-    town = sample_town()
-    (office, long) = (town.office, "W".repeat(120))
+    office = sample_office()
+    long = "W".repeat(120)
     _ = (office.add_precinct(long[..20]), office.add_district(long, []))
-    contest = office.add_contest(long, town.ward, names: [long, "Hal"])
-    _ = (office.add_measure(long[..20], town.ward), office.add_measure("Levy", town.ward))
+    contest = office.add_contest(long, "ward_2", names: [long, "Hal"])
+    _ = (office.add_measure(long[..20], "ward_2"), office.add_measure("Levy", "ward_2"))
     office.print(["101"])
     office.withdraw(contest, "Hal")
-    office.withdraw(town.mayor, "Marisol Vega")
+    office.withdraw("executive", "Marisol Vega")
     office.withdraw_measure("Levy")
     _ = (
       invited("cleo", :clerk),
@@ -77,7 +77,7 @@ test "in each of the office's lists, the buttons are apart and in the window, at
       "/office/{office.id}/districts",
       "/office/{office.id}/contests",
       "/office/{office.id}/contests/{contest}",
-      "/office/{office.id}/contests/{town.mayor}",
+      "/office/{office.id}/contests/executive",
       "/office/{office.id}/measures",
       "/office/{office.id}/precincts",
     ] {

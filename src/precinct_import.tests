@@ -2,7 +2,7 @@ import test_tabs { css, role }
 import server/scenarios
 import ./elections
 import ./main { play }
-import ./office { Office, clerk, election_on, empty_office, sample_town, small_town }
+import ./office { Office, clerk, election_on, empty_office, sample_office, small_town }
 import ./precinct_sheet { Entry, copied, sheet_of }
 import ./precincts
 import ./proofs
@@ -194,8 +194,7 @@ test "a quotation mark that hides where a cell ends is refused in a heading too"
 
 test "a ditto mark of any shape is refused, and the cells can then be written out" {
   play(() => {
-    town = sample_town()
-    office = town.office
+    office = sample_office()
     depot = "105|Depot|The Depot|Rail St|Council Ward 1"
     for mark in ["”", "“", "\u{3003}", "\u{2033}", "''", "-", "\"", "\"\""] {
       expect paste(office, [depot, "106|Yard|{mark}|Yard St|{mark}"]) fails e

@@ -13,7 +13,7 @@ import ./measure_withdrawals
 import ./measures { ShownMeasure }
 import ./model { Kind, Model, Move, Proposal, Race, Runner }
 import ./office {
-  Office, Town, clerk, election_on, empty_office, precinct_numbered, proofreader, sample_town,
+  Office, Town, clerk, election_on, empty_office, precinct_numbered, proofreader, sample_office,
   small_town, wait_past_election_day,
 }
 import ./precinct_import
@@ -34,7 +34,8 @@ test "whatever the office does, it's refused just when it should be, and ballots
 ) {
   set_time_limit(5m)
   play(() => {
-    var trial = Trial(if each(false, true) { town_with_measures() } else { small_town() })
+    town = if each(false, true) { town_with_measures() } else { small_town() }
+    var trial = Trial(town.office)
     for number, step in steps {
       // Random steps seldom print or withdraw, so those are tried for the rest to run into.
       if number is 8 | 16 { trial.take_step(Step { ..step, kind: :print }) }
@@ -61,7 +62,7 @@ test "the same goes for an election that has only measures" (steps: [(u8, u8, u8
       town.office.chief.send(Server.contests.delete(town.office.id, Seen.of(contest)))
     }
 
-    var trial = Trial(town)
+    var trial = Trial(town.office)
     for (choice, first, second) in steps {
       trial.take_step(Step {
         kind: measure_kinds[place(choice, measure_kinds.size)],
@@ -82,7 +83,7 @@ const border_kinds: [Kind] = [
 test "the same goes for late changes to the sample's precincts" (steps: [(u8, u8, u8); 12]) {
   set_time_limit(5m)
   play(() => {
-    var trial = Trial(sample_town())
+    var trial = Trial(sample_office())
     for (choice, first, second) in steps {
       trial.take_step(Step { kind: border_kinds[place(choice, border_kinds.size)], first, second })
     }
@@ -104,7 +105,7 @@ fn partly_printed(has_measures: Bool) -> Trial {
   town.office.publish()
   _ = town.office.add_contest("Library Board", town.office.add_district("Library", []))
   _ = town.office.add_district("Zoo", town.precincts[..1])
-  var trial = Trial(town)
+  var trial = Trial(town.office)
   town.office.withdraw(town.council, "Di")
   if has_measures { town.office.withdraw_measure("Levy") }
   town.office.print(["1"])
@@ -147,7 +148,7 @@ test "each kind of edit is tried on a past election with nothing printed, publis
     town.office.withdraw(town.mayor, "Ada")
     town.office.withdraw_measure("Levy")
     if each(true, false) { town.office.publish() }
-    var trial = Trial(town)
+    var trial = Trial(town.office)
     wait_past_election_day()
     trial.now = look_at(trial.office)
     kind = Kind.all[each(0..Kind.all.size)]
@@ -316,13 +317,13 @@ data Trial {
   step_count: Int = 0,
 }
 
-fn Trial.new(town: Town) -> Trial {
+fn Trial.new(office: Office) -> Trial {
   source = empty_office()
   precinct = source.add_precinct("90")
   for name in ["WARD", "Parks"] { _ = source.add_district(name, [precinct]) }
-  first = look_at(town.office)
+  first = look_at(office)
   Trial {
-    office: town.office,
+    office,
     clerk: clerk(),
     proofreader: proofreader(),
     source_id: source.id,

@@ -2,11 +2,12 @@ import calls { Edit }
 import test_tabs { BrowserTab, css, open_tab }
 import server/scenarios { anonymous, wait }
 import ./main { play }
-import ./office { Office, chief, election_on, empty_office, precinct_numbered, small_town }
+import ./office {
+  Office, chief, election_on, empty_office, precinct_numbered, sample_office, small_town,
+}
 import ./precinct_import
 import ./precincts
 import ./proofs
-import ./sample
 
 with scenarios
 
@@ -87,8 +88,7 @@ test "an address finds just its street's precincts, however its house number is 
 
 test "on the sample, an address finds its own street and no other" with test_tabs {
   play(() => {
-    client = chief()
-    Office { id: client.send(Server.sample.load()), chief: client }.publish()
+    _ = sample_office()
     tab = open_tab("/")
     for (searches, precincts) in [
       ("4 Summit St|Pine Ave|Hollow St", ""),

@@ -2,7 +2,7 @@ import test_tabs { BrowserTab, css, open_tab }
 import server/scenarios
 import ./candidates
 import ./main { play }
-import ./office { Town, clerk, sample_town, small_town }
+import ./office { Office, Town, clerk, sample_office, small_town }
 
 with scenarios
 
@@ -163,8 +163,8 @@ test "the chief rewords a notice, and then undoes the withdrawal" with test_tabs
 const note_field = "A note for voters, if any"
 
 // The chief's tabs on the sample's County Executive, and on its measures.
-fn chiefs_tabs(town: Town) -> (BrowserTab, BrowserTab) {
-  (chief, id) = (town.office.chief, town.office.id)
+fn chiefs_tabs(office: Office) -> (BrowserTab, BrowserTab) {
+  (chief, id) = (office.chief, office.id)
   (chief.open_tab("/office/{id}/contests/executive"), chief.open_tab("/office/{id}/measures"))
 }
 
@@ -179,8 +179,8 @@ fn asked_by(tab: BrowserTab, button: Str) -> List<Text> {
 
 test "the chief is told what a withdrawal will do, before and after printing" with test_tabs {
   play(() => {
-    town = sample_town()
-    ((contest, measures), lines) = (chiefs_tabs(town), town.office.history())
+    office = sample_office()
+    ((contest, measures), lines) = (chiefs_tabs(office), office.history())
     expect asked_by(contest, "Withdraw Marisol Vega") == [
       "Has Marisol Vega withdrawn?",
       "None of this contest's ballots is printed, so the name comes off them all, and they're rotated again.",
@@ -189,9 +189,9 @@ test "the chief is told what a withdrawal will do, before and after printing" wi
       "Withdraw Measure A?",
       "None of this measure's ballots is printed, so it comes off them all, with no notice.",
     ]
-    expect town.office.history() == lines
+    expect office.history() == lines
 
-    town.office.print(["102"])
+    office.print(["102"])
     expect asked_by(contest, "Withdraw Marisol Vega") == [
       "Has Marisol Vega withdrawn?",
       "Ballots that are printed keep the name, and get a notice. Any others drop it, and are rotated again.",
@@ -200,14 +200,14 @@ test "the chief is told what a withdrawal will do, before and after printing" wi
       "Withdraw Measure A?",
       "Ballots that are printed keep the measure, and get a notice. Any others drop it.",
     ]
-    expect town.office.history()[1..] == lines
+    expect office.history()[1..] == lines
   })
 }
 
 // Prints 102, and then withdraws two candidates and a measure, each with a note of its own.
-fn withdraw_three(town: Town) -> (BrowserTab, BrowserTab) {
-  town.office.print(["102"])
-  (contest, measures) = chiefs_tabs(town)
+fn withdraw_three(office: Office) -> (BrowserTab, BrowserTab) {
+  office.print(["102"])
+  (contest, measures) = chiefs_tabs(office)
   for (tab, name, note) in [
     (contest, "Marisol Vega", "Moved away."),
     (contest, "Thomas Okafor", "Ill."),
@@ -232,31 +232,31 @@ fn note_offered(tab: BrowserTab, name: Str) -> Text {
 
 test "each form to reword a notice opens with its own note, and Cancel keeps that" with test_tabs {
   play(() => {
-    town = sample_town()
-    (contest, measures) = withdraw_three(town)
+    office = sample_office()
+    (contest, measures) = withdraw_three(office)
     for _ in 0..2 {
       expect note_offered(contest, "Marisol Vega") == "Moved away."
       expect note_offered(contest, "Thomas Okafor") == "Ill."
       expect note_offered(measures, "Measure A") == "Struck."
     }
 
-    voters = open_tab("/ballots/{town.office.id}/riverside")
+    voters = open_tab("/ballots/{office.id}/riverside")
     expect voters.texts(css(".notice .note")) == ["Ill.", "Moved away.", "Struck."]
   })
 }
 
 test "a form to reword a notice asks before it overwrites another chief's wording" with test_tabs {
   play(() => {
-    town = sample_town()
-    (contest, _) = withdraw_three(town)
+    office = sample_office()
+    (contest, _) = withdraw_three(office)
     contest.click("Reword the notice about Thomas Okafor")
     contest.type(note_field, "Mine.")
-    theirs = Server.withdrawals.reword(town.office.id, "executive", 2, Edit.of("Ill.", "Theirs."))
-    _ = town.office.chief.send(theirs)
+    theirs = Server.withdrawals.reword(office.id, "executive", 2, Edit.of("Ill.", "Theirs."))
+    _ = office.chief.send(theirs)
     contest.click("Save")
-    expect town.office.proof_of("102").notices[0].note == "Theirs."
+    expect office.proof_of("102").notices[0].note == "Theirs."
     for button in ["Keep mine", "Save"] { contest.click(button) }
-    expect town.office.proof_of("102").notices[0].note == "Mine."
+    expect office.proof_of("102").notices[0].note == "Mine."
   })
 }
 
@@ -272,8 +272,8 @@ fn buttons_for(tab: BrowserTab, name: Str) -> (Bool, Bool) {
 test "once a ballot is printed without them, only a measure's withdrawal has a button to undo it"
     with test_tabs {
   play(() => {
-    town = sample_town()
-    (contest, measures) = withdraw_three(town)
+    office = sample_office()
+    (contest, measures) = withdraw_three(office)
     names = ["Marisol Vega", "Thomas Okafor"]
     expect names.all(name => buttons_for(contest, name) == (true, true))
     expect buttons_for(measures, "Measure A") == (true, true)
@@ -286,7 +286,7 @@ test "once a ballot is printed without them, only a measure's withdrawal has a b
       "Any notices go, and the measure returns to the ballots that aren't printed.",
     ]
 
-    town.office.print(["103"])
+    office.print(["103"])
     expect names.all(name => buttons_for(contest, name) == (true, false))
     expect buttons_for(measures, "Measure A") == (true, true)
   })
