@@ -44,6 +44,10 @@ fn set_measure(edit db: State, id: Str, district_id: Text?, label: Str? = none) 
   })
 }
 
+fn withdraw_ed(edit db: State) {
+  db.withdrawals.put(("e", "council", 2), Private("e", Withdrawal { at: Moment.epoch(), note: "" }))
+}
+
 fn withdraw_measure(edit db: State, id: Str) {
   db.measure_withdrawals.put(("e", id), Private("e", Withdrawal { at: Moment.epoch(), note: "" }))
 }
@@ -117,33 +121,47 @@ test "a line of history keeps the name that it was written under" {
   }) == ""
 }
 
-// Each choice edits a different table.
-fn enter(edit db: State, choice: Int) {
-  match choice {
-    0 => db.elections.put("f", Election { ..spring(), id: "f" })
-    1 => db.precincts.put(("e", "b"), Precinct { id: "b", details: precinct_numbered("B2") })
-    2 => db.districts.put(("e", "fire"), District { id: "fire", name: "Fire", precincts: Set() })
-    3 => db.put_contest("e", contest_of("council", "ward", ["Dot", "Ed"]))
-    4 => set_orders(edit db, "council", [("b", [2, 1]), ("c", [1, 2])])
-    5 => set_measure(edit db, "levy", "ward", label: "Levy 2")
-    6 => print(edit db, "b")
-    7 => withdraw_measure(edit db, "levy")
-    else => withdraw_ed(edit db)
+// Each of these edits a different table.
+table Change       | least: Role {
+  add_election     | :clerk
+  edit_precinct    | :clerk
+  add_district     | :clerk
+  edit_contest     | :clerk
+  rotate           | :clerk
+  edit_measure     | :clerk
+  print_ballot     | :chief
+  withdraw_measure | :chief
+  withdraw_name    | :chief
+}
+
+fn make(edit db: State, change: Change) {
+  match change {
+    :add_election => db.elections.put("f", Election { ..spring(), id: "f" })
+    :edit_precinct =>
+      db.precincts.put(("e", "b"), Precinct { id: "b", details: precinct_numbered("B2") })
+    :add_district =>
+      db.districts.put(("e", "fire"), District { id: "fire", name: "Fire", precincts: Set() })
+    :edit_contest => db.put_contest("e", contest_of("council", "ward", ["Dot", "Ed"]))
+    :rotate => set_orders(edit db, "council", [("b", [2, 1]), ("c", [1, 2])])
+    :edit_measure => set_measure(edit db, "levy", "ward", label: "Levy 2")
+    :print_ballot => print(edit db, "b")
+    :withdraw_measure => withdraw_measure(edit db, "levy")
+    :withdraw_name => withdraw_ed(edit db)
   }
 }
 
 test "only a clerk can enter anything" {
-  choice = each(0..6)
-  expect broken_by(:clerk, db => enter(edit db, choice)) == ""
-  expect broken_by_only(:proofreader, db => enter(edit db, choice)).contains("enter anything")
+  change = each(Change.all.filter(it => it.least is :clerk))
+  expect broken_by(:clerk, db => make(edit db, change)) == ""
+  expect broken_by_only(:proofreader, db => make(edit db, change)).contains("enter anything")
   expect broken_by(:proofreader, _ => {}).contains("enter anything")
 }
 
 test "a change to an election leaves a line in its own history" {
-  choice = each(0..9)
-  expect broken_by_only(:chief, db => enter(edit db, choice)).contains("leaves a line")
+  change = each(Change.all)
+  expect broken_by_only(:chief, db => make(edit db, change)).contains("leaves a line")
   expect broken_by_only(:chief, db => {
-    enter(edit db, choice)
+    make(edit db, change)
     db.history.put(("other", "1"), line("edited"))
   }).contains("leaves a line")
 }
@@ -155,9 +173,9 @@ test "a line of history can't be put down to someone else, or to another time" {
 
 test "nothing is entered, printed or withdrawn in an election that's over" {
   over = time.parse("2027-03-10T12:00:00Z") else panic("that's a time")
-  choice = each(1..9)
-  expect broken_by(:chief, db => enter(edit db, choice), now: over).contains("that's over")
-  expect broken_by(:chief, db => enter(edit db, 1), now: over - 1s) == ""
+  change = each(Change.all.filter(it => it is not :add_election))
+  expect broken_by(:chief, db => make(edit db, change), now: over).contains("that's over")
+  expect broken_by(:chief, db => make(edit db, :edit_precinct), now: over - 1s) == ""
   published = Election { ..spring(), is_published: true }
   expect broken_by(:chief, db => db.elections.put("e", published), now: over) == ""
 }
@@ -212,10 +230,10 @@ test "only a chief clerk can mark a ballot as printed, and nobody can take that 
 }
 
 test "marking a ballot as printed changes nothing that ballots are built from" {
-  choice = each(0, 1, 2, 3, 4, 5, 7, 8)
+  change = each(Change.all.filter(it => it is not :print_ballot))
   expect broken_by(:chief, db => {
     print(edit db, "c")
-    enter(edit db, choice)
+    make(edit db, change)
   }) == "marking a ballot as printed changes nothing that ballots are built from"
 }
 
@@ -226,10 +244,6 @@ test "a copy that isn't its precinct's ballot can't be marked as printed" {
     paper.sections[1].candidates.reverse()
     db.printed.put(("e", "b"), Private("e", PrintedBallot { at: Moment.epoch(), ballot: paper }))
   }) == "no edit contradicts a printed ballot"
-}
-
-fn withdraw_ed(edit db: State) {
-  db.withdrawals.put(("e", "council", 2), Private("e", Withdrawal { at: Moment.epoch(), note: "" }))
 }
 
 test "only a chief clerk can record a withdrawal" {
