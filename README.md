@@ -60,7 +60,7 @@ A proof covers the calls that return, and takes the store's word for what it sav
 It's also checked before every save that only an election that exists has rows, that only a clerk sets someone else's name, and that everyone who has a line in a history keeps the name that they're shown by.
 
 **Only tested:**
-- That an edit saves what was asked for, and is refused just when it should be. src/rebuild.tests holds 43 kinds of edit, by each role, to a plain model in src/model.tests. It tries them at random, on each record of a partly printed election, and after election day, published or hidden.
+- That an edit saves what was asked for, and is refused just when it should be. src/model_trials.tests holds 43 kinds of edit, by each role, to a plain model in src/model.tests. It tries them at random, on each record of a partly printed election, and after election day, published or hidden.
 - That adding a precinct changes no other proof code, and that an edit doesn't shuffle a contest that it leaves alone. The proofs above cover only the rotation itself.
 - Just which order a precinct gets when it joins or its contest is redone, and that evening out a contest finishes, having reordered the fewest ballots. The plain model gives every ballot's order after each edit.
 - That a saved election keeps its proof codes, including those from before there were measures. That's tried on the sample's, and across a restart.

@@ -163,7 +163,7 @@ test "a measure's notice follows the candidates' and counts with them, and is fi
     expect tab.texts(css(".notice strong")) == [hers] and tab.count(css(".measure")) == 0
     tab.close()
 
-    scenarios.wait(24h * 64)  // The sample's day is then over, and so is the chief's session.
+    scenarios.wait(24h * 64)  // The sample's day is then over.
     later = Office { chief: signed_in("admin"), id: office.id }
     over = "This election is over, so it can't be changed."
     expect later.chief.send(rewording(office, "Late")) fails e and e.message == over

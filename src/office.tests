@@ -280,6 +280,15 @@ pub fn small_town() -> Town {
   Town { office, precincts, ward, mayor, council, water_board }
 }
 
+// The small town. The Dam is for the water district, and the other measures are for the ward, so
+// precinct 4 has none.
+pub fn town_with_measures() -> Town {
+  town = small_town()
+  for label in ["Bond", "Levy", "Charter"] { _ = town.office.add_measure(label, town.ward) }
+  _ = town.office.add_measure("Dam", town.office.contest(town.water_board).details.district_id)
+  town
+}
+
 // The sample election, published. Its day is 2027-05-04. Its records' ids are the names in
 // sample.stet's tables, such as "executive" and "ward_2".
 pub fn sample_office() -> Office {
