@@ -45,7 +45,6 @@ Entering an election
 - A measure has a label of up to 20 characters, a title of up to 120, a question of up to 2,000 with its line breaks kept, and two to six choices of up to 120 each. None may be blank, or only invisible marks.
 - Measures go in the clerks' order, and a new one goes last.
 - The office's list of ballots counts measures, and warns of one that covers no precincts.
-- A chief clerk is offered the sample election while there are no others.
 - In each of the office's lists, a row's buttons don't overlap, down to a window 360 pixels wide.
 
 The order of names
@@ -62,8 +61,8 @@ Printed ballots
 - There's no reprinting. Nobody can unmark a printed ballot, or add a forgotten contest, candidate or measure to it.
 - A contest or a measure is locked once it's on any printed ballot. Withdrawals can still be recorded, and precincts that aren't printed can still join or leave it.
 - A printed precinct's number and neighborhood are fixed, and so are the names of the districts on its ballot. Its polling place and streets can still change.
-- An edit that would add a measure to a printed ballot, take one off, reorder them or rename their district is refused, naming a printed precinct.
-- An election that has a printed ballot can't be edited or deleted. If it's postponed, it's entered as a new one, which can import the old one's precincts and districts.
+- The refusal of an edit that would change a printed ballot's measures, or rename their district, names a printed precinct.
+- If an election that has a printed ballot is postponed, it's entered as a new one, which can import the old one's precincts and districts.
 
 Withdrawals
 - A withdrawal's note for voters can be reworded.
@@ -74,9 +73,8 @@ Withdrawals
 - A withdrawn measure counts in the office's totals of measures and of withdrawals, and on each ballot that keeps it.
 
 Publishing, and past elections
-- An election starts out hidden. Once it's published, voters see every ballot, and those that aren't printed are labeled as drafts.
 - Voters are shown the next published election first, or else the latest.
-- An election is over once its day has ended in every time zone. Its precincts, districts, contests, measures, printing and withdrawals then can't change, though it can be published or hidden. An election can't be given a date that's over.
+- An election is over once its day has ended in every time zone, and can't be given a date that's over. One that's over can still be published or hidden.
 - The page doesn't offer to edit or delete an election that's over and published. The refusal says that a chief clerk has to hide it first, unless a printed ballot rules that out anyway.
 - While a past election is hidden, and has no printed ballot, it can be edited or deleted. A new date reopens it, so that a mistyped one can be put right.
 

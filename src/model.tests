@@ -1,4 +1,4 @@
-// A plain model of an election, written from NOTES.md: what each edit does, and which are allowed.
+// A plain model of an election, written from its rules: what each edit does, and which are allowed.
 // It shares no code with the server, so that one slip can't get past both.
 import ./ballot { Ballot }
 import ./districts { DistrictDetails, ShownDistrict }
